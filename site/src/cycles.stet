@@ -1,0 +1,99 @@
+// Divides a power trace into whole compressor cycles. A time is a count of minutes since the test
+// began, which is also a position in its readings.
+import ./reading { Reading }
+
+// A cycle is `recovering` if nothing happened in it, but something did shortly before it.
+pub type Kind = clean | recovering | defrost | disturbed
+
+// A cycle runs from one start of the compressor up to the next, so minute `to` isn't part of it.
+pub data Cycle { from: Size, to: Size, kind: Kind } where from < to
+
+// The first reading is never a start, since the compressor may have been running before it.
+pub fn is_start(readings: [Reading], minute: Int) -> Bool {
+  claim result
+    == (0 < minute < readings.size
+      and 250 <= readings[minute].power < 2000
+      and not (250 <= readings[minute - 1].power < 2000))
+
+  0 < minute < readings.size
+    and readings[minute].load() == :compressor
+    and readings[minute - 1].load() != :compressor
+}
+
+pub spec fn is_calm_between(readings: [Reading], from: Int, to: Int) -> Bool {
+  0 <= from <= to <= readings.size and every minute in from..to { readings[minute].is_calm() }
+}
+
+// Whether nothing happened in the `recovery` minutes that lead up to `minute`.
+pub fn has_recovered(readings: [Reading], minute: Size, recovery: Size) -> Bool {
+  require minute <= readings.size
+  claim result == is_calm_between(readings, max(0, minute - recovery), minute)
+
+  readings[max(0, minute - recovery)..minute].all(reading => reading.is_calm())
+}
+
+fn kind_of(readings: [Reading], from: Size, to: Size, recovery: Size) -> Kind {
+  require from < to <= readings.size
+  claim (result == :clean) == is_calm_between(readings, max(0, from - recovery), to)
+
+  inside = readings[from..to]
+  if inside.any(reading => reading.disturbance() is not none) { return :disturbed }
+  if inside.any(reading => reading.load() == :heater) { return :defrost }
+  if has_recovered(readings, from, recovery) { :clean } else { :recovering }
+}
+
+pub spec fn is_cycle_of(readings: [Reading], cycle: Cycle, recovery: Int) -> Bool {
+  is_start(readings, cycle.from)
+    and is_start(readings, cycle.to)
+    and (every minute in cycle.from + 1..cycle.to { not is_start(readings, minute) })
+    and (cycle.kind == :clean) == is_calm_between(readings, max(0, cycle.from - recovery), cycle.to)
+}
+
+pub spec fn are_cycles_of(readings: [Reading], cycles: [Cycle], recovery: Int) -> Bool {
+  (every cycle in cycles { is_cycle_of(readings, cycle, recovery) })
+    and every i in 1..cycles.size { cycles[i - 1].to == cycles[i].from }
+}
+
+// What comes before the first start, or after the last, isn't a whole cycle and is left out.
+pub fn split(readings: [Reading], recovery: Size) -> List<Cycle> {
+  claim are_cycles_of(readings, result, recovery)
+
+  // No cycle is missed.
+  claim every from in 0..readings.size {
+    every to in from + 1..readings.size {
+      if is_start(readings, from) and is_start(readings, to) {
+        result.size > 0 and result[0].from <= from and to <= result[result.size - 1].to
+      }
+    }
+  }
+
+  var cycles = List<Cycle>()
+  var last_start: Size? = none
+  for to in 0..readings.size {
+    invariant are_cycles_of(readings, cycles, recovery)
+    invariant match last_start {
+      some(last) => last < to
+        and is_start(readings, last)
+        and (every minute in last + 1..to { not is_start(readings, minute) })
+        and (cycles.is_empty() or cycles[cycles.size - 1].to == last)
+      none => cycles.is_empty()
+    }
+
+    invariant every minute in 0..to {
+      if is_start(readings, minute) {
+        last_start == minute or (cycles.size > 0 and cycles[0].from <= minute)
+      }
+    }
+
+    invariant cycles.is_empty() or cycles[0].from <= (last_start else 0)
+
+    if not is_start(readings, to) { continue }
+    if last_start is some(from) {
+      cycles.push(Cycle { from, to, kind: kind_of(readings, from, to, recovery) })
+    }
+
+    last_start = to
+  }
+
+  cycles
+}

@@ -1,0 +1,33 @@
+import ./traces { trace }
+
+fn kinds(letters: Str, recovery: Size) -> List<Kind> {
+  split(trace(letters), recovery).map(cycle => cycle.kind)
+}
+
+test "a trace with fewer than two starts has no cycle" {
+  expect split(trace(each("", "CCC", "...", "CC..CC.")), 0).is_empty()
+}
+
+test "the first run and the unfinished last cycle are left out" {
+  expect split(trace("CCC..CC...C.CC."), 0)
+    == [Cycle { from: 5, to: 10, kind: :clean }, Cycle { from: 10, to: 12, kind: :clean }]
+}
+
+test "the heater doesn't start a cycle, but the compressor after it does" {
+  expect split(trace(".C.HHC.C"), 0)
+    == [Cycle { from: 1, to: 5, kind: :defrost }, Cycle { from: 5, to: 7, kind: :clean }]
+}
+
+test "a door, a warm room or a power cut spoils its cycle" {
+  letter = each("D", "R", "X")
+  expect kinds(".C.C{letter}C.C", 0) == [:clean, :disturbed, :clean]
+}
+
+test "a defrost with the door open isn't a plain defrost" {
+  expect kinds(".C.HDC", 0) == [:disturbed]
+}
+
+test "cycles are recovering until the whole wait has passed" {
+  expect kinds(".CHC.C.C.C", 2) == [:defrost, :recovering, :clean, :clean]
+  expect kinds(".CHC.C.C.C", 3) == [:defrost, :recovering, :recovering, :clean]
+}

@@ -1,0 +1,44 @@
+// What a chamber's instruments record each minute, and what the console makes of one such reading.
+// This is all that the console knows about a fridge. It never looks inside the simulator.
+
+// Measurements are whole numbers, so that sums and comparisons are exact.
+pub type Deciwatts = Int where 0 <= it <= 50_000
+pub type Centidegrees = Int where -10_000 <= it <= 10_000
+
+pub data Reading {
+  power: Deciwatts,
+  cabinet: Centidegrees = 400,
+  // How much warmer the chamber is than it was set to be.
+  room_error: Centidegrees = 0,
+  is_door_open: Bool = false,
+}
+
+pub const compressor_threshold = 250
+pub const heater_threshold = 2000
+const room_error_limit = 50
+
+pub type Load = unpowered | idle | compressor | heater
+pub type Disturbance = door | power_cut | room
+
+// A fridge's electronics always draw a little, so a meter that reads zero has lost the mains.
+pub fn Reading.load(self) -> Load {
+  if @power >= heater_threshold { return :heater }
+  if @power >= compressor_threshold { return :compressor }
+  if @power > 0 { :idle } else { :unpowered }
+}
+
+pub fn Reading.disturbance(self) -> Disturbance? {
+  if @is_door_open { return :door }
+  if @load() == :unpowered { return :power_cut }
+  if @room_error.abs() > room_error_limit { :room } else { none }
+}
+
+// Whether this minute may be part of a steady measurement.
+pub fn Reading.is_calm(self) -> Bool {
+  claim result == (not @is_door_open and 0 < @power < 2000 and -50 <= @room_error <= 50)
+
+  @load() != :heater and @disturbance() is none
+}
+
+expect [0, 1, 249, 250, 1999, 2000].map(power => Reading { power }.load())
+  == [:unpowered, :idle, :idle, :compressor, :compressor, :heater]

@@ -1,0 +1,22 @@
+// Traces that are written by hand, for the tests of the rules.
+import ./reading { Reading }
+
+// Each letter is `minutes` of one thing: C is the compressor at 100 W, c is the compressor at 90 W,
+// a dot is idling at 2 W, H is the heater at 250 W, D is an open door, R is a warm room, and X is a
+// power cut.
+pub fn trace(letters: Str, minutes: Size = 1) -> List<Reading> {
+  letters.bytes.flat_map(letter => List.filled(minutes, reading_for(letter)))
+}
+
+fn reading_for(letter: u8) -> Reading {
+  match letter {
+    'C' => Reading { power: 1000 }
+    'c' => Reading { power: 900 }
+    '.' => Reading { power: 20 }
+    'H' => Reading { power: 2500 }
+    'D' => Reading { power: 20, is_door_open: true }
+    'R' => Reading { power: 20, room_error: 51 }
+    'X' => Reading { power: 0 }
+    else => panic("that letter stands for nothing")
+  }
+}
