@@ -1,0 +1,114 @@
+// Groups clean cycles into blocks, and compares successive blocks under the lab's criteria.
+import ./criteria { Criteria }
+import ./cycles { Cycle, are_cycles_of, is_calm_between, is_start }
+import ./reading { Reading }
+import ./stretch { Stretch, is_stretch_of, measure }
+
+pub data Block { stretch: Stretch, cycle_count: Size }
+
+// A block is whole cycles, with nothing amiss in it or in the recovery time before it.
+pub spec fn is_block_of(readings: [Reading], block: Block, criteria: Criteria) -> Bool {
+  (from, to) = (block.stretch.from, block.stretch.to)
+  is_start(readings, from)
+    and is_start(readings, to)
+    and is_calm_between(readings, max(0, from - criteria.recovery_hours * 60), to)
+    and to - from >= criteria.block_hours * 60
+    and block.cycle_count >= criteria.block_cycles
+    and is_stretch_of(readings, block.stretch)
+}
+
+// Each block begins where the one before it ends.
+pub spec fn are_blocks_of(readings: [Reading], blocks: [Block], criteria: Criteria) -> Bool {
+  (every block in blocks { is_block_of(readings, block, criteria) })
+    and every i in 1..blocks.size { blocks[i - 1].stretch.to == blocks[i].stretch.from }
+}
+
+// The shortest block whose last cycle is `cycles[end - 1]`, if the clean cycles go back that far.
+pub fn block_before(readings: [Reading], cycles: [Cycle], end: Size, criteria: Criteria) -> Block? {
+  require end <= cycles.size
+  proved require are_cycles_of(readings, cycles, criteria.recovery())
+  claim if result is some(block) {
+    is_block_of(readings, block, criteria)
+      and 1 <= block.cycle_count <= end
+      and block.stretch.from == cycles[end - block.cycle_count].from
+      and block.stretch.to == cycles[end - 1].to
+  }
+
+  for cycle_count in 1..=end {
+    invariant cycle_count == 1
+      or is_calm_between(readings, cycles[end - cycle_count + 1].from, cycles[end - 1].to)
+
+    first = cycles[end - cycle_count]
+    if first.kind != :clean { return none }
+    to = cycles[end - 1].to
+    if cycle_count >= criteria.block_cycles and to - first.from >= criteria.block_hours * 60 {
+      return Block { stretch: measure(readings, first.from, to), cycle_count }
+    }
+  }
+
+  none
+}
+
+// A full set of successive blocks that ends with `cycles[end - 1]`, oldest first.
+fn set_before(readings: [Reading], cycles: [Cycle], end: Size, criteria: Criteria) -> List<Block>? {
+  require end <= cycles.size
+  proved require are_cycles_of(readings, cycles, criteria.recovery())
+  claim if result is some(blocks) {
+    blocks.size == criteria.block_count and are_blocks_of(readings, blocks, criteria)
+  }
+
+  var blocks = List<Block>(), cycles_left = end
+  while blocks.size < criteria.block_count {
+    block = try block_before(readings, cycles, cycles_left, criteria)
+    cycles_left -= block.cycle_count
+    blocks.insert(0, block)
+  }
+
+  blocks
+}
+
+// This is the rule as the lab words it: there's a full set of blocks, and no block's mean power or
+// mean temperature is further above any other's than the criteria allow.
+pub spec fn are_in_agreement(blocks: [Block], criteria: Criteria) -> Bool {
+  blocks.size == criteria.block_count and every one in blocks {
+    every other in blocks {
+      (a, b) = (one.stretch, other.stretch)
+      a.energy * (b.to - b.from) * 1000 <= b.energy * (a.to - a.from) * (1000 + criteria.tolerance)
+        and a.cabinet_total * (b.to - b.from) - b.cabinet_total * (a.to - a.from)
+          <= criteria.drift * (a.to - a.from) * (b.to - b.from)
+    }
+  }
+}
+
+pub fn powers_agree(blocks: [Block], criteria: Criteria) -> Bool {
+  blocks.all(a => blocks.all(b => a.stretch.is_power_within(b.stretch, criteria.tolerance)))
+}
+
+pub fn temperatures_agree(blocks: [Block], criteria: Criteria) -> Bool {
+  blocks.all(a => blocks.all(b => a.stretch.is_warmth_within(b.stretch, criteria.drift)))
+}
+
+pub fn agree(blocks: [Block], criteria: Criteria) -> Bool {
+  claim result == are_in_agreement(blocks, criteria)
+
+  blocks.size == criteria.block_count
+    and powers_agree(blocks, criteria)
+    and temperatures_agree(blocks, criteria)
+}
+
+// The newest set of blocks that agree. Failing that, it's the newest set that doesn't, and it's
+// empty if there has never been a full set.
+pub fn best_set(readings: [Reading], cycles: [Cycle], criteria: Criteria) -> List<Block> {
+  proved require are_cycles_of(readings, cycles, criteria.recovery())
+  claim result.is_empty() or result.size == criteria.block_count
+  claim are_blocks_of(readings, result, criteria)
+
+  var newest = List<Block>()
+  for end in reverse 0..=cycles.size {
+    blocks = set_before(readings, cycles, end, criteria) else continue
+    if agree(blocks, criteria) { return blocks }
+    if newest.is_empty() { newest = blocks }
+  }
+
+  newest
+}

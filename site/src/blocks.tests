@@ -1,0 +1,67 @@
+import ./cycles { split }
+import ./traces { trace }
+
+// Each letter is half an hour, so "C." is a cycle of an hour.
+const hourly = Criteria { block_count: 2, block_hours: 2, block_cycles: 1, recovery_hours: 1 }
+
+fn best_in(letters: Str, criteria: Criteria) -> List<Block> {
+  readings = trace(letters, minutes: 30)
+  best_set(readings, split(readings, criteria.recovery()), criteria)
+}
+
+fn hours(blocks: [Block]) -> List<(Int, Int)> {
+  blocks.map(block => (block.stretch.from / 60, block.stretch.to / 60))
+}
+
+fn flat_block(power: Int, minutes: Size, cabinet: Int = 400) -> Block {
+  stretch = Stretch {
+    from: 0,
+    to: minutes,
+    energy: power * minutes,
+    cabinet_total: cabinet * minutes,
+  }
+
+  Block { stretch, cycle_count: 1 }
+}
+
+test "there's no set until its last cycle has ended" {
+  expect best_in("..C.C.C.C.", hourly).is_empty()
+  expect hours(best_in("..C.C.C.C.C", hourly)) == [(1, 3), (3, 5)]
+}
+
+test "a block meets both the hours and the count of cycles" {
+  blocks = best_in("..C.C.C.C.C.C.C.C", Criteria { ..hourly, block_cycles: 3 })
+  expect hours(blocks) == [(2, 5), (5, 8)]
+  expect blocks.map(block => block.cycle_count) == [3, 3]
+}
+
+test "a set never reaches across a defrost or a disturbance" {
+  letter = each("H", "D", "R", "X")
+  expect best_in("..C.C.C.C{letter}C.C.C.C.C", hourly).is_empty()
+  expect hours(best_in("..C.C.C.C{letter}C.C.C.C.C.C", hourly)) == [(6, 8), (8, 10)]
+}
+
+test "an older set that agrees is preferred to a newer one that doesn't" {
+  expect hours(best_in("..C.C.C.C.C.c.c.C", hourly)) == [(2, 4), (4, 6)]
+}
+
+test "the newest set is shown while none agrees" {
+  blocks = best_in("..C.C.C.c.c.C", hourly)
+  expect hours(blocks) == [(2, 4), (4, 6)] and not agree(blocks, hourly)
+}
+
+test "blocks of different lengths agree at exactly the tolerance, and not beyond it" {
+  expect agree([flat_block(1015, 130), flat_block(1000, 170)], hourly)
+  expect not agree([flat_block(1016, 130), flat_block(1000, 170)], hourly)
+  expect not agree([flat_block(1000, 130), flat_block(1016, 170)], hourly)
+}
+
+test "blocks don't agree while the cabinet is still cooling" {
+  expect agree([flat_block(1000, 130, cabinet: 420), flat_block(1000, 170)], hourly)
+  expect not agree([flat_block(1000, 130, cabinet: 421), flat_block(1000, 170)], hourly)
+}
+
+test "a slow slide fails, though each block is close to the next" {
+  blocks = [1020, 1010, 1000].map(power => flat_block(power, 120))
+  expect not agree(blocks, Criteria { ..hourly, block_count: 3 })
+}

@@ -1,0 +1,24 @@
+// The lab's own criteria for calling a fridge steady. They're made up, and follow no standard.
+
+pub type BlockCount = Int where 2 <= it <= 5
+pub type BlockHours = Int where 1 <= it <= 8
+pub type BlockCycles = Int where 1 <= it <= 6
+pub type TenthsOfPercent = Int where 1 <= it <= 100
+pub type Drift = Int where 5 <= it <= 100
+pub type RecoveryHours = Int where 1 <= it <= 6
+
+pub data Criteria {
+  // How many successive blocks have to agree.
+  block_count: BlockCount = 3,
+  // A block is the fewest whole cycles that meet both of these minimums.
+  block_hours: BlockHours = 3,
+  block_cycles: BlockCycles = 3,
+  // How far the hungriest block's mean power may be above the thriftiest's.
+  tolerance: TenthsOfPercent = 15,
+  // How far apart the blocks' mean cabinet temperatures may be, in hundredths of a degree.
+  drift: Drift = 20,
+  // How long to wait after a defrost or a disturbance before a cycle can count.
+  recovery_hours: RecoveryHours = 3,
+}
+
+pub fn Criteria.recovery(self) -> Size { @recovery_hours * 60 }
