@@ -1,8 +1,5 @@
 import ./cycles { split }
-import ./traces { trace }
-
-// Each letter is half an hour, so "C." is a cycle of an hour.
-const hourly = Criteria { block_count: 2, block_hours: 2, block_cycles: 1, recovery_hours: 1 }
+import ./traces { hourly, trace }
 
 fn best_in(letters: Str, criteria: Criteria) -> List<Block> {
   readings = trace(letters, minutes: 30)

@@ -1,5 +1,11 @@
 // Traces that are written by hand, for the tests of the rules.
+import ./criteria { Criteria }
 import ./reading { Reading }
+
+// These suit a trace in which each letter is half an hour, so that "C." is a cycle of an hour.
+pub const hourly = Criteria { block_count: 2, block_hours: 2, block_cycles: 1, recovery_hours: 1 }
+
+pub fn is_near(a: F64, b: F64) -> Bool { (a - b).abs() < 0.000001 }
 
 // Each letter is `minutes` of one thing: C is the compressor at 100 W, c is the compressor at 90 W,
 // a dot is idling at 2 W, H is the heater at 250 W, D is an open door, R is a warm room, and X is a

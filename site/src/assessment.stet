@@ -1,0 +1,91 @@
+// All that the console makes of a trace, and the yearly figure that follows from it.
+import ./blocks { Block, are_blocks_of, are_in_agreement }
+import ./criteria { Criteria }
+import ./cycles { Cycle }
+import ./defrosts { Defrost, are_defrosts_of }
+import ./reading { Reading }
+import ./stretch { Stretch, is_stretch_of, measure }
+
+pub data Assessment {
+  cycles: List<Cycle> = [],
+  blocks: List<Block> = [],
+  // The blocks taken together, which is the steady measurement.
+  steady: Stretch? = none,
+  defrosts: List<Defrost> = [],
+}
+
+pub spec fn is_assessment_of(readings: [Reading], found: Assessment, criteria: Criteria) -> Bool {
+  are_blocks_of(readings, found.blocks, criteria)
+    and are_defrosts_of(readings, found.defrosts, criteria)
+    and match found.steady {
+      none => found.blocks.is_empty()
+      some(steady) => found.blocks.size == criteria.block_count
+        and steady.from == found.blocks[0].stretch.from
+        and steady.to == found.blocks[found.blocks.size - 1].stretch.to
+        and is_stretch_of(readings, steady)
+    }
+}
+
+pub fn assess(readings: [Reading], criteria: Criteria) -> Assessment {
+  claim is_assessment_of(readings, result, criteria)
+
+  // The brief's first rule, in terms of the raw readings and with none of the console's helpers.
+  claim if result.steady is some(steady) {
+    (every minute in steady.from..steady.to {
+      not readings[minute].is_door_open and readings[minute].power < 2000
+    })
+      and every edge in [steady.from, steady.to] {
+        readings[edge - 1].power < 250 <= readings[edge].power
+      }
+  }
+
+  found = cycles.split(readings, criteria.recovery())
+  best = blocks.best_set(readings, found, criteria)
+  steady = span_of(readings, best, criteria)
+  Assessment {
+    cycles: found,
+    blocks: best,
+    steady,
+    defrosts: defrosts.find(readings, found, steady, criteria),
+  }
+}
+
+fn span_of(readings: [Reading], set: [Block], criteria: Criteria) -> Stretch? {
+  proved require are_blocks_of(readings, set, criteria)
+
+  first = try set.first()
+  measure(readings, first.stretch.from, set[set.size - 1].stretch.to)
+}
+
+pub fn Assessment.counted_defrosts(self) -> List<Defrost> {
+  @defrosts.filter(defrost => defrost.standing == :counted)
+}
+
+pub fn Assessment.is_complete(self, criteria: Criteria) -> Bool {
+  claim result
+    == (are_in_agreement(@blocks, criteria) and any it in @defrosts { it.standing == :counted })
+
+  blocks.agree(@blocks, criteria) and @defrosts.any(defrost => defrost.standing == :counted)
+}
+
+// A yearly figure in its two parts. A test only sees a defrost or two, which says little about how
+// often they come, so `defrost_hours` is the average interval that the maker declares.
+pub data Estimate { steady_watts: F64, defrost_cost: F64?, defrost_hours: F64 }
+
+pub fn Assessment.estimate(self, defrost_hours: F64) -> Estimate? {
+  steady = try @steady
+  counted = @counted_defrosts()
+  defrost_cost: F64? = if counted.is_empty() {
+    none
+  } else {
+    counted.sum(defrost => defrost.cost(steady)) / F64(counted.size)
+  }
+
+  Estimate { steady_watts: steady.watts(), defrost_cost, defrost_hours }
+}
+
+pub fn yearly_kwh(watts: F64) -> F64 { watts * 24.0 * 365.0 / 1000.0 }
+
+pub fn Estimate.steady_kwh(self) -> F64 { yearly_kwh(@steady_watts) }
+pub fn Estimate.defrost_kwh(self) -> F64 { yearly_kwh((@defrost_cost else 0.0) / @defrost_hours) }
+pub fn Estimate.kwh(self) -> F64 { @steady_kwh() + @defrost_kwh() }
