@@ -1,0 +1,109 @@
+// One energy test as the console runs it, from the first reading to the report. It's called a trial
+// here because `test` is a word of the language.
+import ./assessment { Assessment, Estimate, assess, is_assessment_of, yearly_kwh }
+import ./blocks { are_in_agreement }
+import ./criteria { Criteria }
+import ./cycles
+import ./reading { Reading }
+import ./stretch
+
+// A fridge that hasn't settled in a week has to make way for the next.
+pub const longest_minutes = 7 * 24 * 60
+
+pub type State = running | finished | ended_early | timed_out
+
+// What a reported figure rests on, from the weakest to the strongest.
+pub type Basis = meter | unsettled_blocks | no_defrost | complete
+
+pub data Figure { kwh: F64, basis: Basis }
+
+// The figure that the blocks gave from this minute on. It's none while there's no set of them.
+data Revision { minute: Size, figure: Figure? }
+
+pub type Trial {
+  pub readonly criteria: Criteria,
+  pub readonly defrost_hours: F64,
+  pub readonly readings: List<Reading> = [],
+  pub readonly assessment: Assessment = Assessment {},
+  pub readonly state: State = :running,
+  revisions: List<Revision> = [],
+}
+  // The intervals that the page shows are always true of the readings, under the criteria in force.
+  claim is_assessment_of(@readings, @assessment, @criteria)
+  // A test is finished if its blocks agree and a defrost has been costed, and never otherwise.
+  claim (@state == :finished)
+    == (are_in_agreement(@assessment.blocks, @criteria)
+      and any defrost in @assessment.defrosts { defrost.standing == :counted })
+
+pub fn Trial.new(criteria: Criteria, defrost_hours: F64) -> Trial {
+  Trial { criteria, defrost_hours }
+}
+
+pub fn Trial.minutes(self) -> Size { @readings.size }
+pub fn Trial.is_running(self) -> Bool { @state == :running }
+pub fn Trial.is_steady(self) -> Bool { blocks.agree(@assessment.blocks, @criteria) }
+pub fn Trial.estimate(self) -> Estimate? { @assessment.estimate(@defrost_hours) }
+
+pub fn Trial.record(edit self, reading: Reading) {
+  claim if old @state != :running { identical(self, old self) }
+  claim if old @state == :running { @readings == old @readings + [reading] }
+
+  if not @is_running() { return }
+  @readings.push(reading)
+
+  // Only the end of a cycle can change the assessment.
+  if cycles.is_start(@readings, @readings.size - 1) { @review(@criteria) }
+  if @is_running() and @readings.size >= longest_minutes { @state = :timed_out }
+}
+
+// Judges the whole trace afresh by these criteria. A test that's over keeps those that it had.
+pub fn Trial.review(edit self, take criteria: Criteria) {
+  claim if old @state != :running { identical(self, old self) }
+  claim if old @state == :running { @criteria == criteria and @readings == old @readings }
+
+  if not @is_running() { return }
+  @criteria = criteria
+  @assessment = assess(@readings, criteria)
+  if @assessment.is_complete(criteria) { @state = :finished }
+  @revisions.push(Revision { minute: @minutes(), figure: @figure_from_blocks() })
+}
+
+pub fn Trial.end_early(edit self) {
+  claim @state == if old @state == :running { :ended_early } else { old @state }
+  claim identical(self, Trial { ..old self, state: @state })
+
+  if @is_running() { @state = :ended_early }
+}
+
+fn Trial.figure_from_blocks(self) -> Figure? {
+  estimate = try @estimate()
+  basis: Basis = if not @is_steady() {
+    :unsettled_blocks
+  } else if estimate.defrost_cost is none {
+    :no_defrost
+  } else {
+    :complete
+  }
+
+  Figure { kwh: estimate.kwh(), basis }
+}
+
+// What the console would have reported if the test had been ended after this many minutes. With no
+// blocks to go on, all that it can offer is the meter's average.
+pub fn Trial.figure_at(self, minute: Size) -> Figure? {
+  require minute <= @readings.size
+
+  revision = @revisions.last_where(it => it.minute <= minute)
+  if revision?.figure is some(figure) { return figure }
+  Figure { kwh: try @meter_kwh_at(minute), basis: :meter }
+}
+
+pub fn Trial.figure(self) -> Figure? { @figure_at(@minutes()) }
+
+// All the energy so far divided by all the time, with the pull-down and everything else left in.
+pub fn Trial.meter_kwh_at(self, minute: Size) -> F64? {
+  require minute <= @readings.size
+
+  if minute == 0 { return none }
+  yearly_kwh(stretch.measure(@readings, 0, minute).watts())
+}

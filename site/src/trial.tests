@@ -1,0 +1,71 @@
+import sim
+import ./traces { hourly, is_near, trace }
+
+fn trial_of(letters: Str, criteria: Criteria = hourly) -> Trial {
+  var trial = Trial(criteria, 20.0)
+  for reading in trace(letters, minutes: 30) { trial.record(reading) }
+  trial
+}
+
+test "a test finishes in the minute that its defrost's recovery ends, and records no more" {
+  trial = trial_of("..C.C.C.C.C.HCC.C.C.C.")
+  expect trial.state == :finished and trial.minutes() == 481
+}
+
+test "the figure at each earlier minute rests on what was known by then" {
+  trial = trial_of("..C.C.C.c.C.C.C.C.C.HCC.C")
+  expect trial.figure_at(0) is none
+  expect [300, 301, 540, 541, 720, 721].map(minute => trial.figure_at(minute)?.basis)
+    == [:meter, :unsettled_blocks, :unsettled_blocks, :no_defrost, :no_defrost, :complete]
+
+  // The first 90 minutes are an hour at 2 W and half an hour at 100 W.
+  expect is_near(trial.figure_at(90)?.kwh else 0.0, 104.0 / 3.0 * 8.76)
+  expect is_near(trial.figure_at(301)?.kwh else 0.0, 49.75 * 8.76)
+  expect is_near(trial.figure()?.kwh else 0.0, 57.2 * 8.76)
+}
+
+test "looser criteria can finish a test at once, and stricter ones can't reopen it" {
+  var trial = trial_of("..C.C.C.c.C.HC.C", criteria: Criteria { ..hourly, tolerance: 30 })
+  expect trial.is_running()
+  trial.review(Criteria { ..hourly, tolerance: 60 })
+  expect trial.state == :finished
+  trial.review(hourly)
+  trial.end_early()
+  expect trial.state == :finished and trial.criteria.tolerance == 60
+}
+
+test "stricter criteria take back blocks that had agreed" {
+  var trial = trial_of("..C.C.C.C.C")
+  expect trial.is_steady()
+  trial.review(Criteria { ..hourly, block_count: 3 })
+  expect not trial.is_steady() and trial.figure()?.basis == :meter
+  expect trial.figure_at(301)?.basis == :no_defrost
+}
+
+test "a fridge that never cycles times out after a week, and isn't called finished" {
+  trial = trial_of("C".repeat(400))
+  expect trial.state == :timed_out and trial.minutes() == 10_080
+}
+
+type Piece = cycle | thrifty_cycle | long_cycle | defrost | door | power_cut
+
+table letters_of(piece: Piece) -> Str {
+  :cycle         => "C.C."
+  :thrifty_cycle => "c."
+  :long_cycle    => "CC.."
+  :defrost       => "HC."
+  :door          => "D"
+  :power_cut     => "X"
+}
+
+test "ending a test early reports just what its history says it would have" (pieces: List<Piece>) {
+  letters = pieces.map(piece => Text(letters_of(piece))).join("")
+  whole = trial_of(letters)
+  cut_at = Sim.below(whole.minutes() / 30 + 1)
+  var stopped = trial_of(letters[..cut_at])
+  stopped.end_early()
+  expect stopped.figure() == whole.figure_at(stopped.minutes())
+
+  // Reviewing only at the end of a cycle misses nothing.
+  expect whole.assessment == assess(whole.readings, hourly)
+}
