@@ -12,7 +12,7 @@ pub data Criteria {
   block_count: BlockCount = 3,
   // A block is the fewest whole cycles that meet both of these minimums.
   block_hours: BlockHours = 3,
-  block_cycles: BlockCycles = 3,
+  block_cycles: BlockCycles = 2,
   // How far the hungriest block's mean power may be above the thriftiest's.
   tolerance: TenthsOfPercent = 15,
   // How far apart the blocks' mean cabinet temperatures may be, in hundredths of a degree.
