@@ -1,0 +1,49 @@
+// One fridge's stay in a chamber. This is where the simulator meets the console: the rig makes the
+// readings, and the trial is given nothing else.
+import ./assessment { yearly_kwh }
+import ./criteria { Criteria }
+import ./fridge
+import ./models { Setup, Unit }
+import ./rig { Rig, Upset }
+import ./trial { Trial }
+
+pub type Job {
+  pub readonly chamber: Size,
+  pub readonly rig: Rig,
+  pub readonly trial: Trial,
+  pub readonly true_kwh: F64,
+}
+
+pub fn Job.new(unit: Unit, chamber: Size, setup: Setup, criteria: Criteria) -> Job {
+  Job {
+    chamber,
+    rig: Rig(unit, setup),
+    trial: Trial(criteria, unit.model.defrost_hours),
+    true_kwh: yearly_kwh(fridge.true_watts(unit, setup)),
+  }
+}
+
+pub fn Job.unit(self) -> Unit { @rig.fridge.unit }
+pub fn Job.title(self) -> Text { "#{@unit().number} {@unit().model.title}" }
+
+pub fn Job.run(edit self) {
+  if @trial.is_running() { @trial.record(@rig.run()) }
+}
+
+pub fn Job.upset(edit self, upset: Upset) {
+  if @trial.is_running() { @rig.upset(upset) }
+}
+
+pub fn Job.review(edit self, criteria: Criteria) { @trial.review(criteria) }
+pub fn Job.end_early(edit self) { @trial.end_early() }
+
+// How far a figure is above the truth, in percent.
+pub fn Job.error_of(self, kwh: F64) -> F64 { (kwh / @true_kwh - 1.0) * 100.0 }
+
+// The error in what would have been reported after this many minutes, if the test ran that long.
+pub fn Job.error_at(self, minute: Size) -> F64? {
+  if minute > @trial.minutes() { return none }
+  @error_of((try @trial.figure_at(minute)).kwh)
+}
+
+pub fn Job.error(self) -> F64? { @error_at(@trial.minutes()) }
