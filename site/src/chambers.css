@@ -1,0 +1,52 @@
+.chambers { display: grid; grid-template-columns: repeat(6, minmax(0, 1fr)); gap: 10px }
+
+.chamber {
+  display: grid;
+  grid-template-columns: 72px minmax(0, 1fr);
+  gap: 6px 10px;
+  padding: 10px;
+  border: 1px solid var(--border);
+  border-radius: 12px;
+  background: var(--card);
+  text-align: start;
+  white-space: nowrap;
+}
+.chamber:hover { border-color: var(--input) }
+.chamber[aria-pressed="true"] { border-color: var(--ring); box-shadow: 0 0 0 2px var(--ring) }
+
+.name, .sparkline, .stage { grid-column: 1 / -1 }
+.name { overflow: hidden; font-weight: 600; text-overflow: ellipsis }
+.numeral {
+  display: inline-block;
+  width: 20px;
+  margin-inline-end: 7px;
+  border-radius: 5px;
+  background: var(--foreground);
+  color: var(--card);
+  font-size: 12px;
+  line-height: 20px;
+  text-align: center;
+}
+
+.room {
+  display: block;
+  padding: 4px 2px 2px;
+  border-radius: 8px;
+  background: light-dark(#e3eef4, #22323d);
+  transition: background 0.3s, filter 0.3s;
+}
+.room.warm { background: light-dark(#fcd5b4, #6b3415) }
+.room.unlit { filter: brightness(0.45) }
+
+.instruments { display: grid; align-content: center; color: var(--muted-foreground); font-size: 12.5px; line-height: 1.35 }
+.instruments b { color: var(--foreground); font-size: 20px; line-height: 1.2 }
+
+.sparkline { width: 100%; height: 30px }
+.stage { font-size: 12.5px }
+
+@media (max-width: 1120px) { .chambers { grid-template-columns: repeat(3, minmax(0, 1fr)) } }
+
+/* On a phone the row scrolls sideways, so that the chart isn't pushed far down the page. */
+@media (max-width: 620px) {
+  .chambers { grid-template-columns: repeat(6, 184px); overflow-x: auto; margin: -3px; padding: 3px 3px 8px }
+}

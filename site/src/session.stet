@@ -1,0 +1,49 @@
+// The lab that's on screen, its clock, and which test the engineer is looking at.
+import ./lab { Lab }
+
+const fridge_count = 48
+const first_seed = 7
+
+pub table Speed | label: Str | minutes_a_second: F64 {
+  slow          | "5 min/s"  | 5.0
+  usual         | "20 min/s" | 20.0
+  fast          | "2 h/s"    | 120.0
+  fastest       | "8 h/s"    | 480.0
+}
+
+// The engineer arrives partway through the work, so that the chambers are at different stages.
+pub fn opening_lab(seed: Int = first_seed) -> Lab {
+  var opened = Lab(seed, fridge_count, stagger: 7 * 60)
+  opened.advance(57 * 60)
+  opened
+}
+
+pub var current = opening_lab()
+pub var selected: Size = longest_running(@current)
+pub var speed = Speed.usual
+pub var is_playing = true
+
+fn longest_running(opened: Lab) -> Size {
+  opened.jobs.find_where(job => job.trial.is_running()) else 0
+}
+
+task run_clock {
+  run while @is_playing and not @current.is_done()
+
+  var last_frame = await Window.next_frame(), minutes_owed = 0.0
+  loop {
+    now = await Window.next_frame()
+
+    // A hidden tab gets no frames, so a long gap counts as a short one.
+    minutes_owed += min(now - last_frame, 250.0) / 1000.0 * @speed.minutes_a_second
+    last_frame = now
+    minutes = minutes_owed.floor().to_int() else panic("the gap is limited")
+    minutes_owed -= F64(minutes)
+    if minutes > 0 { @current.advance(minutes) }
+  }
+}
+
+pub fn play_or_pause() { @is_playing = not @is_playing }
+pub fn set_speed(chosen: Speed) { @speed = chosen }
+pub fn skip_an_hour() { @current.advance(60) }
+pub fn select(job: Size) { @selected = job }

@@ -1,0 +1,54 @@
+// How far a test has got, in the few words that fit on a badge.
+import ./reading { Reading }
+import ./trial { Trial }
+
+pub table Stage    | label: Str                | tone: Literal {
+  pulling_down     | "Pulling down"            | "quiet"
+  gathering        | "Gathering cycles"        | "quiet"
+  settling         | "Settling"                | "warning"
+  awaiting_defrost | "Steady, needs a defrost" | "primary"
+  costing_defrost  | "Costing a defrost"       | "primary"
+  finished         | "Finished"                | "success"
+  ended_early      | "Ended early"             | "danger"
+  timed_out        | "Timed out"               | "danger"
+}
+
+pub fn of(trial: Trial) -> Stage {
+  // The page never says "Finished" of a test whose blocks don't agree.
+  claim (result == :finished) == (trial.state == :finished)
+  claim if result is :finished | :awaiting_defrost | :costing_defrost { trial.is_steady() }
+
+  match trial.state {
+    :finished => :finished
+    :ended_early => :ended_early
+    :timed_out => :timed_out
+    :running if trial.assessment.cycles.is_empty() => :pulling_down
+    :running if trial.assessment.blocks.is_empty() => :gathering
+    :running if not trial.is_steady() => :settling
+    :running if is_in_defrost(trial) => :costing_defrost
+    :running => :awaiting_defrost
+  }
+}
+
+// A defrost isn't in the assessment until its cycle has ended.
+fn is_in_defrost(trial: Trial) -> Bool {
+  cycle_start = trial.assessment.cycles.last()?.to else 0
+  trial.readings[cycle_start..].any(reading => reading.load() == :heater)
+    or trial.assessment.defrosts.last()?.standing == :recovering
+}
+
+pub table disturbance_name(disturbance: reading.Disturbance) -> Str {
+  :door      => "Door open"
+  :power_cut => "Power cut"
+  :room      => "Room too warm"
+}
+
+// What's going on in a chamber, as its instruments have it.
+pub fn activity(now: Reading) -> Str {
+  if now.disturbance() is some(disturbance) { return disturbance_name(disturbance) }
+  match now.load() {
+    :compressor => "Cooling"
+    :heater => "Defrosting"
+    :idle | :unpowered => "Resting"
+  }
+}

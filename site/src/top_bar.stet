@@ -1,0 +1,37 @@
+// The page's title, and the controls for the whole lab.
+import icons { Icon }
+import ./session { Speed }
+import ./words
+
+pub view TopBar() {
+  <header class="top-bar">
+    <hgroup>
+      <h1>"When the Fridge Has Settled"</h1>
+      <p>"Each test runs until its cycles agree. Pick a chamber, upset it, or stop it too soon."</p>
+    </hgroup>
+    <div class="row">
+      <b class="lab-time">{words.lab_time(session.current.minutes)}</b>
+      <ClockControls/>
+    </div>
+  </header>
+}
+
+view ClockControls() {
+  live is_done = session.current.is_done()
+
+  <button class="play primary" disabled={@is_done} on.click={session.play_or_pause()}>
+    if session.is_playing {
+      <Icon name={icons.pause}/>"Pause"
+    } else {
+      <Icon name={icons.play}/>"Run"
+    }
+  </button>
+  <button disabled={@is_done} on.click={session.skip_an_hour()}>"+1 h"</button>
+  <div class="segmented" role="group" aria-label="Speed">
+    for speed in Speed.all {
+      <button aria-pressed={session.speed == speed} on.click={session.set_speed(speed)}>
+        {speed.label}
+      </button>
+    }
+  </div>
+}

@@ -1,0 +1,17 @@
+// How the page writes times and quantities.
+
+// A time since a test began, such as "31:05".
+pub fn elapsed(minutes: Int) -> Text { "{minutes / 60}:{(minutes % 60).zero_pad(2)}" }
+
+pub fn duration(minutes: Int) -> Text {
+  if minutes < 60 { return "{minutes} min" }
+  if minutes % 60 == 0 { "{minutes / 60} h" } else { "{minutes / 60} h {minutes % 60} min" }
+}
+
+pub fn lab_time(minutes: Int) -> Text {
+  "Day {minutes / 1440 + 1}, {(minutes / 60 % 24).zero_pad(2)}:{(minutes % 60).zero_pad(2)}"
+}
+
+expect [5, 60, 1865].map(elapsed) == ["0:05", "1:00", "31:05"]
+expect [5, 60, 1865].map(duration) == ["5 min", "1 h", "31 h 5 min"]
+expect [0, 1439, 1505].map(lab_time) == ["Day 1, 00:00", "Day 1, 23:59", "Day 2, 01:05"]
