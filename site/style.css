@@ -4,15 +4,41 @@
 
 :root {
   --font-size: 14px;
-  --compressor: light-dark(#2389c4, #56b6ee);
-  --heater: light-dark(#e8620f, #ff9147);
-  --used: light-dark(#168a5c, #43cf94);
-  --unsure: light-dark(#b7790a, #edb84a);
-  --upset: light-dark(#c7366f, #ff7aa8);
-  --cabinet: light-dark(#6f54c9, #b09cf7);
+  --desk: #eef3f6;
+  --room: #e3eef4;
+  --warm-room: #fcd5b4;
+  --compressor: #2389c4;
+  --heater: #e8620f;
+  --used: #11794f;
+  --unsure: #a06a06;
+  --upset: #c7366f;
+  --cabinet: #6f54c9;
+  background: var(--desk);
 }
 
-body { background: light-dark(#f0f4f7, #0d1318); font-variant-numeric: tabular-nums }
+@media (prefers-color-scheme: dark) {
+  :root {
+    --desk: #0b1014;
+    --room: #2b3e4b;
+    --warm-room: #6b3415;
+    --compressor: #56b6ee;
+    --heater: #ff9147;
+    --used: #43cf94;
+    --unsure: #edb84a;
+    --upset: #ff7aa8;
+    --cabinet: #b09cf7;
+  }
+}
+
+body { background: none; font-variant-numeric: tabular-nums }
+
+.panel { min-width: 0; padding: 14px 16px; border: 1px solid var(--border); border-radius: 12px; background: var(--card) }
+.panel > header { display: flex; flex-wrap: wrap; align-items: center; gap: 6px 12px; margin-bottom: 10px }
+.panel h2 { font-size: 17px }
+.panel h3 { font-size: 14px }
+
+/* A chart's viewBox stretches minutes and watts by different amounts, which mustn't reach its lines. */
+svg[preserveAspectRatio="none"] * { vector-effect: non-scaling-stroke }
 
 .console { display: grid; grid-template-columns: minmax(0, 1fr); gap: 14px; max-width: 1560px; margin: 0 auto; padding: 14px 20px 40px }
 

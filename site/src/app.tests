@@ -23,7 +23,7 @@ test "each chamber shows its own fridge and its latest reading" {
   for index, chamber in lab.chambers {
     job = lab.jobs[chamber.job else panic("every chamber is loaded")]
     card = ".chamber:nth-child({index + 1})"
-    expect text_of(tab, "{card} .name").ends_with("#{job.unit().number} {job.unit().model.title}")
+    expect text_of(tab, "{card} .name").ends_with("{job.unit().model.title} #{job.unit().number}")
     if not job.trial.is_running() { continue }
     reading = job.trial.readings[job.trial.minutes() - 1]
     expect text_of(tab, "{card} .watts") == "{(reading.power + 5) / 10} W"

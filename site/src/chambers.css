@@ -32,16 +32,16 @@
   display: block;
   padding: 4px 2px 2px;
   border-radius: 8px;
-  background: light-dark(#e3eef4, #22323d);
+  background: var(--room);
   transition: background 0.3s, filter 0.3s;
 }
-.room.warm { background: light-dark(#fcd5b4, #6b3415) }
+.room.warm { background: var(--warm-room) }
 .room.unlit { filter: brightness(0.45) }
 
 .instruments { display: grid; align-content: center; color: var(--muted-foreground); font-size: 12.5px; line-height: 1.35 }
 .instruments b { color: var(--foreground); font-size: 20px; line-height: 1.2 }
 
-.sparkline { width: 100%; height: 30px }
+.sparkline { width: 100%; height: 24px }
 .stage { font-size: 12.5px }
 
 @media (max-width: 1120px) { .chambers { grid-template-columns: repeat(3, minmax(0, 1fr)) } }

@@ -24,7 +24,7 @@ pub fn Job.new(unit: Unit, chamber: Size, setup: Setup, criteria: Criteria) -> J
 }
 
 pub fn Job.unit(self) -> Unit { @rig.fridge.unit }
-pub fn Job.title(self) -> Text { "#{@unit().number} {@unit().model.title}" }
+pub fn Job.title(self) -> Text { "{@unit().model.title} #{@unit().number}" }
 
 pub fn Job.run(edit self) {
   if @trial.is_running() { @trial.record(@rig.run()) }

@@ -1,5 +1,6 @@
 // What the page tests share.
 import test_tabs { BrowserTab, css, open_tab }
+import ./reading { Reading }
 
 // The page with its clock stopped, so that it shows just what `session.opening_lab()` holds.
 pub fn paused_page() -> BrowserTab {
@@ -15,4 +16,24 @@ pub fn text_of(tab: BrowserTab, selector: Str) -> Text {
 
 pub fn skip_hours(tab: BrowserTab, hours: Int) {
   for _ in 0..hours { tab.click("+1 h") }
+}
+
+// Numbers them from 1, as the page does.
+pub fn pick_chamber(tab: BrowserTab, number: Int) { tab.click(css(".chamber:nth-child({number})")) }
+
+// One attribute of each element that the selector matches, in order. They have to be siblings.
+pub fn attributes(tab: BrowserTab, selector: Str, name: Str) -> List<Text> {
+  List.filled_by(tab.count(css(selector)), index => {
+    tab.attribute(css("{selector}:nth-child({index + 1} of {selector})"), name) else ""
+  })
+}
+
+// The minutes at which the compressor starts, worked out without the console's help.
+pub fn starts_in(readings: [Reading]) -> List<Int> {
+  var starts = List<Int>()
+  for minute in 1..readings.size {
+    if readings[minute - 1].power < 250 <= readings[minute].power < 2000 { starts.push(minute) }
+  }
+
+  starts
 }

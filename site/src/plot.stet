@@ -1,6 +1,7 @@
 // Turns readings into SVG paths. A path's x is in minutes, and its y is the negative of the value
 // that it shows, so a viewBox does all of the scaling.
-import ./reading { Reading }
+import ./reading { Disturbance, Reading }
+import ./trial { Trial }
 
 // The minutes that a chart shows. They may go on past the last reading.
 pub data Span { from: Int, to: Int } where 0 <= from < to
@@ -10,6 +11,33 @@ pub fn Span.minutes(self) -> Int { @to - @from }
 // The last `minutes` up to `end`, or the first `minutes` if there haven't been that many.
 pub fn latest(minutes: Int, end: Int) -> Span {
   Span { from: max(0, end - minutes), to: max(minutes, end) }
+}
+
+// How far across the chart a minute is, in percent.
+pub fn Span.percent_at(self, minute: Int) -> F64 { F64(minute - @from) * 100.0 / F64(@minutes()) }
+
+// The whole hours to label, of which there are at most nine.
+pub fn Span.hours(self) -> List<Int> {
+  step = [1, 2, 3, 6, 12].first_where(hours => @minutes() <= hours * 60 * 8) else 24
+  var hours = List<Int>()
+  for count in @from.ceil_div(step * 60)..=@to / (step * 60) { hours.push(count * step) }
+  hours
+}
+
+pub table Zoom | label: Str {
+  whole        | "Whole test"
+  recent       | "Last 12 h"
+  blocks       | "Blocks"
+}
+
+pub fn span_for(trial: Trial, zoom: Zoom) -> Span {
+  if zoom == :recent { return latest(12 * 60, trial.minutes()) }
+  if zoom == :blocks and trial.assessment.steady is some(steady) {
+    return Span { from: max(0, steady.from - 60), to: steady.to + 60 }
+  }
+
+  // The chart grows three hours at a time, so that it holds still to be read.
+  Span { from: 0, to: max(12 * 60, (trial.minutes() / 180 + 1) * 180) }
 }
 
 // The height of a power chart, in watts, which leaves room for the heater.
@@ -29,4 +57,39 @@ pub fn power_area(readings: [Reading], span: Span, is_heater: Bool) -> Text {
   }
 
   path + "H{end}V0Z"
+}
+
+// The whole degrees between which the cabinet stays.
+pub fn degree_range(readings: [Reading], span: Span) -> (Int, Int) {
+  shown = readings[span.from..min(span.to, readings.size)]
+  low = (shown.min_by(reading => reading.cabinet)?.cabinet else 0).floor_div(100)
+  high = (shown.max_by(reading => reading.cabinet)?.cabinet else 2500).floor_div(100) + 1
+  (low, high)
+}
+
+// The points of a polyline, in hundredths of a degree.
+pub fn cabinet_line(readings: [Reading], span: Span) -> Text {
+  var points = ""
+  for minute in span.from..min(span.to, readings.size) by span.minutes() / 720 + 1 {
+    points.add("{minute},{-readings[minute].cabinet} ")
+  }
+
+  points
+}
+
+pub data Episode { disturbance: Disturbance, from: Int, to: Int }
+
+// Each unbroken run of minutes with the same disturbance.
+pub fn episodes(readings: [Reading]) -> List<Episode> {
+  var found = List<Episode>()
+  for minute, reading in readings {
+    disturbance = reading.disturbance() else continue
+    if minute > 0 and readings[minute - 1].disturbance() == disturbance {
+      found[found.size - 1].to += 1
+    } else {
+      found.push(Episode { disturbance, from: minute, to: minute + 1 })
+    }
+  }
+
+  found
 }

@@ -11,3 +11,20 @@ test "a span keeps its width while a test is young" {
   expect latest(720, 100) == Span { from: 0, to: 720 }
   expect latest(720, 1000) == Span { from: 280, to: 1000 }
 }
+
+test "the hours on the axis are round, and inside the span" {
+  expect Span { from: 130, to: 850 }.hours() == [4, 6, 8, 10, 12, 14]
+  expect Span { from: 0, to: 3000 }.hours() == [0, 12, 24, 36, 48]
+  expect Span { from: 0, to: 10_260 }.hours().size == 8
+}
+
+test "the temperature's range and line cover only the span" {
+  readings = [2500, 410, -20, 399, 900].map(cabinet => Reading { power: 20, cabinet })
+  expect degree_range(readings, Span { from: 1, to: 4 }) == (-1, 5)
+  expect cabinet_line(readings, Span { from: 1, to: 4 }) == "1,-410 2,20 3,-399 "
+}
+
+test "each disturbance is an episode of its own" {
+  expect episodes(trace("DD.DXX")).map(it => (it.disturbance.name, it.from, it.to))
+    == [("door", 0, 2), ("door", 3, 4), ("power_cut", 4, 6)]
+}

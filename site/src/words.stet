@@ -12,6 +12,16 @@ pub fn lab_time(minutes: Int) -> Text {
   "Day {minutes / 1440 + 1}, {(minutes / 60 % 24).zero_pad(2)}:{(minutes % 60).zero_pad(2)}"
 }
 
+// A number that rounds to zero has no sign.
+pub fn signed(number: F64, places: Size) -> Text {
+  digits = number.abs().to_fixed(places)
+  if digits == 0.0.to_fixed(places) { return digits }
+  if number > 0.0 { "+{digits}" } else { "−{digits}" }
+}
+
+pub fn block_letter(index: Size) -> Str { "ABCDE"[index..index + 1] }
+
+expect [-0.04, 0.06, -12.0].map(number => signed(number, 1)) == ["0.0", "+0.1", "−12.0"]
 expect [5, 60, 1865].map(elapsed) == ["0:05", "1:00", "31:05"]
 expect [5, 60, 1865].map(duration) == ["5 min", "1 h", "31 h 5 min"]
 expect [0, 1439, 1505].map(lab_time) == ["Day 1, 00:00", "Day 1, 23:59", "Day 2, 01:05"]

@@ -1,0 +1,40 @@
+// The test that the engineer is looking at, whether it's running or over.
+import ./job { Job }
+import ./plot { Zoom }
+import ./strip_chart { StripChart }
+
+pub view Bench(job: Job) {
+  <main class="bench">
+    <Trace job={job}/>
+  </main>
+}
+
+view Trace(job: Job) {
+  var chosen = Zoom.whole
+  live has_blocks = job.trial.assessment.steady is not none
+  live zoom = if @chosen == :blocks and not @has_blocks { Zoom.whole } else { @chosen }
+  live setup = job.rig.setup
+
+  <section class="panel trace">
+    <header>
+      <h2>{job.title()}</h2>
+      <span class="setup muted">
+        "Chamber {job.chamber + 1} · room {@setup.room.degrees.to_fixed(0)} °C · "
+        "thermostat {@setup.thermostat.degrees.to_fixed(0)} °C"
+      </span>
+      <div class="segmented end" role="group" aria-label="Zoom">
+        for choice in Zoom.all {
+          <button
+            class="small"
+            aria-pressed={@zoom == choice}
+            disabled={choice == :blocks and not @has_blocks}
+            on.click={@chosen = choice}
+          >
+            {choice.label}
+          </button>
+        }
+      </div>
+    </header>
+    <StripChart job={job} span={plot.span_for(job.trial, @zoom)}/>
+  </section>
+}

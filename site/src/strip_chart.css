@@ -1,0 +1,49 @@
+.strip { position: relative; margin: 0 14px 0 46px; color: var(--muted-foreground); font-size: 11px; line-height: 1.25 }
+.lane { position: relative }
+.lane > svg, .bands { position: absolute; inset: 0; width: 100%; height: 100%; overflow: hidden }
+.power { height: 176px }
+.cycles { height: 14px; margin-top: 7px }
+.cabinet { height: 44px; margin-top: 12px }
+
+.rule { position: absolute; inset-inline: 0; border-top: 1px solid var(--border) }
+.rule span, .margin { position: absolute; right: 100%; padding-right: 7px; white-space: nowrap }
+.rule span { translate: 0 -50% }
+
+.hours { position: relative; height: 20px }
+.hours span { position: absolute; top: 5px; translate: -50%; white-space: nowrap }
+
+.band {
+  position: absolute;
+  inset-block: 0;
+  container-type: inline-size;
+  padding-top: 3px;
+  border-top: 2px solid;
+  background: color-mix(in srgb, currentColor 11%, transparent);
+  text-align: center;
+  white-space: nowrap;
+}
+.band b, .band small { display: block; color: inherit; font-size: inherit }
+.block { color: var(--unsure); box-shadow: inset 1px 0 var(--card), inset -1px 0 var(--card) }
+.block.used { color: var(--used) }
+.mean { position: absolute; inset-inline: 1px; border-top: 2px solid }
+.window { border-top-style: dotted; color: var(--muted-foreground) }
+.window.counted, .window.recovering { color: var(--heater) }
+.window.counted { border-top-style: solid }
+.episode { min-width: 2px; border: 0; background: color-mix(in srgb, currentColor 28%, transparent); color: var(--upset) }
+.episode b { position: absolute; top: 36px; left: 100%; padding-left: 1px; writing-mode: vertical-rl }
+
+@container (width < 40px) { .band small, .window b { display: none } }
+
+.cycles rect { fill: var(--swatch); stroke: var(--card); stroke-width: 1.5 }
+.used { --swatch: var(--used) }
+.clean { --swatch: color-mix(in srgb, var(--compressor) 45%, var(--card)) }
+.defrost { --swatch: var(--heater) }
+.recovering { --swatch: color-mix(in srgb, var(--unsure) 40%, var(--card)) }
+.disturbed { --swatch: var(--upset) }
+
+.cabinet polyline { fill: none; stroke: var(--cabinet); stroke-width: 1.5; stroke-linejoin: round }
+
+.legend { display: flex; flex-wrap: wrap; gap: 2px 14px; margin: 4px 0 0 46px; padding: 0; color: var(--muted-foreground); font-size: 12px; list-style: none }
+.legend li { display: flex; align-items: center; gap: 5px; margin: 0 }
+.legend i { width: 10px; height: 10px; border-radius: 2px; background: var(--swatch) }
+.legend .line { width: 14px; height: 2px; background: var(--cabinet) }

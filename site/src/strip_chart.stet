@@ -1,0 +1,148 @@
+// A test's trace, with what the console made of it drawn on top. Its lanes share one time axis.
+// Shapes are stretched SVG and words are HTML, so that the words keep their size on any screen.
+import ./cycles { Cycle }
+import ./defrosts { Standing }
+import ./job { Job }
+import ./plot { Span }
+import ./stage
+import ./trial { Trial }
+import ./words
+
+pub view StripChart(job: Job, span: Span) {
+  <div class="strip">
+    <PowerLane job={job} span={span}/>
+    <CycleLane trial={job.trial} span={span}/>
+    <CabinetLane trial={job.trial} span={span}/>
+    <div class="hours" aria-hidden="true">
+      for hour in span.hours() {
+        <span style.left="{span.percent_at(hour * 60)}%">"{hour} h"</span>
+      }
+    </div>
+  </div>
+  <Legend/>
+}
+
+view PowerLane(job: Job, span: Span) {
+  top = plot.power_ceiling(job.unit().model.heater)
+  readings = job.trial.readings
+
+  <div class="lane power">
+    for watts in [0, 100, 200, 300] if F64(watts) < top {
+      <Rule percent_up={F64(watts) * 100.0 / top} label="{watts} W"/>
+    }
+    <svg
+      viewBox="{span.from} {-top} {span.minutes()} {top}"
+      preserveAspectRatio="none"
+      role="img"
+      aria-label="The power drawn by {job.title()}"
+    >
+      <path class="compressor-area" d={plot.power_area(readings, span, false)}/>
+      <path class="heater-area" d={plot.power_area(readings, span, true)}/>
+    </svg>
+    <div class="bands">
+      <Findings trial={job.trial} span={span} top={top}/>
+      for episode in plot.episodes(readings) key episode.from {
+        <Band span={span} from={episode.from} to={episode.to} class="episode">
+          <b>{stage.disturbance_name(episode.disturbance)}</b>
+        </Band>
+      }
+    </div>
+  </div>
+}
+
+table standing_in_short(standing: Standing) -> Str {
+  :recovering => "recovering"
+  :spoiled    => "spoiled"
+  :unsettled  => "too early"
+  :counted    => "counted"
+}
+
+view Findings(trial: Trial, span: Span, top: F64) {
+  for index, block in trial.assessment.blocks key index {
+    it = block.stretch
+    <Band
+      span={span}
+      from={it.from}
+      to={it.to}
+      class={if trial.is_steady() { "block used" } else { "block" }}
+    >
+      <b>{words.block_letter(index)}</b>
+      <small>"{it.watts().to_fixed(2)} W"</small>
+      <i class="mean" style.bottom="{it.watts() * 100.0 / top}%"></i>
+    </Band>
+  }
+
+  for defrost in trial.assessment.defrosts key defrost.stretch.from {
+    it = defrost.stretch
+    <Band span={span} from={it.from} to={it.to} class="window {defrost.standing.name}">
+      <b>"Defrost"</b>
+      <small>{standing_in_short(defrost.standing)}</small>
+    </Band>
+  }
+}
+
+view Band(span: Span, from: Int, to: Int, children: view(), ...div) {
+  left = span.percent_at(from)
+  <div class="band" style.left="{left}%" style.width="{span.percent_at(to) - left}%" ...>
+    children()
+  </div>
+}
+
+// A line across a lane, with its value in the margin.
+pub view Rule(percent_up: F64, label: Str) {
+  <div class="rule" style.bottom="{percent_up}%" aria-hidden="true"><span>{label}</span></div>
+}
+
+fn is_used(trial: Trial, cycle: Cycle) -> Bool {
+  steady = trial.assessment.steady else return false
+  trial.is_steady() and steady.from <= cycle.from and cycle.to <= steady.to
+}
+
+view CycleLane(trial: Trial, span: Span) {
+  <div class="lane cycles">
+    <span class="margin" aria-hidden="true">"Cycles"</span>
+    <svg
+      viewBox="{span.from} 0 {span.minutes()} 1"
+      preserveAspectRatio="none"
+      role="img"
+      aria-label={trial.assessment.cycles.size.with_noun("whole cycle", "whole cycles")}
+    >
+      for cycle in trial.assessment.cycles key cycle.from {
+        <rect
+          class={if is_used(trial, cycle) { "used" } else { cycle.kind.name }}
+          x={cycle.from}
+          width={cycle.to - cycle.from}
+          height="1"
+        />
+      }
+    </svg>
+  </div>
+}
+
+view CabinetLane(trial: Trial, span: Span) {
+  (low, high) = plot.degree_range(trial.readings, span)
+
+  <div class="lane cabinet">
+    <Rule percent_up={0.0} label="{low} °C"/>
+    <Rule percent_up={100.0} label="{high} °C"/>
+    <svg
+      viewBox="{span.from} {-high * 100} {span.minutes()} {(high - low) * 100}"
+      preserveAspectRatio="none"
+      role="img"
+      aria-label="The cabinet's temperature"
+    >
+      <polyline points={plot.cabinet_line(trial.readings, span)}/>
+    </svg>
+  </div>
+}
+
+view Legend() {
+  <ul class="legend" aria-label="Key">
+    <li><i class="used"></i>"Cycle in an agreeing block"</li>
+    <li><i class="clean"></i>"Clean"</li>
+    <li><i class="defrost"></i>"Defrost"</li>
+    <li><i class="recovering"></i>"Recovering"</li>
+    <li><i class="disturbed"></i>"Disturbed"</li>
+    <li><i class="line"></i>"Cabinet temperature"</li>
+  </ul>
+}
