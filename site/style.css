@@ -34,8 +34,8 @@ body { background: none; font-variant-numeric: tabular-nums }
 
 .panel { min-width: 0; padding: 14px 16px; border: 1px solid var(--border); border-radius: 12px; background: var(--card) }
 .panel > header { display: flex; flex-wrap: wrap; align-items: center; gap: 6px 12px; margin-bottom: 10px }
-.panel h2 { font-size: 17px }
-.panel h3 { font-size: 14px }
+.panel h2 { margin: 0; font-size: 17px }
+.panel h3 { margin: 0; font-size: 14px }
 
 /* A chart's viewBox stretches minutes and watts by different amounts, which mustn't reach its lines. */
 svg[preserveAspectRatio="none"] * { vector-effect: non-scaling-stroke }

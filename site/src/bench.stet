@@ -2,10 +2,12 @@
 import ./job { Job }
 import ./plot { Zoom }
 import ./strip_chart { StripChart }
+import ./verdict { Verdict }
 
 pub view Bench(job: Job) {
   <main class="bench">
     <Trace job={job}/>
+    <Verdict job={job}/>
   </main>
 }
 

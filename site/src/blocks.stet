@@ -112,3 +112,24 @@ pub fn best_set(readings: [Reading], cycles: [Cycle], criteria: Criteria) -> Lis
 
   newest
 }
+
+// How far the hungriest block is above the thriftiest, in hundredths of a percent. It's rounded up,
+// so that a spread which is over the tolerance never reads as if it were on it.
+pub fn power_spread(blocks: [Block]) -> Int {
+  widest(blocks, (a, b) => {
+    (a.energy * b.minutes() * 10_000).ceil_div(b.energy * a.minutes()) - 10_000
+  })
+}
+
+// The same for temperature, in hundredths of a degree.
+pub fn temperature_spread(blocks: [Block]) -> Int {
+  widest(blocks, (a, b) => {
+    (a.cabinet_total * b.minutes() - b.cabinet_total * a.minutes()).ceil_div(
+      a.minutes() * b.minutes()
+    )
+  })
+}
+
+fn widest(blocks: [Block], gap: fn(Stretch, Stretch) -> Int) -> Int {
+  blocks.flat_map(a => blocks.map(b => gap(a.stretch, b.stretch))).max() else 0
+}

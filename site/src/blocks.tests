@@ -62,3 +62,25 @@ test "a slow slide fails, though each block is close to the next" {
   blocks = [1020, 1010, 1000].map(power => flat_block(power, 120))
   expect not agree(blocks, Criteria { ..hourly, block_count: 3 })
 }
+
+type Nudge = Int where 0 <= it <= 4000
+
+test "the spreads that are shown are over their limits just when the blocks disagree" (
+  nudges: List<(Nudge, Nudge, u8)>,
+  criteria: Criteria,
+) {
+  blocks = nudges.map(((energy, warmth, longer)) => {
+    minutes = 180 + Int(longer)
+    flat = flat_block(400, minutes)
+    stretch = Stretch {
+      ..flat.stretch,
+      energy: flat.stretch.energy + energy,
+      cabinet_total: flat.stretch.cabinet_total + warmth,
+    }
+
+    Block { ..flat, stretch }
+  })
+
+  expect powers_agree(blocks, criteria) == (power_spread(blocks) <= criteria.tolerance * 10)
+  expect temperatures_agree(blocks, criteria) == (temperature_spread(blocks) <= criteria.drift)
+}

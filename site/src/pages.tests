@@ -37,3 +37,12 @@ pub fn starts_in(readings: [Reading]) -> List<Int> {
 
   starts
 }
+
+pub fn watt_hours(readings: [Reading]) -> F64 { F64(readings.sum(it => Int(it.power))) / 600.0 }
+pub fn mean_watts(readings: [Reading]) -> F64 { watt_hours(readings) * 60.0 / F64(readings.size) }
+
+// Reads a time such as "31:05".
+pub fn minute_of(text: Str) -> Int {
+  (hours, some(minutes)) = text.trim().cut(':') else panic("{text} isn't a time")
+  (hours.to_int() else panic("no hours")) * 60 + (minutes.to_int() else panic("no minutes"))
+}

@@ -31,7 +31,7 @@ pub fn of(trial: Trial) -> Stage {
 }
 
 // A defrost isn't in the assessment until its cycle has ended.
-fn is_in_defrost(trial: Trial) -> Bool {
+pub fn is_in_defrost(trial: Trial) -> Bool {
   cycle_start = trial.assessment.cycles.last()?.to else 0
   trial.readings[cycle_start..].any(reading => reading.load() == :heater)
     or trial.assessment.defrosts.last()?.standing == :recovering

@@ -1,6 +1,7 @@
 // Traces that are written by hand, for the tests of the rules.
 import ./criteria { Criteria }
 import ./reading { Reading }
+import ./trial { Trial }
 
 // These suit a trace in which each letter is half an hour, so that "C." is a cycle of an hour.
 pub const hourly = Criteria { block_count: 2, block_hours: 2, block_cycles: 1, recovery_hours: 1 }
@@ -12,6 +13,13 @@ pub fn is_near(a: F64, b: F64) -> Bool { (a - b).abs() < 0.000001 }
 // power cut.
 pub fn trace(letters: Str, minutes: Size = 1) -> List<Reading> {
   letters.bytes.flat_map(letter => List.filled(minutes, reading_for(letter)))
+}
+
+// Each letter is half an hour, and the maker declares a defrost every 20 hours.
+pub fn trial_of(letters: Str, criteria: Criteria = hourly) -> Trial {
+  var trial = Trial(criteria, 20.0)
+  for reading in trace(letters, minutes: 30) { trial.record(reading) }
+  trial
 }
 
 fn reading_for(letter: u8) -> Reading {

@@ -1,11 +1,5 @@
 import sim
-import ./traces { hourly, is_near, trace }
-
-fn trial_of(letters: Str, criteria: Criteria = hourly) -> Trial {
-  var trial = Trial(criteria, 20.0)
-  for reading in trace(letters, minutes: 30) { trial.record(reading) }
-  trial
-}
+import ./traces { hourly, is_near, trial_of }
 
 test "a test finishes in the minute that its defrost's recovery ends, and records no more" {
   trial = trial_of("..C.C.C.C.C.HCC.C.C.C.")

@@ -19,6 +19,9 @@ pub fn signed(number: F64, places: Size) -> Text {
   if number > 0.0 { "+{digits}" } else { "−{digits}" }
 }
 
+pub fn tenths(count: Int) -> Text { (F64(count) / 10.0).to_fixed(1) }
+pub fn hundredths(count: Int) -> Text { (F64(count) / 100.0).to_fixed(2) }
+
 pub fn block_letter(index: Size) -> Str { "ABCDE"[index..index + 1] }
 
 expect [-0.04, 0.06, -12.0].map(number => signed(number, 1)) == ["0.0", "+0.1", "−12.0"]

@@ -1,0 +1,3 @@
+.bench { display: grid; grid-template-columns: minmax(0, 1fr) 330px; gap: 14px }
+
+@media (max-width: 980px) { .bench { grid-template-columns: minmax(0, 1fr) } }

@@ -1,0 +1,79 @@
+// The four things that a test has to show before it's finished, and how near it is to each.
+import ./blocks
+import ./stage
+import ./trial { Trial }
+import ./words
+
+pub data Check { key title: Text, is_met: Bool, detail: Text }
+
+pub fn of(trial: Trial) -> List<Check> {
+  [enough_cycles(trial), power(trial), temperature(trial), defrost(trial)]
+}
+
+fn enough_cycles(trial: Trial) -> Check {
+  title = "{trial.criteria.block_count} blocks of clean cycles"
+  if trial.assessment.steady is some(steady) {
+    count = trial.assessment.blocks.sum(block => block.cycle_count)
+    return Check {
+      title,
+      is_met: true,
+      detail: "{count} whole cycles, {words.elapsed(steady.from)} to {words.elapsed(steady.to)}",
+    }
+  }
+
+  cycles = trial.assessment.cycles
+  in_a_row = cycles.size - 1 - (cycles.find_last_where(cycle => cycle.kind != :clean) else -1)
+  least =
+    "{trial.criteria.block_hours} h and {trial.criteria.block_cycles.with_noun("cycle", "cycles")}"
+  Check { title, is_met: false, detail: "{in_a_row} in a row so far. A block needs {least}." }
+}
+
+fn power(trial: Trial) -> Check {
+  title = "Power within {words.tenths(trial.criteria.tolerance)}%"
+  set = trial.assessment.blocks
+  if set.is_empty() {
+    return Check { title, is_met: false, detail: "No blocks to compare" }
+  }
+
+  Check {
+    title,
+    is_met: blocks.powers_agree(set, trial.criteria),
+    detail: "The blocks are {words.hundredths(blocks.power_spread(set))}% apart",
+  }
+}
+
+fn temperature(trial: Trial) -> Check {
+  title = "Temperature within {words.hundredths(trial.criteria.drift)} °C"
+  set = trial.assessment.blocks
+  if set.is_empty() {
+    return Check { title, is_met: false, detail: "No blocks to compare" }
+  }
+
+  Check {
+    title,
+    is_met: blocks.temperatures_agree(set, trial.criteria),
+    detail: "The blocks are {words.hundredths(blocks.temperature_spread(set))} °C apart",
+  }
+}
+
+fn defrost(trial: Trial) -> Check {
+  counted = trial.assessment.counted_defrosts()
+  detail = if counted.is_empty() {
+    why_no_defrost(trial)
+  } else {
+    counted
+      .map(it => "{words.elapsed(it.stretch.from)} to {words.elapsed(it.stretch.to)}")
+      .join(", ")
+  }
+
+  Check { title: "A defrost, with its recovery", is_met: not counted.is_empty(), detail }
+}
+
+fn why_no_defrost(trial: Trial) -> Text {
+  if stage.is_in_defrost(trial) { return "The latest one’s recovery isn’t over" }
+  match trial.assessment.defrosts.last()?.standing {
+    some(:spoiled) => "The last one was disturbed"
+    some(_) => "The last one didn’t follow steady running"
+    none => "None seen so far"
+  }
+}

@@ -1,0 +1,31 @@
+import ./traces { trial_of }
+
+fn lines(letters: Str) -> List<Text> {
+  of(trial_of(letters)).map(check => "{if check.is_met { "✓" } else { "-" }} {check.detail}")
+}
+
+test "the count of clean cycles starts again after a door" {
+  expect lines("..C.C.CDC.C.C") == [
+    "- 1 in a row so far. A block needs 2 h and 1 cycle.",
+    "- No blocks to compare",
+    "- No blocks to compare",
+    "- None seen so far",
+  ]
+}
+
+test "each check is met or not by itself" {
+  // The blocks draw 51 W and 48.5 W.
+  expect lines("..C.C.C.c.C") == [
+    "✓ 4 whole cycles, 1:00 to 5:00",
+    "- The blocks are 5.16% apart",
+    "✓ The blocks are 0.00 °C apart",
+    "- None seen so far",
+  ]
+}
+
+test "the list says why a defrost didn't count" {
+  expect lines("..C.C.C.C.C.HC")[3] == "- The latest one’s recovery isn’t over"
+  expect lines("..C.C.C.C.C.HDC.C.C")[3] == "- The last one was disturbed"
+  expect lines("..C.HC.C.C.C.C.C")[3] == "- The last one didn’t follow steady running"
+  expect lines("..C.C.C.C.C.HCC.C")[3] == "✓ 5:00 to 8:00"
+}
