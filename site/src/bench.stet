@@ -1,4 +1,5 @@
 // The test that the engineer is looking at, whether it's running or over.
+import ./intervals { Intervals }
 import ./job { Job }
 import ./plot { Zoom }
 import ./strip_chart { StripChart }
@@ -8,6 +9,7 @@ pub view Bench(job: Job) {
   <main class="bench">
     <Trace job={job}/>
     <Verdict job={job}/>
+    <Intervals trial={job.trial}/>
   </main>
 }
 

@@ -1,0 +1,110 @@
+// The exact intervals behind a test's figure, and the defrosts that were passed over.
+import fields
+import extra/data_table
+import ./defrosts { Defrost }
+import ./stretch { Stretch }
+import ./trial { Trial }
+import ./words
+
+pub data Interval {
+  name: Text,
+  from: Int,
+  to: Int,
+  cycles: Int,
+  watt_hours: F64,
+  watts: F64,
+  degrees: F64,
+  role: Text,
+  is_used: Bool,
+}
+
+pub Interval is fields.Fields
+
+fn intervals_of(trial: Trial) -> List<Interval> {
+  found = trial.assessment
+  is_steady = trial.is_steady()
+  var rows = List<Interval>()
+  for index, block in found.blocks {
+    role = if is_steady { "Agrees with the others" } else { "The blocks don’t agree" }
+    rows.push(interval(trial, "Block {words.block_letter(index)}", block.stretch, role, is_steady))
+  }
+
+  if found.steady is some(steady) {
+    role = if is_steady { "The steady measurement" } else { "Provisional" }
+    rows.push(interval(trial, "All blocks", steady, role, is_steady))
+  }
+
+  for index, defrost in found.defrosts {
+    role = role_of(defrost, found.steady)
+    is_used = defrost.standing == :counted
+    rows.push(interval(trial, "Defrost {index + 1}", defrost.stretch, role, is_used))
+  }
+
+  rows
+}
+
+fn interval(trial: Trial, name: Text, stretch: Stretch, role: Text, is_used: Bool) -> Interval {
+  (from, to) = (stretch.from, stretch.to)
+  Interval {
+    name,
+    from,
+    to,
+    cycles: trial.assessment.cycles.count(cycle => from <= cycle.from < to),
+    watt_hours: stretch.watt_hours(),
+    watts: stretch.watts(),
+    degrees: stretch.degrees(),
+    role,
+    is_used,
+  }
+}
+
+fn role_of(defrost: Defrost, steady: Stretch?) -> Text {
+  match (defrost.standing, steady) {
+    (:counted, some(level)) => "{defrost.cost(level).to_fixed(1)} Wh above the blocks’ rate"
+    (:recovering, _) => "Not used: its recovery isn’t over"
+    (:spoiled, _) => "Not used: disturbed"
+    else => "Not used: didn’t follow steady running"
+  }
+}
+
+pub view Intervals(trial: Trial) {
+  live columns = [
+    ("name", "Interval"),
+    ("from", "From"),
+    ("to", "Up to"),
+    ("cycles", "Cycles"),
+    ("watt_hours", "Energy"),
+    ("watts", "Mean power"),
+    ("degrees", "Cabinet"),
+    ("role", "Use"),
+  ].map(((field, label)) => data_table.column(field, label, sortable: false))
+  live rows = intervals_of(trial)
+  live table = data_table.table(@rows, row => row.name, @columns)
+
+  <section class="panel intervals">
+    <header>
+      <h2>"Exact intervals"</h2>
+      <span class="muted">
+        "In hours and minutes since the test began. Each edge is a start of the compressor."
+      </span>
+    </header>
+    <data_table.Table
+      table={@table}
+      label="Exact intervals"
+      empty="There are no blocks or defrosts yet."
+    >
+      view cell(row, field) {
+        match field {
+          "name" => <b>{row.name}</b>
+          "from" => "{words.elapsed(row.from)}"
+          "to" => "{words.elapsed(row.to)}"
+          "cycles" => "{row.cycles}"
+          "watt_hours" => "{row.watt_hours.to_fixed(2)} Wh"
+          "watts" => "{row.watts.to_fixed(2)} W"
+          "degrees" => "{row.degrees.to_fixed(2)} °C"
+          else => <span class="status" class.success={row.is_used}>{row.role}</span>
+        }
+      }
+    </data_table.Table>
+  </section>
+}

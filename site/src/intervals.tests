@@ -1,0 +1,53 @@
+import test_tabs { BrowserTab, css }
+import ./pages {
+  mean_watts, minute_of, paused_page, pick_chamber, skip_hours, starts_in, watt_hours,
+}
+import ./session
+
+with test_tabs
+
+fn row_of(tab: BrowserTab, number: Int) -> List<Text> {
+  tab.texts(css(".intervals tbody tr:nth-child({number}) td"))
+}
+
+test "each interval is whole cycles, and its figures are those of the raw readings" {
+  tab = paused_page()
+  pick_chamber(tab, 5)
+  skip_hours(tab, 5)
+  var lab = session.opening_lab()
+  lab.advance(5 * 60)
+  readings = lab.jobs[4].trial.readings
+  starts = starts_in(readings)
+  rows = List.filled_by(5, index => row_of(tab, index + 1))
+  expect rows.map(row => row[0]) == ["Block A", "Block B", "Block C", "All blocks", "Defrost 1"]
+
+  for row in rows {
+    (from, to) = (minute_of(row[1]), minute_of(row[2]))
+    inside = readings[from..to]
+    degrees = F64(inside.sum(it => Int(it.cabinet))) / F64(to - from) / 100.0
+    expect starts.has(from) and starts.has(to)
+    expect inside.any(it => it.power >= 2000) == (row[0] == "Defrost 1")
+    expect row[3..7] == [
+      "{starts.count(start => from <= start < to)}",
+      "{watt_hours(inside).to_fixed(2)} Wh",
+      "{mean_watts(inside).to_fixed(2)} W",
+      "{degrees.to_fixed(2)} °C",
+    ]
+  }
+
+  expect (rows[3][1], rows[3][2], rows[3][7]) == (rows[0][1], rows[2][2], "The steady measurement")
+  expect tab.count(css(".intervals .success")) == 5
+}
+
+test "blocks that disagree and a defrost that came too soon are marked as such" {
+  tab = paused_page()
+  pick_chamber(tab, 1)
+  expect row_of(tab, 4)[7] == "Provisional"
+  expect row_of(tab, 5)[7].starts_with("Not used") and tab.count(css(".intervals .success")) == 0
+}
+
+test "a young test says that it has no intervals" {
+  tab = paused_page()
+  pick_chamber(tab, 2)
+  expect tab.is_visible("There are no blocks or defrosts yet.")
+}
