@@ -56,7 +56,7 @@ view Chamber(job: Job) {
 
 view Sparkline(job: Job) {
   span = plot.latest(recent_minutes, job.trial.minutes())
-  top = plot.power_ceiling(job.unit().model.heater)
+  top = job.unit().model.heater
 
   <svg
     class="sparkline"

@@ -40,8 +40,13 @@ pub fn span_for(trial: Trial, zoom: Zoom) -> Span {
   Span { from: 0, to: max(12 * 60, (trial.minutes() / 180 + 1) * 180) }
 }
 
-// The height of a power chart, in watts, which leaves room for the heater.
-pub fn power_ceiling(heater_watts: F64) -> F64 { (heater_watts * 1.12 / 50.0).ceil() * 50.0 }
+fn Span.part_of(self, readings: [Reading]) -> [Reading] { readings[@from..min(@to, readings.size)] }
+
+// The height of the power lane, in watts, which leaves room for labels above the peak.
+pub fn power_ceiling(readings: [Reading], span: Span) -> F64 {
+  peak = span.part_of(readings).max_by(reading => reading.power)?.power else 0
+  F64(max(1, (peak * 5 / 4).ceil_div(250)) * 25)
+}
 
 // The area under the power trace, either for the heater's minutes or for all of the others. Changes
 // of under 2 W are too small to see, and leaving them out keeps a week's path short.
@@ -61,7 +66,7 @@ pub fn power_area(readings: [Reading], span: Span, is_heater: Bool) -> Text {
 
 // The whole degrees between which the cabinet stays.
 pub fn degree_range(readings: [Reading], span: Span) -> (Int, Int) {
-  shown = readings[span.from..min(span.to, readings.size)]
+  shown = span.part_of(readings)
   low = (shown.min_by(reading => reading.cabinet)?.cabinet else 0).floor_div(100)
   high = (shown.max_by(reading => reading.cabinet)?.cabinet else 2500).floor_div(100) + 1
   (low, high)
@@ -92,4 +97,30 @@ pub fn episodes(readings: [Reading]) -> List<Episode> {
   }
 
   found
+}
+
+const least_error = -40.0
+const greatest_error = 400.0
+
+// How far up its lane an error in percent is drawn, from 0 to 100. The scale is even near zero and
+// logarithmic further out, since an error starts in the hundreds and ends at one or two.
+pub fn error_height(error: F64) -> F64 {
+  (bottom, top) = (squeeze(least_error), squeeze(greatest_error))
+  (squeeze(error.clamp(least_error, greatest_error)) - bottom) / (top - bottom) * 100.0
+}
+
+fn squeeze(error: F64) -> F64 { (error / 3.0).asinh() }
+
+// The points of a polyline through the errors at the span's minutes, up to `end`.
+pub fn error_line(span: Span, end: Int, error_at: fn(Size) -> F64?) -> Text {
+  last = min(span.to, end)
+  step = span.minutes() / 480 + 1
+  var points = ""
+  for sample in span.from..last + step by step {
+    minute = min(sample, last)
+    error = error_at(minute) else continue
+    points.add("{minute},{(-error_height(error)).to_fixed(1)} ")
+  }
+
+  points
 }

@@ -28,3 +28,14 @@ test "each disturbance is an episode of its own" {
   expect episodes(trace("DD.DXX")).map(it => (it.disturbance.name, it.from, it.to))
     == [("door", 0, 2), ("door", 3, 4), ("power_cut", 4, 6)]
 }
+
+test "a larger error is drawn higher, and none leaves the lane" {
+  heights = [-100.0, -40.0, -3.0, 0.0, 3.0, 400.0, 900.0].map(error_height)
+  expect heights.map(height => height.to_fixed(1))
+    == ["0.0", "0.0", "27.1", "37.0", "47.0", "100.0", "100.0"]
+}
+
+test "the error line skips minutes that have no figure, and ends at the last minute" {
+  line = error_line(Span { from: 0, to: 1440 }, 10, minute => if minute > 0 { 0.0 } else { none })
+  expect line == "4,-37.0 8,-37.0 10,-37.0 "
+}

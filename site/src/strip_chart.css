@@ -1,16 +1,20 @@
 .strip { position: relative; margin: 0 14px 0 46px; color: var(--muted-foreground); font-size: 11px; line-height: 1.25 }
 .lane { position: relative }
 .lane > svg, .bands { position: absolute; inset: 0; width: 100%; height: 100%; overflow: hidden }
-.power { height: 176px }
+.power { height: 150px }
 .cycles { height: 14px; margin-top: 7px }
-.cabinet { height: 44px; margin-top: 12px }
+.cabinet { height: 36px; margin-top: 12px }
 
-.rule { position: absolute; inset-inline: 0; border-top: 1px solid var(--border) }
-.rule span, .margin { position: absolute; right: 100%; padding-right: 7px; white-space: nowrap }
-.rule span { translate: 0 -50% }
+.margin { position: absolute; right: 100%; padding-right: 7px }
+
+.lanes { position: relative; cursor: crosshair; touch-action: pan-y; user-select: none }
+.cursor { position: absolute; inset-block: 0 -8px; border-left: 1px dashed var(--foreground); opacity: 0.6 }
+
+/* It overhangs the lanes by half a thumb, so that the thumb's middle is under the cursor. */
+input { display: block; width: calc(100% + 16px); max-width: none; height: 16px; min-height: 0; margin: 2px -8px 0 }
 
 .hours { position: relative; height: 20px }
-.hours span { position: absolute; top: 5px; translate: -50%; white-space: nowrap }
+.hours span { position: absolute; top: 1px; translate: -50%; white-space: nowrap }
 
 .band {
   position: absolute;
@@ -43,7 +47,7 @@
 
 .cabinet polyline { fill: none; stroke: var(--cabinet); stroke-width: 1.5; stroke-linejoin: round }
 
-.legend { display: flex; flex-wrap: wrap; gap: 2px 14px; margin: 4px 0 0 46px; padding: 0; color: var(--muted-foreground); font-size: 12px; list-style: none }
+.legend { display: flex; flex-wrap: wrap; gap: 2px 14px; margin: 0 0 8px 46px; padding: 0; color: var(--muted-foreground); font-size: 12px; list-style: none }
 .legend li { display: flex; align-items: center; gap: 5px; margin: 0 }
 .legend i { width: 10px; height: 10px; border-radius: 2px; background: var(--swatch) }
 .legend .line { width: 14px; height: 2px; background: var(--cabinet) }

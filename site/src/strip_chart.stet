@@ -1,33 +1,56 @@
 // A test's trace, with what the console made of it drawn on top. Its lanes share one time axis.
 // Shapes are stretched SVG and words are HTML, so that the words keep their size on any screen.
 import ./cycles { Cycle }
-import ./defrosts { Standing }
+import ./hindsight
 import ./job { Job }
 import ./plot { Span }
+import ./rule { Rule }
 import ./stage
 import ./trial { Trial }
 import ./words
 
 pub view StripChart(job: Job, span: Span) {
+  var asked_minute = hindsight.usual_stop
+  live stop = @asked_minute.clamp(span.from, min(span.to, job.trial.minutes()))
+
+  fn point(event: PointerEvent) {
+    offset = (event.x / event.width * F64(span.minutes())).round()
+    @asked_minute = span.from + offset.to_int_clamped(0, span.minutes())
+  }
+
+  <Legend/>
   <div class="strip">
-    <PowerLane job={job} span={span}/>
-    <CycleLane trial={job.trial} span={span}/>
-    <CabinetLane trial={job.trial} span={span}/>
+    <div class="lanes" on.pointerdown={point(event)} on.pointermove={point(event)}>
+      <PowerLane job={job} span={span}/>
+      <CycleLane trial={job.trial} span={span}/>
+      <CabinetLane trial={job.trial} span={span}/>
+      <hindsight.ErrorLane job={job} span={span} stop={@stop}/>
+      <div class="cursor" style.left="{span.percent_at(@stop)}%"></div>
+    </div>
+    <input
+      type="range"
+      aria-label="What if it had stopped at"
+      aria-valuetext={words.duration(@stop)}
+      min={span.from}
+      max={span.to}
+      value={@stop}
+      on.input={@asked_minute = value}
+    />
     <div class="hours" aria-hidden="true">
       for hour in span.hours() {
         <span style.left="{span.percent_at(hour * 60)}%">"{hour} h"</span>
       }
     </div>
   </div>
-  <Legend/>
+  <hindsight.Readout job={job} stop={@stop}/>
 }
 
 view PowerLane(job: Job, span: Span) {
-  top = plot.power_ceiling(job.unit().model.heater)
   readings = job.trial.readings
+  top = plot.power_ceiling(readings, span)
 
   <div class="lane power">
-    for watts in [0, 100, 200, 300] if F64(watts) < top {
+    for watts in [0, 50, 100, 200, 300, 400] if F64(watts) < top {
       <Rule percent_up={F64(watts) * 100.0 / top} label="{watts} W"/>
     }
     <svg
@@ -50,13 +73,6 @@ view PowerLane(job: Job, span: Span) {
   </div>
 }
 
-table standing_in_short(standing: Standing) -> Str {
-  :recovering => "recovering"
-  :spoiled    => "spoiled"
-  :unsettled  => "too early"
-  :counted    => "counted"
-}
-
 view Findings(trial: Trial, span: Span, top: F64) {
   for index, block in trial.assessment.blocks key index {
     it = block.stretch
@@ -76,7 +92,7 @@ view Findings(trial: Trial, span: Span, top: F64) {
     it = defrost.stretch
     <Band span={span} from={it.from} to={it.to} class="window {defrost.standing.name}">
       <b>"Defrost"</b>
-      <small>{standing_in_short(defrost.standing)}</small>
+      <small>{defrost.standing.name}</small>
     </Band>
   }
 }
@@ -86,11 +102,6 @@ view Band(span: Span, from: Int, to: Int, children: view(), ...div) {
   <div class="band" style.left="{left}%" style.width="{span.percent_at(to) - left}%" ...>
     children()
   </div>
-}
-
-// A line across a lane, with its value in the margin.
-pub view Rule(percent_up: F64, label: Str) {
-  <div class="rule" style.bottom="{percent_up}%" aria-hidden="true"><span>{label}</span></div>
 }
 
 fn is_used(trial: Trial, cycle: Cycle) -> Bool {

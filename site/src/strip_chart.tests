@@ -39,7 +39,11 @@ test "the blocks are drawn over the minutes that they cover, at each zoom" {
   }
 
   expect tab.count(css(".cycles .used")) == trial.assessment.blocks.sum(block => block.cycle_count)
-  expect tab.attribute(css(".power > svg"), "viewBox") == "{span.from} -250 {span.minutes()} 250"
+
+  // The compressor peaks at about 73 W while it pulls down, and at 65 W after that.
+  top = 100
+  expect tab.attribute(css(".power > svg"), "viewBox")
+    == "{span.from} -{top} {span.minutes()} {top}"
   expect tab.attribute(css(".power .compressor-area"), "d")
     == plot.power_area(trial.readings, span, false)
 }

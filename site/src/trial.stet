@@ -5,7 +5,6 @@ import ./blocks { are_in_agreement }
 import ./criteria { Criteria }
 import ./cycles
 import ./reading { Reading }
-import ./stretch
 
 // A fridge that hasn't settled in a week has to make way for the next.
 pub const longest_minutes = 7 * 24 * 60
@@ -27,6 +26,8 @@ pub type Trial {
   pub readonly assessment: Assessment = Assessment {},
   pub readonly state: State = :running,
   revisions: List<Revision> = [],
+  // The energy so far after each minute, which the chart needs hundreds of times a frame.
+  meter: List<Int> = [],
 }
   // The intervals that the page shows are always true of the readings, under the criteria in force.
   claim is_assessment_of(@readings, @assessment, @criteria)
@@ -50,6 +51,7 @@ pub fn Trial.record(edit self, reading: Reading) {
 
   if not @is_running() { return }
   @readings.push(reading)
+  @meter.push((@meter.last() else 0) + reading.power)
 
   // Only the end of a cycle can change the assessment.
   if cycles.is_start(@readings, @readings.size - 1) { @review(@criteria) }
@@ -105,5 +107,5 @@ pub fn Trial.meter_kwh_at(self, minute: Size) -> F64? {
   require minute <= @readings.size
 
   if minute == 0 { return none }
-  yearly_kwh(stretch.measure(@readings, 0, minute).watts())
+  yearly_kwh(F64(@meter[minute - 1]) / F64(minute) / 10.0)
 }

@@ -1,0 +1,54 @@
+import test_tabs { BrowserTab, css }
+import ./pages { mean_watts, paused_page, pick_chamber, text_of }
+import ./session
+
+with test_tabs
+
+fn bold_parts(tab: BrowserTab) -> List<Text> { tab.texts(css(".readout b")) }
+
+test "an early stop reports the meter's average, and both lines are drawn through its error" {
+  tab = paused_page()
+  job = session.opening_lab().jobs[2]
+  tab.type("What if it had stopped at", "480")
+  kwh = mean_watts(job.trial.readings[..480]) * 8.76
+  error = (kwh - job.true_kwh) / job.true_kwh * 100.0
+  expect bold_parts(tab) == ["8:00", "{kwh.to_fixed(1)} kWh", "{error.to_fixed(1)}% too high"]
+  expect text_of(tab, ".readout .muted").starts_with("There were no blocks yet")
+
+  points = tab.attribute(css(each("polyline.reported", "polyline.meter")), "points") else ""
+  expect points.contains(" 480,-{error_height(error).to_fixed(1)} ")
+}
+
+test "a stop in the future is the present, where the two lines have parted" {
+  tab = paused_page()
+  job = session.opening_lab().jobs[2]
+  tab.type("What if it had stopped at", "2690")
+  expect bold_parts(tab)[..2] == ["43:00", "{text_of(tab, "dd.total")} kWh"]
+  expect bold_parts(tab)[2].ends_with("too low")
+
+  steady = job.trial.assessment.steady else panic("it has blocks")
+  for (line, from, to) in [("reported", steady.from, steady.to), ("meter", 0, 2580)] {
+    error = (mean_watts(job.trial.readings[from..to]) * 8.76 / job.true_kwh - 1.0) * 100.0
+    points = tab.attribute(css("polyline.{line}"), "points") else ""
+    expect points.ends_with(" 2580,-{error_height(error).to_fixed(1)} ")
+  }
+}
+
+test "pointing at the chart asks about the minute under the pointer" {
+  tab = paused_page()
+  tab.resize(1400, 900)
+  expect bold_parts(tab)[0] == "12:00"
+  tab.click("Last 12 h")
+  expect bold_parts(tab)[0] == "31:00"
+  lanes = tab.bounding_box(css(".lanes"))
+  tab.point_at(css(".lanes"), lanes.width / 4.0, 50.0)
+  expect bold_parts(tab)[0] == "34:00"
+}
+
+test "a test that's younger than the usual stop is asked about as it stands" {
+  tab = paused_page()
+  pick_chamber(tab, 2)
+  expect bold_parts(tab)[0] == "6:34"
+  tab.type("What if it had stopped at", "0")
+  expect tab.is_visible("Stopping before the first reading leaves nothing to report.")
+}
