@@ -1,4 +1,5 @@
 // The test that the engineer is looking at, whether it's running or over.
+import ./controls { Controls }
 import ./intervals { Intervals }
 import ./job { Job }
 import ./plot { Zoom }
@@ -39,6 +40,7 @@ view Trace(job: Job) {
         }
       </div>
     </header>
+    <Controls job={job}/>
     <StripChart job={job} span={plot.span_for(job.trial, @zoom)}/>
   </section>
 }

@@ -1,5 +1,7 @@
 // The lab that's on screen, its clock, and which test the engineer is looking at.
 import ./lab { Lab }
+import ./models { Setup }
+import ./rig { Upset }
 
 const fridge_count = 48
 const first_seed = 7
@@ -23,12 +25,16 @@ pub var selected: Size = longest_running(@current)
 pub var speed = Speed.usual
 pub var is_playing = true
 
+// The clock waits while a dialog is open, so that a test can't end behind it.
+pub type Dialog = setup
+pub var open_dialog: Dialog? = none
+
 fn longest_running(opened: Lab) -> Size {
   opened.jobs.find_where(job => job.trial.is_running()) else 0
 }
 
 task run_clock {
-  run while @is_playing and not @current.is_done()
+  run while @is_playing and @open_dialog is none and not @current.is_done()
 
   var last_frame = await Window.next_frame(), minutes_owed = 0.0
   loop {
@@ -47,3 +53,13 @@ pub fn play_or_pause() { @is_playing = not @is_playing }
 pub fn set_speed(chosen: Speed) { @speed = chosen }
 pub fn skip_an_hour() { @current.advance(60) }
 pub fn select(job: Size) { @selected = job }
+pub fn open(dialog: Dialog) { @open_dialog = dialog }
+pub fn close_dialog() { @open_dialog = none }
+
+pub fn upset(chosen: Upset) { @current.upset(@selected, chosen) }
+pub fn end_early() { @current.end_early(@selected) }
+
+pub fn restart(setup: Setup) {
+  @current.restart(@selected, setup)
+  close_dialog()
+}

@@ -18,3 +18,6 @@ h3 .muted { font-weight: 400 }
 .sum dd.total { font-size: 28px; letter-spacing: -0.02em; line-height: 1.2 }
 
 .error { font-size: 13px; font-weight: 600 }
+
+footer { display: grid; margin-top: auto }
+.ending { margin: 0 }

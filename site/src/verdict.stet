@@ -2,6 +2,7 @@
 import icons { Icon }
 import ./checklist
 import ./job { Job }
+import ./session
 import ./stage
 import ./trial { Figure, State }
 import ./words
@@ -9,7 +10,7 @@ import ./words
 pub view Verdict(job: Job) {
   live progress = stage.of(job.trial)
 
-  <section class="panel verdict">
+  <section class="panel verdict" tabindex="-1">
     <header>
       <h2>"Has it settled?"</h2>
       <span class="badge end {@progress.tone}" role="status">{@progress.label}</span>
@@ -31,7 +32,25 @@ pub view Verdict(job: Job) {
     } else {
       <p class="muted">"There are no readings to report."</p>
     }
+    <footer>
+      if job.trial.is_running() {
+        <button on.click={session.end_early()}>
+          <Icon name={icons.circle_stop}/>"End the test now"
+        </button>
+      } else {
+        <p class="ending alert {@progress.tone}">{ending(job)}</p>
+      }
+    </footer>
   </section>
+}
+
+fn ending(job: Job) -> Text {
+  length = words.duration(job.trial.minutes())
+  match job.trial.state {
+    :finished => "Declared finished after {length}, with every check met."
+    :timed_out => "Taken out after a week, without meeting every check."
+    else => "You ended this test after {length}, before it had met every check."
+  }
 }
 
 table total_name(state: State) -> Str {
