@@ -1,6 +1,7 @@
 import widgets/tooltips
 import ./bench { Bench }
 import ./chambers { Chambers }
+import ./criteria_dialog { CriteriaDialog }
 import ./session
 import ./setup_dialog { SetupDialog }
 import ./top_bar { TopBar }
@@ -10,8 +11,10 @@ view Page() {
     <TopBar/>
     <Chambers/>
     <Bench job={session.current.jobs[session.selected]} key={session.selected}/>
-    if session.open_dialog == :setup {
-      <SetupDialog job={session.current.jobs[session.selected]}/>
+    match session.open_dialog {
+      some(:setup) => <SetupDialog job={session.current.jobs[session.selected]}/>
+      some(:criteria) => <CriteriaDialog/>
+      none => {}
     }
     <tooltips.Tooltips/>
   </div>

@@ -1,5 +1,6 @@
 // Six chambers, and the line of fridges that are waiting for them.
 import random
+import ./assessment { assess }
 import ./criteria { Criteria }
 import ./job { Job }
 import ./models { Model, Setup, Unit }
@@ -81,6 +82,13 @@ pub fn Lab.end_early(edit self, job: Size) { @jobs[job].end_early() }
 pub fn Lab.set_criteria(edit self, criteria: Criteria) {
   @criteria = criteria
   for edit job in @jobs { job.review(criteria) }
+}
+
+// How many running tests these criteria would finish at once.
+pub fn Lab.count_finished_by(self, criteria: Criteria) -> Int {
+  @jobs.count(
+    job => job.trial.is_running() and assess(job.trial.readings, criteria).is_complete(criteria)
+  )
 }
 
 // Readings that were taken under other conditions are no use, so the test starts over with a warm

@@ -1,4 +1,5 @@
 // The lab that's on screen, its clock, and which test the engineer is looking at.
+import ./criteria { Criteria }
 import ./lab { Lab }
 import ./models { Setup }
 import ./rig { Upset }
@@ -26,7 +27,7 @@ pub var speed = Speed.usual
 pub var is_playing = true
 
 // The clock waits while a dialog is open, so that a test can't end behind it.
-pub type Dialog = setup
+pub type Dialog = setup | criteria
 pub var open_dialog: Dialog? = none
 
 fn longest_running(opened: Lab) -> Size {
@@ -61,5 +62,10 @@ pub fn end_early() { @current.end_early(@selected) }
 
 pub fn restart(setup: Setup) {
   @current.restart(@selected, setup)
+  close_dialog()
+}
+
+pub fn set_criteria(criteria: Criteria) {
+  @current.set_criteria(criteria)
   close_dialog()
 }

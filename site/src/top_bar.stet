@@ -12,6 +12,9 @@ pub view TopBar() {
     <div class="row">
       <b class="lab-time">{words.lab_time(session.current.minutes)}</b>
       <ClockControls/>
+      <button on.click={session.open(:criteria)}>
+        <Icon name={icons.sliders_horizontal}/>"Criteria"
+      </button>
     </div>
   </header>
 }

@@ -1,0 +1,61 @@
+import test_tabs { BrowserTab, css }
+import ./pages { paused_page, pick_chamber, text_of }
+
+with test_tabs
+
+fn finished_chambers(tab: BrowserTab) -> Int {
+  tab.texts(css(".chamber .stage")).count(stage => stage == "Finished")
+}
+
+test "each slider sets its own criterion" {
+  tab = paused_page()
+  tab.click("Criteria")
+  tab.type("Power tolerance", "7")
+  tab.type("Temperature tolerance", "35")
+  tab.type("Blocks that must agree", "4")
+  tab.type("Shortest block", "2")
+  tab.type("Fewest cycles in a block", "5")
+  tab.type("Recovery time", "6")
+  expect tab.texts(css("output")) == ["0.7%", "0.35 °C", "4", "2 h", "5", "6 h"]
+  tab.click("Apply")
+  expect tab.texts(css(".checks b"))[..3]
+    == ["4 blocks of clean cycles", "Power within 0.7%", "Temperature within 0.35 °C"]
+  expect tab.texts(css(".checks small"))[0].starts_with("20 whole cycles")
+}
+
+test "criteria that aren't applied change nothing" {
+  tab = paused_page()
+  tab.click("Criteria")
+  tab.click("Hasty")
+  tab.click("Cancel")
+  expect finished_chambers(tab) == 0 and tab.is_visible("Power within 1.5%")
+  tab.click("Criteria")
+  expect tab.texts(css("dialog [aria-pressed=true]")) == ["Usual"]
+}
+
+test "hasty criteria finish as many tests as the dialog says, and those stay finished" {
+  tab = paused_page()
+  tab.click("Criteria")
+  expect tab.count(css(".finishes")) == 0
+  tab.click("Hasty")
+  promised = text_of(tab, ".finishes b")
+  tab.click("Apply")
+  expect promised == finished_chambers(tab).with_noun("test", "tests")
+
+  tab.click("Criteria")
+  tab.click("Fussy")
+  tab.click("Apply")
+  expect promised == finished_chambers(tab).with_noun("test", "tests")
+  expect tab.is_visible("Power within 0.6%")
+  pick_chamber(tab, 1)
+  expect tab.is_visible("Power within 8.0%") and tab.count(css(".checks .met")) == 4
+}
+
+test "the dialog warns of blocks that won't fit between defrosts" {
+  tab = paused_page()
+  tab.click("Criteria")
+  expect tab.count(css("dialog .warning")) == 0
+  tab.type("Shortest block", "8")
+  expect text_of(tab, "dialog .warning")
+    .starts_with("These need 27 h between defrosts, which is too long for 4 of the 8 models")
+}
