@@ -34,6 +34,7 @@ body { background: none; font-variant-numeric: tabular-nums }
 
 .panel { min-width: 0; padding: 14px 16px; border: 1px solid var(--border); border-radius: 12px; background: var(--card) }
 .panel > header { display: flex; flex-wrap: wrap; align-items: center; gap: 6px 12px; margin-bottom: 10px }
+.panel table { --background: var(--card) }
 .panel h2 { margin: 0; font-size: 17px }
 .panel h3 { margin: 0; font-size: 14px }
 

@@ -7,7 +7,7 @@ import ./strip_chart { StripChart }
 import ./verdict { Verdict }
 
 pub view Bench(job: Job) {
-  <main class="bench">
+  <main class="bench" id="bench" tabindex="-1">
     <Trace job={job}/>
     <Verdict job={job}/>
     <Intervals trial={job.trial}/>

@@ -5,9 +5,6 @@ import ./rule { Rule }
 import ./trial { Basis }
 import ./words
 
-// The early stop that the page asks about, until the engineer picks another.
-pub const usual_stop = 12 * 60
-
 pub view ErrorLane(job: Job, span: Span, stop: Int) {
   end = job.trial.minutes()
   console = plot.error_line(span, end, minute => job.error_at(minute))

@@ -7,6 +7,9 @@ import ./models { Setup, Unit }
 import ./rig { Rig, Upset }
 import ./trial { Trial }
 
+// The early stop that every test is compared with.
+pub const early_stop = 12 * 60
+
 pub type Job {
   pub readonly chamber: Size,
   pub readonly rig: Rig,

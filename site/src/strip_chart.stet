@@ -2,7 +2,7 @@
 // Shapes are stretched SVG and words are HTML, so that the words keep their size on any screen.
 import ./cycles { Cycle }
 import ./hindsight
-import ./job { Job }
+import ./job { Job, early_stop }
 import ./plot { Span }
 import ./rule { Rule }
 import ./stage
@@ -10,7 +10,7 @@ import ./trial { Trial }
 import ./words
 
 pub view StripChart(job: Job, span: Span) {
-  var asked_minute = hindsight.usual_stop
+  var asked_minute = early_stop
   live stop = @asked_minute.clamp(span.from, min(span.to, job.trial.minutes()))
 
   fn point(event: PointerEvent) {

@@ -1,0 +1,83 @@
+import csv
+import test_tabs { BrowserTab, css }
+import ./pages { paused_page, pick_chamber, text_of }
+
+with test_tabs
+
+fn column(tab: BrowserTab, number: Int) -> List<Text> {
+  tab.texts(css(".results tbody td:nth-child({number})"))
+}
+
+fn percent_off(job: job.Job, minute: Int) -> F64 {
+  ((job.trial.figure_at(minute)?.kwh else 0.0) - job.true_kwh) / job.true_kwh * 100.0
+}
+
+test "the table and its summary keep finished tests apart from one that was ended" {
+  tab = paused_page()
+  pick_chamber(tab, 2)
+  tab.click("End the test now")
+  jobs = session.opening_lab().jobs
+  over = [jobs[7], jobs[1], jobs[0]]
+  errors = over.map(it => percent_off(it, it.trial.minutes()))
+  early = over[1..].map(it => percent_off(it, 720))
+
+  expect column(tab, 1) == over.map(it => it.title())
+  expect column(tab, 2) == ["Ended early", "Finished", "Finished"]
+  expect column(tab, 3) == over.map(it => words.duration(it.trial.minutes()))
+  expect column(tab, 4) == ["1.5%", "1.5%", "1.5%"]
+  expect column(tab, 5) == over.map(it => (it.trial.figure()?.kwh else 0.0).to_fixed(1))
+  expect column(tab, 6) == over.map(it => it.true_kwh.to_fixed(1))
+  expect column(tab, 7) == errors.map(it => "{words.signed(it, 1)}%")
+  expect column(tab, 8) == ["–", "+{early[0].to_fixed(1)}%", "+{early[1].to_fixed(1)}%"]
+
+  minutes = jobs[0].trial.minutes() + jobs[1].trial.minutes()
+  expect tab.texts(css(".stats dd")) == [
+    "{((errors[1].abs() + errors[2].abs()) / 2.0).to_fixed(1)}%",
+    "2 tests",
+    "{(F64(minutes) / 120.0).to_fixed(1)} h",
+    "in a chamber",
+    "{((early[0] + early[1]) / 2.0).to_fixed(1)}%",
+    "average error",
+    "{errors[0].to_fixed(1)}%",
+    "1 test",
+  ]
+}
+
+test "a test that's ended before its first reading has no figure" {
+  tab = paused_page()
+  tab.click("Chamber setup")
+  tab.click("Restart the test")
+  tab.click("End the test now")
+  expect (column(tab, 3)[0], column(tab, 5)[0], column(tab, 7)[0]) == ("0 min", "–", "–")
+  expect tab.texts(css(".stats dd"))[6..] == ["–", "1 test"]
+}
+
+test "picking a result brings back its trace and its intervals" {
+  tab = paused_page()
+  title = column(tab, 1)[1]
+  tab.click(css(".results button", text: title))
+  expect text_of(tab, ".trace h2") == title and text_of(tab, "dd.total") == column(tab, 5)[1]
+  expect tab.count(css(".block.used")) == 3 and tab.is_visible("The steady measurement")
+}
+
+test "the spreadsheet has each result with its intervals" {
+  tab = paused_page()
+  tab.click("Download CSV")
+  rows = csv.rows(tab.downloads()[0].body.utf8_lossy(), ',')
+  job = session.opening_lab().jobs[0]
+  [a, b, c] = job.trial.assessment.blocks.map(it => it.stretch) else panic("it has three blocks")
+  defrost = job.trial.assessment.counted_defrosts()[0].stretch
+  expect rows.size == 3
+  expect rows[1] == [
+    job.title(),
+    "25",
+    "4",
+    "Finished",
+    "{job.trial.minutes()}",
+    "1.5",
+    column(tab, 5)[1],
+    column(tab, 6)[1],
+    "{a.from} to {a.to}; {a.to} to {b.to}; {b.to} to {c.to}",
+    "{defrost.from} to {defrost.to}",
+  ]
+}
