@@ -1,4 +1,6 @@
+import widgets/dialog
 import widgets/tooltips
+import ./waiting_line { AllDone, WaitingLine }
 import ./bench { Bench }
 import ./chambers { Chambers }
 import ./criteria_dialog { CriteriaDialog }
@@ -10,14 +12,17 @@ import ./top_bar { TopBar }
 view Page() {
   <div class="console">
     <TopBar/>
+    if session.current.is_done() { <AllDone/> }
     <Chambers/>
     <Bench job={session.current.jobs[session.selected]} key={session.selected}/>
+    <WaitingLine/>
     <Results/>
     match session.open_dialog {
       some(:setup) => <SetupDialog job={session.current.jobs[session.selected]}/>
       some(:criteria) => <CriteriaDialog/>
       none => {}
     }
+    <dialog.ConfirmDialog/>
     <tooltips.Tooltips/>
   </div>
 }

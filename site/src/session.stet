@@ -15,8 +15,8 @@ pub table Speed | label: Str | minutes_a_second: F64 {
 }
 
 // The engineer arrives partway through the work, so that the chambers are at different stages.
-pub fn opening_lab(seed: Int = first_seed) -> Lab {
-  var opened = Lab(seed, fridge_count, stagger: 7 * 60)
+pub fn opening_lab() -> Lab {
+  var opened = Lab(first_seed, fridge_count, stagger: 7 * 60)
   opened.advance(57 * 60)
   opened
 }
@@ -68,4 +68,13 @@ pub fn restart(setup: Setup) {
 pub fn set_criteria(criteria: Criteria) {
   @current.set_criteria(criteria)
   close_dialog()
+}
+
+// Empties the lab for a fresh delivery of fridges, and keeps its criteria.
+pub fn start_new_line() {
+  var fresh = Lab(Random.below(1_000_000), fridge_count)
+  fresh.set_criteria(@current.criteria)
+  fresh.advance(1)
+  @current = fresh
+  @selected = 0
 }
