@@ -1,16 +1,24 @@
 import widgets/dialog
+import widgets/shortcuts
 import widgets/tooltips
 import ./waiting_line { AllDone, WaitingLine }
 import ./bench { Bench }
 import ./chambers { Chambers }
 import ./criteria_dialog { CriteriaDialog }
+import ./commands
+import ./help_dialog { HelpDialog }
 import ./results { Results }
 import ./session
 import ./setup_dialog { SetupDialog }
 import ./top_bar { TopBar }
 
 view Page() {
-  <div class="console">
+  var keys = shortcuts.Listener()
+
+  <div
+    class="console"
+    on.keydown={if @keys.press(event, commands.all) is some(command) { commands.run(command) }}
+  >
     <TopBar/>
     if session.current.is_done() { <AllDone/> }
     <Chambers/>
@@ -20,6 +28,7 @@ view Page() {
     match session.open_dialog {
       some(:setup) => <SetupDialog job={session.current.jobs[session.selected]}/>
       some(:criteria) => <CriteriaDialog/>
+      some(:help) => <HelpDialog/>
       none => {}
     }
     <dialog.ConfirmDialog/>

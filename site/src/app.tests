@@ -30,3 +30,32 @@ test "each chamber shows its own fridge and its latest reading" {
     expect text_of(tab, "{card} .degrees") == "{(F64(reading.cabinet) / 100.0).to_fixed(1)} °C"
   }
 }
+
+test "the keys work the lab, except behind a dialog" {
+  tab = paused_page()
+  tab.press("h")
+  expect text_of(tab, ".lab-time") == "Day 3, 10:00"
+  for _ in 0..4 { tab.press("n") }
+  expect text_of(tab, ".trace header .setup").starts_with("Chamber 1 ")
+  tab.press("d")
+  expect tab.texts(css(".controls [aria-pressed=true]")) == ["Open the door"]
+
+  tab.press("c")
+  tab.press("h")
+  expect text_of(tab, ".lab-time") == "Day 3, 10:00" and tab.is_visible("Apply")
+  tab.press("escape")
+  tab.press("p")
+  expect tab.is_visible("Pause")
+}
+
+test "the help describes the criteria that are in force" {
+  tab = paused_page()
+  tab.click("Criteria")
+  tab.click("Fussy")
+  tab.click("Apply")
+  tab.click("How it works")
+  expect text_of(tab, ".help ol")
+    .contains("at least 4 h and 3 cycles. Once 3 in a row are within 0.6%")
+  tab.click("Close")
+  expect tab.count(css(".help")) == 0
+}

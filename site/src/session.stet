@@ -27,7 +27,7 @@ pub var speed = Speed.usual
 pub var is_playing = true
 
 // The clock waits while a dialog is open, so that a test can't end behind it.
-pub type Dialog = setup | criteria
+pub type Dialog = setup | criteria | help
 pub var open_dialog: Dialog? = none
 
 fn longest_running(opened: Lab) -> Size {

@@ -15,6 +15,9 @@ pub view TopBar() {
       <button on.click={session.open(:criteria)}>
         <Icon name={icons.sliders_horizontal}/>"Criteria"
       </button>
+      <button class="icon" aria-label="How it works" data-tip="How it works" on.click={session.open(:help)}>
+        <Icon name={icons.circle_question_mark}/>
+      </button>
     </div>
   </header>
 }

@@ -1,0 +1,31 @@
+// The keyboard's shortcuts.
+import ./lab { chamber_count }
+import ./session
+import widgets/shortcuts { Command }
+
+pub type Action = play_or_pause | skip_an_hour | next_chamber | open_door | criteria | help
+
+pub const all: List<Command<Action>> = [
+  Command { id: Action.play_or_pause, label: "Run or pause", keys: "p" },
+  Command { id: Action.skip_an_hour, label: "Skip an hour", keys: "h" },
+  Command { id: Action.next_chamber, label: "Next chamber", keys: "n" },
+  Command { id: Action.open_door, label: "Open the door", keys: "d" },
+  Command { id: Action.criteria, label: "Criteria", keys: "c" },
+  Command { id: Action.help, label: "How it works", keys: "?" },
+]
+
+pub fn run(command: Action) {
+  match command {
+    :play_or_pause => session.play_or_pause()
+    :skip_an_hour => session.skip_an_hour()
+    :next_chamber => select_next_chamber()
+    :open_door => session.upset(:open_door)
+    :criteria => session.open(:criteria)
+    :help => session.open(:help)
+  }
+}
+
+fn select_next_chamber() {
+  next = (session.current.jobs[session.selected].chamber + 1) % chamber_count
+  if session.current.chambers[next].job is some(job) { session.select(job) }
+}

@@ -1,0 +1,49 @@
+// Explains the method, with the criteria that are in force.
+import ./commands
+import ./reading { compressor_threshold, heater_threshold }
+import ./session
+import ./words
+import widgets/dialog
+import widgets/shortcuts
+
+pub view HelpDialog() {
+  criteria = session.current.criteria
+
+  <dialog.Dialog aria-label="How it works" class="help" on.close={session.close_dialog()}>
+    <h2 tabindex="-1" autofocus>"How it works"</h2>
+    <p>
+      "A fridge arrives warm and works hard for hours, so a test that stops too soon reads high. "
+      "One that never sees a defrost reads low. The console waits until it has neither problem."
+    </p>
+    <ol>
+      <li>
+        <b>"Cycles. "</b>
+        "From {compressor_threshold / 10} W the meter is seeing the compressor, and from "
+        "{heater_threshold / 10} W the defrost heater. A cycle runs from one start of the "
+        "compressor to the next. It’s clean if there was no defrost, open door, power cut or "
+        "warm room in it, or in the {criteria.recovery_hours} h before it."
+      </li>
+      <li>
+        <b>"Blocks. "</b>
+        "Clean cycles are grouped into blocks of at least {criteria.block_hours} h and "
+        "{criteria.block_cycles.with_noun("cycle", "cycles")}. Once {criteria.block_count} in a "
+        "row are within {words.tenths(criteria.tolerance)}% in power and "
+        "{words.hundredths(criteria.drift)} °C in temperature, they give the steady use. The "
+        "newest set that agrees is used."
+      </li>
+      <li>
+        <b>"Defrosts. "</b>
+        "A defrost costs whatever its cycle and its recovery took beyond steady use. It counts if "
+        "nothing disturbed it, and the block just before it was within twice the tolerance of "
+        "the steady power."
+      </li>
+      <li>
+        <b>"The figure. "</b>
+        "A year of steady use is added to a year of defrosts, at the maker’s declared interval. "
+        "The true use comes from a simulated twin that runs undisturbed for days."
+      </li>
+    </ol>
+    <shortcuts.Sheet commands={commands.all}/>
+    <footer><button class="primary" on.click={session.close_dialog()}>"Close"</button></footer>
+  </dialog.Dialog>
+}
