@@ -1,16 +1,16 @@
 import widgets/dialog
 import widgets/shortcuts
 import widgets/tooltips
-import ./waiting_line { AllDone, WaitingLine }
 import ./bench { Bench }
 import ./chambers { Chambers }
-import ./criteria_dialog { CriteriaDialog }
 import ./commands
+import ./criteria_dialog { CriteriaDialog }
 import ./help_dialog { HelpDialog }
 import ./results { Results }
 import ./session
 import ./setup_dialog { SetupDialog }
 import ./top_bar { TopBar }
+import ./waiting_line { AllDone, WaitingLine }
 
 view Page() {
   var keys = shortcuts.Listener()

@@ -59,3 +59,18 @@ test "the help describes the criteria that are in force" {
   tab.click("Close")
   expect tab.count(css(".help")) == 0
 }
+
+test "the page fits a phone, a tablet and a laptop" {
+  tab = paused_page()
+  tab.resize(each(360, 768, 1280), 800)
+  expect not tab.overflows_horizontally(css("html"))
+}
+
+test "a laptop's first screen has the whole chart, its readout and the button that ends a test" {
+  tab = paused_page()
+  tab.resize(1366, 800)
+  for selector in [".readout", ".verdict footer"] {
+    box = tab.bounding_box(css(selector))
+    expect box.y + box.height <= 800.0
+  }
+}

@@ -2,9 +2,9 @@
 
 .chamber {
   display: grid;
-  grid-template-columns: 72px minmax(0, 1fr);
-  gap: 6px 10px;
-  padding: 10px;
+  grid-template-columns: 66px minmax(0, 1fr);
+  gap: 4px 10px;
+  padding: 8px 10px 6px;
   border: 1px solid var(--border);
   border-radius: 12px;
   background: var(--card);
@@ -46,7 +46,15 @@
 
 @media (max-width: 1120px) { .chambers { grid-template-columns: repeat(3, minmax(0, 1fr)) } }
 
-/* On a phone the row scrolls sideways, so that the chart isn't pushed far down the page. */
+/* On a phone the cards keep only the essentials, so that all six fit above the chart. */
 @media (max-width: 620px) {
-  .chambers { grid-template-columns: repeat(6, 184px); overflow-x: auto; margin: -3px; padding: 3px 3px 8px }
+  .chambers { gap: 6px }
+  .chamber { grid-template-columns: 44px minmax(0, 1fr); align-content: start; gap: 4px 6px; padding: 6px }
+  .name, .stage { font-size: 11.5px; line-height: 1.2; white-space: normal }
+  .name { min-height: 2lh }
+  .numeral { width: 14px; margin-inline-end: 4px; border-radius: 3px; font-size: 10px; line-height: 14px }
+  .stage { align-items: baseline; min-height: 2lh }
+  .instruments { font-size: 11px }
+  .instruments b { font-size: 15px }
+  .sparkline, .activity, .age { display: none }
 }

@@ -1,7 +1,7 @@
 // The keyboard's shortcuts.
+import widgets/shortcuts { Command }
 import ./lab { chamber_count }
 import ./session
-import widgets/shortcuts { Command }
 
 pub type Action = play_or_pause | skip_an_hour | next_chamber | open_door | criteria | help
 

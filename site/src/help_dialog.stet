@@ -1,10 +1,10 @@
 // Explains the method, with the criteria that are in force.
+import widgets/dialog
+import widgets/shortcuts
 import ./commands
 import ./reading { compressor_threshold, heater_threshold }
 import ./session
 import ./words
-import widgets/dialog
-import widgets/shortcuts
 
 pub view HelpDialog() {
   criteria = session.current.criteria

@@ -1,4 +1,4 @@
-.caption { display: flex; flex-wrap: wrap; gap: 0 14px; margin-top: 10px; font-size: 12px }
+.caption { position: relative; z-index: 1; width: fit-content; background: var(--card); display: flex; flex-wrap: wrap; gap: 0 14px; margin-top: 10px; font-size: 12px }
 .caption b { color: var(--foreground); font-weight: 600 }
 .caption i { display: inline-block; width: 14px; margin-right: 5px; vertical-align: middle }
 i.reported { border-top: 2px solid var(--upset) }

@@ -91,6 +91,8 @@ pub view Intervals(trial: Trial) {
     <data_table.Table
       table={@table}
       label="Exact intervals"
+      class="pin-first"
+      cards={false}
       empty="There are no blocks or defrosts yet."
     >
       view cell(row, field) {

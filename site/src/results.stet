@@ -21,7 +21,8 @@ fn download() {
 pub view Results() {
   live rows = reports.of(session.current)
   live columns = [
-    data_table.column("job", "Fridge", numeric: false),
+    data_table.column("job", "Place in line", hidden: true),
+    data_table.column("fridge", "Fridge"),
     data_table.column("outcome", "Outcome"),
     data_table.column("minutes", "Took"),
     data_table.column("tolerance", "Tolerance"),
@@ -45,13 +46,13 @@ pub view Results() {
     <data_table.Table table={@table} label="Results" empty="No test is over yet.">
       view cell(row, field) { <Cell row={row} field={field}/> }
     </data_table.Table>
-    <data_table.Footer table={@table}/>
+    if @table.page_count > 1 { <data_table.Footer table={@table}/> }
   </section>
 }
 
 view Cell(row: Report, field: Str) {
   match field {
-    "job" => <button class="link" on.click={review(row.job)}>{row.fridge}</button>
+    "fridge" => <button class="link" on.click={review(row.job)}>{row.fridge}</button>
     "outcome" => <span class="status {row.outcome.tone}">{row.outcome.label}</span>
     "minutes" => "{words.duration(row.minutes)}"
     "tolerance" => "{words.tenths(row.tolerance)}%"

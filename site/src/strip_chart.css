@@ -1,7 +1,7 @@
 .strip { position: relative; margin: 0 14px 0 46px; color: var(--muted-foreground); font-size: 11px; line-height: 1.25 }
 .lane { position: relative }
 .lane > svg, .bands { position: absolute; inset: 0; width: 100%; height: 100%; overflow: hidden }
-.power { height: 150px }
+.power { height: clamp(136px, 100vh - 640px, 260px) }
 .cycles { height: 14px; margin-top: 7px }
 .cabinet { height: 36px; margin-top: 12px }
 
@@ -34,7 +34,8 @@ input { display: block; width: calc(100% + 16px); max-width: none; height: 16px;
 .window.counted, .window.recovering { color: var(--heater) }
 .window.counted { border-top-style: solid }
 .episode { min-width: 2px; border: 0; background: color-mix(in srgb, currentColor 28%, transparent); color: var(--upset) }
-.episode b { position: absolute; top: 36px; left: 100%; padding-left: 1px; writing-mode: vertical-rl }
+.episode b { position: absolute; top: 36px; left: 100%; padding-inline: 1px; text-shadow: 0 0 3px var(--card), 0 0 3px var(--card); writing-mode: vertical-rl }
+.episode .before { right: 100%; left: auto }
 
 @container (width < 40px) { .band small, .window b { display: none } }
 

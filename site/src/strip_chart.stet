@@ -50,7 +50,7 @@ view PowerLane(job: Job, span: Span) {
   top = plot.power_ceiling(readings, span)
 
   <div class="lane power">
-    for watts in [0, 50, 100, 200, 300, 400] if F64(watts) < top {
+    for watts in [0, 50, 100, 200, 300, 400] if F64(watts) < top and (watts != 50 or top < 250.0) {
       <Rule percent_up={F64(watts) * 100.0 / top} label="{watts} W"/>
     }
     <svg
@@ -66,7 +66,9 @@ view PowerLane(job: Job, span: Span) {
       <Findings trial={job.trial} span={span} top={top}/>
       for episode in plot.episodes(readings) key episode.from {
         <Band span={span} from={episode.from} to={episode.to} class="episode">
-          <b>{stage.disturbance_name(episode.disturbance)}</b>
+          <b class.before={span.percent_at(episode.to) > 90.0}>
+            {stage.disturbance_name(episode.disturbance)}
+          </b>
         </Band>
       }
     </div>

@@ -15,7 +15,12 @@ pub view TopBar() {
       <button on.click={session.open(:criteria)}>
         <Icon name={icons.sliders_horizontal}/>"Criteria"
       </button>
-      <button class="icon" aria-label="How it works" data-tip="How it works" on.click={session.open(:help)}>
+      <button
+        class="icon"
+        aria-label="How it works"
+        data-tip="How it works"
+        on.click={session.open(:help)}
+      >
         <Icon name={icons.circle_question_mark}/>
       </button>
     </div>
