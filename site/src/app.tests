@@ -74,3 +74,10 @@ test "a laptop's first screen has the whole chart, its readout and the button th
     expect box.y + box.height <= 800.0
   }
 }
+
+test "clicking and typing at random never breaks the page" {
+  set_time_limit(180s)
+  tab = open_tab("/")
+  tab.set_frame_rate(2)
+  tab.run_random_steps(120)
+}

@@ -1,5 +1,5 @@
 import ./cycles { split }
-import ./traces { hourly, trace }
+import ./traces { Piece, hourly, spell, trace }
 
 fn best_in(letters: Str, criteria: Criteria) -> List<Block> {
   readings = trace(letters, minutes: 30)
@@ -83,4 +83,63 @@ test "the spreads that are shown are over their limits just when the blocks disa
 
   expect powers_agree(blocks, criteria) == (power_spread(blocks) <= criteria.tolerance * 10)
   expect temperatures_agree(blocks, criteria) == (temperature_spread(blocks) <= criteria.drift)
+}
+
+// The claims say that a set which is chosen is sound. This slow model checks that the right one is
+// chosen. It works from the raw readings, and shares no code with the console.
+fn model_edges(readings: [Reading], criteria: Criteria) -> List<Int> {
+  var starts = List<Int>(), sets = List<List<Int>>()
+  for minute in 1..readings.size {
+    is_running = readings[minute - 1..minute + 1].map(it => 250 <= it.power < 2000)
+    if is_running != [false, true] { continue }
+    starts.push(minute)
+    if model_set_ending_at(minute, starts, readings, criteria) is some(edges) { sets.push(edges) }
+  }
+
+  agreeing = sets.filter(edges => {
+    parts = List.filled_by(edges.size - 1, i => readings[edges[i]..edges[i + 1]])
+    means = parts.map(part => F64(part.sum(it => Int(it.power))) / F64(part.size))
+    (means.max() else 0.0) / (means.min() else 1.0)
+      <= 1.000000001 + F64(criteria.tolerance) / 1000.0
+  })
+
+  agreeing.last() else sets.last() else []
+}
+
+fn model_set_ending_at(
+  end: Int,
+  starts: [Int],
+  readings: [Reading],
+  criteria: Criteria,
+) -> List<Int>? {
+  var edges: List<Int> = [end]
+  for _ in 0..criteria.block_count {
+    to = edges[0]
+    edges.insert(0, try starts.last_where(from => {
+      to - from >= criteria.block_hours * 60
+        and starts.count(it => from <= it < to) >= criteria.block_cycles
+    }))
+  }
+
+  watched = readings[max(0, edges[0] - criteria.recovery_hours * 60)..end]
+  if watched.any(it => it.is_door_open or it.power == 0 or it.power >= 2000) { none } else { edges }
+}
+
+type OneToThree = Int where 1 <= it <= 3
+
+test "the set that's chosen is the one that a slow model chooses" (
+  pieces: List<(Piece, OneToThree)>,
+  block_hours: OneToThree,
+  block_cycles: OneToThree,
+  recovery_hours: OneToThree,
+  tolerance: criteria.TenthsOfPercent,
+  has_three: Bool,
+) {
+  block_count = if has_three { 3 } else { 2 }
+  chosen = Criteria { block_count, block_hours, block_cycles, recovery_hours, tolerance }
+  letters = pieces.map(((piece, count)) => spell([piece]).repeat(count)).join("")
+  blocks = best_in(letters, chosen)
+  edges = blocks.map(it => Int(it.stretch.from))
+    + blocks[max(0, blocks.size - 1)..].map(it => Int(it.stretch.to))
+  expect edges == model_edges(trace(letters, minutes: 30), chosen)
 }

@@ -22,12 +22,16 @@ pub type Disturbance = door | power_cut | room
 
 // A fridge's electronics always draw a little, so a meter that reads zero has lost the mains.
 pub fn Reading.load(self) -> Load {
+  claim (result == :heater) == (@power >= 2000)
+
   if @power >= heater_threshold { return :heater }
   if @power >= compressor_threshold { return :compressor }
   if @power > 0 { :idle } else { :unpowered }
 }
 
 pub fn Reading.disturbance(self) -> Disturbance? {
+  claim (result is none) == (not @is_door_open and @power > 0 and -50 <= @room_error <= 50)
+
   if @is_door_open { return :door }
   if @load() == :unpowered { return :power_cut }
   if @room_error.abs() > room_error_limit { :room } else { none }

@@ -1,4 +1,5 @@
 // How far a test has got, in the few words that fit on a badge.
+import ./blocks
 import ./reading { Reading }
 import ./trial { Trial }
 
@@ -16,7 +17,9 @@ pub table Stage    | label: Str                | tone: Literal {
 pub fn of(trial: Trial) -> Stage {
   // The page never says "Finished" of a test whose blocks don't agree.
   claim (result == :finished) == (trial.state == :finished)
-  claim if result is :finished | :awaiting_defrost | :costing_defrost { trial.is_steady() }
+  claim if result is :finished | :awaiting_defrost | :costing_defrost {
+    blocks.are_in_agreement(trial.assessment.blocks, trial.criteria)
+  }
 
   match trial.state {
     :finished => :finished

@@ -34,3 +34,17 @@ fn reading_for(letter: u8) -> Reading {
     else => panic("that letter stands for nothing")
   }
 }
+
+// Generated traces are built from these, since random readings would seldom settle.
+pub type Piece = cycle | thrifty_cycle | long_cycle | defrost | door | power_cut
+
+table letters_of(piece: Piece) -> Str {
+  :cycle         => "C.C."
+  :thrifty_cycle => "c."
+  :long_cycle    => "CC.."
+  :defrost       => "HC."
+  :door          => "D"
+  :power_cut     => "X"
+}
+
+pub fn spell(pieces: [Piece]) -> Text { pieces.map(piece => Text(letters_of(piece))).join("") }

@@ -1,5 +1,5 @@
 import sim
-import ./traces { hourly, is_near, trial_of }
+import ./traces { Piece, hourly, is_near, spell, trial_of }
 
 test "a test finishes in the minute that its defrost's recovery ends, and records no more" {
   trial = trial_of("..C.C.C.C.C.HCC.C.C.C.")
@@ -41,19 +41,8 @@ test "a fridge that never cycles times out after a week, and isn't called finish
   expect trial.state == :timed_out and trial.minutes() == 10_080
 }
 
-type Piece = cycle | thrifty_cycle | long_cycle | defrost | door | power_cut
-
-table letters_of(piece: Piece) -> Str {
-  :cycle         => "C.C."
-  :thrifty_cycle => "c."
-  :long_cycle    => "CC.."
-  :defrost       => "HC."
-  :door          => "D"
-  :power_cut     => "X"
-}
-
 test "ending a test early reports just what its history says it would have" (pieces: List<Piece>) {
-  letters = pieces.map(piece => Text(letters_of(piece))).join("")
+  letters = spell(pieces)
   whole = trial_of(letters)
   cut_at = Sim.below(whole.minutes() / 30 + 1)
   var stopped = trial_of(letters[..cut_at])
