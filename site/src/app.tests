@@ -1,5 +1,6 @@
 import test_tabs { css, open_tab, wait }
 import ./pages { paused_page, skip_hours, text_of }
+import ./plot
 import ./session
 
 with test_tabs
@@ -24,7 +25,12 @@ test "each chamber shows its own fridge and its latest reading" {
     job = lab.jobs[chamber.job else panic("every chamber is loaded")]
     card = ".chamber:nth-child({index + 1})"
     expect text_of(tab, "{card} .name").ends_with("{job.unit().model.title} #{job.unit().number}")
-    if not job.trial.is_running() { continue }
+    span = plot.latest(720, job.trial.minutes())
+    for (area, is_heater) in [("compressor-area", false), ("heater-area", true)] {
+      expect tab.attribute(css("{card} .{area}"), "d")
+        == plot.power_area(job.trial.readings, span, is_heater)
+    }
+
     reading = job.trial.readings[job.trial.minutes() - 1]
     expect text_of(tab, "{card} .watts") == "{(reading.power + 5) / 10} W"
     expect text_of(tab, "{card} .degrees") == "{(F64(reading.cabinet) / 100.0).to_fixed(1)} °C"

@@ -54,3 +54,12 @@ test "a counted defrost isn't enough while the blocks disagree" {
   expect found.counted_defrosts().size == 1
   expect not found.is_complete(Criteria { ..hourly, tolerance: 30 })
 }
+
+test "the block before a defrost may be twice the tolerance from steady, either way" {
+  // One level is 51 W and the other is 46 W, which are 10.87% apart.
+  letters = each("..c.c.c.HC.C.C.C.C.C", "..C.C.C.Hc.c.c.c.c.c")
+  for (tolerance, standing) in [(54, Standing.unsettled), (55, Standing.counted)] {
+    found = assess(trace(letters, minutes: 30), Criteria { ..hourly, tolerance })
+    expect found.defrosts[0].standing == standing
+  }
+}

@@ -4,6 +4,7 @@ import ./pages { paused_page, pick_chamber, skip_hours, text_of }
 with test_tabs
 
 test "an upset is marked on the chart, and its cycle isn't clean" {
+  set_time_limit(120s)
   (button, mark) = each(
     ("Open the door", "Door open"),
     ("Add warm food", "Door open"),

@@ -37,6 +37,11 @@ test "each interval is whole cycles, and its figures are those of the raw readin
 
   expect (rows[3][1], rows[3][2], rows[3][7]) == (rows[0][1], rows[2][2], "The steady measurement")
   expect tab.count(css(".intervals .success")) == 5
+
+  [steady, defrost] = rows[3..].map(row => readings[minute_of(row[1])..minute_of(row[2])].list())
+    else panic("there are five rows")
+  cost = (mean_watts(defrost) - mean_watts(steady)) * F64(defrost.size) / 60.0
+  expect rows[4][7] == "{cost.to_fixed(1)} Wh above the blocks’ rate"
 }
 
 test "blocks that disagree and a defrost that came too soon are marked as such" {

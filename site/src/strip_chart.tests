@@ -1,5 +1,5 @@
 import test_tabs { BrowserTab, css }
-import ./pages { attributes, paused_page, pick_chamber, starts_in }
+import ./pages { attributes, mean_watts, paused_page, pick_chamber, skip_hours, starts_in }
 import ./session
 
 with test_tabs
@@ -53,4 +53,47 @@ test "there's no zooming to blocks before there are any" {
   expect not tab.is_disabled("Blocks")
   pick_chamber(tab, 2)
   expect tab.is_disabled("Blocks")
+}
+
+test "each block is labeled with its mean power, and has a line at that height" {
+  tab = paused_page()
+  trial = session.opening_lab().jobs[2].trial
+  means =
+    trial.assessment.blocks.map(it => mean_watts(trial.readings[it.stretch.from..it.stretch.to]))
+  expect tab.texts(css(".block small")) == means.map(watts => "{watts.to_fixed(2)} W")
+
+  // The lane is 100 W high.
+  lane = tab.bounding_box(css(".power > svg"))
+  line = tab.bounding_box(css(".block:first-child .mean"))
+  drawn = (lane.y + lane.height - line.y - line.height) / lane.height * 100.0
+  expect (drawn - means[0]).abs() < 1.0
+}
+
+test "a power cut and a defrost are drawn over the minutes that they took" {
+  tab = paused_page()
+  pick_chamber(tab, 5)
+  tab.click("Cut the power")
+  skip_hours(tab, 2)
+  tab.click("Last 12 h")
+  var lab = session.opening_lab()
+  lab.upset(4, :power_cut)
+  lab.advance(120)
+
+  // The power was cut 29 hours into the test.
+  span = Span { from: 19 * 60, to: 31 * 60 }
+  defrost = lab.jobs[4].trial.assessment.defrosts[0].stretch
+  expect minutes_under(tab, ".episode", span) == (1740, 1785)
+  expect minutes_under(tab, ".window", span) == (defrost.from, defrost.to)
+  expect tab.attribute(css(".power .heater-area"), "d")
+    == plot.power_area(lab.jobs[4].trial.readings, span, true)
+}
+
+test "the temperature is drawn between the degrees that label its lane" {
+  tab = paused_page()
+  expect tab.texts(css(".lane.cabinet .rule span")) == ["3 °C", "25 °C"]
+  expect tab.attribute(css(".lane.cabinet svg"), "viewBox") == "0 -2500 2700 2200"
+  first = session.opening_lab().jobs[2].trial.readings[0]
+  expect (tab.attribute(css(".lane.cabinet polyline"), "points") else "").starts_with(
+    "0,-{first.cabinet} "
+  )
 }
