@@ -32,15 +32,35 @@
 
 body { background: none; font-variant-numeric: tabular-nums }
 
-.panel { min-width: 0; padding: 12px 16px; border: 1px solid var(--border); border-radius: 12px; background: var(--card) }
-.panel > header { display: flex; flex-wrap: wrap; align-items: center; gap: 6px 12px; min-height: 30px; margin-bottom: 6px }
+.panel {
+  min-width: 0;
+  padding: 12px 16px;
+  border: 1px solid var(--border);
+  border-radius: 12px;
+  background: var(--card);
+}
+.panel > header {
+  display: flex;
+  flex-wrap: wrap;
+  align-items: center;
+  gap: 6px 12px;
+  min-height: 30px;
+  margin-bottom: 6px;
+}
 .panel h2 { margin: 0; font-size: 17px }
 .panel h3 { margin: 0; font-size: 14px }
 
-/* A chart's viewBox stretches minutes and watts by different amounts, which mustn't reach its lines. */
+/* A chart stretches minutes and watts by different amounts, which mustn't reach its lines. */
 svg[preserveAspectRatio="none"] * { vector-effect: non-scaling-stroke }
 
-.console { display: grid; grid-template-columns: minmax(0, 1fr); gap: 12px; max-width: 1560px; margin: 0 auto; padding: 10px 20px 40px }
+.console {
+  display: grid;
+  grid-template-columns: minmax(0, 1fr);
+  gap: 12px;
+  max-width: 1560px;
+  margin: 0 auto;
+  padding: 10px 20px 40px;
+}
 
 .compressor-area { fill: var(--compressor) }
 .heater-area { fill: var(--heater) }

@@ -38,7 +38,13 @@
 .room.warm { background: var(--warm-room) }
 .room.unlit { filter: brightness(0.45) }
 
-.instruments { display: grid; align-content: center; color: var(--muted-foreground); font-size: 12.5px; line-height: 1.35 }
+.instruments {
+  display: grid;
+  align-content: center;
+  color: var(--muted-foreground);
+  font-size: 12.5px;
+  line-height: 1.35;
+}
 .instruments b { color: var(--foreground); font-size: 20px; line-height: 1.2 }
 
 .sparkline { width: 100%; height: 24px }

@@ -26,8 +26,17 @@ pub fn Criteria.recovery(self) -> Size { @recovery_hours * 60 }
 // The least time that a fridge has to go between defrosts to give a full set of blocks.
 pub fn Criteria.hours_needed(self) -> Int { @recovery_hours + @block_count * @block_hours }
 
+const hasty_criteria = Criteria {
+  block_count: 2,
+  block_hours: 1,
+  block_cycles: 1,
+  tolerance: 80,
+  drift: 100,
+  recovery_hours: 1,
+}
+
 pub table Preset | label: Str | criteria: Criteria {
-  hasty          | "Hasty"    | Criteria { block_count: 2, block_hours: 1, block_cycles: 1, tolerance: 80, drift: 100, recovery_hours: 1 }
+  hasty          | "Hasty"    | hasty_criteria
   usual          | "Usual"    | Criteria {}
   fussy          | "Fussy"    | Criteria { block_hours: 4, block_cycles: 3, tolerance: 6, drift: 5 }
 }

@@ -1,6 +1,11 @@
 .segmented { justify-self: start }
 
-.sliders { display: grid; grid-template-columns: auto minmax(60px, 1fr) 4em; align-items: center; gap: 12px }
+.sliders {
+  display: grid;
+  grid-template-columns: auto minmax(60px, 1fr) 4em;
+  align-items: center;
+  gap: 12px;
+}
 .sliders input { width: 100% }
 .sliders output { font-weight: 600; text-align: end; white-space: nowrap }
 

@@ -1,4 +1,14 @@
-.caption { position: relative; z-index: 1; width: fit-content; background: var(--card); display: flex; flex-wrap: wrap; gap: 0 14px; margin-top: 10px; font-size: 12px }
+.caption {
+  position: relative;
+  z-index: 1;
+  width: fit-content;
+  background: var(--card);
+  display: flex;
+  flex-wrap: wrap;
+  gap: 0 14px;
+  margin-top: 10px;
+  font-size: 12px;
+}
 .caption b { color: var(--foreground); font-weight: 600 }
 .caption i { display: inline-block; width: 14px; margin-right: 5px; vertical-align: middle }
 i.reported { border-top: 2px solid var(--upset) }
@@ -11,9 +21,23 @@ line { stroke: var(--used) }
 polyline.reported { stroke: var(--upset); stroke-width: 2 }
 polyline.meter { stroke: var(--muted-foreground); stroke-width: 1.2; stroke-dasharray: 2 3 }
 
-.dot { position: absolute; width: 11px; height: 11px; border: 2px solid var(--card); border-radius: 50%; background: var(--upset); translate: -50% 50% }
+.dot {
+  position: absolute;
+  width: 11px;
+  height: 11px;
+  border: 2px solid var(--card);
+  border-radius: 50%;
+  background: var(--upset);
+  translate: -50% 50%;
+}
 
-.readout { margin: 2px 0 0; padding: 7px 12px; border-radius: 8px; background: var(--secondary); font-size: 13.5px }
+.readout {
+  margin: 2px 0 0;
+  padding: 7px 12px;
+  border-radius: 8px;
+  background: var(--secondary);
+  font-size: 13.5px;
+}
 
 /* Its sentence keeps changing length, which mustn't move the buttons below it. */
 @media (max-width: 1300px) { .readout { min-height: calc(2lh + 14px) } }

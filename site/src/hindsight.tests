@@ -39,7 +39,10 @@ test "pointing at the chart asks about the minute under the pointer" {
   tab.resize(1400, 900)
   expect bold_parts(tab)[0] == "12:00"
   tab.click("Last 12 h")
-  expect bold_parts(tab)[0] == "31:00"
+  expect bold_parts(tab)[0] == "31:00" and tab.value("What if it had stopped at") == "1860"
+  tab.click("Whole test")
+  expect bold_parts(tab)[0] == "12:00" and tab.value("What if it had stopped at") == "720"
+  tab.click("Last 12 h")
   lanes = tab.bounding_box(css(".lanes"))
   tab.point_at(css(".lanes"), lanes.width / 4.0, 50.0)
   expect bold_parts(tab)[0] == "34:00"

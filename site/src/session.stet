@@ -26,7 +26,7 @@ pub var selected: Size = longest_running(@current)
 pub var speed = Speed.usual
 pub var is_playing = true
 
-// The clock waits while a dialog is open, so that a test can't end behind it.
+// The clock waits while one of these is open, so that a test can't end behind it.
 pub type Dialog = setup | criteria | help
 pub var open_dialog: Dialog? = none
 

@@ -1,4 +1,10 @@
-.strip { position: relative; margin: 0 14px 0 46px; color: var(--muted-foreground); font-size: 11px; line-height: 1.25 }
+.strip {
+  position: relative;
+  margin: 0 14px 0 46px;
+  color: var(--muted-foreground);
+  font-size: 11px;
+  line-height: 1.25;
+}
 .lane { position: relative }
 .lane > svg, .bands { position: absolute; inset: 0; width: 100%; height: 100%; overflow: hidden }
 .power { height: clamp(136px, 100vh - 640px, 260px) }
@@ -8,10 +14,22 @@
 .margin { position: absolute; right: 100%; padding-right: 7px }
 
 .lanes { position: relative; cursor: crosshair; touch-action: pan-y; user-select: none }
-.cursor { position: absolute; inset-block: 0 -8px; border-left: 1px dashed var(--foreground); opacity: 0.6 }
+.cursor {
+  position: absolute;
+  inset-block: 0 -8px;
+  border-left: 1px dashed var(--foreground);
+  opacity: 0.6;
+}
 
 /* It overhangs the lanes by half a thumb, so that the thumb's middle is under the cursor. */
-input { display: block; width: calc(100% + 16px); max-width: none; height: 16px; min-height: 0; margin: 2px -8px 0 }
+input {
+  display: block;
+  width: calc(100% + 16px);
+  max-width: none;
+  height: 16px;
+  min-height: 0;
+  margin: 2px -8px 0;
+}
 
 .hours { position: relative; height: 20px }
 .hours span { position: absolute; top: 1px; translate: -50%; white-space: nowrap }
@@ -33,8 +51,20 @@ input { display: block; width: calc(100% + 16px); max-width: none; height: 16px;
 .window { border-top-style: dotted; color: var(--muted-foreground) }
 .window.counted, .window.recovering { color: var(--heater) }
 .window.counted { border-top-style: solid }
-.episode { min-width: 2px; border: 0; background: color-mix(in srgb, currentColor 28%, transparent); color: var(--upset) }
-.episode b { position: absolute; top: 36px; left: 100%; padding-inline: 1px; text-shadow: 0 0 3px var(--card), 0 0 3px var(--card); writing-mode: vertical-rl }
+.episode {
+  min-width: 2px;
+  border: 0;
+  background: color-mix(in srgb, currentColor 28%, transparent);
+  color: var(--upset);
+}
+.episode b {
+  position: absolute;
+  top: 36px;
+  left: 100%;
+  padding-inline: 1px;
+  text-shadow: 0 0 3px var(--card), 0 0 3px var(--card);
+  writing-mode: vertical-rl;
+}
 .episode .before { right: 100%; left: auto }
 
 @container (width < 40px) { .band small, .window b { display: none } }
@@ -48,7 +78,16 @@ input { display: block; width: calc(100% + 16px); max-width: none; height: 16px;
 
 .cabinet polyline { fill: none; stroke: var(--cabinet); stroke-width: 1.5; stroke-linejoin: round }
 
-.legend { display: flex; flex-wrap: wrap; gap: 2px 14px; margin: 0 0 8px 46px; padding: 0; color: var(--muted-foreground); font-size: 12px; list-style: none }
+.legend {
+  display: flex;
+  flex-wrap: wrap;
+  gap: 2px 14px;
+  margin: 0 0 8px 46px;
+  padding: 0;
+  color: var(--muted-foreground);
+  font-size: 12px;
+  list-style: none;
+}
 .legend li { display: flex; align-items: center; gap: 5px; margin: 0 }
 .legend i { width: 10px; height: 10px; border-radius: 2px; background: var(--swatch) }
 .legend .line { width: 14px; height: 2px; background: var(--cabinet) }

@@ -1,7 +1,21 @@
 .verdict { display: flex; flex-direction: column }
 
-.checks { display: grid; gap: 12px; margin: 4px 0 14px; padding: 0 0 14px; border-bottom: 1px solid var(--border); list-style: none }
-.checks li { position: relative; display: grid; grid-template-columns: 18px 1fr; column-gap: 9px; margin: 0; line-height: 1.35 }
+.checks {
+  display: grid;
+  gap: 12px;
+  margin: 4px 0 14px;
+  padding: 0 0 14px;
+  border-bottom: 1px solid var(--border);
+  list-style: none;
+}
+.checks li {
+  position: relative;
+  display: grid;
+  grid-template-columns: 18px 1fr;
+  column-gap: 9px;
+  margin: 0;
+  line-height: 1.35;
+}
 .checks :global(svg) { width: 18px; height: 18px; color: var(--input) }
 .checks .met :global(svg) { color: var(--used) }
 .checks b { font-weight: 600 }
@@ -14,7 +28,12 @@ h3 .muted { font-weight: 400 }
 .sum dt { flex-wrap: wrap; row-gap: 0; color: var(--foreground); font-size: 14px; font-weight: 400 }
 .sum dd { justify-content: end }
 .sum small { color: var(--muted-foreground); font-size: 12px }
-.sum .total { align-items: center; padding-top: 4px; border-top: 1px solid var(--border); font-weight: 700 }
+.sum .total {
+  align-items: center;
+  padding-top: 4px;
+  border-top: 1px solid var(--border);
+  font-weight: 700;
+}
 .sum dd.total { font-size: 28px; letter-spacing: -0.02em; line-height: 1.2 }
 
 .error { font-size: 13px; font-weight: 600 }
