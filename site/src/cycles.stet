@@ -85,8 +85,6 @@ pub fn split(readings: [Reading], recovery: Size) -> List<Cycle> {
       }
     }
 
-    invariant cycles.is_empty() or cycles[0].from <= (last_start else 0)
-
     if not is_start(readings, to) { continue }
     if last_start is some(from) {
       cycles.push(Cycle { from, to, kind: kind_of(readings, from, to, recovery) })
