@@ -99,11 +99,12 @@ view Findings(trial: Trial, span: Span, top: F64) {
   }
 }
 
+// A band stops at the edge of the chart, or its label could be cut in two and misread.
 view Band(span: Span, from: Int, to: Int, children: view(), ...div) {
-  left = span.percent_at(from)
-  <div class="band" style.left="{left}%" style.width="{span.percent_at(to) - left}%" ...>
-    children()
-  </div>
+  if to <= span.from or from >= span.to { return }
+  (left, right) = (max(0.0, span.percent_at(from)), min(100.0, span.percent_at(to)))
+
+  <div class="band" style.left="{left}%" style.width="{right - left}%" ...>children()</div>
 }
 
 fn is_used(trial: Trial, cycle: Cycle) -> Bool {

@@ -97,3 +97,12 @@ test "the temperature is drawn between the degrees that label its lane" {
     "0,-{first.cabinet} "
   )
 }
+
+test "a block that runs off the chart keeps its label in view" {
+  tab = paused_page()
+  pick_chamber(tab, 1)
+  tab.click("Last 12 h")
+
+  // Block A is from 7:46 to 11:43, and the chart begins at 9:36.
+  expect minutes_under(tab, ".block:first-child", Span { from: 576, to: 1296 }) == (576, 703)
+}
