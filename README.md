@@ -23,9 +23,9 @@ Press `?` for the method and the keys. Nothing is saved, so a reload starts agai
 The criteria are made up, and follow no standard. These are the usual ones, and the numbers in bold can be changed.
 
 1. There's a reading each minute. From 25 W the load is the compressor, and from 200 W it's the defrost heater. A *cycle* runs from one start of the compressor up to the next.
-2. A cycle is *clean* if there was no defrost, open door, power cut or room more than 0.5 °C off, in it or in the **3 h** before it.
+2. A cycle is *clean* if there was no defrost, open door, power cut or room more than 0.5 °C off, in it, in the **3 h** before it, or in the minute that closes it. An open door can start the compressor at once, and the cycle that it cuts short isn't a whole one.
 3. A *block* is the fewest clean cycles that make at least **3 h** and **2** cycles. **3** blocks in a row *agree* if the highest mean power is at most **1.5%** above the lowest, and their mean temperatures are within **0.20 °C**. The newest set that agrees is the steady measurement, so a later disturbance doesn't undo it.
-4. A defrost costs what its cycle and its recovery took beyond steady use. It counts if nothing else happened meanwhile, and the block just before it was within twice the tolerance of the steady power.
+4. A defrost costs what its cycle and its recovery took beyond steady use. It counts if nothing else happened meanwhile, even in the closing minute, and the block just before it was within twice the tolerance of the steady power.
 5. The figure is a year of steady use plus a year of defrosts, at the maker's declared interval. A test is *finished* once its blocks agree and a defrost counts. It times out after a week.
 
 A test that's stopped sooner reports what it has: its newest blocks even if they disagree, or else the meter's plain average. New criteria apply to the running tests at once, and never to those that are over. The *true use* is the average of an undisturbed twin of the fridge, over six intervals between defrosts.

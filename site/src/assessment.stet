@@ -30,8 +30,9 @@ pub fn assess(readings: [Reading], criteria: Criteria) -> Assessment {
   claim is_assessment_of(readings, result, criteria)
 
   // The brief's first rule, in terms of the raw readings and with none of the console's helpers.
+  // It takes in the closing minute, so that an open door can't have cut the last cycle short.
   claim if result.steady is some(steady) {
-    (every minute in steady.from..steady.to {
+    (every minute in steady.from..=steady.to {
       not readings[minute].is_door_open and readings[minute].power < 2000
     })
       and every edge in [steady.from, steady.to] {

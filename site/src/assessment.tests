@@ -42,6 +42,10 @@ test "anything else during the recovery spoils a defrost" {
   expect standings("..C.C.C.C.C.HC{each("D", "R", "X", "H")}C.C.C")[0] == :spoiled
 }
 
+test "a defrost is spoiled if a disturbance cuts its last cycle short" {
+  expect standings("..C.C.C.C.C.HCC.{each("d", "r")}") == [:spoiled]
+}
+
 test "a defrost doesn't count if the fridge hadn't settled before it" {
   expect standings("..CC.CC.C.HC.C.C.C.C.C") == [:unsettled]
   expect standings("..c.c.C.HC.C.C.C.C.C") == [:unsettled]

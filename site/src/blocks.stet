@@ -6,12 +6,13 @@ import ./stretch { Stretch, is_stretch_of, measure }
 
 pub data Block { stretch: Stretch, cycle_count: Size }
 
-// A block is whole cycles, with nothing amiss in it or in the recovery time before it.
+// A block is whole cycles, with nothing amiss in it, in the recovery time before it, or in the
+// minute that closes it.
 pub spec fn is_block_of(readings: [Reading], block: Block, criteria: Criteria) -> Bool {
   (from, to) = (block.stretch.from, block.stretch.to)
   is_start(readings, from)
     and is_start(readings, to)
-    and is_calm_between(readings, max(0, from - criteria.recovery_hours * 60), to)
+    and is_calm_between(readings, max(0, from - criteria.recovery_hours * 60), to + 1)
     and to - from >= criteria.block_hours * 60
     and block.cycle_count >= criteria.block_cycles
     and is_stretch_of(readings, block.stretch)
@@ -36,7 +37,7 @@ pub fn block_before(readings: [Reading], cycles: [Cycle], end: Size, criteria: C
 
   for cycle_count in 1..=end {
     invariant cycle_count == 1
-      or is_calm_between(readings, cycles[end - cycle_count + 1].from, cycles[end - 1].to)
+      or is_calm_between(readings, cycles[end - cycle_count + 1].from, cycles[end - 1].to + 1)
 
     first = cycles[end - cycle_count]
     if first.kind != :clean { return none }

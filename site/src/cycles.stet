@@ -32,13 +32,15 @@ pub fn has_recovered(readings: [Reading], minute: Size, recovery: Size) -> Bool 
   readings[max(0, minute - recovery)..minute].all(reading => reading.is_calm())
 }
 
+// The minute that closes a cycle is judged with it. An open door can start the compressor in that
+// same minute, and then the cycle was cut short.
 fn kind_of(readings: [Reading], from: Size, to: Size, recovery: Size) -> Kind {
-  require from < to <= readings.size
-  claim (result == :clean) == is_calm_between(readings, max(0, from - recovery), to)
+  require from < to < readings.size
+  claim (result == :clean) == is_calm_between(readings, max(0, from - recovery), to + 1)
 
-  inside = readings[from..to]
-  if inside.any(reading => reading.disturbance() is not none) { return :disturbed }
-  if inside.any(reading => reading.load() == :heater) { return :defrost }
+  watched = readings[from..to + 1]
+  if watched.any(reading => reading.disturbance() is not none) { return :disturbed }
+  if watched.any(reading => reading.load() == :heater) { return :defrost }
   if has_recovered(readings, from, recovery) { :clean } else { :recovering }
 }
 
@@ -46,7 +48,8 @@ pub spec fn is_cycle_of(readings: [Reading], cycle: Cycle, recovery: Int) -> Boo
   is_start(readings, cycle.from)
     and is_start(readings, cycle.to)
     and (every minute in cycle.from + 1..cycle.to { not is_start(readings, minute) })
-    and (cycle.kind == :clean) == is_calm_between(readings, max(0, cycle.from - recovery), cycle.to)
+    and (cycle.kind == :clean)
+      == is_calm_between(readings, max(0, cycle.from - recovery), cycle.to + 1)
 }
 
 pub spec fn are_cycles_of(readings: [Reading], cycles: [Cycle], recovery: Int) -> Bool {

@@ -23,6 +23,14 @@ test "a door, a warm room or a power cut spoils its cycle" {
   expect kinds(".C.C{letter}C.C", 0) == [:clean, :disturbed, :clean]
 }
 
+test "a start that a disturbance may have brought on spoils the cycle that it ends" {
+  expect kinds(".C.C.{each("d", "r")}.C.C", 0) == [:clean, :disturbed, :disturbed, :clean]
+}
+
+test "a disturbance in the minute after a start leaves the cycle before it clean" {
+  expect kinds(".C.C{each("d", "r")}.C", 0) == [:clean, :disturbed]
+}
+
 test "a defrost with the door open isn't a plain defrost" {
   expect kinds(".C.HDC", 0) == [:disturbed]
 }

@@ -18,15 +18,15 @@ pub fn Defrost.cost(self, steady: Stretch) -> F64 {
   @stretch.watt_hours() - steady.watts() * F64(@stretch.minutes()) / 60.0
 }
 
-// The stretch is whole cycles with a heater in them and no disturbance, and it goes on until the
-// heater has been off for the recovery time.
+// The stretch is whole cycles with a heater in them and no disturbance, even in the minute that
+// closes it, and it goes on until the heater has been off for the recovery time.
 pub spec fn is_whole_defrost(readings: [Reading], stretch: Stretch, criteria: Criteria) -> Bool {
   (from, to) = (stretch.from, stretch.to)
   is_start(readings, from)
     and is_start(readings, to)
     and is_stretch_of(readings, stretch)
     and (any minute in from..to { readings[minute].load() == :heater })
-    and (every minute in from..to { readings[minute].disturbance() is none })
+    and (every minute in from..=to { readings[minute].disturbance() is none })
     and is_calm_between(readings, max(0, to - criteria.recovery_hours * 60), to)
 }
 
@@ -94,7 +94,7 @@ fn follow(
 
   to = cycles[last].to
   stretch = measure(readings, first.from, to)
-  if is_disturbed(readings, first.from, to) or has_heater(readings, first.to, to) {
+  if is_disturbed(readings, first.from, to + 1) or has_heater(readings, first.to, to) {
     return Defrost { stretch, standing: :spoiled }
   }
 

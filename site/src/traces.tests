@@ -10,7 +10,7 @@ pub fn is_near(a: F64, b: F64) -> Bool { (a - b).abs() < 0.000001 }
 
 // Each letter is `minutes` of one thing: C is the compressor at 100 W, c is the compressor at 90 W,
 // a dot is idling at 2 W, H is the heater at 250 W, D is an open door, R is a warm room, and X is a
-// power cut.
+// power cut. With d or r, the door is open or the room is warm while the compressor draws 100 W.
 pub fn trace(letters: Str, minutes: Size = 1) -> List<Reading> {
   letters.bytes.flat_map(letter => List.filled(minutes, reading_for(letter)))
 }
@@ -29,7 +29,9 @@ fn reading_for(letter: u8) -> Reading {
     '.' => Reading { power: 20 }
     'H' => Reading { power: 2500 }
     'D' => Reading { power: 20, is_door_open: true }
+    'd' => Reading { power: 1000, is_door_open: true }
     'R' => Reading { power: 20, room_error: 51 }
+    'r' => Reading { power: 1000, room_error: 51 }
     'X' => Reading { power: 0 }
     else => panic("that letter stands for nothing")
   }

@@ -1,0 +1,46 @@
+import ./models { Model }
+
+fn job_of(model: Model) -> Job {
+  Job(Unit { number: 1, model, leak: model.leak, seed: 1 }, 0, Setup {}, Criteria {})
+}
+
+fn run_for(edit job: Job, minutes: Int) {
+  for _ in 0..minutes { job.run() }
+}
+
+test "a door that starts the compressor early doesn't close a block" {
+  var opened = job_of(:fjord)
+  run_for(edit opened, 2116)
+  var left_alone = copy opened
+  run_for(edit left_alone, 6)
+  last = left_alone.trial.assessment.blocks[2].stretch
+  expect (last.from, last.to) == (1890, 2121)
+  expect left_alone.trial.figure()?.kwh.to_fixed(1) == "203.5"
+
+  before = copy opened.trial
+  opened.upset(:open_door)
+  run_for(edit opened, 6)
+  expect opened.trial.assessment.cycles.last().map(it => (it.to, it.kind)) == (2116, :disturbed)
+  expect opened.trial.assessment.blocks == before.assessment.blocks
+  expect opened.trial.figure() == before.figure()
+}
+
+// Where each interval that goes into the figure ends.
+fn ends_in(job: Job) -> List<Int> {
+  found = job.trial.assessment
+  found.blocks.map(it => Int(it.stretch.to))
+    + found.counted_defrosts().map(it => Int(it.stretch.to))
+}
+
+test "whenever an upset comes, no interval ends sooner than it would have without it" {
+  upset = each(Upset.open_door, Upset.warm_food, Upset.heat_wave, Upset.power_cut)
+  var left_alone = job_of(each(Model.fjord, Model.boreal))
+  while left_alone.trial.is_running() {
+    var disturbed = copy left_alone
+    disturbed.upset(upset)
+    disturbed.run()
+    before = ends_in(left_alone)
+    left_alone.run()
+    expect ends_in(disturbed) == before or ends_in(disturbed) == ends_in(left_alone)
+  }
+}
