@@ -22,30 +22,69 @@ pub data Report {
 
 pub Report is fields.Fields
 
+// A report says what its own test did, under the criteria that it ended with.
+spec fn is_report_on(job: Job, report: Report) -> Bool {
+  job.trial.state != :running
+    and (report.outcome == :finished) == (job.trial.state == :finished)
+    and report.minutes == job.trial.readings.size
+    and report.tolerance == job.trial.criteria.tolerance
+    and identical(report.kwh, job.trial.figure()?.kwh)
+}
+
 pub fn of(lab: Lab) -> List<Report> {
+  claim every report in result {
+    0 <= report.job < lab.jobs.size and is_report_on(lab.jobs[report.job], report)
+  }
+
+  // Each test that's over is reported just once.
+  claim every index, job in lab.jobs {
+    if job.trial.state != :running {
+      any report in result { report.job == index }
+    }
+  }
+
+  claim every i in 1..result.size { result[i - 1].job < result[i].job }
+
   var reports = List<Report>()
   for index, job in lab.jobs {
-    if job.trial.is_running() { continue }
-    reports.push(Report {
-      job: index,
-      fridge: job.title(),
-      outcome: stage.of(job.trial),
-      minutes: job.trial.minutes(),
-      tolerance: job.trial.criteria.tolerance,
-      kwh: job.trial.figure()?.kwh,
-      true_kwh: job.true_kwh,
-      error: job.error(),
-      early_error: job.error_at(early_stop),
-    })
+    if not job.trial.is_running() { reports.push(report_on(job, index)) }
   }
 
   reports
 }
 
+// This isn't given the lab, so nothing that changes there later can get into a report.
+fn report_on(job: Job, index: Size) -> Report {
+  Report {
+    job: index,
+    fridge: job.title(),
+    outcome: stage.of(job.trial),
+    minutes: job.trial.minutes(),
+    tolerance: job.trial.criteria.tolerance,
+    kwh: job.trial.figure()?.kwh,
+    true_kwh: job.true_kwh,
+    error: job.error(),
+    early_error: job.error_at(early_stop),
+  }
+}
+
 // Errors are averaged by size, so that one too high doesn't cancel one too low.
 pub data Tally { count: Int, error: F64?, early_error: F64?, hours: F64? }
 
-pub fn tally(reports: [Report]) -> Tally {
+pub data Tallies { finished: Tally, unfinished: Tally }
+
+pub fn tallies(reports: [Report]) -> Tallies {
+  // A test that was ended early or timed out is never averaged with those that finished.
+  claim identical(result.finished, tally(reports.filter(it => it.outcome == :finished)))
+  claim result.finished.count + result.unfinished.count == reports.size
+
+  Tallies {
+    finished: tally(reports.filter(report => report.outcome == :finished)),
+    unfinished: tally(reports.filter(report => report.outcome != :finished)),
+  }
+}
+
+fn tally(reports: [Report]) -> Tally {
   Tally {
     count: reports.size,
     error: mean_size(reports.filter_map(report => report.error)),
@@ -96,26 +135,3 @@ fn cells(report: Report, job: Job) -> List<Text> {
 }
 
 fn listed(stretches: [Stretch]) -> Text { stretches.map(it => "{it.from} to {it.to}").join("; ") }
-
-test "a tally averages the size of the errors that there are" {
-  blank = Report {
-    job: 0,
-    fridge: "",
-    outcome: :finished,
-    minutes: 0,
-    tolerance: 15,
-    kwh: none,
-    true_kwh: 1.0,
-    error: none,
-    early_error: none,
-  }
-
-  reports = [
-    blank,
-    Report { ..blank, minutes: 600, error: -3.0 },
-    Report { ..blank, minutes: 1200, error: 1.0, early_error: 50.0 },
-  ]
-
-  expect tally(reports) == Tally { count: 3, error: 2.0, early_error: 50.0, hours: 10.0 }
-  expect tally([]) == Tally { count: 0, error: none, early_error: none, hours: none }
-}

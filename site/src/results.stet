@@ -3,7 +3,7 @@ import browser
 import icons { Icon }
 import extra/data_table
 import ./job { early_stop }
-import ./reports { Report }
+import ./reports { Report, Tallies }
 import ./session
 import ./verdict { ErrorBadge }
 import ./words
@@ -66,8 +66,7 @@ view Cell(row: Report, field: Str) {
 fn one_place(number: F64?, unit: Str) -> Text { number.map(it => it.to_fixed(1) + unit) else "–" }
 
 view Summary(rows: [Report]) {
-  finished = reports.tally(rows.filter(row => row.outcome == :finished))
-  unfinished = reports.tally(rows.filter(row => row.outcome != :finished))
+  Tallies { finished, unfinished } = reports.tallies(rows)
 
   <dl class="stats">
     <div>

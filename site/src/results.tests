@@ -1,5 +1,5 @@
 import csv
-import test_tabs { BrowserTab, css }
+import test_tabs { BrowserTab, becomes_true, css }
 import ./pages { paused_page, pick_chamber, text_of }
 
 with test_tabs
@@ -41,6 +41,32 @@ test "the table and its summary keep finished tests apart from one that was ende
     "{errors[0].to_fixed(1)}%",
     "1 test",
   ]
+}
+
+test "a test that times out is shown as unfinished, and each result keeps its own tolerance" {
+  set_time_limit(120s)
+  tab = paused_page()
+  tab.click("Criteria")
+  tab.type("Power tolerance", "1")
+  tab.type("Blocks that must agree", "5")
+  tab.type("Shortest block", "8")
+  tab.click("Apply")
+  when_finished = tab.texts(css(".stats dd"))[..6].list()
+
+  // A frame is two hours, and the chambers were loaded seven apart.
+  tab.set_frame_rate(4)
+  tab.click("8 h/s")
+  tab.click("Run")
+  expect becomes_true(20s, () => column(tab, 2).size > 2)
+  tab.click("Pause")
+
+  expect column(tab, 2) == ["Timed out", "Finished", "Finished"]
+  expect column(tab, 3)[0] == "168 h" and column(tab, 4) == ["0.1%", "1.5%", "1.5%"]
+  stats = tab.texts(css(".stats dd"))
+  expect stats[..6] == when_finished and stats[7] == "1 test"
+  expect column(tab, 7)[0] == "+{stats[6]}"
+  expect text_of(tab, "dt.total") == "Reported, unfinished"
+  expect text_of(tab, ".ending") == "Taken out after a week, without meeting every check."
 }
 
 test "a test that's ended before its first reading has no figure" {
