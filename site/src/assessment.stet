@@ -1,10 +1,10 @@
 // All that the console makes of a trace, and the yearly figure that follows from it.
 import ./blocks { Block, are_blocks_of, are_in_agreement }
 import ./criteria { Criteria }
-import ./cycles { Cycle }
+import ./cycles { Cycle, are_cycles_of, cover_every_start, is_start, minutes_to_last_start }
 import ./defrosts { Defrost, are_defrosts_of }
 import ./reading { Reading }
-import ./stretch { Stretch, is_stretch_of, measure }
+import ./stretch { Stretch, is_stretch_of, longest_trace, measure }
 
 pub data Assessment {
   cycles: List<Cycle> = [],
@@ -15,7 +15,9 @@ pub data Assessment {
 }
 
 pub spec fn is_assessment_of(readings: [Reading], found: Assessment, criteria: Criteria) -> Bool {
-  are_blocks_of(readings, found.blocks, criteria)
+  are_cycles_of(readings, found.cycles, criteria.recovery_hours * 60)
+    and cover_every_start(readings, found.cycles)
+    and are_blocks_of(readings, found.blocks, criteria)
     and are_defrosts_of(readings, found.defrosts, criteria)
     and match found.steady {
       none => found.blocks.is_empty()
@@ -27,6 +29,9 @@ pub spec fn is_assessment_of(readings: [Reading], found: Assessment, criteria: C
 }
 
 pub fn assess(readings: [Reading], criteria: Criteria) -> Assessment {
+  require readings.size <= longest_trace
+  claim never panics
+  claim terminates
   claim is_assessment_of(readings, result, criteria)
 
   // The brief's first rule, in terms of the raw readings and with none of the console's helpers.
@@ -40,9 +45,27 @@ pub fn assess(readings: [Reading], criteria: Criteria) -> Assessment {
       }
   }
 
+  // What follows the last start is part of no whole cycle, so it's kept out of sight.
+  assess_cycles(readings[..minutes_to_last_start(readings)], criteria)
+}
+
+// Only a start of the compressor can change an assessment.
+pub proof fn stands_until_a_start(earlier: [Reading], later: [Reading], criteria: Criteria) {
+  require earlier.size <= later.size <= longest_trace and earlier == later[..earlier.size]
+  require every minute in earlier.size..later.size { not is_start(later, minute) }
+  claim assess(later, criteria) == assess(earlier, criteria)
+
+  prove every minute in 0..earlier.size { is_start(later, minute) == is_start(earlier, minute) }
+  prove minutes_to_last_start(later) == minutes_to_last_start(earlier)
+  prove later[..minutes_to_last_start(later)] == earlier[..minutes_to_last_start(earlier)]
+}
+
+fn assess_cycles(readings: [Reading], criteria: Criteria) -> Assessment {
+  claim is_assessment_of(readings, result, criteria)
+
   found = cycles.split(readings, criteria.recovery())
   best = blocks.best_set(readings, found, criteria)
-  steady = span_of(readings, best, criteria)
+  steady = span_of(readings, best)
   Assessment {
     cycles: found,
     blocks: best,
@@ -51,8 +74,8 @@ pub fn assess(readings: [Reading], criteria: Criteria) -> Assessment {
   }
 }
 
-fn span_of(readings: [Reading], set: [Block], criteria: Criteria) -> Stretch? {
-  proved require are_blocks_of(readings, set, criteria)
+fn span_of(readings: [Reading], set: [Block]) -> Stretch? {
+  require set.is_empty() or set[0].stretch.from < set[set.size - 1].stretch.to <= readings.size
 
   first = try set.first()
   measure(readings, first.stretch.from, set[set.size - 1].stretch.to)

@@ -59,7 +59,13 @@ fn set_before(readings: [Reading], cycles: [Cycle], end: Size, criteria: Criteri
   }
 
   var blocks = List<Block>(), cycles_left = end
-  while blocks.size < criteria.block_count {
+  for count in 0..criteria.block_count {
+    invariant blocks.size == count and cycles_left <= end
+    invariant are_blocks_of(readings, blocks, criteria)
+    invariant if count > 0 {
+      cycles_left < end and blocks[0].stretch.from == cycles[cycles_left].from
+    }
+
     block = try block_before(readings, cycles, cycles_left, criteria)
     cycles_left -= block.cycle_count
     blocks.insert(0, block)
@@ -103,6 +109,7 @@ pub fn best_set(readings: [Reading], cycles: [Cycle], criteria: Criteria) -> Lis
   proved require are_cycles_of(readings, cycles, criteria.recovery())
   claim result.is_empty() or result.size == criteria.block_count
   claim are_blocks_of(readings, result, criteria)
+  claim result.is_empty() or result[0].stretch.from < result[result.size - 1].stretch.to
 
   var newest = List<Block>()
   for end in reverse 0..=cycles.size {

@@ -24,6 +24,12 @@ pub spec fn is_calm_between(readings: [Reading], from: Int, to: Int) -> Bool {
   0 <= from <= to <= readings.size and every minute in from..to { readings[minute].is_calm() }
 }
 
+// This allows the heater, which `is_calm_between` doesn't.
+pub spec fn is_undisturbed_between(readings: [Reading], from: Int, to: Int) -> Bool {
+  0 <= from <= to <= readings.size
+    and every minute in from..to { readings[minute].disturbance() is none }
+}
+
 // Whether nothing happened in the `recovery` minutes that lead up to `minute`.
 pub fn has_recovered(readings: [Reading], minute: Size, recovery: Size) -> Bool {
   require minute <= readings.size
@@ -32,11 +38,17 @@ pub fn has_recovered(readings: [Reading], minute: Size, recovery: Size) -> Bool 
   readings[max(0, minute - recovery)..minute].all(reading => reading.is_calm())
 }
 
+spec fn is_of_kind(readings: [Reading], from: Int, to: Int, recovery: Int, kind: Kind) -> Bool {
+  (kind == :clean) == is_calm_between(readings, max(0, from - recovery), to + 1)
+    and (kind is :clean | :recovering) == is_calm_between(readings, from, to + 1)
+    and (kind != :disturbed) == is_undisturbed_between(readings, from, to + 1)
+}
+
 // The minute that closes a cycle is judged with it. An open door can start the compressor in that
 // same minute, and then the cycle was cut short.
 fn kind_of(readings: [Reading], from: Size, to: Size, recovery: Size) -> Kind {
   require from < to < readings.size
-  claim (result == :clean) == is_calm_between(readings, max(0, from - recovery), to + 1)
+  claim is_of_kind(readings, from, to, recovery, result)
 
   watched = readings[from..to + 1]
   if watched.any(reading => reading.disturbance() is not none) { return :disturbed }
@@ -48,8 +60,7 @@ pub spec fn is_cycle_of(readings: [Reading], cycle: Cycle, recovery: Int) -> Boo
   is_start(readings, cycle.from)
     and is_start(readings, cycle.to)
     and (every minute in cycle.from + 1..cycle.to { not is_start(readings, minute) })
-    and (cycle.kind == :clean)
-      == is_calm_between(readings, max(0, cycle.from - recovery), cycle.to + 1)
+    and is_of_kind(readings, cycle.from, cycle.to, recovery, cycle.kind)
 }
 
 pub spec fn are_cycles_of(readings: [Reading], cycles: [Cycle], recovery: Int) -> Bool {
@@ -57,18 +68,21 @@ pub spec fn are_cycles_of(readings: [Reading], cycles: [Cycle], recovery: Int) -
     and every i in 1..cycles.size { cycles[i - 1].to == cycles[i].from }
 }
 
-// What comes before the first start, or after the last, isn't a whole cycle and is left out.
-pub fn split(readings: [Reading], recovery: Size) -> List<Cycle> {
-  claim are_cycles_of(readings, result, recovery)
-
-  // No cycle is missed.
-  claim every from in 0..readings.size {
+// No cycle is missed, since they reach from the first start to the last.
+pub spec fn cover_every_start(readings: [Reading], cycles: [Cycle]) -> Bool {
+  every from in 0..readings.size {
     every to in from + 1..readings.size {
       if is_start(readings, from) and is_start(readings, to) {
-        result.size > 0 and result[0].from <= from and to <= result[result.size - 1].to
+        cycles.size > 0 and cycles[0].from <= from and to <= cycles[cycles.size - 1].to
       }
     }
   }
+}
+
+// What comes before the first start, or after the last, isn't a whole cycle and is left out.
+pub fn split(readings: [Reading], recovery: Size) -> List<Cycle> {
+  claim are_cycles_of(readings, result, recovery)
+  claim cover_every_start(readings, result)
 
   var cycles = List<Cycle>()
   var last_start: Size? = none
@@ -97,4 +111,16 @@ pub fn split(readings: [Reading], recovery: Size) -> List<Cycle> {
   }
 
   cycles
+}
+
+// How many readings there are up to and including the last start.
+pub fn minutes_to_last_start(readings: [Reading]) -> Size {
+  claim result <= readings.size and (result == 0 or is_start(readings, result - 1))
+  claim every minute in result..readings.size { not is_start(readings, minute) }
+
+  for minute in reverse 0..readings.size {
+    if is_start(readings, minute) { return minute + 1 }
+  }
+
+  0
 }

@@ -1,8 +1,14 @@
 // A stretch of a trace, with its readings added up.
 import ./reading { Reading }
 
+// Within this limit, comparing two stretches can't overflow. A test times out long before it.
+pub const longest_trace = 250 * 24 * 60
+
+pub type Minute = Int where 0 <= it <= longest_trace
+pub type Total = Int where -10_000 * longest_trace <= it <= 50_000 * longest_trace
+
 // It runs from minute `from` up to minute `to`. Its energy is in deciwatt-minutes.
-pub data Stretch { from: Size, to: Size, energy: Int, cabinet_total: Int } where from < to
+pub data Stretch { from: Minute, to: Minute, energy: Total, cabinet_total: Total } where from < to
 
 pub spec fn is_stretch_of(readings: [Reading], stretch: Stretch) -> Bool {
   stretch.to <= readings.size
@@ -10,7 +16,7 @@ pub spec fn is_stretch_of(readings: [Reading], stretch: Stretch) -> Bool {
     and stretch.cabinet_total == readings[stretch.from..stretch.to].sum(reading => reading.cabinet)
 }
 
-pub fn measure(readings: [Reading], from: Size, to: Size) -> Stretch {
+pub fn measure(readings: [Reading], from: Minute, to: Minute) -> Stretch {
   require from < to <= readings.size
   claim result.from == from and result.to == to and is_stretch_of(readings, result)
 

@@ -23,12 +23,17 @@ pub type Trial {
   pub readonly criteria: Criteria,
   pub readonly defrost_hours: F64,
   pub readonly readings: List<Reading> = [],
-  pub readonly assessment: Assessment = Assessment {},
+  pub readonly assessment: Assessment,
   pub readonly state: State = :running,
   revisions: List<Revision> = [],
   // The energy so far after each minute, which the chart needs hundreds of times a frame.
   meter: List<Int> = [],
 }
+  // No test runs past a week, and none times out sooner.
+  claim @readings.size <= 10_080
+  claim if @readings.size == 10_080 { @state != :running } else { @state != :timed_out }
+  // The assessment is never out of date, though it's only redone when a cycle ends.
+  claim @assessment == assess(@readings, @criteria)
   // The intervals that the page shows are always true of the readings, under the criteria in force.
   claim is_assessment_of(@readings, @assessment, @criteria)
   // A test is finished if its blocks agree and a defrost has been costed, and never otherwise.
@@ -37,7 +42,7 @@ pub type Trial {
       and any defrost in @assessment.defrosts { defrost.standing == :counted })
 
 pub fn Trial.new(criteria: Criteria, defrost_hours: F64) -> Trial {
-  Trial { criteria, defrost_hours }
+  Trial { criteria, defrost_hours, assessment: assess([], criteria) }
 }
 
 pub fn Trial.minutes(self) -> Size { @readings.size }
@@ -54,8 +59,13 @@ pub fn Trial.record(edit self, reading: Reading) {
   @meter.push((@meter.last() else 0) + reading.power)
 
   // Only the end of a cycle can change the assessment.
-  if cycles.is_start(@readings, @readings.size - 1) { @review(@criteria) }
-  if @is_running() and @readings.size >= longest_minutes { @state = :timed_out }
+  if cycles.is_start(@readings, @readings.size - 1) {
+    (@assessment, @state) = judge(@readings, @criteria, @defrost_hours, edit @revisions)
+  } else {
+    proof assessment.stands_until_a_start(old @readings, @readings, @criteria)
+  }
+
+  if @state == :running and @readings.size >= longest_minutes { @state = :timed_out }
 }
 
 // Judges the whole trace afresh by these criteria. A test that's over keeps those that it had.
@@ -65,9 +75,22 @@ pub fn Trial.review(edit self, take criteria: Criteria) {
 
   if not @is_running() { return }
   @criteria = criteria
-  @assessment = assess(@readings, criteria)
-  if @assessment.is_complete(criteria) { @state = :finished }
-  @revisions.push(Revision { minute: @minutes(), figure: @figure_from_blocks() })
+  (@assessment, @state) = judge(@readings, @criteria, @defrost_hours, edit @revisions)
+}
+
+// Assesses a running test, and notes its figure. This can't be a method, since a Trial's claims
+// don't hold again until it's done.
+fn judge(
+  readings: [Reading],
+  criteria: Criteria,
+  defrost_hours: F64,
+  edit revisions: List<Revision>,
+) -> (Assessment, State) {
+  found = assess(readings, criteria)
+  figure = figure_from_blocks(found, criteria, defrost_hours)
+  revisions.push(Revision { minute: readings.size, figure })
+  state: State = if found.is_complete(criteria) { :finished } else { :running }
+  (found, state)
 }
 
 pub fn Trial.end_early(edit self) {
@@ -77,9 +100,9 @@ pub fn Trial.end_early(edit self) {
   if @is_running() { @state = :ended_early }
 }
 
-fn Trial.figure_from_blocks(self) -> Figure? {
-  estimate = try @estimate()
-  basis: Basis = if not @is_steady() {
+fn figure_from_blocks(found: Assessment, criteria: Criteria, defrost_hours: F64) -> Figure? {
+  estimate = try found.estimate(defrost_hours)
+  basis: Basis = if not blocks.agree(found.blocks, criteria) {
     :unsettled_blocks
   } else if estimate.defrost_cost is none {
     :no_defrost
