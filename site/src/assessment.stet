@@ -46,7 +46,13 @@ pub fn assess(readings: [Reading], criteria: Criteria) -> Assessment {
   }
 
   // What follows the last start is part of no whole cycle, so it's kept out of sight.
-  assess_cycles(readings[..minutes_to_last_start(readings)], criteria)
+  end = minutes_to_last_start(readings)
+  found = assess_cycles(readings[..end], criteria)
+  prove every block in found.blocks { blocks.is_block_of(readings, block, criteria) } by {
+    cycles.starts_ignore_later_readings(readings, end, block.stretch.from, block.stretch.to)
+  }
+
+  found
 }
 
 // Only a start of the compressor can change an assessment.

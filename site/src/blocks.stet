@@ -1,21 +1,33 @@
 // Groups clean cycles into blocks, and compares successive blocks under the lab's criteria.
 import ./criteria { Criteria }
-import ./cycles { Cycle, are_cycles_of, is_calm_between, is_start }
+import ./cycles {
+  Cycle, are_cycles_of, has_a_start_each, is_calm_between, is_start, starts_between,
+}
 import ./reading { Reading }
 import ./stretch { Stretch, is_stretch_of, measure }
 
 pub data Block { stretch: Stretch, cycle_count: Size }
 
 // A block is whole cycles, with nothing amiss in it, in the recovery time before it, or in the
-// minute that closes it.
+// minute that closes it. It has the fewest cycles that meet both of the lab's minimums.
 pub spec fn is_block_of(readings: [Reading], block: Block, criteria: Criteria) -> Bool {
   (from, to) = (block.stretch.from, block.stretch.to)
   is_start(readings, from)
     and is_start(readings, to)
     and is_calm_between(readings, max(0, from - criteria.recovery_hours * 60), to + 1)
+    and block.cycle_count == starts_between(readings, from, to)
     and to - from >= criteria.block_hours * 60
     and block.cycle_count >= criteria.block_cycles
+    and has_no_cycle_to_spare(readings, block, criteria)
     and is_stretch_of(readings, block.stretch)
+}
+
+// Without its first cycle, it would have too few or be too short.
+spec fn has_no_cycle_to_spare(readings: [Reading], block: Block, criteria: Criteria) -> Bool {
+  (from, to) = (block.stretch.from, block.stretch.to)
+  block.cycle_count == criteria.block_cycles or every minute in from + 1..to {
+    if is_start(readings, minute) { to - minute < criteria.block_hours * 60 }
+  }
 }
 
 // Each block begins where the one before it ends.
@@ -38,11 +50,14 @@ pub fn block_before(readings: [Reading], cycles: [Cycle], end: Size, criteria: C
   for cycle_count in 1..=end {
     invariant cycle_count == 1
       or is_calm_between(readings, cycles[end - cycle_count + 1].from, cycles[end - 1].to + 1)
+    invariant cycle_count <= criteria.block_cycles
+      or cycles[end - 1].to - cycles[end - cycle_count + 1].from < criteria.block_hours * 60
 
     first = cycles[end - cycle_count]
     if first.kind != :clean { return none }
     to = cycles[end - 1].to
     if cycle_count >= criteria.block_cycles and to - first.from >= criteria.block_hours * 60 {
+      proof has_a_start_each(readings, cycles, criteria.recovery(), end - cycle_count, end - 1)
       return Block { stretch: measure(readings, first.from, to), cycle_count }
     }
   }

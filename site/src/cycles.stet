@@ -2,6 +2,8 @@
 // began, which is also a position in its readings.
 import ./reading { Reading }
 
+part proofs/cycles
+
 // A cycle is `recovering` if nothing happened in it, but something did shortly before it.
 pub type Kind = clean | recovering | defrost | disturbed
 
@@ -18,6 +20,14 @@ pub fn is_start(readings: [Reading], minute: Int) -> Bool {
   0 < minute < readings.size
     and readings[minute].load() == :compressor
     and readings[minute - 1].load() != :compressor
+}
+
+pub spec fn starts_between(readings: [Reading], from: Int, to: Int) -> Int {
+  decreases max(0, to - from)
+
+  if to <= from { return 0 }
+  starts_between(readings, from, to - 1)
+    + if 0 < to <= readings.size and is_start(readings, to - 1) { 1 } else { 0 }
 }
 
 pub spec fn is_calm_between(readings: [Reading], from: Int, to: Int) -> Bool {
