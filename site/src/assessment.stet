@@ -1,10 +1,12 @@
 // All that the console makes of a trace, and the yearly figure that follows from it.
-import ./blocks { Block, are_blocks_of, are_in_agreement }
+import ./blocks { Block, are_blocks_of, are_in_agreement, is_best_set }
 import ./criteria { Criteria }
-import ./cycles { Cycle, are_cycles_of, cover_every_start, is_start, minutes_to_last_start }
+import ./cycles { Cycle, are_cycles_of, is_start, minutes_to_last_start }
 import ./defrosts { Defrost, are_defrosts_of }
 import ./reading { Reading }
 import ./stretch { Stretch, is_stretch_of, longest_trace, measure }
+
+part proofs/assessment
 
 pub data Assessment {
   cycles: List<Cycle> = [],
@@ -16,8 +18,8 @@ pub data Assessment {
 
 pub spec fn is_assessment_of(readings: [Reading], found: Assessment, criteria: Criteria) -> Bool {
   are_cycles_of(readings, found.cycles, criteria.recovery_hours * 60)
-    and cover_every_start(readings, found.cycles)
     and are_blocks_of(readings, found.blocks, criteria)
+    and is_best_set(readings, found.blocks, criteria)
     and are_defrosts_of(readings, found.defrosts, criteria)
     and match found.steady {
       none => found.blocks.is_empty()
@@ -48,22 +50,8 @@ pub fn assess(readings: [Reading], criteria: Criteria) -> Assessment {
   // What follows the last start is part of no whole cycle, so it's kept out of sight.
   end = minutes_to_last_start(readings)
   found = assess_cycles(readings[..end], criteria)
-  prove every block in found.blocks { blocks.is_block_of(readings, block, criteria) } by {
-    cycles.starts_ignore_later_readings(readings, end, block.stretch.from, block.stretch.to)
-  }
-
+  proof holds_with_the_tail(readings, end, found, criteria)
   found
-}
-
-// Only a start of the compressor can change an assessment.
-pub proof fn stands_until_a_start(earlier: [Reading], later: [Reading], criteria: Criteria) {
-  require earlier.size <= later.size <= longest_trace and earlier == later[..earlier.size]
-  require every minute in earlier.size..later.size { not is_start(later, minute) }
-  claim assess(later, criteria) == assess(earlier, criteria)
-
-  prove every minute in 0..earlier.size { is_start(later, minute) == is_start(earlier, minute) }
-  prove minutes_to_last_start(later) == minutes_to_last_start(earlier)
-  prove later[..minutes_to_last_start(later)] == earlier[..minutes_to_last_start(earlier)]
 }
 
 fn assess_cycles(readings: [Reading], criteria: Criteria) -> Assessment {

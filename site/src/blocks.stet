@@ -1,10 +1,13 @@
 // Groups clean cycles into blocks, and compares successive blocks under the lab's criteria.
 import ./criteria { Criteria }
 import ./cycles {
-  Cycle, are_cycles_of, has_a_start_each, is_calm_between, is_start, starts_between,
+  Cycle, are_cycles_of, are_in_order, count_before, has_a_start_each, is_calm_between, is_start,
+  starts_between,
 }
 import ./reading { Reading }
 import ./stretch { Stretch, is_stretch_of, measure }
+
+part proofs/blocks
 
 pub data Block { stretch: Stretch, cycle_count: Size }
 
@@ -36,6 +39,12 @@ pub spec fn are_blocks_of(readings: [Reading], blocks: [Block], criteria: Criter
     and every i in 1..blocks.size { blocks[i - 1].stretch.to == blocks[i].stretch.from }
 }
 
+pub spec fn is_set_of(readings: [Reading], blocks: [Block], criteria: Criteria) -> Bool {
+  blocks.size == criteria.block_count and are_blocks_of(readings, blocks, criteria)
+}
+
+spec fn end_of(blocks: [Block]) -> Int { blocks.last()?.stretch.to else 0 }
+
 // The shortest block whose last cycle is `cycles[end - 1]`, if the clean cycles go back that far.
 pub fn block_before(readings: [Reading], cycles: [Cycle], end: Size, criteria: Criteria) -> Block? {
   require end <= cycles.size
@@ -47,11 +56,29 @@ pub fn block_before(readings: [Reading], cycles: [Cycle], end: Size, criteria: C
       and block.stretch.to == cycles[end - 1].to
   }
 
+  // If any block ends there, this is it.
+  claim every rival: Block {
+    if is_block_before(readings, cycles, end, rival, criteria) { result == rival }
+  }
+
+  prove every rival: Block {
+    if is_block_before(readings, cycles, end, rival, criteria) {
+      lies_among(cycles, end, rival, criteria)
+    }
+  } by {
+    finds_its_cycles(readings, cycles, end, rival, criteria)
+  }
+
   for cycle_count in 1..=end {
     invariant cycle_count == 1
       or is_calm_between(readings, cycles[end - cycle_count + 1].from, cycles[end - 1].to + 1)
     invariant cycle_count <= criteria.block_cycles
       or cycles[end - 1].to - cycles[end - cycle_count + 1].from < criteria.block_hours * 60
+    invariant every rival: Block {
+      if is_block_before(readings, cycles, end, rival, criteria) {
+        cycle_count <= rival.cycle_count
+      }
+    }
 
     first = cycles[end - cycle_count]
     if first.kind != :clean { return none }
@@ -69,8 +96,11 @@ pub fn block_before(readings: [Reading], cycles: [Cycle], end: Size, criteria: C
 fn set_before(readings: [Reading], cycles: [Cycle], end: Size, criteria: Criteria) -> List<Block>? {
   require end <= cycles.size
   proved require are_cycles_of(readings, cycles, criteria.recovery())
-  claim if result is some(blocks) {
-    blocks.size == criteria.block_count and are_blocks_of(readings, blocks, criteria)
+  claim if result is some(blocks) { is_set_before(readings, cycles, end, blocks, criteria) }
+
+  // If any set ends there, this is it.
+  claim every rival: List<Block> {
+    if is_set_before(readings, cycles, end, rival, criteria) { result == rival }
   }
 
   var blocks = List<Block>(), cycles_left = end
@@ -79,6 +109,18 @@ fn set_before(readings: [Reading], cycles: [Cycle], end: Size, criteria: Criteri
     invariant are_blocks_of(readings, blocks, criteria)
     invariant if count > 0 {
       cycles_left < end and blocks[0].stretch.from == cycles[cycles_left].from
+    }
+
+    invariant every rival: List<Block> {
+      if is_set_before(readings, cycles, end, rival, criteria) {
+        blocks == rival[rival.size - count..]
+      }
+    }
+
+    prove every rival: List<Block> {
+      if is_set_before(readings, cycles, end, rival, criteria) {
+        is_block_before(readings, cycles, cycles_left, rival[rival.size - count - 1], criteria)
+      }
     }
 
     block = try block_before(readings, cycles, cycles_left, criteria)
@@ -118,6 +160,22 @@ pub fn agree(blocks: [Block], criteria: Criteria) -> Bool {
     and temperatures_agree(blocks, criteria)
 }
 
+// A set that agrees beats one that doesn't, and otherwise the newer wins.
+pub spec fn is_no_worse(chosen: [Block], rival: [Block], criteria: Criteria) -> Bool {
+  if chosen.is_empty() { return false }
+  if are_in_agreement(chosen, criteria) == are_in_agreement(rival, criteria) {
+    end_of(rival) <= end_of(chosen)
+  } else {
+    are_in_agreement(chosen, criteria)
+  }
+}
+
+pub spec fn is_best_set(readings: [Reading], chosen: [Block], criteria: Criteria) -> Bool {
+  every rival: List<Block> {
+    if is_set_of(readings, rival, criteria) { is_no_worse(chosen, rival, criteria) }
+  }
+}
+
 // The newest set of blocks that agree. Failing that, it's the newest set that doesn't, and it's
 // empty if there has never been a full set.
 pub fn best_set(readings: [Reading], cycles: [Cycle], criteria: Criteria) -> List<Block> {
@@ -125,9 +183,31 @@ pub fn best_set(readings: [Reading], cycles: [Cycle], criteria: Criteria) -> Lis
   claim result.is_empty() or result.size == criteria.block_count
   claim are_blocks_of(readings, result, criteria)
   claim result.is_empty() or result[0].stretch.from < result[result.size - 1].stretch.to
+  claim is_best_set(readings, result, criteria)
+
+  proof are_in_order(readings, cycles, criteria.recovery())
+  prove every rival: List<Block> {
+    if is_set_of(readings, rival, criteria) {
+      any end in 0..cycles.size + 1 { is_set_before(readings, cycles, end, rival, criteria) }
+    }
+  } by {
+    ends_with_a_cycle(readings, cycles, rival, criteria)
+  }
 
   var newest = List<Block>()
-  for end in reverse 0..=cycles.size {
+  for end in reverse 0..cycles.size + 1 {
+    invariant newest.is_empty()
+      or (not are_in_agreement(newest, criteria)
+        and is_set_of(readings, newest, criteria)
+        and every i in 0..end - 1 { cycles[i].to <= end_of(newest) })
+    invariant every tried in end..cycles.size + 1 {
+      every rival: List<Block> {
+        if is_set_before(readings, cycles, tried, rival, criteria) {
+          is_no_worse(newest, rival, criteria)
+        }
+      }
+    }
+
     blocks = set_before(readings, cycles, end, criteria) else continue
     if agree(blocks, criteria) { return blocks }
     if newest.is_empty() { newest = blocks }

@@ -85,8 +85,8 @@ test "the spreads that are shown are over their limits just when the blocks disa
   expect temperatures_agree(blocks, criteria) == (temperature_spread(blocks) <= criteria.drift)
 }
 
-// The claims say that a set which is chosen is sound. This slow model checks that the right one is
-// chosen. It works from the raw readings, and shares no code with the console.
+// This slow model is a second opinion on which set should be chosen, in case the claims are
+// misworded. It works from the raw readings, and shares no code with the console.
 fn model_edges(readings: [Reading], criteria: Criteria) -> List<Int> {
   var starts = List<Int>(), sets = List<List<Int>>()
   for minute in 1..readings.size {

@@ -73,13 +73,13 @@ pub spec fn is_cycle_of(readings: [Reading], cycle: Cycle, recovery: Int) -> Boo
     and is_of_kind(readings, cycle.from, cycle.to, recovery, cycle.kind)
 }
 
-pub spec fn are_cycles_of(readings: [Reading], cycles: [Cycle], recovery: Int) -> Bool {
+spec fn are_in_a_row(readings: [Reading], cycles: [Cycle], recovery: Int) -> Bool {
   (every cycle in cycles { is_cycle_of(readings, cycle, recovery) })
     and every i in 1..cycles.size { cycles[i - 1].to == cycles[i].from }
 }
 
 // No cycle is missed, since they reach from the first start to the last.
-pub spec fn cover_every_start(readings: [Reading], cycles: [Cycle]) -> Bool {
+spec fn cover_every_start(readings: [Reading], cycles: [Cycle]) -> Bool {
   every from in 0..readings.size {
     every to in from + 1..readings.size {
       if is_start(readings, from) and is_start(readings, to) {
@@ -89,15 +89,18 @@ pub spec fn cover_every_start(readings: [Reading], cycles: [Cycle]) -> Bool {
   }
 }
 
+pub spec fn are_cycles_of(readings: [Reading], cycles: [Cycle], recovery: Int) -> Bool {
+  are_in_a_row(readings, cycles, recovery) and cover_every_start(readings, cycles)
+}
+
 // What comes before the first start, or after the last, isn't a whole cycle and is left out.
 pub fn split(readings: [Reading], recovery: Size) -> List<Cycle> {
   claim are_cycles_of(readings, result, recovery)
-  claim cover_every_start(readings, result)
 
   var cycles = List<Cycle>()
   var last_start: Size? = none
   for to in 0..readings.size {
-    invariant are_cycles_of(readings, cycles, recovery)
+    invariant are_in_a_row(readings, cycles, recovery)
     invariant match last_start {
       some(last) => last < to
         and is_start(readings, last)

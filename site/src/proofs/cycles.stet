@@ -35,3 +35,28 @@ pub proof fn starts_ignore_later_readings(readings: [Reading], end: Size, from: 
 
   if from < to { starts_ignore_later_readings(readings, end, from, to - 1) }
 }
+
+pub proof fn are_in_order(readings: [Reading], cycles: [Cycle], recovery: Int) {
+  require are_cycles_of(readings, cycles, recovery)
+  claim every last in 0..cycles.size {
+    every first in 0..last { cycles[first].to <= cycles[last].from }
+  }
+}
+
+// The number of cycles that are over when the compressor starts at `minute`.
+pub spec fn count_before(
+  readings: [Reading],
+  cycles: [Cycle],
+  recovery: Int,
+  minute: Size,
+) -> Size {
+  require are_cycles_of(readings, cycles, recovery)
+  require cycles.size > 0 and is_start(readings, minute)
+  claim result <= cycles.size
+  claim if result > 0 { cycles[result - 1].to == minute }
+  claim if result < cycles.size { cycles[result].from == minute }
+
+  prove cycles[0].from <= minute <= cycles[cycles.size - 1].to
+
+  cycles.find_where(cycle => cycle.to > minute) else cycles.size
+}

@@ -1,0 +1,38 @@
+// Lemmas that say that the readings after the last start don't matter.
+part of assessment
+
+// Only a start of the compressor can change an assessment.
+pub proof fn stands_until_a_start(earlier: [Reading], later: [Reading], criteria: Criteria) {
+  require earlier.size <= later.size <= longest_trace and earlier == later[..earlier.size]
+  require every minute in earlier.size..later.size { not is_start(later, minute) }
+  claim assess(later, criteria) == assess(earlier, criteria)
+
+  prove every minute in 0..earlier.size { is_start(later, minute) == is_start(earlier, minute) }
+  prove minutes_to_last_start(later) == minutes_to_last_start(earlier)
+  prove later[..minutes_to_last_start(later)] == earlier[..minutes_to_last_start(earlier)]
+}
+
+proof fn holds_with_the_tail(
+  readings: [Reading],
+  end: Size,
+  found: Assessment,
+  criteria: Criteria,
+) {
+  require end <= readings.size
+    and every minute in end..readings.size { not is_start(readings, minute) }
+  require is_assessment_of(readings[..end], found, criteria)
+  claim is_assessment_of(readings, found, criteria)
+
+  prove every block: Block {
+    blocks.is_block_of(readings[..end], block, criteria)
+      == blocks.is_block_of(readings, block, criteria)
+  } by {
+    blocks.ignore_the_tail(readings, end, block, criteria)
+  }
+
+  prove every set: List<Block> {
+    if blocks.is_set_of(readings, set, criteria) {
+      blocks.is_set_of(readings[..end], set, criteria)
+    }
+  }
+}
