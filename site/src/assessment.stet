@@ -20,7 +20,7 @@ pub spec fn is_assessment_of(readings: [Reading], found: Assessment, criteria: C
   are_cycles_of(readings, found.cycles, criteria.recovery_hours * 60)
     and are_blocks_of(readings, found.blocks, criteria)
     and is_best_set(readings, found.blocks, criteria)
-    and are_defrosts_of(readings, found.defrosts, criteria)
+    and are_defrosts_of(readings, found.cycles, found.defrosts, found.steady, criteria)
     and match found.steady {
       none => found.blocks.is_empty()
       some(steady) => found.blocks.size == criteria.block_count
@@ -47,10 +47,16 @@ pub fn assess(readings: [Reading], criteria: Criteria) -> Assessment {
       }
   }
 
+  // No minute is charged both as steady use and to a defrost.
+  claim if result.steady is some(steady) {
+    every it in result.defrosts { it.stretch.to <= steady.from or steady.to <= it.stretch.from }
+  }
+
   // What follows the last start is part of no whole cycle, so it's kept out of sight.
   end = minutes_to_last_start(readings)
   found = assess_cycles(readings[..end], criteria)
   proof holds_with_the_tail(readings, end, found, criteria)
+  proof keeps_defrosts_apart(readings, found, criteria)
   found
 }
 

@@ -1,9 +1,13 @@
 // Finds each defrost, and decides whether it shows what a defrost really costs.
-import ./blocks { block_before }
+import ./blocks { Block, block_before, is_block_of }
 import ./criteria { Criteria }
-import ./cycles { Cycle, are_cycles_of, has_recovered, is_calm_between, is_start }
+import ./cycles {
+  Cycle, are_cycles_of, has_recovered, is_calm_between, is_start, is_undisturbed_between,
+}
 import ./reading { Reading }
 import ./stretch { Stretch, is_stretch_of, measure }
+
+part proofs/defrosts
 
 // A defrost is `spoiled` if something else happened before the fridge had recovered from it, and
 // `unsettled` if the fridge wasn't running at its steady power just before it. Either would be
@@ -18,22 +22,85 @@ pub fn Defrost.cost(self, steady: Stretch) -> F64 {
   @stretch.watt_hours() - steady.watts() * F64(@stretch.minutes()) / 60.0
 }
 
-// The stretch is whole cycles with a heater in them and no disturbance, even in the minute that
-// closes it, and it goes on until the heater has been off for the recovery time.
-pub spec fn is_whole_defrost(readings: [Reading], stretch: Stretch, criteria: Criteria) -> Bool {
+spec fn is_heated_between(readings: [Reading], from: Int, to: Int) -> Bool {
+  0 <= from <= to <= readings.size and any minute in from..to { readings[minute].power >= 2000 }
+}
+
+// The stretch is whole cycles. The heater ran in the first, and the fridge hadn't recovered by the
+// start of any of the others.
+spec fn begins_with_a_defrost(readings: [Reading], stretch: Stretch, criteria: Criteria) -> Bool {
   (from, to) = (stretch.from, stretch.to)
   is_start(readings, from)
     and is_start(readings, to)
     and is_stretch_of(readings, stretch)
-    and (any minute in from..to { readings[minute].load() == :heater })
-    and (every minute in from..=to { readings[minute].disturbance() is none })
-    and is_calm_between(readings, max(0, to - criteria.recovery_hours * 60), to)
+    and is_heated_between(readings, from, to)
+    and every minute in from + 1..to {
+      if is_start(readings, minute) {
+        is_heated_between(readings, from, minute)
+          and not is_calm_between(readings, max(0, minute - criteria.recovery_hours * 60), minute)
+      }
+    }
 }
 
-pub spec fn are_defrosts_of(readings: [Reading], found: [Defrost], criteria: Criteria) -> Bool {
-  every defrost in found {
-    if defrost.standing == :counted { is_whole_defrost(readings, defrost.stretch, criteria) }
+// The stretch has no second defrost and no disturbance, even in the minute that closes it, and it
+// goes on until the heater has been off for the recovery time.
+spec fn is_whole_defrost(readings: [Reading], stretch: Stretch, criteria: Criteria) -> Bool {
+  (from, to) = (stretch.from, stretch.to)
+  is_undisturbed_between(readings, from, to + 1)
+    and is_calm_between(readings, max(0, to - criteria.recovery_hours * 60), to)
+    and every minute in from + 1..to {
+      if is_start(readings, minute) { not is_heated_between(readings, minute, to) }
+    }
+}
+
+spec fn are_within_twice_the_tolerance(a: Stretch, b: Stretch, criteria: Criteria) -> Bool {
+  limit = 1000 + 2 * criteria.tolerance
+  a.energy * (b.to - b.from) * 1000 <= b.energy * (a.to - a.from) * limit
+    and b.energy * (a.to - a.from) * 1000 <= a.energy * (b.to - b.from) * limit
+}
+
+// A block ends at this minute, and its mean power is close to the steady measurement's.
+spec fn was_steady_at(
+  readings: [Reading],
+  minute: Int,
+  steady: Stretch?,
+  criteria: Criteria,
+) -> Bool {
+  steady is some(level) and any lead_in: Block {
+    is_block_of(readings, lead_in, criteria)
+      and lead_in.stretch.to == minute
+      and are_within_twice_the_tolerance(lead_in.stretch, level, criteria)
   }
+}
+
+// A defrost counts if it's whole and followed steady running, and never otherwise.
+pub spec fn is_defrost_of(
+  readings: [Reading],
+  defrost: Defrost,
+  steady: Stretch?,
+  criteria: Criteria,
+) -> Bool {
+  begins_with_a_defrost(readings, defrost.stretch, criteria)
+    and (defrost.standing == :counted)
+      == (is_whole_defrost(readings, defrost.stretch, criteria)
+        and was_steady_at(readings, defrost.stretch.from, steady, criteria))
+}
+
+// There's just one for each cycle in which the heater ran.
+pub spec fn are_defrosts_of(
+  readings: [Reading],
+  cycles: [Cycle],
+  found: [Defrost],
+  steady: Stretch?,
+  criteria: Criteria,
+) -> Bool {
+  (every defrost in found { is_defrost_of(readings, defrost, steady, criteria) })
+    and (every i in 1..found.size { found[i - 1].stretch.from < found[i].stretch.from })
+    and every cycle in cycles {
+      if is_heated_between(readings, cycle.from, cycle.to) {
+        any defrost in found { defrost.stretch.from == cycle.from }
+      }
+    }
 }
 
 pub fn find(
@@ -43,10 +110,14 @@ pub fn find(
   criteria: Criteria,
 ) -> List<Defrost> {
   proved require are_cycles_of(readings, cycles, criteria.recovery())
-  claim are_defrosts_of(readings, result, criteria)
+  claim are_defrosts_of(readings, cycles, result, steady, criteria)
 
   var found = List<Defrost>()
   for index, cycle in cycles {
+    invariant are_defrosts_of(readings, cycles[..index], found, steady, criteria)
+    invariant found.size <= index
+    invariant every defrost in found { defrost.stretch.from < cycles[index - 1].to }
+
     if cycle.kind == :clean or not has_heater(readings, cycle.from, cycle.to) { continue }
     was_settled = steady is some(level) and was_at(level, readings, cycles, index, criteria)
     found.push(follow(readings, cycles, index, was_settled, criteria))
@@ -66,6 +137,7 @@ fn was_at(
 ) -> Bool {
   require index < cycles.size
   proved require are_cycles_of(readings, cycles, criteria.recovery())
+  claim result == was_steady_at(readings, cycles[index].from, level, criteria)
 
   lead_in = block_before(readings, cycles, index, criteria) else return false
   lead_in.stretch.is_power_within(level, 2 * criteria.tolerance)
@@ -83,12 +155,22 @@ fn follow(
   require index < cycles.size
   proved require are_cycles_of(readings, cycles, criteria.recovery())
   proved require has_heater(readings, cycles[index].from, cycles[index].to)
-  claim if result.standing == :counted { is_whole_defrost(readings, result.stretch, criteria) }
+  claim result.stretch.from == cycles[index].from
+  claim begins_with_a_defrost(readings, result.stretch, criteria)
+  claim (result.standing == :counted)
+    == (was_settled and is_whole_defrost(readings, result.stretch, criteria))
 
   first = cycles[index]
   var last = index
   while last + 1 < cycles.size
       and not has_recovered(readings, cycles[last].to, criteria.recovery()) {
+    invariant index <= last < cycles.size and first.to <= cycles[last].to
+    invariant every minute in first.from + 1..cycles[last].to {
+      if is_start(readings, minute) {
+        not is_calm_between(readings, max(0, minute - criteria.recovery()), minute)
+      }
+    }
+
     last += 1
   }
 
@@ -107,7 +189,7 @@ fn follow(
 
 fn has_heater(readings: [Reading], from: Size, to: Size) -> Bool {
   require from <= to <= readings.size
-  claim result == any minute in from..to { readings[minute].load() == :heater }
+  claim result == is_heated_between(readings, from, to)
 
   readings[from..to].any(reading => reading.load() == :heater)
 }

@@ -1,4 +1,4 @@
-// Lemmas that say that the readings after the last start don't matter.
+// Lemmas about assessments.
 part of assessment
 
 // Only a start of the compressor can change an assessment.
@@ -12,6 +12,7 @@ pub proof fn stands_until_a_start(earlier: [Reading], later: [Reading], criteria
   prove later[..minutes_to_last_start(later)] == earlier[..minutes_to_last_start(earlier)]
 }
 
+// What's true of a trace up to its last start is true of all of it.
 proof fn holds_with_the_tail(
   readings: [Reading],
   end: Size,
@@ -30,9 +31,38 @@ proof fn holds_with_the_tail(
     blocks.ignore_the_tail(readings, end, block, criteria)
   }
 
+  prove every defrost in found.defrosts {
+    defrosts.is_defrost_of(readings, defrost, found.steady, criteria)
+  } by {
+    defrosts.ignore_the_tail(readings, end, defrost, found.steady, criteria)
+  }
+
   prove every set: List<Block> {
     if blocks.is_set_of(readings, set, criteria) {
       blocks.is_set_of(readings[..end], set, criteria)
+    }
+  }
+}
+
+proof fn keeps_defrosts_apart(readings: [Reading], found: Assessment, criteria: Criteria) {
+  require is_assessment_of(readings, found, criteria)
+  claim if found.steady is some(steady) {
+    every it in found.defrosts { it.stretch.to <= steady.from or steady.to <= it.stretch.from }
+  }
+
+  if found.steady is some(steady) {
+    prove every i in 0..found.blocks.size {
+      cycles.is_calm_between(
+        readings,
+        max(0, steady.from - criteria.recovery()),
+        found.blocks[i].stretch.to,
+      )
+    }
+
+    prove every it in found.defrosts {
+      it.stretch.to <= steady.from or steady.to <= it.stretch.from
+    } by {
+      defrosts.stays_out_of_calm(readings, it.stretch, steady, criteria)
     }
   }
 }
