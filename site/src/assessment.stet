@@ -96,13 +96,50 @@ pub fn Assessment.is_complete(self, criteria: Criteria) -> Bool {
 // often they come, so `defrost_hours` is the average interval that the maker declares.
 pub data Estimate { steady_watts: F64, defrost_cost: F64?, defrost_hours: F64 }
 
+// The method's formula, written out with none of the console's helpers.
+spec fn kwh_from(steady: Stretch, counted: [Defrost], defrost_hours: F64) -> F64 {
+  watts = F64(steady.energy) / F64(steady.to - steady.from) / 10.0
+  cost = if counted.is_empty() { 0.0 } else { extra_watt_hours(counted, watts) / F64(counted.size) }
+  watts * 24.0 * 365.0 / 1000.0 + cost / defrost_hours * 24.0 * 365.0 / 1000.0
+}
+
+spec fn extra_watt_hours(counted: [Defrost], watts: F64) -> F64 {
+  last = counted.last()?.stretch else return 0.0
+  extra_watt_hours(counted[..counted.size - 1], watts)
+    + (F64(last.energy) / 600.0 - watts * F64(last.to - last.from) / 60.0)
+}
+
+// This is a loop because the prover doesn't follow `sum` over floats.
+fn total_cost(counted: [Defrost], steady: Stretch) -> F64 {
+  claim identical(result, extra_watt_hours(counted, steady.watts()))
+
+  var total = 0.0
+  for index, defrost in counted {
+    invariant identical(total, extra_watt_hours(counted[..index], steady.watts()))
+
+    total += defrost.cost(steady)
+  }
+
+  total
+}
+
 pub fn Assessment.estimate(self, defrost_hours: F64) -> Estimate? {
+  claim (result is none) == (@steady is none)
+
+  // The figure comes from the steady measurement and the defrosts that counted, and nothing else.
+  claim if result is some(estimate) and @steady is some(steady) {
+    identical(
+      estimate.kwh(),
+      kwh_from(steady, @defrosts.filter(it => it.standing == :counted), defrost_hours),
+    )
+  }
+
   steady = try @steady
   counted = @counted_defrosts()
   defrost_cost: F64? = if counted.is_empty() {
     none
   } else {
-    counted.sum(defrost => defrost.cost(steady)) / F64(counted.size)
+    total_cost(counted, steady) / F64(counted.size)
   }
 
   Estimate { steady_watts: steady.watts(), defrost_cost, defrost_hours }

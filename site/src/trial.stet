@@ -6,6 +6,8 @@ import ./criteria { Criteria }
 import ./cycles
 import ./reading { Reading }
 
+part proofs/trial
+
 // A fridge that hasn't settled in a week has to make way for the next.
 pub const longest_minutes = 7 * 24 * 60
 
@@ -16,8 +18,9 @@ pub type Basis = meter | unsettled_blocks | no_defrost | complete
 
 pub data Figure { kwh: F64, basis: Basis }
 
-// The figure that the blocks gave from this minute on. It's none while there's no set of them.
-data Revision { minute: Size, figure: Figure? }
+// The criteria from this minute on, and the figure that the blocks gave. That's none while there's
+// no set of them.
+data Revision { minute: Size, criteria: Criteria, figure: Figure? }
 
 pub type Trial {
   pub readonly criteria: Criteria,
@@ -25,7 +28,7 @@ pub type Trial {
   pub readonly readings: List<Reading> = [],
   pub readonly assessment: Assessment,
   pub readonly state: State = :running,
-  revisions: List<Revision> = [],
+  revisions: List<Revision>,
   // The energy so far after each minute, which the chart needs hundreds of times a frame.
   meter: List<Int> = [],
 }
@@ -40,9 +43,47 @@ pub type Trial {
   claim (@state == :finished)
     == (are_in_agreement(@assessment.blocks, @criteria)
       and any defrost in @assessment.defrosts { defrost.standing == :counted })
+  // What's kept for speed is what the readings would give.
+  claim is_meter_of(@readings, @meter)
+  claim are_revisions_of(@readings, @revisions, @criteria, @defrost_hours)
+  // No method alters a test that's over, or the past of one that's running.
+  claim every method {
+    if (old self).state != :running { identical(self, old self) }
+  }
+  claim every method { keeps_the_past(old self, self) }
 
 pub fn Trial.new(criteria: Criteria, defrost_hours: F64) -> Trial {
-  Trial { criteria, defrost_hours, assessment: assess([], criteria) }
+  Trial {
+    criteria,
+    defrost_hours,
+    assessment: assess([], criteria),
+    revisions: [Revision { minute: 0, criteria, figure: none }],
+  }
+}
+
+spec fn keeps_the_past(was: Trial, now: Trial) -> Bool {
+  identical(now.defrost_hours, was.defrost_hours)
+    and was.readings.size <= now.readings.size
+    and now.readings[..was.readings.size] == was.readings
+    and every minute in 0..now.readings.size {
+      criteria_at(now.revisions, minute) == criteria_at(was.revisions, minute)
+    }
+}
+
+// What a test that has these readings and criteria reports if it's ended.
+spec fn figure_for(readings: [Reading], criteria: Criteria, defrost_hours: F64) -> Figure? {
+  require readings.size <= longest_minutes
+
+  found = assess(readings, criteria)
+  if figure_from_blocks(found, criteria, defrost_hours) is some(figure) { return figure }
+  if readings.is_empty() { return none }
+  Figure { kwh: average_kwh(readings), basis: :meter }
+}
+
+spec fn average_kwh(readings: [Reading]) -> F64 {
+  require readings.size <= longest_minutes
+
+  yearly_kwh(F64(readings.sum(reading => reading.power)) / F64(readings.size) / 10.0)
 }
 
 pub fn Trial.minutes(self) -> Size { @readings.size }
@@ -65,6 +106,14 @@ pub fn Trial.record(edit self, reading: Reading) {
     proof assessment.stands_until_a_start(old @readings, @readings, @criteria)
   }
 
+  proof follow_a_reading(
+    old @readings,
+    @readings,
+    old @revisions,
+    @revisions,
+    @criteria,
+    @defrost_hours,
+  )
   if @state == :running and @readings.size >= longest_minutes { @state = :timed_out }
 }
 
@@ -88,7 +137,7 @@ fn judge(
 ) -> (Assessment, State) {
   found = assess(readings, criteria)
   figure = figure_from_blocks(found, criteria, defrost_hours)
-  revisions.push(Revision { minute: readings.size, figure })
+  revisions.push(Revision { minute: readings.size, criteria, figure })
   state: State = if found.is_complete(criteria) { :finished } else { :running }
   (found, state)
 }
@@ -117,17 +166,35 @@ fn figure_from_blocks(found: Assessment, criteria: Criteria, defrost_hours: F64)
 // blocks to go on, all that it can offer is the meter's average.
 pub fn Trial.figure_at(self, minute: Size) -> Figure? {
   require minute <= @readings.size
+  claim identical(
+    result,
+    figure_for(@readings[..minute], criteria_at(@revisions, minute), @defrost_hours),
+  )
 
   revision = @revisions.last_where(it => it.minute <= minute)
   if revision?.figure is some(figure) { return figure }
   Figure { kwh: try @meter_kwh_at(minute), basis: :meter }
 }
 
-pub fn Trial.figure(self) -> Figure? { @figure_at(@minutes()) }
+pub fn Trial.figure(self) -> Figure? {
+  claim identical(result, figure_for(@readings, @criteria, @defrost_hours))
+
+  // If there are blocks, it's the sum that the page shows, from the intervals that the page shows.
+  claim if @estimate() is some(estimate) { identical(result?.kwh, some(estimate.kwh())) }
+  claim (result?.basis == :complete) == (@state == :finished)
+  claim (result is none) == @readings.is_empty()
+
+  @figure_at(@minutes())
+}
 
 // All the energy so far divided by all the time, with the pull-down and everything else left in.
 pub fn Trial.meter_kwh_at(self, minute: Size) -> F64? {
   require minute <= @readings.size
+  claim if minute > 0 {
+    identical(result, some(average_kwh(@readings[..minute])))
+  } else {
+    result is none
+  }
 
   if minute == 0 { return none }
   yearly_kwh(F64(@meter[minute - 1]) / F64(minute) / 10.0)
