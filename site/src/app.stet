@@ -12,6 +12,9 @@ import ./setup_dialog { SetupDialog }
 import ./top_bar { TopBar }
 import ./waiting_line { AllDone, WaitingLine }
 
+// A new line throws the results away, so the engineer has to have agreed to it.
+claim before session.start_new_line() { dialog.confirm returned true }
+
 view Page() {
   var keys = shortcuts.Listener()
 

@@ -39,6 +39,7 @@ pub type Fridge {
   // Without this, the fridge has exactly average luck.
   luck: random.Rng?,
 }
+  claim every method { identical(@unit, old @unit) }
 
 // It arrives as warm as the room.
 pub fn Fridge.new(unit: Unit, room: F64, has_luck: Bool = true) -> Fridge {

@@ -16,8 +16,24 @@ pub type Job {
   pub readonly trial: Trial,
   pub readonly true_kwh: F64,
 }
+  // Its defrosts are costed at its own maker's interval.
+  claim identical(@trial.defrost_hours, @rig.fridge.unit.model.defrost_hours)
+  claim every method { is_same_stay(old self, self) }
+  claim every method {
+    if (old self).trial.state != :running { identical(self, old self) }
+  }
+
+spec fn is_same_stay(was: Job, now: Job) -> Bool {
+  identical(now.rig.fridge.unit, was.rig.fridge.unit)
+    and now.chamber == was.chamber
+    and now.rig.setup == was.rig.setup
+    and identical(now.true_kwh, was.true_kwh)
+}
 
 pub fn Job.new(unit: Unit, chamber: Size, setup: Setup, criteria: Criteria) -> Job {
+  claim identical(result.unit(), unit) and result.chamber == chamber and result.rig.setup == setup
+  claim result.trial.criteria == criteria and result.trial.readings.is_empty()
+
   Job {
     chamber,
     rig: Rig(unit, setup),

@@ -22,6 +22,34 @@ pub type Lab {
   // One for each fridge that has been taken from the line, whether its test is running or over.
   pub readonly jobs: List<Job> = [],
 }
+  // No fridge is lost, tested twice or taken out of turn. Those that have no job are waiting.
+  claim @jobs.size <= @units.size
+  claim every index, job in @jobs { identical(job.unit(), @units[index]) }
+  // Every running test is under the lab's criteria.
+  claim every job in @jobs {
+    if job.trial.state == :running { job.trial.criteria == @criteria }
+  }
+  // A running test has its chamber to itself, and that chamber's setup.
+  claim @chambers.size == 6
+  claim every index, job in @jobs {
+    job.chamber < 6
+      and if job.trial.state == :running {
+        @chambers[job.chamber].job == index and @chambers[job.chamber].setup == job.rig.setup
+      }
+  }
+  claim every number, chamber in @chambers {
+    if chamber.job is some(index) { index < @jobs.size and @jobs[index].chamber == number }
+  }
+  // No method changes the line's fridges, or anything about a test that's over.
+  claim every method { keeps_the_record(old self, self) }
+
+spec fn keeps_the_record(was: Lab, now: Lab) -> Bool {
+  identical(now.units, was.units)
+    and was.jobs.size <= now.jobs.size
+    and every index, job in was.jobs {
+      if job.trial.state != :running { identical(now.jobs[index], job) }
+    }
+}
 
 // The chambers are first loaded `stagger` minutes apart.
 pub fn Lab.new(seed: Int, fridge_count: Size, stagger: Int = 0) -> Lab {
@@ -44,9 +72,15 @@ fn deliver(seed: Int, count: Size) -> List<Unit> {
   units
 }
 
-pub fn Lab.waiting(self) -> [Unit] { @units[@jobs.size..] }
+pub fn Lab.waiting(self) -> [Unit] {
+  claim identical(@jobs.map(job => job.unit()) + result, @units)
+
+  @units[@jobs.size..]
+}
 
 pub fn Lab.is_done(self) -> Bool {
+  claim result == (@jobs.size == @units.size and every job in @jobs { job.trial.state != :running })
+
   @waiting().is_empty() and not @jobs.any(job => job.trial.is_running())
 }
 
@@ -69,6 +103,9 @@ fn Lab.run_chamber(edit self, chamber: Size) {
 }
 
 fn Lab.load(edit self, index: Size) {
+  proved require index < @chambers.size
+  proved require if @chambers[index].job is some(job) { not @jobs[job].trial.is_running() }
+
   unit = @units.get(@jobs.size) else return
   edit chamber = @chambers[index]
   chamber.job = @jobs.size
@@ -76,10 +113,26 @@ fn Lab.load(edit self, index: Size) {
   @jobs.push(Job(unit, index, chamber.setup, @criteria))
 }
 
-pub fn Lab.upset(edit self, job: Size, upset: Upset) { @jobs[job].upset(upset) }
-pub fn Lab.end_early(edit self, job: Size) { @jobs[job].end_early() }
+spec fn differ_only_at(were: [Job], jobs: [Job], changed: Int) -> Bool {
+  jobs.size == were.size
+    and every index, job in were { index == changed or identical(jobs[index], job) }
+}
+
+pub fn Lab.upset(edit self, job: Size, upset: Upset) {
+  claim differ_only_at(old @jobs, @jobs, job)
+
+  @jobs[job].upset(upset)
+}
+
+pub fn Lab.end_early(edit self, job: Size) {
+  claim differ_only_at(old @jobs, @jobs, job) and @jobs[job].trial.state != :running
+
+  @jobs[job].end_early()
+}
 
 pub fn Lab.set_criteria(edit self, criteria: Criteria) {
+  claim @criteria == criteria
+
   @criteria = criteria
   for edit job in @jobs { job.review(criteria) }
 }
@@ -94,6 +147,11 @@ pub fn Lab.count_finished_by(self, criteria: Criteria) -> Int {
 // Readings that were taken under other conditions are no use, so the test starts over with a warm
 // fridge. The chamber keeps the new setup for the fridges that follow.
 pub fn Lab.restart(edit self, job: Size, setup: Setup) {
+  claim differ_only_at(old @jobs, @jobs, job)
+  claim if old @jobs[job].trial.is_running() {
+    @jobs[job].rig.setup == setup and @jobs[job].trial.readings.is_empty()
+  }
+
   if not @jobs[job].trial.is_running() { return }
   chamber = @jobs[job].chamber
   @chambers[chamber].setup = setup

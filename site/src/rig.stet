@@ -20,6 +20,9 @@ pub type Rig {
   room: F64,
   minutes_left: Map<Upset, Int> = Map(),
 }
+  claim every method {
+    identical(@fridge.unit, old @fridge.unit) and @setup == old @setup
+  }
 
 pub fn Rig.new(unit: Unit, setup: Setup) -> Rig {
   Rig { fridge: Fridge(unit, setup.room.degrees), setup, room: setup.room.degrees }
