@@ -82,6 +82,9 @@ fn span_of(readings: [Reading], set: [Block]) -> Stretch? {
 }
 
 pub fn Assessment.counted_defrosts(self) -> List<Defrost> {
+  claim result == @defrosts.filter(it => it.standing == :counted)
+  claim result.is_empty() == every it in @defrosts { it.standing != :counted }
+
   @defrosts.filter(defrost => defrost.standing == :counted)
 }
 

@@ -7,7 +7,13 @@ import ./words
 pub data Check { key title: Text, is_met: Bool, detail: Text }
 
 pub fn of(trial: Trial) -> List<Check> {
-  [enough_cycles(trial), power(trial), temperature(trial), defrost(trial)]
+  // Every check is shown as met just when the test is finished.
+  claim result.all(check => check.is_met) == (trial.state == :finished)
+
+  checks: List<Check> = [enough_cycles(trial), power(trial), temperature(trial), defrost(trial)]
+  prove (checks[0].is_met and checks[1].is_met and checks[2].is_met) == trial.is_steady()
+  prove checks[3].is_met == any it in trial.assessment.defrosts { it.standing == :counted }
+  checks
 }
 
 fn enough_cycles(trial: Trial) -> Check {

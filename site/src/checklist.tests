@@ -1,4 +1,5 @@
-import ./traces { trial_of }
+import ./reading { Reading }
+import ./traces { hourly, trace, trial_of }
 
 fn lines(letters: Str) -> List<Text> {
   of(trial_of(letters)).map(check => "{if check.is_met { "✓" } else { "-" }} {check.detail}")
@@ -28,4 +29,19 @@ test "the list says why a defrost didn't count" {
   expect lines("..C.C.C.C.C.HDC.C.C")[3] == "- The last one was disturbed"
   expect lines("..C.HC.C.C.C.C.C")[3] == "- The last one didn’t follow steady running"
   expect lines("..C.C.C.C.C.HCC.C")[3] == "✓ 5:00 to 8:00"
+}
+
+test "a cabinet that's still cooling fails the temperature's check, and no other" {
+  var trial = Trial(hourly, 20.0)
+  for minute, reading in trace("..C.C.C.C.C.HCC.C", minutes: 30) {
+    trial.record(Reading { ..reading, cabinet: if minute < 180 { 421 } else { 400 } })
+  }
+
+  checks = of(trial)
+  expect checks.map(check => check.is_met) == [true, true, false, true] and trial.is_running()
+  expect checks[2].detail == "The blocks are 0.21 °C apart"
+}
+
+test "only the defrosts that counted are listed" {
+  expect lines("..C.HDC.C.C.C.C.C.HCC.C")[3] == "✓ 8:00 to 11:00"
 }

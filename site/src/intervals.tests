@@ -3,6 +3,7 @@ import ./pages {
   mean_watts, minute_of, paused_page, pick_chamber, skip_hours, starts_in, watt_hours,
 }
 import ./session
+import ./traces { trial_of }
 
 with test_tabs
 
@@ -49,6 +50,27 @@ test "blocks that disagree and a defrost that came too soon are marked as such" 
   pick_chamber(tab, 1)
   expect row_of(tab, 4)[7] == "Provisional"
   expect row_of(tab, 5)[7].starts_with("Not used") and tab.count(css(".intervals .success")) == 0
+}
+
+fn uses_in(letters: Str) -> List<Text> {
+  intervals_of(trial_of(letters)).map(row => "{if row.is_used { "✓" } else { "-" }} {row.role}")
+}
+
+test "each defrost that isn't in the figure says why" {
+  expect uses_in("..C.HC.C.HDC.C.C.C.C.C.HCC.C")[3..] == [
+    "- Not used: didn’t follow steady running",
+    "- Not used: disturbed",
+    "✓ 124.0 Wh above the blocks’ rate",
+  ]
+}
+
+test "blocks that disagree aren't said to agree" {
+  expect uses_in("..C.C.C.c.C.HC") == [
+    "- The blocks don’t agree",
+    "- The blocks don’t agree",
+    "- Provisional",
+    "- Not used: its recovery isn’t over",
+  ]
 }
 
 test "a young test says that it has no intervals" {

@@ -44,3 +44,20 @@ test "whenever an upset comes, no interval ends sooner than it would have withou
     expect ends_in(disturbed) == before or ends_in(disturbed) == ends_in(left_alone)
   }
 }
+
+test "a job's readings and its true use are those of its own fridge, in its own setup" {
+  unit = Unit { number: 1, model: :boreal, leak: 2.2, seed: 5 }
+  setup = Setup { room: :tropical, thermostat: :mild }
+  var job = Job(unit, 0, setup, Criteria {}), twin = Rig(unit, setup)
+  run_for(edit job, 600)
+  expect job.trial.readings == List.filled_by(600, _ => twin.run())
+  expect job.true_kwh == yearly_kwh(fridge.true_watts(unit, setup))
+}
+
+test "there's an error for the early stop as soon as a test has run that long" {
+  var job = job_of(:pip)
+  run_for(edit job, 719)
+  expect job.error_at(early_stop) is none
+  job.run()
+  expect job.error() is not none and job.error_at(early_stop) == job.error()
+}

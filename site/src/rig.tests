@@ -71,6 +71,14 @@ test "a room takes a while to cool after a heat wave" {
   expect 150 < seen < 170
 }
 
+test "the cabinet settles near its thermostat's setting" {
+  thermostat = Thermostat.all[each(0..3)]
+  var rig = Rig(unit_of(:pip), Setup { thermostat }), total = 0
+  for _ in 0..2000 { _ = rig.run() }
+  for _ in 0..5000 { total += rig.run().cabinet }
+  expect (F64(total) / 500_000.0 - thermostat.degrees).abs() < 0.2
+}
+
 test "the true use is what an undisturbed fridge averages over most of a year" {
   unit = unit_of(Model.all[each(0..8)])
   var rig = Rig(unit, Setup {}), energy = 0
