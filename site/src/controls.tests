@@ -50,6 +50,8 @@ test "ending a test reports the figure that was offered, and frees the chamber" 
   tab.click("End the test now")
   expect text_of(tab, ".verdict header .badge") == "Ended early"
   expect text_of(tab, ".ending").starts_with("You ended this test after 6 h 34 min")
+  expect text_of(tab, "dt.total") == "Reported, unfinished"
+  expect text_of(tab, ".chamber:nth-child(2) .instruments b") == offered
   expect not tab.is_visible("Open the door") and not tab.is_visible("End the test now")
 
   skip_hours(tab, 2)

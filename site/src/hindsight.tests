@@ -34,6 +34,22 @@ test "a stop in the future is the present, where the two lines have parted" {
   }
 }
 
+test "the readout says what the figure rested on at each stage of a finished test" {
+  tab = paused_page()
+  job = session.opening_lab().jobs[1]
+  tab.click(css(".results button", text: job.title()))
+  bases = List.filled_by(job.trial.minutes() + 1, minute => job.trial.figure_at(minute)?.basis)
+  for (basis, wording) in [
+    (Basis.unsettled_blocks, "The blocks didn’t agree yet."),
+    (Basis.no_defrost, "The blocks agreed, but no defrost had been costed."),
+    (Basis.complete, "The blocks agreed, and a defrost had been costed."),
+  ] {
+    minute = bases.find(basis) else panic("it passed through every stage")
+    tab.type("What if it had stopped at", "{minute}")
+    expect text_of(tab, ".readout .muted") == wording
+  }
+}
+
 test "pointing at the chart asks about the minute under the pointer" {
   tab = paused_page()
   tab.resize(1400, 900)

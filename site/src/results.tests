@@ -1,6 +1,6 @@
 import csv
 import test_tabs { BrowserTab, becomes_true, css }
-import ./pages { paused_page, pick_chamber, text_of }
+import ./pages { paused_page, pick_chamber, skip_hours, text_of }
 
 with test_tabs
 
@@ -84,6 +84,24 @@ test "picking a result brings back its trace and its intervals" {
   tab.click(css(".results button", text: title))
   expect text_of(tab, ".trace h2") == title and text_of(tab, "dd.total") == column(tab, 5)[1]
   expect tab.count(css(".block.used")) == 3 and tab.is_visible("The steady measurement")
+}
+
+test "a result is kept apart from the other fridges that have had its chamber" {
+  tab = paused_page()
+  pick_chamber(tab, 2)
+  tab.click("End the test now")
+  skip_hours(tab, 2)
+  pick_chamber(tab, 2)
+  tab.click("Chamber setup")
+  tab.type("Room", "32 °C, tropical")
+  tab.click("Restart the test")
+
+  tab.click(css(".results button", text: "Sorbet 360 #8"))
+  expect text_of(tab, ".trace h2") == "Sorbet 360 #8"
+  expect text_of(tab, ".trace header .setup") == "Chamber 2 · room 25 °C · thermostat 4 °C"
+  tab.press("d")
+  pick_chamber(tab, 2)
+  expect tab.is_visible("Open the door") and tab.count(css(".controls [aria-pressed=true]")) == 0
 }
 
 test "the spreadsheet has each result with its intervals" {

@@ -21,10 +21,38 @@ test "the ribbon has a piece from each start of the compressor to the next" {
   starts = starts_in(session.opening_lab().jobs[6].trial.readings)
   expect attributes(tab, "rect[height='1']", "x")
     == starts[..starts.size - 1].map(start => "{start}")
+  expect attributes(tab, "rect[height='1']", "width")
+    == List.filled_by(starts.size - 1, index => "{starts[index + 1] - starts[index]}")
   expect tab.count(css(".cycles .defrost")) == 1
 
   // This fridge's blocks don't agree yet.
   expect tab.count(css(".block")) == 3 and tab.count(css(".strip .used")) == 0
+}
+
+test "each cycle is colored by what happened in it and in the three hours before it" {
+  tab = paused_page()
+  pick_chamber(tab, 2)
+  tab.click("Open the door")
+  skip_hours(tab, 7)
+  var lab = session.opening_lab()
+  lab.upset(7, :open_door)
+  lab.advance(7 * 60)
+
+  // The door was open from minute 394 up to minute 409.
+  starts = starts_in(lab.jobs[7].trial.readings)
+  for index, from in starts[..starts.size - 1] {
+    kind = if starts[index + 1] < 394 or from >= 409 + 180 {
+      "clean"
+    } else if from < 409 {
+      "disturbed"
+    } else {
+      "recovering"
+    }
+
+    expect tab.count(css(".cycles .{kind}[x='{from}']")) == 1
+  }
+
+  for kind in ["clean", "disturbed", "recovering"] { expect tab.count(css(".cycles .{kind}")) > 0 }
 }
 
 test "the blocks are drawn over the minutes that they cover, at each zoom" {
@@ -83,7 +111,7 @@ test "a power cut and a defrost are drawn over the minutes that they took" {
   span = Span { from: 19 * 60, to: 31 * 60 }
   defrost = lab.jobs[4].trial.assessment.defrosts[0].stretch
   expect minutes_under(tab, ".episode", span) == (1740, 1785)
-  expect minutes_under(tab, ".window", span) == (defrost.from, defrost.to)
+  expect minutes_under(tab, ".window.spoiled", span) == (defrost.from, defrost.to)
   expect tab.attribute(css(".power .heater-area"), "d")
     == plot.power_area(lab.jobs[4].trial.readings, span, true)
 }
