@@ -121,7 +121,7 @@ fn model_set_ending_at(
     }))
   }
 
-  watched = readings[max(0, edges[0] - criteria.recovery_hours * 60)..end]
+  watched = readings[max(0, edges[0] - criteria.recovery_hours * 60)..end + 1]
   if watched.any(it => it.is_door_open or it.power == 0 or it.power >= 2000) { none } else { edges }
 }
 

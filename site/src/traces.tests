@@ -38,7 +38,7 @@ fn reading_for(letter: u8) -> Reading {
 }
 
 // Generated traces are built from these, since random readings would seldom settle.
-pub type Piece = cycle | thrifty_cycle | long_cycle | defrost | door | power_cut
+pub type Piece = cycle | thrifty_cycle | long_cycle | defrost | door | early_start | power_cut
 
 table letters_of(piece: Piece) -> Str {
   :cycle         => "C.C."
@@ -46,6 +46,7 @@ table letters_of(piece: Piece) -> Str {
   :long_cycle    => "CC.."
   :defrost       => "HC."
   :door          => "D"
+  :early_start   => "d."
   :power_cut     => "X"
 }
 
