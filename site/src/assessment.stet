@@ -61,6 +61,7 @@ pub fn assess(readings: [Reading], criteria: Criteria) -> Assessment {
 }
 
 fn assess_cycles(readings: [Reading], criteria: Criteria) -> Assessment {
+  require readings.size <= longest_trace
   claim is_assessment_of(readings, result, criteria)
 
   found = cycles.split(readings, criteria.recovery())

@@ -1,6 +1,7 @@
 // Divides a power trace into whole compressor cycles. A time is a count of minutes since the test
 // began, which is also a position in its readings.
 import ./reading { Reading }
+import ./stretch { Minute, longest_trace }
 
 part proofs/cycles
 
@@ -8,7 +9,7 @@ part proofs/cycles
 pub type Kind = clean | recovering | defrost | disturbed
 
 // A cycle runs from one start of the compressor up to the next, so minute `to` isn't part of it.
-pub data Cycle { from: Size, to: Size, kind: Kind } where from < to
+pub data Cycle { from: Minute, to: Minute, kind: Kind } where from < to
 
 // The first reading is never a start, since the compressor may have been running before it.
 pub fn is_start(readings: [Reading], minute: Int) -> Bool {
@@ -95,6 +96,7 @@ pub spec fn are_cycles_of(readings: [Reading], cycles: [Cycle], recovery: Int) -
 
 // What comes before the first start, or after the last, isn't a whole cycle and is left out.
 pub fn split(readings: [Reading], recovery: Size) -> List<Cycle> {
+  require readings.size <= longest_trace
   claim are_cycles_of(readings, result, recovery)
 
   var cycles = List<Cycle>()
