@@ -118,11 +118,7 @@ fn total_cost(counted: [Defrost], steady: Stretch) -> F64 {
   claim identical(result, extra_watt_hours(counted, steady.watts()))
 
   var total = 0.0
-  for index, defrost in counted {
-    invariant identical(total, extra_watt_hours(counted[..index], steady.watts()))
-
-    total += defrost.cost(steady)
-  }
+  for defrost in counted { total += defrost.cost(steady) }
 
   total
 }

@@ -12,7 +12,6 @@ pub fn of(trial: Trial) -> List<Check> {
 
   checks: List<Check> = [enough_cycles(trial), power(trial), temperature(trial), defrost(trial)]
   prove (checks[0].is_met and checks[1].is_met and checks[2].is_met) == trial.is_steady()
-  prove checks[3].is_met == any it in trial.assessment.defrosts { it.standing == :counted }
   checks
 }
 

@@ -114,6 +114,7 @@ pub fn find(
 
   var found = List<Defrost>()
   for index, cycle in cycles {
+    // What has been found is complete for the cycles so far.
     invariant are_defrosts_of(readings, cycles[..index], found, steady, criteria)
     invariant found.size <= index
     invariant every defrost in found { defrost.stretch.from < cycles[index - 1].to }
@@ -164,13 +165,6 @@ fn follow(
   var last = index
   while last + 1 < cycles.size
       and not has_recovered(readings, cycles[last].to, criteria.recovery()) {
-    invariant index <= last < cycles.size and first.to <= cycles[last].to
-    invariant every minute in first.from + 1..cycles[last].to {
-      if is_start(readings, minute) {
-        not is_calm_between(readings, max(0, minute - criteria.recovery()), minute)
-      }
-    }
-
     last += 1
   }
 

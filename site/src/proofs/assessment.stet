@@ -8,8 +8,6 @@ pub proof fn stands_until_a_start(earlier: [Reading], later: [Reading], criteria
   claim assess(later, criteria) == assess(earlier, criteria)
 
   prove every minute in 0..earlier.size { is_start(later, minute) == is_start(earlier, minute) }
-  prove minutes_to_last_start(later) == minutes_to_last_start(earlier)
-  prove later[..minutes_to_last_start(later)] == earlier[..minutes_to_last_start(earlier)]
 }
 
 // What's true of a trace up to its last start is true of all of it.
@@ -36,12 +34,6 @@ proof fn holds_with_the_tail(
   } by {
     defrosts.ignore_the_tail(readings, end, defrost, found.steady, criteria)
   }
-
-  prove every set: List<Block> {
-    if blocks.is_set_of(readings, set, criteria) {
-      blocks.is_set_of(readings[..end], set, criteria)
-    }
-  }
 }
 
 proof fn keeps_defrosts_apart(readings: [Reading], found: Assessment, criteria: Criteria) {
@@ -51,14 +43,6 @@ proof fn keeps_defrosts_apart(readings: [Reading], found: Assessment, criteria: 
   }
 
   if found.steady is some(steady) {
-    prove every i in 0..found.blocks.size {
-      cycles.is_calm_between(
-        readings,
-        max(0, steady.from - criteria.recovery()),
-        found.blocks[i].stretch.to,
-      )
-    }
-
     prove every it in found.defrosts {
       it.stretch.to <= steady.from or steady.to <= it.stretch.from
     } by {

@@ -76,6 +76,4 @@ pub proof fn ignore_the_tail(readings: [Reading], end: Size, block: Block, crite
   require end <= readings.size
     and every minute in end..readings.size { not is_start(readings, minute) }
   claim is_block_of(readings[..end], block, criteria) == is_block_of(readings, block, criteria)
-
-  cycles.starts_ignore_later_readings(readings, end, block.stretch.from, min(end, block.stretch.to))
 }

@@ -16,24 +16,6 @@ pub proof fn has_a_start_each(
   if first < last {
     has_a_start_each(readings, cycles, recovery, first, last - 1)
   }
-
-  adds_one_start(readings, cycles[first].from, cycles[last].from, cycles[last].to)
-}
-
-proof fn adds_one_start(readings: [Reading], from: Int, start: Size, to: Size) {
-  require from <= start < to <= readings.size and is_start(readings, start)
-  require every minute in start + 1..to { not is_start(readings, minute) }
-  claim starts_between(readings, from, to) == starts_between(readings, from, start) + 1
-
-  if start + 1 < to { adds_one_start(readings, from, start, to - 1) }
-}
-
-pub proof fn starts_ignore_later_readings(readings: [Reading], end: Size, from: Int, to: Int) {
-  require to <= end <= readings.size
-  claim starts_between(readings[..end], from, to) == starts_between(readings, from, to)
-  decreases max(0, to - from)
-
-  if from < to { starts_ignore_later_readings(readings, end, from, to - 1) }
 }
 
 pub proof fn are_in_order(readings: [Reading], cycles: [Cycle], recovery: Int) {

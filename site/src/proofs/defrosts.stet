@@ -21,11 +21,8 @@ pub proof fn ignore_the_tail(
   }
 
   stretch = defrost.stretch
-  prove begins_with_a_defrost(readings, stretch, criteria)
   prove is_whole_defrost(readings[..end], stretch, criteria)
     == is_whole_defrost(readings, stretch, criteria)
-  prove was_steady_at(readings[..end], stretch.from, steady, criteria)
-    == was_steady_at(readings, stretch.from, steady, criteria)
 }
 
 // The heater can't be in a calm stretch, and the defrost would have ended where that begins.
@@ -39,6 +36,4 @@ pub proof fn stays_out_of_calm(
   require is_start(readings, calm.from) and is_start(readings, calm.to)
   require is_calm_between(readings, max(0, calm.from - criteria.recovery_hours * 60), calm.to)
   claim defrost.to <= calm.from or calm.to <= defrost.from
-
-  prove not (defrost.from < calm.from < defrost.to)
 }

@@ -59,19 +59,9 @@ proof fn follow_a_reading(
 
   claim are_revisions_of(readings, revisions, criteria, defrost_hours)
 
-  prove every minute in 0..readings.size { readings[..minute] == earlier[..minute] }
-  prove every minute in 0..readings.size {
-    identical(revision_at(revisions, minute), revision_at(were, minute))
-  }
-
-  prove readings[..readings.size] == readings
-
   if not cycles.is_start(readings, earlier.size) {
     assessment.stands_until_a_start(earlier, readings, criteria)
-    prove is_revision_of(earlier[..earlier.size], revision_at(were, earlier.size), defrost_hours)
   }
-
-  prove is_revision_of(readings, revision_at(revisions, readings.size), defrost_hours)
 }
 
 // One revision has been added, for these readings and criteria.
