@@ -32,23 +32,48 @@ A test that's stopped sooner reports what it has: its newest blocks even if they
 
 ## What's proved
 
-These hold for any readings and any criteria. The proofs are about calls that return, so they don't rule out a panic.
+These hold for any readings and any criteria.
 
-- **A steady measurement covers only whole cycles, and never includes a defrost or an open door.** Each block begins and ends at a start of the compressor, the blocks adjoin, and there's no heater, open door, power cut or room out of range in them or in the recovery time before them (`assess`, and the claims on `Trial`). Here a defrost means a reading of 200 W or more. That the simulated heaters and compressors fall on the right sides of that line is only tested.
-- **A test is finished only when its blocks agree within tolerance,** and a defrost has counted. The stage that's shown as "Finished" is given to just those tests (`Trial`, `agree`, `stage.of`).
-- **The intervals that a test holds are the ones that it measured.** The energy of each block and each counted defrost is the sum of the readings between its two times. Putting those times on the screen is only tested.
-- A counted defrost is whole cycles with the heater in them and no disturbance, and lasts until the fridge has had its recovery time (`defrosts.find`).
-- Splitting a trace misses no cycle, and no cycle has another start inside it (`cycles.split`).
-- Once a `Trial` is over, no reading, change of criteria or second ending alters it.
+**Cycles and blocks** (`assess`, and the claims on `Trial`)
+
+- **A steady measurement covers only whole cycles, and never includes a defrost or an open door.** Each block begins and ends at a start of the compressor, and the blocks adjoin. There's no heater, open door, power cut or room out of range in them, in the recovery time before them, or in the minute that closes them.
+- A test holds every whole cycle in its readings, each marked with the right kind. What it holds is always what a fresh assessment would find.
+- A block's count of cycles is the number of starts in it. It meets both minimums, with no cycle to spare.
+- If any set of blocks agrees, the newest such set is used. Otherwise it's the newest set, and there's none only if the readings have none.
+- The energy of each block and each defrost is the sum of the readings between its two times.
+
+**Defrosts** (`defrosts.find`, `assess`)
+
+- Each whole cycle in which the heater ran begins one defrost. No defrost runs past the first start at which the fridge has had its recovery time, or overlaps the steady measurement.
+- A defrost counts just when its recovery is over, nothing disturbed it, the heater didn't run again in a later cycle of it, and it followed a block within twice the tolerance of the steady power.
+
+**Finishing, and the figure** (`Trial`, `Assessment.estimate`, `stage.of`, `checklist.of`)
+
+- **A test is finished just when its blocks agree within tolerance** and a defrost has counted. Only those tests get the stage "Finished", all four checks, or a figure that's marked complete.
+- No test runs past a week, and none times out sooner.
+- The figure is the method's formula, in floating point, on the steady measurement and the counted defrosts that the test holds. With no blocks, it's the average of all its readings.
+- The figure for an earlier minute is what ending the test then would have reported, under the last criteria that it had in that minute.
+
+**The lab and its reports** (`Lab`, `Job`, `reports.of`, `reports.tallies`)
+
+- No fridge is lost, given two jobs or taken out of turn. Each is either waiting or has a test.
+- Every running test is under the lab's criteria, has a chamber to itself, and has that chamber's setup. Upsetting, ending or restarting one changes no other.
+- Nothing that's done to the lab alters a test that's over. A new line replaces the whole lab, and the page starts one only after a yes in a dialog. That last proof relies on Stet's experimental model of a page.
+- Each test that's over has one report, with its own length, tolerance and figure. Only finished tests go into the averages for finished tests.
+
+### Where the proofs stop
+
+- They know only what the instruments record. A defrost is a reading of 200 W or more, and a room within 0.5 °C is undisturbed, even in the first minute of a heat wave. Warm food is seen only as an open door, and its heat can outlast the recovery time.
+- They end at the values that the views and the CSV are given. No claim says what's drawn or written.
+- They're about calls that return. `assess` is proved to end, and never to panic, on up to 250 days of readings. Elsewhere, indexes and overflows are checked at run time.
 
 ## What's only tested
 
-- That the console finds the newest agreeing blocks when there are some, and counts their cycles correctly. This is compared with a slow model on generated traces.
-- Whether a defrost followed steady running, what it cost, and the arithmetic of the yearly figure.
-- That the figure which the chart gives for an earlier minute is what ending the test then would have reported.
-- The simulator. In the runs that are tried, every model finishes within 5% of its true use in every setup under the usual criteria. That's no promise for other runs: a restless fridge can finish a few percent out, or time out.
-- That no fridge is lost from the line, and that restarting a chamber never replaces a report.
-- All that the page shows. Page tests read back its figures, tables and drawings, and work the main ones out again from the raw readings.
+- All that the page shows, and the CSV. Tests read back the figures, tables and drawings, for tests that finished, were ended and timed out, and work the main ones out again from the raw readings.
+- The reason that's given for a defrost that didn't count, and the spreads that the checks show.
+- The true use, the errors, and the arithmetic of their averages.
+- That the clock gives each running test its own chamber's readings, and that a free chamber takes the next fridge.
+- The simulator, and that its heaters and compressors fall on the right sides of 200 W. In the runs that are tried, every model finishes within 5% of its true use in every setup under the usual criteria. That's no promise for other runs: a restless fridge can finish a few percent out, or time out.
 
 ## The code
 
@@ -57,6 +82,7 @@ Everything is in site/src.
 | Part | Files |
 |-|-|
 | The console's rules | reading, cycles, stretch, criteria, blocks, defrosts, assessment, trial |
+| The lemmas that their proofs use | proofs/ |
 | The simulator | models, fridge, rig |
 | The lab, which joins the two | job, lab |
 | What to show, as plain functions | stage, checklist, plot, reports, words |

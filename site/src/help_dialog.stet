@@ -21,7 +21,8 @@ pub view HelpDialog() {
         "From {compressor_threshold / 10} W the meter is seeing the compressor, and from "
         "{heater_threshold / 10} W the defrost heater. A cycle runs from one start of the "
         "compressor to the next. It’s clean if there was no defrost, open door, power cut or "
-        "warm room in it, or in the {criteria.recovery_hours} h before it."
+        "warm room in it, in the minute that closes it, or in the {criteria.recovery_hours} h "
+        "before it."
       </li>
       <li>
         <b>"Blocks. "</b>
