@@ -1,7 +1,7 @@
 import ./models { Model }
 
-fn job_of(model: Model) -> Job {
-  Job(Unit { number: 1, model, leak: model.leak, seed: 1 }, 0, Setup {}, Criteria {})
+fn job_of(model: Model, seed: Int = 1) -> Job {
+  Job(Unit { number: 1, model, leak: model.leak, seed }, 0, Setup {}, Criteria {})
 }
 
 fn run_for(edit job: Job, minutes: Int) {
@@ -23,6 +23,19 @@ test "a door that starts the compressor early doesn't close a block" {
   expect opened.trial.assessment.cycles.last().map(it => (it.to, it.kind)) == (2116, :disturbed)
   expect opened.trial.assessment.blocks == before.assessment.blocks
   expect opened.trial.figure() == before.figure()
+}
+
+test "a heat wave that starts the compressor early doesn't finish a test" {
+  var heated = job_of(:glacier, seed: 5)
+  run_for(edit heated, 2274)
+  var left_alone = copy heated
+  left_alone.run()
+  expect left_alone.trial.is_running() and left_alone.trial.readings[2274].load() == :idle
+
+  heated.upset(:heat_wave)
+  heated.run()
+  expect heated.trial.readings[2274].load() == :compressor
+  expect heated.trial.is_running()
 }
 
 // Where each interval that goes into the figure ends.
