@@ -61,6 +61,24 @@ test "each upset shows in the readings for as long as it lasts, even if it's ask
   expect seen == upset.minutes
 }
 
+// The console can only keep a minute out of a measurement if the instruments show that it was
+// upset.
+test "no minute of an upset passes for calm" (
+  model: Model,
+  setup: Setup,
+  upsets: List<(Upset, u8)>,
+) {
+  var rig = Rig(unit_of(model), setup)
+  for (upset, pause) in upsets {
+    rig.upset(upset)
+    for _ in 0..=Int(pause) {
+      is_upset = Upset.all.any(it => rig.is_upset_by(it))
+      is_seen = rig.run().disturbance() is not none
+      expect is_seen or not is_upset
+    }
+  }
+}
+
 test "a room takes a while to cool after a heat wave" {
   var rig = Rig(unit_of(:boreal), Setup {}), seen = 0
   rig.upset(:heat_wave)
