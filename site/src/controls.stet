@@ -5,10 +5,10 @@ import ./rig { Upset }
 import ./session
 import ./words
 
-table wording(upset: Upset) -> (Str, Str) {
+table wording(upset: Upset) -> (Str, Text) {
   :open_door => ("Open the door", "Leaves the door open")
   :warm_food => ("Add warm food", "Warms the shelves for hours, with the door open")
-  :heat_wave => ("Overheat the room", "Turns the room up by 7 °C")
+  :heat_wave => ("Overheat the room", "Turns the room up by {rig.heat_wave_degrees.to_fixed(0)} °C")
   :power_cut => ("Cut the power", "Switches off the mains")
 }
 

@@ -4,7 +4,9 @@ import ./fridge { Fridge, Surroundings }
 import ./models { Setup, Unit }
 import ./reading { Reading }
 
-const heat_wave_degrees = 7.0
+// A heat wave has to take the room out of range in its first minute, or it could start the
+// compressor early in a minute that passes for calm.
+pub const heat_wave_degrees = 8.0
 const room_lag_minutes = 15.0
 
 pub table Upset | minutes: Int {
