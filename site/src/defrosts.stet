@@ -42,6 +42,12 @@ spec fn begins_with_a_defrost(readings: [Reading], stretch: Stretch, criteria: C
     }
 }
 
+// The stretch goes on until the fridge has recovered, or else as far as the cycles go.
+spec fn is_followed_through(readings: [Reading], stretch: Stretch, criteria: Criteria) -> Bool {
+  is_calm_between(readings, max(0, stretch.to - criteria.recovery_hours * 60), stretch.to)
+    or every minute in stretch.to + 1..readings.size { not is_start(readings, minute) }
+}
+
 // The stretch has no second defrost and no disturbance, even in the minute that closes it, and it
 // goes on until the heater has been off for the recovery time.
 spec fn is_whole_defrost(readings: [Reading], stretch: Stretch, criteria: Criteria) -> Bool {
@@ -81,6 +87,7 @@ pub spec fn is_defrost_of(
   criteria: Criteria,
 ) -> Bool {
   begins_with_a_defrost(readings, defrost.stretch, criteria)
+    and is_followed_through(readings, defrost.stretch, criteria)
     and (defrost.standing == :counted)
       == (is_whole_defrost(readings, defrost.stretch, criteria)
         and was_steady_at(readings, defrost.stretch.from, steady, criteria))
@@ -158,6 +165,7 @@ fn follow(
   proved require has_heater(readings, cycles[index].from, cycles[index].to)
   claim result.stretch.from == cycles[index].from
   claim begins_with_a_defrost(readings, result.stretch, criteria)
+  claim is_followed_through(readings, result.stretch, criteria)
   claim (result.standing == :counted)
     == (was_settled and is_whole_defrost(readings, result.stretch, criteria))
 
