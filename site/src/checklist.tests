@@ -31,6 +31,12 @@ test "the list says why a defrost didn't count" {
   expect lines("..C.C.C.C.C.HCC.C")[3] == "✓ 5:00 to 8:00"
 }
 
+test "a steady fridge isn't blamed for a defrost that there are no blocks to compare with" {
+  letters = "..C.C.C.HC.C.C"
+  expect lines(letters)[3] == "- No blocks to compare the last one with"
+  expect lines("{letters}.C.C.C")[3] == "✓ 3:00 to 5:30"
+}
+
 test "a cabinet that's still cooling fails the temperature's check, and no other" {
   var trial = Trial(hourly, 20.0)
   for minute, reading in trace("..C.C.C.C.C.HCC.C", minutes: 30) {

@@ -64,6 +64,10 @@ test "each defrost that isn't in the figure says why" {
   ]
 }
 
+test "a defrost isn't judged before there are blocks" {
+  expect uses_in("..C.C.C.HC.C.C") == ["- Not used: no blocks to compare it with"]
+}
+
 test "blocks that disagree aren't said to agree" {
   expect uses_in("..C.C.C.c.C.HC") == [
     "- The blocks don’t agree",
