@@ -42,21 +42,27 @@ spec fn begins_with_a_defrost(readings: [Reading], stretch: Stretch, criteria: C
     }
 }
 
+// By the end of the stretch, the heater has been off for the recovery time.
+spec fn ends_recovered(readings: [Reading], stretch: Stretch, criteria: Criteria) -> Bool {
+  is_calm_between(readings, max(0, stretch.to - criteria.recovery_hours * 60), stretch.to)
+}
+
 // The stretch goes on until the fridge has recovered, or else as far as the cycles go.
 spec fn is_followed_through(readings: [Reading], stretch: Stretch, criteria: Criteria) -> Bool {
-  is_calm_between(readings, max(0, stretch.to - criteria.recovery_hours * 60), stretch.to)
+  ends_recovered(readings, stretch, criteria)
     or every minute in stretch.to + 1..readings.size { not is_start(readings, minute) }
 }
 
-// The stretch has no second defrost and no disturbance, even in the minute that closes it, and it
-// goes on until the heater has been off for the recovery time.
-spec fn is_whole_defrost(readings: [Reading], stretch: Stretch, criteria: Criteria) -> Bool {
+// The stretch has no second defrost and no disturbance, even in the minute that closes it.
+spec fn is_left_alone(readings: [Reading], stretch: Stretch) -> Bool {
   (from, to) = (stretch.from, stretch.to)
-  is_undisturbed_between(readings, from, to + 1)
-    and is_calm_between(readings, max(0, to - criteria.recovery_hours * 60), to)
-    and every minute in from + 1..to {
-      if is_start(readings, minute) { not is_heated_between(readings, minute, to) }
-    }
+  is_undisturbed_between(readings, from, to + 1) and every minute in from + 1..to {
+    if is_start(readings, minute) { not is_heated_between(readings, minute, to) }
+  }
+}
+
+spec fn is_whole_defrost(readings: [Reading], stretch: Stretch, criteria: Criteria) -> Bool {
+  is_left_alone(readings, stretch) and ends_recovered(readings, stretch, criteria)
 }
 
 spec fn are_within_twice_the_tolerance(a: Stretch, b: Stretch, criteria: Criteria) -> Bool {
@@ -79,7 +85,8 @@ spec fn was_steady_at(
   }
 }
 
-// A defrost counts if it's whole and followed steady running, and never otherwise.
+// A defrost counts if it's whole and followed steady running, and never otherwise. If it doesn't
+// count, the reason that's given is true.
 pub spec fn is_defrost_of(
   readings: [Reading],
   defrost: Defrost,
@@ -91,6 +98,22 @@ pub spec fn is_defrost_of(
     and (defrost.standing == :counted)
       == (is_whole_defrost(readings, defrost.stretch, criteria)
         and was_steady_at(readings, defrost.stretch.from, steady, criteria))
+    and has_a_true_reason(readings, defrost, steady, criteria)
+}
+
+spec fn has_a_true_reason(
+  readings: [Reading],
+  defrost: Defrost,
+  steady: Stretch?,
+  criteria: Criteria,
+) -> Bool {
+  match defrost.standing {
+    :recovering => not ends_recovered(readings, defrost.stretch, criteria)
+    :spoiled => not is_left_alone(readings, defrost.stretch)
+    :unsettled =>
+      steady is not none and not was_steady_at(readings, defrost.stretch.from, steady, criteria)
+    :counted => true
+  }
 }
 
 // There's just one for each cycle in which the heater ran.
