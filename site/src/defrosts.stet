@@ -11,8 +11,8 @@ part proofs/defrosts
 
 // A defrost is `spoiled` if something else happened before the fridge had recovered from it, and
 // `unsettled` if the fridge wasn't running at its steady power just before it. Either would be
-// charged to the heater by mistake.
-pub type Standing = recovering | spoiled | unsettled | counted
+// charged to the heater by mistake. It's `uncompared` while there are no blocks to give that power.
+pub type Standing = recovering | spoiled | uncompared | unsettled | counted
 
 // Its stretch is the cycle in which the heater ran, and the cycles that the recovery took.
 pub data Defrost { stretch: Stretch, standing: Standing }
@@ -110,6 +110,7 @@ spec fn has_a_true_reason(
   match defrost.standing {
     :recovering => not ends_recovered(readings, defrost.stretch, criteria)
     :spoiled => not is_left_alone(readings, defrost.stretch)
+    :uncompared => steady is none
     :unsettled =>
       steady is not none and not was_steady_at(readings, defrost.stretch.from, steady, criteria)
     :counted => true
@@ -150,8 +151,13 @@ pub fn find(
     invariant every defrost in found { defrost.stretch.from < cycles[index - 1].to }
 
     if cycle.kind == :clean or not has_heater(readings, cycle.from, cycle.to) { continue }
-    was_settled = steady is some(level) and was_at(level, readings, cycles, index, criteria)
-    found.push(follow(readings, cycles, index, was_settled, criteria))
+    standing_if_whole: Standing = match steady {
+      none => :uncompared
+      some(level) if was_at(level, readings, cycles, index, criteria) => :counted
+      some(_) => :unsettled
+    }
+
+    found.push(follow(readings, cycles, index, standing_if_whole, criteria))
   }
 
   found
@@ -180,7 +186,7 @@ fn follow(
   readings: [Reading],
   cycles: [Cycle],
   index: Size,
-  was_settled: Bool,
+  standing_if_whole: Standing,
   criteria: Criteria,
 ) -> Defrost {
   require index < cycles.size
@@ -189,8 +195,14 @@ fn follow(
   claim result.stretch.from == cycles[index].from
   claim begins_with_a_defrost(readings, result.stretch, criteria)
   claim is_followed_through(readings, result.stretch, criteria)
-  claim (result.standing == :counted)
-    == (was_settled and is_whole_defrost(readings, result.stretch, criteria))
+  claim result.standing
+    == if not is_left_alone(readings, result.stretch) {
+      :spoiled
+    } else if not ends_recovered(readings, result.stretch, criteria) {
+      :recovering
+    } else {
+      standing_if_whole
+    }
 
   first = cycles[index]
   var last = index
@@ -209,7 +221,7 @@ fn follow(
     return Defrost { stretch, standing: :recovering }
   }
 
-  Defrost { stretch, standing: if was_settled { :counted } else { :unsettled } }
+  Defrost { stretch, standing: standing_if_whole }
 }
 
 fn has_heater(readings: [Reading], from: Size, to: Size) -> Bool {

@@ -59,11 +59,15 @@ fn interval(trial: Trial, name: Text, stretch: Stretch, role: Text, is_used: Boo
 }
 
 fn role_of(defrost: Defrost, steady: Stretch?) -> Text {
-  match (defrost.standing, steady) {
-    (:counted, some(level)) => "{defrost.cost(level).to_fixed(1)} Wh above the blocks’ rate"
-    (:recovering, _) => "Not used: its recovery isn’t over"
-    (:spoiled, _) => "Not used: disturbed"
-    else => "Not used: didn’t follow steady running"
+  match defrost.standing {
+    :recovering => "Not used: its recovery isn’t over"
+    :spoiled => "Not used: disturbed"
+    :uncompared => "Not used: no blocks to compare it with"
+    :unsettled => "Not used: didn’t follow steady running"
+    :counted => {
+      level = steady else panic("a defrost only counts against blocks")
+      "{defrost.cost(level).to_fixed(1)} Wh above the blocks’ rate"
+    }
   }
 }
 
