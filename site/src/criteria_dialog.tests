@@ -59,3 +59,17 @@ test "the dialog warns of blocks that won't fit between defrosts" {
   expect text_of(tab, "dialog .warning")
     .starts_with("These need 27 h between defrosts, which is too long for 4 of the 8 models")
 }
+
+test "the dialog warns of blocks whose cycles won't fit between defrosts" {
+  tab = paused_page()
+  tab.click("Criteria")
+  tab.type("Blocks that must agree", "5")
+  tab.type("Shortest block", "1")
+  tab.type("Fewest cycles in a block", "6")
+
+  // That's 3 h and 30 cycles, which take a Thrift 41 minutes each and a Mammoth 78. Only a Pip has
+  // time for them.
+  expect tab.count(css("dialog .warning")) == 1
+  expect text_of(tab, "dialog .warning")
+    .starts_with("These need 23 to 42 h between defrosts, which is too long for 7 of the 8 models")
+}
