@@ -61,9 +61,14 @@ view Sliders(edit draft: Criteria) {
   </div>
 }
 
+// The models that, on an average day, defrost before they can give a full set of blocks.
+fn too_frequent_for(criteria: Criteria) -> List<Model> {
+  Model.all.filter(model => model.defrost_hours <= F64(criteria.hours_needed()))
+}
+
 view Consequences(draft: Criteria) {
   live finished = session.current.count_finished_by(draft)
-  live too_frequent = Model.all.count(model => model.defrost_hours <= F64(draft.hours_needed()))
+  live too_frequent = too_frequent_for(draft).size
 
   <div class="consequences" role="status">
     <p class="muted">

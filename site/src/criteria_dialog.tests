@@ -1,5 +1,9 @@
 import test_tabs { BrowserTab, css }
+import ./assessment { assess }
+import ./fridge { Fridge, Surroundings }
+import ./models { Unit }
 import ./pages { paused_page, pick_chamber, text_of }
+import ./reading { Reading }
 
 with test_tabs
 
@@ -72,4 +76,27 @@ test "the dialog warns of blocks whose cycles won't fit between defrosts" {
   expect tab.count(css("dialog .warning")) == 1
   expect text_of(tab, "dialog .warning")
     .starts_with("These need 23 to 42 h between defrosts, which is too long for 7 of the 8 models")
+}
+
+// Whether a fridge with exactly average luck gives a full set of blocks within four days.
+fn gives_a_set(model: Model, criteria: Criteria) -> Bool {
+  var twin = Fridge(Unit { number: 1, model, leak: model.leak, seed: 1 }, 25.0, has_luck: false)
+  readings = List.filled_by(4 * 24 * 60, _ => {
+    watts = twin.run(Surroundings { room: 25.0, thermostat: 4.0 })
+    Reading { power: (watts * 10.0).to_int_clamped(0, 50_000) }
+  })
+
+  not assess(readings, criteria).blocks.is_empty()
+}
+
+// The warning doesn't round each block up to whole cycles, which can leave it one block out.
+test "a model that's warned of gives no set, and any other is at most a block short" (
+  model: Model,
+  criteria: Criteria,
+) {
+  if too_frequent_for(criteria).has(model) {
+    expect not gives_a_set(model, criteria)
+  } else if criteria.block_count > 2 {
+    expect gives_a_set(model, Criteria { ..criteria, block_count: criteria.block_count - 1 })
+  }
 }
