@@ -23,8 +23,11 @@ pub data Criteria {
 
 pub fn Criteria.recovery(self) -> Size { @recovery_hours * 60 }
 
-// The least time that a fridge has to go between defrosts to give a full set of blocks.
-pub fn Criteria.hours_needed(self) -> Int { @recovery_hours + @block_count * @block_hours }
+// The least time that a fridge with cycles of this length has to go between defrosts, to give a
+// full set of blocks.
+pub fn Criteria.minutes_needed(self, cycle_minutes: Int) -> Int {
+  @recovery() + @block_count * max(@block_hours * 60, @block_cycles * cycle_minutes)
+}
 
 const hasty_criteria = Criteria {
   block_count: 2,

@@ -63,7 +63,16 @@ view Sliders(edit draft: Criteria) {
 
 // The models that, on an average day, defrost before they can give a full set of blocks.
 fn too_frequent_for(criteria: Criteria) -> List<Model> {
-  Model.all.filter(model => model.defrost_hours <= F64(criteria.hours_needed()))
+  Model.all.filter(
+    model => model.defrost_hours * 60.0 <= F64(criteria.minutes_needed(model.cycle_minutes))
+  )
+}
+
+// It's a range if the models' cycles make a difference, as in "23 to 42 h".
+fn time_needed(criteria: Criteria) -> Text {
+  hours = Model.all.map(model => criteria.minutes_needed(model.cycle_minutes) / 60).sorted()
+  (least, most) = (hours[0], hours[hours.size - 1])
+  if least == most { "{least} h" } else { "{least} to {most} h" }
 }
 
 view Consequences(draft: Criteria) {
@@ -81,7 +90,7 @@ view Consequences(draft: Criteria) {
     }
     if @too_frequent > 0 {
       <p class="warning">
-        "These need {draft.hours_needed()} h between defrosts, which is too long for "
+        "These need {time_needed(draft)} between defrosts, which is too long for "
         "{@too_frequent} of the {Model.all.size} models on an average day. A test times out after a week."
       </p>
     }

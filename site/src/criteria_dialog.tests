@@ -78,12 +78,14 @@ test "the dialog warns of blocks whose cycles won't fit between defrosts" {
     .starts_with("These need 23 to 42 h between defrosts, which is too long for 7 of the 8 models")
 }
 
-// Whether a fridge with exactly average luck gives a full set of blocks within four days.
+// Whether a fridge with exactly average luck gives a full set of blocks in the two days after its
+// first defrost. Before that it's still settling, and has nothing to recover from.
 fn gives_a_set(model: Model, criteria: Criteria) -> Bool {
+  around = Surroundings { room: 25.0, thermostat: 4.0 }
   var twin = Fridge(Unit { number: 1, model, leak: model.leak, seed: 1 }, 25.0, has_luck: false)
-  readings = List.filled_by(4 * 24 * 60, _ => {
-    watts = twin.run(Surroundings { room: 25.0, thermostat: 4.0 })
-    Reading { power: (watts * 10.0).to_int_clamped(0, 50_000) }
+  while twin.phase is not :heating(_) { _ = twin.run(around) }
+  readings = List.filled_by(2 * 24 * 60, _ => {
+    Reading { power: (twin.run(around) * 10.0).to_int_clamped(0, 50_000) }
   })
 
   not assess(readings, criteria).blocks.is_empty()
