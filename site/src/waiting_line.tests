@@ -1,5 +1,5 @@
 import test_tabs { css, wait }
-import ./pages { paused_page, skip_hours, text_of }
+import ./pages { paused_page, pick_chamber, skip_hours, text_of }
 
 with test_tabs
 
@@ -28,6 +28,18 @@ test "a new line asks first, and keeps only the criteria" {
   expect text_of(tab, ".lab-time") == "Day 1, 00:01" and tab.count(css(".line li")) == 42
   expect tab.is_visible("No test is over yet.") and tab.is_disabled("Download CSV")
   expect tab.is_visible("Power within 0.6%")
+}
+
+test "a chamber keeps its setup for a new line" {
+  tab = paused_page()
+  tab.click("Chamber setup")
+  tab.type("Room", "32 °C, tropical")
+  tab.click("Restart the test")
+  tab.click("Start a new line")
+  tab.click("Start over")
+  expect text_of(tab, ".trace header .setup") == "Chamber 1 · room 25 °C · thermostat 4 °C"
+  pick_chamber(tab, 3)
+  expect text_of(tab, ".trace header .setup") == "Chamber 3 · room 32 °C · thermostat 4 °C"
 }
 
 test "the lab stops when every fridge has been tested, and runs again for another line" {
