@@ -59,6 +59,17 @@ pub fn Lab.new(seed: Int, fridge_count: Size, stagger: Int = 0) -> Lab {
   }
 }
 
+// An empty lab for a fresh delivery of as many fridges.
+pub fn Lab.for_new_line(self, seed: Int) -> Lab {
+  claim result.jobs.is_empty() and result.units.size == @units.size
+
+  // It has everything that the engineer has set.
+  claim result.criteria == @criteria
+  claim every number, chamber in @chambers { result.chambers[number].setup == chamber.setup }
+
+  Lab { ..Lab(seed, @units.size), criteria: @criteria }
+}
+
 // The models come in shuffled batches of one each, so that the chambers have a mix.
 fn deliver(seed: Int, count: Size) -> List<Unit> {
   var rng = random.new(seed), batch = List<Model>(), units = List<Unit>()

@@ -70,11 +70,9 @@ pub fn set_criteria(criteria: Criteria) {
   close_dialog()
 }
 
-// Empties the lab for a fresh delivery of fridges, and keeps its criteria.
+// The first minute loads the chambers, so that there's a test to select.
 pub fn start_new_line() {
-  var fresh = Lab(Random.below(1_000_000), fridge_count)
-  fresh.set_criteria(@current.criteria)
-  fresh.advance(1)
-  @current = fresh
+  @current = @current.for_new_line(Random.below(1_000_000))
+  @current.advance(1)
   @selected = 0
 }
