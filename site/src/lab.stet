@@ -67,7 +67,11 @@ pub fn Lab.for_new_line(self, seed: Int) -> Lab {
   claim result.criteria == @criteria
   claim every number, chamber in @chambers { result.chambers[number].setup == chamber.setup }
 
-  Lab { ..Lab(seed, @units.size), criteria: @criteria }
+  Lab {
+    criteria: @criteria,
+    chambers: @chambers.map(chamber => Chamber { setup: chamber.setup, minutes_to_load: 0 }),
+    units: deliver(seed, @units.size),
+  }
 }
 
 // The models come in shuffled batches of one each, so that the chambers have a mix.

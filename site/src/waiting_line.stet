@@ -6,7 +6,7 @@ import ./session
 action ask_for_new_line() {
   skip if running
 
-  detail = "The running tests and the results are thrown away. Your criteria are kept."
+  detail = "The running tests and the results are thrown away. Your criteria and setups are kept."
   if await dialog.confirm(
     "Start a new line?",
     detail: detail,

@@ -14,7 +14,7 @@ test "the fridge that's next in line takes the chamber that's freed" {
   expect tab.count(css(".line li")) == 39
 }
 
-test "a new line asks first, and keeps only the criteria" {
+test "a new line asks first, and keeps the criteria but no results" {
   tab = paused_page()
   tab.click("Criteria")
   tab.click("Fussy")
