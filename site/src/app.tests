@@ -87,3 +87,28 @@ test "clicking and typing at random never breaks the page" {
   tab.set_frame_rate(2)
   tab.run_random_steps(120)
 }
+
+test "a reload asks first, once the engineer has changed the lab" {
+  tab = paused_page()
+  for label in each(
+    ["Cut the power"].list(),
+    ["End the test now"].list(),
+    ["Chamber setup", "Restart the test"].list(),
+    ["Criteria", "Fussy", "Apply"].list(),
+    ["Start a new line", "Start over"].list(),
+  ) {
+    tab.click(label)
+  }
+
+  tab.reload()
+  expect tab.browser_messages() == ["Leave site?"]
+}
+
+test "a reload doesn't ask if it would only replay the same morning" {
+  tab = paused_page()
+  skip_hours(tab, 2)
+  tab.click("Criteria")
+  tab.click("Cancel")
+  tab.reload()
+  expect tab.browser_messages().is_empty()
+}
