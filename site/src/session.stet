@@ -1,4 +1,5 @@
 // The lab that's on screen, its clock, and which test the engineer is looking at.
+import router
 import ./criteria { Criteria }
 import ./lab { Lab }
 import ./models { Setup }
@@ -26,6 +27,9 @@ pub var selected: Size = longest_running(@current)
 pub var speed = Speed.usual
 pub var is_playing = true
 
+// Nothing is saved. But until the engineer changes the lab, a reload only replays the same run.
+var has_changes = false
+
 // The clock waits while one of these is open, so that a test can't end behind it.
 pub type Dialog = setup | criteria | help
 pub var open_dialog: Dialog? = none
@@ -50,6 +54,12 @@ task run_clock {
   }
 }
 
+task guard_changes {
+  run while @has_changes
+
+  await router.ask_before_leaving("Leave the lab? Its tests and results aren’t saved.")
+}
+
 pub fn play_or_pause() { @is_playing = not @is_playing }
 pub fn set_speed(chosen: Speed) { @speed = chosen }
 pub fn skip_an_hour() { @current.advance(60) }
@@ -57,16 +67,25 @@ pub fn select(job: Size) { @selected = job }
 pub fn open(dialog: Dialog) { @open_dialog = dialog }
 pub fn close_dialog() { @open_dialog = none }
 
-pub fn upset(chosen: Upset) { @current.upset(@selected, chosen) }
-pub fn end_early() { @current.end_early(@selected) }
+pub fn upset(chosen: Upset) {
+  @current.upset(@selected, chosen)
+  @has_changes = true
+}
+
+pub fn end_early() {
+  @current.end_early(@selected)
+  @has_changes = true
+}
 
 pub fn restart(setup: Setup) {
   @current.restart(@selected, setup)
+  @has_changes = true
   close_dialog()
 }
 
 pub fn set_criteria(criteria: Criteria) {
   @current.set_criteria(criteria)
+  @has_changes = true
   close_dialog()
 }
 
@@ -74,5 +93,6 @@ pub fn set_criteria(criteria: Criteria) {
 pub fn start_new_line() {
   @current = @current.for_new_line(Random.below(1_000_000))
   @current.advance(1)
+  @has_changes = true
   @selected = 0
 }
