@@ -1,5 +1,5 @@
 import csv
-import test_tabs { BrowserTab, becomes_true, css }
+import test_tabs { BrowserTab, becomes_true, css, wait }
 import ./pages { paused_page, pick_chamber, skip_hours, text_of }
 
 with test_tabs
@@ -102,6 +102,22 @@ test "a result is kept apart from the other fridges that have had its chamber" {
   tab.press("d")
   pick_chamber(tab, 2)
   expect tab.is_visible("Open the door") and tab.count(css(".controls [aria-pressed=true]")) == 0
+}
+
+test "the choice of rows per page stays when they all fit on one" {
+  set_time_limit(180s)
+  tab = paused_page()
+  tab.set_frame_rate(4)
+  tab.click("8 h/s")
+  tab.click("Run")
+  expect becomes_true(50s, () => tab.count(css(".results tbody tr")) == 25)
+  wait(5s)
+  tab.click("Pause")
+
+  tab.type("Rows per page", "50")
+  expect column(tab, 1).size > 25 and tab.is_visible("Rows per page")
+  tab.type("Rows per page", "25")
+  expect column(tab, 1).size == 25
 }
 
 test "the spreadsheet has each result with its intervals" {
