@@ -46,7 +46,7 @@ pub view Results() {
     <data_table.Table table={@table} label="Results" empty="No test is over yet.">
       view cell(row, field) { <Cell row={row} field={field}/> }
     </data_table.Table>
-    if @table.page_count > 1 { <data_table.Footer table={@table}/> }
+    if not @rows.is_empty() { <data_table.Footer table={@table}/> }
   </section>
 }
 
