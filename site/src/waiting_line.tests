@@ -1,5 +1,6 @@
 import test_tabs { css, wait }
 import ./pages { paused_page, pick_chamber, skip_hours, text_of }
+import ./session
 
 with test_tabs
 
@@ -12,6 +13,17 @@ test "the fridge that's next in line takes the chamber that's freed" {
   expect announced
     == "40 waiting. Next is {text_of(tab, ".chamber:nth-child(3) .name")[1..].trim()}."
   expect tab.count(css(".line li")) == 39
+}
+
+test "each waiting fridge can be named without a pointer" {
+  tab = paused_page()
+  expect tab.texts(css(".line li"))
+    == session.opening_lab().waiting().map(unit => "{unit.model.title} #{unit.number}")
+
+  // The line is wider than the page, and it takes the focus so that the arrow keys can scroll it.
+  tab.focus("Start a new line")
+  tab.press("tab")
+  expect tab.is_focused(css(".line ol"))
 }
 
 test "a new line asks first, and keeps the criteria but no results" {
