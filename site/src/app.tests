@@ -54,6 +54,11 @@ test "the keys work the lab, except behind a dialog" {
   expect tab.is_visible("Pause")
 }
 
+test "every tooltip is on a button, where the keyboard can bring it up" {
+  tab = paused_page()
+  expect tab.count(css("button[data-tip]")) > 0 and tab.count(css("[data-tip]:not(button)")) == 0
+}
+
 test "the help describes the criteria that are in force" {
   tab = paused_page()
   tab.click("Criteria")
