@@ -32,10 +32,11 @@ pub view WaitingLine() {
       </span>
       <button class="small end" on.click={ask_for_new_line()}>"Start a new line"</button>
     </header>
-    <ol aria-label="Waiting fridges">
+    <ol aria-label="Waiting fridges" tabindex="0">
       for unit in @waiting key unit.number {
-        <li data-tip="{unit.model.title} #{unit.number}">
+        <li>
           <FridgePicture model={unit.model}/>
+          <small>"{unit.model.title} "</small>
           <small>"#{unit.number}"</small>
         </li>
       }

@@ -6,7 +6,7 @@ with test_tabs
 
 test "the fridge that's next in line takes the chamber that's freed" {
   tab = paused_page()
-  expect tab.count(css(".line li")) == 40 and tab.texts(css(".line li"))[0] == "#9"
+  expect tab.count(css(".line li")) == 40 and tab.texts(css(".line li"))[0] == "Mammoth 700 #9"
   announced = text_of(tab, ".line .count")
   tab.click("End the test now")
   skip_hours(tab, 2)
