@@ -42,6 +42,16 @@ pub type Lab {
   }
   // No method changes the line's fridges, or anything about a test that's over.
   claim every method { keeps_the_record(old self, self) }
+  // A test ends under the lab's criteria, so "within tolerance" can't mean a looser one of its own.
+  claim every method {
+    every index, job in @jobs {
+      was_over(old @jobs, index) or job.trial.criteria == @criteria
+    }
+  }
+
+spec fn was_over(were: [Job], index: Int) -> Bool {
+  0 <= index < were.size and were[index].trial.state != :running
+}
 
 spec fn keeps_the_record(was: Lab, now: Lab) -> Bool {
   identical(now.units, was.units)
@@ -99,15 +109,30 @@ pub fn Lab.is_done(self) -> Bool {
   @waiting().is_empty() and not @jobs.any(job => job.trial.is_running())
 }
 
+spec fn has_ended_none_early(were: [Job], jobs: [Job]) -> Bool {
+  every index, job in jobs { was_over(were, index) or job.trial.state != :ended_early }
+}
+
 pub fn Lab.advance(edit self, minutes: Int) {
+  // Only the engineer changes the criteria or ends a test early.
+  claim @criteria == old @criteria and has_ended_none_early(old @jobs, @jobs)
+
   for _ in 0..minutes {
+    invariant has_ended_none_early(old @jobs, @jobs)
+
     if @is_done() { return }
     @minutes += 1
-    for chamber in 0..@chambers.size { @run_chamber(chamber) }
+    for chamber in 0..@chambers.size {
+      invariant has_ended_none_early(old @jobs, @jobs)
+
+      @run_chamber(chamber)
+    }
   }
 }
 
 fn Lab.run_chamber(edit self, chamber: Size) {
+  claim has_ended_none_early(old @jobs, @jobs)
+
   if @chambers[chamber].job is some(job) and @jobs[job].trial.is_running() {
     @jobs[job].run()
   } else if @chambers[chamber].minutes_to_load > 1 {
