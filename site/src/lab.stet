@@ -118,15 +118,9 @@ pub fn Lab.advance(edit self, minutes: Int) {
   claim @criteria == old @criteria and has_ended_none_early(old @jobs, @jobs)
 
   for _ in 0..minutes {
-    invariant has_ended_none_early(old @jobs, @jobs)
-
     if @is_done() { return }
     @minutes += 1
-    for chamber in 0..@chambers.size {
-      invariant has_ended_none_early(old @jobs, @jobs)
-
-      @run_chamber(chamber)
-    }
+    for chamber in 0..@chambers.size { @run_chamber(chamber) }
   }
 }
 
