@@ -8,15 +8,24 @@ It's a web page with no server, written in Stet. Stet's pages are experimental, 
     stet test           # runs the tests, some of them in Chromium
     stet prove          # proves the claims
 
+## Open questions for the owner
+
+The spec doesn't settle these. In the first two, a test can be declared finished with a figure that's well out.
+
+1. **Should a defrost count if it clears frost that an earlier upset left?** It does now, once the recovery time has passed. An open door adds frost, and a power cut during a defrost leaves it there, so the next defrost runs longer. Under the usual criteria, tests have finished 14% high after ten door openings, and 8% high after one such cut. The alternative is to count a defrost only if nothing was upset since the one before, which would add a day or more to each upset test.
+2. **Should warm food need a longer recovery than a door?** The console sees only the open door, and the food's heat can outlast the recovery time. Under the usual criteria the blocks disagree until it has gone. Under the hasty ones, a test has finished 33% high. The alternative is to wait until the cabinet is back at its earlier temperature.
+3. **Is the block just before a defrost one of the "exact intervals used"?** It decides whether the defrost counts, but adds nothing to the figure, and isn't shown. The alternative is a row for it above each defrost's.
+4. **Should the lab outlast a reload?** It doesn't now. The alternative is to keep it in the browser's storage.
+
 ## Using it
 
 - **Pick a chamber** to see its trace, its checks and the exact intervals behind its figure.
 - **Point at the chart,** or drag the slider under it, to see what stopping then would have reported.
 - **Upset the chamber:** open the door, add warm food, overheat the room or cut the power.
-- **Change the criteria** for the whole lab, or a chamber's room and thermostat, which restarts its test.
+- **Change the criteria** for the whole lab, or a chamber's room and thermostat, which restarts its test. A new line keeps both.
 - **End a test** whenever you like. Results keeps every test that's over, and downloads as CSV.
 
-Press `?` for the method and the keys. Nothing is saved, so a reload starts again from the same morning.
+Press `?` for the method and the keys. Nothing is saved, so a reload starts again from the same morning. Once you've changed anything in the lab, the browser asks first.
 
 ## The method
 
@@ -44,8 +53,9 @@ These hold for any readings and any criteria.
 
 **Defrosts** (`defrosts.find`, `assess`)
 
-- Each whole cycle in which the heater ran begins one defrost. No defrost runs past the first start at which the fridge has had its recovery time, or overlaps the steady measurement.
+- Each whole cycle in which the heater ran begins one defrost. It runs to the first start at which the fridge has had its recovery time, or to the last start if there's none yet. It never overlaps the steady measurement.
 - A defrost counts just when its recovery is over, nothing disturbed it, the heater didn't run again in a later cycle of it, and it followed a block within twice the tolerance of the steady power.
+- If it doesn't count, the reason that it's marked with is true.
 
 **Finishing, and the figure** (`Trial`, `Assessment.estimate`, `stage.of`, `checklist.of`)
 
@@ -58,22 +68,24 @@ These hold for any readings and any criteria.
 
 - No fridge is lost, given two jobs or taken out of turn. Each is either waiting or has a test.
 - Every running test is under the lab's criteria, has a chamber to itself, and has that chamber's setup. Upsetting, ending or restarting one changes no other.
-- Nothing that's done to the lab alters a test that's over. A new line replaces the whole lab, and the page starts one only after a yes in a dialog. That last proof relies on Stet's experimental model of a page.
+- A test ends under the criteria that the lab has then. The clock never changes those, and never ends a test early.
+- Nothing that's done to the lab alters a test that's over. A new line replaces the whole lab, apart from its criteria and setups, and the page starts one only after a yes in a dialog. That last proof relies on Stet's experimental model of a page.
 - Each test that's over has one report, with its own length, tolerance and figure. Only finished tests go into the averages for finished tests.
 
 ### Where the proofs stop
 
-- They know only what the instruments record. A defrost is a reading of 200 W or more, and a room within 0.5 °C is undisturbed, even in the first minute of a heat wave. Warm food is seen only as an open door, and its heat can outlast the recovery time.
+- They know only what the instruments record. A defrost is a reading of 200 W or more, and a room within 0.5 °C is undisturbed. What an upset leaves behind can outlast the recovery time, as in questions 1 and 2, so no claim says that a finished figure is close to the truth.
 - They end at the values that the views and the CSV are given. No claim says what's drawn or written.
 - They're about calls that return. `assess` is proved to end, and never to panic, on up to 250 days of readings. Elsewhere, indexes and overflows are checked at run time.
 
 ## What's only tested
 
 - All that the page shows, and the CSV. Tests read back the figures, tables and drawings, for tests that finished, were ended and timed out, and work the main ones out again from the raw readings.
-- The reason that's given for a defrost that didn't count, and the spreads that the checks show.
+- The spreads that the checks show.
+- The warning that criteria won't fit between defrosts. It assumes the usual setup and doesn't round blocks up to whole cycles, so it can miss a narrow case.
 - The true use, the errors, and the arithmetic of their averages.
 - That the clock gives each running test its own chamber's readings, and that a free chamber takes the next fridge.
-- The simulator, and that its heaters and compressors fall on the right sides of 200 W. In the runs that are tried, every model finishes within 5% of its true use in every setup under the usual criteria. That's no promise for other runs: a restless fridge can finish a few percent out, or time out.
+- The simulator, that its heaters and compressors fall on the right sides of 200 W, and that every minute of an upset shows in the readings. In the undisturbed runs that are tried, every model finishes within 5% of its true use in every setup under the usual criteria. That's no promise for other runs: a restless fridge can finish a few percent out, or time out.
 
 ## The code
 
