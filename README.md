@@ -12,8 +12,8 @@ It's a web page with no server, written in Stet. Stet's pages are experimental, 
 
 The spec doesn't settle these. In the first two, a test can be declared finished with a figure that's well out.
 
-1. **Should a defrost count if it clears frost that an earlier upset left?** It does now, once the recovery time has passed. An open door adds frost, and a power cut during a defrost leaves it there, so the next defrost runs longer. Under the usual criteria, tests have finished 14% high after ten door openings, and 8% high after one such cut. The alternative is to count a defrost only if nothing was upset since the one before, which would add a day or more to each upset test.
-2. **Should warm food need a longer recovery than a door?** The console sees only the open door, and the food's heat can outlast the recovery time. Under the usual criteria the blocks disagree until it has gone. Under the hasty ones, a test has finished 33% high. The alternative is to wait until the cabinet is back at its earlier temperature.
+1. **Should a defrost count if it clears frost that an earlier upset left?** It does now, once the recovery time has passed. An open door adds frost, and a power cut during a defrost leaves it there, so the next defrost runs longer. Under the usual criteria, in the cool room with a mild thermostat, tests have finished 14% high after ten door openings, and 8% high after one such cut. The alternative is to count a defrost only if nothing was upset since the one before, which would add a day or more to each upset test.
+2. **Should warm food need a longer recovery than a door?** The console sees only the open door, and the food's heat can outlast the recovery time. Under the usual criteria, the finished figures that were tried were no further out than after a door. Under the hasty ones, a test has finished 33% high. The alternative is to wait until the cabinet is back at its earlier temperature.
 3. **Is the block just before a defrost one of the "exact intervals used"?** It decides whether the defrost counts, but adds nothing to the figure, and isn't shown. The alternative is a row for it above each defrost's.
 4. **Should the lab outlast a reload?** It doesn't now. The alternative is to keep it in the browser's storage.
 
