@@ -21,6 +21,32 @@ pub fn skip_hours(tab: BrowserTab, hours: Int) {
 // Numbers them from 1, as the page does.
 pub fn pick_chamber(tab: BrowserTab, number: Int) { tab.click(css(".chamber:nth-child({number})")) }
 
+// A fresh page, on which this chamber's test starts over in the cool room with a mild thermostat.
+// Its fridge then uses so little that a defrost is a large part of the figure.
+pub fn restarted_cool(chamber: Int) -> BrowserTab {
+  tab = paused_page()
+  pick_chamber(tab, chamber)
+  tab.click("Chamber setup")
+  tab.type("Room", "16 °C, cool")
+  tab.type("Thermostat", "7 °C, mild")
+  tab.click("Restart the test")
+  tab
+}
+
+// Waits an hour before each of these buttons.
+pub fn click_hourly(tab: BrowserTab, buttons: [Str]) {
+  for button in buttons {
+    skip_hours(tab, 1)
+    tab.click(button)
+  }
+}
+
+// The cells of the row in "Exact intervals" that has this name.
+pub fn interval_named(tab: BrowserTab, name: Str) -> List<Text> {
+  index = tab.texts(css(".intervals tbody b")).find(name) else panic("there's no {name}")
+  tab.texts(css(".intervals tbody tr:nth-child({index + 1}) td"))
+}
+
 // One attribute of each element that the selector matches, in order. They have to be siblings.
 pub fn attributes(tab: BrowserTab, selector: Str, name: Str) -> List<Text> {
   List.filled_by(tab.count(css(selector)), index => {

@@ -1,0 +1,82 @@
+// What the page reports when an upset has left frost for a later defrost to clear. The fridge in
+// chamber 1 is a Boreal, whose true use in this setup is 151.8 kWh.
+import test_tabs { BrowserTab, css }
+import ./pages { click_hourly, interval_named, paused_page, restarted_cool, skip_hours, text_of }
+
+with test_tabs
+
+const for_its_frost = "Not used: clears frost left by an upset"
+
+fn times_of(tab: BrowserTab, name: Str) -> Text { interval_named(tab, name)[1..3].join(" to ") }
+fn use_of(tab: BrowserTab, name: Str) -> Text { interval_named(tab, name)[7] }
+
+fn expect_finished(tab: BrowserTab, length: Str) {
+  expect text_of(tab, ".ending") == "Declared finished after {length}, with every check met."
+}
+
+test "the frost from ten open doors isn't charged to the fridge" {
+  set_time_limit(120s)
+  tab = restarted_cool(1)
+  click_hourly(tab, List.filled(10, "Open the door"))
+  skip_hours(tab, 26)
+  expect tab.texts(css(".checks small"))[3] == "The last one clears frost left by an upset"
+  expect text_of(tab, ".window small") == "clears frost left by an upset"
+
+  skip_hours(tab, 22)
+  expect_finished(tab, "57 h 5 min")
+  expect tab.texts(css(".sum dd"))[2..4] == ["157.2", "151.8"]
+  expect times_of(tab, "Defrost 1") == "17:19 to 23:11"
+    and use_of(tab, "Defrost 1") == for_its_frost
+  expect times_of(tab, "All blocks") == "40:45 to 51:17"
+  expect times_of(tab, "Defrost 2") == "51:17 to 57:04"
+}
+
+test "nor is the frost that a defrost left when its power was cut" {
+  set_time_limit(120s)
+  tab = restarted_cool(1)
+  skip_hours(tab, 19)
+  expect text_of(tab, ".chamber[aria-pressed=true] .activity") == "Defrosting"
+  tab.click("Cut the power")
+  skip_hours(tab, 46)
+  expect_finished(tab, "64 h 26 min")
+  expect text_of(tab, "dd.total") == "153.6" and use_of(tab, "Defrost 1") == "Not used: disturbed"
+  expect times_of(tab, "Defrost 2") == "35:26 to 41:13"
+    and use_of(tab, "Defrost 2") == for_its_frost
+  expect times_of(tab, "Defrost 3") == "58:40 to 64:25"
+}
+
+test "one open door is let pass" {
+  set_time_limit(120s)
+  tab = restarted_cool(1)
+  click_hourly(tab, ["Open the door"])
+  skip_hours(tab, 35)
+  expect_finished(tab, "35 h 52 min")
+  expect text_of(tab, "dd.total") == "153.1"
+}
+
+test "warm food's open door is added to it" {
+  set_time_limit(120s)
+  tab = restarted_cool(1)
+  click_hourly(tab, ["Open the door", "Add warm food"])
+  skip_hours(tab, 57)
+  expect_finished(tab, "58 h 53 min")
+  expect times_of(tab, "Defrost 1") == "17:29 to 23:12"
+    and use_of(tab, "Defrost 1") == for_its_frost
+}
+
+test "a warm room leaves no frost, and nor does a power cut between defrosts" {
+  set_time_limit(120s)
+  tab = restarted_cool(1)
+  click_hourly(tab, ["Overheat the room", "Cut the power"])
+  skip_hours(tab, 50)
+  expect_finished(tab, "51 h 20 min")
+  expect text_of(tab, "dd.total") == "151.6"
+  for name in ["Defrost 1", "Defrost 2"] { expect use_of(tab, name).ends_with("blocks’ rate") }
+}
+
+test "the help says which frost is an upset's" {
+  tab = paused_page()
+  tab.click("How it works")
+  help = text_of(tab, ".help ol")
+  expect help.contains("clears frost left by an upset") and help.contains("more than 15 minutes")
+}
