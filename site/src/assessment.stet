@@ -30,6 +30,17 @@ pub spec fn is_assessment_of(readings: [Reading], found: Assessment, criteria: C
     }
 }
 
+// Going back from this minute for as long as the heater was off, the door is never found open for
+// more than 15 minutes in all, and the heater is never found to have stopped for want of power.
+pub spec fn has_only_its_own_frost(readings: [Reading], minute: Int) -> Bool {
+  minute < readings.size and every since in 0..minute + 1 {
+    if every between in since..minute { readings[between].power < 2000 } {
+      readings[since..minute].count(reading => reading.is_door_open) <= 15
+        and not (since > 0 and readings[since - 1].power >= 2000 and readings[since].power == 0)
+    }
+  }
+}
+
 pub fn assess(readings: [Reading], criteria: Criteria) -> Assessment {
   require readings.size <= longest_trace
   claim never panics
@@ -50,6 +61,12 @@ pub fn assess(readings: [Reading], criteria: Criteria) -> Assessment {
   // No minute is charged both as steady use and to a defrost.
   claim if result.steady is some(steady) {
     every it in result.defrosts { it.stretch.to <= steady.from or steady.to <= it.stretch.from }
+  }
+
+  // An upset's frost isn't charged to the fridge. Only counted defrosts go into a figure or finish a
+  // test.
+  claim every it in result.defrosts {
+    if it.standing == :counted { has_only_its_own_frost(readings, it.stretch.from) }
   }
 
   // What follows the last start is part of no whole cycle, so it's kept out of sight.

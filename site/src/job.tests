@@ -74,3 +74,36 @@ test "there's an error for the early stop as soon as a test has run that long" {
   job.run()
   expect job.error() is not none and job.error_at(early_stop) == job.error()
 }
+
+// This asks the simulator how much frost there really was, which the console can't know.
+test "whatever two upsets come, a defrost that counts had at most one open door's extra frost" {
+  set_time_limit(120s)
+  upsets = [Upset.open_door, Upset.warm_food, Upset.heat_wave, Upset.power_cut]
+  (first, second) = (upsets[each(0..4)], upsets[each(0..4)])
+  var job = job_of(:boreal)
+
+  // They begin an hour apart, with the test or else as the heater first comes on.
+  var first_at: Int? = each(some(0), none)
+  var last_heated = 0, extra_frost = List<(Int, F64)>()
+  while job.trial.is_running() {
+    now = job.trial.minutes()
+    if first_at is none and job.rig.fridge.phase is :heating(_) { first_at = now }
+    if first_at == now { job.upset(first) }
+    if first_at == now - 60 { job.upset(second) }
+
+    // Frost is measured here in the minutes that it takes to form behind a closed door.
+    extra = job.rig.fridge.frost * job.unit().model.defrost_hours * 60.0 - F64(now - last_heated)
+    job.run()
+    if job.trial.readings[now].load() == :heater {
+      if last_heated < now { extra_frost.push((now, extra)) }
+      last_heated = now + 1
+    }
+  }
+
+  // An open door lets in 19 minutes' extra frost each minute.
+  expect job.trial.state == :finished
+  for defrost in job.trial.assessment.counted_defrosts() {
+    (_, extra) = extra_frost.first_where(it => it.0 > defrost.stretch.from) else panic("no heater")
+    expect extra < 15.0 * 19.0 + 1.0
+  }
+}
