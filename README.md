@@ -8,15 +8,6 @@ It's a web page with no server, written in Stet. Stet's pages are experimental, 
     stet test           # runs the tests, some of them in Chromium
     stet prove          # proves the claims
 
-## Open questions for the owner
-
-The spec doesn't settle these. In the first two, a test can be declared finished with a figure that's well out.
-
-1. **Should a defrost count if it clears frost that an earlier upset left?** It does now, once the recovery time has passed. An open door adds frost, and a power cut during a defrost leaves it there, so the next defrost runs longer. Under the usual criteria, in the cool room with a mild thermostat, tests have finished 14% high after ten door openings, and 8% high after one such cut. The alternative is to count a defrost only if nothing was upset since the one before, which would add a day or more to each upset test.
-2. **Should warm food need a longer recovery than a door?** The console sees only the open door, and the food's heat can outlast the recovery time. Under the usual criteria, the finished figures that were tried were no further out than after a door. Under the hasty ones, a test has finished 33% high. The alternative is to wait until the cabinet is back at its earlier temperature.
-3. **Is the block just before a defrost one of the "exact intervals used"?** It decides whether the defrost counts, but adds nothing to the figure, and isn't shown. The alternative is a row for it above each defrost's.
-4. **Should the lab outlast a reload?** It doesn't now. The alternative is to keep it in the browser's storage.
-
 ## Using it
 
 - **Pick a chamber** to see its trace, its checks and the exact intervals behind its figure.
@@ -25,7 +16,12 @@ The spec doesn't settle these. In the first two, a test can be declared finished
 - **Change the criteria** for the whole lab, or a chamber's room and thermostat, which restarts its test. A new line keeps both.
 - **End a test** whenever you like. Results keeps every test that's over, and downloads as CSV.
 
-Press `?` for the method and the keys. Nothing is saved, so a reload starts again from the same morning. Once you've changed anything in the lab, the browser asks first.
+Press `?` for the method and the keys.
+
+## Limits
+
+- **Warm food gets the same recovery time as a door,** since that time is the engineer's to set. The console sees only the open door, and the food's heat can outlast a short recovery. Under the hasty criteria, a test has finished 33% high.
+- **The lab isn't saved across a reload,** which starts again from the same morning. Once you've changed anything in the lab, the browser asks first.
 
 ## The method
 
@@ -34,8 +30,9 @@ The criteria are made up, and follow no standard. These are the usual ones, and 
 1. There's a reading each minute. From 25 W the load is the compressor, and from 200 W it's the defrost heater. A *cycle* runs from one start of the compressor up to the next.
 2. A cycle is *clean* if there was no defrost, open door, power cut or room more than 0.5 °C off, in it, in the **3 h** before it, or in the minute that closes it. An open door can start the compressor at once, and the cycle that it cuts short isn't a whole one.
 3. A *block* is the fewest clean cycles that make at least **3 h** and **2** cycles. **3** blocks in a row *agree* if the highest mean power is at most **1.5%** above the lowest, and their mean temperatures are within **0.20 °C**. The newest set that agrees is the steady measurement, so a later disturbance doesn't undo it.
-4. A defrost costs what its cycle and its recovery took beyond steady use. It counts if nothing else happened meanwhile, even in the closing minute, and the block just before it was within twice the tolerance of the steady power.
-5. The figure is a year of steady use plus a year of defrosts, at the maker's declared interval. A test is *finished* once its blocks agree and a defrost counts. It times out after a week.
+4. A defrost costs what its cycle and its recovery took beyond steady use. It counts if nothing else happened meanwhile, even in the closing minute, it clears no upset's frost, and the block just before it was within twice the tolerance of the steady power. If it doesn't, a disturbance is the first reason given, and frost is the second.
+5. A defrost *clears an upset's frost* if the door was open for more than 15 minutes in all between the heater's last minute before its cycle and the start of that cycle, or if there was no power in the minute just after that last minute. If the heater hasn't run before, the door is counted from the start of the test. Warm food's open door counts.
+6. The figure is a year of steady use plus a year of defrosts, at the maker's declared interval. A test is *finished* once its blocks agree and a defrost counts. It times out after a week.
 
 A test that's stopped sooner reports what it has: its newest blocks even if they disagree, or else the meter's plain average. New criteria apply to the running tests at once, and never to those that are over. The *true use* is the average of an undisturbed twin of the fridge, over six intervals between defrosts.
 
@@ -54,8 +51,8 @@ These hold for any readings and any criteria.
 **Defrosts** (`defrosts.find`, `assess`)
 
 - Each whole cycle in which the heater ran begins one defrost. It runs to the first start at which the fridge has had its recovery time, or to the last start if there's none yet. It never overlaps the steady measurement.
-- A defrost counts just when its recovery is over, nothing disturbed it, the heater didn't run again in a later cycle of it, and it followed a block within twice the tolerance of the steady power.
-- If it doesn't count, the reason that it's marked with is true.
+- A defrost counts just when its recovery is over, nothing disturbed it, the heater didn't run again in a later cycle of it, it clears no upset's frost, and it followed a block within twice the tolerance of the steady power. So **one that clears an upset's frost never goes into a figure or finishes a test.**
+- If it doesn't count, the reason that it's marked with is true. A disturbance comes before frost, and frost before the others.
 
 **Finishing, and the figure** (`Trial`, `Assessment.estimate`, `stage.of`, `checklist.of`)
 
@@ -74,7 +71,7 @@ These hold for any readings and any criteria.
 
 ### Where the proofs stop
 
-- They know only what the instruments record. A defrost is a reading of 200 W or more, and a room within 0.5 °C is undisturbed. What an upset leaves behind can outlast the recovery time, as in questions 1 and 2, so no claim says that a finished figure is close to the truth.
+- They know only what the instruments record. A defrost is a reading of 200 W or more, and a room within 0.5 °C is undisturbed. What an upset leaves behind can outlast the recovery time, as warm food's heat does, and 15 minutes of open door are let pass. So no claim says that a finished figure is close to the truth.
 - They end at the values that the views and the CSV are given. No claim says what's drawn or written.
 - They're about calls that return. `assess` is proved to end, and never to panic, on up to 250 days of readings. Elsewhere, indexes and overflows are checked at run time.
 
@@ -85,6 +82,7 @@ These hold for any readings and any criteria.
 - The warning that criteria won't fit between defrosts. It assumes the usual setup and doesn't round blocks up to whole cycles, so it can miss a narrow case.
 - The true use, the errors, and the arithmetic of their averages.
 - That the clock gives each running test its own chamber's readings, and that a free chamber takes the next fridge.
+- That the rule for frost catches the frost that the simulated fridge really has, after each pair of upsets.
 - The simulator, that its heaters and compressors fall on the right sides of 200 W, and that every minute of an upset shows in the readings. In the undisturbed runs that are tried, every model finishes within 5% of its true use in every setup under the usual criteria. That's no promise for other runs: a restless fridge can finish a few percent out, or time out.
 
 ## The code

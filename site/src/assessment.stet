@@ -63,8 +63,8 @@ pub fn assess(readings: [Reading], criteria: Criteria) -> Assessment {
     every it in result.defrosts { it.stretch.to <= steady.from or steady.to <= it.stretch.from }
   }
 
-  // An upset's frost isn't charged to the fridge. Only counted defrosts go into a figure or finish a
-  // test.
+  // An upset's frost isn't charged to the fridge. Only counted defrosts go into a figure or finish
+  // a test.
   claim every it in result.defrosts {
     if it.standing == :counted { has_only_its_own_frost(readings, it.stretch.from) }
   }
@@ -74,6 +74,12 @@ pub fn assess(readings: [Reading], criteria: Criteria) -> Assessment {
   found = assess_cycles(readings[..end], criteria)
   proof holds_with_the_tail(readings, end, found, criteria)
   proof keeps_defrosts_apart(readings, found, criteria)
+  prove every it in found.defrosts {
+    if it.standing == :counted { has_only_its_own_frost(readings, it.stretch.from) }
+  } by {
+    looks_far_enough_back(readings, it.stretch.from)
+  }
+
   found
 }
 

@@ -29,7 +29,7 @@ test "a defrost costs what its cycle and its recovery took beyond steady use" {
 
 test "several defrosts are averaged, leaving out one that was spoiled" {
   // The second that counts is "C.HC.", which is 227 Wh less 127.5 Wh.
-  found = assessed("..C.C.C.C.C.HCC.C.C.C.HDC.C.C.C.HC.C")
+  found = assessed("..C.C.C.C.C.HCC.C.C.C.HRC.C.C.C.HC.C")
   expect found.defrosts.map(it => it.standing) == [:counted, :spoiled, :counted]
   expect is_near(found.estimate(20.0)?.defrost_cost else 0.0, (124.0 + 99.5) / 2.0)
 }
@@ -66,4 +66,54 @@ test "the block before a defrost may be twice the tolerance from steady, either 
     found = assess(trace(letters, minutes: 30), Criteria { ..hourly, tolerance })
     expect found.defrosts[0].standing == standing
   }
+}
+
+// A trace with a defrost that would count, and another one after it. The first heater runs from
+// minute 360 up to 390, and the second defrost's cycle begins at minute 870.
+fn two_defrosts() -> List<Reading> { trace("..C.C.C.C.C.HC.C.C.C.C.C.C.C.C.HC.C", minutes: 30) }
+
+fn standings_with_door(open: [(Int, Int)]) -> List<Standing> {
+  var readings = two_defrosts()
+  for (from, to) in open {
+    for minute in from..to { readings[minute].is_door_open = true }
+  }
+
+  assess(readings, hourly).defrosts.map(defrost => defrost.standing)
+}
+
+test "the door may be open for 15 minutes in all before a defrost, and no more" {
+  expect standings_with_door([(0, 10), (30, 35)]) == [:counted, :counted]
+  expect standings_with_door([(0, 10), (30, 36)]) == [:frosted, :counted]
+  expect standings_with_door([(0, 15), (500, 515)]) == [:counted, :counted]
+  expect standings_with_door([(0, 15), (500, 516)]) == [:counted, :frosted]
+}
+
+test "the door is counted from just after the heater's last minute" {
+  expect standings_with_door([(360, 405)]) == [:spoiled, :counted]
+  expect standings_with_door([(390, 406)]) == [:spoiled, :frosted]
+}
+
+test "a power cut leaves frost only in the minute after the heater's last, door or no door" {
+  is_door_open = each(false, true)
+  for (minute, standing) in [
+    (389, Standing.frosted),
+    (390, :frosted),
+    (391, :counted),
+    (370, :counted),
+  ] {
+    var readings = two_defrosts()
+    readings[minute] = Reading { power: 0, is_door_open }
+    expect assess(readings, hourly).defrosts.map(it => it.standing) == [:spoiled, standing]
+  }
+}
+
+test "a test that begins without power has no frost from it" {
+  expect standings("X.C.C.C.C.C.C.HC.C") == [:counted]
+}
+
+test "frost is the reason given unless the defrost was disturbed" {
+  expect standings("D.C.C.C.HRC.C") == [:spoiled]
+
+  // Without the door, these are recovering, uncompared and unsettled.
+  expect standings(each("D.C.C.HC", "D.C.C.HC.C", "D.C.HC.C.C.C.C.C")) == [:frosted]
 }

@@ -78,6 +78,7 @@ fn why_no_defrost(trial: Trial) -> Text {
   if stage.is_in_defrost(trial) { return "The latest one’s recovery isn’t over" }
   match trial.assessment.defrosts.last()?.standing {
     some(:spoiled) => "The last one was disturbed"
+    some(:frosted) => "The last one clears frost left by an upset"
     some(:uncompared) => "No blocks to compare the last one with"
     some(_) => "The last one didn’t follow steady running"
     none => "None seen so far"

@@ -49,5 +49,5 @@ test "a cabinet that's still cooling fails the temperature's check, and no other
 }
 
 test "only the defrosts that counted are listed" {
-  expect lines("..C.HDC.C.C.C.C.C.HCC.C")[3] == "✓ 8:00 to 11:00"
+  expect lines("..C.HRC.C.C.C.C.C.HCC.C")[3] == "✓ 8:00 to 11:00"
 }

@@ -9,10 +9,14 @@ import ./stretch { Stretch, is_stretch_of, measure }
 
 part proofs/defrosts
 
-// A defrost is `spoiled` if something else happened before the fridge had recovered from it, and
-// `unsettled` if the fridge wasn't running at its steady power just before it. Either would be
-// charged to the heater by mistake. It's `uncompared` while there are no blocks to give that power.
-pub type Standing = recovering | spoiled | uncompared | unsettled | counted
+// How many minutes of open door are let pass between one defrost and the next.
+pub const door_allowance = 15
+
+// A defrost is `spoiled` if something else happened before the fridge had recovered from it,
+// `frosted` if it clears frost that an upset left, and `unsettled` if the fridge wasn't running at
+// its steady power just before it. Each would be charged to the fridge by mistake. It's
+// `uncompared` while there are no blocks to give that power.
+pub type Standing = recovering | spoiled | frosted | uncompared | unsettled | counted
 
 // Its stretch is the cycle in which the heater ran, and the cycles that the recovery took.
 pub data Defrost { stretch: Stretch, standing: Standing }
@@ -65,6 +69,17 @@ spec fn is_whole_defrost(readings: [Reading], stretch: Stretch, criteria: Criter
   is_left_alone(readings, stretch) and ends_recovered(readings, stretch, criteria)
 }
 
+// Between the heater's last minute, or else the test's start, and minute `from`, the door was open
+// for too long. Or there was no power just after that last minute, so the heater was cut short.
+pub spec fn follows_an_upsets_frost(readings: [Reading], from: Int) -> Bool {
+  from < readings.size and any since in 0..from + 1 {
+    (since == 0 or readings[since - 1].power >= 2000)
+      and not is_heated_between(readings, since, from)
+      and (readings[since..from].count(reading => reading.is_door_open) > 15
+        or (since > 0 and readings[since].power == 0))
+  }
+}
+
 spec fn are_within_twice_the_tolerance(a: Stretch, b: Stretch, criteria: Criteria) -> Bool {
   limit = 1000 + 2 * criteria.tolerance
   a.energy * (b.to - b.from) * 1000 <= b.energy * (a.to - a.from) * limit
@@ -85,8 +100,8 @@ spec fn was_steady_at(
   }
 }
 
-// A defrost counts if it's whole and followed steady running, and never otherwise. If it doesn't
-// count, the reason that's given is true.
+// A defrost counts if it's whole, clears no upset's frost and followed steady running, and never
+// otherwise. If it doesn't count, the reason that's given is true.
 pub spec fn is_defrost_of(
   readings: [Reading],
   defrost: Defrost,
@@ -97,8 +112,10 @@ pub spec fn is_defrost_of(
     and is_followed_through(readings, defrost.stretch, criteria)
     and (defrost.standing == :counted)
       == (is_whole_defrost(readings, defrost.stretch, criteria)
+        and not follows_an_upsets_frost(readings, defrost.stretch.from)
         and was_steady_at(readings, defrost.stretch.from, steady, criteria))
     and has_a_true_reason(readings, defrost, steady, criteria)
+    and has_the_first_reason(readings, defrost)
 }
 
 spec fn has_a_true_reason(
@@ -110,11 +127,18 @@ spec fn has_a_true_reason(
   match defrost.standing {
     :recovering => not ends_recovered(readings, defrost.stretch, criteria)
     :spoiled => not is_left_alone(readings, defrost.stretch)
+    :frosted => follows_an_upsets_frost(readings, defrost.stretch.from)
     :uncompared => steady is none
     :unsettled =>
       steady is not none and not was_steady_at(readings, defrost.stretch.from, steady, criteria)
     :counted => true
   }
+}
+
+// Where several reasons are true, a disturbance comes first and frost comes second.
+spec fn has_the_first_reason(readings: [Reading], defrost: Defrost) -> Bool {
+  if not is_left_alone(readings, defrost.stretch) { return defrost.standing == :spoiled }
+  if follows_an_upsets_frost(readings, defrost.stretch.from) { defrost.standing == :frosted }
 }
 
 // There's just one for each cycle in which the heater ran.
@@ -198,6 +222,8 @@ fn follow(
   claim result.standing
     == if not is_left_alone(readings, result.stretch) {
       :spoiled
+    } else if follows_an_upsets_frost(readings, result.stretch.from) {
+      :frosted
     } else if not ends_recovered(readings, result.stretch, criteria) {
       :recovering
     } else {
@@ -217,11 +243,22 @@ fn follow(
     return Defrost { stretch, standing: :spoiled }
   }
 
+  if has_frost(readings, first.from) { return Defrost { stretch, standing: :frosted } }
   if not has_recovered(readings, to, criteria.recovery()) {
     return Defrost { stretch, standing: :recovering }
   }
 
   Defrost { stretch, standing: standing_if_whole }
+}
+
+// An open door and a power cut can share a minute, so this doesn't go by `disturbance`.
+fn has_frost(readings: [Reading], from: Size) -> Bool {
+  require from < readings.size
+  claim result == follows_an_upsets_frost(readings, from)
+
+  since = (readings[..from].find_last_where(reading => reading.load() == :heater) else -1) + 1
+  readings[since..from].count(reading => reading.is_door_open) > door_allowance
+    or (since > 0 and readings[since].load() == :unpowered)
 }
 
 fn has_heater(readings: [Reading], from: Size, to: Size) -> Bool {

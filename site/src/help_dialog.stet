@@ -2,6 +2,7 @@
 import widgets/dialog
 import widgets/shortcuts
 import ./commands
+import ./defrosts { door_allowance }
 import ./reading { compressor_threshold, heater_threshold }
 import ./session
 import ./words
@@ -36,7 +37,10 @@ pub view HelpDialog() {
         <b>"Defrosts. "</b>
         "A defrost costs whatever its cycle and its recovery took beyond steady use. It counts if "
         "nothing disturbed it, and the block just before it was within twice the tolerance of "
-        "the steady power."
+        "the steady power. But it doesn’t count if it clears frost left by an upset: since the "
+        "heater last ran, or else since the test began, the door was open for more than "
+        "{door_allowance} minutes in all, or there was no power in the minute after the heater "
+        "last ran."
       </li>
       <li>
         <b>"The figure. "</b>

@@ -62,6 +62,7 @@ fn role_of(defrost: Defrost, steady: Stretch?) -> Text {
   match defrost.standing {
     :recovering => "Not used: its recovery isn’t over"
     :spoiled => "Not used: disturbed"
+    :frosted => "Not used: clears frost left by an upset"
     :uncompared => "Not used: no blocks to compare it with"
     :unsettled => "Not used: didn’t follow steady running"
     :counted => {

@@ -57,7 +57,7 @@ fn uses_in(letters: Str) -> List<Text> {
 }
 
 test "each defrost that isn't in the figure says why" {
-  expect uses_in("..C.HC.C.HDC.C.C.C.C.C.HCC.C")[3..] == [
+  expect uses_in("..C.HC.C.HRC.C.C.C.C.C.HCC.C")[3..] == [
     "- Not used: didn’t follow steady running",
     "- Not used: disturbed",
     "✓ 124.0 Wh above the blocks’ rate",

@@ -51,6 +51,7 @@ input {
 .window { border-top-style: dotted; color: var(--muted-foreground) }
 .window.counted, .window.recovering { color: var(--heater) }
 .window.counted { border-top-style: solid }
+.window small { padding-inline: 2px; white-space: normal }
 .episode {
   min-width: 2px;
   border: 0;

@@ -94,7 +94,13 @@ view Findings(trial: Trial, span: Span, top: F64) {
     it = defrost.stretch
     <Band span={span} from={it.from} to={it.to} class="window {defrost.standing.name}">
       <b>"Defrost"</b>
-      <small>{defrost.standing.name}</small>
+      <small>
+        if defrost.standing == :frosted {
+          "clears frost left by an upset"
+        } else {
+          {defrost.standing.name}
+        }
+      </small>
     </Band>
   }
 }
