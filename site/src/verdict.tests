@@ -1,5 +1,8 @@
-import test_tabs { css }
-import ./pages { mean_watts, minute_of, paused_page, pick_chamber, skip_hours, text_of, watt_hours }
+import test_tabs { BrowserTab, css }
+import ./pages {
+  click_hourly, mean_watts, minute_of, paused_page, pick_chamber, restarted_cool, skip_hours,
+  text_of, watt_hours,
+}
 import ./session
 
 with test_tabs
@@ -53,4 +56,42 @@ test "use isn't called steady while the blocks disagree" {
   pick_chamber(tab, 3)
   expect tab.texts(css(".sum dt"))[0].starts_with("Steady use")
   expect tab.texts(css(".sum dd"))[1] == "left out"
+}
+
+fn badge_and_defrost_check(tab: BrowserTab) -> (Text, Text) {
+  (text_of(tab, ".verdict header .badge"), text_of(tab, ".checks li:last-child small"))
+}
+
+test "a defrost that's left alone is being costed until the test finishes" {
+  tab = paused_page()
+  pick_chamber(tab, 5)
+  skip_hours(tab, 2)
+  expect badge_and_defrost_check(tab)
+    == ("Costing a defrost", "The latest one’s recovery isn’t over")
+  skip_hours(tab, 2)
+  expect text_of(tab, ".ending").contains("32 h 28 min") and text_of(tab, "dd.total") == "483.1"
+}
+
+test "a defrost isn't being costed once the door has been opened on it" {
+  tab = paused_page()
+  pick_chamber(tab, 5)
+  tab.click("Open the door")
+  for _ in 0..2 {
+    skip_hours(tab, 1)
+    expect badge_and_defrost_check(tab) == ("Steady, needs a defrost", "The last one was disturbed")
+  }
+}
+
+test "a defrost that clears an upset's frost is never being costed" {
+  set_time_limit(120s)
+  tab = restarted_cool(2)
+  click_hourly(tab, ["Open the door", "Open the door"])
+  skip_hours(tab, 28)
+
+  // By 30:00 its heater has run, and at 31:00 it's recovering.
+  for _ in 0..2 {
+    expect badge_and_defrost_check(tab)
+      == ("Steady, needs a defrost", "The last one clears frost left by an upset")
+    skip_hours(tab, 1)
+  }
 }
