@@ -158,6 +158,35 @@ pub spec fn are_defrosts_of(
     }
 }
 
+// The heater ran in the cycle that begins at `from`, which needn't have ended, and the fridge hasn't
+// recovered by any start since.
+spec fn is_under_way(readings: [Reading], from: Int, criteria: Criteria) -> Bool {
+  is_start(readings, from)
+    and is_heated_between(readings, from, readings.size)
+    and every minute in from + 1..readings.size {
+      if is_start(readings, minute) {
+        is_heated_between(readings, from, minute)
+          and not is_calm_between(readings, max(0, minute - criteria.recovery_hours * 60), minute)
+      }
+    }
+}
+
+// A defrost is under way, and lacks nothing but the rest of its recovery.
+pub spec fn could_still_count(
+  readings: [Reading],
+  from: Int,
+  steady: Stretch?,
+  criteria: Criteria,
+) -> Bool {
+  is_under_way(readings, from, criteria)
+    and is_undisturbed_between(readings, from, readings.size)
+    and (every minute in from + 1..readings.size {
+      if is_start(readings, minute) { not is_heated_between(readings, minute, readings.size) }
+    })
+    and not follows_an_upsets_frost(readings, from)
+    and was_steady_at(readings, from, steady, criteria)
+}
+
 pub fn find(
   readings: [Reading],
   cycles: [Cycle],

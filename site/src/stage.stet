@@ -1,5 +1,6 @@
 // How far a test has got, in the few words that fit on a badge.
 import ./blocks
+import ./defrosts { could_still_count }
 import ./reading { Reading }
 import ./trial { Trial }
 
@@ -19,6 +20,17 @@ pub fn of(trial: Trial) -> Stage {
   claim (result == :finished) == (trial.state == :finished)
   claim if result is :finished | :awaiting_defrost | :costing_defrost {
     blocks.are_in_agreement(trial.assessment.blocks, trial.criteria)
+  }
+
+  // A steady test is costing a defrost just while one could still count, before the week is up.
+  claim if result is :awaiting_defrost | :costing_defrost {
+    (result == :costing_defrost)
+      == ((any from in 0..trial.readings.size {
+        could_still_count(trial.readings, from, trial.assessment.steady, trial.criteria)
+      })
+        and every minute, reading in trial.readings {
+          if reading.power >= 2000 { minute + 1 + trial.criteria.recovery_hours * 60 < 10_080 }
+        })
   }
 
   match trial.state {
