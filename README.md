@@ -34,6 +34,8 @@ The criteria are made up, and follow no standard. These are the usual ones, and 
 5. A defrost *clears an upset's frost* if the door was open for more than 15 minutes in all between the heater's last minute before its cycle and the start of that cycle, or if there was no power in the minute just after that last minute. If the heater hasn't run before, the door is counted from the start of the test. Warm food's open door counts.
 6. The figure is a year of steady use plus a year of defrosts, at the maker's declared interval. A test is *finished* once its blocks agree and a defrost counts. It times out after a week.
 
+A steady test is *costing a defrost* only while the one under way would count if it were left alone: nothing has disturbed it, it clears no upset's frost, the block before it was close enough to the present steady power, and the week leaves time for its recovery. The badge and the check go by every minute so far. A defrost's row and its band cover whole cycles, so they catch up at the compressor's next start.
+
 A test that's stopped sooner reports what it has: its newest blocks even if they disagree, or else the meter's plain average. New criteria apply to the running tests at once, and never to those that are over. The *true use* is the average of an undisturbed twin of the fridge, over six intervals between defrosts.
 
 ## What's proved
@@ -57,6 +59,7 @@ These hold for any readings and any criteria.
 **Finishing, and the figure** (`Trial`, `Assessment.estimate`, `stage.of`, `checklist.of`)
 
 - **A test is finished just when its blocks agree within tolerance** and a defrost has counted. Only those tests get the stage "Finished", all four checks, or a figure that's marked complete.
+- A steady test gets the stage "Costing a defrost" just while the defrost under way could still count. If it can't, the reason that the check is given is true (`defrosts.latest_standing`).
 - No test runs past a week, and none times out sooner.
 - The figure is the method's formula, in floating point, on the steady measurement and the counted defrosts that the test holds. With no blocks, it's the average of all its readings.
 - The figure for an earlier minute is what ending the test then would have reported, under the last criteria that it had in that minute.

@@ -75,8 +75,9 @@ fn defrost(trial: Trial) -> Check {
 }
 
 fn why_no_defrost(trial: Trial) -> Text {
-  if stage.is_in_defrost(trial) { return "The latest one’s recovery isn’t over" }
-  match trial.assessment.defrosts.last()?.standing {
+  match stage.latest_defrost(trial) {
+    some(:recovering) if stage.has_time_to_recover(trial) => "The latest one’s recovery isn’t over"
+    some(:recovering) => "The latest one came too late in the week to recover"
     some(:spoiled) => "The last one was disturbed"
     some(:frosted) => "The last one clears frost left by an upset"
     some(:uncompared) => "No blocks to compare the last one with"

@@ -31,6 +31,20 @@ test "the list says why a defrost didn't count" {
   expect lines("..C.C.C.C.C.HCC.C")[3] == "✓ 5:00 to 8:00"
 }
 
+test "it says so from the minute that a defrost can't count" {
+  expect lines("..C.C.C.C.C.HR")[3] == "- The last one was disturbed"
+  expect lines("..C.C.C.C.CRH")[3] == "- The last one was disturbed"
+  expect lines("D.C.C.C.C.C.C.H")[3] == "- The last one clears frost left by an upset"
+  expect lines("D.C.C.C.C.C.C.HCR")[3] == "- The last one was disturbed"
+  expect lines("..C.C.C.C.CRC.H")[3] == "- The last one didn’t follow steady running"
+  expect lines("..{"C.".repeat(166)}H")[3]
+    == "- The latest one came too late in the week to recover"
+}
+
+test "a defrost that there are no blocks for yet is still recovering" {
+  expect lines("..C.C.C.H")[3] == "- The latest one’s recovery isn’t over"
+}
+
 test "a steady fridge isn't blamed for a defrost that there are no blocks to compare with" {
   letters = "..C.C.C.HC.C.C"
   expect lines(letters)[3] == "- No blocks to compare the last one with"

@@ -3,6 +3,7 @@ import ./blocks { Block, block_before, is_block_of }
 import ./criteria { Criteria }
 import ./cycles {
   Cycle, are_cycles_of, has_recovered, is_calm_between, is_start, is_undisturbed_between,
+  minutes_to_last_start,
 }
 import ./reading { Reading }
 import ./stretch { Stretch, is_stretch_of, measure }
@@ -158,14 +159,14 @@ pub spec fn are_defrosts_of(
     }
 }
 
-// The heater ran in the cycle that begins at `from`, which needn't have ended, and the fridge hasn't
-// recovered by any start since.
+// The heater last ran in the cycle that begins at `from`, which needn't have ended, and the fridge
+// hasn't recovered by any start since.
 spec fn is_under_way(readings: [Reading], from: Int, criteria: Criteria) -> Bool {
   is_start(readings, from)
     and is_heated_between(readings, from, readings.size)
     and every minute in from + 1..readings.size {
       if is_start(readings, minute) {
-        is_heated_between(readings, from, minute)
+        not is_heated_between(readings, minute, readings.size)
           and not is_calm_between(readings, max(0, minute - criteria.recovery_hours * 60), minute)
       }
     }
@@ -180,9 +181,6 @@ pub spec fn could_still_count(
 ) -> Bool {
   is_under_way(readings, from, criteria)
     and is_undisturbed_between(readings, from, readings.size)
-    and (every minute in from + 1..readings.size {
-      if is_start(readings, minute) { not is_heated_between(readings, minute, readings.size) }
-    })
     and not follows_an_upsets_frost(readings, from)
     and was_steady_at(readings, from, steady, criteria)
 }
@@ -206,7 +204,7 @@ pub fn find(
     if cycle.kind == :clean or not has_heater(readings, cycle.from, cycle.to) { continue }
     standing_if_whole: Standing = match steady {
       none => :uncompared
-      some(level) if was_at(level, readings, cycles, index, criteria) => :counted
+      some(level) if was_at(level, readings, cycles, cycle.from, criteria) => :counted
       some(_) => :unsettled
     }
 
@@ -216,20 +214,81 @@ pub fn find(
   found
 }
 
-// Whether the block that ends where `cycles[index]` begins is within twice the tolerance of
+// How the latest defrost stands, going by every reading so far. `found` has only those up to the
+// last start of the compressor, which may be hours ago.
+pub fn latest_standing(
+  readings: [Reading],
+  cycles: [Cycle],
+  found: [Defrost],
+  steady: Stretch?,
+  criteria: Criteria,
+) -> Standing? {
+  proved require are_cycles_of(readings, cycles, criteria.recovery())
+  proved require are_defrosts_of(readings, cycles, found, steady, criteria)
+  claim if steady is not none {
+    (result == :recovering)
+      == any from in 0..readings.size { could_still_count(readings, from, steady, criteria) }
+  }
+
+  // The reason is true of the one that's under way, or else it's that of the last to have ended.
+  claim every from in 0..readings.size {
+    if is_under_way(readings, from, criteria) {
+      match result {
+        some(:spoiled) => not is_undisturbed_between(readings, from, readings.size)
+        some(:frosted) => follows_an_upsets_frost(readings, from)
+        some(:unsettled) =>
+          steady is not none and not was_steady_at(readings, from, steady, criteria)
+        else => result == :recovering
+      }
+    }
+  }
+
+  claim if every from in 0..readings.size { not is_under_way(readings, from, criteria) } {
+    result == found.last()?.standing
+  }
+
+  from = start_of_one_under_way(readings, criteria) else return found.last()?.standing
+  if is_disturbed(readings, from, readings.size) { return :spoiled }
+  if has_frost(readings, from) { return :frosted }
+  if steady is some(level) and not was_at(level, readings, cycles, from, criteria) {
+    return :unsettled
+  }
+
+  :recovering
+}
+
+// Where the cycle of the defrost that's under way begins.
+fn start_of_one_under_way(readings: [Reading], criteria: Criteria) -> Size? {
+  claim if result is some(from) { is_under_way(readings, from, criteria) }
+  claim every from in 0..readings.size {
+    if is_under_way(readings, from, criteria) { result == from }
+  }
+
+  heated = try readings.find_last_where(reading => reading.load() == :heater)
+  for minute in heated..readings.size {
+    if is_start(readings, minute) and has_recovered(readings, minute, criteria.recovery()) {
+      return none
+    }
+  }
+
+  end = minutes_to_last_start(readings[..heated])
+  if end > 0 { end - 1 } else { none }
+}
+
+// Whether the block that ends at this start of the compressor is within twice the tolerance of
 // `level`.
 fn was_at(
   level: Stretch,
   readings: [Reading],
   cycles: [Cycle],
-  index: Size,
+  start: Size,
   criteria: Criteria,
 ) -> Bool {
-  require index < cycles.size
-  proved require are_cycles_of(readings, cycles, criteria.recovery())
-  claim result == was_steady_at(readings, cycles[index].from, level, criteria)
+  proved require are_cycles_of(readings, cycles, criteria.recovery()) and is_start(readings, start)
+  claim result == was_steady_at(readings, start, level, criteria)
 
-  lead_in = block_before(readings, cycles, index, criteria) else return false
+  end = cycles.find_where(cycle => cycle.to > start) else cycles.size
+  lead_in = block_before(readings, cycles, end, criteria) else return false
   lead_in.stretch.is_power_within(level, 2 * criteria.tolerance)
     and level.is_power_within(lead_in.stretch, 2 * criteria.tolerance)
 }

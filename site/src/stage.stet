@@ -1,8 +1,8 @@
 // How far a test has got, in the few words that fit on a badge.
 import ./blocks
-import ./defrosts { could_still_count }
+import ./defrosts { Standing, could_still_count }
 import ./reading { Reading }
-import ./trial { Trial }
+import ./trial { Trial, longest_minutes }
 
 pub table Stage    | label: Str                | tone: Literal {
   pulling_down     | "Pulling down"            | "quiet"
@@ -40,16 +40,23 @@ pub fn of(trial: Trial) -> Stage {
     :running if trial.assessment.cycles.is_empty() => :pulling_down
     :running if trial.assessment.blocks.is_empty() => :gathering
     :running if not trial.is_steady() => :settling
-    :running if is_in_defrost(trial) => :costing_defrost
+    :running if latest_defrost(trial) == :recovering and has_time_to_recover(trial) =>
+      :costing_defrost
     :running => :awaiting_defrost
   }
 }
 
-// A defrost isn't in the assessment until its cycle has ended.
-pub fn is_in_defrost(trial: Trial) -> Bool {
-  cycle_start = trial.assessment.cycles.last()?.to else 0
-  trial.readings[cycle_start..].any(reading => reading.load() == :heater)
-    or trial.assessment.defrosts.last()?.standing == :recovering
+pub fn latest_defrost(trial: Trial) -> Standing? {
+  found = trial.assessment
+  defrosts.latest_standing(
+    trial.readings, found.cycles, found.defrosts, found.steady, trial.criteria,
+  )
+}
+
+// A recovery ends with a start of the compressor, which has to come by the week's last minute.
+pub fn has_time_to_recover(trial: Trial) -> Bool {
+  too_late = min(trial.minutes(), longest_minutes - 1 - trial.criteria.recovery())
+  not trial.readings[too_late..].any(reading => reading.load() == :heater)
 }
 
 pub table disturbance_name(disturbance: reading.Disturbance) -> Str {
