@@ -72,6 +72,11 @@ test "a warm room leaves no frost, and nor does a power cut between defrosts" {
   expect_finished(tab, "51 h 20 min")
   expect text_of(tab, "dd.total") == "151.6"
   for name in ["Defrost 1", "Defrost 2"] { expect use_of(tab, name).ends_with("blocks’ rate") }
+
+  expect times_of(tab, "Before defrost 1") == "15:18 to 18:49"
+  expect times_of(tab, "Before defrost 2") == "31:35 to 35:07"
+  tab.click("Download CSV")
+  expect tab.downloads()[0].text().contains(",918 to 1129; 1895 to 2107")
 }
 
 test "the help says which frost is an upset's" {

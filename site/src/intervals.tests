@@ -1,6 +1,7 @@
 import test_tabs { BrowserTab, css }
 import ./pages {
-  mean_watts, minute_of, paused_page, pick_chamber, skip_hours, starts_in, watt_hours,
+  interval_named, mean_watts, minute_of, paused_page, pick_chamber, skip_hours, starts_in,
+  watt_hours,
 }
 import ./session
 import ./traces { trial_of }
@@ -43,6 +44,15 @@ test "each interval is whole cycles, and its figures are those of the raw readin
     else panic("there are five rows")
   cost = (mean_watts(defrost) - mean_watts(steady)) * F64(defrost.size) / 60.0
   expect rows[4][7] == "{cost.to_fixed(1)} Wh above the blocks’ rate"
+}
+
+test "the block that let a defrost count has a row" {
+  tab = paused_page()
+  pick_chamber(tab, 5)
+  skip_hours(tab, 4)
+  row = interval_named(tab, "Before defrost 1")
+  expect row[1..6] == ["23:41", "27:05", "3", "176.42 Wh", "51.89 W"]
+  expect row[7] == "Close enough to the steady power"
 }
 
 test "blocks that disagree and a defrost that came too soon are marked as such" {
