@@ -1,6 +1,7 @@
 // The exact intervals behind a test's figure, and the defrosts that were passed over.
 import fields
 import extra/data_table
+import ./blocks { Block, is_block_of }
 import ./defrosts { Defrost }
 import ./stretch { Stretch }
 import ./trial { Trial }
@@ -20,7 +21,27 @@ pub data Interval {
 
 pub Interval is fields.Fields
 
+spec fn is_shown(rows: [Interval], stretch: Stretch) -> Bool {
+  any row in rows { row.from == stretch.from and row.to == stretch.to }
+}
+
 fn intervals_of(trial: Trial) -> List<Interval> {
+  // Every interval that decides the figure has a row, to the minute.
+  claim every block in trial.assessment.blocks { is_shown(result, block.stretch) }
+  claim if trial.assessment.steady is some(steady) { is_shown(result, steady) }
+  claim every defrost in trial.assessment.defrosts { is_shown(result, defrost.stretch) }
+
+  // So does any block in the readings that a defrost was judged by.
+  claim every defrost in trial.assessment.defrosts {
+    every block: Block {
+      if defrost.standing is :counted | :unsettled
+          and is_block_of(trial.readings, block, trial.criteria)
+          and block.stretch.to == defrost.stretch.from {
+        is_shown(result, block.stretch)
+      }
+    }
+  }
+
   found = trial.assessment
   is_steady = trial.is_steady()
   var rows = List<Interval>()
