@@ -10,7 +10,7 @@ It's a web page with no server, written in Stet. Stet's pages are experimental, 
 
 ## Using it
 
-- **Pick a chamber** to see its trace, its checks and the exact intervals behind its figure.
+- **Pick a chamber** to see its trace, its checks and the exact intervals behind its figure. Those include the block just before each defrost that counted or that didn't follow steady running, if a block ends there.
 - **Point at the chart,** or drag the slider under it, to see what stopping then would have reported.
 - **Upset the chamber:** open the door, add warm food, overheat the room or cut the power.
 - **Change the criteria** for the whole lab, or a chamber's room and thermostat, which restarts its test. A new line keeps both.
@@ -60,6 +60,7 @@ These hold for any readings and any criteria.
 
 - **A test is finished just when its blocks agree within tolerance** and a defrost has counted. Only those tests get the stage "Finished", all four checks, or a figure that's marked complete.
 - A steady test gets the stage "Costing a defrost" just while the defrost under way could still count. If it can't, the reason that the check is given is true (`defrosts.latest_standing`).
+- **Every interval that decides a figure gets a row, to the minute** (`intervals_of`): each block, the steady measurement, each defrost, and the block just before any defrost that counted or didn't follow steady running.
 - No test runs past a week, and none times out sooner.
 - The figure is the method's formula, in floating point, on the steady measurement and the counted defrosts that the test holds. With no blocks, it's the average of all its readings.
 - The figure for an earlier minute is what ending the test then would have reported, under the last criteria that it had in that minute.

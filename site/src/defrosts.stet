@@ -19,8 +19,9 @@ pub const door_allowance = 15
 // `uncompared` while there are no blocks to give that power.
 pub type Standing = recovering | spoiled | frosted | uncompared | unsettled | counted
 
-// Its stretch is the cycle in which the heater ran, and the cycles that the recovery took.
-pub data Defrost { stretch: Stretch, standing: Standing }
+// Its stretch is the cycle in which the heater ran, and the cycles that the recovery took. Its
+// lead-in is the block that ends where it begins, which is compared with the steady power.
+pub data Defrost { stretch: Stretch, lead_in: Block?, standing: Standing }
 
 // The energy that it took beyond what steady running would have, in watt-hours.
 pub fn Defrost.cost(self, steady: Stretch) -> F64 {
@@ -87,6 +88,16 @@ spec fn are_within_twice_the_tolerance(a: Stretch, b: Stretch, criteria: Criteri
     and b.energy * (a.to - a.from) * 1000 <= a.energy * (b.to - b.from) * limit
 }
 
+// It's the one block that ends at this minute, or none if there's no such block.
+spec fn is_lead_in(readings: [Reading], lead_in: Block?, minute: Int, criteria: Criteria) -> Bool {
+  (if lead_in is some(it) {
+    is_block_of(readings, it, criteria) and it.stretch.to == minute
+  })
+    and every block: Block {
+      if is_block_of(readings, block, criteria) and block.stretch.to == minute { lead_in == block }
+    }
+}
+
 // A block ends at this minute, and its mean power is close to the steady measurement's.
 spec fn was_steady_at(
   readings: [Reading],
@@ -111,6 +122,7 @@ pub spec fn is_defrost_of(
 ) -> Bool {
   begins_with_a_defrost(readings, defrost.stretch, criteria)
     and is_followed_through(readings, defrost.stretch, criteria)
+    and is_lead_in(readings, defrost.lead_in, defrost.stretch.from, criteria)
     and (defrost.standing == :counted)
       == (is_whole_defrost(readings, defrost.stretch, criteria)
         and not follows_an_upsets_frost(readings, defrost.stretch.from)
@@ -202,13 +214,14 @@ pub fn find(
     invariant every defrost in found { defrost.stretch.from < cycles[index - 1].to }
 
     if cycle.kind == :clean or not has_heater(readings, cycle.from, cycle.to) { continue }
+    lead_in = lead_in_to(readings, cycles, cycle.from, criteria)
     standing_if_whole: Standing = match steady {
       none => :uncompared
-      some(level) if was_at(level, readings, cycles, cycle.from, criteria) => :counted
+      some(level) if is_close_to(level, lead_in, criteria) => :counted
       some(_) => :unsettled
     }
 
-    found.push(follow(readings, cycles, index, standing_if_whole, criteria))
+    found.push(follow(readings, cycles, index, lead_in, standing_if_whole, criteria))
   }
 
   found
@@ -250,10 +263,8 @@ pub fn latest_standing(
   from = start_of_one_under_way(readings, criteria) else return found.last()?.standing
   if is_disturbed(readings, from, readings.size) { return :spoiled }
   if has_frost(readings, from) { return :frosted }
-  if steady is some(level) and not was_at(level, readings, cycles, from, criteria) {
-    return :unsettled
-  }
-
+  lead_in = lead_in_to(readings, cycles, from, criteria)
+  if steady is some(level) and not is_close_to(level, lead_in, criteria) { return :unsettled }
   :recovering
 }
 
@@ -275,22 +286,22 @@ fn start_of_one_under_way(readings: [Reading], criteria: Criteria) -> Size? {
   if end > 0 { end - 1 } else { none }
 }
 
-// Whether the block that ends at this start of the compressor is within twice the tolerance of
-// `level`.
-fn was_at(
-  level: Stretch,
-  readings: [Reading],
-  cycles: [Cycle],
-  start: Size,
-  criteria: Criteria,
-) -> Bool {
+// The block that ends at this start of the compressor.
+fn lead_in_to(readings: [Reading], cycles: [Cycle], start: Size, criteria: Criteria) -> Block? {
   proved require are_cycles_of(readings, cycles, criteria.recovery()) and is_start(readings, start)
-  claim result == was_steady_at(readings, start, level, criteria)
+  claim is_lead_in(readings, result, start, criteria)
 
   end = cycles.find_where(cycle => cycle.to > start) else cycles.size
-  lead_in = block_before(readings, cycles, end, criteria) else return false
-  lead_in.stretch.is_power_within(level, 2 * criteria.tolerance)
-    and level.is_power_within(lead_in.stretch, 2 * criteria.tolerance)
+  block_before(readings, cycles, end, criteria)
+}
+
+fn is_close_to(level: Stretch, lead_in: Block?, criteria: Criteria) -> Bool {
+  claim result
+    == (lead_in is some(it) and are_within_twice_the_tolerance(it.stretch, level, criteria))
+
+  block = lead_in else return false
+  block.stretch.is_power_within(level, 2 * criteria.tolerance)
+    and level.is_power_within(block.stretch, 2 * criteria.tolerance)
 }
 
 // Follows the defrost in `cycles[index]` to the end of its recovery, or as far as the cycles go.
@@ -298,13 +309,14 @@ fn follow(
   readings: [Reading],
   cycles: [Cycle],
   index: Size,
+  lead_in: Block?,
   standing_if_whole: Standing,
   criteria: Criteria,
 ) -> Defrost {
   require index < cycles.size
   proved require are_cycles_of(readings, cycles, criteria.recovery())
   proved require has_heater(readings, cycles[index].from, cycles[index].to)
-  claim result.stretch.from == cycles[index].from
+  claim result.stretch.from == cycles[index].from and result.lead_in == lead_in
   claim begins_with_a_defrost(readings, result.stretch, criteria)
   claim is_followed_through(readings, result.stretch, criteria)
   claim result.standing
@@ -328,15 +340,15 @@ fn follow(
   to = cycles[last].to
   stretch = measure(readings, first.from, to)
   if is_disturbed(readings, first.from, to + 1) or has_heater(readings, first.to, to) {
-    return Defrost { stretch, standing: :spoiled }
+    return Defrost { stretch, lead_in, standing: :spoiled }
   }
 
-  if has_frost(readings, first.from) { return Defrost { stretch, standing: :frosted } }
+  if has_frost(readings, first.from) { return Defrost { stretch, lead_in, standing: :frosted } }
   if not has_recovered(readings, to, criteria.recovery()) {
-    return Defrost { stretch, standing: :recovering }
+    return Defrost { stretch, lead_in, standing: :recovering }
   }
 
-  Defrost { stretch, standing: standing_if_whole }
+  Defrost { stretch, lead_in, standing: standing_if_whole }
 }
 
 // An open door and a power cut can share a minute, so this doesn't go by `disturbance`.

@@ -1,7 +1,9 @@
 // What the page reports when an upset has left frost for a later defrost to clear. The fridge in
 // chamber 1 is a Boreal, whose true use in this setup is 151.8 kWh.
 import test_tabs { BrowserTab, css }
-import ./pages { click_hourly, interval_named, paused_page, restarted_cool, skip_hours, text_of }
+import ./pages {
+  click_hourly, csv_row, interval_named, paused_page, restarted_cool, skip_hours, text_of,
+}
 
 with test_tabs
 
@@ -75,8 +77,7 @@ test "a warm room leaves no frost, and nor does a power cut between defrosts" {
 
   expect times_of(tab, "Before defrost 1") == "15:18 to 18:49"
   expect times_of(tab, "Before defrost 2") == "31:35 to 35:07"
-  tab.click("Download CSV")
-  expect tab.downloads()[0].text().contains(",918 to 1129; 1895 to 2107")
+  expect csv_row(tab, "Boreal 300 #7")[10] == "918 to 1129; 1895 to 2107"
 }
 
 test "the help says which frost is an upset's" {

@@ -56,8 +56,18 @@ fn intervals_of(trial: Trial) -> List<Interval> {
   }
 
   for index, defrost in found.defrosts {
-    role = role_of(defrost, found.steady)
     is_used = defrost.standing == :counted
+    if defrost.standing is :counted | :unsettled and defrost.lead_in is some(block) {
+      verdict = if is_used {
+        "Close enough to the steady power"
+      } else {
+        "Not close enough to the steady power"
+      }
+
+      rows.push(interval(trial, "Before defrost {index + 1}", block.stretch, verdict, is_used))
+    }
+
+    role = role_of(defrost, found.steady)
     rows.push(interval(trial, "Defrost {index + 1}", defrost.stretch, role, is_used))
   }
 

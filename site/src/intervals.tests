@@ -20,8 +20,9 @@ test "each interval is whole cycles, and its figures are those of the raw readin
   lab.advance(5 * 60)
   readings = lab.jobs[4].trial.readings
   starts = starts_in(readings)
-  rows = List.filled_by(5, index => row_of(tab, index + 1))
-  expect rows.map(row => row[0]) == ["Block A", "Block B", "Block C", "All blocks", "Defrost 1"]
+  rows = List.filled_by(6, index => row_of(tab, index + 1))
+  expect rows.map(row => row[0])
+    == ["Block A", "Block B", "Block C", "All blocks", "Before defrost 1", "Defrost 1"]
 
   for row in rows {
     (from, to) = (minute_of(row[1]), minute_of(row[2]))
@@ -38,12 +39,13 @@ test "each interval is whole cycles, and its figures are those of the raw readin
   }
 
   expect (rows[3][1], rows[3][2], rows[3][7]) == (rows[0][1], rows[2][2], "The steady measurement")
-  expect tab.count(css(".intervals .success")) == 5
+  expect tab.count(css(".intervals .success")) == 6
 
-  [steady, defrost] = rows[3..].map(row => readings[minute_of(row[1])..minute_of(row[2])].list())
-    else panic("there are five rows")
+  [steady, defrost] = [rows[3], rows[5]].map(
+    row => readings[minute_of(row[1])..minute_of(row[2])].list()
+  ) else panic("there are two")
   cost = (mean_watts(defrost) - mean_watts(steady)) * F64(defrost.size) / 60.0
-  expect rows[4][7] == "{cost.to_fixed(1)} Wh above the blocks’ rate"
+  expect rows[5][7] == "{cost.to_fixed(1)} Wh above the blocks’ rate"
 }
 
 test "the block that let a defrost count has a row" {
@@ -70,8 +72,22 @@ test "each defrost that isn't in the figure says why" {
   expect uses_in("..C.HC.C.HRC.C.C.C.C.C.HCC.C")[3..] == [
     "- Not used: didn’t follow steady running",
     "- Not used: disturbed",
+    "✓ Close enough to the steady power",
     "✓ 124.0 Wh above the blocks’ rate",
   ]
+}
+
+test "a block that was too far from the steady power has a row too" {
+  rows = intervals_of(trial_of("..c.c.C.HC.C.C.C.C.C"))[3..]
+  expect rows.map(row => (row.name, row.from, row.to, row.role, row.is_used)) == [
+    ("Before defrost 1", 60, 180, "Not close enough to the steady power", false),
+    ("Defrost 1", 180, 330, "Not used: didn’t follow steady running", false),
+  ]
+}
+
+test "a defrost that's passed over for another reason has no row before it" {
+  letters = each("..C.C.C.C.C.HRC.C.C", "D.C.C.C.C.C.C.HC.C", "..C.C.C.C.C.HC")
+  expect intervals_of(trial_of(letters))[3..].map(row => row.name) == ["Defrost 1"]
 }
 
 test "a defrost isn't judged before there are blocks" {

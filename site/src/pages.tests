@@ -1,4 +1,5 @@
 // What the page tests share.
+import csv
 import test_tabs { BrowserTab, css, open_tab }
 import ./reading { Reading }
 
@@ -45,6 +46,13 @@ pub fn click_hourly(tab: BrowserTab, buttons: [Str]) {
 pub fn interval_named(tab: BrowserTab, name: Str) -> List<Text> {
   index = tab.texts(css(".intervals tbody b")).find(name) else panic("there's no {name}")
   tab.texts(css(".intervals tbody tr:nth-child({index + 1}) td"))
+}
+
+// Downloads the results, and gives this fridge's row.
+pub fn csv_row(tab: BrowserTab, fridge: Str) -> List<Text> {
+  tab.click("Download CSV")
+  rows = csv.rows(tab.downloads()[0].text(), ',')
+  rows.first_where(row => row[0] == fridge) else panic("{fridge} has no row")
 }
 
 // One attribute of each element that the selector matches, in order. They have to be siblings.

@@ -112,6 +112,7 @@ pub fn as_csv(lab: Lab) -> Text {
     "True (kWh/year)",
     "Blocks (minutes)",
     "Defrosts (minutes)",
+    "Before defrosts (minutes)",
   ])
 
   for report in of(lab) { out.write_row(cells(report, lab.jobs[report.job])) }
@@ -120,6 +121,7 @@ pub fn as_csv(lab: Lab) -> Text {
 
 fn cells(report: Report, job: Job) -> List<Text> {
   (setup, found) = (job.rig.setup, job.trial.assessment)
+  counted = found.counted_defrosts()
   [
     report.fridge,
     setup.room.degrees.to_fixed(0),
@@ -130,7 +132,10 @@ fn cells(report: Report, job: Job) -> List<Text> {
     report.kwh.map(kwh => kwh.to_fixed(1)) else "",
     report.true_kwh.to_fixed(1),
     listed(found.blocks.map(block => block.stretch)),
-    listed(found.counted_defrosts().map(defrost => defrost.stretch)),
+    listed(counted.map(defrost => defrost.stretch)),
+    listed(
+      counted.map(it => it.lead_in?.stretch else panic("a defrost only counts after a block"))
+    ),
   ]
 }
 

@@ -50,8 +50,13 @@ test "each row of the spreadsheet has its own test's setup, outcome and toleranc
 test "the spreadsheet lists just the intervals from which each figure was worked out" {
   lab = mixed_lab()
   [titles, finished, ended, timed_out] = sheet_of(lab) else panic("three tests are over")
-  expect titles[6..]
-    == ["Reported (kWh/year)", "True (kWh/year)", "Blocks (minutes)", "Defrosts (minutes)"]
+  expect titles[6..] == [
+    "Reported (kWh/year)",
+    "True (kWh/year)",
+    "Blocks (minutes)",
+    "Defrosts (minutes)",
+    "Before defrosts (minutes)",
+  ]
 
   // A year has 8,760 hours, and a Mammoth defrosts every 30.
   mammoth = lab.jobs[0].trial
@@ -62,12 +67,16 @@ test "the spreadsheet lists just the intervals from which each figure was worked
   cost = watt_hours(mammoth.readings[from..to]) - watts * F64(to - from) / 60.0
   expect finished[6] == ((watts + cost / 30.0) * 8.76).to_fixed(1)
 
-  expect ended[8..] == ["", ""]
+  [(lead_from, lead_to)] = intervals_in(finished[10]) else panic("it should list one block")
+  expect lead_to == from
+    and (mean_watts(mammoth.readings[lead_from..lead_to]) / watts - 1.0).abs() < 0.05
+
+  expect ended[8..] == ["", "", ""]
   expect ended[6] == (mean_watts(lab.jobs[1].trial.readings) * 8.76).to_fixed(1)
 
   boreal = lab.jobs[2].trial
   blocks = intervals_in(timed_out[8])
-  expect blocks.size == 5 and boreal.assessment.defrosts.size == 4 and timed_out[9] == ""
+  expect blocks.size == 5 and boreal.assessment.defrosts.size == 4 and timed_out[9..] == ["", ""]
   expect timed_out[6] == (mean_watts(boreal.readings[blocks[0].0..blocks[4].1]) * 8.76).to_fixed(1)
 }
 

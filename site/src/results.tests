@@ -127,6 +127,7 @@ test "the spreadsheet has each result with its intervals" {
   job = session.opening_lab().jobs[0]
   [a, b, c] = job.trial.assessment.blocks.map(it => it.stretch) else panic("it has three blocks")
   defrost = job.trial.assessment.counted_defrosts()[0].stretch
+  lead_in = job.trial.assessment.counted_defrosts()[0].lead_in?.stretch else panic("it has one")
   expect rows.size == 3
   expect rows[1] == [
     job.title(),
@@ -139,5 +140,6 @@ test "the spreadsheet has each result with its intervals" {
     column(tab, 6)[1],
     "{a.from} to {a.to}; {a.to} to {b.to}; {b.to} to {c.to}",
     "{defrost.from} to {defrost.to}",
+    "{lead_in.from} to {defrost.from}",
   ]
 }
