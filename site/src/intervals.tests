@@ -1,7 +1,7 @@
 import test_tabs { BrowserTab, css }
 import ./pages {
-  interval_named, mean_watts, minute_of, paused_page, pick_chamber, skip_hours, starts_in,
-  watt_hours,
+  choose_criteria, csv_row, text_of, interval_named, mean_watts, minute_of, paused_page,
+  pick_chamber, skip_hours, starts_in, watt_hours,
 }
 import ./session
 import ./traces { trial_of }
@@ -107,4 +107,37 @@ test "a young test says that it has no intervals" {
   tab = paused_page()
   pick_chamber(tab, 2)
   expect tab.is_visible("There are no blocks or defrosts yet.")
+}
+
+test "a result gives the six criteria that it ended under, and a running test the lab's" {
+  tab = paused_page()
+  pick_chamber(tab, 5)
+  skip_hours(tab, 4)
+  choose_criteria(tab, "Fussy")
+  expect csv_row(tab, "Duchess ’58 #5") == [
+    "Duchess ’58 #5",
+    "25",
+    "4",
+    "Finished",
+    "1948",
+    "1.5",
+    "483.1",
+    "477.2",
+    "877 to 1081; 1081 to 1286; 1286 to 1489",
+    "1625 to 1947",
+    "1421 to 1625",
+    "3",
+    "3",
+    "2",
+    "0.20",
+    "3",
+  ]
+  expect text_of(tab, ".intervals .criteria")
+    == "Ended under these criteria: 3 blocks of at least 3 h and 2 cycles, power within 1.5%, "
+      + "temperature within 0.20 °C, and 3 h of recovery."
+
+  pick_chamber(tab, 2)
+  expect text_of(tab, ".intervals .criteria")
+    == "Running under these criteria: 3 blocks of at least 4 h and 3 cycles, power within 0.6%, "
+      + "temperature within 0.05 °C, and 3 h of recovery."
 }

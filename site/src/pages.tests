@@ -34,6 +34,10 @@ pub fn restarted_cool(chamber: Int) -> BrowserTab {
   tab
 }
 
+pub fn choose_criteria(tab: BrowserTab, preset: Str) {
+  for label in ["Criteria", preset, "Apply"] { tab.click(label) }
+}
+
 // Waits an hour before each of these buttons.
 pub fn click_hourly(tab: BrowserTab, buttons: [Str]) {
   for button in buttons {
