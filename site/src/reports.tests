@@ -119,3 +119,27 @@ test "a tally averages the size of the errors that there are" {
   expect tally(reports) == Tally { count: 3, error: 2.0, early_error: 50.0, hours: 10.0 }
   expect tally([]) == Tally { count: 0, error: none, early_error: none, hours: none }
 }
+
+// The columns are read by their titles, and a criterion that's added later would fail this too.
+test "any criteria that a test ended under can be read back from its row" (criteria: Criteria) {
+  var lab = Lab(1, 1)
+  lab.advance(1)
+  lab.set_criteria(criteria)
+  lab.end_early(0)
+  lab.set_criteria(Criteria {})
+  sheet = sheet_of(lab)
+  expect criteria == Criteria {
+    block_count: digits_under(sheet, "Blocks"),
+    block_hours: digits_under(sheet, "Hours in a block"),
+    block_cycles: digits_under(sheet, "Cycles in a block"),
+    tolerance: digits_under(sheet, "Tolerance (%)"),
+    drift: digits_under(sheet, "Temperature limit (C)"),
+    recovery_hours: digits_under(sheet, "Recovery hours"),
+  }
+}
+
+// Reads the first result's cell without its point, so that "0.20" is 20.
+fn digits_under(sheet: [List<Text>], title: Str) -> Int {
+  column = sheet[0].find(title) else panic("there's no column for {title}")
+  sheet[1][column].replace(".", "").to_int() else panic("{title} isn't a number")
+}
