@@ -14,7 +14,7 @@ It's a web page with no server, written in Stet. Stet's pages are experimental, 
 - **Point at the chart,** or drag the slider under it, to see what stopping then would have reported.
 - **Upset the chamber:** open the door, add warm food, overheat the room or cut the power.
 - **Change the criteria** for the whole lab, or a chamber's room and thermostat, which restarts its test. A new line keeps both.
-- **End a test** whenever you like. Results keeps every test that's over, and downloads as CSV.
+- **End a test** whenever you like. Results keeps every test that's over, and downloads as CSV. The CSV and the exact intervals both give all six criteria, which for a test that's over are those that it ended under.
 
 Press `?` for the method and the keys.
 

@@ -2,6 +2,7 @@
 import fields
 import extra/data_table
 import ./blocks { Block, is_block_of }
+import ./criteria { Criteria }
 import ./defrosts { Defrost }
 import ./stretch { Stretch }
 import ./trial { Trial }
@@ -103,6 +104,14 @@ fn role_of(defrost: Defrost, steady: Stretch?) -> Text {
   }
 }
 
+fn in_words(criteria: Criteria) -> Text {
+  "{criteria.block_count} blocks of at least {criteria.block_hours} h and "
+    + "{criteria.block_cycles.with_noun("cycle", "cycles")}, "
+    + "power within {words.tenths(criteria.tolerance)}%, "
+    + "temperature within {words.hundredths(criteria.drift)} °C, "
+    + "and {criteria.recovery_hours} h of recovery"
+}
+
 pub view Intervals(trial: Trial) {
   live columns = [
     ("name", "Interval"),
@@ -124,6 +133,10 @@ pub view Intervals(trial: Trial) {
         "In hours and minutes since the test began. Each edge is a start of the compressor."
       </span>
     </header>
+    <p class="criteria">
+      if trial.is_running() { "Running" } else { "Ended" }
+      " under these criteria: {in_words(trial.criteria)}."
+    </p>
     <data_table.Table
       table={@table}
       label="Exact intervals"

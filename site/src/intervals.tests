@@ -141,3 +141,18 @@ test "a result gives the six criteria that it ended under, and a running test th
     == "Running under these criteria: 3 blocks of at least 4 h and 3 cycles, power within 0.6%, "
       + "temperature within 0.05 °C, and 3 h of recovery."
 }
+
+test "no criterion is named in another's place" {
+  criteria = Criteria {
+    block_count: 5,
+    block_hours: 8,
+    block_cycles: 1,
+    tolerance: 42,
+    drift: 35,
+    recovery_hours: 6,
+  }
+
+  expect in_words(criteria)
+    == "5 blocks of at least 8 h and 1 cycle, power within 4.2%, temperature within 0.35 °C, "
+      + "and 6 h of recovery"
+}

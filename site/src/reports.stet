@@ -98,7 +98,7 @@ fn mean_size(numbers: [F64]) -> F64? {
   numbers.sum(number => number.abs()) / F64(numbers.size)
 }
 
-// The reports as a spreadsheet, with the intervals that each one used.
+// The reports as a spreadsheet, with the intervals and the criteria that each one used.
 pub fn as_csv(lab: Lab) -> Text {
   var out = csv.Writer.for_people(',')
   out.write_row([
@@ -113,6 +113,11 @@ pub fn as_csv(lab: Lab) -> Text {
     "Blocks (minutes)",
     "Defrosts (minutes)",
     "Before defrosts (minutes)",
+    "Blocks",
+    "Hours in a block",
+    "Cycles in a block",
+    "Temperature limit (C)",
+    "Recovery hours",
   ])
 
   for report in of(lab) { out.write_row(cells(report, lab.jobs[report.job])) }
@@ -120,7 +125,7 @@ pub fn as_csv(lab: Lab) -> Text {
 }
 
 fn cells(report: Report, job: Job) -> List<Text> {
-  (setup, found) = (job.rig.setup, job.trial.assessment)
+  (setup, found, criteria) = (job.rig.setup, job.trial.assessment, job.trial.criteria)
   counted = found.counted_defrosts()
   [
     report.fridge,
@@ -136,6 +141,11 @@ fn cells(report: Report, job: Job) -> List<Text> {
     listed(
       counted.map(it => it.lead_in?.stretch else panic("a defrost only counts after a block"))
     ),
+    "{criteria.block_count}",
+    "{criteria.block_hours}",
+    "{criteria.block_cycles}",
+    words.hundredths(criteria.drift),
+    "{criteria.recovery_hours}",
   ]
 }
 

@@ -56,6 +56,11 @@ test "the spreadsheet lists just the intervals from which each figure was worked
     "Blocks (minutes)",
     "Defrosts (minutes)",
     "Before defrosts (minutes)",
+    "Blocks",
+    "Hours in a block",
+    "Cycles in a block",
+    "Temperature limit (C)",
+    "Recovery hours",
   ]
 
   // A year has 8,760 hours, and a Mammoth defrosts every 30.
@@ -71,12 +76,14 @@ test "the spreadsheet lists just the intervals from which each figure was worked
   expect lead_to == from
     and (mean_watts(mammoth.readings[lead_from..lead_to]) / watts - 1.0).abs() < 0.05
 
-  expect ended[8..] == ["", "", ""]
+  expect ended[8..] == ["", "", "", "3", "3", "2", "0.20", "3"]
   expect ended[6] == (mean_watts(lab.jobs[1].trial.readings) * 8.76).to_fixed(1)
 
   boreal = lab.jobs[2].trial
   blocks = intervals_in(timed_out[8])
-  expect blocks.size == 5 and boreal.assessment.defrosts.size == 4 and timed_out[9..] == ["", ""]
+  expect blocks.size == 5
+    and boreal.assessment.defrosts.size == 4
+    and timed_out[9..12] == ["", "", "5"]
   expect timed_out[6] == (mean_watts(boreal.readings[blocks[0].0..blocks[4].1]) * 8.76).to_fixed(1)
 }
 

@@ -141,5 +141,10 @@ test "the spreadsheet has each result with its intervals" {
     "{a.from} to {a.to}; {a.to} to {b.to}; {b.to} to {c.to}",
     "{defrost.from} to {defrost.to}",
     "{lead_in.from} to {defrost.from}",
+    "3",
+    "3",
+    "2",
+    "0.20",
+    "3",
   ]
 }

@@ -1,0 +1,1 @@
+.criteria { margin: 0 0 8px }
