@@ -44,7 +44,7 @@ input {
   text-align: center;
   white-space: nowrap;
 }
-.band b, .band small { display: block; color: inherit; font-size: inherit }
+.band b, .band small { display: block; width: fit-content; margin-inline: auto; color: inherit; font-size: inherit }
 .block { color: var(--unsure); box-shadow: inset 1px 0 var(--card), inset -1px 0 var(--card) }
 .block.used { color: var(--used) }
 .mean { position: absolute; inset-inline: 1px; border-top: 2px solid }

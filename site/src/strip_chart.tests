@@ -1,4 +1,4 @@
-import test_tabs { BrowserTab, css }
+import test_tabs { BoundingBox, BrowserTab, css }
 import ./pages { attributes, mean_watts, paused_page, pick_chamber, skip_hours, starts_in }
 import ./session
 
@@ -133,4 +133,45 @@ test "a block that runs off the chart keeps its label in view" {
 
   // Block A is from 7:46 to 11:43, and the chart begins at 9:36.
   expect minutes_under(tab, ".block:first-child", Span { from: 576, to: 1296 }) == (576, 703)
+}
+
+fn expect_apart(boxes: [BoundingBox], gap: F64) {
+  for index, one in boxes {
+    widened = BoundingBox { ..one, x: one.x - gap, width: one.width + 2.0 * gap }
+    for other in boxes[..index] { expect not widened.overlaps(other) }
+  }
+}
+
+const labels = ".lanes b, .lanes small"
+
+// Chamber 3's test is at 43:00.
+fn upset_three_ways() -> BrowserTab {
+  tab = paused_page()
+  tab.resize(1400, 900)
+  for button in ["Cut the power", "Overheat the room", "Add warm food"] { tab.click(button) }
+  tab
+}
+
+test "each upset's label begins where its own band does" {
+  tab = upset_three_ways()
+  skip_hours(tab, 8)
+  tab.click("Last 12 h")
+  bands = tab.bounding_boxes(css(".power .episode"))
+  expect bands.size == 3
+  for index, name in ["Door open", "Power cut", "Room too warm"] {
+    expect (tab.bounding_box(css(".lanes b", text: name)).x - bands[index].x).abs() < 1.0
+  }
+
+  expect_apart(tab.bounding_boxes(css(labels)), 0.0)
+}
+
+test "a long test's labels don't cover each other, and its blocks' watts are left out" {
+  set_time_limit(120s)
+  tab = upset_three_ways()
+  skip_hours(tab, 40)
+  expect_apart(tab.bounding_boxes(css(labels)), 0.0)
+  expect tab.texts(css(".block b")) == ["A", "B", "C"] and tab.texts(css(".block small")).is_empty()
+
+  tab.click("Blocks")
+  expect tab.texts(css(".block small")) == ["24.77 W", "24.73 W", "24.71 W"]
 }
