@@ -175,3 +175,42 @@ test "a long test's labels don't cover each other, and its blocks' watts are lef
   tab.click("Blocks")
   expect tab.texts(css(".block small")) == ["24.77 W", "24.73 W", "24.71 W"]
 }
+
+// The door keeps one defrost from recovering until the next has begun, so their windows overlap.
+// Then come a defrost that clears frost, new blocks, and upsets at the chart's right edge.
+test "at any width and zoom, each label stays in the chart and clear of the others" {
+  set_time_limit(180s)
+  tab = paused_page()
+  pick_chamber(tab, 5)
+  for (hours, every_hours, buttons) in [
+    (42, 3, ["Open the door"].list()),
+    (42, 42, ["Overheat the room", "Cut the power"].list()),
+    (1, 1, ["Add warm food", "Overheat the room", "Cut the power"].list()),
+  ] {
+    for hour in 0..hours {
+      if hour % every_hours == 0 {
+        for button in buttons { tab.click(button) }
+      }
+
+      skip_hours(tab, 1)
+    }
+
+    for zoom in plot.Zoom.all {
+      tab.click(zoom.label)
+      for width in [360, 600, 800, 1000, 1200, 1400, 1600] {
+        tab.resize(width, 900)
+        expect_clear_labels(tab)
+      }
+    }
+  }
+}
+
+fn expect_clear_labels(tab: BrowserTab) {
+  lanes = tab.bounding_box(css(".lanes"))
+  boxes = tab.bounding_boxes(css(labels))
+  expect boxes.all(it => lanes.x - 0.5 <= it.x and it.x + it.width <= lanes.x + lanes.width + 0.5)
+  expect_apart(boxes, 0.0)
+  if tab.count(css(".block small")) > 0 {
+    expect_apart(tab.bounding_boxes(css(".block small")), 10.0)
+  }
+}
