@@ -12,7 +12,7 @@ It's a web page with no server, written in Stet. Stet's pages are experimental, 
 
 - **Pick a chamber** to see its trace, its checks and the exact intervals behind its figure. Those include the block just before each defrost that counted or that didn't follow steady running, if a block ends there.
 - **Point at the chart,** or drag the slider under it, to see what stopping then would have reported.
-- **Upset the chamber:** open the door, add warm food, overheat the room or cut the power.
+- **Upset the chamber:** open the door, add warm food, overheat the room or cut the power. Each kind of upset gets a lane of its own above the trace, with a label over its newest band. A label on a block or a defrost is left out where its band is too narrow.
 - **Change the criteria** for the whole lab, or a chamber's room and thermostat, which restarts its test. A new line keeps both.
 - **End a test** whenever you like. Results keeps every test that's over, and downloads as CSV. The CSV and the exact intervals both give all six criteria, which for a test that's over are those that it ended under.
 
@@ -82,6 +82,7 @@ These hold for any readings and any criteria.
 ## What's only tested
 
 - All that the page shows, and the CSV. Tests read back the figures, tables and drawings, for tests that finished, were ended and timed out, and work the main ones out again from the raw readings.
+- That no label on the chart covers another, at widths from 360 to 1,600 px.
 - The spreads that the checks show.
 - The warning that criteria won't fit between defrosts. It assumes the usual setup and doesn't round blocks up to whole cycles, so it can miss a narrow case.
 - The true use, the errors, and the arithmetic of their averages.

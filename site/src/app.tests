@@ -80,6 +80,11 @@ test "the page fits a phone, a tablet and a laptop" {
 test "a laptop's first screen has the whole chart, its readout and the button that ends a test" {
   tab = paused_page()
   tab.resize(1366, 800)
+  if each(false, true) {
+    for button in ["Open the door", "Overheat the room", "Cut the power"] { tab.click(button) }
+    skip_hours(tab, 1)
+  }
+
   for selector in [".readout", ".verdict footer"] {
     box = tab.bounding_box(css(selector))
     expect box.y + box.height <= 800.0

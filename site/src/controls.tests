@@ -19,7 +19,7 @@ test "an upset is marked on the chart, and its cycle isn't clean" {
   expect tab.texts(css(".controls [aria-pressed=true]")) == [button]
   expect tab.count(css(".cycles .disturbed")) == 0
   skip_hours(tab, 4)
-  expect tab.texts(css(".episode")) == [mark] and tab.count(css(".cycles .disturbed")) > 0
+  expect tab.texts(css(".upset b")) == [mark] and tab.count(css(".cycles .disturbed")) > 0
   expect tab.count(css(".controls [aria-pressed=true]")) == 0
   pick_chamber(tab, 6)
   expect tab.count(css(".episode")) == 0

@@ -7,6 +7,7 @@ import ./trial { Trial }
 pub data Span { from: Int, to: Int } where 0 <= from < to
 
 pub fn Span.minutes(self) -> Int { @to - @from }
+pub fn Span.overlaps(self, from: Int, to: Int) -> Bool { @from < to and from < @to }
 
 // The last `minutes` up to `end`, or the first `minutes` if there haven't been that many.
 pub fn latest(minutes: Int, end: Int) -> Span {

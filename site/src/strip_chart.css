@@ -7,7 +7,8 @@
 }
 .lane { position: relative }
 .lane > svg, .bands { position: absolute; inset: 0; width: 100%; height: 100%; overflow: hidden }
-.power { height: clamp(136px, 100vh - 640px, 260px) }
+.upper { display: flex; flex-direction: column; min-height: clamp(136px, 100vh - 640px, 260px) }
+.power { flex: 1 0 90px }
 .cycles { height: 14px; margin-top: 7px }
 .cabinet { height: 36px; margin-top: 12px }
 
@@ -52,23 +53,23 @@ input {
 .window.counted, .window.recovering { color: var(--heater) }
 .window.counted { border-top-style: solid }
 .window small { padding-inline: 2px; white-space: normal }
-.episode {
-  min-width: 2px;
-  border: 0;
-  background: color-mix(in srgb, currentColor 28%, transparent);
-  color: var(--upset);
-}
-.episode b {
-  position: absolute;
-  top: 36px;
-  left: 100%;
-  padding-inline: 1px;
-  text-shadow: 0 0 3px var(--card), 0 0 3px var(--card);
-  writing-mode: vertical-rl;
-}
-.episode .before { right: 100%; left: auto }
+.episode { min-width: 2px; padding: 0; border: 0; background: var(--fill) }
+.power .episode { opacity: 0.3 }
+.door { --fill: var(--upset) }
+.power_cut { --fill: var(--foreground) }
+.room { --fill: repeating-linear-gradient(135deg, var(--upset) 0 3px, transparent 3px 5px) }
 
-@container (width < 40px) { .band small, .window b { display: none } }
+/* The indent gives way if the label would run off the chart. */
+.upset { display: flex; height: 19px; margin-top: 3px; color: var(--upset) }
+.upset.power_cut { color: var(--foreground) }
+.upset b { flex: none; white-space: nowrap }
+.upset .bands { top: auto; height: 5px; box-shadow: inset 0 -1px var(--border) }
+
+/* A label is left out unless its band has room for it, with a clear gap on each side. */
+@container (width < 12px) { .band b { display: none } }
+@container (width < 44px) { .band small, .window b { display: none } }
+@container (width < 60px) { .block small, .recovering small, .unsettled small { display: none } }
+@container (width < 72px) { .uncompared small { display: none } }
 
 .cycles rect { fill: var(--swatch); stroke: var(--card); stroke-width: 1.5 }
 .used { --swatch: var(--used) }

@@ -3,7 +3,8 @@
 import ./cycles { Cycle }
 import ./hindsight
 import ./job { Job, early_stop }
-import ./plot { Span }
+import ./plot { Episode, Span }
+import ./reading { Disturbance }
 import ./rule { Rule }
 import ./stage
 import ./trial { Trial }
@@ -12,6 +13,7 @@ import ./words
 pub view StripChart(job: Job, span: Span) {
   var asked_minute = early_stop
   live stop = @asked_minute.clamp(span.from, min(span.to, job.trial.minutes()))
+  live episodes = plot.episodes(job.trial.readings)
 
   fn point(event: PointerEvent) {
     offset = (event.x / event.width * F64(span.minutes())).round()
@@ -21,7 +23,10 @@ pub view StripChart(job: Job, span: Span) {
   <Legend/>
   <div class="strip">
     <div class="lanes" on.pointerdown={point(event)} on.pointermove={point(event)}>
-      <PowerLane job={job} span={span}/>
+      <div class="upper">
+        <UpsetLanes episodes={@episodes} span={span}/>
+        <PowerLane job={job} episodes={@episodes} span={span}/>
+      </div>
       <CycleLane trial={job.trial} span={span}/>
       <CabinetLane trial={job.trial} span={span}/>
       <hindsight.ErrorLane job={job} span={span} stop={@stop}/>
@@ -45,7 +50,25 @@ pub view StripChart(job: Job, span: Span) {
   <hindsight.Readout job={job} stop={@stop}/>
 }
 
-view PowerLane(job: Job, span: Span) {
+// Each kind of upset has a lane to itself, so that no label can meet another, or another's band.
+// The label is over the newest band, and those before it share its lane and its look.
+view UpsetLanes(episodes: [Episode], span: Span) {
+  for kind in Disturbance.all {
+    shown = episodes.filter(it => it.disturbance == kind and span.overlaps(it.from, it.to))
+    newest = shown.last() else continue
+    <div class="lane upset {kind.name}">
+      <i class="indent" style.width="{max(0.0, span.percent_at(newest.from))}%"></i>
+      <b>{stage.disturbance_name(kind)}</b>
+      <div class="bands">
+        for episode in shown key episode.from {
+          <Band span={span} from={episode.from} to={episode.to} class="episode"/>
+        }
+      </div>
+    </div>
+  }
+}
+
+view PowerLane(job: Job, episodes: [Episode], span: Span) {
   readings = job.trial.readings
   top = plot.power_ceiling(readings, span)
 
@@ -64,12 +87,13 @@ view PowerLane(job: Job, span: Span) {
     </svg>
     <div class="bands">
       <Findings trial={job.trial} span={span} top={top}/>
-      for episode in plot.episodes(readings) key episode.from {
-        <Band span={span} from={episode.from} to={episode.to} class="episode">
-          <b class.before={span.percent_at(episode.to) > 90.0}>
-            {stage.disturbance_name(episode.disturbance)}
-          </b>
-        </Band>
+      for episode in episodes key episode.from {
+        <Band
+          span={span}
+          from={episode.from}
+          to={episode.to}
+          class="episode {episode.disturbance.name}"
+        />
       }
     </div>
   </div>
@@ -90,9 +114,11 @@ view Findings(trial: Trial, span: Span, top: F64) {
     </Band>
   }
 
-  for defrost in trial.assessment.defrosts key defrost.stretch.from {
+  for index, defrost in trial.assessment.defrosts key defrost.stretch.from {
+    // Upsets can draw a recovery out past the next defrost, whose band and label then take over.
     it = defrost.stretch
-    <Band span={span} from={it.from} to={it.to} class="window {defrost.standing.name}">
+    to = min(it.to, trial.assessment.defrosts.get(index + 1)?.stretch.from else it.to)
+    <Band span={span} from={it.from} to={to} class="window {defrost.standing.name}">
       <b>"Defrost"</b>
       <small>
         if defrost.standing == :frosted {
@@ -107,7 +133,7 @@ view Findings(trial: Trial, span: Span, top: F64) {
 
 // A band stops at the edge of the chart, or its label could be cut in two and misread.
 view Band(span: Span, from: Int, to: Int, children: view(), ...div) {
-  if to <= span.from or from >= span.to { return }
+  if not span.overlaps(from, to) { return }
   (left, right) = (max(0.0, span.percent_at(from)), min(100.0, span.percent_at(to)))
 
   <div class="band" style.left="{left}%" style.width="{right - left}%" ...>children()</div>

@@ -110,7 +110,8 @@ test "a power cut and a defrost are drawn over the minutes that they took" {
   // The power was cut 29 hours into the test.
   span = Span { from: 19 * 60, to: 31 * 60 }
   defrost = lab.jobs[4].trial.assessment.defrosts[0].stretch
-  expect minutes_under(tab, ".episode", span) == (1740, 1785)
+  expect minutes_under(tab, ".power .episode", span) == (1740, 1785)
+  expect minutes_under(tab, ".upset .episode", span) == (1740, 1785)
   expect minutes_under(tab, ".window.spoiled", span) == (defrost.from, defrost.to)
   expect tab.attribute(css(".power .heater-area"), "d")
     == plot.power_area(lab.jobs[4].trial.readings, span, true)
@@ -203,6 +204,10 @@ test "at any width and zoom, each label stays in the chart and clear of the othe
       }
     }
   }
+
+  tab.click("Whole test")
+  expect tab.texts(css(".window small")) == ["spoiled", "spoiled", "clears frost left by an upset"]
+  expect tab.texts(css(".upset b")) == ["Door open", "Power cut", "Room too warm"]
 }
 
 fn expect_clear_labels(tab: BrowserTab) {
@@ -210,7 +215,7 @@ fn expect_clear_labels(tab: BrowserTab) {
   boxes = tab.bounding_boxes(css(labels))
   expect boxes.all(it => lanes.x - 0.5 <= it.x and it.x + it.width <= lanes.x + lanes.width + 0.5)
   expect_apart(boxes, 0.0)
-  if tab.count(css(".block small")) > 0 {
+  if not tab.texts(css(".block small")).is_empty() {
     expect_apart(tab.bounding_boxes(css(".block small")), 10.0)
   }
 }
