@@ -1,4 +1,5 @@
 import test_tabs { BoundingBox, BrowserTab, css }
+import ./cycles
 import ./pages { attributes, mean_watts, paused_page, pick_chamber, skip_hours, starts_in }
 import ./session
 
@@ -217,5 +218,15 @@ fn expect_clear_labels(tab: BrowserTab) {
   expect_apart(boxes, 0.0)
   if not tab.texts(css(".block small")).is_empty() {
     expect_apart(tab.bounding_boxes(css(".block small")), 10.0)
+  }
+}
+
+test "the legend has an entry for each look that a block or a cycle can have" {
+  tab = paused_page()
+  pick_chamber(tab, 4)
+  expect tab.count(css(".block:not(.used)")) == 3
+  expect tab.texts(css(".legend li:has(.disagreeing)")) == ["Blocks that disagree"]
+  for look in cycles.Kind.all.map(kind => Text(kind.name)) + ["used"] {
+    expect tab.count(css(".legend .{look}")) == 1
   }
 }
