@@ -73,6 +73,7 @@ input {
 
 .cycles rect { fill: var(--swatch); stroke: var(--card); stroke-width: 1.5 }
 .used { --swatch: var(--used) }
+.disagreeing { --swatch: var(--unsure) }
 .clean { --swatch: color-mix(in srgb, var(--compressor) 45%, var(--card)) }
 .defrost { --swatch: var(--heater) }
 .recovering { --swatch: color-mix(in srgb, var(--unsure) 40%, var(--card)) }

@@ -185,6 +185,7 @@ view CabinetLane(trial: Trial, span: Span) {
 view Legend() {
   <ul class="legend" aria-label="Key">
     <li><i class="used"></i>"Cycle in an agreeing block"</li>
+    <li><i class="disagreeing"></i>"Blocks that disagree"</li>
     <li><i class="clean"></i>"Clean"</li>
     <li><i class="defrost"></i>"Defrost"</li>
     <li><i class="recovering"></i>"Recovering"</li>
