@@ -1,5 +1,5 @@
 import test_tabs { BrowserTab, css }
-import ./pages { mean_watts, paused_page, pick_chamber, text_of }
+import ./pages { choose_criteria, mean_watts, paused_page, pick_chamber, skip_hours, text_of }
 import ./session
 
 with test_tabs
@@ -70,4 +70,36 @@ test "a test that's younger than the usual stop is asked about as it stands" {
   expect bold_parts(tab)[0] == "6:34"
   tab.type("What if it had stopped at", "0")
   expect tab.is_visible("Stopping before the first reading leaves nothing to report.")
+}
+
+test "a change of criteria is marked at its minute, on the tests that were running" {
+  tab = paused_page()
+  tab.resize(1400, 900)
+  pick_chamber(tab, 4)
+  choose_criteria(tab, "Fussy")
+  skip_hours(tab, 2)
+  expect tab.texts(css(".change")) == ["Criteria changed at 36:00"]
+
+  // The chart shows 39 hours.
+  lane = tab.bounding_box(css(".errors"))
+  mark = tab.bounding_box(css(".change-mark"))
+  expect ((mark.x - lane.x) / lane.width * 39.0 * 60.0 - 2160.0).abs() < 1.0
+  expect mark.overlaps(lane) and mark.overlaps(tab.bounding_box(css(".change b")))
+
+  tab.click(css(".results button", text: "Pip 120 #1"))
+  expect tab.count(css(".change, .change-mark")) == 0
+}
+
+test "each change has its own mark, until the chart has moved past it" {
+  tab = paused_page()
+  pick_chamber(tab, 2)
+  for preset in ["Fussy", "Fussy", "Usual"] {
+    choose_criteria(tab, preset)
+    skip_hours(tab, 5)
+  }
+
+  expect tab.texts(css(".change")) == ["Criteria changed at 6:34", "Criteria changed at 16:34"]
+  tab.click("Last 12 h")
+  expect tab.texts(css(".change")) == ["Criteria changed at 16:34"]
+  expect tab.count(css(".change-mark")) == 1
 }
