@@ -13,7 +13,7 @@ It's a web page with no server, written in Stet. Stet's pages are experimental, 
 - **Pick a chamber** to see its trace, its checks and the exact intervals behind its figure. Those include the block just before each defrost that counted or that didn't follow steady running, if a block ends there.
 - **Point at the chart,** or drag the slider under it, to see what stopping then would have reported.
 - **Upset the chamber:** open the door, add warm food, overheat the room or cut the power. Each kind of upset gets a lane of its own above the trace, with a label over its newest band. A label on a block or a defrost is left out where its band is too narrow.
-- **Change the criteria** for the whole lab, or a chamber's room and thermostat, which restarts its test. A new line keeps both.
+- **Change the criteria** for the whole lab, or a chamber's room and thermostat, which restarts its test. A new line keeps both. The error line stays as it was before a change of criteria, and the chart marks each minute in which they came to differ from the minute before.
 - **End a test** whenever you like. Results keeps every test that's over, and downloads as CSV. The CSV and the exact intervals both give all six criteria, which for a test that's over are those that it ended under.
 
 Press `?` for the method and the keys.

@@ -14,6 +14,11 @@
 i.reported { border-top: 2px solid var(--upset) }
 i.meter { border-top: 2px dotted var(--muted-foreground) }
 
+/* The space before a label gives way if the label would run off the chart. */
+.change { position: relative; display: flex; color: var(--primary-text) }
+.change b { flex: none; z-index: 1; background: var(--card); white-space: nowrap }
+.change-mark { position: absolute; inset-block: 0 -106px; border-left: 2px solid }
+
 .errors { position: relative; height: 104px; margin-top: 2px }
 svg { position: absolute; inset: 0; width: 100%; height: 100%; fill: none; stroke-linejoin: round }
 polygon { fill: var(--upset); opacity: 0.13 }

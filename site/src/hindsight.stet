@@ -10,12 +10,16 @@ pub view ErrorLane(job: Job, span: Span, stop: Int) {
   console = plot.error_line(span, end, minute => job.error_at(minute))
   meter = plot.error_line(span, end, minute => job.error_of(try job.trial.meter_kwh_at(minute)))
   truth = -error_height(0.0)
+  changes = job.trial.criteria_changes().filter(minute => span.from <= minute <= span.to)
 
   <div class="caption">
     <b>"Error if stopped here"</b>
     <span><i class="reported"></i>"Console’s figure"</span>
     <span><i class="meter"></i>"Plain meter average"</span>
   </div>
+  for index, minute in changes key minute {
+    <Change span={span} minute={minute} lines_below={changes.size - 1 - index}/>
+  }
   <div class="errors">
     for (error, label) in [(-10.0, "−10%"), (0.0, "true"), (10.0, "+10%"), (100.0, "+100%")]
         key label {
@@ -39,6 +43,20 @@ pub view ErrorLane(job: Job, span: Span, stop: Int) {
         style.bottom="{error_height(error)}%"
       ></i>
     }
+  </div>
+}
+
+// Each label has a line to itself, since changes can come a minute apart. Its mark runs down past
+// the lines of the later ones, and through the lane.
+view Change(span: Span, minute: Int, lines_below: Int) {
+  <div class="change">
+    <i
+      class="change-mark"
+      style.left="{span.percent_at(minute)}%"
+      style.margin-bottom="{-lines_below}lh"
+    ></i>
+    <i style.width="{span.percent_at(minute)}%"></i>
+    <b>"Criteria changed at {words.elapsed(minute)}"</b>
   </div>
 }
 

@@ -1,6 +1,8 @@
 import test_tabs { BoundingBox, BrowserTab, css }
 import ./cycles
-import ./pages { attributes, mean_watts, paused_page, pick_chamber, skip_hours, starts_in }
+import ./pages {
+  attributes, choose_criteria, mean_watts, paused_page, pick_chamber, skip_hours, starts_in,
+}
 import ./session
 
 with test_tabs
@@ -179,9 +181,10 @@ test "a long test's labels don't cover each other, and its blocks' watts are lef
 }
 
 // The door keeps one defrost from recovering until the next has begun, so their windows overlap.
-// Then come a defrost that clears frost, new blocks, and upsets at the chart's right edge.
+// Then come a defrost that clears frost, new blocks, and upsets at the chart's right edge. Last,
+// the criteria change every hour.
 test "at any width and zoom, each label stays in the chart and clear of the others" {
-  set_time_limit(180s)
+  set_time_limit(6m)
   tab = paused_page()
   pick_chamber(tab, 5)
   for (hours, every_hours, buttons) in [
@@ -197,18 +200,31 @@ test "at any width and zoom, each label stays in the chart and clear of the othe
       skip_hours(tab, 1)
     }
 
-    for zoom in plot.Zoom.all {
-      tab.click(zoom.label)
-      for width in [360, 600, 800, 1000, 1200, 1400, 1600] {
-        tab.resize(width, 900)
-        expect_clear_labels(tab)
-      }
-    }
+    expect_clear_labels_everywhere(tab)
   }
 
   tab.click("Whole test")
   expect tab.texts(css(".window small")) == ["spoiled", "spoiled", "clears frost left by an upset"]
   expect tab.texts(css(".upset b")) == ["Door open", "Power cut", "Room too warm"]
+
+  for preset in ["Fussy", "Usual", "Fussy"] {
+    choose_criteria(tab, preset)
+    skip_hours(tab, 1)
+  }
+
+  expect tab.count(css(".change b")) == 3
+  expect_clear_labels_everywhere(tab)
+}
+
+fn expect_clear_labels_everywhere(tab: BrowserTab) {
+  for zoom in plot.Zoom.all {
+    if tab.is_disabled(zoom.label) { continue }
+    tab.click(zoom.label)
+    for width in [360, 600, 800, 1000, 1200, 1400, 1600] {
+      tab.resize(width, 900)
+      expect_clear_labels(tab)
+    }
+  }
 }
 
 fn expect_clear_labels(tab: BrowserTab) {

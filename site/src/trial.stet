@@ -187,6 +187,19 @@ pub fn Trial.figure(self) -> Figure? {
   @figure_at(@minutes())
 }
 
+// The minutes whose figure is under other criteria than that of the minute before.
+pub fn Trial.criteria_changes(self) -> List<Size> {
+  var minutes = List<Size>(), in_force = @revisions[0].criteria
+  for index, revision in @revisions {
+    // Only the last revision in a minute has any effect.
+    if @revisions.get(index + 1)?.minute == revision.minute { continue }
+    if revision.minute > 0 and revision.criteria != in_force { minutes.push(revision.minute) }
+    in_force = revision.criteria
+  }
+
+  minutes
+}
+
 // All the energy so far divided by all the time, with the pull-down and everything else left in.
 pub fn Trial.meter_kwh_at(self, minute: Size) -> F64? {
   require minute <= @readings.size

@@ -1,5 +1,6 @@
 import sim
-import ./traces { Piece, hourly, is_near, spell, trial_of }
+import ./criteria { Preset }
+import ./traces { Piece, hourly, is_near, spell, trace, trial_of }
 
 test "a test finishes in the minute that its defrost's recovery ends, and records no more" {
   trial = trial_of("..C.C.C.C.C.HCC.C.C.C.")
@@ -51,4 +52,31 @@ test "ending a test early reports just what its history says it would have" (pie
 
   // Reviewing only at the end of a cycle misses nothing.
   expect whole.assessment == assess(whole.readings, hourly)
+}
+
+type Step = minute | cycle | choose(Preset)
+
+test "a change is listed just where a minute ends under other criteria than the last" (
+  steps: List<Step>,
+) {
+  var trial = Trial(hourly, 20.0), criteria_by_minute = [hourly].list()
+  for step in steps {
+    match step {
+      :choose(preset) => {
+        trial.review(preset.criteria)
+        criteria_by_minute[trial.minutes()] = preset.criteria
+      }
+      :minute => trial.record(Reading { power: 20 })
+      :cycle => for reading in trace(".C") { trial.record(reading) }
+    }
+
+    while criteria_by_minute.size <= trial.minutes() { criteria_by_minute.push(trial.criteria) }
+  }
+
+  var changes = List<Size>()
+  for minute in 1..criteria_by_minute.size {
+    if criteria_by_minute[minute] != criteria_by_minute[minute - 1] { changes.push(minute) }
+  }
+
+  expect trial.criteria_changes() == changes
 }
