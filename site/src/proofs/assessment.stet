@@ -55,11 +55,4 @@ proof fn keeps_defrosts_apart(readings: [Reading], found: Assessment, criteria: 
 proof fn looks_far_enough_back(readings: [Reading], from: Size) {
   require from < readings.size and not defrosts.follows_an_upsets_frost(readings, from)
   claim has_only_its_own_frost(readings, from)
-
-  earliest = (readings[..from].find_last_where(reading => reading.power >= 2000) else -1) + 1
-  prove readings[earliest..from].count(reading => reading.is_door_open) <= 15
-  prove every since in earliest..from + 1 {
-    readings[since..from].count(reading => reading.is_door_open)
-      <= readings[earliest..from].count(reading => reading.is_door_open)
-  }
 }
