@@ -20,7 +20,7 @@ Press `?` for the method and the keys.
 
 ## Limits
 
-- **Warm food gets the same recovery time as a door,** since that time is the engineer's to set. The console sees only the open door, and the food's heat can outlast a short recovery. Under the hasty criteria, a test has finished 33% high.
+- **Warm food gets the same recovery time as a door,** since that time is the engineer's to set. The console sees only the open door, and the food's heat can outlast a short recovery. Under the hasty criteria, in the cool room with a mild thermostat, a test has finished 16% high after one load, and others may do worse.
 - **The lab isn't saved across a reload,** which starts again from the same morning. Once you've changed anything in the lab, the browser asks first.
 
 ## The method
@@ -34,7 +34,7 @@ The criteria are made up, and follow no standard. These are the usual ones, and 
 5. A defrost *clears an upset's frost* if the door was open for more than 15 minutes in all between the heater's last minute before its cycle and the start of that cycle, or if there was no power in the minute just after that last minute. If the heater hasn't run before, the door is counted from the start of the test. Warm food's open door counts.
 6. The figure is a year of steady use plus a year of defrosts, at the maker's declared interval. A test is *finished* once its blocks agree and a defrost counts. It times out after a week.
 
-A steady test is *costing a defrost* only while the one under way would count if it were left alone: nothing has disturbed it, it clears no upset's frost, the block before it was close enough to the present steady power, and the week leaves time for its recovery. The badge and the check go by every minute so far. A defrost's row and its band cover whole cycles, so they catch up at the compressor's next start.
+A steady test is *costing a defrost* only while the one under way would count if it were left alone: nothing has disturbed it, it clears no upset's frost, the block before it was close enough to the present steady power, and the week leaves time for its recovery. The badge and the check go by every minute so far. A defrost's row and its band cover whole cycles, so they show a disturbance from the compressor's next start, and they compare the block before it only once its recovery is over.
 
 A test that's stopped sooner reports what it has: its newest blocks even if they disagree, or else the meter's plain average. New criteria apply to the running tests at once, and never to those that are over. The *true use* is the average of an undisturbed twin of the fridge, over six intervals between defrosts.
 
@@ -59,7 +59,7 @@ These hold for any readings and any criteria.
 **Finishing, and the figure** (`Trial`, `Assessment.estimate`, `stage.of`, `checklist.of`)
 
 - **A test is finished just when its blocks agree within tolerance** and a defrost has counted. Only those tests get the stage "Finished", all four checks, or a figure that's marked complete.
-- A steady test gets the stage "Costing a defrost" just while the defrost under way could still count. If it can't, the reason that the check is given is true (`defrosts.latest_standing`).
+- A steady test gets the stage "Costing a defrost" just while the defrost under way could still count. If a disturbance, frost or the block before it is found to rule it out, that's true (`defrosts.latest_standing`). Putting the reason into the check's words is only tested.
 - **Every interval that decides a figure gets a row, to the minute** (`intervals_of`): each block, the steady measurement, each defrost, and the block just before any defrost that counted or didn't follow steady running.
 - No test runs past a week, and none times out sooner.
 - The figure is the method's formula, in floating point, on the steady measurement and the counted defrosts that the test holds. With no blocks, it's the average of all its readings.
@@ -82,12 +82,12 @@ These hold for any readings and any criteria.
 ## What's only tested
 
 - All that the page shows, and the CSV. Tests read back the figures, tables and drawings, for tests that finished, were ended and timed out, and work the main ones out again from the raw readings.
-- That no label on the chart covers another, at widths from 360 to 1,600 px.
+- That no label on the chart covers another, at seven widths from 360 to 1,600 px, and which minutes are marked as changes of criteria.
 - The spreads that the checks show.
 - The warning that criteria won't fit between defrosts. It assumes the usual setup and doesn't round blocks up to whole cycles, so it can miss a narrow case.
 - The true use, the errors, and the arithmetic of their averages.
 - That the clock gives each running test its own chamber's readings, and that a free chamber takes the next fridge.
-- That the rule for frost catches the frost that the simulated fridge really has, after each pair of upsets.
+- That the rule for frost catches the frost that a simulated Boreal really has, after each pair of upsets.
 - The simulator, that its heaters and compressors fall on the right sides of 200 W, and that every minute of an upset shows in the readings. In the undisturbed runs that are tried, every model finishes within 5% of its true use in every setup under the usual criteria. That's no promise for other runs: a restless fridge can finish a few percent out, or time out.
 
 ## The code
