@@ -15,6 +15,8 @@ It's a web page with no server, written in Stet. Stet's pages are experimental, 
 - **Upset the chamber:** open the door, add warm food, overheat the room or cut the power. Each kind of upset gets a lane of its own above the trace, with a label over its newest band. A label on a block or a defrost is left out where its band is too narrow.
 - **Change the criteria** for the whole lab, or a chamber's room and thermostat, which restarts its test. A new line keeps both. The error line stays as it was before a change of criteria, and the chart marks each minute in which they came to differ from the minute before.
 - **End a test** whenever you like. Results keeps every test that's over, and downloads as CSV. The CSV and the exact intervals both give all six criteria, which for a test that's over are those that it ended under.
+- **Download readings** from the bench of any test that has some. The CSV has a row for each of the test's minutes, from 0, under `Minute,Power (W),Cabinet (C),Room (C),Door`. Power has one decimal and temperatures have two. Room is the actual temperature, and Door is 1 for open.
+- **Open a log** in that form, from your own meter or from a download, to have it judged at once. See [Logs](#logs).
 
 Press `?` for the method and the keys.
 
@@ -37,6 +39,30 @@ The criteria are made up, and follow no standard. These are the usual ones, and 
 A steady test is *costing a defrost* only while the one under way would count if it were left alone: nothing has disturbed it, it clears no upset's frost, the block before it was close enough to the present steady power, and the week leaves time for its recovery. The badge and the check go by every minute so far. A defrost's row and its band cover whole cycles, so they show a disturbance from the compressor's next start, and they compare the block before it only once its recovery is over.
 
 A test that's stopped sooner reports what it has: its newest blocks even if they disagree, or else the meter's plain average. New criteria apply to the running tests at once, and never to those that are over. The *true use* is the average of an undisturbed twin of the fridge, over six intervals between defrosts.
+
+## Logs
+
+"Open a log" asks for the file, the room's setting (0 to 50 °C) and the defrost interval (1 to 200 hours), both whole numbers. They start at 25 and 24, and then at those of the last log in Results. **The thresholds stay at 25 W and 200 W, and nothing is known of the time before minute 0.**
+
+**Reading it.** Columns come in any order. Other columns and blank lines are ignored, and extra decimals are rounded, with halves away from zero. The whole file is refused, with the reason and the first line at fault, if:
+
+- one of the five columns is absent or repeated,
+- a minute isn't a whole number from 0, above the one before, or
+- a filled cell isn't a number in range: power 0 to 5000, temperatures −50 to 60, Door 0 or 1.
+
+So is a file with no complete row in its first week.
+
+**Judging it.** A log is judged under the lab's present criteria, as if it had run in a chamber. It finishes in the first minute that it can, and times out at a week. Otherwise it ends with its last row, as "Log ran out", and reports what it has. Opening one changes nothing else in the lab, and nothing later alters its result. If a test ran under one set of criteria, its download gives the same length, intervals and figure when it's opened under those, with its own room and interval.
+
+**A minute is missing** if it has no row or an empty cell. It never passes for a reading.
+
+- It's a disturbance, so it's never in a block or a counted defrost. It has its own lane, "No data", and the traces break there.
+- The minute after it is never a start of the compressor.
+- In the rule on frost, it counts as both an open door and no power. If that rule fails only through missing minutes, the defrost "follows a gap in the log". That reason comes just after frost.
+- The meter's average leaves it out.
+- The bench and the results' CSV give the count within the test. A download leaves all but Minute empty.
+
+**A log has no true use.** Its chart compares earlier stops with its own last figure. In Results it goes by its file's name, is marked as a log, has no errors, and stays out of all four averages. Each opening adds a row, and a new line clears them. The results' CSV leaves its thermostat and true use empty.
 
 ## What's proved
 
