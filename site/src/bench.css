@@ -1,4 +1,6 @@
 .bench { display: grid; grid-template-columns: minmax(0, 1fr) 330px; gap: 12px; outline: none }
 .bench > :global(.intervals) { grid-column: 1 / -1 }
 
+.toolbar { display: flex; flex-wrap: wrap; align-items: center; gap: 6px 8px; margin-bottom: 10px }
+
 @media (max-width: 980px) { .bench { grid-template-columns: minmax(0, 1fr) } }

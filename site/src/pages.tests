@@ -59,6 +59,11 @@ pub fn csv_row(tab: BrowserTab, fridge: Str) -> List<Text> {
   rows.first_where(row => row[0] == fridge) else panic("{fridge} has no row")
 }
 
+pub fn download_readings(tab: BrowserTab) -> Text {
+  tab.click("Download readings")
+  (tab.downloads().last() else panic("nothing was downloaded")).text()
+}
+
 // One attribute of each element that the selector matches, in order. They have to be siblings.
 pub fn attributes(tab: BrowserTab, selector: Str, name: Str) -> List<Text> {
   List.filled_by(tab.count(css(selector)), index => {
