@@ -18,7 +18,7 @@ pub const heater_threshold = 2000
 const room_error_limit = 50
 
 pub type Load = unpowered | idle | compressor | heater
-pub type Disturbance = door | power_cut | room
+pub type Disturbance = door | power_cut | warm_room | cold_room
 
 // A fridge's electronics always draw a little, so a meter that reads zero has lost the mains.
 pub fn Reading.load(self) -> Load {
@@ -34,7 +34,8 @@ pub fn Reading.disturbance(self) -> Disturbance? {
 
   if @is_door_open { return :door }
   if @load() == :unpowered { return :power_cut }
-  if @room_error.abs() > room_error_limit { :room } else { none }
+  if @room_error > room_error_limit { return :warm_room }
+  if @room_error < -room_error_limit { :cold_room } else { none }
 }
 
 // Whether this minute may be part of a steady measurement.
@@ -46,3 +47,6 @@ pub fn Reading.is_calm(self) -> Bool {
 
 expect [0, 1, 249, 250, 1999, 2000].map(power => Reading { power }.load())
   == [:unpowered, :idle, :idle, :compressor, :compressor, :heater]
+
+expect [-51, -50, 50, 51].map(room_error => Reading { power: 20, room_error }.disturbance())
+  == [:cold_room, none, none, :warm_room]

@@ -83,7 +83,7 @@ test "a room takes a while to cool after a heat wave" {
   var rig = Rig(unit_of(:boreal), Setup {}), seen = 0
   rig.upset(:heat_wave)
   for _ in 0..300 {
-    if rig.run().disturbance() == :room { seen += 1 }
+    if rig.run().disturbance() == :warm_room { seen += 1 }
   }
 
   expect 150 < seen < 170

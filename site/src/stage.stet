@@ -62,7 +62,8 @@ pub fn has_time_to_recover(trial: Trial) -> Bool {
 pub table disturbance_name(disturbance: reading.Disturbance) -> Str {
   :door      => "Door open"
   :power_cut => "Power cut"
-  :room      => "Room too warm"
+  :warm_room => "Room too warm"
+  :cold_room => "Room too cold"
 }
 
 // What's going on in a chamber, as its instruments have it.

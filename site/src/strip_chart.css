@@ -57,11 +57,13 @@ input {
 .power .episode { opacity: 0.3 }
 .door { --fill: var(--upset) }
 .power_cut { --fill: var(--foreground) }
-.room { --fill: repeating-linear-gradient(135deg, var(--upset) 0 3px, transparent 3px 5px) }
+.warm_room { --fill: repeating-linear-gradient(135deg, var(--upset) 0 3px, transparent 3px 5px) }
+.cold_room { --fill: repeating-linear-gradient(45deg, var(--cabinet) 0 3px, transparent 3px 5px) }
 
 /* The indent gives way if the label would run off the chart. */
 .upset { display: flex; height: 19px; margin-top: 3px; color: var(--upset) }
 .upset.power_cut { color: var(--foreground) }
+.upset.cold_room { color: var(--cabinet) }
 .upset b { flex: none; white-space: nowrap }
 .upset .bands { top: auto; height: 5px; box-shadow: inset 0 -1px var(--border) }
 
