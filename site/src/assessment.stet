@@ -41,6 +41,12 @@ pub spec fn has_only_its_own_frost(readings: [Reading], minute: Int) -> Bool {
   }
 }
 
+spec fn has_no_gap(readings: [Reading], stretch: Stretch) -> Bool {
+  0 < stretch.from
+    and stretch.to < readings.size
+    and every minute in stretch.from - 1..=stretch.to { not readings[minute].is_missing }
+}
+
 pub fn assess(readings: [Reading], criteria: Criteria) -> Assessment {
   require readings.size <= longest_trace
   claim never panics
@@ -56,6 +62,17 @@ pub fn assess(readings: [Reading], criteria: Criteria) -> Assessment {
       and every edge in [steady.from, steady.to] {
         readings[edge - 1].power < 250 <= readings[edge].power
       }
+  }
+
+  // Nothing that goes into a figure has a missing minute in it, or at either of its edges.
+  claim every block in result.blocks { has_no_gap(readings, block.stretch) }
+  claim if result.steady is some(steady) { has_no_gap(readings, steady) }
+  claim every it in result.defrosts {
+    if it.standing == :counted {
+      has_no_gap(readings, it.stretch)
+        and it.lead_in is some(block)
+        and has_no_gap(readings, block.stretch)
+    }
   }
 
   // No minute is charged both as steady use and to a defrost.

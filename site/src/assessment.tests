@@ -39,7 +39,7 @@ test "a defrost doesn't count until the fridge has recovered" {
 }
 
 test "anything else during the recovery spoils a defrost" {
-  expect standings("..C.C.C.C.C.HC{each("D", "R", "X", "H")}C.C.C")[0] == :spoiled
+  expect standings("..C.C.C.C.C.HC{each("D", "R", "X", "H", "?.")}C.C.C")[0] == :spoiled
 }
 
 test "a defrost is spoiled if a disturbance cuts its last cycle short" {

@@ -91,7 +91,7 @@ fn model_edges(readings: [Reading], criteria: Criteria) -> List<Int> {
   var starts = List<Int>(), sets = List<List<Int>>()
   for minute in 1..readings.size {
     is_running = readings[minute - 1..minute + 1].map(it => 250 <= it.power < 2000)
-    if is_running != [false, true] { continue }
+    if is_running != [false, true] or readings[minute - 1].is_missing { continue }
     starts.push(minute)
     if model_set_ending_at(minute, starts, readings, criteria) is some(edges) { sets.push(edges) }
   }
@@ -122,6 +122,7 @@ fn model_set_ending_at(
   }
 
   watched = readings[max(0, edges[0] - criteria.recovery_hours * 60)..end + 1]
+  if watched.any(it => it.is_missing) { return none }
   if watched.any(it => it.is_door_open or it.power == 0 or it.power >= 2000) { none } else { edges }
 }
 

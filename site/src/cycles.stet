@@ -11,16 +11,18 @@ pub type Kind = clean | recovering | defrost | disturbed
 // A cycle runs from one start of the compressor up to the next, so minute `to` isn't part of it.
 pub data Cycle { from: Minute, to: Minute, kind: Kind } where from < to
 
-// The first reading is never a start, since the compressor may have been running before it.
+// The first reading is never a start, since the compressor may have been running before it. Nor is
+// one that follows a missing minute.
 pub fn is_start(readings: [Reading], minute: Int) -> Bool {
   claim result
     == (0 < minute < readings.size
       and 250 <= readings[minute].power < 2000
-      and not (250 <= readings[minute - 1].power < 2000))
+      and not (250 <= readings[minute - 1].power < 2000)
+      and not readings[minute - 1].is_missing)
 
   0 < minute < readings.size
     and readings[minute].load() == :compressor
-    and readings[minute - 1].load() != :compressor
+    and readings[minute - 1].load() is not :compressor | :unknown
 }
 
 pub spec fn starts_between(readings: [Reading], from: Int, to: Int) -> Int {

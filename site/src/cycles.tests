@@ -23,6 +23,11 @@ test "a door, a warm room or a power cut spoils its cycle" {
   expect kinds(".C.C{letter}C.C", 0) == [:clean, :disturbed, :clean]
 }
 
+test "a missing minute spoils its cycle, and the minute after it is no start" {
+  expect kinds(".C.C?.C.C", 0) == [:clean, :disturbed, :clean]
+  expect split(trace(".C{each(".", "C")}?C.C"), 0) == [Cycle { from: 1, to: 6, kind: :disturbed }]
+}
+
 test "a start that a disturbance may have brought on spoils the cycle that it ends" {
   expect kinds(".C.C.{each("d", "r")}.C.C", 0) == [:clean, :disturbed, :disturbed, :clean]
 }

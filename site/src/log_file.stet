@@ -18,15 +18,17 @@ pub table Column | title: Str {
 pub fn write(readings: [Reading], room: RoomSetting) -> Text {
   var out = csv.Writer.for_programs(',')  // Every cell is a number, so none can be a formula.
   out.write_row(Column.all.map(column => Text(column.title)))
-  for minute, reading in readings {
-    out.write_row([
-      "{minute}",
-      decimal.text(reading.power, 1),
-      decimal.text(reading.cabinet, 2),
-      decimal.text(room * 100 + reading.room_error, 2),
-      if reading.is_door_open { "1" } else { "0" },
-    ])
-  }
-
+  for minute, reading in readings { out.write_row(cells(minute, reading, room)) }
   out.take_text()
+}
+
+fn cells(minute: Int, reading: Reading, room: RoomSetting) -> List<Text> {
+  if reading.is_missing { return ["{minute}", "", "", "", ""] }
+  [
+    "{minute}",
+    decimal.text(reading.power, 1),
+    decimal.text(reading.cabinet, 2),
+    decimal.text(room * 100 + reading.room_error, 2),
+    if reading.is_door_open { "1" } else { "0" },
+  ]
 }

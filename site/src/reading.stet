@@ -11,19 +11,26 @@ pub data Reading {
   // How much warmer the chamber is than it was set to be.
   room_error: Centidegrees = 0,
   is_door_open: Bool = false,
-}
+  // A log has nothing for this minute, so anything could have happened in it. The zeros that it
+  // holds weren't measured.
+  is_missing: Bool = false,
+} where not is_missing or (power == 0 and cabinet == 0 and room_error == 0 and not is_door_open)
+
+pub const missing = Reading { power: 0, cabinet: 0, is_missing: true }
 
 pub const compressor_threshold = 250
 pub const heater_threshold = 2000
 const room_error_limit = 50
 
-pub type Load = unpowered | idle | compressor | heater
-pub type Disturbance = door | power_cut | warm_room | cold_room
+pub type Load = unknown | unpowered | idle | compressor | heater
+pub type Disturbance = door | power_cut | warm_room | cold_room | no_data
 
 // A fridge's electronics always draw a little, so a meter that reads zero has lost the mains.
 pub fn Reading.load(self) -> Load {
   claim (result == :heater) == (@power >= 2000)
+  claim (result == :unknown) == @is_missing
 
+  if @is_missing { return :unknown }
   if @power >= heater_threshold { return :heater }
   if @power >= compressor_threshold { return :compressor }
   if @power > 0 { :idle } else { :unpowered }
@@ -31,7 +38,9 @@ pub fn Reading.load(self) -> Load {
 
 pub fn Reading.disturbance(self) -> Disturbance? {
   claim (result is none) == (not @is_door_open and @power > 0 and -50 <= @room_error <= 50)
+  claim (result == :no_data) == @is_missing
 
+  if @is_missing { return :no_data }
   if @is_door_open { return :door }
   if @load() == :unpowered { return :power_cut }
   if @room_error > room_error_limit { return :warm_room }
@@ -41,6 +50,7 @@ pub fn Reading.disturbance(self) -> Disturbance? {
 // Whether this minute may be part of a steady measurement.
 pub fn Reading.is_calm(self) -> Bool {
   claim result == (not @is_door_open and 0 < @power < 2000 and -50 <= @room_error <= 50)
+  claim if @is_missing { not result }
 
   @load() != :heater and @disturbance() is none
 }

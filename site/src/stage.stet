@@ -64,6 +64,7 @@ pub table disturbance_name(disturbance: reading.Disturbance) -> Str {
   :power_cut => "Power cut"
   :warm_room => "Room too warm"
   :cold_room => "Room too cold"
+  :no_data   => "No data"
 }
 
 // What's going on in a chamber, as its instruments have it.
@@ -72,6 +73,6 @@ pub fn activity(now: Reading) -> Str {
   match now.load() {
     :compressor => "Cooling"
     :heater => "Defrosting"
-    :idle | :unpowered => "Resting"
+    :idle | :unpowered | :unknown => "Resting"
   }
 }

@@ -11,6 +11,7 @@ pub fn is_near(a: F64, b: F64) -> Bool { (a - b).abs() < 0.000001 }
 // Each letter is `minutes` of one thing: C is the compressor at 100 W, c is the compressor at 90 W,
 // a dot is idling at 2 W, H is the heater at 250 W, D is an open door, R is a warm room, and X is a
 // power cut. With d or r, the door is open or the room is warm while the compressor draws 100 W.
+// A question mark is missing from the log.
 pub fn trace(letters: Str, minutes: Size = 1) -> List<Reading> {
   letters.bytes.flat_map(letter => List.filled(minutes, reading_for(letter)))
 }
@@ -33,12 +34,13 @@ fn reading_for(letter: u8) -> Reading {
     'R' => Reading { power: 20, room_error: 51 }
     'r' => Reading { power: 1000, room_error: 51 }
     'X' => Reading { power: 0 }
+    '?' => reading.missing
     else => panic("that letter stands for nothing")
   }
 }
 
 // Generated traces are built from these, since random readings would seldom settle.
-pub type Piece = cycle | thrifty_cycle | long_cycle | defrost | door | early_start | power_cut
+pub type Piece = cycle | thrifty_cycle | long_cycle | defrost | door | early_start | power_cut | gap
 
 table letters_of(piece: Piece) -> Str {
   :cycle         => "C.C."
@@ -48,6 +50,7 @@ table letters_of(piece: Piece) -> Str {
   :door          => "D"
   :early_start   => "d."
   :power_cut     => "X"
+  :gap           => "?"
 }
 
 pub fn spell(pieces: [Piece]) -> Text { pieces.map(piece => Text(letters_of(piece))).join("") }

@@ -22,6 +22,14 @@ pub data Figure { kwh: F64, basis: Basis }
 // no set of them.
 data Revision { minute: Size, criteria: Criteria, figure: Figure? }
 
+// The energy so far, and how many minutes it was measured in.
+data Meter { energy: Int = 0, minutes: Int = 0 }
+
+fn Meter.plus(self, reading: Reading) -> Meter {
+  if reading.is_missing { return self }
+  Meter { energy: @energy + reading.power, minutes: @minutes + 1 }
+}
+
 pub type Trial {
   pub readonly criteria: Criteria,
   pub readonly defrost_hours: F64,
@@ -29,8 +37,8 @@ pub type Trial {
   pub readonly assessment: Assessment,
   pub readonly state: State = :running,
   revisions: List<Revision>,
-  // The energy so far after each minute, which the chart needs hundreds of times a frame.
-  meter: List<Int> = [],
+  // The meter after each minute, which the chart needs hundreds of times a frame.
+  meter: List<Meter> = [],
 }
   // No test runs past a week, and none times out sooner.
   claim @readings.size <= 10_080
@@ -76,14 +84,16 @@ spec fn figure_for(readings: [Reading], criteria: Criteria, defrost_hours: F64) 
 
   found = assess(readings, criteria)
   if figure_from_blocks(found, criteria, defrost_hours) is some(figure) { return figure }
-  if readings.is_empty() { return none }
-  Figure { kwh: average_kwh(readings), basis: :meter }
+  Figure { kwh: try average_kwh(readings), basis: :meter }
 }
 
-spec fn average_kwh(readings: [Reading]) -> F64 {
+// Missing minutes are left out.
+spec fn average_kwh(readings: [Reading]) -> F64? {
   require readings.size <= longest_minutes
 
-  yearly_kwh(F64(readings.sum(reading => reading.power)) / F64(readings.size) / 10.0)
+  minutes = readings.count(reading => not reading.is_missing)
+  if minutes == 0 { return none }
+  yearly_kwh(F64(readings.sum(reading => reading.power)) / F64(minutes) / 10.0)
 }
 
 pub fn Trial.minutes(self) -> Size { @readings.size }
@@ -91,13 +101,19 @@ pub fn Trial.is_running(self) -> Bool { @state == :running }
 pub fn Trial.is_steady(self) -> Bool { blocks.agree(@assessment.blocks, @criteria) }
 pub fn Trial.estimate(self) -> Estimate? { @assessment.estimate(@defrost_hours) }
 
+pub fn Trial.missing_minutes(self) -> Int {
+  claim result == @readings.count(reading => reading.is_missing)
+
+  @minutes() - (@meter.last()?.minutes else 0)
+}
+
 pub fn Trial.record(edit self, reading: Reading) {
   claim if old @state != :running { identical(self, old self) }
   claim if old @state == :running { @readings == old @readings + [reading] }
 
   if not @is_running() { return }
   @readings.push(reading)
-  @meter.push((@meter.last() else 0) + reading.power)
+  @meter.push((@meter.last() else Meter {}).plus(reading))
 
   // Only the end of a cycle can change the assessment.
   if cycles.is_start(@readings, @readings.size - 1) {
@@ -182,7 +198,7 @@ pub fn Trial.figure(self) -> Figure? {
   // If there are blocks, it's the sum that the page shows, from the intervals that the page shows.
   claim if @estimate() is some(estimate) { identical(result?.kwh, some(estimate.kwh())) }
   claim (result?.basis == :complete) == (@state == :finished)
-  claim (result is none) == @readings.is_empty()
+  claim (result is none) == every reading in @readings { reading.is_missing }
 
   @figure_at(@minutes())
 }
@@ -200,15 +216,13 @@ pub fn Trial.criteria_changes(self) -> List<Size> {
   minutes
 }
 
-// All the energy so far divided by all the time, with the pull-down and everything else left in.
+// All the energy so far divided by the time that it was measured in, with the pull-down and
+// everything else left in.
 pub fn Trial.meter_kwh_at(self, minute: Size) -> F64? {
   require minute <= @readings.size
-  claim if minute > 0 {
-    identical(result, some(average_kwh(@readings[..minute])))
-  } else {
-    result is none
-  }
+  claim identical(result, average_kwh(@readings[..minute]))
 
-  if minute == 0 { return none }
-  yearly_kwh(F64(@meter[minute - 1]) / F64(minute) / 10.0)
+  so_far = try @meter[..minute].last()
+  if so_far.minutes == 0 { return none }
+  yearly_kwh(F64(so_far.energy) / F64(so_far.minutes) / 10.0)
 }

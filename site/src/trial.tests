@@ -19,6 +19,13 @@ test "the figure at each earlier minute rests on what was known by then" {
   expect is_near(trial.figure()?.kwh else 0.0, 57.2 * 8.76)
 }
 
+test "the meter's average leaves out missing minutes, and needs one that isn't" {
+  trial = trial_of("?C?.X")
+  expect trial.missing_minutes() == 60 and trial.figure_at(30) is none
+  expect is_near(trial.figure_at(90)?.kwh else 0.0, 100.0 * 8.76)
+  expect is_near(trial.figure()?.kwh else 0.0, 34.0 * 8.76)
+}
+
 test "looser criteria can finish a test at once, and stricter ones can't reopen it" {
   var trial = trial_of("..C.C.C.c.C.HC.C", criteria: Criteria { ..hourly, tolerance: 30 })
   expect trial.is_running()

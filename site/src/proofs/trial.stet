@@ -1,9 +1,10 @@
 // Why a Trial's meter and revisions can stand in for its readings.
 part of trial
 
-spec fn is_meter_of(readings: [Reading], meter: [Int]) -> Bool {
+spec fn is_meter_of(readings: [Reading], meter: [Meter]) -> Bool {
   meter.size == readings.size and every minute in 0..meter.size {
-    meter[minute] == readings[..minute + 1].sum(reading => reading.power)
+    meter[minute].energy == readings[..minute + 1].sum(reading => reading.power)
+      and meter[minute].minutes == readings[..minute + 1].count(reading => not reading.is_missing)
   }
 }
 
