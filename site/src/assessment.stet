@@ -30,12 +30,13 @@ pub spec fn is_assessment_of(readings: [Reading], found: Assessment, criteria: C
     }
 }
 
-// Going back from this minute for as long as the heater was off, the door is never found open for
-// more than 15 minutes in all, and the heater is never found to have stopped for want of power.
+// Going back from this minute for as long as the heater was off, the door is never found open or
+// unwatched for more than 15 minutes in all, and the heater is never found to have stopped without
+// a reading that shows power.
 pub spec fn has_only_its_own_frost(readings: [Reading], minute: Int) -> Bool {
   minute < readings.size and every since in 0..minute + 1 {
     if every between in since..minute { readings[between].power < 2000 } {
-      readings[since..minute].count(reading => reading.is_door_open) <= 15
+      readings[since..minute].count(reading => reading.is_door_open or reading.is_missing) <= 15
         and not (since > 0 and readings[since - 1].power >= 2000 and readings[since].power == 0)
     }
   }

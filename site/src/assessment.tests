@@ -72,11 +72,13 @@ test "the block before a defrost may be twice the tolerance from steady, either 
 // minute 360 up to 390, and the second defrost's cycle begins at minute 870.
 fn two_defrosts() -> List<Reading> { trace("..C.C.C.C.C.HC.C.C.C.C.C.C.C.C.HC.C", minutes: 30) }
 
-fn standings_with_door(open: [(Int, Int)]) -> List<Standing> {
+fn standings_with_door(open: [(Int, Int)], missing: [(Int, Int)] = []) -> List<Standing> {
   var readings = two_defrosts()
   for (from, to) in open {
     for minute in from..to { readings[minute].is_door_open = true }
   }
+
+  for (from, to) in missing { readings[from..to].fill(reading.missing) }
 
   assess(readings, hourly).defrosts.map(defrost => defrost.standing)
 }
@@ -116,4 +118,23 @@ test "frost is the reason given unless the defrost was disturbed" {
 
   // Without the door, these are recovering, uncompared and unsettled.
   expect standings(each("D.C.C.HC", "D.C.C.HC.C", "D.C.HC.C.C.C.C.C")) == [:frosted]
+}
+
+test "a missing minute counts as an open door, and is blamed only if the door alone would pass" {
+  expect standings_with_door([], missing: [(0, 15)])[0] == :counted
+  expect standings_with_door([], missing: [(0, 16)])[0] == :after_gap
+  expect standings_with_door([(0, 10)], missing: [(10, 15)])[0] == :counted
+  expect standings_with_door([(0, 15)], missing: [(15, 16)])[0] == :after_gap
+  expect standings_with_door([(0, 16)], missing: [(16, 40)])[0] == :frosted
+}
+
+test "a missing minute just after the heater's last counts as no power" {
+  expect standings_with_door([], missing: [(390, 391)]) == [:spoiled, :after_gap]
+  expect standings_with_door([], missing: [(391, 392)]) == [:spoiled, :counted]
+  expect standings_with_door([(500, 516)], missing: [(390, 391)]) == [:spoiled, :frosted]
+}
+
+test "a gap is the reason given unless the defrost was disturbed or frosted" {
+  expect standings("?.C.C.C.HRC.C") == [:spoiled]
+  expect standings(each("?.C.C.HC", "?.C.C.HC.C", "?.C.HC.C.C.C.C.C")) == [:after_gap]
 }

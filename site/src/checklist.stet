@@ -80,6 +80,7 @@ fn why_no_defrost(trial: Trial) -> Text {
     some(:recovering) => "The latest one came too late in the week to recover"
     some(:spoiled) => "The last one was disturbed"
     some(:frosted) => "The last one clears frost left by an upset"
+    some(:after_gap) => "The last one follows a gap in the log"
     some(:uncompared) => "No blocks to compare the last one with"
     some(_) => "The last one didn’t follow steady running"
     none => "None seen so far"

@@ -36,6 +36,7 @@ test "it says so from the minute that a defrost can't count" {
   expect lines("..C.C.C.C.CRH")[3] == "- The last one was disturbed"
   expect lines("D.C.C.C.C.C.C.H")[3] == "- The last one clears frost left by an upset"
   expect lines("D.C.C.C.C.C.C.HCR")[3] == "- The last one was disturbed"
+  expect lines("?.C.C.C.C.C.C.H")[3] == "- The last one follows a gap in the log"
   expect lines("..C.C.C.C.CRC.H")[3] == "- The last one didn’t follow steady running"
   expect lines("..{"C.".repeat(166)}H")[3]
     == "- The latest one came too late in the week to recover"

@@ -14,10 +14,11 @@ part proofs/defrosts
 pub const door_allowance = 15
 
 // A defrost is `spoiled` if something else happened before the fridge had recovered from it,
-// `frosted` if it clears frost that an upset left, and `unsettled` if the fridge wasn't running at
-// its steady power just before it. Each would be charged to the fridge by mistake. It's
-// `uncompared` while there are no blocks to give that power.
-pub type Standing = recovering | spoiled | frosted | uncompared | unsettled | counted
+// `frosted` if it clears frost that an upset left, `after_gap` if missing minutes may hide such an
+// upset, and `unsettled` if the fridge wasn't running at its steady power just before it. Each
+// would be charged to the fridge by mistake. It's `uncompared` while there are no blocks to give
+// that power.
+pub type Standing = recovering | spoiled | frosted | after_gap | uncompared | unsettled | counted
 
 // Its stretch is the cycle in which the heater ran, and the cycles that the recovery took. Its
 // lead-in is the block that ends where it begins, which is compared with the steady power.
@@ -78,8 +79,23 @@ pub spec fn follows_an_upsets_frost(readings: [Reading], from: Int) -> Bool {
     (since == 0 or readings[since - 1].power >= 2000)
       and not is_heated_between(readings, since, from)
       and (readings[since..from].count(reading => reading.is_door_open) > 15
-        or (since > 0 and readings[since].power == 0))
+        or (since > 0 and readings[since].power == 0 and not readings[since].is_missing))
   }
+}
+
+// The same rule, with each missing minute taken for both an open door and no power.
+pub spec fn may_follow_frost(readings: [Reading], from: Int) -> Bool {
+  from < readings.size and any since in 0..from + 1 {
+    (since == 0 or readings[since - 1].power >= 2000)
+      and not is_heated_between(readings, since, from)
+      and (readings[since..from].count(reading => reading.is_door_open or reading.is_missing) > 15
+        or (since > 0 and (readings[since].power == 0 or readings[since].is_missing)))
+  }
+}
+
+// The rule on frost fails only through missing minutes.
+spec fn follows_a_gap(readings: [Reading], from: Int) -> Bool {
+  may_follow_frost(readings, from) and not follows_an_upsets_frost(readings, from)
 }
 
 spec fn are_within_twice_the_tolerance(a: Stretch, b: Stretch, criteria: Criteria) -> Bool {
@@ -112,8 +128,8 @@ spec fn was_steady_at(
   }
 }
 
-// A defrost counts if it's whole, clears no upset's frost and followed steady running, and never
-// otherwise. If it doesn't count, the reason that's given is true.
+// A defrost counts if it's whole, can't be clearing an upset's frost and followed steady running,
+// and never otherwise. If it doesn't count, the reason that's given is true.
 pub spec fn is_defrost_of(
   readings: [Reading],
   defrost: Defrost,
@@ -126,6 +142,7 @@ pub spec fn is_defrost_of(
     and (defrost.standing == :counted)
       == (is_whole_defrost(readings, defrost.stretch, criteria)
         and not follows_an_upsets_frost(readings, defrost.stretch.from)
+        and not follows_a_gap(readings, defrost.stretch.from)
         and was_steady_at(readings, defrost.stretch.from, steady, criteria))
     and has_a_true_reason(readings, defrost, steady, criteria)
     and has_the_first_reason(readings, defrost)
@@ -141,6 +158,7 @@ spec fn has_a_true_reason(
     :recovering => not ends_recovered(readings, defrost.stretch, criteria)
     :spoiled => not is_left_alone(readings, defrost.stretch)
     :frosted => follows_an_upsets_frost(readings, defrost.stretch.from)
+    :after_gap => follows_a_gap(readings, defrost.stretch.from)
     :uncompared => steady is none
     :unsettled =>
       steady is not none and not was_steady_at(readings, defrost.stretch.from, steady, criteria)
@@ -148,10 +166,11 @@ spec fn has_a_true_reason(
   }
 }
 
-// Where several reasons are true, a disturbance comes first and frost comes second.
+// Where several reasons are true, a disturbance comes first, frost second and a gap third.
 spec fn has_the_first_reason(readings: [Reading], defrost: Defrost) -> Bool {
   if not is_left_alone(readings, defrost.stretch) { return defrost.standing == :spoiled }
-  if follows_an_upsets_frost(readings, defrost.stretch.from) { defrost.standing == :frosted }
+  if follows_an_upsets_frost(readings, defrost.stretch.from) { return defrost.standing == :frosted }
+  if follows_a_gap(readings, defrost.stretch.from) { defrost.standing == :after_gap }
 }
 
 // There's just one for each cycle in which the heater ran.
@@ -194,6 +213,7 @@ pub spec fn could_still_count(
   is_under_way(readings, from, criteria)
     and is_undisturbed_between(readings, from, readings.size)
     and not follows_an_upsets_frost(readings, from)
+    and not follows_a_gap(readings, from)
     and was_steady_at(readings, from, steady, criteria)
 }
 
@@ -249,6 +269,7 @@ pub fn latest_standing(
       match result {
         some(:spoiled) => not is_undisturbed_between(readings, from, readings.size)
         some(:frosted) => follows_an_upsets_frost(readings, from)
+        some(:after_gap) => follows_a_gap(readings, from)
         some(:unsettled) =>
           steady is not none and not was_steady_at(readings, from, steady, criteria)
         else => result == :recovering
@@ -262,7 +283,7 @@ pub fn latest_standing(
 
   from = start_of_one_under_way(readings, criteria) else return found.last()?.standing
   if is_disturbed(readings, from, readings.size) { return :spoiled }
-  if has_frost(readings, from) { return :frosted }
+  if frost_before(readings, from) is some(standing) { return standing }
   lead_in = lead_in_to(readings, cycles, from, criteria)
   if steady is some(level) and not is_close_to(level, lead_in, criteria) { return :unsettled }
   :recovering
@@ -324,6 +345,8 @@ fn follow(
       :spoiled
     } else if follows_an_upsets_frost(readings, result.stretch.from) {
       :frosted
+    } else if follows_a_gap(readings, result.stretch.from) {
+      :after_gap
     } else if not ends_recovered(readings, result.stretch, criteria) {
       :recovering
     } else {
@@ -343,7 +366,10 @@ fn follow(
     return Defrost { stretch, lead_in, standing: :spoiled }
   }
 
-  if has_frost(readings, first.from) { return Defrost { stretch, lead_in, standing: :frosted } }
+  if frost_before(readings, first.from) is some(standing) {
+    return Defrost { stretch, lead_in, standing }
+  }
+
   if not has_recovered(readings, to, criteria.recovery()) {
     return Defrost { stretch, lead_in, standing: :recovering }
   }
@@ -351,14 +377,27 @@ fn follow(
   Defrost { stretch, lead_in, standing: standing_if_whole }
 }
 
-// An open door and a power cut can share a minute, so this doesn't go by `disturbance`.
-fn has_frost(readings: [Reading], from: Size) -> Bool {
+// How a defrost stands if it fails the rule on frost. An open door and a power cut can share a
+// minute, so this doesn't go by `disturbance`.
+fn frost_before(readings: [Reading], from: Size) -> Standing? {
   require from < readings.size
-  claim result == follows_an_upsets_frost(readings, from)
+  claim result is none | some(:frosted | :after_gap)
+  claim (result == :frosted) == follows_an_upsets_frost(readings, from)
+  claim (result == :after_gap) == follows_a_gap(readings, from)
 
   since = (readings[..from].find_last_where(reading => reading.load() == :heater) else -1) + 1
-  readings[since..from].count(reading => reading.is_door_open) > door_allowance
-    or (since > 0 and readings[since].load() == :unpowered)
+  between = readings[since..from]
+  if between.count(reading => reading.is_door_open) > door_allowance
+      or (since > 0 and readings[since].load() == :unpowered) {
+    return :frosted
+  }
+
+  if between.count(reading => reading.is_door_open or reading.is_missing) > door_allowance
+      or (since > 0 and readings[since].is_missing) {
+    return :after_gap
+  }
+
+  none
 }
 
 fn has_heater(readings: [Reading], from: Size, to: Size) -> Bool {

@@ -95,6 +95,7 @@ fn role_of(defrost: Defrost, steady: Stretch?) -> Text {
     :recovering => "Not used: its recovery isn’t over"
     :spoiled => "Not used: disturbed"
     :frosted => "Not used: clears frost left by an upset"
+    :after_gap => "Not used: follows a gap in the log"
     :uncompared => "Not used: no blocks to compare it with"
     :unsettled => "Not used: didn’t follow steady running"
     :counted => {

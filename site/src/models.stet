@@ -28,7 +28,9 @@ pub table Room | degrees: F64 {
   tropical     | 32.0
 }
 
-pub fn Room.setting(self) -> Int { @degrees.to_int() else panic("rooms are set in whole degrees") }
+pub fn Room.setting(self) -> Int {
+  @degrees.to_int() else panic("rooms are set in whole degrees")
+}
 
 pub table Thermostat | degrees: F64 {
   cold               | 2.0

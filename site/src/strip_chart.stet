@@ -121,10 +121,10 @@ view Findings(trial: Trial, span: Span, top: F64) {
     <Band span={span} from={it.from} to={to} class="window {defrost.standing.name}">
       <b>"Defrost"</b>
       <small>
-        if defrost.standing == :frosted {
-          "clears frost left by an upset"
-        } else {
-          {defrost.standing.name}
+        match defrost.standing {
+          :frosted => "clears frost left by an upset"
+          :after_gap => "follows a gap in the log"
+          else => "{defrost.standing.name}"
         }
       </small>
     </Band>
