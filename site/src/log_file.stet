@@ -1,18 +1,27 @@
 // A test's readings as a CSV file, with a row for each minute.
 import csv
 import decimal
-import ./reading { Reading }
+import ./reading { Reading, missing }
+import ./trial { longest_minutes }
 
 // What a room was set to, in degrees. A file has the room's actual temperature, and a reading has
 // its distance from this.
 pub type RoomSetting = Int where 0 <= it <= 50
 
-pub table Column | title: Str {
-  minute         | "Minute"
-  power          | "Power (W)"
-  cabinet        | "Cabinet (C)"
-  room           | "Room (C)"
-  door           | "Door"
+// A reading counts each quantity in units of its last decimal place.
+pub table Column | title: Str    | places: decimal.Places | allowed: Str {
+  minute         | "Minute"      | 0                      | "a whole number from 0"
+  power          | "Power (W)"   | 1                      | "a number from 0 to 5000"
+  cabinet        | "Cabinet (C)" | 2                      | "a number from −50 to 60"
+  room           | "Room (C)"    | 2                      | "a number from −50 to 60"
+  door           | "Door"        | 0                      | "0 or 1"
+}
+
+table is_in_range(column: Column, units: Int) -> Bool {
+  :minute           | _ => units >= 0
+  :power            | _ => 0 <= units <= 50_000
+  :cabinet or :room | _ => -5000 <= units <= 6000
+  :door             | _ => units is 0 | 1
 }
 
 pub fn write(readings: [Reading], room: RoomSetting) -> Text {
@@ -26,9 +35,118 @@ fn cells(minute: Int, reading: Reading, room: RoomSetting) -> List<Text> {
   if reading.is_missing { return ["{minute}", "", "", "", ""] }
   [
     "{minute}",
-    decimal.text(reading.power, 1),
-    decimal.text(reading.cabinet, 2),
-    decimal.text(room * 100 + reading.room_error, 2),
+    decimal.text(reading.power, Column.power.places),
+    decimal.text(reading.cabinet, Column.cabinet.places),
+    decimal.text(room * 100 + reading.room_error, Column.room.places),
     if reading.is_door_open { "1" } else { "0" },
   ]
+}
+
+// The readings stop at a week, since no test can use more.
+pub type Contents { pub readonly readings: List<Reading>, pub readonly last_minute: Int }
+  claim @readings.size == min(@last_minute + 1, 10_080)
+  claim any reading in @readings { not reading.is_missing }
+
+// It has no line if the fault is in the file as a whole.
+pub data Refusal { line: Int? = none, reason: Text }
+
+pub fn Refusal.message(self) -> Text { @line.map(line => "Line {line}: {@reason}") else @reason }
+
+// Checks every row, even those that come after a week.
+pub fn read(text: Str, room: RoomSetting) -> Contents {
+  // A note may have a quote in it, as in 5" pipe.
+  repaired = csv.repair(text, ',', csv.Leniency { quotes: :allow_stray, trim_around_quotes: true })
+  var rows = csv.reader(repaired, ',')
+  if not next_row(edit rows) { fail Refusal { reason: "The file is empty." } }
+  positions = Column.all.map(column => position_of(column, rows.row, rows.line))
+
+  var readings = List<Reading>(), last_minute = -1
+  while next_row(edit rows) {
+    // A row that stops short has empty cells.
+    row = positions.map(position => Text(rows.row.get(position)?.trim() else ""))
+    if row.all(cell => cell.is_empty()) { continue }
+    minute = number_in(:minute, row, rows.line)
+    if minute <= last_minute {
+      fail Refusal {
+        line: rows.line,
+        reason: "Minute {minute} isn’t above the one before, which is {last_minute}.",
+      }
+    }
+
+    reading = reading_in(row, rows.line, room)
+    readings.grow_by(min(minute, longest_minutes) - readings.size, missing)
+    if minute < longest_minutes { readings.push(reading) }
+    last_minute = minute
+  }
+
+  if readings.all(reading => reading.is_missing) {
+    fail Refusal { reason: "The file has no complete row in its first week." }
+  }
+
+  Contents { readings, last_minute }
+}
+
+// Moves to the next row that isn't blank, if there is one.
+fn next_row(edit rows: csv.Reader) -> Bool {
+  loop {
+    has_row = rows.next() catch e {
+      fail Refusal { line: e.line, reason: "This isn’t valid CSV: {e.kind.message()}." }
+    }
+
+    if not has_row { return false }
+    if not rows.row.all(cell => cell.is_blank()) { return true }
+  }
+}
+
+fn position_of(column: Column, header: [Text], line: Int) -> Size {
+  if header.count(title => title.trim() == column.title) > 1 {
+    fail Refusal { line, reason: "The column “{column.title}” is repeated." }
+  }
+
+  header.find_where(title => title.trim() == column.title)
+    else fail Refusal { line, reason: "There’s no “{column.title}” column." }
+}
+
+// The row's cells are in the order of `Column`. Those that are filled are checked, even if the
+// minute is missing.
+fn reading_in(row: [Text], line: Int, room: RoomSetting) -> Reading {
+  claim if succeeds {
+    result.is_missing == any cell in row[1..5] { cell.is_empty() }
+  }
+
+  [some(power), some(cabinet), some(actual_room), some(door)] = [
+    Column.power,
+    :cabinet,
+    :room,
+    :door,
+  ].map(column => number_if_filled(column, row, line)) else return missing
+  Reading { power, cabinet, room_error: actual_room - room * 100, is_door_open: door == 1 }
+}
+
+fn number_if_filled(column: Column, row: [Text], line: Int) -> Int? {
+  if row[Int(column)].is_empty() { none } else { number_in(column, row, line) }
+}
+
+fn number_in(column: Column, row: [Text], line: Int) -> Int {
+  cell = row[Int(column)]
+
+  // A minute and a door have to be whole as they're written.
+  number = if column.places == 0 { decimal.read(cell, 0) } else { rounded(cell, column.places) }
+  if number is some(units) and is_in_range(column, units) { return units }
+  quoted = if cell.size > 30 { "{cell.first_bytes(30)}…" } else { cell }
+  fail Refusal { line, reason: "{column.title} has to be {column.allowed}, and not “{quoted}”." }
+}
+
+// Counts in units of the last place, with halves away from zero. It goes by the digits, since the
+// float that's nearest to 25.505 is below the half. It's none if the count is too large for an Int.
+fn rounded(cell: Str, places: decimal.Places) -> Int? {
+  written = try decimal.split(cell)
+  (digits, scale) = written.significant()
+
+  // Only the first digit beyond the last place matters.
+  dropped = max(0, -scale - places - 1)
+  if dropped >= digits.size { return 0 }
+  tenths = try decimal.read("{digits[..digits.size - dropped]}e{scale + dropped}", places + 1)
+  units = tenths / 10 + if tenths % 10 >= 5 { 1 } else { 0 }
+  if written.is_negative { -units } else { units }
 }

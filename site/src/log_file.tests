@@ -1,3 +1,12 @@
+const header = "Minute,Power (W),Cabinet (C),Room (C),Door"
+
+fn readings_in(rows: Str) -> List<Reading> { read("{header}\n{rows}", 25).readings }
+
+fn refusal_of(text: Str) -> Text {
+  _ = read(text, 25) catch refusal { return refusal.message() }
+  "It was read."
+}
+
 test "a file has a row for each minute, with the room's actual temperature" {
   readings = [
     Reading { power: 1560, cabinet: 2492 },
@@ -13,4 +22,127 @@ test "a file has a row for each minute, with the room's actual temperature" {
     "2,0.7,-18.00,-0.01,0",
     "3,,,,",
   ]
+}
+
+type Temperature = Int where -5000 <= it <= 6000
+data Row { power: reading.Deciwatts, cabinet: Temperature, room: Temperature, is_door_open: Bool }
+
+test "any readings that a log can hold are read back as they were written" (
+  first: Row,
+  others: List<Row?>,
+  room: RoomSetting,
+) {
+  readings = (others + [some(first)] + others).map(row => {
+    Row { power, cabinet, room: actual, is_door_open } = row else return missing
+    Reading { power, cabinet, room_error: actual - room * 100, is_door_open }
+  })
+
+  contents = read(write(readings, room), room)
+  expect contents.readings == readings and contents.last_minute == readings.size - 1
+}
+
+test "a minute is missing if it has no row, an empty cell or a row that stops short" {
+  whole = Reading { power: 20 }
+  expect readings_in(
+    "1,2,4,25,0\n2,{each(",4,25,1", "2,,25,1", "2,4, ,1", "2,4,25,", "2,4")}\n4,2,4,25,0\n5"
+  ) == [missing, whole, missing, missing, whole, missing]
+}
+
+test "columns come in any order, and other columns and blank lines are ignored" {
+  lines = [
+    "\u{feff}",
+    `Notes,"Door", Room (C) ,Notes,Cabinet (C),Power (W),Minute`,
+    `"warm, humid",1,25.5,5" pipe,-18,"100",0`,
+    ",,,,,,",
+    "  ",
+    "just a note,,,,,,",
+    `,0, "25" ,,4, 2 ,1,under no title`,
+    "",
+  ]
+
+  expect read(lines.join(each("\n", "\r\n", "\r")), 25).readings == [
+    Reading { power: 1000, cabinet: -1800, room_error: 50, is_door_open: true },
+    Reading { power: 20 },
+  ]
+}
+
+test "extra decimals are rounded, with halves away from zero" {
+  for (cell, hundredths) in [
+    ("25.504", 2550),
+    ("25.505", 2551),
+    ("1.005", 101),
+    ("-1.005", -101),
+    ("-0.0049", 0),
+    ("0.005", 1),
+    ("25.50499999999999999999999999", 2550),
+    ("+.5", 50),
+    ("2.5505E1", 2551),
+    ("1e-9999", 0),
+    ("0e9999", 0),
+    ("60.004", 6000),
+  ] {
+    expect readings_in("0,2,{cell},25,0")[0].cabinet == hundredths
+  }
+
+  expect readings_in("0.0,24.95,4,25,1.0") == [Reading { power: 250, is_door_open: true }]
+}
+
+test "rounding agrees with whole-number arithmetic" (millionths: i32) {
+  size = (Int(millionths).abs() + 5000) / 10_000
+  expect rounded(decimal.text(millionths, 6), 2) == if millionths < 0 { -size } else { size }
+}
+
+test "a column that's absent or repeated is named" {
+  title = Column.all[each(0..5)].title
+  expect refusal_of(header.replace(title, "Notes")) == "Line 1: There’s no “{title}” column."
+  expect refusal_of("{header},{title}") == "Line 1: The column “{title}” is repeated."
+}
+
+test "a minute has to be whole, from 0 and above the one before" {
+  cell = each("-1", "6.5", "", "six")
+  expect refusal_of("{header}\n{cell},2,4,25,0")
+    == "Line 2: Minute has to be a whole number from 0, and not “{cell}”."
+  expect refusal_of("{header}\n6,,,,\n6,2,4,25,0")
+    == "Line 3: Minute 6 isn’t above the one before, which is 6."
+}
+
+test "a filled cell has to be in range, even beside an empty one or after the first week" {
+  (row, reason) = each(
+    ("-0.1,4,25,0", "Power (W) has to be a number from 0 to 5000, and not “-0.1”."),
+    ("5000.05,4,25,", "Power (W) has to be a number from 0 to 5000, and not “5000.05”."),
+    ("1e9999,4,25,0", "Power (W) has to be a number from 0 to 5000, and not “1e9999”."),
+    (",-50.01,25,0", "Cabinet (C) has to be a number from −50 to 60, and not “-50.01”."),
+    ("2,4,60.01,0", "Room (C) has to be a number from −50 to 60, and not “60.01”."),
+    ("2,4,NaN,0", "Room (C) has to be a number from −50 to 60, and not “NaN”."),
+    ("2,4,25,0.6", "Door has to be 0 or 1, and not “0.6”."),
+    ("2,4,25,{"9".repeat(99)}", "Door has to be 0 or 1, and not “{"9".repeat(30)}…”."),
+  )
+
+  expect refusal_of("{header}\n0,5000,-50,60,1\n{each(1, 20_000)},{row}") == "Line 3: {reason}"
+}
+
+test "the first fault is the one given, by its line in the file" {
+  start = "{header},Notes\n\n0,2,4,25,0,\"two\nlines\"\n"
+  expect refusal_of("{start}1,2,4,25,2\n1,\"2").starts_with("Line 5: Door")
+  expect refusal_of("{start}1,2,4,25,0\n2,\"2")
+    == "Line 6: This isn’t valid CSV: a quote isn't closed."
+}
+
+test "a file needs a complete row in its first week" {
+  expect refusal_of(each("", "\u{feff}", "\n \n")) == "The file is empty."
+  expect refusal_of("{header}\n{each("", "0,2,4,25,", "10080,2,4,25,0")}")
+    == "The file has no complete row in its first week."
+  expect readings_in("10079,2,4,25,0").count(it => it.is_missing) == 10_079
+}
+
+test "only a week is kept, however far off the last minute is" {
+  last = each(10_079, 10_080, Int.max_value())
+  contents = read("{header}\n0,2,4,25,0\n{last},2,4,25,0", 25)
+  expect contents.readings.size == 10_080 and contents.last_minute == last
+  expect contents.readings[10_079].is_missing == (last > 10_079)
+}
+
+test "no text makes it panic" (start: Text, cells: List<Text>) {
+  _ = refusal_of(start)
+  _ = refusal_of("{header}\n0,{cells.join(",")}")
 }
