@@ -18,6 +18,8 @@ pub type Job {
 }
   // Its defrosts are costed at its own maker's interval.
   claim identical(@trial.defrost_hours, @rig.fridge.unit.model.defrost_hours)
+  // A chamber never runs out of readings.
+  claim @trial.state != :ran_out
   claim every method { is_same_stay(old self, self) }
   claim every method {
     if (old self).trial.state != :running { identical(self, old self) }

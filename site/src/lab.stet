@@ -3,6 +3,8 @@ import random
 import ./assessment { assess }
 import ./criteria { Criteria }
 import ./job { Job }
+import ./log_file { Contents }
+import ./logged { Conditions, Logged }
 import ./models { Model, Setup, Unit }
 import ./rig { Upset }
 
@@ -21,6 +23,8 @@ pub type Lab {
   pub readonly units: List<Unit>,
   // One for each fridge that has been taken from the line, whether its test is running or over.
   pub readonly jobs: List<Job> = [],
+  // One for each time that a log was opened.
+  pub readonly logs: List<Logged> = [],
 }
   // No fridge is lost, tested twice or taken out of turn. Those that have no job are waiting.
   claim @jobs.size <= @units.size
@@ -55,6 +59,8 @@ spec fn was_over(were: [Job], index: Int) -> Bool {
 
 spec fn keeps_the_record(was: Lab, now: Lab) -> Bool {
   identical(now.units, was.units)
+    and was.logs.size <= now.logs.size
+    and identical(now.logs[..was.logs.size], was.logs)
     and was.jobs.size <= now.jobs.size
     and every index, job in was.jobs {
       if job.trial.state != :running { identical(now.jobs[index], job) }
@@ -71,7 +77,7 @@ pub fn Lab.new(seed: Int, fridge_count: Size, stagger: Int = 0) -> Lab {
 
 // An empty lab for a fresh delivery of as many fridges.
 pub fn Lab.for_new_line(self, seed: Int) -> Lab {
-  claim result.jobs.is_empty() and result.units.size == @units.size
+  claim result.jobs.is_empty() and result.logs.is_empty() and result.units.size == @units.size
 
   // It has everything that the engineer has set.
   claim result.criteria == @criteria
@@ -190,4 +196,12 @@ pub fn Lab.restart(edit self, job: Size, setup: Setup) {
   chamber = @jobs[job].chamber
   @chambers[chamber].setup = setup
   @jobs[job] = Job(@jobs[job].unit(), chamber, setup, @criteria)
+}
+
+pub fn Lab.open_log(edit self, name: Str, contents: Contents, conditions: Conditions) {
+  // It adds one log, under the lab's criteria, and changes nothing else.
+  claim identical(self, Lab { ..old self, logs: @logs })
+  claim identical(@logs, old @logs + [Logged(name, contents, conditions, @criteria)])
+
+  @logs.push(Logged(name, contents, conditions, @criteria))
 }

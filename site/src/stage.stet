@@ -13,6 +13,7 @@ pub table Stage    | label: Str                | tone: Literal {
   finished         | "Finished"                | "success"
   ended_early      | "Ended early"             | "danger"
   timed_out        | "Timed out"               | "danger"
+  ran_out          | "Log ran out"             | "danger"
 }
 
 pub fn of(trial: Trial) -> Stage {
@@ -37,6 +38,7 @@ pub fn of(trial: Trial) -> Stage {
     :finished => :finished
     :ended_early => :ended_early
     :timed_out => :timed_out
+    :ran_out => :ran_out
     :running if trial.assessment.cycles.is_empty() => :pulling_down
     :running if trial.assessment.blocks.is_empty() => :gathering
     :running if not trial.is_steady() => :settling

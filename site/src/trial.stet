@@ -11,7 +11,7 @@ part proofs/trial
 // A fridge that hasn't settled in a week has to make way for the next.
 pub const longest_minutes = 7 * 24 * 60
 
-pub type State = running | finished | ended_early | timed_out
+pub type State = running | finished | ended_early | timed_out | ran_out
 
 // What a reported figure rests on, from the weakest to the strongest.
 pub type Basis = meter | unsettled_blocks | no_defrost | complete
@@ -163,6 +163,14 @@ pub fn Trial.end_early(edit self) {
   claim identical(self, Trial { ..old self, state: @state })
 
   if @is_running() { @state = :ended_early }
+}
+
+// A log has no more readings to give.
+pub fn Trial.run_out(edit self) {
+  claim @state == if old @state == :running { :ran_out } else { old @state }
+  claim identical(self, Trial { ..old self, state: @state })
+
+  if @is_running() { @state = :ran_out }
 }
 
 fn figure_from_blocks(found: Assessment, criteria: Criteria, defrost_hours: F64) -> Figure? {

@@ -54,9 +54,9 @@ fn ending(job: Job) -> Text {
 }
 
 table total_name(state: State) -> Str {
-  :running                   => "If stopped now"
-  :finished                  => "Reported"
-  :ended_early or :timed_out => "Reported, unfinished"
+  :running                               => "If stopped now"
+  :finished                              => "Reported"
+  :ended_early or :timed_out or :ran_out => "Reported, unfinished"
 }
 
 view Sum(job: Job, figure: Figure) {

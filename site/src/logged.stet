@@ -1,0 +1,46 @@
+// A test that was run elsewhere and is judged from its log, as if it had run in a chamber.
+import ./assessment { assess }
+import ./criteria { Criteria }
+import ./log_file { Contents, RoomSetting }
+import ./trial { Trial }
+
+pub type DefrostHours = Int where 1 <= it <= 200
+
+// What the engineer says about a log, since the file doesn't.
+pub data Conditions { room: RoomSetting = 25, defrost_hours: DefrostHours = 24 }
+
+pub type Logged {
+  pub readonly name: Text,
+  pub readonly conditions: Conditions,
+  pub readonly trial: Trial,
+  // How far the log goes on after its test is over.
+  pub readonly unused_minutes: Int,
+}
+  // It's over as soon as it's opened, and nobody ended it.
+  claim @trial.state is :finished | :timed_out | :ran_out
+  claim identical(@trial.defrost_hours, F64(@conditions.defrost_hours))
+
+pub fn Logged.new(
+  name: Str,
+  contents: Contents,
+  conditions: Conditions,
+  criteria: Criteria,
+) -> Logged {
+  claim result.name == name and result.conditions == conditions
+  claim result.trial.criteria == criteria
+  claim result.trial.readings.is_prefix_of(contents.readings)
+  claim result.trial.minutes() + result.unused_minutes == contents.last_minute + 1
+
+  // It finishes in the first minute that it can, and nothing else stops it short.
+  claim every minute in 0..result.trial.minutes() {
+    not assess(contents.readings[..minute], criteria).is_complete(criteria)
+  }
+
+  claim result.trial.state == :finished or result.trial.readings == contents.readings
+
+  var trial = Trial(criteria, F64(conditions.defrost_hours))
+  for reading in contents.readings { trial.record(reading) }
+  trial.run_out()
+  unused_minutes = contents.last_minute - (trial.minutes() - 1)
+  Logged { name, conditions, trial, unused_minutes }
+}
