@@ -1,70 +1,100 @@
 // A report for each test that's over, and what they add up to.
 import csv
 import fields
-import ./job { Job, early_stop }
+import ./job { early_stop }
 import ./lab { Lab }
+import ./logged { Logged }
+import ./models { Thermostat }
 import ./stage
 import ./stretch { Stretch }
+import ./trial { Trial }
 import ./words
 
 // The errors are in percent. A test that was ended before its first reading has no figure.
 pub data Report {
-  job: Int,
+  // A fridge's place in the line. Logs come after all of those, in the order that they were opened.
+  place: Size,
+  is_log: Bool = false,
   fridge: Text,
   outcome: stage.Stage,
   minutes: Int,
   tolerance: Int,
   kwh: F64?,
-  true_kwh: F64,
-  error: F64?,
-  early_error: F64?,
+  true_kwh: F64? = none,
+  error: F64? = none,
+  early_error: F64? = none,
 }
 
 pub Report is fields.Fields
 
 // A report says what its own test did, under the criteria that it ended with.
-spec fn is_report_on(job: Job, report: Report) -> Bool {
-  job.trial.state != :running
-    and (report.outcome == :finished) == (job.trial.state == :finished)
-    and report.minutes == job.trial.readings.size
-    and report.tolerance == job.trial.criteria.tolerance
-    and identical(report.kwh, job.trial.figure()?.kwh)
+spec fn is_report_on(trial: Trial, report: Report) -> Bool {
+  trial.state != :running
+    and (report.outcome == :finished) == (trial.state == :finished)
+    and report.minutes == trial.readings.size
+    and report.tolerance == trial.criteria.tolerance
+    and identical(report.kwh, trial.figure()?.kwh)
+}
+
+// A log goes by its file's name, and has no truth to be compared with.
+spec fn is_report_on_log(log: Logged, report: Report) -> Bool {
+  is_report_on(log.trial, report)
+    and report.fridge == log.name
+    and report.true_kwh is none
+    and report.error is none
+    and report.early_error is none
 }
 
 pub fn of(lab: Lab) -> List<Report> {
   claim every report in result {
-    0 <= report.job < lab.jobs.size and is_report_on(lab.jobs[report.job], report)
+    if report.is_log {
+      index = report.place - lab.units.size
+      0 <= index < lab.logs.size and is_report_on_log(lab.logs[index], report)
+    } else {
+      report.place < lab.jobs.size and is_report_on(lab.jobs[report.place].trial, report)
+    }
   }
 
   // Each test that's over is reported just once.
   claim every index, job in lab.jobs {
     if job.trial.state != :running {
-      any report in result { report.job == index }
+      any report in result { report.place == index }
     }
   }
 
-  claim every i in 1..result.size { result[i - 1].job < result[i].job }
+  claim every index in 0..lab.logs.size {
+    any report in result { report.place == lab.units.size + index }
+  }
+
+  claim every i in 1..result.size { result[i - 1].place < result[i].place }
 
   var reports = List<Report>()
   for index, job in lab.jobs {
-    if not job.trial.is_running() { reports.push(report_on(job, index)) }
+    if job.trial.is_running() { continue }
+    reports.push(Report {
+      ..report_on(job.trial, job.title(), index),
+      true_kwh: job.true_kwh,
+      error: job.error(),
+      early_error: job.error_at(early_stop),
+    })
+  }
+
+  for index, log in lab.logs {
+    reports.push(Report { ..report_on(log.trial, log.name, lab.units.size + index), is_log: true })
   }
 
   reports
 }
 
 // This isn't given the lab, so nothing that changes there later can get into a report.
-fn report_on(job: Job, index: Size) -> Report {
+fn report_on(trial: Trial, fridge: Text, place: Size) -> Report {
   Report {
-    job: index,
-    fridge: job.title(),
-    outcome: stage.of(job.trial),
-    minutes: job.trial.minutes(),
-    tolerance: job.trial.criteria.tolerance,
-    kwh: job.trial.figure()?.kwh,
-    true_kwh: job.true_kwh,
-    error: job.error(),
-    early_error: job.error_at(early_stop),
+    place,
+    fridge,
+    outcome: stage.of(trial),
+    minutes: trial.minutes(),
+    tolerance: trial.criteria.tolerance,
+    kwh: trial.figure()?.kwh,
   }
 }
 
@@ -75,12 +105,20 @@ pub data Tallies { finished: Tally, unfinished: Tally }
 
 pub fn tallies(reports: [Report]) -> Tallies {
   // A test that was ended early or timed out is never averaged with those that finished.
-  claim identical(result.finished, tally(reports.filter(it => it.outcome == :finished)))
-  claim result.finished.count + result.unfinished.count == reports.size
+  // A log is in neither tally.
+  claim identical(
+    result.finished,
+    tally(reports.filter(it => not it.is_log and it.outcome == :finished)),
+  )
+  claim identical(
+    result.unfinished,
+    tally(reports.filter(it => not it.is_log and it.outcome != :finished)),
+  )
+  claim result.finished.count + result.unfinished.count == reports.count(it => not it.is_log)
 
   Tallies {
-    finished: tally(reports.filter(report => report.outcome == :finished)),
-    unfinished: tally(reports.filter(report => report.outcome != :finished)),
+    finished: tally(reports.filter(it => not it.is_log and it.outcome == :finished)),
+    unfinished: tally(reports.filter(it => not it.is_log and it.outcome != :finished)),
   }
 }
 
@@ -118,24 +156,36 @@ pub fn as_csv(lab: Lab) -> Text {
     "Cycles in a block",
     "Temperature limit (C)",
     "Recovery hours",
+    "Defrost interval (h)",
+    "Missing minutes",
   ])
 
-  for report in of(lab) { out.write_row(cells(report, lab.jobs[report.job])) }
+  for report in of(lab) {
+    if report.is_log {
+      log = lab.logs[report.place - lab.units.size]
+      out.write_row(cells(report, log.trial, log.conditions.room, none))
+    } else {
+      job = lab.jobs[report.place]
+      setup = job.rig.setup
+      out.write_row(cells(report, job.trial, setup.room.setting(), setup.thermostat))
+    }
+  }
+
   "\u{feff}{out.take_text()}"  // Excel needs this mark to read the file as UTF-8.
 }
 
-fn cells(report: Report, job: Job) -> List<Text> {
-  (setup, found, criteria) = (job.rig.setup, job.trial.assessment, job.trial.criteria)
+fn cells(report: Report, trial: Trial, room: Int, thermostat: Thermostat?) -> List<Text> {
+  (found, criteria) = (trial.assessment, trial.criteria)
   counted = found.counted_defrosts()
   [
     report.fridge,
-    setup.room.degrees.to_fixed(0),
-    setup.thermostat.degrees.to_fixed(0),
+    "{room}",
+    thermostat?.degrees.to_fixed(0) else "",
     report.outcome.label,
     "{report.minutes}",
     words.tenths(report.tolerance),
     report.kwh.map(kwh => kwh.to_fixed(1)) else "",
-    report.true_kwh.to_fixed(1),
+    report.true_kwh.map(kwh => kwh.to_fixed(1)) else "",
     listed(found.blocks.map(block => block.stretch)),
     listed(counted.map(defrost => defrost.stretch)),
     listed(
@@ -146,6 +196,8 @@ fn cells(report: Report, job: Job) -> List<Text> {
     "{criteria.block_cycles}",
     words.hundredths(criteria.drift),
     "{criteria.recovery_hours}",
+    trial.defrost_hours.to_fixed(0),
+    "{trial.missing_minutes()}",
   ]
 }
 

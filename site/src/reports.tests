@@ -1,4 +1,7 @@
 import ./criteria { Criteria }
+import ./log_file
+import ./logged { Conditions }
+import ./logs { plain_log, plain_log_without }
 import ./models { Setup }
 import ./pages { mean_watts, watt_hours }
 import ./trial
@@ -61,6 +64,8 @@ test "the spreadsheet lists just the intervals from which each figure was worked
     "Cycles in a block",
     "Temperature limit (C)",
     "Recovery hours",
+    "Defrost interval (h)",
+    "Missing minutes",
   ]
 
   // A year has 8,760 hours, and a Mammoth defrosts every 30.
@@ -76,7 +81,7 @@ test "the spreadsheet lists just the intervals from which each figure was worked
   expect lead_to == from
     and (mean_watts(mammoth.readings[lead_from..lead_to]) / watts - 1.0).abs() < 0.05
 
-  expect ended[8..] == ["", "", "", "3", "3", "2", "0.20", "3"]
+  expect ended[8..] == ["", "", "", "3", "3", "2", "0.20", "3", "22", "0"]
   expect ended[6] == (mean_watts(lab.jobs[1].trial.readings) * 8.76).to_fixed(1)
 
   boreal = lab.jobs[2].trial
@@ -104,9 +109,37 @@ test "a test that timed out is tallied with the one that was ended" {
   expect (unfinished.count, unfinished.hours) == (2, (1.5 + 168.0) / 2.0)
 }
 
+// One log finishes, and the other runs out.
+fn open_logs(edit lab: Lab) {
+  lab.open_log("=gaps.csv", log_file.read(plain_log_without(30, 44), 25), Conditions {})
+  cold = Conditions { room: 26, defrost_hours: 200 }
+  lab.open_log("cold.csv", log_file.read(plain_log(), 26), cold)
+}
+
+test "a log's row has no thermostat or true use, and its name can't run as a formula" {
+  var lab = Lab(1, 1)
+  lab.advance(1)
+  open_logs(edit lab)
+  lab.end_early(0)
+  sheet = sheet_of(lab).map(row => row.join(","))
+  expect sheet[1].starts_with("Mammoth 700 #1,") and sheet[1].ends_with(",30,0")
+  expect sheet[2..] == [
+    "'=gaps.csv,25,,Finished,1211,1.5,333.9,,430 to 610; 610 to 790; 790 to 970,970 to 1210,"
+      + "790 to 970,3,3,2,0.20,3,24,15",
+    "cold.csv,26,,Log ran out,2880,1.5,337.5,,,,,3,3,2,0.20,3,200,0",
+  ]
+}
+
+test "logs stay out of the averages" {
+  var lab = mixed_lab()
+  before = tallies(of(lab))
+  open_logs(edit lab)
+  expect of(lab).size == 5 and tallies(of(lab)) == before
+}
+
 test "a tally averages the size of the errors that there are" {
   blank = Report {
-    job: 0,
+    place: 0,
     fridge: "",
     outcome: :finished,
     minutes: 0,

@@ -21,7 +21,7 @@ fn download() {
 pub view Results() {
   live rows = reports.of(session.current)
   live columns = [
-    data_table.column("job", "Place in line", hidden: true),
+    data_table.column("place", "Place in line", hidden: true),
     data_table.column("fridge", "Fridge"),
     data_table.column("outcome", "Outcome"),
     data_table.column("minutes", "Took"),
@@ -31,7 +31,7 @@ pub view Results() {
     data_table.column("error", "Error"),
     data_table.column("early_error", "Error at {words.duration(early_stop)}"),
   ]
-  live table = data_table.table(@rows, row => "{row.job}", @columns, default_sort: "-job")
+  live table = data_table.table(@rows, row => "{row.place}", @columns, default_sort: "-place")
 
   <section class="panel results">
     <header>
@@ -52,12 +52,12 @@ pub view Results() {
 
 view Cell(row: Report, field: Str) {
   match field {
-    "fridge" => <button class="link" on.click={review(row.job)}>{row.fridge}</button>
+    "fridge" => <button class="link" on.click={review(row.place)}>{row.fridge}</button>
     "outcome" => <span class="status {row.outcome.tone}">{row.outcome.label}</span>
     "minutes" => "{words.duration(row.minutes)}"
     "tolerance" => "{words.tenths(row.tolerance)}%"
     "kwh" => "{one_place(row.kwh, "")}"
-    "true_kwh" => "{row.true_kwh.to_fixed(1)}"
+    "true_kwh" => "{one_place(row.true_kwh, "")}"
     "error" => if row.error is some(error) { <ErrorBadge percent={error}/> } else { "–" }
     else => if row.early_error is some(error) { "{words.signed(error, 1)}%" } else { "–" }
   }

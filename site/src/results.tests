@@ -146,5 +146,7 @@ test "the spreadsheet has each result with its intervals" {
     "2",
     "0.20",
     "3",
+    "36",
+    "0",
   ]
 }
