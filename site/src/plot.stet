@@ -43,44 +43,77 @@ pub fn span_for(trial: Trial, zoom: Zoom) -> Span {
 
 fn Span.part_of(self, readings: [Reading]) -> [Reading] { readings[@from..min(@to, readings.size)] }
 
+// The parts of the span that have a reading in every minute.
+fn Span.unbroken_runs(self, readings: [Reading]) -> List<Span> {
+  // Just the minutes that have a reading are drawn.
+  claim every minute in 0..readings.size {
+    (any run in result { run.from <= minute < run.to })
+      == (@from <= minute < @to and not readings[minute].is_missing)
+  }
+
+  var runs = List<Span>()
+  for minute in @from..min(@to, readings.size) {
+    if readings[minute].is_missing { continue }
+    if runs.last()?.to == minute {
+      runs[runs.size - 1].to += 1
+    } else {
+      runs.push(Span { from: minute, to: minute + 1 })
+    }
+  }
+
+  runs
+}
+
 // The height of the power lane, in watts, which leaves room for labels above the peak.
 pub fn power_ceiling(readings: [Reading], span: Span) -> F64 {
   peak = span.part_of(readings).max_by(reading => reading.power)?.power else 0
   F64(max(1, (peak * 5 / 4).ceil_div(250)) * 25)
 }
 
+// The watts to mark in a power lane of this height. A log's can be ten times a simulated fridge's.
+pub fn power_marks(ceiling: F64) -> List<Int> {
+  step = [100, 200, 500, 1000].first_where(watts => ceiling <= F64(watts * 5)) else 2000
+  marks = if ceiling < 250.0 { [0, 50, 100, 200].list() } else { List.filled_by(5, i => i * step) }
+  marks.filter(watts => F64(watts) < ceiling)
+}
+
 // The area under the power trace, either for the heater's minutes or for all of the others. Changes
-// of under 2 W are too small to see, and leaving them out keeps a week's path short.
+// of under 2 W are too small to see, and leaving them out keeps a week's path short. It
+// breaks off at each missing minute.
 pub fn power_area(readings: [Reading], span: Span, is_heater: Bool) -> Text {
-  end = min(span.to, readings.size)
-  var path = "M{span.from} 0", drawn = 0
-  for minute in span.from..end {
-    reading = readings[minute]
-    watts = if (reading.load() == :heater) == is_heater { (reading.power + 5) / 10 } else { 0 }
-    if (watts - drawn).abs() < 2 { continue }
-    path.add("H{minute}V{-watts}")
-    drawn = watts
+  var path = ""
+  for run in span.unbroken_runs(readings) {
+    path.add("M{run.from} 0")
+    var drawn = 0
+    for minute in run.from..run.to {
+      reading = readings[minute]
+      watts = if (reading.load() == :heater) == is_heater { (reading.power + 5) / 10 } else { 0 }
+      if (watts - drawn).abs() < 2 { continue }
+      path.add("H{minute}V{-watts}")
+      drawn = watts
+    }
+
+    path.add("H{run.to}V0Z")
   }
 
-  path + "H{end}V0Z"
+  path
 }
 
 // The whole degrees between which the cabinet stays.
 pub fn degree_range(readings: [Reading], span: Span) -> (Int, Int) {
-  shown = span.part_of(readings)
-  low = (shown.min_by(reading => reading.cabinet)?.cabinet else 0).floor_div(100)
-  high = (shown.max_by(reading => reading.cabinet)?.cabinet else 2500).floor_div(100) + 1
-  (low, high)
+  shown = span.part_of(readings).filter_map(it => if it.is_missing { none } else { it.cabinet })
+  ((shown.min() else 0).floor_div(100), (shown.max() else 2500).floor_div(100) + 1)
 }
 
-// The points of a polyline, in hundredths of a degree.
-pub fn cabinet_line(readings: [Reading], span: Span) -> Text {
-  var points = ""
-  for minute in span.from..min(span.to, readings.size) by span.minutes() / 720 + 1 {
-    points.add("{minute},{-readings[minute].cabinet} ")
-  }
-
-  points
+// The points of a polyline for each run of readings, in hundredths of a degree. A run that has just
+// one point has it twice, which draws a dot.
+pub fn cabinet_lines(readings: [Reading], span: Span) -> List<Text> {
+  step = span.minutes() / 720 + 1
+  span.unbroken_runs(readings).map(run => {
+    var points = ""
+    for minute in run.from..run.to by step { points.add("{minute},{-readings[minute].cabinet} ") }
+    if run.minutes() > step { points } else { points.repeat(2) }
+  })
 }
 
 pub data Episode { disturbance: Disturbance, from: Int, to: Int }

@@ -21,7 +21,22 @@ test "the hours on the axis are round, and inside the span" {
 test "the temperature's range and line cover only the span" {
   readings = [2500, 410, -20, 399, 900].map(cabinet => Reading { power: 20, cabinet })
   expect degree_range(readings, Span { from: 1, to: 4 }) == (-1, 5)
-  expect cabinet_line(readings, Span { from: 1, to: 4 }) == "1,-410 2,20 3,-399 "
+  expect cabinet_lines(readings, Span { from: 1, to: 4 }) == ["1,-410 2,20 3,-399 "]
+}
+
+test "the traces break at missing minutes, which have no temperature" {
+  (readings, span) = (trace("?C.??C?"), Span { from: 0, to: 60 })
+  expect power_area(readings, span, false) == "M1 0H1V-100H2V-2H3V0ZM5 0H5V-100H6V0Z"
+  expect cabinet_lines(readings, span) == ["1,-400 2,-400 ", "5,-400 5,-400 "]
+  expect degree_range(readings, span) == (4, 5)
+  expect episodes(readings).map(it => (it.disturbance.name, it.from, it.to))
+    == [("no_data", 0, 1), ("no_data", 3, 5), ("no_data", 6, 7)]
+}
+
+test "the power lane's marks spread out as it gets higher" {
+  expect power_marks(100.0) == [0, 50] and power_marks(225.0) == [0, 50, 100, 200]
+  expect power_marks(250.0) == [0, 100, 200] and power_marks(450.0) == [0, 100, 200, 300, 400]
+  expect power_marks(750.0) == [0, 200, 400, 600] and power_marks(6250.0) == [0, 2000, 4000, 6000]
 }
 
 test "each disturbance is an episode of its own" {

@@ -59,11 +59,13 @@ input {
 .power_cut { --fill: var(--foreground) }
 .warm_room { --fill: repeating-linear-gradient(135deg, var(--upset) 0 3px, transparent 3px 5px) }
 .cold_room { --fill: repeating-linear-gradient(45deg, var(--cabinet) 0 3px, transparent 3px 5px) }
+.no_data { --fill: var(--muted-foreground) }
 
 /* The indent gives way if the label would run off the chart. */
 .upset { display: flex; height: 19px; margin-top: 3px; color: var(--upset) }
 .upset.power_cut { color: var(--foreground) }
 .upset.cold_room { color: var(--cabinet) }
+.upset.no_data { color: var(--muted-foreground) }
 .upset b { flex: none; white-space: nowrap }
 .upset .bands { top: auto; height: 5px; box-shadow: inset 0 -1px var(--border) }
 
@@ -81,7 +83,13 @@ input {
 .recovering { --swatch: color-mix(in srgb, var(--unsure) 40%, var(--card)) }
 .disturbed { --swatch: var(--upset) }
 
-.cabinet polyline { fill: none; stroke: var(--cabinet); stroke-width: 1.5; stroke-linejoin: round }
+.cabinet polyline {
+  fill: none;
+  stroke: var(--cabinet);
+  stroke-width: 1.5;
+  stroke-linecap: round;
+  stroke-linejoin: round;
+}
 
 .legend {
   display: flex;

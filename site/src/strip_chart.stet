@@ -73,7 +73,7 @@ view PowerLane(job: Job, episodes: [Episode], span: Span) {
   top = plot.power_ceiling(readings, span)
 
   <div class="lane power">
-    for watts in [0, 50, 100, 200, 300, 400] if F64(watts) < top and (watts != 50 or top < 250.0) {
+    for watts in plot.power_marks(top) {
       <Rule percent_up={F64(watts) * 100.0 / top} label="{watts} W"/>
     }
     <svg
@@ -177,7 +177,9 @@ view CabinetLane(trial: Trial, span: Span) {
       role="img"
       aria-label="The cabinet's temperature"
     >
-      <polyline points={plot.cabinet_line(trial.readings, span)}/>
+      for index, points in plot.cabinet_lines(trial.readings, span) key index {
+        <polyline points={points}/>
+      }
     </svg>
   </div>
 }
