@@ -1,7 +1,7 @@
 import widgets/dialog
 import widgets/shortcuts
 import widgets/tooltips
-import ./bench { Bench }
+import ./bench { JobBench }
 import ./chambers { Chambers }
 import ./commands
 import ./criteria_dialog { CriteriaDialog }
@@ -25,7 +25,7 @@ view Page() {
     <TopBar/>
     if session.current.is_done() { <AllDone/> }
     <Chambers/>
-    <Bench job={session.current.jobs[session.selected]} key={session.selected}/>
+    <JobBench job={session.current.jobs[session.selected]} key={session.selected}/>
     <WaitingLine/>
     <Results/>
     match session.open_dialog {

@@ -1,42 +1,74 @@
 // The test that the engineer is looking at, whether it's running or over.
 import browser
 import icons { Icon }
+import ./baseline { Baseline }
 import ./controls { Controls }
 import ./intervals { Intervals }
 import ./job { Job }
-import ./log_file
+import ./log_file { RoomSetting }
 import ./plot { Zoom }
 import ./strip_chart { StripChart }
+import ./trial { Trial }
 import ./verdict { Verdict }
+import ./words
 
-pub view Bench(job: Job) {
-  <main class="bench" id="bench" tabindex="-1">
-    <Trace job={job}/>
-    <Verdict job={job}/>
+pub view JobBench(job: Job) {
+  live room = job.rig.setup.room.setting()
+  live thermostat = job.rig.setup.thermostat.degrees.to_fixed(0)
+
+  <Bench>
+    <Trace
+      title={job.title()}
+      setup="Chamber {job.chamber + 1} · room {@room} °C · thermostat {@thermostat} °C"
+      room={@room}
+      trial={job.trial}
+      baseline={job.baseline()}
+    >
+      <Controls job={job}/>
+    </Trace>
+    <Verdict trial={job.trial} baseline={job.baseline()} ending={job_ending(job)}/>
     <Intervals trial={job.trial}/>
-  </main>
+  </Bench>
 }
 
-view Trace(job: Job) {
+fn job_ending(job: Job) -> Text {
+  length = words.duration(job.trial.minutes())
+  match job.trial.state {
+    :finished => "Declared finished after {length}, with every check met."
+    :timed_out => "Taken out after a week, without meeting every check."
+    else => "You ended this test after {length}, before it had met every check."
+  }
+}
+
+view Bench(children: view()) {
+  <main class="bench" id="bench" tabindex="-1">children()</main>
+}
+
+// Its children go above the chart, beside the download.
+view Trace(
+  title: Str,
+  setup: Str,
+  room: RoomSetting,
+  trial: Trial,
+  baseline: Baseline,
+  children: view(),
+) {
   var chosen = Zoom.whole
-  live has_blocks = job.trial.assessment.steady is not none
+  live has_blocks = trial.assessment.steady is not none
   live zoom = if @chosen == :blocks and not @has_blocks { Zoom.whole } else { @chosen }
-  live setup = job.rig.setup
 
   fn download() {
-    text = log_file.write(job.trial.readings, @setup.room.setting())
-    Files.download(File([text], "{job.title()} readings.csv"))
+    name = "{title.strip_suffix(".csv") else title} readings.csv"
+    Files.download(File([log_file.write(trial.readings, room)], name))
   }
 
   <section class="panel trace">
     <header>
-      <h2>{job.title()}</h2>
-      <span class="setup muted">
-        "Chamber {job.chamber + 1} · room {@setup.room.degrees.to_fixed(0)} °C · "
-        "thermostat {@setup.thermostat.degrees.to_fixed(0)} °C"
-      </span>
-      <span class="defrost-interval muted">
-        "defrost interval {job.trial.defrost_hours.to_fixed(0)} h"
+      <h2>{title}</h2>
+      <span class="muted">
+        <span class="setup">{setup}</span>
+        " · "
+        <span class="defrost-interval">"defrost interval {trial.defrost_hours.to_fixed(0)} h"</span>
       </span>
       <div class="segmented end" role="group" aria-label="Zoom">
         for choice in Zoom.all {
@@ -52,14 +84,14 @@ view Trace(job: Job) {
       </div>
     </header>
     <div class="toolbar">
-      <Controls job={job}/>
-      if job.trial.minutes() > 0 {
+      children()
+      if trial.minutes() > 0 {
         <button class="small ghost" on.click={download()}>
           <Icon name={icons.download}/>
           "Download readings"
         </button>
       }
     </div>
-    <StripChart job={job} span={plot.span_for(job.trial, @zoom)}/>
+    <StripChart title={title} trial={trial} baseline={baseline} span={plot.span_for(trial, @zoom)}/>
   </section>
 }

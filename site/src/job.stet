@@ -1,6 +1,7 @@
 // One fridge's stay in a chamber. This is where the simulator meets the console: the rig makes the
 // readings, and the trial is given nothing else.
 import ./assessment { yearly_kwh }
+import ./baseline { Baseline }
 import ./criteria { Criteria }
 import ./fridge
 import ./models { Setup, Unit }
@@ -58,13 +59,12 @@ pub fn Job.upset(edit self, upset: Upset) {
 pub fn Job.review(edit self, criteria: Criteria) { @trial.review(criteria) }
 pub fn Job.end_early(edit self) { @trial.end_early() }
 
-// How far a figure is above the truth, in percent.
-pub fn Job.error_of(self, kwh: F64) -> F64 { (kwh / @true_kwh - 1.0) * 100.0 }
+pub fn Job.baseline(self) -> Baseline { :true_use(@true_kwh) }
 
 // The error in what would have been reported after this many minutes, if the test ran that long.
 pub fn Job.error_at(self, minute: Size) -> F64? {
   if minute > @trial.minutes() { return none }
-  @error_of((try @trial.figure_at(minute)).kwh)
+  @baseline().percent_to((try @trial.figure_at(minute)).kwh)
 }
 
 pub fn Job.error(self) -> F64? { @error_at(@trial.minutes()) }

@@ -1,5 +1,6 @@
 // A test that was run elsewhere and is judged from its log, as if it had run in a chamber.
 import ./assessment { assess }
+import ./baseline { Baseline }
 import ./criteria { Criteria }
 import ./log_file { Contents, RoomSetting }
 import ./trial { Trial }
@@ -43,4 +44,8 @@ pub fn Logged.new(
   trial.run_out()
   unused_minutes = contents.last_minute - (trial.minutes() - 1)
   Logged { name, conditions, trial, unused_minutes }
+}
+
+pub fn Logged.baseline(self) -> Baseline {
+  :last_figure(@trial.figure()?.kwh else panic("a log has a complete row"))
 }

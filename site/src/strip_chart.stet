@@ -1,8 +1,9 @@
 // A test's trace, with what the console made of it drawn on top. Its lanes share one time axis.
 // Shapes are stretched SVG and words are HTML, so that the words keep their size on any screen.
+import ./baseline { Baseline }
 import ./cycles { Cycle }
 import ./hindsight
-import ./job { Job, early_stop }
+import ./job { early_stop }
 import ./plot { Episode, Span }
 import ./reading { Disturbance }
 import ./rule { Rule }
@@ -10,10 +11,10 @@ import ./stage
 import ./trial { Trial }
 import ./words
 
-pub view StripChart(job: Job, span: Span) {
+pub view StripChart(title: Str, trial: Trial, baseline: Baseline, span: Span) {
   var asked_minute = early_stop
-  live stop = @asked_minute.clamp(span.from, min(span.to, job.trial.minutes()))
-  live episodes = plot.episodes(job.trial.readings)
+  live stop = @asked_minute.clamp(span.from, min(span.to, trial.minutes()))
+  live episodes = plot.episodes(trial.readings)
 
   fn point(event: PointerEvent) {
     offset = (event.x / event.width * F64(span.minutes())).round()
@@ -25,11 +26,11 @@ pub view StripChart(job: Job, span: Span) {
     <div class="lanes" on.pointerdown={point(event)} on.pointermove={point(event)}>
       <div class="upper">
         <UpsetLanes episodes={@episodes} span={span}/>
-        <PowerLane job={job} episodes={@episodes} span={span}/>
+        <PowerLane title={title} trial={trial} episodes={@episodes} span={span}/>
       </div>
-      <CycleLane trial={job.trial} span={span}/>
-      <CabinetLane trial={job.trial} span={span}/>
-      <hindsight.ErrorLane job={job} span={span} stop={@stop}/>
+      <CycleLane trial={trial} span={span}/>
+      <CabinetLane trial={trial} span={span}/>
+      <hindsight.ErrorLane trial={trial} baseline={baseline} span={span} stop={@stop}/>
       <div class="cursor" style.left="{span.percent_at(@stop)}%"></div>
     </div>
     <input
@@ -47,7 +48,7 @@ pub view StripChart(job: Job, span: Span) {
       }
     </div>
   </div>
-  <hindsight.Readout job={job} stop={@stop}/>
+  <hindsight.Readout trial={trial} baseline={baseline} stop={@stop}/>
 }
 
 // Each kind of upset has a lane to itself, so that no label can meet another, or another's band.
@@ -68,8 +69,8 @@ view UpsetLanes(episodes: [Episode], span: Span) {
   }
 }
 
-view PowerLane(job: Job, episodes: [Episode], span: Span) {
-  readings = job.trial.readings
+view PowerLane(title: Str, trial: Trial, episodes: [Episode], span: Span) {
+  readings = trial.readings
   top = plot.power_ceiling(readings, span)
 
   <div class="lane power">
@@ -80,13 +81,13 @@ view PowerLane(job: Job, episodes: [Episode], span: Span) {
       viewBox="{span.from} {-top} {span.minutes()} {top}"
       preserveAspectRatio="none"
       role="img"
-      aria-label="The power drawn by {job.title()}"
+      aria-label="The power drawn by {title}"
     >
       <path class="compressor-area" d={plot.power_area(readings, span, false)}/>
       <path class="heater-area" d={plot.power_area(readings, span, true)}/>
     </svg>
     <div class="bands">
-      <Findings trial={job.trial} span={span} top={top}/>
+      <Findings trial={trial} span={span} top={top}/>
       for episode in episodes key episode.from {
         <Band
           span={span}

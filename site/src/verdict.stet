@@ -1,14 +1,15 @@
 // What the console says about a test: its checks, its figure, and how wrong that figure is.
 import icons { Icon }
+import ./baseline { Baseline }
 import ./checklist
-import ./job { Job }
 import ./session
 import ./stage
-import ./trial { Figure, State }
+import ./trial { Figure, State, Trial }
 import ./words
 
-pub view Verdict(job: Job) {
-  live progress = stage.of(job.trial)
+// The `ending` says how a test that's over came to be.
+pub view Verdict(trial: Trial, baseline: Baseline, ending: Str) {
+  live progress = stage.of(trial)
 
   <section class="panel verdict" tabindex="-1">
     <header>
@@ -16,7 +17,7 @@ pub view Verdict(job: Job) {
       <span class="badge end {@progress.tone}" role="status">{@progress.label}</span>
     </header>
     <ul class="checks">
-      for check in checklist.of(job.trial) {
+      for check in checklist.of(trial) {
         <li class.met={check.is_met}>
           <Icon name={if check.is_met { icons.circle_check } else { icons.circle_dashed }}/>
           <b>{check.title}</b>
@@ -27,30 +28,21 @@ pub view Verdict(job: Job) {
         </li>
       }
     </ul>
-    if job.trial.figure() is some(figure) {
-      <Sum job={job} figure={figure}/>
+    if trial.figure() is some(figure) {
+      <Sum trial={trial} baseline={baseline} figure={figure}/>
     } else {
       <p class="muted">"There are no readings to report."</p>
     }
     <footer>
-      if job.trial.is_running() {
+      if trial.is_running() {
         <button on.click={session.end_early()}>
           <Icon name={icons.circle_stop}/>"End the test now"
         </button>
       } else {
-        <p class="ending alert {@progress.tone}">{ending(job)}</p>
+        <p class="ending alert {@progress.tone}">{ending}</p>
       }
     </footer>
   </section>
-}
-
-fn ending(job: Job) -> Text {
-  length = words.duration(job.trial.minutes())
-  match job.trial.state {
-    :finished => "Declared finished after {length}, with every check met."
-    :timed_out => "Taken out after a week, without meeting every check."
-    else => "You ended this test after {length}, before it had met every check."
-  }
 }
 
 table total_name(state: State) -> Str {
@@ -59,14 +51,12 @@ table total_name(state: State) -> Str {
   :ended_early or :timed_out or :ran_out => "Reported, unfinished"
 }
 
-view Sum(job: Job, figure: Figure) {
-  error = job.error_of(figure.kwh)
-
+view Sum(trial: Trial, baseline: Baseline, figure: Figure) {
   <h3>"Energy use " <span class="muted">"in kWh a year"</span></h3>
   <dl class="sum">
-    if job.trial.estimate() is some(estimate) {
+    if trial.estimate() is some(estimate) {
       <dt>
-        if job.trial.is_steady() { "Steady use" } else { "Unsettled use" }
+        if trial.is_steady() { "Steady use" } else { "Unsettled use" }
         <small>"{estimate.steady_watts.to_fixed(2)} W all year"</small>
       </dt>
       <dd>{estimate.steady_kwh().to_fixed(1)}</dd>
@@ -84,12 +74,14 @@ view Sum(job: Job, figure: Figure) {
       <dt>"Meter average" <small>"pull-down and all"</small></dt>
       <dd>{figure.kwh.to_fixed(1)}</dd>
     }
-    <dt class="total">{total_name(job.trial.state)}</dt>
+    <dt class="total">{total_name(trial.state)}</dt>
     <dd class="total">{figure.kwh.to_fixed(1)}</dd>
-    <dt>"True use" <small>"known only to the simulator"</small></dt>
-    <dd>{job.true_kwh.to_fixed(1)}</dd>
-    <dt>"Error"</dt>
-    <dd><ErrorBadge percent={error}/></dd>
+    if baseline is :true_use(kwh) and baseline.percent_to(figure.kwh) is some(error) {
+      <dt>"True use" <small>"known only to the simulator"</small></dt>
+      <dd>{kwh.to_fixed(1)}</dd>
+      <dt>"Error"</dt>
+      <dd><ErrorBadge percent={error}/></dd>
+    }
   </dl>
 }
 
