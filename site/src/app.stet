@@ -1,11 +1,12 @@
 import widgets/dialog
 import widgets/shortcuts
 import widgets/tooltips
-import ./bench { JobBench }
+import ./bench { JobBench, LogBench }
 import ./chambers { Chambers }
 import ./commands
 import ./criteria_dialog { CriteriaDialog }
 import ./help_dialog { HelpDialog }
+import ./log_dialog { LogDialog }
 import ./results { Results }
 import ./session
 import ./setup_dialog { SetupDialog }
@@ -25,13 +26,19 @@ view Page() {
     <TopBar/>
     if session.current.is_done() { <AllDone/> }
     <Chambers/>
-    <JobBench job={session.current.jobs[session.selected]} key={session.selected}/>
+    match session.selected {
+      :job(index) => <JobBench job={session.current.jobs[index]} key={index}/>
+      :log(index) => <LogBench log={session.current.logs[index]} key={index}/>
+    }
     <WaitingLine/>
     <Results/>
     match session.open_dialog {
-      some(:setup) => <SetupDialog job={session.current.jobs[session.selected]}/>
+      some(:setup) => if session.selected is :job(index) {
+        <SetupDialog job={session.current.jobs[index]}/>
+      }
       some(:criteria) => <CriteriaDialog/>
       some(:help) => <HelpDialog/>
+      some(:log) => <LogDialog/>
       none => {}
     }
     <dialog.ConfirmDialog/>

@@ -6,6 +6,7 @@ import ./controls { Controls }
 import ./intervals { Intervals }
 import ./job { Job }
 import ./log_file { RoomSetting }
+import ./logged { Logged }
 import ./plot { Zoom }
 import ./strip_chart { StripChart }
 import ./trial { Trial }
@@ -34,10 +35,46 @@ pub view JobBench(job: Job) {
 fn job_ending(job: Job) -> Text {
   length = words.duration(job.trial.minutes())
   match job.trial.state {
-    :finished => "Declared finished after {length}, with every check met."
+    :finished => finished_after(length)
     :timed_out => "Taken out after a week, without meeting every check."
     else => "You ended this test after {length}, before it had met every check."
   }
+}
+
+pub view LogBench(log: Logged) {
+  <Bench>
+    <Trace
+      title={log.name}
+      setup="Log · room {log.conditions.room} °C"
+      room={log.conditions.room}
+      trial={log.trial}
+      baseline={log.baseline()}
+    >
+      <span class="missing muted">
+        "{log.trial.missing_minutes().with_noun("minute is", "minutes are")} missing from this test."
+      </span>
+    </Trace>
+    <Verdict trial={log.trial} baseline={log.baseline()} ending={log_ending(log)}/>
+    <Intervals trial={log.trial}/>
+  </Bench>
+}
+
+fn log_ending(log: Logged) -> Text {
+  length = words.duration(log.trial.minutes())
+  rest = words.duration(log.unused_minutes)
+  match log.trial.state {
+    :finished if log.unused_minutes == 0 => "{finished_after(length)} All of the log was needed."
+    :finished => "{finished_after(length)} The last {rest} of the log wasn’t needed."
+    :timed_out => "Timed out after {length}, which is a week, without meeting every check."
+    else => "The log ran out after {length}, before it had met every check."
+  }
+}
+
+fn finished_after(length: Str) -> Text { "Declared finished after {length}, with every check met." }
+
+pub fn bring_into_view() {
+  Window.scroll_to("bench")
+  Window.focus("bench")
 }
 
 view Bench(children: view()) {

@@ -14,8 +14,8 @@ pub view Chambers() {
       index = chamber.job else continue
       <button
         class="chamber plain"
-        aria-pressed={session.selected == index}
-        on.click={session.select(index)}
+        aria-pressed={session.selected == :job(index)}
+        on.click={session.select(:job(index))}
       >
         <Chamber job={session.current.jobs[index]}/>
       </button>

@@ -26,6 +26,10 @@ pub fn run(command: Action) {
 }
 
 fn select_next_chamber() {
-  next = (session.current.jobs[session.selected].chamber + 1) % chamber_count
-  if session.current.chambers[next].job is some(job) { session.select(job) }
+  next = match session.selected {
+    :job(index) => (session.current.jobs[index].chamber + 1) % chamber_count
+    :log(_) => 0
+  }
+
+  if session.current.chambers[next].job is some(job) { session.select(:job(job)) }
 }

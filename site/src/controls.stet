@@ -50,9 +50,9 @@ view WhatsNext(chamber: Size) {
   index = session.current.chambers[chamber].job else return
   occupant = session.current.jobs[index]
 
-  if index != session.selected {
+  if session.selected != :job(index) {
     <span class="muted">"This test is over, and chamber {chamber + 1} has moved on."</span>
-    <button class="small" on.click={session.select(index)}>
+    <button class="small" on.click={session.select(:job(index))}>
       "Go to {occupant.title()}"
       <Icon name={icons.arrow_right}/>
     </button>

@@ -64,6 +64,26 @@ pub fn download_readings(tab: BrowserTab) -> Text {
   (tab.downloads().last() else panic("nothing was downloaded")).text()
 }
 
+// Chooses this file in the dialog, which has to be open, and asks for it to be judged.
+pub fn submit_log(tab: BrowserTab, text: Str, name: Str = "log.csv") {
+  tab.add_file(name, "text/csv", text.bytes)
+  tab.drop_files(css(".drop-zone"), [name])
+  tab.click("Judge the log")
+}
+
+pub fn open_log(
+  tab: BrowserTab,
+  text: Str,
+  room: Int = 25,
+  hours: Int = 24,
+  name: Str = "log.csv",
+) {
+  tab.click("Open a log")
+  tab.type("Room setting, in whole °C from 0 to 50", "{room}")
+  tab.type("Defrost interval, in whole hours from 1 to 200", "{hours}")
+  submit_log(tab, text, name: name)
+}
+
 // One attribute of each element that the selector matches, in order. They have to be siblings.
 pub fn attributes(tab: BrowserTab, selector: Str, name: Str) -> List<Text> {
   List.filled_by(tab.count(css(selector)), index => {

@@ -2,16 +2,18 @@
 import browser
 import icons { Icon }
 import extra/data_table
+import ./bench
 import ./job { early_stop }
 import ./reports { Report, Tallies }
 import ./session
 import ./verdict { ErrorBadge }
 import ./words
 
-fn review(job: Size) {
-  session.select(job)
-  Window.scroll_to("bench")
-  Window.focus("bench")
+fn review(row: Report) {
+  session.select(
+    if row.is_log { :log(row.place - session.current.units.size) } else { :job(row.place) }
+  )
+  bench.bring_into_view()
 }
 
 fn download() {
@@ -52,7 +54,10 @@ pub view Results() {
 
 view Cell(row: Report, field: Str) {
   match field {
-    "fridge" => <button class="link" on.click={review(row.place)}>{row.fridge}</button>
+    "fridge" => {
+      <button class="link" class.file-name={row.is_log} on.click={review(row)}>{row.fridge}</button>
+      if row.is_log { " " <span class="badge">"Log"</span> }
+    }
     "outcome" => <span class="status {row.outcome.tone}">{row.outcome.label}</span>
     "minutes" => "{words.duration(row.minutes)}"
     "tolerance" => "{words.tenths(row.tolerance)}%"

@@ -2,6 +2,8 @@
 import router
 import ./criteria { Criteria }
 import ./lab { Lab }
+import ./log_file { Contents }
+import ./logged { Conditions }
 import ./models { Setup }
 import ./rig { Upset }
 
@@ -22,8 +24,11 @@ pub fn opening_lab() -> Lab {
   opened
 }
 
+// A position in the lab's jobs, or in its logs.
+pub type Pick = job(Size) | log(Size)
+
 pub var current = opening_lab()
-pub var selected: Size = longest_running(@current)
+pub var selected = Pick.job(longest_running(@current))
 pub var speed = Speed.usual
 pub var is_playing = true
 
@@ -31,7 +36,7 @@ pub var is_playing = true
 var has_changes = false
 
 // The clock waits while one of these is open, so that a test can't end behind it.
-pub type Dialog = setup | criteria | help
+pub type Dialog = setup | criteria | help | log
 pub var open_dialog: Dialog? = none
 
 fn longest_running(opened: Lab) -> Size {
@@ -63,22 +68,25 @@ task guard_changes {
 pub fn play_or_pause() { @is_playing = not @is_playing }
 pub fn set_speed(chosen: Speed) { @speed = chosen }
 pub fn skip_an_hour() { @current.advance(60) }
-pub fn select(job: Size) { @selected = job }
+pub fn select(pick: Pick) { @selected = pick }
 pub fn open(dialog: Dialog) { @open_dialog = dialog }
 pub fn close_dialog() { @open_dialog = none }
 
 pub fn upset(chosen: Upset) {
-  @current.upset(@selected, chosen)
+  :job(job) = @selected else return
+  @current.upset(job, chosen)
   @has_changes = true
 }
 
 pub fn end_early() {
-  @current.end_early(@selected)
+  :job(job) = @selected else return
+  @current.end_early(job)
   @has_changes = true
 }
 
 pub fn restart(setup: Setup) {
-  @current.restart(@selected, setup)
+  :job(job) = @selected else return
+  @current.restart(job, setup)
   @has_changes = true
   close_dialog()
 }
@@ -89,10 +97,17 @@ pub fn set_criteria(criteria: Criteria) {
   close_dialog()
 }
 
+pub fn open_log(name: Str, contents: Contents, conditions: Conditions) {
+  @current.open_log(name, contents, conditions)
+  @has_changes = true
+  @selected = :log(@current.logs.size - 1)
+  close_dialog()
+}
+
 // The first minute loads the chambers, so that there's a test to select.
 pub fn start_new_line() {
   @current = @current.for_new_line(Random.below(1_000_000))
   @current.advance(1)
   @has_changes = true
-  @selected = 0
+  @selected = :job(0)
 }

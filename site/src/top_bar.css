@@ -18,6 +18,6 @@ hgroup p { margin: 0; color: var(--muted-foreground); font-size: 13px }
 @media (max-width: 620px) {
   .row { --gap: 6px; width: 100% }
   .lab-time { flex: 1; min-width: 0; font-size: 13px; line-height: 1.2 }
-  .segmented { order: 1; width: 100% }
+  .segmented, .open-log { order: 1; width: 100% }
   .segmented button { flex: 1 }
 }

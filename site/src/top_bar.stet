@@ -15,6 +15,9 @@ pub view TopBar() {
       <button on.click={session.open(:criteria)}>
         <Icon name={icons.sliders_horizontal}/>"Criteria"
       </button>
+      <button class="open-log" on.click={session.open(:log)}>
+        <Icon name={icons.folder_open}/>"Open a log"
+      </button>
       <button
         class="icon"
         aria-label="How it works"

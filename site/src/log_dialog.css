@@ -1,0 +1,11 @@
+p { margin: 0 }
+.chooser {
+  display: flex;
+  flex-wrap: wrap;
+  align-items: center;
+  gap: 8px 12px;
+  padding: 12px;
+  border: 1px dashed var(--input);
+  border-radius: 8px;
+}
+.file-name, .refusal { min-width: 0; overflow-wrap: anywhere }

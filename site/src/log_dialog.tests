@@ -1,0 +1,106 @@
+import test_tabs { BrowserTab, css, wait }
+import ./logs { file_of, plain_log, plain_log_with, plain_rows }
+import ./pages { open_log, paused_page, submit_log, text_of }
+
+with test_tabs
+
+const room_field = "Room setting, in whole °C from 0 to 50"
+const hours_field = "Defrost interval, in whole hours from 1 to 200"
+
+fn expect_case_one(tab: BrowserTab) {
+  expect tab.count(css("dialog[open]")) == 0 and text_of(tab, "dd.total") == "333.9"
+  expect text_of(tab, ".ending").starts_with("Declared finished after 20 h 11 min")
+}
+
+test "the dialog gives the thresholds, and starts from the last log's room and interval" {
+  tab = paused_page()
+  tab.click("Open a log")
+  expect (tab.value(room_field), tab.value(hours_field)) == ("25", "24")
+  expect text_of(tab, ".limits")
+    == "The thresholds stay at 25 W for the compressor and 200 W for the defrost heater. "
+      + "Nothing is known of the time before minute 0."
+  tab.click("Judge the log")
+  expect text_of(tab, ".refusal") == "Choose a file first."
+  tab.click("Cancel")
+
+  (room, hours) = each((0, 1), (50, 200))
+  open_log(tab, plain_log(), room: room, hours: hours)
+  tab.click("Open a log")
+  expect (tab.value(room_field), tab.value(hours_field)) == ("{room}", "{hours}")
+}
+
+test "the room and the interval have to be whole numbers in range" {
+  (field, entry) = each(
+    (room_field, "-1"),
+    (room_field, "51"),
+    (room_field, "25.5"),
+    (room_field, ""),
+    (hours_field, "0"),
+    (hours_field, "201"),
+    (hours_field, "1.5"),
+  )
+
+  tab = paused_page()
+  tab.click("Open a log")
+  tab.type(field, entry)
+  submit_log(tab, plain_log())
+  expect tab.is_visible("Judge the log") and tab.count(css(".results tbody tr")) == 2
+}
+
+test "a log opens as a spreadsheet might save it" {
+  lines = plain_log().lines().map(line => {
+    note = if line.starts_with("Minute") { "Notes" } else { "shut, cold, quiet" }
+    (line.split(',').list().reversed() + [note]).map(cell => "\"{cell}\"").join(",")
+  })
+
+  tab = paused_page()
+  open_log(tab, "\u{feff}{lines.join("\r\n")}\r\n\r\n")
+  expect_case_one(tab)
+}
+
+test "the button chooses a file, whose notes needn't be UTF-8" {
+  tab = paused_page()
+  tab.click("Open a log")
+  tab.add_file("old.csv", "text/csv", concat([plain_log().trim(), ",25 ", [0xb0], "C"]))
+  tab.type(css("input[type=file]"), "old.csv")
+  expect text_of(tab, ".file-name") == "old.csv"
+  tab.click("Judge the log")
+  expect_case_one(tab)
+  expect tab.is_focused(css("#bench"))
+}
+
+test "a bad file is refused with its reason and changes nothing, and then a good one opens" {
+  tab = paused_page()
+  before = (text_of(tab, ".results"), text_of(tab, ".bench"))
+  tab.click("Open a log")
+  power = "Line 5: Power (W) has to be a number from 0 to 5000, and not"
+  for (text, reason) in [
+    (plain_log().replace(",Door", "").replace(",0\n", "\n"), "Line 1: There’s no “Door” column."),
+    (plain_log_with(7, "6,2,4,25,0"), "Line 9: Minute 6 isn’t above the one before, which is 6."),
+    (plain_log_with(3, "3,-1,4,25,0"), "{power} “-1”."),
+    (plain_log_with(3, "3,5000.1,4,25,0"), "{power} “5000.1”."),
+    (plain_log_with(3, "3,n/a,4,25,0"), "{power} “n/a”."),
+    (plain_log_with(2879, "2879,2,4,25,2"), "Line 2881: Door has to be 0 or 1, and not “2”."),
+    ("", "The file is empty."),
+    (file_of([]), "The file has no complete row in its first week."),
+    (file_of(["10080,2,4,25,0"]), "The file has no complete row in its first week."),
+  ] {
+    submit_log(tab, text)
+    expect text_of(tab, ".refusal") == reason
+    expect (text_of(tab, ".results"), text_of(tab, ".bench")) == before
+  }
+
+  submit_log(tab, plain_log())
+  expect_case_one(tab)
+}
+
+test "the clock waits for the dialog, and a reload asks first once a log is open" {
+  tab = paused_page()
+  tab.click("Run")
+  tab.click("Open a log")
+  wait(3s)
+  expect text_of(tab, ".lab-time") == "Day 3, 09:00"
+  submit_log(tab, plain_log())
+  tab.reload()
+  expect tab.browser_messages() == ["Leave site?"]
+}
