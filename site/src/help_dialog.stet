@@ -22,8 +22,8 @@ pub view HelpDialog() {
         "From {compressor_threshold / 10} W the meter is seeing the compressor, and from "
         "{heater_threshold / 10} W the defrost heater. A cycle runs from one start of the "
         "compressor to the next. It’s clean if there was no defrost, open door, power cut or "
-        "warm room in it, in the minute that closes it, or in the {criteria.recovery_hours} h "
-        "before it."
+        "room that was too warm or too cold in it, in the minute that closes it, or in the "
+        "{criteria.recovery_hours} h before it."
       </li>
       <li>
         <b>"Blocks. "</b>
@@ -46,6 +46,12 @@ pub view HelpDialog() {
         <b>"The figure. "</b>
         "A year of steady use is added to a year of defrosts, at the maker’s declared interval. "
         "The true use comes from a simulated twin that runs undisturbed for days."
+      </li>
+      <li>
+        <b>"Logs. "</b>
+        "Your own meter’s log is judged in the same way, but has no true use. A missing minute is "
+        "a disturbance, and the minute after it is never a start. In the rule on frost it counts "
+        "as both an open door and no power, and the meter’s average leaves it out."
       </li>
     </ol>
     <shortcuts.Sheet commands={commands.all}/>
