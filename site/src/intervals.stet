@@ -158,5 +158,7 @@ pub view Intervals(trial: Trial) {
         }
       }
     </data_table.Table>
+    // A log can have more defrosts than fit on a page.
+    if @rows.size > data_table.Query {}.page_size { <data_table.Footer table={@table}/> }
   </section>
 }

@@ -86,6 +86,15 @@ test "a log that's longer than a week times out, and one that's just long enough
   expect text_of(tab, ".ending").ends_with("All of the log was needed.")
 }
 
+test "every interval can be reached, however many defrosts a log has" {
+  var rows = rows_without_defrosts(3600)
+  for minute in 40..3600 by 120 { rows[minute] = "{minute},250,4,25,0" }
+  tab = paused_page()
+  open_log(tab, file_of(rows))
+  tab.click(css(".intervals [aria-label='Next page']"))
+  expect times_of(tab, "Defrost 30") == "58:10 to 59:10"
+}
+
 test "a log with one late reading of no power has nothing to compare" {
   tab = paused_page()
   open_log(tab, file_of(["900,0,4,25,0"]))
