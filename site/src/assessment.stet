@@ -116,6 +116,25 @@ fn assess_cycles(readings: [Reading], criteria: Criteria) -> Assessment {
   }
 }
 
+// Takes in the last reading, which is a start of the compressor. A log can have thousands of
+// starts, and assessing it afresh at each would take minutes.
+pub fn Assessment.add_a_start(edit self, readings: [Reading], criteria: Criteria) {
+  require readings.size <= longest_trace
+  proved require is_start(readings, readings.size - 1)
+  proved require self == assess(readings[..readings.size - 1], criteria)
+  claim self == assess(readings, criteria)
+
+  if @cycles.is_empty() {
+    self = assess(readings, criteria)
+    return
+  }
+
+  cycles.add_newest(edit @cycles, readings, criteria.recovery())
+  @blocks = blocks.best_set_after(@blocks, readings, @cycles, criteria)
+  @steady = span_of(readings, @blocks)
+  defrosts.add_a_cycle(edit @defrosts, readings, @cycles, @steady, criteria)
+}
+
 fn span_of(readings: [Reading], set: [Block]) -> Stretch? {
   require set.is_empty() or set[0].stretch.from < set[set.size - 1].stretch.to <= readings.size
 

@@ -1,5 +1,5 @@
 import ./defrosts { Standing }
-import ./traces { hourly, is_near, trace }
+import ./traces { Piece, hourly, is_near, spell, trace }
 
 fn assessed(letters: Str) -> Assessment { assess(trace(letters, minutes: 30), hourly) }
 
@@ -137,4 +137,14 @@ test "a missing minute just after the heater's last counts as no power" {
 test "a gap is the reason given unless the defrost was disturbed or frosted" {
   expect standings("?.C.C.C.HRC.C") == [:spoiled]
   expect standings(each("?.C.C.HC", "?.C.C.HC.C", "?.C.HC.C.C.C.C.C")) == [:after_gap]
+}
+
+test "taking in one start at a time gives what a fresh assessment does" (pieces: List<Piece>) {
+  readings = trace("..C.C.C.{spell(pieces)}C.C.C.C", minutes: each(15, 30))
+  var found = Assessment {}
+  for minute in 0..readings.size {
+    if not is_start(readings, minute) { continue }
+    found.add_a_start(readings[..minute + 1], hourly)
+    expect found == assess(readings[..minute + 1], hourly)
+  }
 }

@@ -214,6 +214,27 @@ pub fn best_set(readings: [Reading], cycles: [Cycle], criteria: Criteria) -> Lis
   newest
 }
 
+// The same, given the best set from before the last reading closed the last cycle.
+pub fn best_set_after(
+  earlier: [Block],
+  readings: [Reading],
+  cycles: [Cycle],
+  criteria: Criteria,
+) -> List<Block> {
+  proved require are_cycles_of(readings, cycles, criteria.recovery())
+  proved require cycles.last()?.to == readings.size - 1
+  proved require earlier.is_empty() or earlier.size == criteria.block_count
+  proved require are_blocks_of(readings[..readings.size - 1], earlier, criteria)
+  proved require is_best_set(readings[..readings.size - 1], earlier, criteria)
+  claim result.is_empty() or result.size == criteria.block_count
+  claim are_blocks_of(readings, result, criteria)
+  claim result.is_empty() or result[0].stretch.from < result[result.size - 1].stretch.to
+  claim is_best_set(readings, result, criteria)
+
+  newest = set_before(readings, cycles, cycles.size, criteria) else return earlier
+  if agree(earlier, criteria) and not agree(newest, criteria) { earlier } else { newest }
+}
+
 // How far the hungriest block is above the thriftiest, in hundredths of a percent. It's rounded up,
 // so that a spread which is over the tolerance never reads as if it were on it.
 pub fn power_spread(blocks: [Block]) -> Int {

@@ -130,6 +130,19 @@ pub fn split(readings: [Reading], recovery: Size) -> List<Cycle> {
   cycles
 }
 
+// Adds the cycle that the last reading closes.
+pub fn add_newest(edit cycles: List<Cycle>, readings: [Reading], recovery: Size) {
+  require cycles.size > 0 and readings.size <= longest_trace
+  proved require is_start(readings, readings.size - 1)
+  proved require are_cycles_of(readings[..readings.size - 1], cycles, recovery)
+  claim are_cycles_of(readings, cycles, recovery)
+  claim cycles.size == (old cycles).size + 1 and cycles[..cycles.size - 1] == old cycles
+  claim cycles[cycles.size - 1].to == readings.size - 1
+
+  (from, to) = (cycles[cycles.size - 1].to, readings.size - 1)
+  cycles.push(Cycle { from, to, kind: kind_of(readings, from, to, recovery) })
+}
+
 // How many readings there are up to and including the last start.
 pub fn minutes_to_last_start(readings: [Reading]) -> Size {
   claim result <= readings.size and (result == 0 or is_start(readings, result - 1))

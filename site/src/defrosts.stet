@@ -145,7 +145,7 @@ pub spec fn is_defrost_of(
         and not follows_a_gap(readings, defrost.stretch.from)
         and was_steady_at(readings, defrost.stretch.from, steady, criteria))
     and has_a_true_reason(readings, defrost, steady, criteria)
-    and has_the_first_reason(readings, defrost)
+    and has_the_first_reason(readings, defrost, criteria)
 }
 
 spec fn has_a_true_reason(
@@ -166,11 +166,13 @@ spec fn has_a_true_reason(
   }
 }
 
-// Where several reasons are true, a disturbance comes first, frost second and a gap third.
-spec fn has_the_first_reason(readings: [Reading], defrost: Defrost) -> Bool {
+// Where several reasons are true, a disturbance comes first, and then frost, a gap and a recovery
+// that isn't over.
+spec fn has_the_first_reason(readings: [Reading], defrost: Defrost, criteria: Criteria) -> Bool {
   if not is_left_alone(readings, defrost.stretch) { return defrost.standing == :spoiled }
   if follows_an_upsets_frost(readings, defrost.stretch.from) { return defrost.standing == :frosted }
-  if follows_a_gap(readings, defrost.stretch.from) { defrost.standing == :after_gap }
+  if follows_a_gap(readings, defrost.stretch.from) { return defrost.standing == :after_gap }
+  if not ends_recovered(readings, defrost.stretch, criteria) { defrost.standing == :recovering }
 }
 
 // There's just one for each cycle in which the heater ran.
@@ -234,17 +236,74 @@ pub fn find(
     invariant every defrost in found { defrost.stretch.from < cycles[index - 1].to }
 
     if cycle.kind == :clean or not has_heater(readings, cycle.from, cycle.to) { continue }
-    lead_in = lead_in_to(readings, cycles, cycle.from, criteria)
-    standing_if_whole: Standing = match steady {
-      none => :uncompared
-      some(level) if is_close_to(level, lead_in, criteria) => :counted
-      some(_) => :unsettled
-    }
-
-    found.push(follow(readings, cycles, index, lead_in, standing_if_whole, criteria))
+    found.push(defrost_in(readings, cycles, index, steady, criteria))
   }
 
   found
+}
+
+// Brings the defrosts up to date, now that the last reading has closed the last cycle.
+pub fn add_a_cycle(
+  edit found: List<Defrost>,
+  readings: [Reading],
+  cycles: [Cycle],
+  steady: Stretch?,
+  criteria: Criteria,
+) {
+  proved require are_cycles_of(readings, cycles, criteria.recovery())
+  proved require cycles.last()?.to == readings.size - 1
+  claim every earlier: Stretch? {
+    if are_defrosts_of(readings[..readings.size - 1], cycles[..cycles.size - 1], old found, earlier, criteria) {
+      are_defrosts_of(readings, cycles, found, steady, criteria)
+    }
+  }
+
+  newest = cycles[cycles.size - 1]
+  added = measure(readings, newest.from, newest.to)
+  had_recovered = has_recovered(readings, newest.from, criteria.recovery())
+  for edit defrost in found {
+    if had_recovered or defrost.stretch.to < newest.from {
+      // Its recovery was over already, so only the steady power can have changed.
+      if defrost.standing is :uncompared | :unsettled | :counted {
+        defrost.standing = standing_if_whole(defrost.lead_in, steady, criteria)
+      }
+    } else if defrost.standing == :spoiled {
+      // Thousands of these can be under way at once, if the heater never stays off for long.
+      defrost.stretch = defrost.stretch.joined(added)
+    } else {
+      index = cycles.find_where(cycle => cycle.from == defrost.stretch.from) else panic("a defrost begins with a cycle")
+      defrost = defrost_in(readings, cycles, index, steady, criteria)
+    }
+  }
+
+  if has_heater(readings, newest.from, newest.to) {
+    found.push(defrost_in(readings, cycles, cycles.size - 1, steady, criteria))
+  }
+}
+
+fn defrost_in(
+  readings: [Reading],
+  cycles: [Cycle],
+  index: Size,
+  steady: Stretch?,
+  criteria: Criteria,
+) -> Defrost {
+  require index < cycles.size
+  proved require are_cycles_of(readings, cycles, criteria.recovery())
+  proved require has_heater(readings, cycles[index].from, cycles[index].to)
+  claim result.stretch.from == cycles[index].from
+  claim is_defrost_of(readings, result, steady, criteria)
+
+  lead_in = lead_in_to(readings, cycles, cycles[index].from, criteria)
+  follow(readings, cycles, index, lead_in, standing_if_whole(lead_in, steady, criteria), criteria)
+}
+
+fn standing_if_whole(lead_in: Block?, steady: Stretch?, criteria: Criteria) -> Standing {
+  match steady {
+    none => :uncompared
+    some(level) if is_close_to(level, lead_in, criteria) => :counted
+    some(_) => :unsettled
+  }
 }
 
 // How the latest defrost stands, going by every reading so far. `found` has only those up to the
@@ -331,7 +390,7 @@ fn follow(
   cycles: [Cycle],
   index: Size,
   lead_in: Block?,
-  standing_if_whole: Standing,
+  if_whole: Standing,
   criteria: Criteria,
 ) -> Defrost {
   require index < cycles.size
@@ -350,7 +409,7 @@ fn follow(
     } else if not ends_recovered(readings, result.stretch, criteria) {
       :recovering
     } else {
-      standing_if_whole
+      if_whole
     }
 
   first = cycles[index]
@@ -374,7 +433,7 @@ fn follow(
     return Defrost { stretch, lead_in, standing: :recovering }
   }
 
-  Defrost { stretch, lead_in, standing: standing_if_whole }
+  Defrost { stretch, lead_in, standing: if_whole }
 }
 
 // How a defrost stands if it fails the rule on frost. An open door and a power cut can share a

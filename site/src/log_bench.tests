@@ -95,6 +95,17 @@ test "every interval can be reached, however many defrosts a log has" {
   expect times_of(tab, "Defrost 30") == "58:10 to 59:10"
 }
 
+// Assessing these afresh at each start would take a minute for the first, and hours for the second.
+test "a week in which the compressor starts every other minute opens" {
+  set_time_limit(40s)
+  between = each(2, 250)
+  tab = paused_page()
+  rows = List.filled_by(10_080, it => "{it},{if it % 2 == 1 { 100 } else { between }},4,25,0")
+  open_log(tab, file_of(rows))
+  kwh = F64(100 + between) / 2.0 * 8.76
+  expect result_row(tab, 1)[1..5] == ["Timed out", "168 h", "1.5%", kwh.to_fixed(1)]
+}
+
 test "a log with one late reading of no power has nothing to compare" {
   tab = paused_page()
   open_log(tab, file_of(["900,0,4,25,0"]))

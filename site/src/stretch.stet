@@ -29,6 +29,18 @@ pub fn measure(readings: [Reading], from: Minute, to: Minute) -> Stretch {
   }
 }
 
+// This stretch and the one that follows it, taken together.
+pub fn Stretch.joined(self, next: Stretch) -> Stretch {
+  require @to == next.from
+
+  Stretch {
+    from: @from,
+    to: next.to,
+    energy: @energy + next.energy,
+    cabinet_total: @cabinet_total + next.cabinet_total,
+  }
+}
+
 pub fn Stretch.minutes(self) -> Int { @to - @from }
 pub fn Stretch.watts(self) -> F64 { F64(@energy) / F64(@minutes()) / 10.0 }
 pub fn Stretch.watt_hours(self) -> F64 { F64(@energy) / 600.0 }

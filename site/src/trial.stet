@@ -43,7 +43,7 @@ pub type Trial {
   // No test runs past a week, and none times out sooner.
   claim @readings.size <= 10_080
   claim if @readings.size == 10_080 { @state != :running } else { @state != :timed_out }
-  // The assessment is never out of date, though it's only redone when a cycle ends.
+  // The assessment is never out of date, though it's only updated when a cycle ends.
   claim @assessment == assess(@readings, @criteria)
   // The intervals that the page shows are always true of the readings, under the criteria in force.
   claim is_assessment_of(@readings, @assessment, @criteria)
@@ -117,7 +117,8 @@ pub fn Trial.record(edit self, reading: Reading) {
 
   // Only the end of a cycle can change the assessment.
   if cycles.is_start(@readings, @readings.size - 1) {
-    (@assessment, @state) = judge(@readings, @criteria, @defrost_hours, edit @revisions)
+    @assessment.add_a_start(@readings, @criteria)
+    @state = judge(@assessment, @readings.size, @criteria, @defrost_hours, edit @revisions)
   } else {
     proof assessment.stands_until_a_start(old @readings, @readings, @criteria)
   }
@@ -140,22 +141,22 @@ pub fn Trial.review(edit self, take criteria: Criteria) {
 
   if not @is_running() { return }
   @criteria = criteria
-  (@assessment, @state) = judge(@readings, @criteria, @defrost_hours, edit @revisions)
+  @assessment = assess(@readings, @criteria)
+  @state = judge(@assessment, @readings.size, @criteria, @defrost_hours, edit @revisions)
 }
 
-// Assesses a running test, and notes its figure. This can't be a method, since a Trial's claims
-// don't hold again until it's done.
+// Notes a running test's figure, and says whether it has finished. This can't be a method, since a
+// Trial's claims don't hold again until it's done.
 fn judge(
-  readings: [Reading],
+  found: Assessment,
+  minute: Size,
   criteria: Criteria,
   defrost_hours: F64,
   edit revisions: List<Revision>,
-) -> (Assessment, State) {
-  found = assess(readings, criteria)
+) -> State {
   figure = figure_from_blocks(found, criteria, defrost_hours)
-  revisions.push(Revision { minute: readings.size, criteria, figure })
-  state: State = if found.is_complete(criteria) { :finished } else { :running }
-  (found, state)
+  revisions.push(Revision { minute, criteria, figure })
+  if found.is_complete(criteria) { :finished } else { :running }
 }
 
 pub fn Trial.end_early(edit self) {
