@@ -93,6 +93,16 @@ pub fn assess(readings: [Reading], criteria: Criteria) -> Assessment {
   proof holds_with_the_tail(readings, end, found, criteria)
   proof keeps_defrosts_apart(readings, found, criteria)
   prove every it in found.defrosts {
+    if it.standing == :counted {
+      has_no_gap(readings, it.stretch)
+        and it.lead_in is some(block)
+        and has_no_gap(readings, block.stretch)
+    }
+  } by {
+    counts_without_a_gap(readings, it, found.steady, criteria)
+  }
+
+  prove every it in found.defrosts {
     if it.standing == :counted { has_only_its_own_frost(readings, it.stretch.from) }
   } by {
     looks_far_enough_back(readings, it.stretch.from)
@@ -129,10 +139,12 @@ pub fn Assessment.add_a_start(edit self, readings: [Reading], criteria: Criteria
     return
   }
 
+  spec was_steady = @steady
   cycles.add_newest(edit @cycles, readings, criteria.recovery())
   @blocks = blocks.best_set_after(@blocks, readings, @cycles, criteria)
   @steady = span_of(readings, @blocks)
-  defrosts.add_a_cycle(edit @defrosts, readings, @cycles, @steady, criteria)
+  defrosts.add_a_cycle(edit @defrosts, proof_only(was_steady), readings, @cycles, @steady, criteria)
+  proof is_the_only_one(readings, self, assess(readings, criteria), criteria)
 }
 
 fn span_of(readings: [Reading], set: [Block]) -> Stretch? {

@@ -216,7 +216,7 @@ pub fn best_set(readings: [Reading], cycles: [Cycle], criteria: Criteria) -> Lis
 
 // The same, given the best set from before the last reading closed the last cycle.
 pub fn best_set_after(
-  earlier: [Block],
+  earlier: List<Block>,
   readings: [Reading],
   cycles: [Cycle],
   criteria: Criteria,
@@ -230,6 +230,24 @@ pub fn best_set_after(
   claim are_blocks_of(readings, result, criteria)
   claim result.is_empty() or result[0].stretch.from < result[result.size - 1].stretch.to
   claim is_best_set(readings, result, criteria)
+
+  spec end = readings.size - 1
+  prove every rival: List<Block> {
+    if rival.size == criteria.block_count {
+      is_set_of(readings[..end], rival, criteria)
+        == (is_set_of(readings, rival, criteria) and end_of(rival) < end)
+    }
+  } by {
+    are_in_a_prefix(readings, end, rival, criteria)
+  }
+
+  prove earlier.is_empty() or (is_set_of(readings, earlier, criteria) and end_of(earlier) < end)
+  prove every rival: List<Block> {
+    if is_set_of(readings, rival, criteria) {
+      is_set_before(readings, cycles, cycles.size, rival, criteria)
+        or (end_of(rival) < end and is_no_worse(earlier, rival, criteria))
+    }
+  }
 
   newest = set_before(readings, cycles, cycles.size, criteria) else return earlier
   if agree(earlier, criteria) and not agree(newest, criteria) { earlier } else { newest }

@@ -2,8 +2,8 @@
 import ./blocks { Block, block_before, is_block_of }
 import ./criteria { Criteria }
 import ./cycles {
-  Cycle, are_cycles_of, has_recovered, is_calm_between, is_start, is_undisturbed_between,
-  minutes_to_last_start,
+  Cycle, are_cycles_of, count_before, has_recovered, is_calm_between, is_cycle_of, is_start,
+  is_undisturbed_between, minutes_to_last_start,
 }
 import ./reading { Reading }
 import ./stretch { Stretch, is_stretch_of, measure }
@@ -245,37 +245,54 @@ pub fn find(
 // Brings the defrosts up to date, now that the last reading has closed the last cycle.
 pub fn add_a_cycle(
   edit found: List<Defrost>,
+  was_steady: ProofOnly<Stretch?>,
   readings: [Reading],
   cycles: [Cycle],
   steady: Stretch?,
   criteria: Criteria,
 ) {
+  spec earlier = readings[..readings.size - 1]
   proved require are_cycles_of(readings, cycles, criteria.recovery())
   proved require cycles.last()?.to == readings.size - 1
-  claim every earlier: Stretch? {
-    if are_defrosts_of(readings[..readings.size - 1], cycles[..cycles.size - 1], old found, earlier, criteria) {
-      are_defrosts_of(readings, cycles, found, steady, criteria)
-    }
-  }
+  proved require are_defrosts_of(earlier, cycles[..cycles.size - 1], found, was_steady, criteria)
+  claim are_defrosts_of(readings, cycles, found, steady, criteria)
 
   newest = cycles[cycles.size - 1]
   added = measure(readings, newest.from, newest.to)
   had_recovered = has_recovered(readings, newest.from, criteria.recovery())
-  for edit defrost in found {
-    if had_recovered or defrost.stretch.to < newest.from {
+  spec were = found
+  for at in 0..found.size {
+    invariant found.size == were.size
+    invariant every i in 0..found.size { found[i].stretch.from == were[i].stretch.from }
+    invariant every i in at..found.size { found[i] == were[i] }
+    invariant every i in 0..at { is_defrost_of(readings, found[i], steady, criteria) }
+
+    proof carries_over(readings, newest, found[at], was_steady, criteria)
+    (stretch, standing) = (found[at].stretch, found[at].standing)
+    if had_recovered or stretch.to < newest.from {
       // Its recovery was over already, so only the steady power can have changed.
-      if defrost.standing is :uncompared | :unsettled | :counted {
-        defrost.standing = standing_if_whole(defrost.lead_in, steady, criteria)
+      if standing is :uncompared | :unsettled | :counted {
+        found[at].standing = standing_if_whole(found[at].lead_in, steady, criteria)
       }
-    } else if defrost.standing == :spoiled {
+
+      proof is_settled_by_the_level(readings, were[at], found[at], steady, criteria)
+    } else if standing == :spoiled {
       // Thousands of these can be under way at once, if the heater never stays off for long.
-      defrost.stretch = defrost.stretch.joined(added)
+      found[at].stretch = stretch.joined(added)
+      proof stays_spoiled(readings, newest, were[at], found[at], steady, criteria)
     } else {
-      index = cycles.find_where(cycle => cycle.from == defrost.stretch.from) else panic("a defrost begins with a cycle")
-      defrost = defrost_in(readings, cycles, index, steady, criteria)
+      proof has_its_cycle(readings, cycles, stretch, criteria)
+      index = cycles.find_where(cycle => cycle.from == stretch.from)
+        else panic("a defrost begins with a cycle")
+      found[at] = defrost_in(readings, cycles, index, steady, criteria)
     }
   }
 
+  prove every it in were { it.stretch.from < newest.from } by {
+    carries_over(readings, newest, it, was_steady, criteria)
+  }
+
+  prove are_defrosts_of(readings, cycles[..cycles.size - 1], found, steady, criteria)
   if has_heater(readings, newest.from, newest.to) {
     found.push(defrost_in(readings, cycles, cycles.size - 1, steady, criteria))
   }

@@ -40,7 +40,17 @@ pub fn Logged.new(
   claim result.trial.state == :finished or result.trial.readings == contents.readings
 
   var trial = Trial(criteria, F64(conditions.defrost_hours))
-  for reading in contents.readings { trial.record(reading) }
+  for at, reading in contents.readings {
+    invariant trial.criteria == criteria and trial.state is not :ended_early | :ran_out
+    invariant trial.minutes() <= at and trial.readings == contents.readings[..trial.minutes()]
+    invariant trial.state == :finished or trial.minutes() == at
+    invariant every minute in 0..trial.minutes() {
+      not assess(contents.readings[..minute], criteria).is_complete(criteria)
+    }
+
+    trial.record(reading)
+  }
+
   trial.run_out()
   unused_minutes = contents.last_minute - (trial.minutes() - 1)
   Logged { name, conditions, trial, unused_minutes }

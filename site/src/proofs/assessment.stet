@@ -56,3 +56,26 @@ proof fn looks_far_enough_back(readings: [Reading], from: Size) {
   require from < readings.size and not defrosts.may_follow_frost(readings, from)
   claim has_only_its_own_frost(readings, from)
 }
+
+proof fn counts_without_a_gap(
+  readings: [Reading],
+  defrost: Defrost,
+  steady: Stretch?,
+  criteria: Criteria,
+) {
+  require defrosts.is_defrost_of(readings, defrost, steady, criteria)
+    and defrost.standing == :counted
+  claim has_no_gap(readings, defrost.stretch)
+  claim defrost.lead_in is some(block) and has_no_gap(readings, block.stretch)
+}
+
+// The rules leave no choice, so any way of meeting them gives what `assess` does.
+proof fn is_the_only_one(readings: [Reading], a: Assessment, b: Assessment, criteria: Criteria) {
+  require is_assessment_of(readings, a, criteria) and is_assessment_of(readings, b, criteria)
+  claim a == b
+
+  cycles.are_the_only_ones(readings, a.cycles, b.cycles, criteria.recovery())
+  blocks.has_one_best_set(readings, a.blocks, b.blocks, criteria)
+  prove a.steady == b.steady
+  defrosts.are_the_only_ones(readings, a.cycles, a.defrosts, b.defrosts, a.steady, criteria)
+}

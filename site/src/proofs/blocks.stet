@@ -77,3 +77,77 @@ pub proof fn ignore_the_tail(readings: [Reading], end: Size, block: Block, crite
     and every minute in end..readings.size { not is_start(readings, minute) }
   claim is_block_of(readings[..end], block, criteria) == is_block_of(readings, block, criteria)
 }
+
+// Later readings can't unmake a block, or make one that ends before them.
+pub proof fn is_in_a_prefix(readings: [Reading], end: Size, block: Block, criteria: Criteria) {
+  require end <= readings.size
+  claim is_block_of(readings[..end], block, criteria)
+    == (is_block_of(readings, block, criteria) and block.stretch.to < end)
+}
+
+proof fn are_in_a_prefix(readings: [Reading], end: Size, blocks: [Block], criteria: Criteria) {
+  require end <= readings.size and blocks.size == criteria.block_count
+  claim is_set_of(readings[..end], blocks, criteria)
+    == (is_set_of(readings, blocks, criteria) and end_of(blocks) < end)
+
+  prove every block in blocks {
+    is_block_of(readings[..end], block, criteria)
+      == (is_block_of(readings, block, criteria) and block.stretch.to < end)
+  } by {
+    is_in_a_prefix(readings, end, block, criteria)
+  }
+
+  prove if is_set_of(readings, blocks, criteria) {
+    every block in blocks { block.stretch.to <= end_of(blocks) }
+  }
+}
+
+pub proof fn has_one_best_set(
+  readings: [Reading],
+  a: List<Block>,
+  b: List<Block>,
+  criteria: Criteria,
+) {
+  require (a.is_empty() or is_set_of(readings, a, criteria)) and is_best_set(readings, a, criteria)
+  require (b.is_empty() or is_set_of(readings, b, criteria)) and is_best_set(readings, b, criteria)
+  claim a == b
+
+  if not a.is_empty() and not b.is_empty() {
+    prove is_no_worse(a, b, criteria) and is_no_worse(b, a, criteria)
+    prove end_of(a) == end_of(b)
+    prove every i in 0..a.size { a[i] == b[i] } by { are_alike_from(readings, a, b, i, criteria) }
+  }
+}
+
+proof fn are_alike_from(
+  readings: [Reading],
+  a: [Block],
+  b: [Block],
+  index: Size,
+  criteria: Criteria,
+) {
+  require is_set_of(readings, a, criteria) and is_set_of(readings, b, criteria)
+  require end_of(a) == end_of(b) and index < a.size
+  decreases a.size - index
+  claim a[index] == b[index]
+
+  if index + 1 < a.size { are_alike_from(readings, a, b, index + 1, criteria) }
+  is_the_only_one(readings, a[index], b[index], criteria)
+}
+
+proof fn is_the_only_one(readings: [Reading], a: Block, b: Block, criteria: Criteria) {
+  require is_block_of(readings, a, criteria) and is_block_of(readings, b, criteria)
+  require a.stretch.to == b.stretch.to
+  claim a == b
+
+  has_fewer_starts(readings, a.stretch.from, b.stretch.from, a.stretch.to)
+  has_fewer_starts(readings, b.stretch.from, a.stretch.from, a.stretch.to)
+  prove a.stretch.from == b.stretch.from
+}
+
+proof fn has_fewer_starts(readings: [Reading], start: Size, later: Size, to: Size) {
+  require is_start(readings, start) and later <= to <= readings.size
+  claim if start < later {
+    starts_between(readings, later, to) < starts_between(readings, start, to)
+  }
+}

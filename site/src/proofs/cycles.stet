@@ -42,3 +42,23 @@ pub spec fn count_before(
 
   cycles.find_where(cycle => cycle.to > minute) else cycles.size
 }
+
+pub proof fn are_the_only_ones(readings: [Reading], a: [Cycle], b: [Cycle], recovery: Int) {
+  require are_cycles_of(readings, a, recovery) and are_cycles_of(readings, b, recovery)
+  claim a == b
+
+  prove every it in a { b.has(it) } by { is_among(readings, it, b, recovery) }
+  prove every it in b { a.has(it) } by { is_among(readings, it, a, recovery) }
+
+  are_in_order(readings, a, recovery)
+  are_in_order(readings, b, recovery)
+  same_members_sorted(a, b, (x, y) => x.from < y.from)
+}
+
+proof fn is_among(readings: [Reading], cycle: Cycle, cycles: [Cycle], recovery: Int) {
+  require is_cycle_of(readings, cycle, recovery) and are_cycles_of(readings, cycles, recovery)
+  claim cycles.has(cycle)
+
+  index = count_before(readings, cycles, recovery, cycle.from)
+  prove index < cycles.size and cycles[index] == cycle
+}

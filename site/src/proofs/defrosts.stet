@@ -37,3 +37,166 @@ pub proof fn stays_out_of_calm(
   require is_calm_between(readings, max(0, calm.from - criteria.recovery_hours * 60), calm.to)
   claim defrost.to <= calm.from or calm.to <= defrost.from
 }
+
+// All that's true of a defrost whatever the steady power is, and however far the readings go on.
+spec fn is_outline_of(readings: [Reading], defrost: Defrost, criteria: Criteria) -> Bool {
+  begins_with_a_defrost(readings, defrost.stretch, criteria)
+    and is_lead_in(readings, defrost.lead_in, defrost.stretch.from, criteria)
+    and if not is_left_alone(readings, defrost.stretch) {
+      defrost.standing == :spoiled
+    } else if follows_an_upsets_frost(readings, defrost.stretch.from) {
+      defrost.standing == :frosted
+    } else if follows_a_gap(readings, defrost.stretch.from) {
+      defrost.standing == :after_gap
+    } else if not ends_recovered(readings, defrost.stretch, criteria) {
+      defrost.standing == :recovering
+    } else {
+      defrost.standing is :uncompared | :unsettled | :counted
+    }
+}
+
+// The start that closes the newest cycle changes nothing about a defrost's minutes so far.
+proof fn carries_over(
+  readings: [Reading],
+  newest: Cycle,
+  defrost: Defrost,
+  was_steady: Stretch?,
+  criteria: Criteria,
+) {
+  require is_cycle_of(readings, newest, criteria.recovery()) and newest.to == readings.size - 1
+  require is_defrost_of(readings[..readings.size - 1], defrost, was_steady, criteria)
+  claim is_outline_of(readings, defrost, criteria)
+  claim defrost.stretch.to <= newest.from
+  claim defrost.stretch.to == newest.from or ends_recovered(readings, defrost.stretch, criteria)
+
+  earlier = readings[..readings.size - 1]
+  prove every minute in 0..earlier.size { is_start(earlier, minute) == is_start(readings, minute) }
+  prove every block: Block {
+    is_block_of(earlier, block, criteria)
+      == (is_block_of(readings, block, criteria) and block.stretch.to < earlier.size)
+  } by {
+    blocks.is_in_a_prefix(readings, earlier.size, block, criteria)
+  }
+
+  stretch = defrost.stretch
+  prove is_outline_of(earlier, defrost, criteria)
+  prove stretch.to < earlier.size
+  prove begins_with_a_defrost(readings, stretch, criteria)
+  prove is_lead_in(readings, defrost.lead_in, stretch.from, criteria)
+  prove is_left_alone(earlier, stretch) == is_left_alone(readings, stretch)
+  prove ends_recovered(earlier, stretch, criteria) == ends_recovered(readings, stretch, criteria)
+  frost_is_in_the_past(readings, earlier.size, stretch.from)
+}
+
+proof fn frost_is_in_the_past(readings: [Reading], end: Size, from: Size) {
+  require from < end <= readings.size
+  claim follows_an_upsets_frost(readings[..end], from) == follows_an_upsets_frost(readings, from)
+  claim may_follow_frost(readings[..end], from) == may_follow_frost(readings, from)
+}
+
+proof fn is_settled_by_the_level(
+  readings: [Reading],
+  was: Defrost,
+  now: Defrost,
+  steady: Stretch?,
+  criteria: Criteria,
+) {
+  require is_outline_of(readings, was, criteria) and ends_recovered(readings, was.stretch, criteria)
+  require now.stretch == was.stretch and now.lead_in == was.lead_in
+  require now.standing
+    == if was.standing is :uncompared | :unsettled | :counted {
+      standing_if_whole(was.lead_in, steady, criteria)
+    } else {
+      was.standing
+    }
+
+  claim is_defrost_of(readings, now, steady, criteria)
+}
+
+proof fn stays_spoiled(
+  readings: [Reading],
+  newest: Cycle,
+  was: Defrost,
+  now: Defrost,
+  steady: Stretch?,
+  criteria: Criteria,
+) {
+  require is_cycle_of(readings, newest, criteria.recovery()) and newest.to == readings.size - 1
+  require is_outline_of(readings, was, criteria) and was.standing == :spoiled
+  require was.stretch.to == newest.from and not ends_recovered(readings, was.stretch, criteria)
+  require now.lead_in == was.lead_in and now.standing == :spoiled
+  require now.stretch.from == was.stretch.from and now.stretch.to == newest.to
+  require is_stretch_of(readings, now.stretch)
+  claim is_defrost_of(readings, now, steady, criteria)
+
+  prove begins_with_a_defrost(readings, now.stretch, criteria)
+  prove not is_left_alone(readings, now.stretch)
+}
+
+proof fn has_its_cycle(readings: [Reading], cycles: [Cycle], stretch: Stretch, criteria: Criteria) {
+  require are_cycles_of(readings, cycles, criteria.recovery())
+  require begins_with_a_defrost(readings, stretch, criteria)
+  claim any cycle in cycles { cycle.from == stretch.from }
+  claim every cycle in cycles {
+    if cycle.from == stretch.from { is_heated_between(readings, cycle.from, cycle.to) }
+  }
+
+  index = count_before(readings, cycles, criteria.recovery(), stretch.from)
+  prove index < cycles.size and cycles[index].from == stretch.from
+}
+
+proof fn is_the_only_one(
+  readings: [Reading],
+  a: Defrost,
+  b: Defrost,
+  steady: Stretch?,
+  criteria: Criteria,
+) {
+  require is_defrost_of(readings, a, steady, criteria)
+    and is_defrost_of(readings, b, steady, criteria)
+  require a.stretch.from == b.stretch.from
+  claim a == b
+
+  prove a.stretch.to == b.stretch.to
+  prove a.stretch == b.stretch
+  prove a.lead_in == b.lead_in
+}
+
+proof fn is_among(
+  readings: [Reading],
+  cycles: [Cycle],
+  defrost: Defrost,
+  found: [Defrost],
+  steady: Stretch?,
+  criteria: Criteria,
+) {
+  require are_cycles_of(readings, cycles, criteria.recovery())
+  require is_defrost_of(readings, defrost, steady, criteria)
+  require are_defrosts_of(readings, cycles, found, steady, criteria)
+  claim found.has(defrost)
+
+  has_its_cycle(readings, cycles, defrost.stretch, criteria)
+  prove any other in found { other.stretch.from == defrost.stretch.from }
+  if found.first_where(it => it.stretch.from == defrost.stretch.from) is some(other) {
+    is_the_only_one(readings, defrost, other, steady, criteria)
+  }
+}
+
+pub proof fn are_the_only_ones(
+  readings: [Reading],
+  cycles: [Cycle],
+  a: [Defrost],
+  b: [Defrost],
+  steady: Stretch?,
+  criteria: Criteria,
+) {
+  require are_cycles_of(readings, cycles, criteria.recovery())
+  require are_defrosts_of(readings, cycles, a, steady, criteria)
+  require are_defrosts_of(readings, cycles, b, steady, criteria)
+  claim a == b
+
+  prove every it in a { b.has(it) } by { is_among(readings, cycles, it, b, steady, criteria) }
+  prove every it in b { a.has(it) } by { is_among(readings, cycles, it, a, steady, criteria) }
+
+  same_members_sorted(a, b, (x, y) => x.stretch.from < y.stretch.from)
+}
