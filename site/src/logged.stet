@@ -1,9 +1,8 @@
 // A test that was run elsewhere and is judged from its log, as if it had run in a chamber.
-import ./assessment { assess }
 import ./baseline { Baseline }
 import ./criteria { Criteria }
 import ./log_file { Contents, RoomSetting }
-import ./trial { Trial }
+import ./trial { Trial, could_finish, has_kept_its_criteria }
 
 pub type DefrostHours = Int where 1 <= it <= 200
 
@@ -34,7 +33,7 @@ pub fn Logged.new(
 
   // It finishes in the first minute that it can, and nothing else stops it short.
   claim every minute in 0..result.trial.minutes() {
-    not assess(contents.readings[..minute], criteria).is_complete(criteria)
+    not could_finish(contents.readings[..minute], criteria)
   }
 
   claim result.trial.state == :finished or result.trial.readings == contents.readings
@@ -45,7 +44,7 @@ pub fn Logged.new(
     invariant trial.minutes() <= at and trial.readings == contents.readings[..trial.minutes()]
     invariant trial.state == :finished or trial.minutes() == at
     invariant every minute in 0..trial.minutes() {
-      not assess(contents.readings[..minute], criteria).is_complete(criteria)
+      not could_finish(contents.readings[..minute], criteria)
     }
 
     trial.record(reading)
@@ -58,4 +57,24 @@ pub fn Logged.new(
 
 pub fn Logged.baseline(self) -> Baseline {
   :last_figure(@trial.figure()?.kwh else panic("a log has a complete row"))
+}
+
+// A test that ran under one set of criteria comes out the same if its readings are opened as a log.
+pub proof fn repeats_a_test(trial: Trial, name: Str, contents: Contents, conditions: Conditions) {
+  require has_kept_its_criteria(trial) and contents.readings == trial.readings
+  require identical(trial.defrost_hours, F64(conditions.defrost_hours))
+  claim if Logged(name, contents, conditions, trial.criteria) returns log {
+    log.trial.readings == trial.readings
+      and log.trial.assessment == trial.assessment
+      and identical(log.trial.figure(), trial.figure())
+  }
+
+  prove every minute in 0..trial.readings.size {
+    not could_finish(trial.readings[..minute], trial.criteria)
+  }
+
+  prove if Logged(name, contents, conditions, trial.criteria) returns log {
+    log.trial.readings == trial.readings[..log.trial.minutes()]
+      and if log.trial.state == :finished { could_finish(log.trial.readings, trial.criteria) }
+  }
 }

@@ -51,6 +51,10 @@ pub type Trial {
   claim (@state == :finished)
     == (are_in_agreement(@assessment.blocks, @criteria)
       and any defrost in @assessment.defrosts { defrost.standing == :counted })
+  // It never goes on past a minute in which it could have finished.
+  claim every minute in 0..@readings.size {
+    not could_finish(@readings[..minute], criteria_at(@revisions, minute))
+  }
   // What's kept for speed is what the readings would give.
   claim is_meter_of(@readings, @meter)
   claim are_revisions_of(@readings, @revisions, @criteria, @defrost_hours)
@@ -67,6 +71,14 @@ pub fn Trial.new(criteria: Criteria, defrost_hours: F64) -> Trial {
     assessment: assess([], criteria),
     revisions: [Revision { minute: 0, criteria, figure: none }],
   }
+}
+
+pub spec fn could_finish(readings: [Reading], criteria: Criteria) -> Bool {
+  readings.size <= longest_minutes and assess(readings, criteria).is_complete(criteria)
+}
+
+pub spec fn has_kept_its_criteria(trial: Trial) -> Bool {
+  every minute in 0..trial.readings.size { criteria_at(trial.revisions, minute) == trial.criteria }
 }
 
 spec fn keeps_the_past(was: Trial, now: Trial) -> Bool {
