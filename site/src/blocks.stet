@@ -241,7 +241,6 @@ pub fn best_set_after(
     are_in_a_prefix(readings, end, rival, criteria)
   }
 
-  prove earlier.is_empty() or (is_set_of(readings, earlier, criteria) and end_of(earlier) < end)
   prove every rival: List<Block> {
     if is_set_of(readings, rival, criteria) {
       is_set_before(readings, cycles, cycles.size, rival, criteria)

@@ -262,7 +262,6 @@ pub fn add_a_cycle(
   had_recovered = has_recovered(readings, newest.from, criteria.recovery())
   spec were = found
   for at in 0..found.size {
-    invariant found.size == were.size
     invariant every i in 0..found.size { found[i].stretch.from == were[i].stretch.from }
     invariant every i in at..found.size { found[i] == were[i] }
     invariant every i in 0..at { is_defrost_of(readings, found[i], steady, criteria) }
@@ -288,9 +287,7 @@ pub fn add_a_cycle(
     }
   }
 
-  prove every it in were { it.stretch.from < newest.from } by {
-    carries_over(readings, newest, it, was_steady, criteria)
-  }
+  prove every it in were { it.stretch.from < newest.from }
 
   prove are_defrosts_of(readings, cycles[..cycles.size - 1], found, steady, criteria)
   if has_heater(readings, newest.from, newest.to) {

@@ -76,6 +76,5 @@ proof fn is_the_only_one(readings: [Reading], a: Assessment, b: Assessment, crit
 
   cycles.are_the_only_ones(readings, a.cycles, b.cycles, criteria.recovery())
   blocks.has_one_best_set(readings, a.blocks, b.blocks, criteria)
-  prove a.steady == b.steady
   defrosts.are_the_only_ones(readings, a.cycles, a.defrosts, b.defrosts, a.steady, criteria)
 }

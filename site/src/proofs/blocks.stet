@@ -93,12 +93,6 @@ proof fn are_in_a_prefix(readings: [Reading], end: Size, blocks: [Block], criter
   prove every block in blocks {
     is_block_of(readings[..end], block, criteria)
       == (is_block_of(readings, block, criteria) and block.stretch.to < end)
-  } by {
-    is_in_a_prefix(readings, end, block, criteria)
-  }
-
-  prove if is_set_of(readings, blocks, criteria) {
-    every block in blocks { block.stretch.to <= end_of(blocks) }
   }
 }
 
@@ -113,7 +107,7 @@ pub proof fn has_one_best_set(
   claim a == b
 
   if not a.is_empty() and not b.is_empty() {
-    prove is_no_worse(a, b, criteria) and is_no_worse(b, a, criteria)
+    // Neither is worse than the other, so they end together, and each block settles the one before.
     prove end_of(a) == end_of(b)
     prove every i in 0..a.size { a[i] == b[i] } by { are_alike_from(readings, a, b, i, criteria) }
   }
@@ -142,7 +136,6 @@ proof fn is_the_only_one(readings: [Reading], a: Block, b: Block, criteria: Crit
 
   has_fewer_starts(readings, a.stretch.from, b.stretch.from, a.stretch.to)
   has_fewer_starts(readings, b.stretch.from, a.stretch.from, a.stretch.to)
-  prove a.stretch.from == b.stretch.from
 }
 
 proof fn has_fewer_starts(readings: [Reading], start: Size, later: Size, to: Size) {

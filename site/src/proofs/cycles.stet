@@ -52,13 +52,12 @@ pub proof fn are_the_only_ones(readings: [Reading], a: [Cycle], b: [Cycle], reco
 
   are_in_order(readings, a, recovery)
   are_in_order(readings, b, recovery)
+
+  // They have the same cycles, and both are in order.
   same_members_sorted(a, b, (x, y) => x.from < y.from)
 }
 
 proof fn is_among(readings: [Reading], cycle: Cycle, cycles: [Cycle], recovery: Int) {
   require is_cycle_of(readings, cycle, recovery) and are_cycles_of(readings, cycles, recovery)
   claim cycles.has(cycle)
-
-  index = count_before(readings, cycles, recovery, cycle.from)
-  prove index < cycles.size and cycles[index] == cycle
 }

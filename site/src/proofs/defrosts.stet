@@ -79,19 +79,9 @@ proof fn carries_over(
   }
 
   stretch = defrost.stretch
-  prove is_outline_of(earlier, defrost, criteria)
   prove stretch.to < earlier.size
-  prove begins_with_a_defrost(readings, stretch, criteria)
   prove is_lead_in(readings, defrost.lead_in, stretch.from, criteria)
   prove is_left_alone(earlier, stretch) == is_left_alone(readings, stretch)
-  prove ends_recovered(earlier, stretch, criteria) == ends_recovered(readings, stretch, criteria)
-  frost_is_in_the_past(readings, earlier.size, stretch.from)
-}
-
-proof fn frost_is_in_the_past(readings: [Reading], end: Size, from: Size) {
-  require from < end <= readings.size
-  claim follows_an_upsets_frost(readings[..end], from) == follows_an_upsets_frost(readings, from)
-  claim may_follow_frost(readings[..end], from) == may_follow_frost(readings, from)
 }
 
 proof fn is_settled_by_the_level(
@@ -128,9 +118,6 @@ proof fn stays_spoiled(
   require now.stretch.from == was.stretch.from and now.stretch.to == newest.to
   require is_stretch_of(readings, now.stretch)
   claim is_defrost_of(readings, now, steady, criteria)
-
-  prove begins_with_a_defrost(readings, now.stretch, criteria)
-  prove not is_left_alone(readings, now.stretch)
 }
 
 proof fn has_its_cycle(readings: [Reading], cycles: [Cycle], stretch: Stretch, criteria: Criteria) {
@@ -140,26 +127,6 @@ proof fn has_its_cycle(readings: [Reading], cycles: [Cycle], stretch: Stretch, c
   claim every cycle in cycles {
     if cycle.from == stretch.from { is_heated_between(readings, cycle.from, cycle.to) }
   }
-
-  index = count_before(readings, cycles, criteria.recovery(), stretch.from)
-  prove index < cycles.size and cycles[index].from == stretch.from
-}
-
-proof fn is_the_only_one(
-  readings: [Reading],
-  a: Defrost,
-  b: Defrost,
-  steady: Stretch?,
-  criteria: Criteria,
-) {
-  require is_defrost_of(readings, a, steady, criteria)
-    and is_defrost_of(readings, b, steady, criteria)
-  require a.stretch.from == b.stretch.from
-  claim a == b
-
-  prove a.stretch.to == b.stretch.to
-  prove a.stretch == b.stretch
-  prove a.lead_in == b.lead_in
 }
 
 proof fn is_among(
@@ -177,9 +144,6 @@ proof fn is_among(
 
   has_its_cycle(readings, cycles, defrost.stretch, criteria)
   prove any other in found { other.stretch.from == defrost.stretch.from }
-  if found.first_where(it => it.stretch.from == defrost.stretch.from) is some(other) {
-    is_the_only_one(readings, defrost, other, steady, criteria)
-  }
 }
 
 pub proof fn are_the_only_ones(
