@@ -23,7 +23,6 @@ pub view LogDialog() {
     @refusal = none
   }
 
-  // It stops if the dialog is closed while the file is being read.
   action open(choice: Choice, conditions: Conditions) {
     skip if running
 
@@ -42,6 +41,12 @@ pub view LogDialog() {
     bench.bring_into_view()
   }
 
+  // A file that's still being read mustn't open once the dialog has gone.
+  fn cancel() {
+    open.stop()
+    session.close_dialog()
+  }
+
   fn submit() {
     (some(setting), some(hours)) = (@room, @defrost_hours) else return
     if @chosen is some(choice) {
@@ -51,7 +56,7 @@ pub view LogDialog() {
     }
   }
 
-  <dialog.Dialog aria-label="Open a log" on.close={session.close_dialog()}>
+  <dialog.Dialog aria-label="Open a log" on.close={cancel()}>
     <form on.submit={submit()}>
       <h2>"Open a log"</h2>
       <p>
@@ -85,7 +90,7 @@ pub view LogDialog() {
       </p>
       if @refusal is some(message) { <p class="refusal alert danger" role="alert">{message}</p> }
       <footer>
-        <button type="button" on.click={session.close_dialog()}>"Cancel"</button>
+        <button type="button" on.click={cancel()}>"Cancel"</button>
         <button class="primary">"Judge the log"</button>
       </footer>
     </form>
