@@ -1,6 +1,6 @@
 # When the Fridge Has Settled
 
-A test lab's console, with six chambers and a line of 48 simulated refrigerators. Each fridge arrives warm, cycles on and off, defrosts at unpredictable times and takes hours to settle. The console sees only the chamber's instruments. It divides the power trace into whole cycles, compares successive blocks of them, adds the cost of defrosting, and ends the test once it has enough. Since the fridges are simulated, the page can also show how wrong any earlier stop would have been.
+A test lab's console, with six chambers and a line of 48 simulated refrigerators. Each fridge arrives warm, cycles on and off, defrosts at unpredictable times and takes hours to settle. The console sees only the chamber's instruments. It divides the power trace into whole cycles, compares successive blocks of them, adds the cost of defrosting, and ends the test once it has enough. Since the fridges are simulated, the page can also show how wrong any earlier stop would have been. It can also judge a log from your own meter.
 
 It's a web page with no server, written in Stet. Stet's pages are experimental, and this one has only been tried in Chromium.
 
@@ -14,7 +14,7 @@ It's a web page with no server, written in Stet. Stet's pages are experimental, 
 - **Point at the chart,** or drag the slider under it, to see what stopping then would have reported.
 - **Upset the chamber:** open the door, add warm food, overheat the room or cut the power. Each kind of upset gets a lane of its own above the trace, with a label over its newest band. A label on a block or a defrost is left out where its band is too narrow.
 - **Change the criteria** for the whole lab, or a chamber's room and thermostat, which restarts its test. A new line keeps both. The error line stays as it was before a change of criteria, and the chart marks each minute in which they came to differ from the minute before.
-- **End a test** whenever you like. Results keeps every test that's over, and downloads as CSV. The CSV and the exact intervals both give all six criteria, which for a test that's over are those that it ended under.
+- **End a test** whenever you like. Results keeps every test that's over, and downloads as CSV. The CSV and the exact intervals both give all six criteria, which for a test that's over are those that it ended under. The CSV's last two columns are the defrost interval, which the bench shows too, and the missing minutes.
 - **Download readings** from the bench of any test that has some. The CSV has a row for each of the test's minutes, from 0, under `Minute,Power (W),Cabinet (C),Room (C),Door`. Power has one decimal and temperatures have two. Room is the actual temperature, and Door is 1 for open.
 - **Open a log** in that form, from your own meter or from a download, to have it judged at once. See [Logs](#logs).
 
@@ -30,9 +30,9 @@ Press `?` for the method and the keys.
 The criteria are made up, and follow no standard. These are the usual ones, and the numbers in bold can be changed.
 
 1. There's a reading each minute. From 25 W the load is the compressor, and from 200 W it's the defrost heater. A *cycle* runs from one start of the compressor up to the next.
-2. A cycle is *clean* if there was no defrost, open door, power cut or room more than 0.5 °C off, in it, in the **3 h** before it, or in the minute that closes it. An open door can start the compressor at once, and the cycle that it cuts short isn't a whole one.
+2. A cycle is *clean* if there was no defrost, open door, power cut, missing minute or room more than 0.5 °C off, in it, in the **3 h** before it, or in the minute that closes it. An open door can start the compressor at once, and the cycle that it cuts short isn't a whole one.
 3. A *block* is the fewest clean cycles that make at least **3 h** and **2** cycles. **3** blocks in a row *agree* if the highest mean power is at most **1.5%** above the lowest, and their mean temperatures are within **0.20 °C**. The newest set that agrees is the steady measurement, so a later disturbance doesn't undo it.
-4. A defrost costs what its cycle and its recovery took beyond steady use. It counts if nothing else happened meanwhile, even in the closing minute, it clears no upset's frost, and the block just before it was within twice the tolerance of the steady power. If it doesn't, a disturbance is the first reason given, and frost is the second.
+4. A defrost costs what its cycle and its recovery took beyond steady use. It counts if nothing else happened meanwhile, even in the closing minute, it clears no upset's frost, and the block just before it was within twice the tolerance of the steady power. If it doesn't, a disturbance is the first reason given, frost is the second, and a gap in a log is the third.
 5. A defrost *clears an upset's frost* if the door was open for more than 15 minutes in all between the heater's last minute before its cycle and the start of that cycle, or if there was no power in the minute just after that last minute. If the heater hasn't run before, the door is counted from the start of the test. Warm food's open door counts.
 6. The figure is a year of steady use plus a year of defrosts, at the maker's declared interval. A test is *finished* once its blocks agree and a defrost counts. It times out after a week.
 
@@ -50,9 +50,13 @@ A test that's stopped sooner reports what it has: its newest blocks even if they
 - a minute isn't a whole number from 0, above the one before, or
 - a filled cell isn't a number in range: power 0 to 5000, temperatures −50 to 60, Door 0 or 1.
 
-So is a file with no complete row in its first week.
+So is a file with no complete row in its first week, or one whose quotes can't be made out. Where that leaves room for doubt:
 
-**Judging it.** A log is judged under the lab's present criteria, as if it had run in a chamber. It finishes in the first minute that it can, and times out at a week. Otherwise it ends with its last row, as "Log ran out", and reports what it has. Opening one changes nothing else in the lab, and nothing later alters its result. If a test ran under one set of criteria, its download gives the same length, intervals and figure when it's opened under those, with its own room and interval.
+- A number is rounded before its range is checked, so a power of 5000.04 is read as 5000.0. It may have an exponent. Minute and Door are never rounded, so 1.0 will do and 0.6 won't.
+- Spaces around a cell or a title are ignored. A row that stops short has empty cells, and cells beyond the last title are ignored.
+- A row whose five cells are all empty is a blank line. One with a reading but no minute is refused.
+
+**Judging it.** A log is judged under the lab's present criteria, as if it had run in a chamber. It finishes in the first minute that it can, and times out at a week. Otherwise it ends with its last row, as "Log ran out", and reports what it has. If it finishes, the bench says how much of the log wasn't needed. Opening one changes nothing else in the lab, and nothing later alters its result. If a test ran under one set of criteria, its download gives the same length, intervals and figure when it's opened under those, with its own room and interval.
 
 **A minute is missing** if it has no row or an empty cell. It never passes for a reading.
 
@@ -62,7 +66,7 @@ So is a file with no complete row in its first week.
 - The meter's average leaves it out.
 - The bench and the results' CSV give the count within the test. A download leaves all but Minute empty.
 
-**A log has no true use.** Its chart compares earlier stops with its own last figure. In Results it goes by its file's name, is marked as a log, has no errors, and stays out of all four averages. Each opening adds a row, and a new line clears them. The results' CSV leaves its thermostat and true use empty.
+**A log has no true use.** Its chart compares earlier stops with its own last figure, unless that's zero or less. In Results it goes by its file's name, is marked as a log, has no errors, and stays out of all four averages. Each opening adds a row, and a new line clears them. The results' CSV leaves its thermostat and true use empty.
 
 ## What's proved
 
@@ -70,8 +74,8 @@ These hold for any readings and any criteria.
 
 **Cycles and blocks** (`assess`, and the claims on `Trial`)
 
-- **A steady measurement covers only whole cycles, and never includes a defrost or an open door.** Each block begins and ends at a start of the compressor, and the blocks adjoin. There's no heater, open door, power cut or room out of range in them, in the recovery time before them, or in the minute that closes them.
-- A test holds every whole cycle in its readings, each marked with the right kind. What it holds is always what a fresh assessment would find.
+- **A steady measurement covers only whole cycles, and never includes a defrost or an open door.** Each block begins and ends at a start of the compressor, and the blocks adjoin. There's no heater, open door, power cut, missing minute or room out of range in them, in the recovery time before them, or in the minute that closes them.
+- A test holds every whole cycle in its readings, each marked with the right kind. What it holds is always what a fresh assessment would find, though it takes in one start at a time.
 - A block's count of cycles is the number of starts in it. It meets both minimums, with no cycle to spare.
 - If any set of blocks agrees, the newest such set is used. Otherwise it's the newest set, and there's none only if the readings have none.
 - The energy of each block and each defrost is the sum of the readings between its two times.
@@ -79,16 +83,16 @@ These hold for any readings and any criteria.
 **Defrosts** (`defrosts.find`, `assess`)
 
 - Each whole cycle in which the heater ran begins one defrost. It runs to the first start at which the fridge has had its recovery time, or to the last start if there's none yet. It never overlaps the steady measurement.
-- A defrost counts just when its recovery is over, nothing disturbed it, the heater didn't run again in a later cycle of it, it clears no upset's frost, and it followed a block within twice the tolerance of the steady power. So **one that clears an upset's frost never goes into a figure or finishes a test.**
-- If it doesn't count, the reason that it's marked with is true. A disturbance comes before frost, and frost before the others.
+- A defrost counts just when its recovery is over, nothing disturbed it, the heater didn't run again in a later cycle of it, it clears no upset's frost, it follows no gap in a log, and it followed a block within twice the tolerance of the steady power. So **one that clears an upset's frost never goes into a figure or finishes a test.**
+- If it doesn't count, the reason that it's marked with is true. A disturbance comes before frost, frost before a gap, and a gap before the others.
 
 **Finishing, and the figure** (`Trial`, `Assessment.estimate`, `stage.of`, `checklist.of`)
 
 - **A test is finished just when its blocks agree within tolerance** and a defrost has counted. Only those tests get the stage "Finished", all four checks, or a figure that's marked complete.
-- A steady test gets the stage "Costing a defrost" just while the defrost under way could still count. If a disturbance, frost or the block before it is found to rule it out, that's true (`defrosts.latest_standing`). Putting the reason into the check's words is only tested.
+- A steady test gets the stage "Costing a defrost" just while the defrost under way could still count. If a disturbance, frost, a gap or the block before it is found to rule it out, that's true (`defrosts.latest_standing`). Putting the reason into the check's words is only tested.
 - **Every interval that decides a figure gets a row, to the minute** (`intervals_of`): each block, the steady measurement, each defrost, and the block just before any defrost that counted or didn't follow steady running.
 - No test runs past a week, and none times out sooner.
-- The figure is the method's formula, in floating point, on the steady measurement and the counted defrosts that the test holds. With no blocks, it's the average of all its readings.
+- The figure is the method's formula, in floating point, on the steady measurement and the counted defrosts that the test holds. With no blocks, it's the average of all its readings, leaving out missing minutes.
 - The figure for an earlier minute is what ending the test then would have reported, under the last criteria that it had in that minute.
 
 **The lab and its reports** (`Lab`, `Job`, `reports.of`, `reports.tallies`)
@@ -98,6 +102,16 @@ These hold for any readings and any criteria.
 - A test ends under the criteria that the lab has then. The clock never changes those, and never ends a test early.
 - Nothing that's done to the lab alters a test that's over. A new line replaces the whole lab, apart from its criteria and setups, and the page starts one only after a yes in a dialog. That last proof relies on Stet's experimental model of a page.
 - Each test that's over has one report, with its own length, tolerance and figure. Only finished tests go into the averages for finished tests.
+
+**Logs** (`assess`, `Logged`, `repeats_a_test`, `Lab.open_log`, `reports.of`)
+
+These start from a log's readings. Getting those from the file, and so finding which minutes have no row, is only tested.
+
+- **A missing minute is never in a block, a counted defrost or the block before one.** The minute after it is no start, the count of them is right, and the runs of minutes from which the traces are drawn leave out just those.
+- A log is judged under the lab's criteria and its own interval. It finishes in the first minute that it can. Otherwise it uses every reading up to a week, and is never said to have been ended early.
+- **If a test ran under one set of criteria, its readings give the same length, intervals and figure as a log** under those, with the same interval. That a download reads back as those readings is only tested.
+- **Opening a log adds it to the lab and changes nothing else.** Nothing later alters it, and a new line has none.
+- Each log has one report, with its name and no true use or errors, and it's in none of the averages.
 
 ### Where the proofs stop
 
@@ -109,6 +123,8 @@ These hold for any readings and any criteria.
 
 - All that the page shows, and the CSV. Tests read back the figures, tables and drawings, for tests that finished, were ended and timed out, and work the main ones out again from the raw readings.
 - That no label on the chart covers another, at seven widths from 360 to 1,600 px, and which minutes are marked as changes of criteria.
+- Reading a log, with its rounding and refusals, and writing a download. Generated readings, and simulated tests with generated upsets, are written and read back.
+- That a week's log opens quickly, even if the compressor starts every other minute.
 - The spreads that the checks show.
 - The warning that criteria won't fit between defrosts. It assumes the usual setup and doesn't round blocks up to whole cycles, so it can miss a narrow case.
 - The true use, the errors, and the arithmetic of their averages.
@@ -125,15 +141,17 @@ Everything is in site/src.
 | The console's rules | reading, cycles, stretch, criteria, blocks, defrosts, assessment, trial |
 | The lemmas that their proofs use | proofs/ |
 | The simulator | models, fridge, rig |
-| The lab, which joins the two | job, lab |
-| What to show, as plain functions | stage, checklist, plot, reports, words |
+| Logs and downloads | log_file, logged |
+| The lab, which joins those | job, lab |
+| What to show, as plain functions | stage, checklist, baseline, plot, reports, words |
 | The page's state | session, commands |
 | The views | app, and the rest |
 
-The page uses Stet's look, icons, data_table, dialog, tooltips and shortcuts. It leaves these parts out:
+The page uses Stet's look, icons, data_table, dialog, tooltips and shortcuts, and uploads' file button and drop zone. It leaves these parts out:
 
 - extra/zoomable scales a whole picture, labels and all. The chart has to stretch only time, and its pointer already picks the minute to stop at.
 - widgets/range_slider could choose the chart's span, but that has to follow a growing trace, so there are three fixed zooms.
 - widgets/tabs always has one selected. The test on the bench may have left its chamber, and then none is.
 - widgets/toasts would announce a finished test about once a second at the top speed.
+- uploads' queue shows files on their way to a server, and a log is read in the page.
 - extra/panes fills its parent, and this page scrolls.
