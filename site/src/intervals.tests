@@ -131,6 +131,8 @@ test "a result gives the six criteria that it ended under, and a running test th
     "2",
     "0.20",
     "3",
+    "32",
+    "0",
   ]
   expect text_of(tab, ".intervals .criteria")
     == "Ended under these criteria: 3 blocks of at least 3 h and 2 cycles, power within 1.5%, "
