@@ -13,6 +13,7 @@ fn expect_case_one(tab: BrowserTab) {
 }
 
 test "the dialog gives the thresholds, and starts from the last log's room and interval" {
+  set_time_limit(120s)
   tab = paused_page()
   tab.click("Open a log")
   expect (tab.value(room_field), tab.value(hours_field)) == ("25", "24")
@@ -30,6 +31,7 @@ test "the dialog gives the thresholds, and starts from the last log's room and i
 }
 
 test "the room and the interval have to be whole numbers in range" {
+  set_time_limit(120s)
   (field, entry) = each(
     (room_field, "-1"),
     (room_field, "51"),

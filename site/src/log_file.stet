@@ -114,12 +114,8 @@ fn reading_in(row: [Text], line: Int, room: RoomSetting) -> Reading {
     result.is_missing == any cell in row[1..5] { cell.is_empty() }
   }
 
-  [some(power), some(cabinet), some(actual_room), some(door)] = [
-    Column.power,
-    :cabinet,
-    :room,
-    :door,
-  ].map(column => number_if_filled(column, row, line)) else return missing
+  numbers = [Column.power, :cabinet, :room, :door].map(it => number_if_filled(it, row, line))
+  [some(power), some(cabinet), some(actual_room), some(door)] = numbers else return missing
   Reading { power, cabinet, room_error: actual_room - room * 100, is_door_open: door == 1 }
 }
 

@@ -23,6 +23,10 @@ pub fn of(trial: Trial) -> Stage {
     blocks.are_in_agreement(trial.assessment.blocks, trial.criteria)
   }
 
+  // Nor does it say that the engineer ended a log.
+  claim (result == :ended_early) == (trial.state == :ended_early)
+  claim (result == :ran_out) == (trial.state == :ran_out)
+
   // A steady test is costing a defrost just while one could still count, before the week is up.
   claim if result is :awaiting_defrost | :costing_defrost {
     (result == :costing_defrost)
