@@ -4,8 +4,9 @@ import extra/data_table
 import ./blocks { Block, is_block_of }
 import ./criteria { Criteria }
 import ./defrosts { Defrost }
+import ./reading { Reading }
 import ./stretch { Stretch }
-import ./trial { Trial }
+import ./trial { Trial, longest_minutes }
 import ./words
 
 pub data Interval {
@@ -26,7 +27,32 @@ spec fn is_shown(rows: [Interval], stretch: Stretch) -> Bool {
   any row in rows { row.from == stretch.from and row.to == stretch.to }
 }
 
+// Its figures are those of the real readings between its two times, of which there's at least one.
+spec fn is_true_to(readings: [Reading], row: Interval) -> Bool {
+  if not (0 <= row.from < row.to <= readings.size <= longest_minutes) { return false }
+  real = readings[row.from..row.to].filter(reading => not reading.is_missing)
+  energy = F64(real.sum(reading => reading.power))
+  real.size > 0
+    and identical(row.watt_hours, energy / 600.0)
+    and identical(row.watts, energy / F64(real.size) / 10.0)
+    and identical(row.degrees, F64(real.sum(reading => reading.cabinet)) / F64(real.size) / 100.0)
+}
+
+// If any minutes between its two times are missing, it isn't used, and it says how many.
+spec fn warns_of_its_gap(readings: [Reading], row: Interval) -> Bool {
+  if not (0 <= row.from < row.to <= readings.size) { return false }
+  missing = readings[row.from..row.to].count(reading => reading.is_missing)
+  if missing > 0 {
+    not row.is_used
+      and row.role == "Not used: disturbed, with {missing.with_noun("minute")} missing"
+  }
+}
+
 fn intervals_of(trial: Trial) -> List<Interval> {
+  // A missing minute never passes for a reading, and never goes unmentioned.
+  claim every row in result { is_true_to(trial.readings, row) }
+  claim every row in result { warns_of_its_gap(trial.readings, row) }
+
   // Every interval that decides the figure has a row, to the minute.
   claim every block in trial.assessment.blocks { is_shown(result, block.stretch) }
   claim if trial.assessment.steady is some(steady) { is_shown(result, steady) }

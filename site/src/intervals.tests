@@ -4,7 +4,8 @@ import ./pages {
   pick_chamber, skip_hours, starts_in, watt_hours,
 }
 import ./session
-import ./traces { trial_of }
+import ./reading { Centidegrees }
+import ./traces { Piece, hourly, is_near, spell, trace, trial_of }
 
 with test_tabs
 
@@ -101,6 +102,25 @@ test "blocks that disagree aren't said to agree" {
     "- Provisional",
     "- Not used: its recovery isn’t over",
   ]
+}
+
+// The trace begins with two defrosts whose rows overlap, so an early gap is in both.
+test "a cabinet that never changes has that temperature in every row, wherever the gaps are" (
+  pieces: List<Piece>,
+  cabinet: Centidegrees,
+) {
+  var trial = Trial(hourly, 20.0)
+  for reading in trace(".C.HC.H{spell(pieces)}.C", minutes: 30) {
+    trial.record(if reading.is_missing { reading } else { Reading { ..reading, cabinet } })
+  }
+
+  for row in intervals_of(trial) {
+    inside = trial.readings[row.from..row.to]
+    real = inside.filter(reading => not reading.is_missing)
+    expect is_near(row.degrees, F64(cabinet) / 100.0)
+    expect is_near(row.watts, mean_watts(real)) and is_near(row.watt_hours, watt_hours(real))
+    expect row.role.contains("missing") == (real.size < inside.size)
+  }
 }
 
 test "a young test says that it has no intervals" {
