@@ -64,6 +64,7 @@ So is a file with no complete row in its first week, or one whose quotes can't b
 - The minute after it is never a start of the compressor.
 - In the rule on frost, it counts as both an open door and no power. If that rule fails only through missing minutes, the defrost "follows a gap in the log". That reason comes just after frost.
 - The meter's average leaves it out.
+- In "Exact intervals", only a defrost's row can have one between its two times. That row's energy is the sum of its other minutes, with nothing estimated for the gap, and its mean power and cabinet are the averages of those same minutes. Its use gives its own count, as in "Not used: disturbed, with 120 minutes missing". A reading of 0 W or 0 °C is real, and counts.
 - The bench and the results' CSV give the count within the test. A download leaves all but Minute empty.
 
 **A log has no true use.** Its chart compares earlier stops with its own last figure, unless that's zero or less. In Results it goes by its file's name, is marked as a log, has no errors, and stays out of all four averages. Each opening adds a row, and a new line clears them. The results' CSV leaves its thermostat and true use empty.
@@ -108,6 +109,7 @@ These hold for any readings and any criteria.
 These start from a log's readings. Getting those from the file, and so finding which minutes have no row, is only tested.
 
 - **A missing minute is never in a block, a counted defrost or the block before one.** The minute after it is no start, the count of them is right, and the runs of minutes from which the traces are drawn leave out just those.
+- **Each row's energy, mean power and cabinet temperature are those of the real readings between its two times** (`intervals_of`). A row that has missing minutes isn't used, and says how many it has. That no other row speaks of any is only tested.
 - A log is judged under the lab's criteria and its own interval. It finishes in the first minute that it can. Otherwise it uses every reading up to a week, and is never said to have been ended early.
 - **If a test ran under one set of criteria, its readings give the same length, intervals and figure as a log** under those, with the same interval. That a download reads back as those readings is only tested.
 - **Opening a log adds it to the lab and changes nothing else.** Nothing later alters it, and a new line has none.

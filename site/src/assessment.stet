@@ -174,7 +174,7 @@ pub data Estimate { steady_watts: F64, defrost_cost: F64?, defrost_hours: F64 }
 
 // The method's formula, written out with none of the console's helpers.
 spec fn kwh_from(steady: Stretch, counted: [Defrost], defrost_hours: F64) -> F64 {
-  watts = F64(steady.energy) / F64(steady.to - steady.from) / 10.0
+  watts = F64(steady.energy) / F64(steady.measured_minutes) / 10.0
   cost = if counted.is_empty() { 0.0 } else { extra_watt_hours(counted, watts) / F64(counted.size) }
   watts * 24.0 * 365.0 / 1000.0 + cost / defrost_hours * 24.0 * 365.0 / 1000.0
 }
@@ -182,7 +182,7 @@ spec fn kwh_from(steady: Stretch, counted: [Defrost], defrost_hours: F64) -> F64
 spec fn extra_watt_hours(counted: [Defrost], watts: F64) -> F64 {
   last = counted.last()?.stretch else return 0.0
   extra_watt_hours(counted[..counted.size - 1], watts)
-    + (F64(last.energy) / 600.0 - watts * F64(last.to - last.from) / 60.0)
+    + (F64(last.energy) / 600.0 - watts * F64(last.measured_minutes) / 60.0)
 }
 
 // This is a loop because the prover doesn't follow `sum` over floats.

@@ -135,9 +135,10 @@ pub spec fn are_in_agreement(blocks: [Block], criteria: Criteria) -> Bool {
   blocks.size == criteria.block_count and every one in blocks {
     every other in blocks {
       (a, b) = (one.stretch, other.stretch)
-      a.energy * (b.to - b.from) * 1000 <= b.energy * (a.to - a.from) * (1000 + criteria.tolerance)
-        and a.cabinet_total * (b.to - b.from) - b.cabinet_total * (a.to - a.from)
-          <= criteria.drift * (a.to - a.from) * (b.to - b.from)
+      a.energy * b.measured_minutes * 1000
+          <= b.energy * a.measured_minutes * (1000 + criteria.tolerance)
+        and a.cabinet_total * b.measured_minutes - b.cabinet_total * a.measured_minutes
+          <= criteria.drift * a.measured_minutes * b.measured_minutes
     }
   }
 }
@@ -256,15 +257,15 @@ pub fn best_set_after(
 // so that a spread which is over the tolerance never reads as if it were on it.
 pub fn power_spread(blocks: [Block]) -> Int {
   widest(blocks, (a, b) => {
-    (a.energy * b.minutes() * 10_000).ceil_div(b.energy * a.minutes()) - 10_000
+    (a.energy * b.measured_minutes * 10_000).ceil_div(b.energy * a.measured_minutes) - 10_000
   })
 }
 
 // The same for temperature, in hundredths of a degree.
 pub fn temperature_spread(blocks: [Block]) -> Int {
   widest(blocks, (a, b) => {
-    (a.cabinet_total * b.minutes() - b.cabinet_total * a.minutes()).ceil_div(
-      a.minutes() * b.minutes()
+    (a.cabinet_total * b.measured_minutes - b.cabinet_total * a.measured_minutes).ceil_div(
+      a.measured_minutes * b.measured_minutes
     )
   })
 }

@@ -14,6 +14,7 @@ fn flat_block(power: Int, minutes: Size, cabinet: Int = 400) -> Block {
   stretch = Stretch {
     from: 0,
     to: minutes,
+    measured_minutes: minutes,
     energy: power * minutes,
     cabinet_total: cabinet * minutes,
   }

@@ -26,7 +26,7 @@ pub data Defrost { stretch: Stretch, lead_in: Block?, standing: Standing }
 
 // The energy that it took beyond what steady running would have, in watt-hours.
 pub fn Defrost.cost(self, steady: Stretch) -> F64 {
-  @stretch.watt_hours() - steady.watts() * F64(@stretch.minutes()) / 60.0
+  @stretch.watt_hours() - steady.watts() * F64(@stretch.measured_minutes) / 60.0
 }
 
 spec fn is_heated_between(readings: [Reading], from: Int, to: Int) -> Bool {
@@ -100,8 +100,8 @@ spec fn follows_a_gap(readings: [Reading], from: Int) -> Bool {
 
 spec fn are_within_twice_the_tolerance(a: Stretch, b: Stretch, criteria: Criteria) -> Bool {
   limit = 1000 + 2 * criteria.tolerance
-  a.energy * (b.to - b.from) * 1000 <= b.energy * (a.to - a.from) * limit
-    and b.energy * (a.to - a.from) * 1000 <= a.energy * (b.to - b.from) * limit
+  a.energy * b.measured_minutes * 1000 <= b.energy * a.measured_minutes * limit
+    and b.energy * a.measured_minutes * 1000 <= a.energy * b.measured_minutes * limit
 }
 
 // It's the one block that ends at this minute, or none if there's no such block.

@@ -5,7 +5,7 @@ import ./blocks { Block, is_block_of }
 import ./criteria { Criteria }
 import ./defrosts { Defrost }
 import ./reading { Reading }
-import ./stretch { Stretch }
+import ./stretch { Stretch, is_stretch_of }
 import ./trial { Trial, longest_minutes }
 import ./words
 
@@ -42,10 +42,11 @@ spec fn is_true_to(readings: [Reading], row: Interval) -> Bool {
 spec fn warns_of_its_gap(readings: [Reading], row: Interval) -> Bool {
   if not (0 <= row.from < row.to <= readings.size) { return false }
   missing = readings[row.from..row.to].count(reading => reading.is_missing)
-  if missing > 0 {
-    not row.is_used
-      and row.role == "Not used: disturbed, with {missing.with_noun("minute")} missing"
-  }
+  if missing > 0 { not row.is_used and is_warning_of(row.role, missing) }
+}
+
+spec fn is_warning_of(role: Str, missing: Int) -> Bool {
+  role == "Not used: disturbed, with {missing.with_noun("minute")} missing"
 }
 
 fn intervals_of(trial: Trial) -> List<Interval> {
@@ -73,6 +74,9 @@ fn intervals_of(trial: Trial) -> List<Interval> {
   is_steady = trial.is_steady()
   var rows = List<Interval>()
   for index, block in found.blocks {
+    invariant every row in rows { is_true_to(trial.readings, row) }
+    invariant every row in rows { warns_of_its_gap(trial.readings, row) }
+
     role = if is_steady { "Agrees with the others" } else { "The blocks don’t agree" }
     rows.push(interval(trial, "Block {words.block_letter(index)}", block.stretch, role, is_steady))
   }
@@ -83,6 +87,10 @@ fn intervals_of(trial: Trial) -> List<Interval> {
   }
 
   for index, defrost in found.defrosts {
+    invariant every row in rows { is_true_to(trial.readings, row) }
+    invariant every row in rows { warns_of_its_gap(trial.readings, row) }
+
+    proof defrosts.has_no_gap_unless_spoiled(trial.readings, defrost, found.steady, trial.criteria)
     is_used = defrost.standing == :counted
     if defrost.standing is :counted | :unsettled and defrost.lead_in is some(block) {
       verdict = if is_used {
@@ -102,6 +110,13 @@ fn intervals_of(trial: Trial) -> List<Interval> {
 }
 
 fn interval(trial: Trial, name: Text, stretch: Stretch, role: Text, is_used: Bool) -> Interval {
+  proved require is_stretch_of(trial.readings, stretch)
+  proved require if stretch.missing_minutes() > 0 {
+    not is_used and is_warning_of(role, stretch.missing_minutes())
+  }
+
+  claim is_true_to(trial.readings, result) and warns_of_its_gap(trial.readings, result)
+
   (from, to) = (stretch.from, stretch.to)
   Interval {
     name,
@@ -117,8 +132,14 @@ fn interval(trial: Trial, name: Text, stretch: Stretch, role: Text, is_used: Boo
 }
 
 fn role_of(defrost: Defrost, steady: Stretch?) -> Text {
+  claim if defrost.standing == :spoiled and defrost.stretch.missing_minutes() > 0 {
+    is_warning_of(result, defrost.stretch.missing_minutes())
+  }
+
+  missing = defrost.stretch.missing_minutes()
   match defrost.standing {
     :recovering => "Not used: its recovery isn’t over"
+    :spoiled if missing > 0 => "Not used: disturbed, with {missing.with_noun("minute")} missing"
     :spoiled => "Not used: disturbed"
     :frosted => "Not used: clears frost left by an upset"
     :after_gap => "Not used: follows a gap in the log"

@@ -62,7 +62,7 @@ test "missing minutes are counted, have a lane, break the traces and download as
 test "a defrost that follows a gap says so" {
   tab = paused_page()
   open_log(tab, plain_log_without(1020, 1020))
-  expect interval_named(tab, "Defrost 1")[7] == "Not used: disturbed"
+  expect interval_named(tab, "Defrost 1")[7] == "Not used: disturbed, with 1 minute missing"
   expect interval_named(tab, "Defrost 2")[7] == "Not used: follows a gap in the log"
   expect tab.texts(css(".checks small"))[3] == "The last one follows a gap in the log"
   expect tab.texts(css(".window small")) == ["spoiled", "follows a gap in the log"]

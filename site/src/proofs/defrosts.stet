@@ -38,6 +38,18 @@ pub proof fn stays_out_of_calm(
   claim defrost.to <= calm.from or calm.to <= defrost.from
 }
 
+// A missing minute is a disturbance, so it spoils a defrost and is never in the block before one.
+pub proof fn has_no_gap_unless_spoiled(
+  readings: [Reading],
+  defrost: Defrost,
+  steady: Stretch?,
+  criteria: Criteria,
+) {
+  require is_defrost_of(readings, defrost, steady, criteria)
+  claim if defrost.stretch.missing_minutes() > 0 { defrost.standing == :spoiled }
+  claim if defrost.lead_in is some(block) { block.stretch.missing_minutes() == 0 }
+}
+
 // All that's true of a defrost whatever the steady power is, and however far the readings go on.
 spec fn is_outline_of(readings: [Reading], defrost: Defrost, criteria: Criteria) -> Bool {
   begins_with_a_defrost(readings, defrost.stretch, criteria)
