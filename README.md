@@ -125,6 +125,7 @@ These start from a log's readings. Getting those from the file, and so finding w
 
 - All that the page shows, and the CSV. Tests read back the figures, tables and drawings, for tests that finished, were ended and timed out, and work the main ones out again from the raw readings.
 - That no label on the chart covers another, at seven widths from 360 to 1,600 px, and which minutes are marked as changes of criteria.
+- That the whole of a row's use can be read beside its name in "Exact intervals", even on a phone.
 - Reading a log, with its rounding and refusals, and writing a download. Generated readings, and simulated tests with generated upsets, are written and read back.
 - That a week's log opens quickly, even if the compressor starts every other minute.
 - The spreads that the checks show.

@@ -96,3 +96,25 @@ test "a simulated fridge's download can have a gap cut into its defrost" {
       + "Not used: disturbed, with 60 minutes missing"
   expect verdict(tab) == "Log ran out after 41 h 26 min with 453.3"
 }
+
+// On a phone the table scrolls under its first column, which could hide the "Not" of "Not used".
+test "the whole of each row's use can be read beside its name" {
+  set_time_limit(120s)
+  (width, text) =
+    each((390, freezer_log()), (1400, freezer_log()), (360, plain_log_without(969, 969)))
+  tab = paused_page()
+  tab.resize(width, 800)
+  open_log(tab, text)
+  tab.scroll_by(css(".intervals [role=region]"), 2000, 0)
+  name = tab.bounding_box(css(".intervals th:first-child"))
+  uses = tab.bounding_boxes(css(".intervals .status"))
+  expect uses.size >= 6 and not tab.overflows_horizontally(css("html"))
+  if width < 1400 {
+    expect name.x == tab.bounding_box(css(".intervals [role=region]")).x
+  }
+
+  for box in uses {
+    expect name.x + name.width <= box.x and box.x + box.width <= F64(width)
+    expect box.height < if width == 1400 { 25.0 } else { 65.0 }
+  }
+}
