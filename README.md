@@ -64,7 +64,7 @@ So is a file with no complete row in its first week, or one whose quotes can't b
 - The minute after it is never a start of the compressor.
 - In the rule on frost, it counts as both an open door and no power. If that rule fails only through missing minutes, the defrost "follows a gap in the log". That reason comes just after frost.
 - The meter's average leaves it out.
-- In "Exact intervals", only a defrost's row can have one between its two times. That row's energy is the sum of its other minutes, with nothing estimated for the gap, and its mean power and cabinet are the averages of those same minutes. Its use gives its own count, as in "Not used: disturbed, with 120 minutes missing". A reading of 0 W or 0 °C is real, and counts.
+- In "Exact intervals", only a defrost's row can have one between its two times. That row's energy is the sum of its other minutes, with nothing estimated for the gap, and its mean power and cabinet are the averages of those same minutes. Its use gives its own count, as in "Not used: disturbed, with 120 minutes missing", with a comma from 1,000 on. A reading of 0 W or 0 °C is real, and counts.
 - The bench and the results' CSV give the count within the test. A download leaves all but Minute empty.
 
 **A log has no true use.** Its chart compares earlier stops with its own last figure, unless that's zero or less. In Results it goes by its file's name, is marked as a log, has no errors, and stays out of all four averages. Each opening adds a row, and a new line clears them. The results' CSV leaves its thermostat and true use empty.

@@ -97,6 +97,17 @@ test "a simulated fridge's download can have a gap cut into its defrost" {
   expect verdict(tab) == "Log ran out after 41 h 26 min with 453.3"
 }
 
+// No recovery ever ends, so each of its 2,519 defrosts has a row that runs to the last start.
+test "a week with a defrost and a missing minute in every four opens" {
+  set_time_limit(60s)
+  cells = ["2,-18,25,0", "100,-18,25,0", "240,-18,25,0", ",,,"]
+  tab = paused_page()
+  open_log(tab, file_of(List.filled_by(10_080, minute => "{minute},{cells[minute % 4]}")))
+  expect row_named(tab, "Defrost 1")
+    == "0:01 | 167:57 | 2519 | 14358.30 Wh | 114.00 W | -18.00 °C | "
+      + "Not used: disturbed, with 2,519 minutes missing"
+}
+
 // On a phone the table scrolls under its first column, which could hide the "Not" of "Not used".
 test "the whole of each row's use can be read beside its name" {
   set_time_limit(120s)
