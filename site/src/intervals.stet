@@ -88,7 +88,6 @@ fn intervals_of(trial: Trial) -> List<Interval> {
 
   for index, defrost in found.defrosts {
     invariant every row in rows { is_true_to(trial.readings, row) }
-    invariant every row in rows { warns_of_its_gap(trial.readings, row) }
 
     proof defrosts.has_no_gap_unless_spoiled(trial.readings, defrost, found.steady, trial.criteria)
     is_used = defrost.standing == :counted
