@@ -16,7 +16,7 @@ It's a web page with no server, written in Stet. Stet's pages are experimental, 
 - **Change the criteria** for the whole lab, or a chamber's room and thermostat, which restarts its test. A new line keeps both. The error line stays as it was before a change of criteria, and the chart marks each minute in which they came to differ from the minute before.
 - **End a test** whenever you like. Results keeps every test that's over, and downloads as CSV. The CSV and the exact intervals both give all six criteria, which for a test that's over are those that it ended under. The CSV's last two columns are the defrost interval, which the bench shows too, and the missing minutes.
 - **Download readings** from the bench of any test that has some. The CSV has a row for each of the test's minutes, from 0, under `Minute,Power (W),Cabinet (C),Room (C),Door`. Power has one decimal and temperatures have two. Room is the actual temperature, and Door is 1 for open.
-- **Open a log** in that form, from your own meter or from a download, to have it judged at once. See [Logs](#logs).
+- **Open a log** in that form, from your own meter or from a download, to have it judged at once. A minute may have several rows. See [Logs](#logs).
 
 Press `?` for the method and the keys.
 
@@ -47,7 +47,7 @@ A test that's stopped sooner reports what it has: its newest blocks even if they
 **Reading it.** Columns come in any order. Other columns and blank lines are ignored, and extra decimals are rounded, with halves away from zero. The whole file is refused, with the reason and the first line at fault, if:
 
 - one of the five columns is absent or repeated,
-- a minute isn't a whole number from 0, above the one before, or
+- a minute isn't a whole number from 0, or is below the one before, or
 - a filled cell isn't a number in range: power 0 to 5000, temperatures −50 to 60, Door 0 or 1.
 
 So is a file with no complete row in its first week, or one whose quotes can't be made out. Where that leaves room for doubt:
@@ -56,9 +56,18 @@ So is a file with no complete row in its first week, or one whose quotes can't b
 - Spaces around a cell or a title are ignored. A row that stops short has empty cells, and cells beyond the last title are ignored.
 - A row whose five cells are all empty is a blank line. One with a reading but no minute is refused.
 
+**A minute may have several rows,** in succession, and their number may vary within a file. Each row is rounded and checked by itself, and then they make one reading.
+
+- Its power, cabinet and room are the plain averages of its complete rows. Each average is rounded to the same places, with halves away from zero. The room's is that of its actual temperature, whatever its setting.
+- A row with an empty cell is left out of all three averages.
+- Its door is open if any of its rows has Door 1, even a row with an empty cell. But a minute with no complete row is just missing.
+- The chart, the intervals, the count of missing minutes and the week all go by whole minutes, and a download gives the averages.
+
+So a log with at most one row a minute is read as it's written, and writing every row the same number of times over changes no result.
+
 **Judging it.** A log is judged under the lab's present criteria, as if it had run in a chamber. It finishes in the first minute that it can, and times out at a week. Otherwise it ends with its last row, as "Log ran out", and reports what it has. If it finishes, the bench says how much of the log wasn't needed. Opening one changes nothing else in the lab, and nothing later alters its result. If a test ran under one set of criteria, its download gives the same length, intervals and figure when it's opened under those, with its own room and interval.
 
-**A minute is missing** if it has no row or an empty cell. It never passes for a reading.
+**A minute is missing** if it has no complete row. It never passes for a reading.
 
 - It's a disturbance, so it's never in a block or a counted defrost. It has its own lane, "No data", and the traces break there.
 - The minute after it is never a start of the compressor.
