@@ -78,7 +78,7 @@ test "a bad file is refused with its reason and changes nothing, and then a good
   power = "Line 5: Power (W) has to be a number from 0 to 5000, and not"
   for (text, reason) in [
     (plain_log().replace(",Door", "").replace(",0\n", "\n"), "Line 1: There’s no “Door” column."),
-    (plain_log_with(7, "6,2,4,25,0"), "Line 9: Minute 6 isn’t above the one before, which is 6."),
+    (plain_log_with(7, "5,2,4,25,0"), "Line 9: Minute 5 is below the one before, which is 6."),
     (plain_log_with(3, "3,-1,4,25,0"), "{power} “-1”."),
     (plain_log_with(3, "3,5000.1,4,25,0"), "{power} “5000.1”."),
     (plain_log_with(3, "3,n/a,4,25,0"), "{power} “n/a”."),

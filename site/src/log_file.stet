@@ -1,7 +1,8 @@
-// A test's readings as a CSV file, with a row for each minute.
+// A test's readings as a CSV file. A download has one row a minute, and a log may have several.
 import csv
 import decimal
-import ./reading { Reading, missing }
+import ./log_minute { Measurement }
+import ./reading { Reading }
 import ./trial { longest_minutes }
 
 // What a room was set to, in degrees. A file has the room's actual temperature, and a reading has
@@ -60,25 +61,26 @@ pub fn read(text: Str, room: RoomSetting) -> Contents {
   if not next_row(edit rows) { fail Refusal { reason: "The file is empty." } }
   positions = Column.all.map(column => position_of(column, rows.row, rows.line))
 
-  var readings = List<Reading>(), last_minute = -1
+  var minutes = List<List<log_minute.Row>>(), last_minute = -1
   while next_row(edit rows) {
     // A row that stops short has empty cells.
     row = positions.map(position => Text(rows.row.get(position)?.trim() else ""))
     if row.all(cell => cell.is_empty()) { continue }
     minute = number_in(:minute, row, rows.line)
-    if minute <= last_minute {
+    if minute < last_minute {
       fail Refusal {
         line: rows.line,
-        reason: "Minute {minute} isn’t above the one before, which is {last_minute}.",
+        reason: "Minute {minute} is below the one before, which is {last_minute}.",
       }
     }
 
-    reading = reading_in(row, rows.line, room)
-    readings.grow_by(min(minute, longest_minutes) - readings.size, missing)
-    if minute < longest_minutes { readings.push(reading) }
+    checked = checked_row(row, rows.line)
+    minutes.grow_by(min(minute, longest_minutes - 1) + 1 - minutes.size, [])
+    if minute < longest_minutes { minutes[minute].push(checked) }
     last_minute = minute
   }
 
+  readings = minutes.map(its_rows => log_minute.combine(its_rows, room))
   if readings.all(reading => reading.is_missing) {
     fail Refusal { reason: "The file has no complete row in its first week." }
   }
@@ -107,16 +109,20 @@ fn position_of(column: Column, header: [Text], line: Int) -> Size {
     else fail Refusal { line, reason: "There’s no “{column.title}” column." }
 }
 
-// The row's cells are in the order of `Column`. Those that are filled are checked, even if the
-// minute is missing.
-fn reading_in(row: [Text], line: Int, room: RoomSetting) -> Reading {
+// The row's cells are in the order of `Column`. Those that are filled are checked, even if
+// another is empty.
+fn checked_row(row: [Text], line: Int) -> log_minute.Row {
   claim if succeeds {
-    result.is_missing == any cell in row[1..5] { cell.is_empty() }
+    (result.measurement is none) == any cell in row[1..5] { cell.is_empty() }
   }
 
   numbers = [Column.power, :cabinet, :room, :door].map(it => number_if_filled(it, row, line))
-  [some(power), some(cabinet), some(actual_room), some(door)] = numbers else return missing
-  Reading { power, cabinet, room_error: actual_room - room * 100, is_door_open: door == 1 }
+  measurement: Measurement? = match numbers {
+    [some(power), some(cabinet), some(room), some(_)] => Measurement { power, cabinet, room }
+    else => none
+  }
+
+  log_minute.Row { measurement, is_door_open: numbers[3] == 1 }
 }
 
 fn number_if_filled(column: Column, row: [Text], line: Int) -> Int? {

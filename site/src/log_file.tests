@@ -1,3 +1,6 @@
+import ./logs { file_of }
+import ./reading { missing }
+
 const header = "Minute,Power (W),Cabinet (C),Room (C),Door"
 
 fn readings_in(rows: Str) -> List<Reading> { read("{header}\n{rows}", 25).readings }
@@ -46,6 +49,48 @@ test "a minute is missing if it has no row, an empty cell or a row that stops sh
   expect readings_in(
     "1,2,4,25,0\n2,{each(",4,25,1", "2,,25,1", "2,4, ,1", "2,4,25,", "2,4")}\n4,2,4,25,0\n5"
   ) == [missing, whole, missing, missing, whole, missing]
+}
+
+test "a minute's rows are rounded, then averaged, and then rounded with halves away from zero" {
+  rows: List<Text> = [
+    "0,2,-18,24.99,0",
+    "0,2.1,-18.01,25,0",
+    "1,2.04,4,25,0",
+    "1,2.04,4,25,0",
+    "1,2.14,4,25,0",
+    "3,100,4,25,0",
+    "3,101,4,25,0",
+    "3,101,4.02,25,0",
+  ]
+
+  room = each(0, 25, 50)
+  expect write(read(file_of(rows), room).readings, room).lines()[1..]
+    == ["0,2.1,-18.01,25.00,0", "1,2.0,4.00,25.00,0", "2,,,,", "3,100.7,4.01,25.00,0"]
+}
+
+test "a row with an empty cell is in none of the averages, wherever it comes in its minute" {
+  var rows: List<Text> = ["0,2,4,25,0", "0,4,6,27,0"]
+  rows.insert(each(0..=2), each("0,,9,29,0", "0,20,,29,0", "0,20,9,,0", "0,20,9,29,", "0", ""))
+  expect readings_in(rows.join("\n")) == [Reading { power: 30, cabinet: 500, room_error: 100 }]
+}
+
+test "any row opens its minute's door, but a minute needs a complete row" {
+  var rows: List<Text> = ["0,2,4,25,0", "0,2,4,25,0", "1,2,4,25,0"]
+  rows.insert(each(0..=2), each("0,2,4,25,1", "0,20,,25,1", "0,,,,1"))
+  expect readings_in(rows.join("\n"))
+    == [Reading { power: 20, is_door_open: true }, Reading { power: 20 }]
+  expect readings_in("0,2,4,,1\n0,2,,25,1\n1,2,4,25,0") == [missing, Reading { power: 20 }]
+}
+
+test "each of a minute's rows has to be in range, though their average would be" {
+  minute = each(0, 20_000)
+  expect refusal_of(file_of(["{minute},2,4,25,0", "{minute},2,61,25,0"]))
+    == "Line 3: Cabinet (C) has to be a number from −50 to 60, and not “61”."
+}
+
+test "the week's last minute has all of its own rows, and none of the next's" {
+  contents = read(file_of(["10079,2,4,25,0", "10079,4,4,25,0", "10080,9,4,25,1", "10080,,,,"]), 25)
+  expect contents.readings[10_079..] == [Reading { power: 30 }] and contents.last_minute == 10_080
 }
 
 test "columns come in any order, and other columns and blank lines are ignored" {
@@ -98,12 +143,14 @@ test "a column that's absent or repeated is named" {
   expect refusal_of("{header},{title}") == "Line 1: The column “{title}” is repeated."
 }
 
-test "a minute has to be whole, from 0 and above the one before" {
+test "a minute has to be whole, from 0 and not below the one before" {
   cell = each("-1", "6.5", "", "six")
   expect refusal_of("{header}\n{cell},2,4,25,0")
     == "Line 2: Minute has to be a whole number from 0, and not “{cell}”."
-  expect refusal_of("{header}\n6,,,,\n6,2,4,25,0")
-    == "Line 3: Minute 6 isn’t above the one before, which is 6."
+  expect refusal_of("{header}\n6,,,,\n5,2,4,25,0")
+    == "Line 3: Minute 5 is below the one before, which is 6."
+  expect refusal_of(file_of([0, 1, 1, 2, 1].map(minute => "{minute},2,4,25,0")))
+    == "Line 6: Minute 1 is below the one before, which is 2."
 }
 
 test "a filled cell has to be in range, even beside an empty one or after the first week" {
