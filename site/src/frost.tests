@@ -2,14 +2,13 @@
 // chamber 1 is a Boreal, whose true use in this setup is 151.8 kWh.
 import test_tabs { BrowserTab, css }
 import ./pages {
-  click_hourly, csv_row, interval_named, paused_page, restarted_cool, skip_hours, text_of,
+  click_hourly, csv_row, interval_named, paused_page, restarted_cool, skip_hours, text_of, times_of,
 }
 
 with test_tabs
 
 const for_its_frost = "Not used: clears frost left by an upset"
 
-fn times_of(tab: BrowserTab, name: Str) -> Text { interval_named(tab, name)[1..3].join(" to ") }
 fn use_of(tab: BrowserTab, name: Str) -> Text { interval_named(tab, name)[7] }
 
 fn expect_finished(tab: BrowserTab, length: Str) {

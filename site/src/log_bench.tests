@@ -4,12 +4,10 @@ import test_tabs { BrowserTab, css }
 import ./logs { file_of, plain_log, plain_log_without, plain_rows, rows_without_defrosts }
 import ./pages {
   choose_criteria, download_readings, interval_named, open_log, paused_page, skip_hours, submit_log,
-  text_of,
+  text_of, times_of,
 }
 
 with test_tabs
-
-fn times_of(tab: BrowserTab, name: Str) -> Text { interval_named(tab, name)[1..3].join(" to ") }
 
 fn result_row(tab: BrowserTab, number: Int) -> List<Text> {
   tab.texts(css(".results tbody tr:nth-child({number}) td"))

@@ -60,9 +60,14 @@ pub view LogDialog() {
     <form on.submit={submit()}>
       <h2>"Open a log"</h2>
       <p>
-        "It’s judged at once, under the lab’s present criteria. It has to be a CSV with a row for "
-        "each minute and these columns, in any order: "
+        "It’s judged at once, under the lab’s present criteria. It has to be a CSV with these "
+        "columns, in any order: "
         <b>{Column.all.map(column => Text(column.title)).join(", ")}</b> "."
+      </p>
+      <p class="rows">
+        "A minute may have several rows, in succession. Its power, cabinet and room are the averages "
+        "of those with no empty cell, and its door is open if any row has Door 1. A minute with no "
+        "complete row is missing."
       </p>
       <uploads.DropZone on.files={choose(value)}>
         <div class="chooser">

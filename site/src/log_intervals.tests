@@ -1,17 +1,11 @@
 // What "Exact intervals" shows of a log that has gaps.
 import test_tabs { BrowserTab, css }
 import ./logs { file_of, plain_log_without, plain_rows }
-import ./pages { download_readings, interval_named, open_log, paused_page, text_of }
+import ./pages { download_readings, interval_named, open_log, paused_page, text_of, verdict }
 
 with test_tabs
 
 fn row_named(tab: BrowserTab, name: Str) -> Text { interval_named(tab, name)[1..].join(" | ") }
-
-// The outcome, the length and the figure of the newest log.
-fn verdict(tab: BrowserTab) -> Text {
-  row = tab.texts(css(".results tbody tr:first-child td"))
-  "{row[1]} after {row[2]} with {row[4]}"
-}
 
 fn freezer_log() -> Text { plain_log_without(1050, 1169).replace(",4,25,", ",-18,25,") }
 

@@ -17,6 +17,11 @@ pub fn plain_rows() -> List<Text> {
   rows
 }
 
+// Writes each row this many times over.
+pub fn repeated(rows: [Text], times: Size) -> List<Text> {
+  rows.flat_map(row => List.filled(times, row))
+}
+
 pub fn file_of(rows: [Text]) -> Text { "{header}\n{rows.join("\n")}\n" }
 pub fn plain_log() -> Text { file_of(plain_rows()) }
 

@@ -52,6 +52,14 @@ pub fn interval_named(tab: BrowserTab, name: Str) -> List<Text> {
   tab.texts(css(".intervals tbody tr:nth-child({index + 1}) td"))
 }
 
+pub fn times_of(tab: BrowserTab, name: Str) -> Text { interval_named(tab, name)[1..3].join(" to ") }
+
+// The outcome, the length and the figure of the newest log.
+pub fn verdict(tab: BrowserTab) -> Text {
+  row = tab.texts(css(".results tbody tr:first-child td"))
+  "{row[1]} after {row[2]} with {row[4]}"
+}
+
 // Downloads the results, and gives this fridge's row.
 pub fn csv_row(tab: BrowserTab, fridge: Str) -> List<Text> {
   tab.click("Download CSV")
