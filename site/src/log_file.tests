@@ -1,4 +1,4 @@
-import ./logs { file_of }
+import ./logs { file_of, repeated }
 import ./reading { missing }
 
 const header = "Minute,Power (W),Cabinet (C),Room (C),Door"
@@ -42,6 +42,77 @@ test "any readings that a log can hold are read back as they were written" (
 
   contents = read(write(readings, room), room)
   expect contents.readings == readings and contents.last_minute == readings.size - 1
+}
+
+// Most rows share a minute with the one before, and most are complete.
+data Line { step: Step, row: Row, empty_cell: EmptyCell }
+
+table Step    | minutes: Int {
+  same        | 0
+  also_same   | 0
+  still_same  | 0
+  next        | 1
+  after_a_gap | 3
+}
+
+// The cells that follow Minute are 0 to 3, so a larger number leaves them all filled.
+type EmptyCell = Int where 0 <= it <= 9
+
+fn written(minute: Int, line: Line) -> Text {
+  Row { power, cabinet, room, is_door_open } = line.row
+  var filled: List<Text> = [
+    decimal.text(power, 1),
+    decimal.text(cabinet, 2),
+    decimal.text(room, 2),
+    if is_door_open { "1" } else { "0" },
+  ]
+
+  if line.empty_cell < 4 { filled[line.empty_cell] = "" }
+  "{minute},{filled.join(",")}"
+}
+
+// The ticket's rule for one minute, in floats, whose `round` takes halves away from zero.
+fn modeled(lines: [Line], room: RoomSetting) -> Reading {
+  complete = lines.filter(it => it.empty_cell >= 4).map(it => it.row)
+  if complete.is_empty() { return missing }
+  Reading {
+    power: modeled_mean(complete.map(it => F64(it.power))),
+    cabinet: modeled_mean(complete.map(it => F64(it.cabinet))),
+    room_error: modeled_mean(complete.map(it => F64(it.room))) - room * 100,
+    is_door_open: lines.any(it => it.row.is_door_open and it.empty_cell != 3),
+  }
+}
+
+fn modeled_mean(values: [F64]) -> Int {
+  (values.sum() / F64(values.size)).round().to_int() else panic("a mean is in range")
+}
+
+test "any rows are read as a plain model says, however many times over they're written" (
+  lines: List<Line>,
+  last: Row,
+  room: RoomSetting,
+) {
+  var stamped = List<(Int, Line)>(), minute = 0
+  for line in lines + [Line { step: :same, row: last, empty_cell: 9 }] {
+    minute += line.step.minutes
+    stamped.push((minute, line))
+  }
+
+  expected = List.filled_by(minute + 1, at => {
+    modeled(stamped.filter(it => it.0 == at).map(it => it.1), room)
+  })
+
+  rows = stamped.map(it => written(it.0, it.1))
+  for times in [1, 2, 3, 6] {
+    contents = read(file_of(repeated(rows, times)), room)
+    expect contents.readings == expected and contents.last_minute == minute
+  }
+}
+
+test "a minute may have a great many rows, at the ends of their ranges" {
+  rows = repeated(["0,5000,-50,60,0", "0,4999.9,-49.99,59.99,0"], 25_000)
+  expect read(file_of(rows), 0).readings
+    == [Reading { power: 50_000, cabinet: -5000, room_error: 6000 }]
 }
 
 test "a minute is missing if it has no row, an empty cell or a row that stops short" {
