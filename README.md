@@ -113,6 +113,15 @@ These hold for any readings and any criteria.
 - Nothing that's done to the lab alters a test that's over. A new line replaces the whole lab, apart from its criteria and setups, and the page starts one only after a yes in a dialog. That last proof relies on Stet's experimental model of a page.
 - Each test that's over has one report, with its own length, tolerance and figure. Only finished tests go into the averages for finished tests.
 
+**A minute's rows** (`log_minute.combine`, `ignores_repeats`)
+
+These start from the rows of one minute, once they're rounded and checked. Reading each row, and finding which minute it belongs to, is only tested.
+
+- A minute is missing just when it has no complete row. Otherwise its power, cabinet and room are the averages of its complete rows, with halves away from zero, and its door is open just when some row's is.
+- **If any row has an open door, its minute is a disturbance,** which keeps it out of every block.
+- A minute's only row, if it's complete, is taken as it's written.
+- **Writing each of a minute's rows the same number of times over gives the same reading.**
+
 **Logs** (`assess`, `Logged`, `repeats_a_test`, `Lab.open_log`, `reports.of`)
 
 These start from a log's readings. Getting those from the file, and so finding which minutes have no row, is only tested.
@@ -135,8 +144,8 @@ These start from a log's readings. Getting those from the file, and so finding w
 - All that the page shows, and the CSV. Tests read back the figures, tables and drawings, for tests that finished, were ended and timed out, and work the main ones out again from the raw readings.
 - That no label on the chart covers another, at seven widths from 360 to 1,600 px, and which minutes are marked as changes of criteria.
 - That the whole of a row's use can be read beside its name in "Exact intervals", even on a phone.
-- Reading a log, with its rounding and refusals, and writing a download. Generated readings, and simulated tests with generated upsets, are written and read back.
-- That a week's log opens quickly, even if the compressor starts every other minute.
+- Reading a log, with its rounding and refusals, and writing a download. Generated readings, and simulated tests with generated upsets, are written and read back. Generated logs with several rows a minute are compared with a plain model, with each row written up to six times over.
+- That a week's log opens quickly, even if it has six rows a minute or the compressor starts every other minute.
 - The spreads that the checks show.
 - The warning that criteria won't fit between defrosts. It assumes the usual setup and doesn't round blocks up to whole cycles, so it can miss a narrow case.
 - The true use, the errors, and the arithmetic of their averages.
@@ -153,7 +162,7 @@ Everything is in site/src.
 | The console's rules | reading, cycles, stretch, criteria, blocks, defrosts, assessment, trial |
 | The lemmas that their proofs use | proofs/ |
 | The simulator | models, fridge, rig |
-| Logs and downloads | log_file, logged |
+| Logs and downloads | log_file, log_minute, logged |
 | The lab, which joins those | job, lab |
 | What to show, as plain functions | stage, checklist, baseline, plot, reports, words |
 | The page's state | session, commands |

@@ -63,6 +63,8 @@ pub fn read(text: Str, room: RoomSetting) -> Contents {
 
   var minutes = List<List<log_minute.Row>>(), last_minute = -1
   while next_row(edit rows) {
+    invariant minutes.size == min(last_minute + 1, longest_minutes)
+
     // A row that stops short has empty cells.
     row = positions.map(position => Text(rows.row.get(position)?.trim() else ""))
     if row.all(cell => cell.is_empty()) { continue }

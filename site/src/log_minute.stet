@@ -2,6 +2,8 @@
 import ./log_file { RoomSetting }
 import ./reading { Deciwatts, Reading, missing }
 
+part proofs/log_minute
+
 pub type Temperature = Int where -5000 <= it <= 6000
 
 // The room is its actual temperature. Its distance from the setting can have the other sign, and
@@ -11,7 +13,42 @@ pub data Measurement { power: Deciwatts, cabinet: Temperature, room: Temperature
 // A row with an empty cell has no measurement, but it can still say that the door was open.
 pub data Row { measurement: Measurement?, is_door_open: Bool }
 
+// `mean` is the whole number that's nearest to total / count, with halves away from zero.
+spec fn is_average(mean: Int, total: Int, count: Int) -> Bool {
+  twice_the_error = 2 * (mean * count - total)
+  if total >= 0 { -count < twice_the_error <= count } else { -count <= twice_the_error < count }
+}
+
+spec fn measurements(rows: [Row]) -> [Measurement] { rows.filter_map(row => row.measurement) }
+
 pub fn combine(rows: [Row], room: RoomSetting) -> Reading {
+  claim result.is_missing == every row in rows { row.measurement is none }
+  claim result.is_door_open == (not result.is_missing and any row in rows { row.is_door_open })
+
+  spec measured = measurements(rows)
+  claim if not result.is_missing {
+    is_average(result.power, measured.sum(it => Int(it.power)), measured.size)
+      and is_average(result.cabinet, measured.sum(it => Int(it.cabinet)), measured.size)
+      and is_average(
+        result.room_error + room * 100,
+        measured.sum(it => Int(it.room)),
+        measured.size,
+      )
+  }
+
+  // However many rows saw the door shut, one that saw it open keeps the minute out of every block.
+  claim every row in rows {
+    if row.is_door_open { result.disturbance() is not none }
+  }
+
+  // A minute's only row is taken as it's written.
+  claim if rows is [only] and only.measurement is some(it) {
+    result.power == it.power
+      and result.cabinet == it.cabinet
+      and result.room_error == it.room - room * 100
+      and result.is_door_open == only.is_door_open
+  }
+
   complete = rows.filter_map(row => row.measurement)
   if complete.is_empty() { return missing }
   Reading {
@@ -24,6 +61,22 @@ pub fn combine(rows: [Row], room: RoomSetting) -> Reading {
 
 fn average(total: Int, count: Int) -> Int {
   require count > 0
+  claim is_average(result, total, count)
 
   total.mul_div(1, count, :half_up) else panic("an average is no larger than its total")
+}
+
+spec fn repeated(rows: [Row], times: Size) -> [Row] { rows.flat_map(row => [row].repeat(times)) }
+
+// Writing each of a minute's rows the same number of times over doesn't change its reading.
+pub proof fn ignores_repeats(rows: [Row], copies: [Row], times: Size, room: RoomSetting) {
+  require times >= 1 and copies == repeated(rows, times)
+  claim if combine(rows, room) returns once and combine(copies, room) returns again {
+    again == once
+  }
+
+  repeats_keep_the_rows(rows, times)
+  repeats_keep_the_average(rows, times, it => Int(it.power))
+  repeats_keep_the_average(rows, times, it => Int(it.cabinet))
+  repeats_keep_the_average(rows, times, it => Int(it.room))
 }
