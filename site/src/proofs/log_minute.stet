@@ -22,8 +22,6 @@ proof fn repeats_multiply_totals(rows: [Row], times: Size, f: fn(Measurement) ->
     earlier = rows[..rows.size - 1]
     repeats_multiply_totals(earlier, times, f)
     copies_multiply_totals(last, times, f)
-    prove rows == earlier + [last]
-    prove repeated(rows, times) == repeated(earlier, times) + [last].repeat(times)
     prove measurements(rows) == measurements(earlier) + measurements([last])
     prove measurements(repeated(rows, times))
       == measurements(repeated(earlier, times)) + measurements([last].repeat(times))
