@@ -23,6 +23,7 @@ Press `?` for the method and the keys.
 ## Limits
 
 - **Warm food gets the same recovery time as a door,** since that time is the engineer's to set. The console sees only the open door, and the food's heat can outlast a short recovery. Under the hasty criteria, in the cool room with a mild thermostat, a test has finished 16% high after one load, and others may do worse.
+- **The thresholds apply to a minute's average, and not to its rows,** just as if a spreadsheet had averaged them. So a power cut of under a minute isn't seen, and a heater that comes on partway through an idle minute can read as a start of the compressor. Three rows at 2 W and three at 250 W make 126 W. That start cuts the cycle before it short, which can keep the defrost from counting, or put the short cycle in a block. It's an open question whether one row of 200 W should mark its minute as a defrost, as one open door does. A compressor's inrush could then pass for the heater, and a download couldn't record it.
 - **The lab isn't saved across a reload,** which starts again from the same morning. Once you've changed anything in the lab, the browser asks first.
 
 ## The method
@@ -135,7 +136,7 @@ These start from a log's readings. Getting those from the file, and so finding w
 
 ### Where the proofs stop
 
-- They know only what the instruments record. A defrost is a reading of 200 W or more, and a room within 0.5 °C is undisturbed. What an upset leaves behind can outlast the recovery time, as warm food's heat does, and 15 minutes of open door are let pass. So no claim says that a finished figure is close to the truth.
+- They know only what the instruments record. A defrost is a reading of 200 W or more, which in a log is a minute's average, and a room within 0.5 °C is undisturbed. What an upset leaves behind can outlast the recovery time, as warm food's heat does, and 15 minutes of open door are let pass. So no claim says that a finished figure is close to the truth.
 - They end at the values that the views and the CSV are given. No claim says what's drawn or written.
 - They're about calls that return. `assess` is proved to end, and never to panic, on up to 250 days of readings. Elsewhere, indexes and overflows are checked at run time.
 

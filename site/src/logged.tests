@@ -58,6 +58,14 @@ test "a start that follows a missing minute isn't one" {
   expect defrosts_of(log)[0] == "15:10 to 20:10 spoiled" and outcome(log) == on_the_second_defrost
 }
 
+// README.md gives this as a limit.
+test "a heater that comes on halfway through a minute is judged by that minute's average" {
+  rows = [2, 2, 2, 250, 250, 250].map(watts => "999,{watts},4,25,0")
+  log = opened(plain_log_with(999, rows.join("\n")))
+  expect log.trial.readings == opened(plain_log_with(999, "999,126,4,25,0")).trial.readings
+  expect defrosts_of(log)[0] == "16:39 to 20:10 unsettled" and outcome(log) == on_the_second_defrost
+}
+
 test "missing minutes and an open door share the 15 minutes that are let pass" {
   expect outcome(opened(plain_log_without(30, 44))) == on_the_first_defrost
   for (text, standing) in [
