@@ -81,34 +81,40 @@ So a log with at most one row a minute is read as it's written, and writing ever
 
 ## What's proved
 
-These hold for any readings and any criteria.
+These hold for any readings and any criteria. A *reading* is one minute's power, temperatures and door. [Where the proofs stop](#where-the-proofs-stop) gives the gaps that the rules share.
 
 **Cycles and blocks** (`assess`, and the claims on `Trial`)
 
 - **A steady measurement covers only whole cycles, and never includes a defrost or an open door.** Each block begins and ends at a start of the compressor, and the blocks adjoin. There's no heater, open door, power cut, missing minute or room out of range in them, in the recovery time before them, or in the minute that closes them.
-- A test holds every whole cycle in its readings, each marked with the right kind. What it holds is always what a fresh assessment would find, though it takes in one start at a time.
-- A block's count of cycles is the number of starts in it. It meets both minimums, with no cycle to spare.
-- If any set of blocks agrees, the newest such set is used. Otherwise it's the newest set, and there's none only if the readings have none.
+- Every whole cycle is found, and rightly marked as clean, recovering, a defrost or disturbed. A running test's cycles, blocks and defrosts are never out of date.
+- Each block has the hours and the cycles that the criteria ask for, with no cycle to spare.
+- The newest set of blocks that agree is used. If no set agrees, the newest set is used, as long as there is one.
 - The energy of each block and each defrost is the sum of the readings between its two times.
 
 **Defrosts** (`defrosts.find`, `assess`)
 
-- Each whole cycle in which the heater ran begins one defrost. It runs to the first start at which the fridge has had its recovery time, or to the last start if there's none yet. It never overlaps the steady measurement.
-- A defrost counts just when its recovery is over, nothing disturbed it, the heater didn't run again in a later cycle of it, it clears no upset's frost, it follows no gap in a log, and it followed a block within twice the tolerance of the steady power. So **one that clears an upset's frost never goes into a figure or finishes a test.**
-- If it doesn't count, the reason that it's marked with is true. A disturbance comes before frost, frost before a gap, and a gap before the others.
+- Each whole cycle in which the heater ran begins one defrost. A heater that runs before the compressor's first start is in no whole cycle, so it isn't listed.
+- A defrost lasts until the first start after its recovery time, or until the latest start if it's still recovering. It never overlaps the steady measurement.
+- A defrost counts if all of these hold, and never otherwise:
+  - Its recovery is over, with no disturbance and no heater in a later cycle.
+  - It clears no upset's frost, and follows no gap in a log.
+  - The block just before it was within twice the tolerance of the steady power.
+- So **a defrost that clears an upset's frost, as step 5 of the method defines that, never goes into a figure or finishes a test.**
+- If a listed defrost doesn't count, the reason found for it is true. A disturbance comes before frost, frost before a gap, and a gap before the others.
 
 **Finishing, and the figure** (`Trial`, `Assessment.estimate`, `stage.of`, `checklist.of`)
 
 - **A test is finished just when its blocks agree within tolerance** and a defrost has counted. Only those tests get the stage "Finished", all four checks, or a figure that's marked complete.
-- A steady test gets the stage "Costing a defrost" just while the defrost under way could still count. If a disturbance, frost, a gap or the block before it is found to rule it out, that's true (`defrosts.latest_standing`). Putting the reason into the check's words is only tested.
-- **Every interval that decides a figure gets a row, to the minute** (`intervals_of`): each block, the steady measurement, each defrost, and the block just before any defrost that counted or didn't follow steady running.
+- A test is "Costing a defrost" only while it's steady and the defrost under way could still count. It's "Steady, needs a defrost" only while it's steady and there's no such defrost. That a steady test always gets one of the two while it runs is only tested.
+- If the defrost under way is ruled out, the reason found for it is true (`defrosts.latest_standing`).
+- **Every interval that decides a figure gets a row, to the minute** (`intervals_of`): each block, the steady measurement, each defrost, and the block just before any defrost that counted or didn't follow steady running. A row's times, energy, mean power and cabinet temperature are proved. Its name, its count of cycles, and what it says of its use and cost are only tested, apart from its warning of missing minutes.
 - No test runs past a week, and none times out sooner.
-- The figure is the method's formula, in floating point, on the steady measurement and the counted defrosts that the test holds. With no blocks, it's the average of all its readings, leaving out missing minutes.
-- The figure for an earlier minute is what ending the test then would have reported, under the last criteria that it had in that minute.
+- The figure is the method's formula, applied to the steady measurement and the defrosts that counted. With no blocks, it's the average of all the readings, leaving out missing minutes.
+- The figure for an earlier minute is what ending the test then would have reported, under the criteria that it had then.
 
 **The lab and its reports** (`Lab`, `Job`, `reports.of`, `reports.tallies`)
 
-- No fridge is lost, given two jobs or taken out of turn. Each is either waiting or has a test.
+- No fridge is lost, tested twice or taken out of turn. Each is either waiting or has a test.
 - Every running test is under the lab's criteria, has a chamber to itself, and has that chamber's setup. Upsetting, ending or restarting one changes no other.
 - A test ends under the criteria that the lab has then. The clock never changes those, and never ends a test early.
 - Nothing that's done to the lab alters a test that's over. A new line replaces the whole lab, apart from its criteria and setups, and the page starts one only after a yes in a dialog. That last proof relies on Stet's experimental model of a page.
@@ -116,28 +122,26 @@ These hold for any readings and any criteria.
 
 **A minute's rows** (`log_minute.combine`, `ignores_repeats`)
 
-These start from the rows of one minute, once they're rounded and checked. Reading each row, and finding which minute it belongs to, is only tested.
-
-- A minute is missing just when it has no complete row. Otherwise its power, cabinet and room are the averages of its complete rows, with halves away from zero, and its door is open just when some row's is.
+- A minute with no complete row is missing. Any other has the averages of its complete rows, with halves away from zero, and its door is open just when some row's is.
 - **If any row has an open door, its minute is a disturbance,** which keeps it out of every block.
 - A minute's only row, if it's complete, is taken as it's written.
 - **Writing each of a minute's rows the same number of times over gives the same reading.**
 
 **Logs** (`assess`, `Logged`, `repeats_a_test`, `Lab.open_log`, `reports.of`)
 
-These start from a log's readings. Getting those from the file, and so finding which minutes have no row, is only tested.
-
-- **A missing minute is never in a block, a counted defrost or the block before one.** The minute after it is no start, the count of them is right, and the runs of minutes from which the traces are drawn leave out just those.
-- **Each row's energy, mean power and cabinet temperature are those of the real readings between its two times** (`intervals_of`). A row that has missing minutes isn't used, and says how many it has. That no other row speaks of any is only tested.
-- A log is judged under the lab's criteria and its own interval. It finishes in the first minute that it can. Otherwise it uses every reading up to a week, and is never said to have been ended early.
-- **If a test ran under one set of criteria, its readings give the same length, intervals and figure as a log** under those, with the same interval. That a download reads back as those readings is only tested.
+- **A missing minute is never in a block, a counted defrost or the block before one.** The minute after it is never a start of the compressor. The count of missing minutes is right, and just those are left out of the traces.
+- **In "Exact intervals", each row's energy, mean power and cabinet temperature are those of the real readings between its two times** (`intervals_of`). A row that has missing minutes isn't used, and says how many it has.
+- A log is judged under the lab's criteria and its own defrost interval. It finishes in the first minute that it can. Otherwise it uses every reading up to a week, and is never said to have been ended early.
+- **If a test ran under one set of criteria, its readings give the same length, intervals and figure as a log** under those, with the same defrost interval.
 - **Opening a log adds it to the lab and changes nothing else.** Nothing later alters it, and a new line has none.
 - Each log has one report, with its name and no true use or errors, and it's in none of the averages.
 
 ### Where the proofs stop
 
-- They know only what the instruments record. A defrost is a reading of 200 W or more, which in a log is a minute's average, and a room within 0.5 °C is undisturbed. What an upset leaves behind can outlast the recovery time, as warm food's heat does, and 15 minutes of open door are let pass. So no claim says that a finished figure is close to the truth.
-- They end at the values that the views and the CSV are given. No claim says what's drawn or written.
+- **They go by each minute's power, and not by what the fridge really did.** A reading of 0 W is a power cut, one from 25 W is the compressor, and one from 200 W is a defrost. In a log, that's the average of the minute's rows. So a heater that comes on mid-minute can end a "whole" cycle early, a spike can count as a defrost, and a power cut that stops the heater mid-minute can escape the rule on frost.
+- **No claim says that a finished figure is close to the truth,** or even that a defrost's cost is above zero. Warm food's heat can outlast the recovery time. A room within 0.5 °C, and 15 minutes of open door before a defrost, are let pass.
+- **Reading a log's file is only tested:** finding its rows, rounding and checking them, and sorting them into minutes. So is writing a download that reads back the same. The rules on logs hold for the rows that were found.
+- **No claim says what's drawn or written.** The proofs end at the values that the page and the CSV are given, so the wording of a reason or a check is only tested.
 - They're about calls that return. `assess` is proved to end, and never to panic, on up to 250 days of readings. Elsewhere, indexes and overflows are checked at run time.
 
 ## What's only tested
