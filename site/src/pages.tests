@@ -1,7 +1,8 @@
 // What the page tests share.
 import csv
 import test_tabs { BrowserTab, css, open_tab }
-import ./reading { Reading }
+import ./reading { Disturbance, Reading }
+import ./words
 
 // The page with its clock stopped, so that it shows just what `session.opening_lab()` holds.
 pub fn paused_page() -> BrowserTab {
@@ -97,6 +98,29 @@ pub fn attributes(tab: BrowserTab, selector: Str, name: Str) -> List<Text> {
   List.filled_by(tab.count(css(selector)), index => {
     tab.attribute(css("{selector}:nth-child({index + 1} of {selector})"), name) else ""
   })
+}
+
+// Each band in the upsets' lanes, with its lane's label and the times that it's drawn between.
+pub fn upset_bands(tab: BrowserTab) -> List<Text> {
+  Disturbance.all.flat_map(kind => {
+    lane = ".upset.{kind.name}"
+    attributes(tab, "{lane} .episode", "style").map(style => {
+      (left, width) = (percent_in(style, "left"), percent_in(style, "width"))
+      "{text_of(tab, "{lane} b")} {time_across(tab, left)} to {time_across(tab, left + width)}"
+    })
+  })
+}
+
+fn percent_in(style: Str, property: Str) -> F64 {
+  (_, some(rest)) = style.cut_text("{property}:") else panic("{style} has no {property}")
+  rest.cut('%').0.trim().to_float() else panic("{property} isn't in percent")
+}
+
+fn time_across(tab: BrowserTab, percent: F64) -> Text {
+  view_box = tab.attribute(css(".power > svg"), "viewBox") else ""
+  [some(from), _, some(minutes), _] = view_box.split(' ').list().map(it => it.to_float())
+    else panic("the chart has no span")
+  words.elapsed((from + minutes * percent / 100.0).round().to_int() else panic("it's not a minute"))
 }
 
 // The minutes at which the compressor starts, worked out without the console's help.
