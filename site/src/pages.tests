@@ -118,8 +118,8 @@ fn percent_in(style: Str, property: Str) -> F64 {
 
 fn time_across(tab: BrowserTab, percent: F64) -> Text {
   view_box = tab.attribute(css(".power > svg"), "viewBox") else ""
-  [some(from), _, some(minutes), _] = view_box.split(' ').list().map(it => it.to_float())
-    else panic("the chart has no span")
+  [some(from), _, some(minutes), _] =
+    view_box.split(' ').list().map(it => it.to_float()) else panic("the chart has no span")
   words.elapsed((from + minutes * percent / 100.0).round().to_int() else panic("it's not a minute"))
 }
 

@@ -120,6 +120,14 @@ pub data Episode { disturbance: Disturbance, from: Int, to: Int }
 
 // Each unbroken run of minutes with the same disturbance.
 pub fn episodes(readings: [Reading]) -> List<Episode> {
+  // Each lane covers just the minutes of its own upset, whatever else happens in them.
+  claim every kind: Disturbance {
+    every minute in 0..readings.size {
+      (any it in result { it.disturbance == kind and it.from <= minute < it.to })
+        == readings[minute].shows(kind)
+    }
+  }
+
   var found = List<Episode>()
   for minute, reading in readings {
     disturbance = reading.disturbance() else continue

@@ -36,6 +36,19 @@ pub fn Reading.load(self) -> Load {
   if @power > 0 { :idle } else { :unpowered }
 }
 
+// A minute can show several disturbances, unless it's missing.
+pub fn Reading.shows(self, disturbance: Disturbance) -> Bool {
+  claim if @is_missing { result == (disturbance == :no_data) }
+
+  match disturbance {
+    :door => @is_door_open
+    :power_cut => @load() == :unpowered
+    :warm_room => @room_error > room_error_limit
+    :cold_room => @room_error < -room_error_limit
+    :no_data => @is_missing
+  }
+}
+
 pub fn Reading.disturbance(self) -> Disturbance? {
   claim (result is none) == (not @is_door_open and @power > 0 and -50 <= @room_error <= 50)
   claim (result == :no_data) == @is_missing
