@@ -12,7 +12,7 @@ It's a web page with no server, written in Stet. Stet's pages are experimental, 
 
 - **Pick a chamber** to see its trace, its checks and the exact intervals behind its figure. Those include the block just before each defrost that counted or that didn't follow steady running, if a block ends there.
 - **Point at the chart,** or drag the slider under it, to see what stopping then would have reported.
-- **Upset the chamber:** open the door, add warm food, overheat the room or cut the power. Each kind of upset gets a lane of its own above the trace, with a label over its newest band. A label on a block or a defrost is left out where its band is too narrow.
+- **Upset the chamber:** open the door, add warm food, overheat the room or cut the power. Each kind of upset gets a lane of its own above the trace, with a label over its newest band. A lane covers every minute of its upset, whatever else happens then, but a missing minute is only in "No data". A label on a block or a defrost is left out where its band is too narrow.
 - **Change the criteria** for the whole lab, or a chamber's room and thermostat, which restarts its test. A new line keeps both. The error line stays as it was before a change of criteria, and the chart marks each minute in which they came to differ from the minute before.
 - **End a test** whenever you like. Results keeps every test that's over, and downloads as CSV. The CSV and the exact intervals both give all six criteria, which for a test that's over are those that it ended under. The CSV's last two columns are the defrost interval, which the bench shows too, and the missing minutes.
 - **Download readings** from the bench of any test that has some. The CSV has a row for each of the test's minutes, from 0, under `Minute,Power (W),Cabinet (C),Room (C),Door`. Power has one decimal and temperatures have two. Room is the actual temperature, and Door is 1 for open.
@@ -119,6 +119,10 @@ These hold for any readings and any criteria. A *reading* is one minute's power,
 - A test ends under the criteria that the lab has then. The clock never changes those, and never ends a test early.
 - Nothing that's done to the lab alters a test that's over. A new line replaces the whole lab, apart from its criteria and setups, and the page starts one only after a yes in a dialog. That last proof relies on Stet's experimental model of a page.
 - Each test that's over has one report, with its own length, tolerance and figure. Only finished tests go into the averages for finished tests.
+
+**The chart** (`plot.episodes`)
+
+- The bands that are found for an upset's lane cover just the minutes of that upset, however upsets overlap. A missing minute is only in "No data".
 
 **A minute's rows** (`log_minute.combine`, `ignores_repeats`)
 

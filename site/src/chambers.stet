@@ -30,7 +30,7 @@ view Chamber(job: Job) {
   <span class="name"><b class="numeral">"{job.chamber + 1}"</b>{job.title()}</span>
   <span
     class="room"
-    class.warm={@now?.disturbance() == :warm_room}
+    class.warm={@now?.shows(:warm_room) else false}
     class.unlit={@now?.load() == :unpowered}
   >
     <FridgePicture

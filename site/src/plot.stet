@@ -116,9 +116,9 @@ pub fn cabinet_lines(readings: [Reading], span: Span) -> List<Text> {
   })
 }
 
-pub data Episode { disturbance: Disturbance, from: Int, to: Int }
+pub data Episode { disturbance: Disturbance, from: Int, to: Int } where from < to
 
-// Each unbroken run of minutes with the same disturbance.
+// Each unbroken run of minutes that show the same disturbance, one kind after another.
 pub fn episodes(readings: [Reading]) -> List<Episode> {
   // Each lane covers just the minutes of its own upset, whatever else happens in them.
   claim every kind: Disturbance {
@@ -128,10 +128,19 @@ pub fn episodes(readings: [Reading]) -> List<Episode> {
     }
   }
 
+  Disturbance.all.flat_map(disturbance => episodes_of(disturbance, readings))
+}
+
+fn episodes_of(disturbance: Disturbance, readings: [Reading]) -> List<Episode> {
+  claim every it in result { it.disturbance == disturbance }
+  claim every minute in 0..readings.size {
+    (any it in result { it.from <= minute < it.to }) == readings[minute].shows(disturbance)
+  }
+
   var found = List<Episode>()
   for minute, reading in readings {
-    disturbance = reading.disturbance() else continue
-    if minute > 0 and readings[minute - 1].disturbance() == disturbance {
+    if not reading.shows(disturbance) { continue }
+    if found.last()?.to == minute {
       found[found.size - 1].to += 1
     } else {
       found.push(Episode { disturbance, from: minute, to: minute + 1 })

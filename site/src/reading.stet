@@ -49,15 +49,12 @@ pub fn Reading.shows(self, disturbance: Disturbance) -> Bool {
   }
 }
 
+// The first that it shows. To ask about one kind, use `shows`, since this hides the others.
 pub fn Reading.disturbance(self) -> Disturbance? {
   claim (result is none) == (not @is_door_open and @power > 0 and -50 <= @room_error <= 50)
   claim (result == :no_data) == @is_missing
 
-  if @is_missing { return :no_data }
-  if @is_door_open { return :door }
-  if @load() == :unpowered { return :power_cut }
-  if @room_error > room_error_limit { return :warm_room }
-  if @room_error < -room_error_limit { :cold_room } else { none }
+  Disturbance.all.first_where(kind => @shows(kind))
 }
 
 // Whether this minute may be part of a steady measurement.

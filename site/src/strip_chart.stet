@@ -88,7 +88,7 @@ view PowerLane(title: Str, trial: Trial, episodes: [Episode], span: Span) {
     </svg>
     <div class="bands">
       <Findings trial={trial} span={span} top={top}/>
-      for episode in episodes key episode.from {
+      for episode in episodes key (episode.disturbance, episode.from) {
         <Band
           span={span}
           from={episode.from}
