@@ -39,3 +39,11 @@ pub fn plain_log_with(minute: Size, row: Str) -> Text {
   rows[minute] = row
   file_of(rows)
 }
+
+// Minute m has the rows from 6 * m on.
+pub fn six_rows_a_minute() -> List<Text> { repeated(plain_rows(), 6) }
+
+// Gives this power to the rows from position `from` up to position `to`.
+pub fn set_power(edit rows: List<Text>, from: Size, to: Size, watts: Str) {
+  for at in from..to { rows[at] = "{rows[at].cut(',').0},{watts},4,25,0" }
+}

@@ -1,0 +1,100 @@
+// What the page makes of a minute whose rows show something that its averages don't.
+import test_tabs { BrowserTab }
+import ./logs { file_of, set_power, six_rows_a_minute }
+import ./pages {
+  choose_criteria, download_readings, interval_named, open_log, paused_page, text_of, times_of,
+  upset_bands, verdict,
+}
+
+with test_tabs
+
+fn findings(tab: BrowserTab) -> List<Text> {
+  upset_bands(tab) + [verdict(tab), text_of(tab, ".checks"), text_of(tab, ".intervals")]
+}
+
+fn expect_the_same_from_its_download(tab: BrowserTab) {
+  found = findings(tab)
+  open_log(tab, download_readings(tab))
+  expect findings(tab) == found
+}
+
+test "a heater that comes on mid-minute isn't a start of the compressor" {
+  set_time_limit(60s)
+  var rows = six_rows_a_minute()
+  set_power(edit rows, 6 * 999 + 3, 6 * 1000, "250")
+  set_power(edit rows, 6 * 2439 + 3, 6 * 2440, "310")
+  tab = paused_page()
+  open_log(tab, file_of(rows))
+  expect verdict(tab) == "Finished after 20 h 11 min with 334.6"
+  expect times_of(tab, "All blocks") == "7:10 to 16:10" and upset_bands(tab).is_empty()
+  expect interval_named(tab, "Defrost 1")[1..5] == ["16:10", "20:10", "4", "223.40 Wh"]
+  expect_the_same_from_its_download(tab)
+}
+
+test "so it doesn't end a block" {
+  set_time_limit(60s)
+  var rows = six_rows_a_minute()
+  set_power(edit rows, 6 * 990, 6 * 1090, "2")
+  set_power(edit rows, 6 * 1023 + 3, 6 * 1044, "250")
+  tab = paused_page()
+  choose_criteria(tab, "Hasty")
+  open_log(tab, file_of(rows))
+  expect times_of(tab, "All blocks") == "14:10 to 16:10"
+  expect verdict(tab) == "Finished after 19 h 11 min with 322.7"
+  expect_the_same_from_its_download(tab)
+}
+
+test "a spike is a disturbance, and no defrost" {
+  set_time_limit(60s)
+  var rows = six_rows_a_minute()
+  rows[6 * 730] = "730,700,4,25,0"
+  tab = paused_page()
+  open_log(tab, file_of(rows))
+  expect verdict(tab) == "Finished after 44 h 11 min with 341.2"
+  expect upset_bands(tab) == ["Power spike 12:10 to 12:11"]
+  expect times_of(tab, "Defrost 1") == "16:10 to 20:10"
+  expect interval_named(tab, "Defrost 1")[7] == "Not used: didn’t follow steady running"
+  expect times_of(tab, "Defrost 2") == "40:10 to 44:10"
+  expect_the_same_from_its_download(tab)
+}
+
+test "one row disturbs its minute, even a row with an empty cell" {
+  set_time_limit(60s)
+  (row, lane) = each(
+    ("600,0,4,25,0", "Power cut"),
+    ("600,2,4,25.51,0", "Room too warm"),
+    ("600,250,,25,0", "Power spike"),
+  )
+
+  var rows = six_rows_a_minute()
+  rows[6 * 600] = row
+  tab = paused_page()
+  open_log(tab, file_of(rows))
+  expect times_of(tab, "All blocks") == "0:10 to 9:10"
+  expect verdict(tab) == "Finished after 20 h 11 min with 333.9"
+  expect upset_bands(tab) == ["{lane} 10:00 to 10:01"]
+  expect_the_same_from_its_download(tab)
+}
+
+test "a row whose room is just 0.5 °C off disturbs nothing" {
+  set_time_limit(60s)
+  var rows = six_rows_a_minute()
+  rows[6 * 600] = "600,2,4,25.50,0"
+  tab = paused_page()
+  open_log(tab, file_of(rows))
+  expect times_of(tab, "All blocks") == "7:10 to 16:10" and upset_bands(tab).is_empty()
+  expect_the_same_from_its_download(tab)
+}
+
+test "a power cut in the heater's last minute leaves frost" {
+  set_time_limit(60s)
+  (first, last) = each((1010, 1054), (1019, 1019))
+  var rows = six_rows_a_minute()
+  set_power(edit rows, 6 * first + 3, 6 * (last + 1), "0")
+  tab = paused_page()
+  open_log(tab, file_of(rows))
+  expect verdict(tab) == "Log ran out after 48 h with 303.7"
+  expect interval_named(tab, "Defrost 1")[7] == "Not used: disturbed"
+  expect interval_named(tab, "Defrost 2")[7] == "Not used: clears frost left by an upset"
+  expect_the_same_from_its_download(tab)
+}
