@@ -1,7 +1,7 @@
 // A test's readings as a CSV file. A download has one row a minute, and a log may have several.
 import csv
 import decimal
-import ./log_minute { Measurement }
+import ./log_minute
 import ./reading { Reading }
 import ./trial { longest_minutes }
 
@@ -115,16 +115,15 @@ fn position_of(column: Column, header: [Text], line: Int) -> Size {
 // another is empty.
 fn checked_row(row: [Text], line: Int) -> log_minute.Row {
   claim if succeeds {
-    (result.measurement is none) == any cell in row[1..5] { cell.is_empty() }
+    (result.measurement() is none) == any cell in row[1..5] { cell.is_empty() }
   }
 
-  numbers = [Column.power, :cabinet, :room, :door].map(it => number_if_filled(it, row, line))
-  measurement: Measurement? = match numbers {
-    [some(power), some(cabinet), some(room), some(_)] => Measurement { power, cabinet, room }
-    else => none
+  log_minute.Row {
+    power: number_if_filled(:power, row, line),
+    cabinet: number_if_filled(:cabinet, row, line),
+    room: number_if_filled(:room, row, line),
+    is_door_open: number_if_filled(:door, row, line).map(door => door == 1),
   }
-
-  log_minute.Row { measurement, is_door_open: numbers[3] == 1 }
 }
 
 fn number_if_filled(column: Column, row: [Text], line: Int) -> Int? {

@@ -10,8 +10,26 @@ pub type Temperature = Int where -5000 <= it <= 6000
 // then a half would round the other way.
 pub data Measurement { power: Deciwatts, cabinet: Temperature, room: Temperature }
 
-// A row with an empty cell has no measurement, but it can still say that the door was open.
-pub data Row { measurement: Measurement?, is_door_open: Bool }
+// An empty cell is none.
+pub data Row {
+  power: Deciwatts? = none,
+  cabinet: Temperature? = none,
+  room: Temperature? = none,
+  is_door_open: Bool? = none,
+}
+
+// A row with an empty cell has no measurement, but its other cells still say what happened.
+pub fn Row.measurement(self) -> Measurement? {
+  if @is_door_open is none { return none }
+  Measurement { power: try @power, cabinet: try @cabinet, room: try @room }
+}
+
+// None of its cells shows the heater, an open door, no power or the room out of range.
+pub spec fn is_calm_row(row: Row, room: RoomSetting) -> Bool {
+  row.is_door_open != true
+    and (if row.power is some(power) { 0 < power < 2000 })
+    and if row.room is some(actual) { -50 <= actual - room * 100 <= 50 }
+}
 
 // `mean` is the whole number that's nearest to total / count, with halves away from zero.
 spec fn is_average(mean: Int, total: Int, count: Int) -> Bool {
@@ -19,11 +37,12 @@ spec fn is_average(mean: Int, total: Int, count: Int) -> Bool {
   if total >= 0 { -count < twice_the_error <= count } else { -count <= twice_the_error < count }
 }
 
-spec fn measurements(rows: [Row]) -> [Measurement] { rows.filter_map(row => row.measurement) }
+spec fn measurements(rows: [Row]) -> [Measurement] { rows.filter_map(row => row.measurement()) }
 
 pub fn combine(rows: [Row], room: RoomSetting) -> Reading {
-  claim result.is_missing == every row in rows { row.measurement is none }
-  claim result.is_door_open == (not result.is_missing and any row in rows { row.is_door_open })
+  claim result.is_missing == every row in rows { row.measurement() is none }
+  claim result.is_door_open
+    == (not result.is_missing and any row in rows { row.is_door_open == true })
 
   spec measured = measurements(rows)
   claim if not result.is_missing {
@@ -38,24 +57,27 @@ pub fn combine(rows: [Row], room: RoomSetting) -> Reading {
 
   // However many rows saw the door shut, one that saw it open keeps the minute out of every block.
   claim every row in rows {
-    if row.is_door_open { result.disturbance() is not none }
+    if row.is_door_open == true { result.disturbance() is not none }
   }
 
+  // A minute may be part of a steady measurement just when each of its rows may.
+  claim result.is_calm() == (not result.is_missing and every row in rows { is_calm_row(row, room) })
+
   // A minute's only row is taken as it's written.
-  claim if rows is [only] and only.measurement is some(it) {
+  claim if rows is [only] and only.measurement() is some(it) {
     result.power == it.power
       and result.cabinet == it.cabinet
       and result.room_error == it.room - room * 100
-      and result.is_door_open == only.is_door_open
+      and only.is_door_open == result.is_door_open
   }
 
-  complete = rows.filter_map(row => row.measurement)
+  complete = rows.filter_map(row => row.measurement())
   if complete.is_empty() { return missing }
   Reading {
     power: average(complete.sum(it => Int(it.power)), complete.size),
     cabinet: average(complete.sum(it => Int(it.cabinet)), complete.size),
     room_error: average(complete.sum(it => Int(it.room)), complete.size) - room * 100,
-    is_door_open: rows.any(row => row.is_door_open),
+    is_door_open: rows.any(row => row.is_door_open == true),
   }
 }
 
