@@ -15,7 +15,7 @@ It's a web page with no server, written in Stet. Stet's pages are experimental, 
 - **Upset the chamber:** open the door, add warm food, overheat the room or cut the power. Each kind of upset gets a lane of its own above the trace, with a label over its newest band. A lane covers every minute of its upset, whatever else happens then, but a missing minute is only in "No data". A label on a block or a defrost is left out where its band is too narrow.
 - **Change the criteria** for the whole lab, or a chamber's room and thermostat, which restarts its test. A new line keeps both. The error line stays as it was before a change of criteria, and the chart marks each minute in which they came to differ from the minute before.
 - **End a test** whenever you like. Results keeps every test that's over, and downloads as CSV. The CSV and the exact intervals both give all six criteria, which for a test that's over are those that it ended under. The CSV's last two columns are the defrost interval, which the bench shows too, and the missing minutes.
-- **Download readings** from the bench of any test that has some. The CSV has a row for each of the test's minutes, from 0, under `Minute,Power (W),Cabinet (C),Room (C),Door`. Power has one decimal and temperatures have two. Room is the actual temperature, and Door is 1 for open.
+- **Download readings** from the bench of any test that has some. The CSV has a row for each of the test's minutes, from 0, and [sometimes more for a log](#logs), under `Minute,Power (W),Cabinet (C),Room (C),Door`. Power has one decimal and temperatures have two. Room is the actual temperature, and Door is 1 for open.
 - **Open a log** in that form, from your own meter or from a download, to have it judged at once. A minute may have several rows. See [Logs](#logs).
 
 Press `?` for the method and the keys.
@@ -23,7 +23,7 @@ Press `?` for the method and the keys.
 ## Limits
 
 - **Warm food gets the same recovery time as a door,** since that time is the engineer's to set. The console sees only the open door, and the food's heat can outlast a short recovery. Under the hasty criteria, in the cool room with a mild thermostat, a test has finished 16% high after one load, and others may do worse.
-- **The thresholds apply to a minute's average, and not to its rows,** just as if a spreadsheet had averaged them. So a power cut of under a minute isn't seen, and a heater that comes on partway through an idle minute can read as a start of the compressor. Three rows at 2 W and three at 250 W make 126 W. That start cuts the cycle before it short, which can keep the defrost from counting, or put the short cycle in a block. It's an open question whether one row of 200 W should mark its minute as a defrost, as one open door does. A compressor's inrush could then pass for the heater, and a download couldn't record it.
+- **A meter that catches the compressor's inrush will delay a test, or keep it from finishing.** A row of 200 W or more that isn't the heater's is a power spike, which disturbs its cycle and the recovery time after it. If every start has one, there are never any blocks.
 - **The lab isn't saved across a reload,** which starts again from the same morning. Once you've changed anything in the lab, the browser asks first.
 
 ## The method
@@ -31,10 +31,10 @@ Press `?` for the method and the keys.
 The criteria are made up, and follow no standard. These are the usual ones, and the numbers in bold can be changed.
 
 1. There's a reading each minute. From 25 W the load is the compressor, and from 200 W it's the defrost heater. A *cycle* runs from one start of the compressor up to the next.
-2. A cycle is *clean* if there was no defrost, open door, power cut, missing minute or room more than 0.5 °C off, in it, in the **3 h** before it, or in the minute that closes it. An open door can start the compressor at once, and the cycle that it cuts short isn't a whole one.
+2. A cycle is *clean* if there was no defrost, open door, power cut, power spike, missing minute or room more than 0.5 °C off, in it, in the **3 h** before it, or in the minute that closes it. An open door can start the compressor at once, and the cycle that it cuts short isn't a whole one.
 3. A *block* is the fewest clean cycles that make at least **3 h** and **2** cycles. **3** blocks in a row *agree* if the highest mean power is at most **1.5%** above the lowest, and their mean temperatures are within **0.20 °C**. The newest set that agrees is the steady measurement, so a later disturbance doesn't undo it.
 4. A defrost costs what its cycle and its recovery took beyond steady use. It counts if nothing else happened meanwhile, even in the closing minute, it clears no upset's frost, and the block just before it was within twice the tolerance of the steady power. If it doesn't, a disturbance is the first reason given, frost is the second, and a gap in a log is the third.
-5. A defrost *clears an upset's frost* if the door was open for more than 15 minutes in all between the heater's last minute before its cycle and the start of that cycle, or if there was no power in the minute just after that last minute. If the heater hasn't run before, the door is counted from the start of the test. Warm food's open door counts.
+5. A defrost *clears an upset's frost* if the door was open for more than 15 minutes in all between the heater's last minute before its cycle and the start of that cycle, or if there was a power cut in that last minute or the one just after it. If the heater hasn't run before, the door is counted from the start of the test. Warm food's open door counts.
 6. The figure is a year of steady use plus a year of defrosts, at the maker's declared interval. A test is *finished* once its blocks agree and a defrost counts. It times out after a week.
 
 A steady test is *costing a defrost* only while the one under way would count if it were left alone: nothing has disturbed it, it clears no upset's frost, the block before it was close enough to the present steady power, and the week leaves time for its recovery. The badge and the check go by every minute so far. A defrost's row and its band cover whole cycles, so they show a disturbance from the compressor's next start, and they compare the block before it only once its recovery is over.
@@ -61,10 +61,18 @@ So is a file with no complete row in its first week, or one whose quotes can't b
 
 - Its power, cabinet and room are the plain averages of its complete rows. Each average is rounded to the same places, with halves away from zero. The room's is that of its actual temperature, whatever its setting.
 - A row with an empty cell is left out of all three averages.
-- Its door is open if any of its rows has Door 1, even a row with an empty cell. But a minute with no complete row is just missing.
-- The chart, the intervals, the count of missing minutes and the week all go by whole minutes, and a download gives the averages.
+- The chart, the intervals, the count of missing minutes and the week all go by whole minutes.
 
-So a log with at most one row a minute is read as it's written, and writing every row the same number of times over changes no result.
+**What happened in a minute goes by all of its filled cells,** even in a row with an empty one. But a minute with no complete row is just missing.
+
+- A minute whose powers are all 200 W or more is the heater's.
+- One with only some such powers is the heater's if the minute just before or after is of that first kind. Otherwise it's a disturbance, with its own lane, "Power spike". A missing minute is never of the first kind, and no row after the week is looked at.
+- A minute that isn't the heater's is the compressor's if it averages 25 W or more, even if it's a spike.
+- A row with Door 1, 0 W or the room more than 0.5 °C off disturbs its minute, even a heater's.
+
+A download gives each minute's averages. Where those would hide a row of 0 W, a power on the other side of 200 W or a room out of range, the minute gets one or two more rows, with its lowest and highest such cells. Their other cells are empty, which keeps them out of the averages.
+
+So a log with at most one row a minute is read as it's written. Writing every row the same number of times over changes no result, and nor does reopening a log's download with the same settings.
 
 **Judging it.** A log is judged under the lab's present criteria, as if it had run in a chamber. It finishes in the first minute that it can, and times out at a week. Otherwise it ends with its last row, as "Log ran out", and reports what it has. If it finishes, the bench says how much of the log wasn't needed. Opening one changes nothing else in the lab, and nothing later alters its result. If a test ran under one set of criteria, its download gives the same length, intervals and figure when it's opened under those, with its own room and interval.
 
@@ -85,7 +93,7 @@ These hold for any readings and any criteria. A *reading* is one minute's power,
 
 **Cycles and blocks** (`assess`, and the claims on `Trial`)
 
-- **A steady measurement covers only whole cycles, and never includes a defrost or an open door.** Each block begins and ends at a start of the compressor, and the blocks adjoin. There's no heater, open door, power cut, missing minute or room out of range in them, in the recovery time before them, or in the minute that closes them.
+- **A steady measurement covers only whole cycles, and never includes a defrost or an open door.** Each block begins and ends at a start of the compressor, and the blocks adjoin. There's no heater, open door, power cut, power spike, missing minute or room out of range in them, in the recovery time before them, or in the minute that closes them.
 - Every whole cycle is found, and rightly marked as clean, recovering, a defrost or disturbed. A running test's cycles, blocks and defrosts are never out of date.
 - Each block has the hours and the cycles that the criteria ask for, with no cycle to spare.
 - The newest set of blocks that agree is used. If no set agrees, the newest set is used, as long as there is one.
@@ -124,10 +132,11 @@ These hold for any readings and any criteria. A *reading* is one minute's power,
 
 - The bands that are found for an upset's lane cover just the minutes of that upset, however upsets overlap. A missing minute is only in "No data".
 
-**A minute's rows** (`log_minute.combine`, `ignores_repeats`)
+**A minute's rows** (`log_minute.readings_of`, `combine`, `ignores_repeats`)
 
-- A minute with no complete row is missing. Any other has the averages of its complete rows, with halves away from zero, and its door is open just when some row's is.
-- **If any row has an open door, its minute is a disturbance,** which keeps it out of every block.
+- A minute with no complete row is missing. Any other has the averages of its complete rows, with halves away from zero. It has an open door, a power cut or a room that's too warm or too cold just when some row has.
+- A minute is the heater's, or a power spike, just when the rule in [Logs](#logs) says so.
+- **A minute can be in a block only if none of its rows has 200 W or more, an open door, no power or the room out of range.**
 - A minute's only row, if it's complete, is taken as it's written.
 - **Writing each of a minute's rows the same number of times over gives the same reading.**
 
@@ -142,7 +151,7 @@ These hold for any readings and any criteria. A *reading* is one minute's power,
 
 ### Where the proofs stop
 
-- **They go by each minute's power, and not by what the fridge really did.** A reading of 0 W is a power cut, one from 25 W is the compressor, and one from 200 W is a defrost. In a log, that's the average of the minute's rows. So a heater that comes on mid-minute can end a "whole" cycle early, a spike can count as a defrost, and a power cut that stops the heater mid-minute can escape the rule on frost.
+- **They go by what the meter recorded, and not by what the fridge really did.** A row of 0 W is a power cut, a minute that averages 25 W is the compressor, and one with 200 W in every row is a defrost. So in a log with one row a minute, a spike still passes for the heater.
 - **No claim says that a finished figure is close to the truth,** or even that a defrost's cost is above zero. Warm food's heat can outlast the recovery time. A room within 0.5 °C, and 15 minutes of open door before a defrost, are let pass.
 - **Reading a log's file is only tested:** finding its rows, rounding and checking them, and sorting them into minutes. So is writing a download that reads back the same. The rules on logs hold for the rows that were found.
 - **No claim says what's drawn or written.** The proofs end at the values that the page and the CSV are given, so the wording of a reason or a check is only tested.
@@ -153,7 +162,7 @@ These hold for any readings and any criteria. A *reading* is one minute's power,
 - All that the page shows, and the CSV. Tests read back the figures, tables and drawings, for tests that finished, were ended and timed out, and work the main ones out again from the raw readings.
 - That no label on the chart covers another, at seven widths from 360 to 1,600 px, and which minutes are marked as changes of criteria.
 - That the whole of a row's use can be read beside its name in "Exact intervals", even on a phone.
-- Reading a log, with its rounding and refusals, and writing a download. Generated readings, and simulated tests with generated upsets, are written and read back. Generated logs with several rows a minute are compared with a plain model, with each row written up to six times over.
+- Reading a log, with its rounding and refusals, and writing a download. Generated readings, and simulated tests with generated upsets, are written and read back. Generated logs with several rows a minute are compared with plain models of their averages and of what happened in them, with each row written up to six times over, and are downloaded and reopened.
 - That a week's log opens quickly, even if it has six rows a minute or the compressor starts every other minute.
 - The spreads that the checks show.
 - The warning that criteria won't fit between defrosts. It assumes the usual setup and doesn't round blocks up to whole cycles, so it can miss a narrow case.

@@ -32,12 +32,14 @@ pub spec fn is_assessment_of(readings: [Reading], found: Assessment, criteria: C
 
 // Going back from this minute for as long as the heater was off, the door is never found open or
 // unwatched for more than 15 minutes in all, and the heater is never found to have stopped without
-// a reading that shows power.
+// power in every row of its last minute and the next.
 pub spec fn has_only_its_own_frost(readings: [Reading], minute: Int) -> Bool {
   minute < readings.size and every since in 0..minute + 1 {
-    if every between in since..minute { readings[between].power < 2000 } {
+    if every between in since..minute { not readings[between].is_heated() } {
       readings[since..minute].count(reading => reading.is_door_open or reading.is_missing) <= 15
-        and not (since > 0 and readings[since - 1].power >= 2000 and readings[since].power == 0)
+        and if since > 0 and readings[since - 1].is_heated() {
+          readings[since - 1].lowest_power() > 0 and readings[since].lowest_power() > 0
+        }
     }
   }
 }
@@ -58,7 +60,7 @@ pub fn assess(readings: [Reading], criteria: Criteria) -> Assessment {
   // It takes in the closing minute, so that an open door can't have cut the last cycle short.
   claim if result.steady is some(steady) {
     (every minute in steady.from..=steady.to {
-      not readings[minute].is_door_open and readings[minute].power < 2000
+      not readings[minute].is_door_open and readings[minute].highest_power() < 2000
     })
       and every edge in [steady.from, steady.to] {
         readings[edge - 1].power < 250 <= readings[edge].power
@@ -91,6 +93,7 @@ pub fn assess(readings: [Reading], criteria: Criteria) -> Assessment {
   end = minutes_to_last_start(readings)
   found = assess_cycles(readings[..end], criteria)
   proof holds_with_the_tail(readings, end, found, criteria)
+  proof is_calm_while_steady(readings, found, criteria)
   proof keeps_defrosts_apart(readings, found, criteria)
   prove every it in found.defrosts {
     if it.standing == :counted {

@@ -95,7 +95,15 @@ test "the door is counted from just after the heater's last minute" {
   expect standings_with_door([(390, 406)]) == [:spoiled, :frosted]
 }
 
-test "a power cut leaves frost only in the minute after the heater's last, door or no door" {
+test "a power cut that shares a minute with the heater leaves frost only in its last" {
+  (minute, standing) = each((388, Standing.counted), (389, Standing.frosted))
+  var readings = two_defrosts()
+  extremes = reading.Extremes { lowest_power: 0, highest_power: 2500 }
+  readings[minute] = Reading { power: 1250, extremes, is_heaters_edge: true }
+  expect assess(readings, hourly).defrosts.map(it => it.standing) == [:spoiled, standing]
+}
+
+test "a minute without power leaves frost only just after the heater's last, door or no door" {
   is_door_open = each(false, true)
   for (minute, standing) in [
     (389, Standing.frosted),

@@ -16,8 +16,8 @@ pub data Cycle { from: Minute, to: Minute, kind: Kind } where from < to
 pub fn is_start(readings: [Reading], minute: Int) -> Bool {
   claim result
     == (0 < minute < readings.size
-      and 250 <= readings[minute].power < 2000
-      and not (250 <= readings[minute - 1].power < 2000)
+      and (readings[minute].power >= 250 and not readings[minute].is_heated())
+      and (readings[minute - 1].power < 250 or readings[minute - 1].is_heated())
       and not readings[minute - 1].is_missing)
 
   0 < minute < readings.size

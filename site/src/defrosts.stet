@@ -30,7 +30,7 @@ pub fn Defrost.cost(self, steady: Stretch) -> F64 {
 }
 
 spec fn is_heated_between(readings: [Reading], from: Int, to: Int) -> Bool {
-  0 <= from <= to <= readings.size and any minute in from..to { readings[minute].power >= 2000 }
+  0 <= from <= to <= readings.size and any minute in from..to { readings[minute].is_heated() }
 }
 
 // The stretch is whole cycles. The heater ran in the first, and the fridge hadn't recovered by the
@@ -72,24 +72,31 @@ spec fn is_whole_defrost(readings: [Reading], stretch: Stretch, criteria: Criter
   is_left_alone(readings, stretch) and ends_recovered(readings, stretch, criteria)
 }
 
+// There was a power cut in this minute or the one before it.
+spec fn is_cut_around(readings: [Reading], minute: Int) -> Bool {
+  0 < minute < readings.size
+    and (readings[minute - 1].shows(:power_cut) or readings[minute].shows(:power_cut))
+}
+
 // Between the heater's last minute, or else the test's start, and minute `from`, the door was open
-// for too long. Or there was no power just after that last minute, so the heater was cut short.
+// for too long. Or there was no power in that last minute or just after it, so the heater was cut
+// short.
 pub spec fn follows_an_upsets_frost(readings: [Reading], from: Int) -> Bool {
   from < readings.size and any since in 0..from + 1 {
-    (since == 0 or readings[since - 1].power >= 2000)
+    (since == 0 or readings[since - 1].is_heated())
       and not is_heated_between(readings, since, from)
       and (readings[since..from].count(reading => reading.is_door_open) > 15
-        or (since > 0 and readings[since].power == 0 and not readings[since].is_missing))
+        or is_cut_around(readings, since))
   }
 }
 
 // The same rule, with each missing minute taken for both an open door and no power.
 pub spec fn may_follow_frost(readings: [Reading], from: Int) -> Bool {
   from < readings.size and any since in 0..from + 1 {
-    (since == 0 or readings[since - 1].power >= 2000)
+    (since == 0 or readings[since - 1].is_heated())
       and not is_heated_between(readings, since, from)
       and (readings[since..from].count(reading => reading.is_door_open or reading.is_missing) > 15
-        or (since > 0 and (readings[since].power == 0 or readings[since].is_missing)))
+        or (since > 0 and (is_cut_around(readings, since) or readings[since].is_missing)))
   }
 }
 
@@ -450,8 +457,7 @@ fn follow(
   Defrost { stretch, lead_in, standing: if_whole }
 }
 
-// How a defrost stands if it fails the rule on frost. An open door and a power cut can share a
-// minute, so this doesn't go by `disturbance`.
+// How a defrost stands if it fails the rule on frost.
 fn frost_before(readings: [Reading], from: Size) -> Standing? {
   require from < readings.size
   claim result is none | some(:frosted | :after_gap)
@@ -461,7 +467,8 @@ fn frost_before(readings: [Reading], from: Size) -> Standing? {
   since = (readings[..from].find_last_where(reading => reading.load() == :heater) else -1) + 1
   between = readings[since..from]
   if between.count(reading => reading.is_door_open) > door_allowance
-      or (since > 0 and readings[since].load() == :unpowered) {
+      or (since > 0
+        and (readings[since - 1].shows(:power_cut) or readings[since].shows(:power_cut))) {
     return :frosted
   }
 

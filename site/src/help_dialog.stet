@@ -21,8 +21,8 @@ pub view HelpDialog() {
         <b>"Cycles. "</b>
         "From {compressor_threshold / 10} W the meter is seeing the compressor, and from "
         "{heater_threshold / 10} W the defrost heater. A cycle runs from one start of the "
-        "compressor to the next. It’s clean if there was no defrost, open door, power cut or "
-        "room that was too warm or too cold in it, in the minute that closes it, or in the "
+        "compressor to the next. It’s clean if there was no defrost, open door, power cut, power "
+        "spike or room that was too warm or too cold in it, in the minute that closes it, or in the "
         "{criteria.recovery_hours} h before it."
       </li>
       <li>
@@ -39,8 +39,8 @@ pub view HelpDialog() {
         "nothing disturbed it, and the block just before it was within twice the tolerance of "
         "the steady power. But it doesn’t count if it clears frost left by an upset: since the "
         "heater last ran, or else since the test began, the door was open for more than "
-        "{door_allowance} minutes in all, or there was no power in the minute after the heater "
-        "last ran."
+        "{door_allowance} minutes in all, or there was a power cut in the heater’s last minute "
+        "or the one after it."
       </li>
       <li>
         <b>"The figure. "</b>
@@ -52,6 +52,15 @@ pub view HelpDialog() {
         "Your own meter’s log is judged in the same way, but has no true use. A missing minute is "
         "a disturbance, and the minute after it is never a start. In the rule on frost it counts "
         "as both an open door and no power, and the meter’s average leaves it out."
+      </li>
+      <li>
+        <b>"Several rows a minute. "</b>
+        "Their averages give the energy and the temperatures, but what happened goes by every filled "
+        "cell. A minute is the heater’s if all of its powers are {heater_threshold / 10} W or more. "
+        "If only some are, it’s the heater’s next to such a minute, and otherwise a power spike. A "
+        "minute that isn’t the heater’s is the compressor’s if it averages "
+        "{compressor_threshold / 10} W or more. Any row with an open door, 0 W or the room more than "
+        "0.5 °C off disturbs its minute, even a heater’s."
       </li>
     </ol>
     <shortcuts.Sheet commands={commands.all}/>

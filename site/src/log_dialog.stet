@@ -69,6 +69,11 @@ pub view LogDialog() {
         "of those with no empty cell, and its door is open if any row has Door 1. A minute with no "
         "complete row is missing."
       </p>
+      <p class="events">
+        "Any row of 0 W, or with the room more than 0.5 °C off, disturbs its minute. So does one of "
+        "{heater_threshold / 10} W or more, as a power spike, unless all of the powers are that high "
+        "in its minute or the one just before or after, which makes it the heater’s."
+      </p>
       <uploads.DropZone on.files={choose(value)}>
         <div class="chooser">
           <uploads.FileButton accept=".csv,text/csv" multiple={false} on.files={choose(value)}>

@@ -1,4 +1,4 @@
-// A test's readings as a CSV file. A download has one row a minute, and a log may have several.
+// A test's readings as a CSV file. A minute may have several rows.
 import csv
 import decimal
 import ./log_minute
@@ -28,18 +28,20 @@ table is_in_range(column: Column, units: Int) -> Bool {
 pub fn write(readings: [Reading], room: RoomSetting) -> Text {
   var out = csv.Writer.for_programs(',')  // Every cell is a number, so none can be a formula.
   out.write_row(Column.all.map(column => Text(column.title)))
-  for minute, reading in readings { out.write_row(cells(minute, reading, room)) }
+  for minute, reading in readings {
+    for row in log_minute.rows_of(reading, room) { out.write_row(cells(minute, row)) }
+  }
+
   out.take_text()
 }
 
-fn cells(minute: Int, reading: Reading, room: RoomSetting) -> List<Text> {
-  if reading.is_missing { return ["{minute}", "", "", "", ""] }
+fn cells(minute: Int, row: log_minute.Row) -> List<Text> {
   [
     "{minute}",
-    decimal.text(reading.power, Column.power.places),
-    decimal.text(reading.cabinet, Column.cabinet.places),
-    decimal.text(room * 100 + reading.room_error, Column.room.places),
-    if reading.is_door_open { "1" } else { "0" },
+    row.power.map(units => decimal.text(units, Column.power.places)) else "",
+    row.cabinet.map(units => decimal.text(units, Column.cabinet.places)) else "",
+    row.room.map(units => decimal.text(units, Column.room.places)) else "",
+    row.is_door_open.map(is_open => if is_open { "1" } else { "0" }) else "",
   ]
 }
 
@@ -82,7 +84,7 @@ pub fn read(text: Str, room: RoomSetting) -> Contents {
     last_minute = minute
   }
 
-  readings = minutes.map(its_rows => log_minute.combine(its_rows, room))
+  readings = log_minute.readings_of(minutes, room)
   if readings.all(reading => reading.is_missing) {
     fail Refusal { reason: "The file has no complete row in its first week." }
   }

@@ -27,6 +27,32 @@ test "a file has a row for each minute, with the room's actual temperature" {
   ]
 }
 
+test "a minute gets further rows for just the cells that its averages would hide" {
+  rows: List<Text> = [
+    "0,2,4,25.5,0",
+    "0,190,4,24.5,0",
+    "1,2,4,25,0",
+    "1,250,4,25,0",
+    "2,250,4,25,0",
+    "2,310,4,25,0",
+    "3,700,4,25.6,0",
+    "3,0,4,24.2,0",
+    "3,,,25.9,",
+    "4,250,,26,1",
+  ]
+
+  expect write(read(file_of(rows), 25).readings, 25).lines()[1..] == [
+    "0,96.0,4.00,25.00,0",
+    "1,126.0,4.00,25.00,0",
+    "1,250.0,,,",
+    "2,280.0,4.00,25.00,0",
+    "3,350.0,4.00,24.90,0",
+    "3,0.0,,24.20,",
+    "3,,,25.90,",
+    "4,,,,",
+  ]
+}
+
 type Temperature = Int where -5000 <= it <= 6000
 data Row { power: reading.Deciwatts, cabinet: Temperature, room: Temperature, is_door_open: Bool }
 
@@ -71,7 +97,8 @@ fn written(minute: Int, line: Line) -> Text {
   "{minute},{filled.join(",")}"
 }
 
-// The ticket's rule for one minute, in floats, whose `round` takes halves away from zero.
+// A minute's averages and its door, in floats, whose `round` takes halves away from zero. The rest
+// of what happened in it has its model in log_minute.tests.
 fn modeled(lines: [Line], room: RoomSetting) -> Reading {
   complete = lines.filter(it => it.empty_cell >= 4).map(it => it.row)
   if complete.is_empty() { return missing }
@@ -81,6 +108,10 @@ fn modeled(lines: [Line], room: RoomSetting) -> Reading {
     room_error: modeled_mean(complete.map(it => F64(it.room))) - room * 100,
     is_door_open: lines.any(it => it.row.is_door_open and it.empty_cell != 3),
   }
+}
+
+fn averages_of(it: Reading) -> Reading {
+  Reading { ..it, extremes: reading.Extremes {}, is_heaters_edge: false }
 }
 
 fn modeled_mean(values: [F64]) -> Int {
@@ -105,7 +136,9 @@ test "any rows are read as a plain model says, however many times over they're w
   rows = stamped.map(it => written(it.0, it.1))
   for times in [1, 2, 3, 6] {
     contents = read(file_of(repeated(rows, times)), room)
-    expect contents.readings == expected and contents.last_minute == minute
+    expect contents.readings.map(averages_of) == expected and contents.last_minute == minute
+    expect contents.readings == read(file_of(rows), room).readings
+    expect read(write(contents.readings, room), room).readings == contents.readings
   }
 }
 
@@ -162,6 +195,12 @@ test "each of a minute's rows has to be in range, though their average would be"
 test "the week's last minute has all of its own rows, and none of the next's" {
   contents = read(file_of(["10079,2,4,25,0", "10079,4,4,25,0", "10080,9,4,25,1", "10080,,,,"]), 25)
   expect contents.readings[10_079..] == [Reading { power: 30 }] and contents.last_minute == 10_080
+}
+
+test "a heater that runs after the week has no part in its last minute" {
+  contents = read(file_of(["10079,2,4,25,0", "10079,250,4,25,0", "10080,250,4,25,0"]), 25)
+  expect contents.readings[10_079].shows(:spike)
+  expect read(write(contents.readings, 25), 25).readings == contents.readings
 }
 
 test "columns come in any order, and other columns and blank lines are ignored" {

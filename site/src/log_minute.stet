@@ -1,6 +1,6 @@
-// How the rows that a log has for one minute make that minute's reading.
+// How the rows that a log has for each minute make that minute's reading, and the way back.
 import ./log_file { RoomSetting }
-import ./reading { Deciwatts, Reading, missing }
+import ./reading { Deciwatts, Extremes, Reading, heater_threshold, missing, room_error_limit }
 
 part proofs/log_minute
 
@@ -20,6 +20,12 @@ pub data Row {
 
 // A row with an empty cell has no measurement, but its other cells still say what happened.
 pub fn Row.measurement(self) -> Measurement? {
+  claim (result is none)
+    == (@power is none or @cabinet is none or @room is none or @is_door_open is none)
+  claim if result is some(it) {
+    @power == it.power and @cabinet == it.cabinet and @room == it.room
+  }
+
   if @is_door_open is none { return none }
   Measurement { power: try @power, cabinet: try @cabinet, room: try @room }
 }
@@ -39,7 +45,51 @@ spec fn is_average(mean: Int, total: Int, count: Int) -> Bool {
 
 spec fn measurements(rows: [Row]) -> [Measurement] { rows.filter_map(row => row.measurement()) }
 
-pub fn combine(rows: [Row], room: RoomSetting) -> Reading {
+// The minute isn't missing, and some of its powers are 200 W or more.
+spec fn has_high_power(rows: [Row]) -> Bool {
+  (any row in rows { row.measurement() is not none })
+    and any row in rows { row.power is some(power) and power >= 2000 }
+}
+
+spec fn has_only_high_powers(rows: [Row]) -> Bool {
+  has_high_power(rows) and every row in rows {
+    if row.power is some(power) { power >= 2000 }
+  }
+}
+
+// This minute, or the one just before or after it, has only high powers.
+spec fn is_by_the_heater(minutes: [List<Row>], at: Int) -> Bool {
+  (0 <= at < minutes.size and has_only_high_powers(minutes[at]))
+    or (0 < at <= minutes.size and has_only_high_powers(minutes[at - 1]))
+    or (0 <= at + 1 < minutes.size and has_only_high_powers(minutes[at + 1]))
+}
+
+pub fn readings_of(minutes: [List<Row>], room: RoomSetting) -> List<Reading> {
+  claim result.size == minutes.size
+
+  // A minute with a high power is the heater's or a spike, and no other minute is either.
+  claim every at, rows in minutes {
+    result[at].is_heated() == (has_high_power(rows) and is_by_the_heater(minutes, at))
+      and result[at].shows(:spike) == (has_high_power(rows) and not is_by_the_heater(minutes, at))
+  }
+
+  // The minutes beside it decide nothing else.
+  claim every at, rows in minutes {
+    if combine(rows, room) returns alone {
+      Reading { ..result[at], is_heaters_edge: false } == alone
+    }
+  }
+
+  alone = minutes.map(rows => combine(rows, room))
+  List.filled_by(alone.size, at => {
+    is_beside_the_heater =
+      (at > 0 and alone[at - 1].is_heated()) or (at + 1 < alone.size and alone[at + 1].is_heated())
+    Reading { ..alone[at], is_heaters_edge: alone[at].shows(:spike) and is_beside_the_heater }
+  })
+}
+
+// A minute's reading, as if the heater ran in neither of those beside it.
+fn combine(rows: [Row], room: RoomSetting) -> Reading {
   claim result.is_missing == every row in rows { row.measurement() is none }
   claim result.is_door_open
     == (not result.is_missing and any row in rows { row.is_door_open == true })
@@ -53,6 +103,17 @@ pub fn combine(rows: [Row], room: RoomSetting) -> Reading {
         measured.sum(it => Int(it.room)),
         measured.size,
       )
+  }
+
+  // What any row shows, its minute shows.
+  claim (result.highest_power() >= 2000) == has_high_power(rows)
+  claim result.is_heated() == has_only_high_powers(rows) and not result.is_heaters_edge
+  claim if not result.is_missing {
+    result.shows(:power_cut) == (any row in rows { row.power == 0 })
+      and result.shows(:warm_room)
+        == (any row in rows { row.room is some(actual) and actual > room * 100 + 50 })
+      and result.shows(:cold_room)
+        == (any row in rows { row.room is some(actual) and actual < room * 100 - 50 })
   }
 
   // However many rows saw the door shut, one that saw it open keeps the minute out of every block.
@@ -69,16 +130,84 @@ pub fn combine(rows: [Row], room: RoomSetting) -> Reading {
       and result.cabinet == it.cabinet
       and result.room_error == it.room - room * 100
       and only.is_door_open == result.is_door_open
+      and result.extremes == Extremes {}
   }
 
   complete = rows.filter_map(row => row.measurement())
   if complete.is_empty() { return missing }
+  power = average(complete.sum(it => Int(it.power)), complete.size)
+  room_error = average(complete.sum(it => Int(it.room)), complete.size) - room * 100
+  proof averages_within(rows, power_of, it => Int(it.power), power)
+  proof averages_within(rows, room_of, it => Int(it.room), room_error + room * 100)
   Reading {
-    power: average(complete.sum(it => Int(it.power)), complete.size),
+    power,
     cabinet: average(complete.sum(it => Int(it.cabinet)), complete.size),
-    room_error: average(complete.sum(it => Int(it.room)), complete.size) - room * 100,
+    room_error,
     is_door_open: rows.any(row => row.is_door_open == true),
+    extremes: extremes_of(rows, room, power, room_error),
   }
+}
+
+// The furthest cells, where they're across a threshold from these averages.
+fn extremes_of(rows: [Row], room: RoomSetting, power: Int, error: Int) -> Extremes {
+  coldest = lowest(rows, room_of).map(it => it - room * 100)
+  warmest = highest(rows, room_of).map(it => it - room * 100)
+  Extremes {
+    lowest_power: kept_if(
+      lowest(rows, power_of),
+      it => it == 0 < power or it < heater_threshold <= power,
+    ),
+    highest_power: kept_if(highest(rows, power_of), it => power < heater_threshold <= it),
+    lowest_room_error: kept_if(coldest, it => it < -room_error_limit <= error),
+    highest_room_error: kept_if(warmest, it => error <= room_error_limit < it),
+  }
+}
+
+fn kept_if(cell: Int?, is_hidden: fn(Int) -> Bool) -> Int? {
+  if is_hidden(try cell) { cell } else { none }
+}
+
+fn power_of(row: Row) -> Int? { row.power }
+fn room_of(row: Row) -> Int? { row.room }
+
+fn lowest(rows: [Row], cell: fn(Row) -> Int?) -> Int? {
+  claim every row in rows {
+    if cell(row) is some(it) { result is some(low) and low <= it }
+  }
+
+  claim result is none or any row in rows { cell(row) == result }
+
+  rows.filter_map(cell).min()
+}
+
+fn highest(rows: [Row], cell: fn(Row) -> Int?) -> Int? {
+  claim every row in rows {
+    if cell(row) is some(it) { result is some(high) and it <= high }
+  }
+
+  claim result is none or any row in rows { cell(row) == result }
+
+  rows.filter_map(cell).max()
+}
+
+// The rows that a download gives a minute. The first has its averages. Any others have its extremes
+// and some empty cells, which keep them out of the averages.
+pub fn rows_of(reading: Reading, room: RoomSetting) -> List<Row> {
+  if reading.is_missing { return [Row {}] }
+  Reading { power, cabinet, room_error, is_door_open, extremes, .. } = reading
+  rows: List<Row> = [
+    Row { power, cabinet, room: room * 100 + room_error, is_door_open },
+    Row {
+      power: extremes.lowest_power,
+      room: extremes.lowest_room_error.map(it => room * 100 + it),
+    },
+    Row {
+      power: extremes.highest_power,
+      room: extremes.highest_room_error.map(it => room * 100 + it),
+    },
+  ]
+
+  rows.filter(row => row != Row {})
 }
 
 fn average(total: Int, count: Int) -> Int {
@@ -98,7 +227,28 @@ pub proof fn ignores_repeats(rows: [Row], copies: [Row], times: Size, room: Room
   }
 
   repeats_keep_the_rows(rows, times)
+  has_the_same_ends(rows, copies, power_of)
+  has_the_same_ends(rows, copies, room_of)
   repeats_keep_the_average(rows, times, it => Int(it.power))
   repeats_keep_the_average(rows, times, it => Int(it.cabinet))
   repeats_keep_the_average(rows, times, it => Int(it.room))
+  prove if combine(rows, room) returns once and not once.is_missing {
+    extremes_of(rows, room, once.power, once.room_error)
+      == extremes_of(copies, room, once.power, once.room_error)
+  }
+
+  prove if combine(rows, room) returns once and not once.is_missing {
+    extremes_of(rows, room, once.power, once.room_error) == once.extremes
+  }
+
+  prove if combine(copies, room) returns once and not once.is_missing {
+    extremes_of(copies, room, once.power, once.room_error) == once.extremes
+  }
+
+  prove if combine(rows, room) returns once and combine(copies, room) returns again {
+    again.is_missing == once.is_missing
+      and again.power == once.power
+      and again.cabinet == once.cabinet
+      and again.room_error == once.room_error
+  }
 }

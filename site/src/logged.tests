@@ -6,7 +6,7 @@ import ./logs {
 import ./models { Model, Setup, Unit }
 import ./rig { Upset }
 import ./stretch { Stretch }
-import ./traces { Piece, hourly, spell, trial_of }
+import ./traces { Piece, hourly, spell, trace, trial_of }
 import ./words
 
 fn opened(
@@ -58,12 +58,19 @@ test "a start that follows a missing minute isn't one" {
   expect defrosts_of(log)[0] == "15:10 to 20:10 spoiled" and outcome(log) == on_the_second_defrost
 }
 
-// README.md gives this as a limit.
-test "a heater that comes on halfway through a minute is judged by that minute's average" {
+test "a heater that comes on halfway through a minute has that minute, at its average" {
   rows = [2, 2, 2, 250, 250, 250].map(watts => "999,{watts},4,25,0")
   log = opened(plain_log_with(999, rows.join("\n")))
-  expect log.trial.readings == opened(plain_log_with(999, "999,126,4,25,0")).trial.readings
-  expect defrosts_of(log)[0] == "16:39 to 20:10 unsettled" and outcome(log) == on_the_second_defrost
+  expect log.trial.readings[999].load() == :heater and log.trial.readings[999].power == 1260
+  expect defrosts_of(log) == ["16:10 to 20:10 counted"]
+}
+
+// README.md gives this as a limit.
+test "a meter that catches the compressor's inrush at every start never gives a block" {
+  var rows = plain_rows()
+  for minute in 10..2880 by 60 { rows[minute] = "{minute},700,4,25,0\n{minute},100,4,25,0" }
+  log = opened(file_of(rows))
+  expect log.trial.state == :ran_out and blocks_of(log).is_empty()
 }
 
 test "missing minutes and an open door share the 15 minutes that are let pass" {
@@ -147,4 +154,22 @@ test "a simulated test's download gives the same length, intervals and figure" (
 test "so does that of a test with missing minutes" (pieces: List<Piece>) {
   trial = trial_of("?.{spell(pieces)}", criteria: hourly)
   expect_the_same_from_its_download(trial, Conditions { defrost_hours: 20 })
+}
+
+// A finished test's download stops short of its log, so it can't lean on the minute after its last.
+test "so does that of a log whose minutes have further rows" (
+  pieces: List<Piece>,
+  further: List<(u8, u8)>,
+) {
+  readings = trace("..C.C.C.C.C.{spell(pieces)}HC.C.C", minutes: 30)
+  var rows = log_file.write(readings, 25).lines()[1..].map(row => Text(row))
+  cells = ["250,4,25,0", "700,,,", "2,4,25,0", "0,4,25,0", "2,4,26,0", ",,24,"]
+  for (place, choice) in further {
+    // It's a minute in which the load may change, or one beside that.
+    minute = (Int(place) / 3 * 30 + Int(place) % 3 - 1).floor_mod(rows.size)
+    rows[minute].add("\n{minute},{cells[Int(choice) % cells.size]}")
+  }
+
+  log = opened(file_of(rows), criteria: hourly)
+  expect_the_same_from_its_download(log.trial, Conditions {})
 }

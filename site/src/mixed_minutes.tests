@@ -98,3 +98,14 @@ test "a power cut in the heater's last minute leaves frost" {
   expect interval_named(tab, "Defrost 2")[7] == "Not used: clears frost left by an upset"
   expect_the_same_from_its_download(tab)
 }
+
+test "both dialogs say what one row can do" {
+  tab = paused_page()
+  tab.click("Open a log")
+  expect text_of(tab, "dialog .events").contains("one of 200 W or more, as a power spike")
+  tab.click("Cancel")
+  tab.click("How it works")
+  help = text_of(tab, ".help ol")
+  expect help.contains("A minute is the heater’s if all of its powers are 200 W or more.")
+  expect help.contains("a power cut in the heater’s last minute or the one after it")
+}

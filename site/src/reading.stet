@@ -5,33 +5,64 @@
 pub type Deciwatts = Int where 0 <= it <= 50_000
 pub type Centidegrees = Int where -10_000 <= it <= 10_000
 
+// The lowest and highest cells of a minute that has several rows. Each is kept only if it shows
+// something that the average doesn't, so a reading that one row could give has none of them.
+pub data Extremes {
+  lowest_power: Deciwatts? = none,
+  highest_power: Deciwatts? = none,
+  lowest_room_error: Centidegrees? = none,
+  highest_room_error: Centidegrees? = none,
+}
+
+// The power and the temperatures are the minute's averages, which give energy and means. To learn
+// what happened in the minute, ask `load` and `shows`.
 pub data Reading {
   power: Deciwatts,
   cabinet: Centidegrees = 400,
   // How much warmer the chamber is than it was set to be.
   room_error: Centidegrees = 0,
   is_door_open: Bool = false,
+  extremes: Extremes = Extremes {},
+  // The heater came on or went off partway through this minute, which would otherwise be a spike.
+  is_heaters_edge: Bool = false,
   // A log has nothing for this minute, so anything could have happened in it. The zeros that it
   // holds weren't measured.
   is_missing: Bool = false,
-} where not is_missing or (power == 0 and cabinet == 0 and room_error == 0 and not is_door_open)
+}
+  where (not is_missing or (power == 0 and cabinet == 0 and room_error == 0 and not is_door_open))
+    and (not is_missing or extremes == Extremes {})
+    and (extremes.lowest_power else power) <= power <= (extremes.highest_power else power)
+    and (not is_heaters_edge or (extremes.highest_power else power) >= heater_threshold)
 
 pub const missing = Reading { power: 0, cabinet: 0, is_missing: true }
 
 pub const compressor_threshold = 250
 pub const heater_threshold = 2000
-const room_error_limit = 50
+pub const room_error_limit = 50
 
 pub type Load = unknown | unpowered | idle | compressor | heater
-pub type Disturbance = door | power_cut | warm_room | cold_room | no_data
+pub type Disturbance = door | power_cut | spike | warm_room | cold_room | no_data
+
+// Each of these is on the same side of every threshold as the minute's furthest cell.
+pub fn Reading.lowest_power(self) -> Int { @extremes.lowest_power else @power }
+pub fn Reading.highest_power(self) -> Int { @extremes.highest_power else @power }
+fn Reading.lowest_room_error(self) -> Int { @extremes.lowest_room_error else @room_error }
+fn Reading.highest_room_error(self) -> Int { @extremes.highest_room_error else @room_error }
+
+pub fn Reading.is_heated(self) -> Bool {
+  claim result == (@lowest_power() >= 2000 or @is_heaters_edge)
+
+  @lowest_power() >= heater_threshold or @is_heaters_edge
+}
 
 // A fridge's electronics always draw a little, so a meter that reads zero has lost the mains.
 pub fn Reading.load(self) -> Load {
-  claim (result == :heater) == (@power >= 2000)
+  claim (result == :heater) == @is_heated()
+  claim (result == :compressor) == (not @is_heated() and @power >= 250)
   claim (result == :unknown) == @is_missing
 
   if @is_missing { return :unknown }
-  if @power >= heater_threshold { return :heater }
+  if @is_heated() { return :heater }
   if @power >= compressor_threshold { return :compressor }
   if @power > 0 { :idle } else { :unpowered }
 }
@@ -42,16 +73,25 @@ pub fn Reading.shows(self, disturbance: Disturbance) -> Bool {
 
   match disturbance {
     :door => @is_door_open
-    :power_cut => @load() == :unpowered
-    :warm_room => @room_error > room_error_limit
-    :cold_room => @room_error < -room_error_limit
+    :power_cut => @lowest_power() == 0 and not @is_missing
+    :spike => @highest_power() >= heater_threshold and not @is_heated()
+    :warm_room => @highest_room_error() > room_error_limit
+    :cold_room => @lowest_room_error() < -room_error_limit
     :no_data => @is_missing
   }
 }
 
+spec fn is_room_in_range(reading: Reading) -> Bool {
+  -50 <= reading.lowest_room_error() and reading.highest_room_error() <= 50
+}
+
 // The first that it shows. To ask about one kind, use `shows`, since this hides the others.
 pub fn Reading.disturbance(self) -> Disturbance? {
-  claim (result is none) == (not @is_door_open and @power > 0 and -50 <= @room_error <= 50)
+  claim (result is none)
+    == (not @is_door_open
+      and @lowest_power() > 0
+      and (@highest_power() < 2000 or @is_heated())
+      and is_room_in_range(self))
   claim (result == :no_data) == @is_missing
 
   Disturbance.all.first_where(kind => @shows(kind))
@@ -59,7 +99,11 @@ pub fn Reading.disturbance(self) -> Disturbance? {
 
 // Whether this minute may be part of a steady measurement.
 pub fn Reading.is_calm(self) -> Bool {
-  claim result == (not @is_door_open and 0 < @power < 2000 and -50 <= @room_error <= 50)
+  claim result
+    == (not @is_door_open
+      and 0 < @lowest_power()
+      and @highest_power() < 2000
+      and is_room_in_range(self))
   claim if @is_missing { not result }
 
   @load() != :heater and @disturbance() is none

@@ -34,7 +34,7 @@ pub fn of(trial: Trial) -> Stage {
         could_still_count(trial.readings, from, trial.assessment.steady, trial.criteria)
       })
         and every minute, reading in trial.readings {
-          if reading.power >= 2000 { minute + 1 + trial.criteria.recovery_hours * 60 < 10_080 }
+          if reading.is_heated() { minute + 1 + trial.criteria.recovery_hours * 60 < 10_080 }
         })
   }
 
@@ -68,6 +68,7 @@ pub fn has_time_to_recover(trial: Trial) -> Bool {
 pub table disturbance_name(disturbance: reading.Disturbance) -> Str {
   :door      => "Door open"
   :power_cut => "Power cut"
+  :spike     => "Power spike"
   :warm_room => "Room too warm"
   :cold_room => "Room too cold"
   :no_data   => "No data"

@@ -57,6 +57,7 @@ input {
 .power .episode { opacity: 0.3 }
 .door { --fill: var(--upset) }
 .power_cut { --fill: var(--foreground) }
+.spike { --fill: var(--unsure) }
 .warm_room { --fill: repeating-linear-gradient(135deg, var(--upset) 0 3px, transparent 3px 5px) }
 .cold_room { --fill: repeating-linear-gradient(45deg, var(--cabinet) 0 3px, transparent 3px 5px) }
 .no_data { --fill: var(--muted-foreground) }
@@ -64,6 +65,7 @@ input {
 /* The indent gives way if the label would run off the chart. */
 .upset { display: flex; height: 19px; margin-top: 3px; color: var(--upset) }
 .upset.power_cut { color: var(--foreground) }
+.upset.spike { color: var(--unsure) }
 .upset.cold_room { color: var(--cabinet) }
 .upset.no_data { color: var(--muted-foreground) }
 .upset b { flex: none; white-space: nowrap }

@@ -36,6 +36,13 @@ proof fn holds_with_the_tail(
   }
 }
 
+proof fn is_calm_while_steady(readings: [Reading], found: Assessment, criteria: Criteria) {
+  require is_assessment_of(readings, found, criteria)
+  claim if found.steady is some(steady) {
+    cycles.is_calm_between(readings, steady.from, steady.to + 1)
+  }
+}
+
 proof fn keeps_defrosts_apart(readings: [Reading], found: Assessment, criteria: Criteria) {
   require is_assessment_of(readings, found, criteria)
   claim if found.steady is some(steady) {

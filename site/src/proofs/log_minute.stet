@@ -1,5 +1,18 @@
-// Lemmas about rows that are written several times over.
+// Lemmas about a minute's averages, and about rows that are written several times over.
 part of log_minute
+
+proof fn averages_within(rows: [Row], cell: fn(Row) -> Int?, f: fn(Measurement) -> Int, mean: Int) {
+  require every row in rows {
+    if row.measurement() is some(it) { cell(row) == f(it) }
+  }
+
+  require is_average(mean, measurements(rows).sum(f), measurements(rows).size)
+  claim lowest(rows, cell) is some(low)
+    and highest(rows, cell) is some(high)
+    and low <= mean <= high
+
+  sum_bounds(measurements(rows), f, lowest(rows, cell) else 0, highest(rows, cell) else 0)
+}
 
 spec fn is_scaled(more: [Row], rows: [Row], times: Int, f: fn(Measurement) -> Int) -> Bool {
   measurements(more).size == times * measurements(rows).size
@@ -32,6 +45,11 @@ proof fn repeats_keep_the_rows(rows: [Row], times: Size) {
   require times >= 1
   claim every row in rows { repeated(rows, times).has(row) }
   claim every row in repeated(rows, times) { rows.has(row) }
+}
+
+proof fn has_the_same_ends(rows: [Row], copies: [Row], cell: fn(Row) -> Int?) {
+  require (every row in rows { copies.has(row) }) and every row in copies { rows.has(row) }
+  claim lowest(copies, cell) == lowest(rows, cell) and highest(copies, cell) == highest(rows, cell)
 }
 
 proof fn has_one_average(total: Int, count: Int, times: Int) {
