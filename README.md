@@ -132,13 +132,13 @@ These hold for any readings and any criteria. A *reading* is one minute's power,
 
 - The bands that are found for an upset's lane cover just the minutes of that upset, however upsets overlap. A missing minute is only in "No data".
 
-**A minute's rows** (`log_minute.readings_of`, `combine`, `ignores_repeats`)
+**A minute's rows** (`log_minute.readings_of`, `combine`, `keeps_every_row_calm`, `ignores_repeats`, `reads_back`)
 
 - A minute with no complete row is missing. Any other has the averages of its complete rows, with halves away from zero. It has an open door, a power cut or a room that's too warm or too cold just when some row has.
 - A minute is the heater's, or a power spike, just when the rule in [Logs](#logs) says so.
-- **A minute can be in a block only if none of its rows has 200 W or more, an open door, no power or the room out of range.**
+- **A steady measurement never includes a row with 200 W or more, an open door, no power or the room out of range.**
 - A minute's only row, if it's complete, is taken as it's written.
-- **Writing each of a minute's rows the same number of times over gives the same reading.**
+- **Writing each of a minute's rows the same number of times over gives the same reading, and so do the rows that a download gives it.** Both are proved of one minute by itself. That a whole file then comes out the same is only tested.
 
 **Logs** (`assess`, `Logged`, `repeats_a_test`, `Lab.open_log`, `reports.of`)
 

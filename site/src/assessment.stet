@@ -67,6 +67,10 @@ pub fn assess(readings: [Reading], criteria: Criteria) -> Assessment {
       }
   }
 
+  claim if result.steady is some(steady) {
+    every minute in steady.from..=steady.to { readings[minute].is_calm() }
+  }
+
   // Nothing that goes into a figure has a missing minute in it, or at either of its edges.
   claim every block in result.blocks { has_no_gap(readings, block.stretch) }
   claim if result.steady is some(steady) { has_no_gap(readings, steady) }

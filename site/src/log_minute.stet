@@ -73,6 +73,11 @@ pub fn readings_of(minutes: [List<Row>], room: RoomSetting) -> List<Reading> {
       and result[at].shows(:spike) == (has_high_power(rows) and not is_by_the_heater(minutes, at))
   }
 
+  claim every at, rows in minutes {
+    result[at].is_calm()
+      == (not result[at].is_missing and every row in rows { is_calm_row(row, room) })
+  }
+
   // The minutes beside it decide nothing else.
   claim every at, rows in minutes {
     if combine(rows, room) returns alone {
@@ -250,5 +255,14 @@ pub proof fn ignores_repeats(rows: [Row], copies: [Row], times: Size, room: Room
       and again.power == once.power
       and again.cabinet == once.cabinet
       and again.room_error == once.room_error
+  }
+}
+
+// The rows that a download gives a minute make the same reading again.
+pub proof fn reads_back(rows: [Row], room: RoomSetting) {
+  claim if combine(rows, room) returns once
+      and rows_of(once, room) returns written
+      and combine(written, room) returns again {
+    again == once
   }
 }

@@ -1,8 +1,10 @@
 // A test that was run elsewhere and is judged from its log, as if it had run in a chamber.
+import ./assessment { assess }
 import ./baseline { Baseline }
 import ./criteria { Criteria }
 import ./log_file { Contents, RoomSetting }
-import ./trial { Trial, could_finish, has_kept_its_criteria }
+import ./log_minute { Row, is_calm_row, readings_of }
+import ./trial { Trial, could_finish, has_kept_its_criteria, longest_minutes }
 
 pub type DefrostHours = Int where 1 <= it <= 200
 
@@ -76,5 +78,22 @@ pub proof fn repeats_a_test(trial: Trial, name: Str, contents: Contents, conditi
   prove if Logged(name, contents, conditions, trial.criteria) returns log {
     log.trial.readings == trial.readings[..log.trial.minutes()]
       and if log.trial.state == :finished { could_finish(log.trial.readings, trial.criteria) }
+  }
+}
+
+// The brief's first rule, for every row of a log and however much of the log its test took.
+pub proof fn keeps_every_row_calm(
+  minutes: [List<Row>],
+  length: Size,
+  room: RoomSetting,
+  criteria: Criteria,
+) {
+  require length <= minutes.size <= longest_minutes
+  claim if readings_of(minutes, room) returns readings {
+    if assess(readings[..length], criteria).steady is some(steady) {
+      every minute in steady.from..=steady.to {
+        every row in minutes[minute] { is_calm_row(row, room) }
+      }
+    }
   }
 }
