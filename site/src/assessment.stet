@@ -87,6 +87,14 @@ pub fn assess(readings: [Reading], criteria: Criteria) -> Assessment {
     every it in result.defrosts { it.stretch.to <= steady.from or steady.to <= it.stretch.from }
   }
 
+  // No defrost takes anything off the steady use, since each that counts has a higher mean power.
+  claim every it in result.defrosts {
+    if it.standing == :counted {
+      result.steady is some(steady)
+        and it.stretch.energy * steady.measured_minutes > steady.energy * it.stretch.measured_minutes
+    }
+  }
+
   // An upset's frost isn't charged to the fridge. Only counted defrosts go into a figure or finish
   // a test.
   claim every it in result.defrosts {

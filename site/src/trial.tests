@@ -61,6 +61,22 @@ test "ending a test early reports just what its history says it would have" (pie
   expect whole.assessment == assess(whole.readings, hourly)
 }
 
+test "no figure is below its own steady use, however long the fridge rests after a defrost" (
+  defrosts: List<(u8, Piece)>,
+) {
+  letters = defrosts.map(((rest, next)) => "H{".".repeat(rest % 12)}C.C.C.C.{spell([next])}")
+  trial = trial_of("..C.C.C.C.C.{letters.join("")}C.C")
+  estimate = trial.estimate() else panic("it begins with a set of blocks")
+  kwh = trial.figure()?.kwh else panic("it has readings")
+  expect if trial.state == :finished {
+    kwh > estimate.steady_kwh()
+  } else {
+    kwh >= estimate.steady_kwh()
+  }
+
+  expect trial.assessment == assess(trial.readings, hourly)
+}
+
 type Step = minute | cycle | choose(Preset)
 
 test "a change is listed just where a minute ends under other criteria than the last" (
