@@ -23,6 +23,7 @@ Press `?` for the method and the keys.
 ## Limits
 
 - **Warm food gets the same recovery time as a door,** since that time is the engineer's to set. The console sees only the open door, and the food's heat can outlast a short recovery. Under the hasty criteria, in the cool room with a mild thermostat, a test has finished 16% high after one load, and others may do worse.
+- **A shorter stall can still lower a figure.** If the fridge stops cooling after a defrost, that defrost is passed over only once it costs zero or less. Until then it counts, at too low a cost.
 - **A meter that catches the compressor's inrush will delay a test, or keep it from finishing.** A row of 200 W or more that isn't the heater's is a power spike, which disturbs its cycle and the recovery time after it. If every start has one, there are never any blocks.
 - **The lab isn't saved across a reload,** which starts again from the same morning. Once you've changed anything in the lab, the browser asks first.
 
@@ -33,11 +34,11 @@ The criteria are made up, and follow no standard. These are the usual ones, and 
 1. There's a reading each minute. From 25 W the load is the compressor, and from 200 W it's the defrost heater. A *cycle* runs from one start of the compressor up to the next.
 2. A cycle is *clean* if there was no defrost, open door, power cut, power spike, missing minute or room more than 0.5 °C off, in it, in the **3 h** before it, or in the minute that closes it. An open door can start the compressor at once, and the cycle that it cuts short isn't a whole one.
 3. A *block* is the fewest clean cycles that make at least **3 h** and **2** cycles. **3** blocks in a row *agree* if the highest mean power is at most **1.5%** above the lowest, and their mean temperatures are within **0.20 °C**. The newest set that agrees is the steady measurement, so a later disturbance doesn't undo it.
-4. A defrost costs what its cycle and its recovery took beyond steady use. It counts if nothing else happened meanwhile, even in the closing minute, it clears no upset's frost, and the block just before it was within twice the tolerance of the steady power. If it doesn't, a disturbance is the first reason given, frost is the second, and a gap in a log is the third.
+4. A defrost costs what its cycle and its recovery took beyond steady use. It counts if nothing else happened meanwhile, even in the closing minute, it clears no upset's frost, the block just before it was within twice the tolerance of the steady power, and it costs more than zero. If it doesn't, a disturbance is the first reason given, frost is the second, and a gap in a log is the third. That it "took no more than steady running" comes after all the others.
 5. A defrost *clears an upset's frost* if the door was open for more than 15 minutes in all between the heater's last minute before its cycle and the start of that cycle, or if there was a power cut in that last minute or the one just after it. If the heater hasn't run before, the door is counted from the start of the test. Warm food's open door counts.
 6. The figure is a year of steady use plus a year of defrosts, at the maker's declared interval. A test is *finished* once its blocks agree and a defrost counts. It times out after a week.
 
-A steady test is *costing a defrost* only while the one under way would count if it were left alone: nothing has disturbed it, it clears no upset's frost, the block before it was close enough to the present steady power, and the week leaves time for its recovery. The badge and the check go by every minute so far. A defrost's row and its band cover whole cycles, so they show a disturbance from the compressor's next start, and they compare the block before it only once its recovery is over.
+A steady test is *costing a defrost* only while the one under way could still count: nothing has disturbed it, it clears no upset's frost, the block before it was close enough to the present steady power, and the week leaves time for its recovery. Its cost isn't judged until that recovery is over. The badge and the check go by every minute so far. A defrost's row and its band cover whole cycles, so they show a disturbance from the compressor's next start, and they compare the block before it only once its recovery is over.
 
 A test that's stopped sooner reports what it has: its newest blocks even if they disagree, or else the meter's plain average. New criteria apply to the running tests at once, and never to those that are over. The *true use* is the average of an undisturbed twin of the fridge, over six intervals between defrosts.
 
@@ -107,8 +108,10 @@ These hold for any readings and any criteria. A *reading* is one minute's power,
   - Its recovery is over, with no disturbance and no heater in a later cycle.
   - It clears no upset's frost, and follows no gap in a log.
   - The block just before it was within twice the tolerance of the steady power.
+  - Its mean power is above the steady power.
+- So **no defrost that counts takes anything off the steady use.** That's proved in whole numbers. That the figure's floating-point sum is then never below the steady use is only tested.
 - So **a defrost that clears an upset's frost, as step 5 of the method defines that, never goes into a figure or finishes a test.**
-- If a listed defrost doesn't count, the reason found for it is true. A disturbance comes before frost, frost before a gap, and a gap before the others.
+- If a listed defrost doesn't count, the reason found for it is true. A disturbance comes before frost, frost before a gap, and a gap before the others. Its cost comes last.
 
 **Finishing, and the figure** (`Trial`, `Assessment.estimate`, `stage.of`, `checklist.of`)
 
@@ -152,7 +155,7 @@ These hold for any readings and any criteria. A *reading* is one minute's power,
 ### Where the proofs stop
 
 - **They go by what the meter recorded, and not by what the fridge really did.** A row of 0 W is a power cut, a minute that averages 25 W is the compressor, and one with 200 W in every row is a defrost. So in a log with one row a minute, a spike still passes for the heater.
-- **No claim says that a finished figure is close to the truth,** or even that a defrost's cost is above zero. Warm food's heat can outlast the recovery time. A room within 0.5 °C, and 15 minutes of open door before a defrost, are let pass.
+- **No claim says that a finished figure is close to the truth.** Warm food's heat can outlast the recovery time, and a short stall lowers a defrost's cost. A room within 0.5 °C, and 15 minutes of open door before a defrost, are let pass.
 - **Reading a log's file is only tested:** finding its rows, rounding and checking them, and sorting them into minutes. So is writing a download that reads back the same. The rules on logs hold for the rows that were found.
 - **No claim says what's drawn or written.** The proofs end at the values that the page and the CSV are given, so the wording of a reason or a check is only tested.
 - They're about calls that return. `assess` is proved to end, and never to panic, on up to 250 days of readings. Elsewhere, indexes and overflows are checked at run time.

@@ -91,7 +91,8 @@ pub fn assess(readings: [Reading], criteria: Criteria) -> Assessment {
   claim every it in result.defrosts {
     if it.standing == :counted {
       result.steady is some(steady)
-        and it.stretch.energy * steady.measured_minutes > steady.energy * it.stretch.measured_minutes
+        and it.stretch.energy * steady.measured_minutes
+          > steady.energy * it.stretch.measured_minutes
     }
   }
 

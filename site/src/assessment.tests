@@ -1,5 +1,5 @@
 import ./defrosts { Standing }
-import ./traces { Piece, hourly, is_near, spell, trace }
+import ./traces { Piece, hourly, is_near, spell, trace, trial_of }
 
 fn assessed(letters: Str) -> Assessment { assess(trace(letters, minutes: 30), hourly) }
 
@@ -145,6 +145,25 @@ test "a missing minute just after the heater's last counts as no power" {
 test "a gap is the reason given unless the defrost was disturbed or frosted" {
   expect standings("?.C.C.C.HRC.C") == [:spoiled]
   expect standings(each("?.C.C.HC", "?.C.C.HC.C", "?.C.HC.C.C.C.C.C")) == [:after_gap]
+}
+
+test "a defrost's cost is the last reason given" {
+  rest = ".".repeat(8)
+  expect standings("..C.C.C.C.C.H{rest}C") == [:costless]
+  expect standings("..C.C.C.C.C.HR{rest}C") == [:spoiled]
+  expect standings("D.C.C.C.C.C.H{rest}C") == [:frosted]
+  expect standings("?.C.C.C.C.C.H{rest}C") == [:after_gap]
+  expect standings("..C.C.C.H{rest}C") == [:uncompared]
+  expect standings("..C.C.H{rest}C.C.C.C.C") == [:unsettled]
+}
+
+test "its cost is judged again whenever the steady power changes" {
+  // It averages 46.4 W, which is between the two levels of 51 W and 46 W.
+  loose = Criteria { ..hourly, tolerance: 60, block_count: 3 }
+  letters = "..C.C.C.C.C.C.CC.H......C"
+  expect trial_of(letters, criteria: loose).assessment.defrosts[0].standing == :costless
+  later = trial_of("{letters}.{"c.".repeat(6)}c", criteria: loose)
+  expect later.state == :finished and later.assessment.defrosts[0].standing == :counted
 }
 
 test "taking in one start at a time gives what a fresh assessment does" (pieces: List<Piece>) {

@@ -82,6 +82,7 @@ fn why_no_defrost(trial: Trial) -> Text {
     some(:frosted) => "The last one clears frost left by an upset"
     some(:after_gap) => "The last one follows a gap in the log"
     some(:uncompared) => "No blocks to compare the last one with"
+    some(:costless) => "The last one took no more than steady running"
     some(_) => "The last one didn’t follow steady running"
     none => "None seen so far"
   }

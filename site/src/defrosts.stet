@@ -17,8 +17,8 @@ pub const door_allowance = 15
 // `frosted` if it clears frost that an upset left, `after_gap` if missing minutes may hide such an
 // upset, and `unsettled` if the fridge wasn't running at its steady power just before it. Each
 // would be charged to the fridge by mistake. It's `uncompared` while there are no blocks to give
-// that power.
-pub type Standing = recovering | spoiled | frosted | after_gap | uncompared | unsettled | counted
+// that power, and `costless` if it took no more than that power would have.
+pub type Standing = recovering | spoiled | frosted | after_gap | uncompared | unsettled | costless | counted
 
 // Its stretch is the cycle in which the heater ran, and the cycles that the recovery took. Its
 // lead-in is the block that ends where it begins, which is compared with the steady power.
@@ -135,8 +135,14 @@ spec fn was_steady_at(
   }
 }
 
-// A defrost counts if it's whole, can't be clearing an upset's frost and followed steady running,
-// and never otherwise. If it doesn't count, the reason that's given is true.
+// It took more energy than the steady power would have in as many minutes.
+spec fn has_a_cost(stretch: Stretch, steady: Stretch?) -> Bool {
+  steady is some(level)
+    and stretch.energy * level.measured_minutes > level.energy * stretch.measured_minutes
+}
+
+// A defrost counts if it's whole, can't be clearing an upset's frost, followed steady running and
+// cost something, and never otherwise. If it doesn't count, the reason that's given is true.
 pub spec fn is_defrost_of(
   readings: [Reading],
   defrost: Defrost,
@@ -150,7 +156,8 @@ pub spec fn is_defrost_of(
       == (is_whole_defrost(readings, defrost.stretch, criteria)
         and not follows_an_upsets_frost(readings, defrost.stretch.from)
         and not follows_a_gap(readings, defrost.stretch.from)
-        and was_steady_at(readings, defrost.stretch.from, steady, criteria))
+        and was_steady_at(readings, defrost.stretch.from, steady, criteria)
+        and has_a_cost(defrost.stretch, steady))
     and has_a_true_reason(readings, defrost, steady, criteria)
     and has_the_first_reason(readings, defrost, criteria)
 }
@@ -169,6 +176,9 @@ spec fn has_a_true_reason(
     :uncompared => steady is none
     :unsettled =>
       steady is not none and not was_steady_at(readings, defrost.stretch.from, steady, criteria)
+    // This reason comes after all the others.
+    :costless => was_steady_at(readings, defrost.stretch.from, steady, criteria)
+      and not has_a_cost(defrost.stretch, steady)
     :counted => true
   }
 }
@@ -212,7 +222,7 @@ spec fn is_under_way(readings: [Reading], from: Int, criteria: Criteria) -> Bool
     }
 }
 
-// A defrost is under way, and lacks nothing but the rest of its recovery.
+// A defrost is under way, and lacks nothing but the rest of its recovery, which settles its cost.
 pub spec fn could_still_count(
   readings: [Reading],
   from: Int,
@@ -277,8 +287,8 @@ pub fn add_a_cycle(
     (stretch, standing) = (found[at].stretch, found[at].standing)
     if had_recovered or stretch.to < newest.from {
       // Its recovery was over already, so only the steady power can have changed.
-      if standing is :uncompared | :unsettled | :counted {
-        found[at].standing = standing_if_whole(found[at].lead_in, steady, criteria)
+      if standing is :uncompared | :unsettled | :costless | :counted {
+        found[at].standing = standing_if_whole(stretch, found[at].lead_in, steady, criteria)
       }
 
       proof is_settled_by_the_level(readings, were[at], found[at], steady, criteria)
@@ -316,14 +326,15 @@ fn defrost_in(
   claim is_defrost_of(readings, result, steady, criteria)
 
   lead_in = lead_in_to(readings, cycles, cycles[index].from, criteria)
-  follow(readings, cycles, index, lead_in, standing_if_whole(lead_in, steady, criteria), criteria)
+  follow(readings, cycles, index, lead_in, steady, criteria)
 }
 
-fn standing_if_whole(lead_in: Block?, steady: Stretch?, criteria: Criteria) -> Standing {
+fn standing_if_whole(stretch: Stretch, lead_in: Block?, steady: Stretch?, criteria: Criteria) -> Standing {
   match steady {
     none => :uncompared
-    some(level) if is_close_to(level, lead_in, criteria) => :counted
-    some(_) => :unsettled
+    some(level) if not is_close_to(level, lead_in, criteria) => :unsettled
+    some(level) if stretch.is_power_within(level, 0) => :costless
+    some(_) => :counted
   }
 }
 
@@ -411,7 +422,7 @@ fn follow(
   cycles: [Cycle],
   index: Size,
   lead_in: Block?,
-  if_whole: Standing,
+  steady: Stretch?,
   criteria: Criteria,
 ) -> Defrost {
   require index < cycles.size
@@ -430,7 +441,7 @@ fn follow(
     } else if not ends_recovered(readings, result.stretch, criteria) {
       :recovering
     } else {
-      if_whole
+      standing_if_whole(result.stretch, lead_in, steady, criteria)
     }
 
   first = cycles[index]
@@ -454,7 +465,7 @@ fn follow(
     return Defrost { stretch, lead_in, standing: :recovering }
   }
 
-  Defrost { stretch, lead_in, standing: if_whole }
+  Defrost { stretch, lead_in, standing: standing_if_whole(stretch, lead_in, steady, criteria) }
 }
 
 // How a defrost stands if it fails the rule on frost.

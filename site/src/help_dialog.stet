@@ -36,8 +36,9 @@ pub view HelpDialog() {
       <li>
         <b>"Defrosts. "</b>
         "A defrost costs whatever its cycle and its recovery took beyond steady use. It counts if "
-        "nothing disturbed it, and the block just before it was within twice the tolerance of "
-        "the steady power. But it doesn’t count if it clears frost left by an upset: since the "
+        "nothing disturbed it, the block just before it was within twice the tolerance of the steady "
+        "power, and it took more than steady running would have. "
+        "But it doesn’t count if it clears frost left by an upset: since the "
         "heater last ran, or else since the test began, the door was open for more than "
         "{door_allowance} minutes in all, or there was a power cut in the heater’s last minute "
         "or the one after it."

@@ -144,6 +144,7 @@ fn role_of(defrost: Defrost, steady: Stretch?) -> Text {
     :after_gap => "Not used: follows a gap in the log"
     :uncompared => "Not used: no blocks to compare it with"
     :unsettled => "Not used: didn’t follow steady running"
+    :costless => "Not used: took no more than steady running"
     :counted => {
       level = steady else panic("a defrost only counts against blocks")
       "{defrost.cost(level).to_fixed(1)} Wh above the blocks’ rate"

@@ -17,10 +17,10 @@ test "a test passes through each stage in turn" {
   ]
 }
 
-// Whether the test would finish on a defrost that has begun, if the fridge rested for just its
-// recovery time and then started.
+// Whether the test would finish on a defrost that has begun, if the fridge started again after
+// just its recovery time. It cools hard meanwhile, since a rest could leave the defrost no cost.
 fn would_finish(take trial: Trial) -> Bool {
-  for reading in trace(".", minutes: 60) + trace("C") { trial.record(reading) }
+  for reading in List.filled(59, Reading { power: 1999 }) + trace(".C") { trial.record(reading) }
   trial.state == :finished
     and trial.assessment.counted_defrosts().any(it => it.stretch.to == trial.minutes() - 1)
 }

@@ -1,7 +1,7 @@
 // What the page makes of a defrost that took no more than steady running would have.
 import test_tabs { BrowserTab, css }
 import ./logs { file_of, plain_rows, set_power }
-import ./pages { interval_named, open_log, paused_page, times_of, verdict }
+import ./pages { interval_named, open_log, paused_page, text_of, times_of, verdict }
 
 with test_tabs
 
@@ -43,4 +43,10 @@ test "a defrost that costs exactly nothing doesn't count, and one that costs any
   tab = paused_page()
   open_log(tab, file_of(rows))
   expect verdict(tab) == expected and interval_named(tab, "Defrost 1")[7] == role
+}
+
+test "the help gives the rule" {
+  tab = paused_page()
+  tab.click("How it works")
+  expect text_of(tab, ".help ol").contains("it took more than steady running would have")
 }

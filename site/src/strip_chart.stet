@@ -125,6 +125,7 @@ view Findings(trial: Trial, span: Span, top: F64) {
         match defrost.standing {
           :frosted => "clears frost left by an upset"
           :after_gap => "follows a gap in the log"
+          :costless => "took no more than steady running"
           else => "{defrost.standing.name}"
         }
       </small>

@@ -63,7 +63,7 @@ spec fn is_outline_of(readings: [Reading], defrost: Defrost, criteria: Criteria)
     } else if not ends_recovered(readings, defrost.stretch, criteria) {
       defrost.standing == :recovering
     } else {
-      defrost.standing is :uncompared | :unsettled | :counted
+      defrost.standing is :uncompared | :unsettled | :costless | :counted
     }
 }
 
@@ -106,8 +106,8 @@ proof fn is_settled_by_the_level(
   require is_outline_of(readings, was, criteria) and ends_recovered(readings, was.stretch, criteria)
   require now.stretch == was.stretch and now.lead_in == was.lead_in
   require now.standing
-    == if was.standing is :uncompared | :unsettled | :counted {
-      standing_if_whole(was.lead_in, steady, criteria)
+    == if was.standing is :uncompared | :unsettled | :costless | :counted {
+      standing_if_whole(was.stretch, was.lead_in, steady, criteria)
     } else {
       was.standing
     }
