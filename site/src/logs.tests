@@ -1,6 +1,6 @@
 // Logs for the tests to open. They're lists of lines, so that a test can change or drop some.
 
-const header = "Minute,Power (W),Cabinet (C),Room (C),Door"
+pub const header = "Minute,Power (W),Cabinet (C),Room (C),Door"
 
 // The compressor runs in minutes 10 to 29 of every hour. Each row is at its own minute's position.
 pub fn rows_without_defrosts(count: Size) -> List<Text> {

@@ -1,0 +1,39 @@
+// What the page makes of quotes in a log's notes.
+import test_tabs { css }
+import ./logs { header, plain_rows, six_rows_a_minute }
+import ./pages { open_log, paused_page, text_of, verdict }
+
+with test_tabs
+
+const runs_on = "A quote opens a cell here, and isn’t closed on this line."
+
+fn with_notes(rows: [Text]) -> Text { "{header},Notes\n{rows.join("\n")}\n" }
+
+test "two ditto marks can't hide an open door" {
+  set_time_limit(60s)
+  var rows = six_rows_a_minute()
+  rows[6 * 600 + 1] = `600,2,4,25,0,"`
+  rows[6 * 600 + 2] = `600,2,4,25,1,"`
+  tab = paused_page()
+  results = text_of(tab, ".results")
+  open_log(tab, with_notes(rows))
+  expect tab.texts(css(".refusal")) == ["Line 3603: {runs_on}"]
+  tab.click("Cancel")
+  expect text_of(tab, ".results") == results
+}
+
+test "nor can they swallow the minutes between them" {
+  var rows = plain_rows()
+  for minute in [600, 1100] { rows[minute].add(`,"`) }
+  tab = paused_page()
+  open_log(tab, with_notes(rows))
+  expect tab.texts(css(".refusal")) == ["Line 602: {runs_on}"]
+}
+
+test "quotes that close on their own line are just a note" {
+  var rows = plain_rows()
+  rows[600].add(`,"shelf 2, ""top"""`)
+  tab = paused_page()
+  open_log(tab, with_notes(rows))
+  expect verdict(tab) == "Finished after 20 h 11 min with 333.9"
+}
