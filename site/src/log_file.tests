@@ -285,6 +285,45 @@ test "the first fault is the one given, by its line in the file" {
     == "Line 6: This isn’t valid CSV: a quote isn't closed."
 }
 
+table Note | cell: Str            | is_open: Bool {
+  empty    | ""                   | false
+  inches   | `5" pipe`            | false
+  quoted   | `"shelf 2, ""top"""` | false
+  spaced   | ` "a, b" `           | false
+  stray    | `"Chef" knife`       | false
+  ditto    | `"`                  | true
+  late     | ` " `                | true
+  second   | `"a","b`             | true
+  doubled  | `"a""`               | true
+}
+
+table Ending | text: Str {
+  lf         | "\n"
+  crlf       | "\r\n"
+  cr         | "\r"
+}
+
+// The first note is a title. A line that has no reading is blank, apart from its note.
+test "every line is read, or else the first whose quote is left open is refused" (
+  title: Note,
+  lines: List<(Note, Bool)>,
+  ending: Ending,
+) {
+  var written: List<Text> = ["{header},{title.cell}"], expected = List<Reading>()
+  for (note, has_reading) in lines + [(Note.empty, true)] {
+    written.push("{if has_reading { "{expected.size},2,4,25,0" } else { ",,,," }},{note.cell}")
+    if has_reading { expected.push(Reading { power: 20 }) }
+  }
+
+  text = written.join(ending.text)
+  notes = [title].list() + lines.map(it => it.0)
+  if notes.find_where(note => note.is_open) is some(index) {
+    expect refusal_of(text).starts_with("Line {index + 1}: ") and refusal_of(text).contains("quote")
+  } else {
+    expect read(text, 25).readings == expected
+  }
+}
+
 test "a file needs a complete row in its first week" {
   expect refusal_of(each("", "\u{feff}", "\n \n")) == "The file is empty."
   expect refusal_of("{header}\n{each("", "0,2,4,25,", "10080,2,4,25,0")}")
