@@ -49,12 +49,14 @@ A test that's stopped sooner reports what it has: its newest blocks even if they
 **Reading it.** Columns come in any order. Other columns and blank lines are ignored, and extra decimals are rounded, with halves away from zero. The whole file is refused, with the reason and the first line at fault, if:
 
 - one of the five columns is absent or repeated,
-- a minute isn't a whole number from 0, or is below the one before, or
-- a filled cell isn't a number in range: power 0 to 5000, temperatures −50 to 60, Door 0 or 1.
+- a minute isn't a whole number from 0, or is below the one before,
+- a filled cell isn't a number in range: power 0 to 5000, temperatures −50 to 60, Door 0 or 1, or
+- a quoted cell, even a title or a note, runs on past the end of its line, as a ditto mark does. The line given is the one where that cell begins.
 
 So is a file with no complete row in its first week, or one whose quotes can't be made out. Where that leaves room for doubt:
 
 - A number is rounded before its range is checked, so a power of 5000.04 is read as 5000.0. It may have an exponent. Minute and Door are never rounded, so 1.0 will do and 0.6 won't.
+- A CR between quotes is the end of a line, whatever the file's other lines end in.
 - Spaces around a cell or a title are ignored. A row that stops short has empty cells, and cells beyond the last title are ignored.
 - A row whose five cells are all empty is a blank line. One with a reading but no minute is refused.
 
@@ -165,7 +167,7 @@ These hold for any readings and any criteria. A *reading* is one minute's power,
 - All that the page shows, and the CSV. Tests read back the figures, tables and drawings, for tests that finished, were ended and timed out, and work the main ones out again from the raw readings.
 - That no label on the chart covers another, at seven widths from 360 to 1,600 px, and which minutes are marked as changes of criteria.
 - That the whole of a row's use can be read beside its name in "Exact intervals", even on a phone.
-- Reading a log, with its rounding and refusals, and writing a download. Generated readings, and simulated tests with generated upsets, are written and read back. Generated logs with several rows a minute are compared with plain models of their averages and of what happened in them, with each row written up to six times over, and are downloaded and reopened.
+- Reading a log, with its rounding and refusals, and writing a download. Generated readings, and simulated tests with generated upsets, are written and read back. Generated notes have quotes that are closed and left open, with each line ending. Generated logs with several rows a minute are compared with plain models of their averages and of what happened in them, with each row written up to six times over, and are downloaded and reopened.
 - That a week's log opens quickly, even if it has six rows a minute or the compressor starts every other minute.
 - The spreads that the checks show.
 - The warning that criteria won't fit between defrosts. It assumes the usual setup and doesn't round blocks up to whole cycles, so it can miss a narrow case.

@@ -62,7 +62,8 @@ pub view LogDialog() {
       <p>
         "It’s judged at once, under the lab’s present criteria. It has to be a CSV with these "
         "columns, in any order: "
-        <b>{Column.all.map(column => Text(column.title)).join(", ")}</b> "."
+        <b>{Column.all.map(column => Text(column.title)).join(", ")}</b>
+        ". A cell that’s in quotes has to end on the line where it begins."
       </p>
       <p class="rows">
         "A minute may have several rows, in succession. Its power, cabinet and room are the averages "

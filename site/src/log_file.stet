@@ -92,14 +92,22 @@ pub fn read(text: Str, room: RoomSetting) -> Contents {
   Contents { readings, last_minute }
 }
 
-// Moves to the next row that isn't blank, if there is one.
+const runs_on = "A quote opens a cell here, and isn’t closed on this line."
+
+// Moves to the next row that isn't blank, if there is one. A row has to keep to one line, or the
+// lines in its quoted cell would go unread. The first such cell begins on the row's first line.
 fn next_row(edit rows: csv.Reader) -> Bool {
   loop {
     has_row = rows.next() catch e {
+      if e.line > rows.line { fail Refusal { line: rows.line, reason: runs_on } }
       fail Refusal { line: e.line, reason: "This isn’t valid CSV: {e.kind.message()}." }
     }
 
     if not has_row { return false }
+    if rows.row.any(cell => cell.has('\n') or cell.has('\r')) {
+      fail Refusal { line: rows.line, reason: runs_on }
+    }
+
     if not rows.row.all(cell => cell.is_blank()) { return true }
   }
 }

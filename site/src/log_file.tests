@@ -279,10 +279,19 @@ test "a filled cell has to be in range, even beside an empty one or after the fi
 }
 
 test "the first fault is the one given, by its line in the file" {
-  start = "{header},Notes\n\n0,2,4,25,0,\"two\nlines\"\n"
+  start = "{header},Notes\n\n0,2,4,25,0,\"one line\"\n\n"
   expect refusal_of("{start}1,2,4,25,2\n1,\"2").starts_with("Line 5: Door")
   expect refusal_of("{start}1,2,4,25,0\n2,\"2")
     == "Line 6: This isn’t valid CSV: a quote isn't closed."
+  expect refusal_of("{start}1,2,4,25,2\n1,\"\n2,\"").starts_with("Line 5: Door")
+  expect refusal_of("{start}\n1\r,2")
+    == "Line 6: This isn’t valid CSV: a CR isn't followed by an LF."
+}
+
+test "a cell that runs on is refused where it begins, wherever that is and however it ends" {
+  rest =
+    each("\"\n\"", "1,2,4,25,0,\"\n\n2,2,4,25,0,5\" pipe", "20000,,,,,,\"a\nb\",\"c", "\"1\r\",2")
+  expect refusal_of("{header}\n0,2,4,25,0\n\n{rest}\n") == "Line 4: {runs_on}"
 }
 
 table Note | cell: Str            | is_open: Bool {

@@ -37,3 +37,9 @@ test "quotes that close on their own line are just a note" {
   open_log(tab, with_notes(rows))
   expect verdict(tab) == "Finished after 20 h 11 min with 333.9"
 }
+
+test "the dialog gives the rule" {
+  tab = paused_page()
+  tab.click("Open a log")
+  expect text_of(tab, "dialog").contains("in quotes has to end on the line where it begins")
+}
