@@ -75,6 +75,10 @@ fn defrost(trial: Trial) -> Check {
 }
 
 fn why_no_defrost(trial: Trial) -> Text {
+  // It never denies a defrost that the chart shows.
+  claim (result == "None seen so far")
+    == every reading in trial.readings { not reading.is_heated() }
+
   match stage.latest_defrost(trial) {
     some(:recovering) if stage.has_time_to_recover(trial) => "The latest one’s recovery isn’t over"
     some(:recovering) => "The latest one came too late in the week to recover"

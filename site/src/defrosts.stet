@@ -18,7 +18,15 @@ pub const door_allowance = 15
 // upset, and `unsettled` if the fridge wasn't running at its steady power just before it. Each
 // would be charged to the fridge by mistake. It's `uncompared` while there are no blocks to give
 // that power, and `costless` if it took no more than that power would have.
-pub type Standing = recovering | spoiled | frosted | after_gap | uncompared | unsettled | costless | counted
+pub type Standing =
+  | recovering
+  | spoiled
+  | frosted
+  | after_gap
+  | uncompared
+  | unsettled
+  | costless
+  | counted
 
 // Its stretch is the cycle in which the heater ran, and the cycles that the recovery took. Its
 // lead-in is the block that ends where it begins, which is compared with the steady power.
@@ -329,7 +337,12 @@ fn defrost_in(
   follow(readings, cycles, index, lead_in, steady, criteria)
 }
 
-fn standing_if_whole(stretch: Stretch, lead_in: Block?, steady: Stretch?, criteria: Criteria) -> Standing {
+fn standing_if_whole(
+  stretch: Stretch,
+  lead_in: Block?,
+  steady: Stretch?,
+  criteria: Criteria,
+) -> Standing {
   match steady {
     none => :uncompared
     some(level) if not is_close_to(level, lead_in, criteria) => :unsettled

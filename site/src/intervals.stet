@@ -152,6 +152,14 @@ fn role_of(defrost: Defrost, steady: Stretch?) -> Text {
   }
 }
 
+fn why_no_rows(trial: Trial) -> Text {
+  // It never denies a defrost that the chart shows.
+  claim (result == "There are no blocks or defrosts yet.")
+    == every reading in trial.readings { not reading.is_heated() }
+
+  "There are no blocks or defrosts yet."
+}
+
 fn in_words(criteria: Criteria) -> Text {
   "{criteria.block_count} blocks of at least {criteria.block_hours} h and "
     + "{criteria.block_cycles.with_noun("cycle", "cycles")}, "
@@ -190,7 +198,7 @@ pub view Intervals(trial: Trial) {
       label="Exact intervals"
       class="pin-first"
       cards={false}
-      empty="There are no blocks or defrosts yet."
+      empty={why_no_rows(trial)}
     >
       view cell(row, field) {
         match field {
