@@ -34,7 +34,7 @@ The criteria are made up, and follow no standard. These are the usual ones, and 
 1. There's a reading each minute. From 25 W the load is the compressor, and from 200 W it's the defrost heater. A *cycle* runs from one start of the compressor up to the next.
 2. A cycle is *clean* if there was no defrost, open door, power cut, power spike, missing minute or room more than 0.5 °C off, in it, in the **3 h** before it, or in the minute that closes it. An open door can start the compressor at once, and the cycle that it cuts short isn't a whole one.
 3. A *block* is the fewest clean cycles that make at least **3 h** and **2** cycles. **3** blocks in a row *agree* if the highest mean power is at most **1.5%** above the lowest, and their mean temperatures are within **0.20 °C**. The newest set that agrees is the steady measurement, so a later disturbance doesn't undo it.
-4. A defrost costs what its cycle and its recovery took beyond steady use. It counts if nothing else happened meanwhile, even in the closing minute, it clears no upset's frost, the block just before it was within twice the tolerance of the steady power, and it costs more than zero. If it doesn't, a disturbance is the first reason given, frost is the second, and a gap in a log is the third. That it "took no more than steady running" comes after all the others.
+4. A defrost costs what its cycle and its recovery took beyond steady use. It counts if nothing else happened meanwhile, even in the closing minute, it clears no upset's frost, the block just before it was within twice the tolerance of the steady power, and it costs more than zero. If it doesn't, a disturbance is the first reason given, frost is the second, and a gap in a log is the third. That it "took no more than steady running" comes after all the others. A defrost before the compressor's first start doesn't count or get a row. Until the heater runs again after that start, the check says "The last one came before the first cycle".
 5. A defrost *clears an upset's frost* if the door was open for more than 15 minutes in all between the heater's last minute before its cycle and the start of that cycle, or if there was a power cut in that last minute or the one just after it. If the heater hasn't run before, the door is counted from the start of the test. Warm food's open door counts.
 6. The figure is a year of steady use plus a year of defrosts, at the maker's declared interval. A test is *finished* once its blocks agree and a defrost counts. It times out after a week.
 
@@ -119,6 +119,7 @@ These hold for any readings and any criteria. A *reading* is one minute's power,
 
 - **A test is finished just when its blocks agree within tolerance** and a defrost has counted. Only those tests get the stage "Finished", all four checks, or a figure that's marked complete.
 - A test is "Costing a defrost" only while it's steady and the defrost under way could still count. It's "Steady, needs a defrost" only while it's steady and there's no such defrost. That a steady test always gets one of the two while it runs is only tested.
+- The check says "None seen so far", and an empty "Exact intervals" that there are no defrosts, just when the heater hasn't run. The latest defrost has a standing just when the heater has run since the compressor's first start.
 - If the defrost under way is ruled out, the reason found for it is true (`defrosts.latest_standing`).
 - **Every interval that decides a figure gets a row, to the minute** (`intervals_of`): each block, the steady measurement, each defrost, and the block just before any defrost that counted or didn't follow steady running. A row's times, energy, mean power and cabinet temperature are proved. Its name, its count of cycles, and what it says of its use and cost are only tested, apart from its warning of missing minutes.
 - No test runs past a week, and none times out sooner.
@@ -159,7 +160,7 @@ These hold for any readings and any criteria. A *reading* is one minute's power,
 - **They go by what the meter recorded, and not by what the fridge really did.** A row of 0 W is a power cut, a minute that averages 25 W is the compressor, and one with 200 W in every row is a defrost. So in a log with one row a minute, a spike still passes for the heater.
 - **No claim says that a finished figure is close to the truth.** Warm food's heat can outlast the recovery time, and a short stall lowers a defrost's cost. A room within 0.5 °C, and 15 minutes of open door before a defrost, are let pass.
 - **Reading a log's file is only tested:** finding its rows, rounding and checking them, and sorting them into minutes. So is writing a download that reads back the same. The rules on logs hold for the rows that were found.
-- **No claim says what's drawn or written.** The proofs end at the values that the page and the CSV are given, so the wording of a reason or a check is only tested.
+- **No claim says what's drawn or written.** The proofs end at the values that the page and the CSV are given, so the wording of a reason or a check is only tested, unless it's quoted above.
 - They're about calls that return. `assess` is proved to end, and never to panic, on up to 250 days of readings. Elsewhere, indexes and overflows are checked at run time.
 
 ## What's only tested

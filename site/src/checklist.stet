@@ -88,6 +88,7 @@ fn why_no_defrost(trial: Trial) -> Text {
     some(:uncompared) => "No blocks to compare the last one with"
     some(:costless) => "The last one took no more than steady running"
     some(_) => "The last one didn’t follow steady running"
+    none if trial.has_seen_the_heater() => "The last one came before the first cycle"
     none => "None seen so far"
   }
 }

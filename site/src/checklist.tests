@@ -42,6 +42,12 @@ test "it says so from the minute that a defrost can't count" {
     == "- The latest one came too late in the week to recover"
 }
 
+test "a defrost before the first start is the last one, until the heater runs again" {
+  expect lines(each("H", "CCH.", "HC", ".HDHC.C.C.C.C.C.C"))[3]
+    == "- The last one came before the first cycle"
+  expect lines("HC.C.C.C.H")[3] == "- The latest one’s recovery isn’t over"
+}
+
 test "a defrost that there are no blocks for yet is still recovering" {
   expect lines("..C.C.C.H")[3] == "- The latest one’s recovery isn’t over"
 }

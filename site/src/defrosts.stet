@@ -385,6 +385,19 @@ pub fn latest_standing(
     result == found.last()?.standing
   }
 
+  // There's none just while the heater hasn't run since the compressor first started.
+  claim (result is none) == every start in 0..readings.size {
+    if is_start(readings, start) { not is_heated_between(readings, start, readings.size) }
+  }
+
+  prove every start in 0..readings.size {
+    if is_start(readings, start) and is_heated_between(readings, start, readings.size) {
+      found.size > 0 or any from in 0..readings.size { is_under_way(readings, from, criteria) }
+    }
+  } by {
+    misses_no_heater(readings, cycles, start, criteria)
+  }
+
   from = start_of_one_under_way(readings, criteria) else return found.last()?.standing
   if is_disturbed(readings, from, readings.size) { return :spoiled }
   if frost_before(readings, from) is some(standing) { return standing }

@@ -41,7 +41,7 @@ pub view HelpDialog() {
         "But it doesn’t count if it clears frost left by an upset: since the "
         "heater last ran, or else since the test began, the door was open for more than "
         "{door_allowance} minutes in all, or there was a power cut in the heater’s last minute "
-        "or the one after it."
+        "or the one after it. Nor does one that came before the first cycle."
       </li>
       <li>
         <b>"The figure. "</b>

@@ -157,7 +157,11 @@ fn why_no_rows(trial: Trial) -> Text {
   claim (result == "There are no blocks or defrosts yet.")
     == every reading in trial.readings { not reading.is_heated() }
 
-  "There are no blocks or defrosts yet."
+  if trial.has_seen_the_heater() {
+    "There are no blocks yet. A defrost gets a row only if it’s in a whole cycle."
+  } else {
+    "There are no blocks or defrosts yet."
+  }
 }
 
 fn in_words(criteria: Criteria) -> Text {

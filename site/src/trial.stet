@@ -111,6 +111,7 @@ spec fn average_kwh(readings: [Reading]) -> F64? {
 pub fn Trial.minutes(self) -> Size { @readings.size }
 pub fn Trial.is_running(self) -> Bool { @state == :running }
 pub fn Trial.is_steady(self) -> Bool { blocks.agree(@assessment.blocks, @criteria) }
+pub fn Trial.has_seen_the_heater(self) -> Bool { @readings.any(reading => reading.is_heated()) }
 pub fn Trial.estimate(self) -> Estimate? { @assessment.estimate(@defrost_hours) }
 
 pub fn Trial.missing_minutes(self) -> Int {

@@ -141,6 +141,28 @@ proof fn has_its_cycle(readings: [Reading], cycles: [Cycle], stretch: Stretch, c
   }
 }
 
+// A heater that runs after a start is either in a whole cycle, or in the one that's still open.
+proof fn misses_no_heater(readings: [Reading], cycles: [Cycle], start: Size, criteria: Criteria) {
+  require are_cycles_of(readings, cycles, criteria.recovery())
+  claim if is_start(readings, start) and is_heated_between(readings, start, readings.size) {
+    (any cycle in cycles { is_heated_between(readings, cycle.from, cycle.to) })
+      or any from in 0..readings.size { is_under_way(readings, from, criteria) }
+  }
+
+  if is_start(readings, start) and is_heated_between(readings, start, readings.size) {
+    last = minutes_to_last_start(readings) - 1
+    if is_heated_between(readings, last, readings.size) {
+      prove is_under_way(readings, last, criteria)
+    } else {
+      heated = readings.find_last_where(reading => reading.is_heated()) else 0
+      prove start <= heated < last
+      prove cycles.size > 0 and cycles[0].from <= start and last <= cycles[cycles.size - 1].to
+      index = cycles.find_where(cycle => cycle.to > heated) else 0
+      prove is_heated_between(readings, cycles[index].from, cycles[index].to)
+    }
+  }
+}
+
 proof fn is_among(
   readings: [Reading],
   cycles: [Cycle],
