@@ -72,11 +72,6 @@ pub fn block_before(readings: [Reading], cycles: [Cycle], end: Size, criteria: C
   for cycle_count in 1..=end {
     invariant cycle_count == 1
       or is_calm_between(readings, cycles[end - cycle_count + 1].from, cycles[end - 1].to + 1)
-    invariant every rival: Block {
-      if is_block_before(readings, cycles, end, rival, criteria) {
-        cycle_count <= rival.cycle_count
-      }
-    }
 
     first = cycles[end - cycle_count]
     if first.kind != :clean { return none }

@@ -89,6 +89,13 @@ fn intervals_of(trial: Trial) -> List<Interval> {
   for index, defrost in found.defrosts {
     invariant every row in rows { is_true_to(trial.readings, row) }
 
+    // The block before a defrost is its lead-in, which gets its row here.
+    invariant every it in found.defrosts[..index] {
+      if it.standing is :counted | :unsettled and it.lead_in is some(block) {
+        is_shown(rows, block.stretch)
+      }
+    }
+
     proof defrosts.has_no_gap_unless_spoiled(trial.readings, defrost, found.steady, trial.criteria)
     is_used = defrost.standing == :counted
     if defrost.standing is :counted | :unsettled and defrost.lead_in is some(block) {

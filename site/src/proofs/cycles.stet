@@ -47,13 +47,13 @@ pub proof fn are_the_only_ones(readings: [Reading], a: [Cycle], b: [Cycle], reco
   require are_cycles_of(readings, a, recovery) and are_cycles_of(readings, b, recovery)
   claim a == b
 
+  // They have the same cycles.
   prove every it in a { b.has(it) } by { is_among(readings, it, b, recovery) }
   prove every it in b { a.has(it) } by { is_among(readings, it, a, recovery) }
 
+  // Both are in order.
   are_in_order(readings, a, recovery)
   are_in_order(readings, b, recovery)
-
-  // They have the same cycles, and both are in order.
   same_members_sorted(a, b, (x, y) => x.from < y.from)
 }
 

@@ -22,10 +22,7 @@ spec fn is_scaled(more: [Row], rows: [Row], times: Int, f: fn(Measurement) -> In
 proof fn copies_multiply_totals(row: Row, times: Size, f: fn(Measurement) -> Int) {
   claim is_scaled([row].repeat(times), [row], times, f)
 
-  if times > 0 {
-    copies_multiply_totals(row, times - 1, f)
-    prove [row].repeat(times) == [row].repeat(times - 1) + [row]
-  }
+  if times > 0 { copies_multiply_totals(row, times - 1, f) }
 }
 
 proof fn repeats_multiply_totals(rows: [Row], times: Size, f: fn(Measurement) -> Int) {
