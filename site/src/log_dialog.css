@@ -1,3 +1,4 @@
+.log-dialog { width: min(660px, 100vw - 24px); max-width: none }
 p { margin: 0 }
 .chooser {
   display: flex;

@@ -56,7 +56,7 @@ pub view LogDialog() {
     }
   }
 
-  <dialog.Dialog aria-label="Open a log" on.close={cancel()}>
+  <dialog.Dialog aria-label="Open a log" class="log-dialog" on.close={cancel()}>
     <form on.submit={submit()}>
       <h2>"Open a log"</h2>
       <p>

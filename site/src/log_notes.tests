@@ -43,3 +43,13 @@ test "the dialog gives the rule" {
   tab.click("Open a log")
   expect text_of(tab, "dialog").contains("in quotes has to end on the line where it begins")
 }
+
+test "a laptop's screen has room for the rules, a refusal and the buttons" {
+  tab = paused_page()
+  tab.resize(1366, 800)
+  open_log(tab, with_notes([`0,2,4,25,0,"`, `1,2,4,25,0,"`]))
+  for selector in ["dialog h2", ".refusal", "dialog footer"] {
+    box = tab.bounding_box(css(selector))
+    expect 16.0 <= box.y and box.y + box.height <= 784.0
+  }
+}

@@ -75,7 +75,7 @@ input {
 @container (width < 12px) { .band b { display: none } }
 @container (width < 44px) { .band small, .window b { display: none } }
 @container (width < 60px) { .block small, .recovering small, .unsettled small { display: none } }
-@container (width < 72px) { .uncompared small { display: none } }
+@container (width < 72px) { .uncompared small, .costless small { display: none } }
 
 .cycles rect { fill: var(--swatch); stroke: var(--card); stroke-width: 1.5 }
 .used { --swatch: var(--used) }
