@@ -92,7 +92,7 @@ So a log with at most one row a minute is read as it's written. Writing every ro
 
 ## What's proved
 
-These hold for any readings and any criteria. A *reading* is one minute's power, temperatures and door. [Where the proofs stop](#where-the-proofs-stop) gives the gaps that the rules share.
+These hold for any readings and any criteria. A *reading* is one minute's power, temperatures and door, with whatever a log's rows show that those averages would hide. [Where the proofs stop](#where-the-proofs-stop) gives the gaps that the rules share.
 
 **Cycles and blocks** (`assess`, and the claims on `Trial`)
 
@@ -157,10 +157,10 @@ These hold for any readings and any criteria. A *reading* is one minute's power,
 
 ### Where the proofs stop
 
-- **They go by what the meter recorded, and not by what the fridge really did.** A row of 0 W is a power cut, a minute that averages 25 W is the compressor, and one with 200 W in every row is a defrost. So in a log with one row a minute, a spike still passes for the heater.
+- **They go by what the meter recorded, and not by what the fridge really did.** A row of 0 W is a power cut, a minute that averages 25 W is the compressor, and one with 200 W in every row is a defrost. So a spike that's in every row of its minute, as it is if there's only one, passes for the heater.
 - **No claim says that a finished figure is close to the truth.** Warm food's heat can outlast the recovery time, and a short stall lowers a defrost's cost. A room within 0.5 °C, and 15 minutes of open door before a defrost, are let pass.
 - **Reading a log's file is only tested:** finding its rows, rounding and checking them, and sorting them into minutes. So is writing a download that reads back the same. The rules on logs hold for the rows that were found.
-- **No claim says what's drawn or written.** The proofs end at the values that the page and the CSV are given, so the wording of a reason or a check is only tested, unless it's quoted above.
+- **No claim says what's drawn or written.** The proofs end at the values that the page and the CSV are given, so the wording of a reason or a check is only tested, apart from the warning of missing minutes and the two ways of saying that there has been no defrost.
 - They're about calls that return. `assess` is proved to end, and never to panic, on up to 250 days of readings. Elsewhere, indexes and overflows are checked at run time.
 
 ## What's only tested
