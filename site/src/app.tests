@@ -1,5 +1,5 @@
 import test_tabs { css, open_tab, wait }
-import ./pages { paused_page, skip_hours, text_of }
+import ./page_helpers { paused_page, skip_hours, text_of }
 import ./plot
 import ./session
 

@@ -1,5 +1,5 @@
 import ./defrosts { Standing }
-import ./traces { Piece, hourly, is_near, spell, trace, trial_of }
+import ./trace_helpers { Piece, hourly, is_near, spell, trace, trial_of }
 
 fn assessed(letters: Str) -> Assessment { assess(trace(letters, minutes: 30), hourly) }
 

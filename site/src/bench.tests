@@ -1,5 +1,5 @@
 import test_tabs { css }
-import ./pages { download_readings, paused_page, pick_chamber, skip_hours, text_of }
+import ./page_helpers { download_readings, paused_page, pick_chamber, skip_hours, text_of }
 
 with test_tabs
 

@@ -1,5 +1,5 @@
 import ./cycles { split }
-import ./traces { Piece, hourly, spell, trace }
+import ./trace_helpers { Piece, hourly, spell, trace }
 
 fn best_in(letters: Str, criteria: Criteria) -> List<Block> {
   readings = trace(letters, minutes: 30)

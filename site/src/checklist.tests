@@ -1,5 +1,5 @@
 import ./reading { Reading }
-import ./traces { hourly, trace, trial_of }
+import ./trace_helpers { hourly, trace, trial_of }
 
 fn lines(letters: Str) -> List<Text> {
   of(trial_of(letters)).map(check => "{if check.is_met { "✓" } else { "-" }} {check.detail}")

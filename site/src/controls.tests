@@ -1,5 +1,5 @@
 import test_tabs { css, wait }
-import ./pages { paused_page, pick_chamber, skip_hours, text_of }
+import ./page_helpers { paused_page, pick_chamber, skip_hours, text_of }
 
 with test_tabs
 

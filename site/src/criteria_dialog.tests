@@ -2,7 +2,7 @@ import test_tabs { BrowserTab, css }
 import ./assessment { assess }
 import ./fridge { Fridge, Surroundings }
 import ./models { Unit }
-import ./pages { paused_page, pick_chamber, text_of }
+import ./page_helpers { paused_page, pick_chamber, text_of }
 import ./reading { Reading }
 
 with test_tabs

@@ -1,4 +1,4 @@
-import ./traces { trace }
+import ./trace_helpers { trace }
 
 fn kinds(letters: Str, recovery: Size) -> List<Kind> {
   split(trace(letters), recovery).map(cycle => cycle.kind)

@@ -1,7 +1,7 @@
 // What the page says of a defrost that's in no whole cycle.
 import test_tabs { BrowserTab, css }
-import ./logs { file_of, plain_rows, rows_without_defrosts, set_power }
-import ./pages { open_log, paused_page, pick_chamber, skip_hours, text_of, verdict }
+import ./log_helpers { file_of, plain_rows, rows_without_defrosts, set_power }
+import ./page_helpers { open_log, paused_page, pick_chamber, skip_hours, text_of, verdict }
 
 with test_tabs
 

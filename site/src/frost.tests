@@ -1,7 +1,7 @@
 // What the page reports when an upset has left frost for a later defrost to clear. The fridge in
 // chamber 1 is a Boreal, whose true use in this setup is 151.8 kWh.
 import test_tabs { BrowserTab, css }
-import ./pages {
+import ./page_helpers {
   click_hourly, csv_row, interval_named, paused_page, restarted_cool, skip_hours, text_of, times_of,
 }
 

@@ -1,5 +1,7 @@
 import test_tabs { BrowserTab, css }
-import ./pages { choose_criteria, mean_watts, paused_page, pick_chamber, skip_hours, text_of }
+import ./page_helpers {
+  choose_criteria, mean_watts, paused_page, pick_chamber, skip_hours, text_of,
+}
 import ./session
 
 with test_tabs

@@ -1,11 +1,11 @@
 import test_tabs { BrowserTab, css }
-import ./pages {
+import ./page_helpers {
   choose_criteria, csv_row, text_of, interval_named, mean_watts, minute_of, paused_page,
   pick_chamber, skip_hours, starts_in, watt_hours,
 }
 import ./session
 import ./reading { Centidegrees }
-import ./traces { Piece, hourly, is_near, spell, trace, trial_of }
+import ./trace_helpers { Piece, hourly, is_near, spell, trace, trial_of }
 
 with test_tabs
 

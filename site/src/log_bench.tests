@@ -1,8 +1,8 @@
 // What the bench and Results show of a log.
 import csv
 import test_tabs { BrowserTab, css }
-import ./logs { file_of, plain_log, plain_log_without, plain_rows, rows_without_defrosts }
-import ./pages {
+import ./log_helpers { file_of, plain_log, plain_log_without, plain_rows, rows_without_defrosts }
+import ./page_helpers {
   choose_criteria, download_readings, interval_named, open_log, paused_page, skip_hours, submit_log,
   text_of, times_of,
 }

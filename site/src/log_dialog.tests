@@ -1,6 +1,6 @@
 import test_tabs { BrowserTab, css, wait }
-import ./logs { file_of, plain_log, plain_log_with, plain_rows }
-import ./pages { open_log, paused_page, submit_log, text_of }
+import ./log_helpers { file_of, plain_log, plain_log_with, plain_rows }
+import ./page_helpers { open_log, paused_page, submit_log, text_of }
 
 with test_tabs
 

@@ -1,4 +1,4 @@
-import ./logs { file_of, repeated }
+import ./log_helpers { file_of, repeated }
 import ./reading { missing }
 
 const header = "Minute,Power (W),Cabinet (C),Room (C),Door"

@@ -1,7 +1,7 @@
 // What "Exact intervals" shows of a log that has gaps.
 import test_tabs { BrowserTab, css }
-import ./logs { file_of, plain_log_without, plain_rows }
-import ./pages { download_readings, interval_named, open_log, paused_page, text_of, verdict }
+import ./log_helpers { file_of, plain_log_without, plain_rows }
+import ./page_helpers { download_readings, interval_named, open_log, paused_page, text_of, verdict }
 
 with test_tabs
 

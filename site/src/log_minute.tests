@@ -1,6 +1,6 @@
 // Compares what's made of generated rows with a plain model of the rules, which goes by the cells.
 import ./log_file
-import ./logs { file_of }
+import ./log_helpers { file_of }
 import ./reading { Disturbance }
 
 // These lie on each side of every threshold. The room is set to 25 °C.
@@ -97,6 +97,6 @@ test "what happened in a minute goes by all of its filled cells" (minutes: List<
 test "neither repeating the rows nor downloading them changes a reading" (minutes: List<Minute>) {
   rows = rows_in(minutes)
   readings = log_file.read(file_of(rows), 25).readings
-  expect log_file.read(file_of(logs.repeated(rows, each(2, 3))), 25).readings == readings
+  expect log_file.read(file_of(log_helpers.repeated(rows, each(2, 3))), 25).readings == readings
   expect log_file.read(log_file.write(readings, 25), 25).readings == readings
 }

@@ -1,7 +1,7 @@
 // What the page makes of quotes in a log's notes.
 import test_tabs { css }
-import ./logs { header, plain_rows, six_rows_a_minute }
-import ./pages { open_log, paused_page, text_of, verdict }
+import ./log_helpers { header, plain_rows, six_rows_a_minute }
+import ./page_helpers { open_log, paused_page, text_of, verdict }
 
 with test_tabs
 

@@ -1,7 +1,9 @@
 // What the page makes of a log that has several rows a minute.
 import test_tabs { BrowserTab, css }
-import ./logs { file_of, plain_log, plain_log_with, plain_rows, repeated, rows_without_defrosts }
-import ./pages {
+import ./log_helpers {
+  file_of, plain_log, plain_log_with, plain_rows, repeated, rows_without_defrosts,
+}
+import ./page_helpers {
   download_readings, interval_named, open_log, paused_page, submit_log, text_of, times_of, verdict,
 }
 

@@ -1,12 +1,12 @@
 import ./criteria { Preset }
 import ./job { Job }
-import ./logs {
+import ./log_helpers {
   file_of, plain_log, plain_log_with, plain_log_without, plain_rows, rows_without_defrosts,
 }
 import ./models { Model, Setup, Unit }
 import ./rig { Upset }
 import ./stretch { Stretch }
-import ./traces { Piece, hourly, spell, trace, trial_of }
+import ./trace_helpers { Piece, hourly, spell, trace, trial_of }
 import ./words
 
 fn opened(

@@ -1,7 +1,7 @@
 // What the page makes of a minute whose rows show something that its averages don't.
 import test_tabs { BrowserTab }
-import ./logs { file_of, set_power, six_rows_a_minute }
-import ./pages {
+import ./log_helpers { file_of, set_power, six_rows_a_minute }
+import ./page_helpers {
   choose_criteria, download_readings, interval_named, open_log, paused_page, text_of, times_of,
   upset_bands, verdict,
 }

@@ -1,7 +1,7 @@
 // What the page shows of upsets that overlap.
 import test_tabs { css }
-import ./logs { file_of, plain_rows }
-import ./pages { open_log, paused_page, skip_hours, upset_bands, verdict }
+import ./log_helpers { file_of, plain_rows }
+import ./page_helpers { open_log, paused_page, skip_hours, upset_bands, verdict }
 
 with test_tabs
 

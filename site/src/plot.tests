@@ -1,4 +1,4 @@
-import ./traces { trace }
+import ./trace_helpers { trace }
 
 test "the power area steps at each change, and the heater has an area of its own" {
   readings = trace(".CHXc", minutes: 10)

@@ -1,9 +1,9 @@
 import ./criteria { Criteria }
 import ./log_file
 import ./logged { Conditions }
-import ./logs { plain_log, plain_log_without }
+import ./log_helpers { plain_log, plain_log_without }
 import ./models { Setup }
-import ./pages { mean_watts, watt_hours }
+import ./page_helpers { mean_watts, watt_hours }
 import ./trial
 
 // No two of its tests that are over have the same outcome, room, thermostat or tolerance, and none

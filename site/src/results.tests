@@ -1,6 +1,6 @@
 import csv
 import test_tabs { BrowserTab, becomes_true, css, wait }
-import ./pages { paused_page, pick_chamber, skip_hours, text_of }
+import ./page_helpers { paused_page, pick_chamber, skip_hours, text_of }
 
 with test_tabs
 

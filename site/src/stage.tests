@@ -1,4 +1,4 @@
-import ./traces { Piece, hourly, spell, trace, trial_of }
+import ./trace_helpers { Piece, hourly, spell, trace, trial_of }
 
 test "a test passes through each stage in turn" {
   var trial = Trial(hourly, 20.0), changes = List<(Int, Stage)>()

@@ -1,7 +1,7 @@
 // What the page makes of a defrost that took no more than steady running would have.
 import test_tabs { BrowserTab, css }
-import ./logs { file_of, plain_rows, set_power }
-import ./pages { interval_named, open_log, paused_page, text_of, times_of, verdict }
+import ./log_helpers { file_of, plain_rows, set_power }
+import ./page_helpers { interval_named, open_log, paused_page, text_of, times_of, verdict }
 
 with test_tabs
 

@@ -1,6 +1,6 @@
 import test_tabs { BoundingBox, BrowserTab, css }
 import ./cycles
-import ./pages {
+import ./page_helpers {
   attributes, choose_criteria, mean_watts, paused_page, pick_chamber, skip_hours, starts_in,
 }
 import ./session

@@ -1,6 +1,6 @@
 import sim
 import ./criteria { Preset }
-import ./traces { Piece, hourly, is_near, spell, trace, trial_of }
+import ./trace_helpers { Piece, hourly, is_near, spell, trace, trial_of }
 
 test "a test finishes in the minute that its defrost's recovery ends, and records no more" {
   trial = trial_of("..C.C.C.C.C.HCC.C.C.C.")

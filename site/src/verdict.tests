@@ -1,5 +1,5 @@
 import test_tabs { BrowserTab, css }
-import ./pages {
+import ./page_helpers {
   click_hourly, mean_watts, minute_of, paused_page, pick_chamber, restarted_cool, skip_hours,
   text_of, watt_hours,
 }
