@@ -1,7 +1,9 @@
 // What the page says of a defrost that's in no whole cycle.
 import test_tabs { BrowserTab, css }
 import ./log_helpers { file_of, plain_rows, rows_without_defrosts, set_power }
-import ./page_helpers { open_log, paused_page, pick_chamber, skip_hours, text_of, verdict }
+import ./page_helpers {
+  interval_names, open_log, paused_page, pick_chamber, result_row, skip_hours, text_of,
+}
 
 with test_tabs
 
@@ -15,8 +17,9 @@ test "a log that begins with a defrost says so, and doesn't count it or give it 
   set_power(edit rows, 0, 10, "250")
   tab = paused_page()
   open_log(tab, file_of(rows))
-  expect verdict(tab) == "Log ran out after 16 h with 303.7" and defrost_check(tab) == too_early
-  expect tab.texts(css(".intervals tbody b")) == ["Block A", "Block B", "Block C", "All blocks"]
+  expect result_row(tab).verdict == "Log ran out after 16 h with 303.7"
+    and defrost_check(tab) == too_early
+  expect interval_names(tab) == ["Block A", "Block B", "Block C", "All blocks"]
 }
 
 test "so does a fridge that defrosts before its pull-down is over" {

@@ -2,14 +2,12 @@
 // chamber 1 is a Boreal, whose true use in this setup is 151.8 kWh.
 import test_tabs { BrowserTab, css }
 import ./page_helpers {
-  click_hourly, csv_row, interval_named, paused_page, restarted_cool, skip_hours, text_of, times_of,
+  click_hourly, csv_row, interval_row, paused_page, restarted_cool, skip_hours, text_of,
 }
 
 with test_tabs
 
 const for_its_frost = "Not used: clears frost left by an upset"
-
-fn use_of(tab: BrowserTab, name: Str) -> Text { interval_named(tab, name)[7] }
 
 fn expect_finished(tab: BrowserTab, length: Str) {
   expect text_of(tab, ".ending") == "Declared finished after {length}, with every check met."
@@ -26,10 +24,10 @@ test "the frost from ten open doors isn't charged to the fridge" {
   skip_hours(tab, 22)
   expect_finished(tab, "57 h 5 min")
   expect tab.texts(css(".sum dd"))[2..4] == ["157.2", "151.8"]
-  expect times_of(tab, "Defrost 1") == "17:19 to 23:11"
-    and use_of(tab, "Defrost 1") == for_its_frost
-  expect times_of(tab, "All blocks") == "40:45 to 51:17"
-  expect times_of(tab, "Defrost 2") == "51:17 to 57:04"
+  expect interval_row(tab, "Defrost 1").times == "17:19 to 23:11"
+    and interval_row(tab, "Defrost 1").use == for_its_frost
+  expect interval_row(tab, "All blocks").times == "40:45 to 51:17"
+  expect interval_row(tab, "Defrost 2").times == "51:17 to 57:04"
 }
 
 test "nor is the frost that a defrost left when its power was cut" {
@@ -40,10 +38,11 @@ test "nor is the frost that a defrost left when its power was cut" {
   tab.click("Cut the power")
   skip_hours(tab, 46)
   expect_finished(tab, "64 h 26 min")
-  expect text_of(tab, "dd.total") == "153.6" and use_of(tab, "Defrost 1") == "Not used: disturbed"
-  expect times_of(tab, "Defrost 2") == "35:26 to 41:13"
-    and use_of(tab, "Defrost 2") == for_its_frost
-  expect times_of(tab, "Defrost 3") == "58:40 to 64:25"
+  expect text_of(tab, "dd.total") == "153.6"
+    and interval_row(tab, "Defrost 1").use == "Not used: disturbed"
+  expect interval_row(tab, "Defrost 2").times == "35:26 to 41:13"
+    and interval_row(tab, "Defrost 2").use == for_its_frost
+  expect interval_row(tab, "Defrost 3").times == "58:40 to 64:25"
 }
 
 test "one open door is let pass" {
@@ -61,8 +60,8 @@ test "warm food's open door is added to it" {
   click_hourly(tab, ["Open the door", "Add warm food"])
   skip_hours(tab, 57)
   expect_finished(tab, "58 h 53 min")
-  expect times_of(tab, "Defrost 1") == "17:29 to 23:12"
-    and use_of(tab, "Defrost 1") == for_its_frost
+  expect interval_row(tab, "Defrost 1").times == "17:29 to 23:12"
+    and interval_row(tab, "Defrost 1").use == for_its_frost
 }
 
 test "a warm room leaves no frost, and nor does a power cut between defrosts" {
@@ -72,10 +71,12 @@ test "a warm room leaves no frost, and nor does a power cut between defrosts" {
   skip_hours(tab, 50)
   expect_finished(tab, "51 h 20 min")
   expect text_of(tab, "dd.total") == "151.6"
-  for name in ["Defrost 1", "Defrost 2"] { expect use_of(tab, name).ends_with("blocks’ rate") }
+  for name in ["Defrost 1", "Defrost 2"] {
+    expect interval_row(tab, name).use.ends_with("blocks’ rate")
+  }
 
-  expect times_of(tab, "Before defrost 1") == "15:18 to 18:49"
-  expect times_of(tab, "Before defrost 2") == "31:35 to 35:07"
+  expect interval_row(tab, "Before defrost 1").times == "15:18 to 18:49"
+  expect interval_row(tab, "Before defrost 2").times == "31:35 to 35:07"
   expect csv_row(tab, "Boreal 300 #7")[10] == "918 to 1129; 1895 to 2107"
 }
 

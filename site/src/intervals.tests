@@ -1,17 +1,13 @@
-import test_tabs { BrowserTab, css }
+import test_tabs { css }
 import ./page_helpers {
-  choose_criteria, csv_row, text_of, interval_named, mean_watts, minute_of, paused_page,
-  pick_chamber, skip_hours, starts_in, watt_hours,
+  choose_criteria, csv_row, interval_in, interval_names, interval_row, mean_watts, paused_page,
+  pick_chamber, skip_hours, starts_in, text_of, watt_hours,
 }
-import ./session
 import ./reading { Centidegrees }
+import ./session
 import ./trace_helpers { Piece, hourly, is_near, spell, trace, trial_of }
 
 with test_tabs
-
-fn row_of(tab: BrowserTab, number: Int) -> List<Text> {
-  tab.texts(css(".intervals tbody tr:nth-child({number}) td"))
-}
 
 test "each interval is whole cycles, and its figures are those of the raw readings" {
   tab = paused_page()
@@ -21,17 +17,17 @@ test "each interval is whole cycles, and its figures are those of the raw readin
   lab.advance(5 * 60)
   readings = lab.jobs[4].trial.readings
   starts = starts_in(readings)
-  rows = List.filled_by(6, index => row_of(tab, index + 1))
-  expect rows.map(row => row[0])
-    == ["Block A", "Block B", "Block C", "All blocks", "Before defrost 1", "Defrost 1"]
+  names = interval_names(tab)
+  expect names == ["Block A", "Block B", "Block C", "All blocks", "Before defrost 1", "Defrost 1"]
+  rows = names.map(name => interval_row(tab, name))
+  edges = rows.map(row => interval_in(row.times))
 
-  for row in rows {
-    (from, to) = (minute_of(row[1]), minute_of(row[2]))
+  for index, (from, to) in edges {
     inside = readings[from..to]
     degrees = F64(inside.sum(it => Int(it.cabinet))) / F64(to - from) / 100.0
     expect starts.has(from) and starts.has(to)
-    expect inside.any(it => it.power >= 2000) == (row[0] == "Defrost 1")
-    expect row[3..7] == [
+    expect inside.any(it => it.power >= 2000) == (names[index] == "Defrost 1")
+    expect rows[index].figures.split_text(" | ").list() == [
       "{starts.count(start => from <= start < to)}",
       "{watt_hours(inside).to_fixed(2)} Wh",
       "{mean_watts(inside).to_fixed(2)} W",
@@ -39,30 +35,30 @@ test "each interval is whole cycles, and its figures are those of the raw readin
     ]
   }
 
-  expect (rows[3][1], rows[3][2], rows[3][7]) == (rows[0][1], rows[2][2], "The steady measurement")
+  expect edges[3] == (edges[0].0, edges[2].1) and rows[3].use == "The steady measurement"
   expect tab.count(css(".intervals .success")) == 6
 
-  [steady, defrost] = [rows[3], rows[5]].map(
-    row => readings[minute_of(row[1])..minute_of(row[2])].list()
-  ) else panic("there are two")
+  (steady, defrost) = (readings[edges[3].0..edges[3].1], readings[edges[5].0..edges[5].1])
   cost = (mean_watts(defrost) - mean_watts(steady)) * F64(defrost.size) / 60.0
-  expect rows[5][7] == "{cost.to_fixed(1)} Wh above the blocks’ rate"
+  expect rows[5].use == "{cost.to_fixed(1)} Wh above the blocks’ rate"
 }
 
 test "the block that let a defrost count has a row" {
   tab = paused_page()
   pick_chamber(tab, 5)
   skip_hours(tab, 4)
-  row = interval_named(tab, "Before defrost 1")
-  expect row[1..6] == ["23:41", "27:05", "3", "176.42 Wh", "51.89 W"]
-  expect row[7] == "Close enough to the steady power"
+  row = interval_row(tab, "Before defrost 1")
+  expect row.times == "23:41 to 27:05" and row.figures.starts_with("3 | 176.42 Wh | 51.89 W")
+  expect row.use == "Close enough to the steady power"
 }
 
 test "blocks that disagree and a defrost that came too soon are marked as such" {
   tab = paused_page()
   pick_chamber(tab, 1)
-  expect row_of(tab, 4)[7] == "Provisional"
-  expect row_of(tab, 5)[7].starts_with("Not used") and tab.count(css(".intervals .success")) == 0
+  expect interval_names(tab)[3..] == ["All blocks", "Defrost 1"]
+  expect interval_row(tab, "All blocks").use == "Provisional"
+  expect interval_row(tab, "Defrost 1").use.starts_with("Not used")
+  expect tab.count(css(".intervals .success")) == 0
 }
 
 fn uses_in(letters: Str) -> List<Text> {

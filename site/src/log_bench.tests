@@ -3,15 +3,11 @@ import csv
 import test_tabs { BrowserTab, css }
 import ./log_helpers { file_of, plain_log, plain_log_without, plain_rows, rows_without_defrosts }
 import ./page_helpers {
-  choose_criteria, download_readings, interval_named, open_log, paused_page, skip_hours, submit_log,
-  text_of, times_of,
+  ResultRow, choose_criteria, download_readings, interval_row, open_log, paused_page, result_row,
+  skip_hours, submit_log, text_of,
 }
 
 with test_tabs
-
-fn result_row(tab: BrowserTab, number: Int) -> List<Text> {
-  tab.texts(css(".results tbody tr:nth-child({number}) td"))
-}
 
 fn rest_of_the_lab(tab: BrowserTab) -> List<Text> {
   [".lab-time", ".chambers", ".panel.line", ".stats"].map(selector => text_of(tab, selector))
@@ -29,9 +25,9 @@ test "a log shows its verdict, its intervals and its chart, and the lab is as it
       + "The last 27 h 49 min of the log wasn’t needed."
   expect tab.count(css(".checks .met")) == 4
   expect tab.texts(css(".sum dd")) == ["303.7", "30.2", "333.9"]
-  expect ["Block A", "Block B", "Block C", "Defrost 1"].map(name => times_of(tab, name))
+  expect ["Block A", "Block B", "Block C", "Defrost 1"].map(name => interval_row(tab, name).times)
     == ["7:10 to 10:10", "10:10 to 13:10", "13:10 to 16:10", "16:10 to 20:10"]
-  expect interval_named(tab, "Defrost 1")[7] == "82.7 Wh above the blocks’ rate"
+  expect interval_row(tab, "Defrost 1").use == "82.7 Wh above the blocks’ rate"
 
   expect text_of(tab, ".caption b") == "Compared with its own last figure"
   expect tab.texts(css(".errors .rule span")) == ["−10%", "last", "+10%", "+100%"]
@@ -40,8 +36,12 @@ test "a log shows its verdict, its intervals and its chart, and the lab is as it
 
   open_log(tab, plain_log(), hours: 48, name: "plain.csv")
   for (number, kwh) in [(1, "318.8"), (2, "333.9")] {
-    expect result_row(tab, number)
-      == ["plain.csv Log", "Finished", "20 h 11 min", "1.5%", kwh, "–", "–", "–"]
+    expect result_row(tab, number: number) == ResultRow {
+      name: "plain.csv Log",
+      verdict: "Finished after 20 h 11 min with {kwh}",
+      tolerance: "1.5%",
+      truth: "– | – | –",
+    }
   }
 
   expect rest_of_the_lab(tab) == before
@@ -60,11 +60,12 @@ test "missing minutes are counted, have a lane, break the traces and download as
 test "a defrost that follows a gap says so" {
   tab = paused_page()
   open_log(tab, plain_log_without(1020, 1020))
-  expect interval_named(tab, "Defrost 1")[7] == "Not used: disturbed, with 1 minute missing"
-  expect interval_named(tab, "Defrost 2")[7] == "Not used: follows a gap in the log"
+  expect interval_row(tab, "Defrost 1").use == "Not used: disturbed, with 1 minute missing"
+  expect interval_row(tab, "Defrost 2").use == "Not used: follows a gap in the log"
   expect tab.texts(css(".checks small"))[3] == "The last one follows a gap in the log"
   expect tab.texts(css(".window small")) == ["spoiled", "follows a gap in the log"]
-  expect result_row(tab, 1)[1..5] == ["Log ran out", "48 h", "1.5%", "303.7"]
+  expect result_row(tab).verdict == "Log ran out after 48 h with 303.7"
+  expect result_row(tab).tolerance == "1.5%"
 }
 
 test "a room that's below its setting is too cold, and downloads as it was" {
@@ -77,7 +78,8 @@ test "a room that's below its setting is too cold, and downloads as it was" {
 test "a log that's longer than a week times out, and one that's just long enough finishes" {
   tab = paused_page()
   open_log(tab, file_of(rows_without_defrosts(12_000)))
-  expect result_row(tab, 1)[1..5] == ["Timed out", "168 h", "1.5%", "303.7"]
+  expect result_row(tab).verdict == "Timed out after 168 h with 303.7"
+  expect result_row(tab).tolerance == "1.5%"
   expect text_of(tab, ".ending")
     == "Timed out after 168 h, which is a week, without meeting every check."
   open_log(tab, file_of(plain_rows()[..1211]))
@@ -90,7 +92,7 @@ test "every interval can be reached, however many defrosts a log has" {
   tab = paused_page()
   open_log(tab, file_of(rows))
   tab.click(css(".intervals [aria-label='Next page']"))
-  expect times_of(tab, "Defrost 30") == "58:10 to 59:10"
+  expect interval_row(tab, "Defrost 30").times == "58:10 to 59:10"
 }
 
 // Assessing these afresh at each start would take a minute for the first, and hours for the second.
@@ -101,7 +103,8 @@ test "a week in which the compressor starts every other minute opens" {
   rows = List.filled_by(10_080, it => "{it},{if it % 2 == 1 { 100 } else { between }},4,25,0")
   open_log(tab, file_of(rows))
   kwh = F64(100 + between) / 2.0 * 8.76
-  expect result_row(tab, 1)[1..5] == ["Timed out", "168 h", "1.5%", kwh.to_fixed(1)]
+  expect result_row(tab).verdict == "Timed out after 168 h with {kwh.to_fixed(1)}"
+  expect result_row(tab).tolerance == "1.5%"
 }
 
 test "a log with one late reading of no power has nothing to compare" {
@@ -122,13 +125,15 @@ test "a finished test's download can be judged again, under any criteria" {
 
   choose_criteria(tab, "Fussy")
   open_log(tab, text, hours: 26)
-  expect times_of(tab, "All blocks") == "23:07 to 36:09"
+  expect interval_row(tab, "All blocks").times == "23:07 to 36:09"
   choose_criteria(tab, "Hasty")
   open_log(tab, text, hours: 26)
-  expect [3, 2, 1].map(number => result_row(tab, number)[1..5].join(", ")) == [
-    "Finished, 41 h 26 min, 1.5%, 501.6",
-    "Log ran out, 41 h 26 min, 0.6%, 503.1",
-    "Finished, 39 h 17 min, 8.0%, 501.6",
+  results = [3, 2, 1].map(number => result_row(tab, number: number))
+  expect results.map(row => row.tolerance) == ["1.5%", "0.6%", "8.0%"]
+  expect results.map(row => row.verdict) == [
+    "Finished after 41 h 26 min with 501.6",
+    "Log ran out after 41 h 26 min with 503.1",
+    "Finished after 39 h 17 min with 501.6",
   ]
 
   tab.click("Download CSV")

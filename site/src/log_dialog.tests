@@ -1,5 +1,5 @@
 import test_tabs { BrowserTab, css, wait }
-import ./log_helpers { file_of, plain_log, plain_log_with, plain_rows }
+import ./log_helpers { file_of, plain_log, plain_log_with }
 import ./page_helpers { open_log, paused_page, submit_log, text_of }
 
 with test_tabs

@@ -1,38 +1,46 @@
 // What "Exact intervals" shows of a log that has gaps.
-import test_tabs { BrowserTab, css }
+import test_tabs { css }
 import ./log_helpers { file_of, plain_log_without, plain_rows }
-import ./page_helpers { download_readings, interval_named, open_log, paused_page, text_of, verdict }
+import ./page_helpers {
+  IntervalRow, download_readings, interval_row, open_log, paused_page, result_row, text_of,
+}
 
 with test_tabs
-
-fn row_named(tab: BrowserTab, name: Str) -> Text { interval_named(tab, name)[1..].join(" | ") }
 
 fn freezer_log() -> Text { plain_log_without(1050, 1169).replace(",4,25,", ",-18,25,") }
 
 test "a row with a gap averages the minutes that it has, and counts the others" {
   tab = paused_page()
   open_log(tab, plain_log_without(1050, 1169))
-  expect row_named(tab, "Defrost 1")
-    == "16:10 | 23:10 | 5 | 256.00 Wh | 51.20 W | 4.00 °C | "
-      + "Not used: disturbed, with 120 minutes missing"
-  expect verdict(tab) == "Log ran out after 48 h with 303.7"
+  expect interval_row(tab, "Defrost 1") == IntervalRow {
+    times: "16:10 to 23:10",
+    figures: "5 | 256.00 Wh | 51.20 W | 4.00 °C",
+    use: "Not used: disturbed, with 120 minutes missing",
+  }
+
+  expect result_row(tab).verdict == "Log ran out after 48 h with 303.7"
 }
 
 test "so does a row with just one minute missing" {
   tab = paused_page()
   open_log(tab, plain_log_without(969, 969))
-  expect row_named(tab, "Defrost 1")
-    == "15:10 | 20:10 | 4 | 255.97 Wh | 51.36 W | 4.00 °C | "
-      + "Not used: disturbed, with 1 minute missing"
-  expect verdict(tab) == "Finished after 44 h 11 min with 341.2"
+  expect interval_row(tab, "Defrost 1") == IntervalRow {
+    times: "15:10 to 20:10",
+    figures: "4 | 255.97 Wh | 51.36 W | 4.00 °C",
+    use: "Not used: disturbed, with 1 minute missing",
+  }
+
+  expect result_row(tab).verdict == "Finished after 44 h 11 min with 341.2"
 }
 
 test "a gap doesn't warm a freezer" {
   tab = paused_page()
   open_log(tab, freezer_log())
-  expect row_named(tab, "Defrost 1")
-    == "16:10 | 23:10 | 5 | 256.00 Wh | 51.20 W | -18.00 °C | "
-      + "Not used: disturbed, with 120 minutes missing"
+  expect interval_row(tab, "Defrost 1") == IntervalRow {
+    times: "16:10 to 23:10",
+    figures: "5 | 256.00 Wh | 51.20 W | -18.00 °C",
+    use: "Not used: disturbed, with 120 minutes missing",
+  }
 }
 
 test "the other cells of a minute that has an empty one don't count" {
@@ -40,9 +48,11 @@ test "the other cells of a minute that has an empty one don't count" {
   for minute in 1005..=1014 { rows[minute] = "{minute},250,4,25," }
   tab = paused_page()
   open_log(tab, file_of(rows))
-  expect row_named(tab, "Defrost 1")
-    == "16:10 | 20:10 | 4 | 179.67 Wh | 46.87 W | 4.00 °C | "
-      + "Not used: disturbed, with 10 minutes missing"
+  expect interval_row(tab, "Defrost 1") == IntervalRow {
+    times: "16:10 to 20:10",
+    figures: "4 | 179.67 Wh | 46.87 W | 4.00 °C",
+    use: "Not used: disturbed, with 10 minutes missing",
+  }
 }
 
 test "a reading of 0 W and 0 °C counts, with a gap or without" {
@@ -50,13 +60,18 @@ test "a reading of 0 W and 0 °C counts, with a gap or without" {
   for minute in 1050..=1079 { rows[minute] = "{minute},0,0,25,0" }
   tab = paused_page()
   open_log(tab, file_of(rows))
-  expect row_named(tab, "Defrost 1")
-    == "16:10 | 21:10 | 5 | 255.00 Wh | 51.00 W | 3.60 °C | Not used: disturbed"
+  expect interval_row(tab, "Defrost 1") == IntervalRow {
+    times: "16:10 to 21:10",
+    figures: "5 | 255.00 Wh | 51.00 W | 3.60 °C",
+    use: "Not used: disturbed",
+  }
 
   open_log(tab, file_of(rows[..1110] + rows[1140..]))
-  expect row_named(tab, "Defrost 1")
-    == "16:10 | 22:10 | 6 | 288.67 Wh | 52.48 W | 3.64 °C | "
-      + "Not used: disturbed, with 30 minutes missing"
+  expect interval_row(tab, "Defrost 1") == IntervalRow {
+    times: "16:10 to 22:10",
+    figures: "6 | 288.67 Wh | 52.48 W | 3.64 °C",
+    use: "Not used: disturbed, with 30 minutes missing",
+  }
 }
 
 test "rows that overlap each count their own missing minutes" {
@@ -64,19 +79,28 @@ test "rows that overlap each count their own missing minutes" {
   tab = paused_page()
   open_log(tab, file_of(rows[..1500] + rows[1560..2520] + rows[2550..]), room: 26)
   expect text_of(tab, ".missing") == "90 minutes are missing from this test."
-  expect row_named(tab, "Defrost 1")
-    == "16:10 | 47:10 | 29 | 1191.67 Wh | 40.40 W | 4.00 °C | "
-      + "Not used: disturbed, with 90 minutes missing"
-  expect row_named(tab, "Defrost 2")
-    == "40:10 | 47:10 | 6 | 311.67 Wh | 47.95 W | 4.00 °C | "
-      + "Not used: disturbed, with 30 minutes missing"
+  expect interval_row(tab, "Defrost 1") == IntervalRow {
+    times: "16:10 to 47:10",
+    figures: "29 | 1191.67 Wh | 40.40 W | 4.00 °C",
+    use: "Not used: disturbed, with 90 minutes missing",
+  }
+
+  expect interval_row(tab, "Defrost 2") == IntervalRow {
+    times: "40:10 to 47:10",
+    figures: "6 | 311.67 Wh | 47.95 W | 4.00 °C",
+    use: "Not used: disturbed, with 30 minutes missing",
+  }
 }
 
 test "a gap elsewhere in the log isn't in a row's figures" {
   tab = paused_page()
   open_log(tab, plain_log_without(30, 45))
-  expect row_named(tab, "Defrost 1")
-    == "16:10 | 20:10 | 4 | 221.33 Wh | 55.33 W | 4.00 °C | Not used: follows a gap in the log"
+  expect interval_row(tab, "Defrost 1") == IntervalRow {
+    times: "16:10 to 20:10",
+    figures: "4 | 221.33 Wh | 55.33 W | 4.00 °C",
+    use: "Not used: follows a gap in the log",
+  }
+
   expect not text_of(tab, ".intervals").contains("missing")
 }
 
@@ -85,10 +109,13 @@ test "a simulated fridge's download can have a gap cut into its defrost" {
   tab.click(css(".results button", text: "Glacier Twin #2"))
   rows = download_readings(tab).lines()[1..].map(row => Text(row))
   open_log(tab, file_of(rows[..2260] + rows[2320..]), hours: 26)
-  expect row_named(tab, "Defrost 1")
-    == "36:09 | 41:25 | 3 | 295.95 Wh | 69.36 W | 4.26 °C | "
-      + "Not used: disturbed, with 60 minutes missing"
-  expect verdict(tab) == "Log ran out after 41 h 26 min with 453.3"
+  expect interval_row(tab, "Defrost 1") == IntervalRow {
+    times: "36:09 to 41:25",
+    figures: "3 | 295.95 Wh | 69.36 W | 4.26 °C",
+    use: "Not used: disturbed, with 60 minutes missing",
+  }
+
+  expect result_row(tab).verdict == "Log ran out after 41 h 26 min with 453.3"
 }
 
 // No recovery ever ends, so each of its 2,519 defrosts has a row that runs to the last start.
@@ -97,9 +124,11 @@ test "a week with a defrost and a missing minute in every four opens" {
   cells = ["2,-18,25,0", "100,-18,25,0", "240,-18,25,0", ",,,"]
   tab = paused_page()
   open_log(tab, file_of(List.filled_by(10_080, minute => "{minute},{cells[minute % 4]}")))
-  expect row_named(tab, "Defrost 1")
-    == "0:01 | 167:57 | 2519 | 14358.30 Wh | 114.00 W | -18.00 °C | "
-      + "Not used: disturbed, with 2,519 minutes missing"
+  expect interval_row(tab, "Defrost 1") == IntervalRow {
+    times: "0:01 to 167:57",
+    figures: "2519 | 14358.30 Wh | 114.00 W | -18.00 °C",
+    use: "Not used: disturbed, with 2,519 minutes missing",
+  }
 }
 
 // On a phone the table scrolls under its first column, which could hide the "Not" of "Not used".

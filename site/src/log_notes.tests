@@ -1,7 +1,7 @@
 // What the page makes of quotes in a log's notes.
 import test_tabs { css }
 import ./log_helpers { header, plain_rows, six_rows_a_minute }
-import ./page_helpers { open_log, paused_page, text_of, verdict }
+import ./page_helpers { open_log, paused_page, result_row, text_of }
 
 with test_tabs
 
@@ -35,7 +35,7 @@ test "quotes that close on their own line are just a note" {
   rows[600].add(`,"shelf 2, ""top"""`)
   tab = paused_page()
   open_log(tab, with_notes(rows))
-  expect verdict(tab) == "Finished after 20 h 11 min with 333.9"
+  expect result_row(tab).verdict == "Finished after 20 h 11 min with 333.9"
 }
 
 test "the dialog gives the rule" {

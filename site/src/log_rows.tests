@@ -1,19 +1,16 @@
 // What the page makes of a log that has several rows a minute.
-import test_tabs { BrowserTab, css }
+import test_tabs { css }
 import ./log_helpers {
   file_of, plain_log, plain_log_with, plain_rows, repeated, rows_without_defrosts,
 }
 import ./page_helpers {
-  download_readings, interval_named, open_log, paused_page, submit_log, text_of, times_of, verdict,
+  download_readings, interval_row, open_log, paused_page, result_row, submit_log, text_of,
 }
 
 with test_tabs
 
 const on_the_first_defrost = "Finished after 20 h 11 min with 333.9"
 const none_missing = "0 minutes are missing from this test."
-
-// Its times, cycles, energy and mean power.
-fn figures(tab: BrowserTab, name: Str) -> Text { interval_named(tab, name)[1..6].join(" | ") }
 
 test "the dialog says how rows are combined, and refuses a minute that goes back or a bad row" {
   tab = paused_page()
@@ -33,10 +30,12 @@ test "a log with six rows a minute shows just what it would with one" {
   set_time_limit(60s)
   tab = paused_page()
   open_log(tab, file_of(repeated(plain_rows(), 6)))
-  expect verdict(tab) == on_the_first_defrost
+  expect result_row(tab).verdict == on_the_first_defrost
   expect text_of(tab, ".ending").ends_with("The last 27 h 49 min of the log wasn’t needed.")
-  expect figures(tab, "All blocks") == "7:10 | 16:10 | 9 | 312.00 Wh | 34.67 W"
-  expect figures(tab, "Defrost 1").starts_with("16:10 | 20:10 | 4 | 221.33 Wh")
+  expect interval_row(tab, "All blocks").times == "7:10 to 16:10"
+  expect interval_row(tab, "All blocks").figures == "9 | 312.00 Wh | 34.67 W | 4.00 °C"
+  expect interval_row(tab, "Defrost 1").times == "16:10 to 20:10"
+  expect interval_row(tab, "Defrost 1").figures.starts_with("4 | 221.33 Wh")
 
   (bench, download) = (text_of(tab, ".bench"), download_readings(tab))
   open_log(tab, plain_log())
@@ -51,9 +50,11 @@ test "a minute in which the compressor starts has the average of its rows" {
 
   tab = paused_page()
   open_log(tab, file_of(rows))
-  expect verdict(tab) == "Finished after 20 h 11 min with 330.1"
-  expect figures(tab, "All blocks") == "7:10 | 16:10 | 9 | 308.10 Wh | 34.23 W"
-  expect figures(tab, "Defrost 1").starts_with("16:10 | 20:10 | 4 | 219.60 Wh")
+  expect result_row(tab).verdict == "Finished after 20 h 11 min with 330.1"
+  expect interval_row(tab, "All blocks").times == "7:10 to 16:10"
+  expect interval_row(tab, "All blocks").figures == "9 | 308.10 Wh | 34.23 W | 4.00 °C"
+  expect interval_row(tab, "Defrost 1").times == "16:10 to 20:10"
+  expect interval_row(tab, "Defrost 1").figures.starts_with("4 | 219.60 Wh")
   download = download_readings(tab)
   lines = download.lines()
   for minute in 10..1211 by 60 { expect lines[1 + minute] == "{minute},74.0,4.00,25.00,0" }
@@ -72,7 +73,7 @@ test "a log is counted in whole minutes, and its download gives their averages" 
     "3,101,4.02,25,0",
   ]))
 
-  expect verdict(tab) == "Log ran out after 4 min with 306.0"
+  expect result_row(tab).verdict == "Log ran out after 4 min with 306.0"
   expect text_of(tab, ".missing") == "1 minute is missing from this test."
   expect download_readings(tab).lines() == [
     "Minute,Power (W),Cabinet (C),Room (C),Door",
@@ -87,27 +88,30 @@ test "the blocks keep clear of a door that one row saw open, even a row with an 
   tab = paused_page()
   open_door = each("600,2,4,25,1", "600,2,,25,1")
   open_log(tab, plain_log_with(600, "600,2,4,25,0\n{open_door}\n600,2,4,25,0"))
-  expect verdict(tab) == on_the_first_defrost and times_of(tab, "All blocks") == "0:10 to 9:10"
+  expect result_row(tab).verdict == on_the_first_defrost
+    and interval_row(tab, "All blocks").times == "0:10 to 9:10"
   expect text_of(tab, ".missing") == none_missing
 }
 
 test "a minute is missing only once none of its rows is complete" {
   tab = paused_page()
   open_log(tab, plain_log_with(600, "600,2,4,25,0\n600,20,,25,0"))
-  expect verdict(tab) == on_the_first_defrost and text_of(tab, ".missing") == none_missing
-  expect figures(tab, "All blocks") == "7:10 | 16:10 | 9 | 312.00 Wh | 34.67 W"
+  expect result_row(tab).verdict == on_the_first_defrost
+    and text_of(tab, ".missing") == none_missing
+  expect interval_row(tab, "All blocks").times == "7:10 to 16:10"
+  expect interval_row(tab, "All blocks").figures == "9 | 312.00 Wh | 34.67 W | 4.00 °C"
 
   open_log(tab, plain_log_with(600, "600,2,4,,0\n600,20,,25,0"))
   expect text_of(tab, ".missing") == "1 minute is missing from this test."
-  expect times_of(tab, "All blocks") == "0:10 to 9:10"
+  expect interval_row(tab, "All blocks").times == "0:10 to 9:10"
 }
 
 test "a week of six rows a minute opens" {
   set_time_limit(60s)
   tab = paused_page()
   open_log(tab, file_of(repeated(rows_without_defrosts(10_080), 6)))
-  expect verdict(tab) == "Timed out after 168 h with 303.7"
-  expect times_of(tab, "All blocks") == "158:10 to 167:10"
+  expect result_row(tab).verdict == "Timed out after 168 h with 303.7"
+  expect interval_row(tab, "All blocks").times == "158:10 to 167:10"
 }
 
 test "a test's download with each row written twice gives the test's own result" {
@@ -115,6 +119,6 @@ test "a test's download with each row written twice gives the test's own result"
   tab.click(css(".results button", text: "Glacier Twin #2"))
   (text, intervals) = (download_readings(tab), text_of(tab, ".intervals"))
   open_log(tab, file_of(repeated(text.lines()[1..].map(line => Text(line)), 2)), hours: 26)
-  expect verdict(tab) == "Finished after 41 h 26 min with 501.6"
+  expect result_row(tab).verdict == "Finished after 41 h 26 min with 501.6"
   expect text_of(tab, ".intervals") == intervals
 }

@@ -2,14 +2,14 @@
 import test_tabs { BrowserTab }
 import ./log_helpers { file_of, set_power, six_rows_a_minute }
 import ./page_helpers {
-  choose_criteria, download_readings, interval_named, open_log, paused_page, text_of, times_of,
-  upset_bands, verdict,
+  choose_criteria, download_readings, interval_row, open_log, paused_page, result_row, text_of,
+  upset_bands,
 }
 
 with test_tabs
 
 fn findings(tab: BrowserTab) -> List<Text> {
-  upset_bands(tab) + [verdict(tab), text_of(tab, ".checks"), text_of(tab, ".intervals")]
+  upset_bands(tab) + [result_row(tab).verdict, text_of(tab, ".checks"), text_of(tab, ".intervals")]
 }
 
 fn expect_the_same_from_its_download(tab: BrowserTab) {
@@ -25,9 +25,10 @@ test "a heater that comes on mid-minute isn't a start of the compressor" {
   set_power(edit rows, 6 * 2439 + 3, 6 * 2440, "310")
   tab = paused_page()
   open_log(tab, file_of(rows))
-  expect verdict(tab) == "Finished after 20 h 11 min with 334.6"
-  expect times_of(tab, "All blocks") == "7:10 to 16:10" and upset_bands(tab).is_empty()
-  expect interval_named(tab, "Defrost 1")[1..5] == ["16:10", "20:10", "4", "223.40 Wh"]
+  expect result_row(tab).verdict == "Finished after 20 h 11 min with 334.6"
+  expect interval_row(tab, "All blocks").times == "7:10 to 16:10" and upset_bands(tab).is_empty()
+  expect interval_row(tab, "Defrost 1").times == "16:10 to 20:10"
+  expect interval_row(tab, "Defrost 1").figures.starts_with("4 | 223.40 Wh")
   expect_the_same_from_its_download(tab)
 }
 
@@ -39,8 +40,8 @@ test "so it doesn't end a block" {
   tab = paused_page()
   choose_criteria(tab, "Hasty")
   open_log(tab, file_of(rows))
-  expect times_of(tab, "All blocks") == "14:10 to 16:10"
-  expect verdict(tab) == "Finished after 19 h 11 min with 322.7"
+  expect interval_row(tab, "All blocks").times == "14:10 to 16:10"
+  expect result_row(tab).verdict == "Finished after 19 h 11 min with 322.7"
   expect_the_same_from_its_download(tab)
 }
 
@@ -50,11 +51,11 @@ test "a spike is a disturbance, and no defrost" {
   rows[6 * 730] = "730,700,4,25,0"
   tab = paused_page()
   open_log(tab, file_of(rows))
-  expect verdict(tab) == "Finished after 44 h 11 min with 341.2"
+  expect result_row(tab).verdict == "Finished after 44 h 11 min with 341.2"
   expect upset_bands(tab) == ["Power spike 12:10 to 12:11"]
-  expect times_of(tab, "Defrost 1") == "16:10 to 20:10"
-  expect interval_named(tab, "Defrost 1")[7] == "Not used: didn’t follow steady running"
-  expect times_of(tab, "Defrost 2") == "40:10 to 44:10"
+  expect interval_row(tab, "Defrost 1").times == "16:10 to 20:10"
+  expect interval_row(tab, "Defrost 1").use == "Not used: didn’t follow steady running"
+  expect interval_row(tab, "Defrost 2").times == "40:10 to 44:10"
   expect_the_same_from_its_download(tab)
 }
 
@@ -70,8 +71,8 @@ test "one row disturbs its minute, even a row with an empty cell" {
   rows[6 * 600] = row
   tab = paused_page()
   open_log(tab, file_of(rows))
-  expect times_of(tab, "All blocks") == "0:10 to 9:10"
-  expect verdict(tab) == "Finished after 20 h 11 min with 333.9"
+  expect interval_row(tab, "All blocks").times == "0:10 to 9:10"
+  expect result_row(tab).verdict == "Finished after 20 h 11 min with 333.9"
   expect upset_bands(tab) == ["{lane} 10:00 to 10:01"]
   expect_the_same_from_its_download(tab)
 }
@@ -82,7 +83,7 @@ test "a row whose room is just 0.5 °C off disturbs nothing" {
   rows[6 * 600] = "600,2,4,25.50,0"
   tab = paused_page()
   open_log(tab, file_of(rows))
-  expect times_of(tab, "All blocks") == "7:10 to 16:10" and upset_bands(tab).is_empty()
+  expect interval_row(tab, "All blocks").times == "7:10 to 16:10" and upset_bands(tab).is_empty()
   expect_the_same_from_its_download(tab)
 }
 
@@ -93,9 +94,9 @@ test "a power cut in the heater's last minute leaves frost" {
   set_power(edit rows, 6 * first + 3, 6 * (last + 1), "0")
   tab = paused_page()
   open_log(tab, file_of(rows))
-  expect verdict(tab) == "Log ran out after 48 h with 303.7"
-  expect interval_named(tab, "Defrost 1")[7] == "Not used: disturbed"
-  expect interval_named(tab, "Defrost 2")[7] == "Not used: clears frost left by an upset"
+  expect result_row(tab).verdict == "Log ran out after 48 h with 303.7"
+  expect interval_row(tab, "Defrost 1").use == "Not used: disturbed"
+  expect interval_row(tab, "Defrost 2").use == "Not used: clears frost left by an upset"
   expect_the_same_from_its_download(tab)
 }
 

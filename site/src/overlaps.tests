@@ -1,7 +1,7 @@
 // What the page shows of upsets that overlap.
 import test_tabs { css }
 import ./log_helpers { file_of, plain_rows }
-import ./page_helpers { open_log, paused_page, skip_hours, upset_bands, verdict }
+import ./page_helpers { open_log, paused_page, result_row, skip_hours, upset_bands }
 
 with test_tabs
 
@@ -23,7 +23,7 @@ test "a power cut that's within an open door has its own lane" {
   tab = paused_page()
   open_log(tab, file_of(rows))
   expect upset_bands(tab) == ["Door open 16:50 to 17:05", "Power cut 16:50 to 17:00"]
-  expect verdict(tab) == "Log ran out after 48 h with 303.7"
+  expect result_row(tab).verdict == "Log ran out after 48 h with 303.7"
 }
 
 test "a chamber's room looks warm whatever else is happening in it" {

@@ -47,18 +47,30 @@ pub fn click_hourly(tab: BrowserTab, buttons: [Str]) {
   }
 }
 
-// The cells of the row in "Exact intervals" that has this name.
-pub fn interval_named(tab: BrowserTab, name: Str) -> List<Text> {
-  index = tab.texts(css(".intervals tbody b")).find(name) else panic("there's no {name}")
-  tab.texts(css(".intervals tbody tr:nth-child({index + 1}) td"))
+pub fn interval_names(tab: BrowserTab) -> List<Text> { tab.texts(css(".intervals tbody b")) }
+
+// A row of "Exact intervals". Its figures are its cycles, energy, mean power and cabinet.
+pub data IntervalRow { times: Text, figures: Text, use: Text }
+
+pub fn interval_row(tab: BrowserTab, name: Str) -> IntervalRow {
+  index = interval_names(tab).find(name) else panic("there's no {name}")
+  cells = tab.texts(css(".intervals tbody tr:nth-child({index + 1}) td"))
+  IntervalRow { times: cells[1..3].join(" to "), figures: cells[3..7].join(" | "), use: cells[7] }
 }
 
-pub fn times_of(tab: BrowserTab, name: Str) -> Text { interval_named(tab, name)[1..3].join(" to ") }
+// A row of Results. Its verdict is its outcome, length and figure, and its truth is its true use
+// and both errors.
+pub data ResultRow { name: Text, verdict: Text, tolerance: Text, truth: Text }
 
-// The outcome, the length and the figure of the newest log.
-pub fn verdict(tab: BrowserTab) -> Text {
-  row = tab.texts(css(".results tbody tr:first-child td"))
-  "{row[1]} after {row[2]} with {row[4]}"
+// The newest log is the first.
+pub fn result_row(tab: BrowserTab, number: Int = 1) -> ResultRow {
+  cells = tab.texts(css(".results tbody tr:nth-child({number}) td"))
+  ResultRow {
+    name: cells[0],
+    verdict: "{cells[1]} after {cells[2]} with {cells[4]}",
+    tolerance: cells[3],
+    truth: cells[5..].join(" | "),
+  }
 }
 
 // Downloads the results, and gives this fridge's row.
@@ -136,8 +148,14 @@ pub fn starts_in(readings: [Reading]) -> List<Int> {
 pub fn watt_hours(readings: [Reading]) -> F64 { F64(readings.sum(it => Int(it.power))) / 600.0 }
 pub fn mean_watts(readings: [Reading]) -> F64 { watt_hours(readings) * 60.0 / F64(readings.size) }
 
+// Reads the interval at the end of a text such as "9 whole cycles, 31:05 to 42:10".
+pub fn interval_in(text: Str) -> (Int, Int) {
+  [.., from, "to", to] = text.words().list() else panic("{text} has no interval")
+  (minute_of(from), minute_of(to))
+}
+
 // Reads a time such as "31:05".
-pub fn minute_of(text: Str) -> Int {
+fn minute_of(text: Str) -> Int {
   (hours, some(minutes)) = text.trim().cut(':') else panic("{text} isn't a time")
   (hours.to_int() else panic("no hours")) * 60 + (minutes.to_int() else panic("no minutes"))
 }

@@ -1,7 +1,7 @@
 import ./criteria { Criteria }
 import ./log_file
-import ./logged { Conditions }
 import ./log_helpers { plain_log, plain_log_without }
+import ./logged { Conditions }
 import ./models { Setup }
 import ./page_helpers { mean_watts, watt_hours }
 import ./trial

@@ -1,7 +1,7 @@
 // What the page makes of a defrost that took no more than steady running would have.
-import test_tabs { BrowserTab, css }
+import test_tabs { css }
 import ./log_helpers { file_of, plain_rows, set_power }
-import ./page_helpers { interval_named, open_log, paused_page, text_of, times_of, verdict }
+import ./page_helpers { interval_row, open_log, paused_page, result_row, text_of }
 
 with test_tabs
 
@@ -17,16 +17,16 @@ fn stalled_rows() -> List<Text> {
 test "a defrost doesn't count if the fridge stopped cooling after it" {
   tab = paused_page()
   open_log(tab, file_of(stalled_rows()))
-  expect verdict(tab) == "Finished after 44 h 11 min with 341.2"
-  expect times_of(tab, "Defrost 1") == "16:10 to 28:10"
-  expect interval_named(tab, "Defrost 1")[7] == for_its_cost
+  expect result_row(tab).verdict == "Finished after 44 h 11 min with 341.2"
+  expect interval_row(tab, "Defrost 1").times == "16:10 to 28:10"
+  expect interval_row(tab, "Defrost 1").use == for_its_cost
   expect tab.texts(css(".window small")) == ["took no more than steady running", "counted"]
 }
 
 test "the check gives that reason" {
   tab = paused_page()
   open_log(tab, file_of(stalled_rows()[..1800]))
-  expect verdict(tab) == "Log ran out after 30 h with 303.7"
+  expect result_row(tab).verdict == "Log ran out after 30 h with 303.7"
   expect tab.texts(css(".checks small"))[3] == "The last one took no more than steady running"
 }
 
@@ -42,7 +42,7 @@ test "a defrost that costs exactly nothing doesn't count, and one that costs any
   set_power(edit rows, 1030, 1039, "78")
   tab = paused_page()
   open_log(tab, file_of(rows))
-  expect verdict(tab) == expected and interval_named(tab, "Defrost 1")[7] == role
+  expect result_row(tab).verdict == expected and interval_row(tab, "Defrost 1").use == role
 }
 
 test "the help gives the rule" {

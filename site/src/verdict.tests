@@ -1,17 +1,11 @@
 import test_tabs { BrowserTab, css }
 import ./page_helpers {
-  click_hourly, mean_watts, minute_of, paused_page, pick_chamber, restarted_cool, skip_hours,
+  click_hourly, interval_in, mean_watts, paused_page, pick_chamber, restarted_cool, skip_hours,
   text_of, watt_hours,
 }
 import ./session
 
 with test_tabs
-
-// Reads the interval at the end of a text such as "9 whole cycles, 31:05 to 42:10".
-fn interval_in(text: Str) -> (Int, Int) {
-  [.., from, "to", to] = text.words().list() else panic("{text} has no interval")
-  (minute_of(from), minute_of(to))
-}
 
 test "a finished figure can be worked out again from the intervals that are shown" {
   tab = paused_page()
