@@ -1,5 +1,5 @@
 import test_tabs { css, open_tab, wait }
-import ./page_helpers { paused_page, skip_hours, text_of }
+import ./page_helpers { choose_criteria, paused_page, restart_chamber, skip_hours, text_of }
 import ./plot
 import ./session
 
@@ -61,9 +61,7 @@ test "every tooltip is on a button, where the keyboard can bring it up" {
 
 test "the help describes the criteria that are in force" {
   tab = paused_page()
-  tab.click("Criteria")
-  tab.click("Fussy")
-  tab.click("Apply")
+  choose_criteria(tab, "Fussy")
   tab.click("How it works")
   expect text_of(tab, ".help ol")
     .contains("at least 4 h and 3 cycles. Once 3 in a row are within 0.6%")
@@ -98,16 +96,16 @@ test "clicking and typing at random never breaks the page" {
   tab.run_random_steps(120)
 }
 
+type Change = upset | end | restart | criteria | new_line
+
 test "a reload asks first, once the engineer has changed the lab" {
   tab = paused_page()
-  for label in each(
-    ["Cut the power"].list(),
-    ["End the test now"].list(),
-    ["Chamber setup", "Restart the test"].list(),
-    ["Criteria", "Fussy", "Apply"].list(),
-    ["Start a new line", "Start over"].list(),
-  ) {
-    tab.click(label)
+  match Change.all[each(0..5)] {
+    :upset => tab.click("Cut the power")
+    :end => tab.click("End the test now")
+    :restart => restart_chamber(tab)
+    :criteria => choose_criteria(tab, "Fussy")
+    :new_line => for label in ["Start a new line", "Start over"] { tab.click(label) }
   }
 
   tab.reload()

@@ -1,11 +1,13 @@
-import test_tabs { css }
-import ./page_helpers { download_readings, paused_page, pick_chamber, skip_hours, text_of }
+import test_tabs
+import ./page_helpers {
+  download_readings, paused_page, pick_chamber, pick_result, restart_chamber, skip_hours, text_of,
+}
 
 with test_tabs
 
 test "a test that's over shows its defrost interval, and its readings download" {
   tab = paused_page()
-  tab.click(css(".results button", text: "Glacier Twin #2"))
+  pick_result(tab, "Glacier Twin #2")
   expect text_of(tab, ".trace .defrost-interval") == "defrost interval 26 h"
   rows = download_readings(tab).lines()
   expect rows.size == 1 + 2486 and rows[0] == "Minute,Power (W),Cabinet (C),Room (C),Door"
@@ -23,9 +25,7 @@ test "a running test's readings download, and it goes on" {
 test "there's no download before the first reading, and then it has the chamber's own room" {
   tab = paused_page()
   pick_chamber(tab, 2)
-  tab.click("Chamber setup")
-  tab.type("Room", "32 °C, tropical")
-  tab.click("Restart the test")
+  restart_chamber(tab, room: "32 °C, tropical")
   expect not tab.is_visible("Download readings")
   tab.click("Open the door")
   skip_hours(tab, 1)

@@ -1,5 +1,5 @@
 import test_tabs { css, wait }
-import ./page_helpers { paused_page, pick_chamber, skip_hours, text_of }
+import ./page_helpers { paused_page, pick_chamber, restart_chamber, skip_hours, text_of }
 
 with test_tabs
 
@@ -63,10 +63,7 @@ test "ending a test reports the figure that was offered, and frees the chamber" 
 
 test "a new setup restarts the test" {
   tab = paused_page()
-  tab.click("Chamber setup")
-  tab.type("Room", "32 °C, tropical")
-  tab.type("Thermostat", "2 °C, cold")
-  tab.click("Restart the test")
+  restart_chamber(tab, room: "32 °C, tropical", thermostat: "2 °C, cold")
   expect text_of(tab, ".trace header .setup") == "Chamber 3 · room 32 °C · thermostat 2 °C"
   skip_hours(tab, 1)
   expect text_of(tab, ".chamber[aria-pressed=true] .age") == "1 h"

@@ -2,7 +2,7 @@ import test_tabs { BrowserTab, css }
 import ./assessment { assess }
 import ./fridge { Fridge, Surroundings }
 import ./models { Unit }
-import ./page_helpers { paused_page, pick_chamber, text_of }
+import ./page_helpers { choose_criteria, paused_page, pick_chamber, text_of }
 import ./reading { Reading }
 
 with test_tabs
@@ -46,9 +46,7 @@ test "hasty criteria finish as many tests as the dialog says, and those stay fin
   tab.click("Apply")
   expect promised == finished_chambers(tab).with_noun("test", "tests")
 
-  tab.click("Criteria")
-  tab.click("Fussy")
-  tab.click("Apply")
+  choose_criteria(tab, "Fussy")
   expect promised == finished_chambers(tab).with_noun("test", "tests")
   expect tab.is_visible("Power within 0.6%")
   pick_chamber(tab, 1)

@@ -1,16 +1,15 @@
 // What the page says of a defrost that's in no whole cycle.
-import test_tabs { BrowserTab, css }
+import test_tabs
 import ./log_helpers { file_of, plain_rows, rows_without_defrosts, set_power }
 import ./page_helpers {
-  interval_names, open_log, paused_page, pick_chamber, result_row, skip_hours, text_of,
+  defrost_check, interval_names, open_log, paused_page, pick_chamber, restart_chamber, result_row,
+  skip_hours, text_of,
 }
 
 with test_tabs
 
 const too_early = "The last one came before the first cycle"
 const no_rows = "There are no blocks yet. A defrost gets a row only if it’s in a whole cycle."
-
-fn defrost_check(tab: BrowserTab) -> Text { tab.texts(css(".checks small"))[3] }
 
 test "a log that begins with a defrost says so, and doesn't count it or give it a row" {
   var rows = plain_rows()[..960].list()
@@ -26,10 +25,7 @@ test "so does a fridge that defrosts before its pull-down is over" {
   set_time_limit(120s)
   tab = paused_page()
   pick_chamber(tab, 4)
-  tab.click("Chamber setup")
-  tab.type("Room", "32 °C, tropical")
-  tab.type("Thermostat", "2 °C, cold")
-  tab.click("Restart the test")
+  restart_chamber(tab, room: "32 °C, tropical", thermostat: "2 °C, cold")
   for _ in 0..8 {
     skip_hours(tab, 2)
     tab.click("Add warm food")

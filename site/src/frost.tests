@@ -2,7 +2,8 @@
 // chamber 1 is a Boreal, whose true use in this setup is 151.8 kWh.
 import test_tabs { BrowserTab, css }
 import ./page_helpers {
-  click_hourly, csv_row, interval_row, paused_page, restarted_cool, skip_hours, text_of,
+  click_hourly, csv_row, defrost_check, interval_row, paused_page, restarted_cool, skip_hours,
+  text_of,
 }
 
 with test_tabs
@@ -18,7 +19,7 @@ test "the frost from ten open doors isn't charged to the fridge" {
   tab = restarted_cool(1)
   click_hourly(tab, List.filled(10, "Open the door"))
   skip_hours(tab, 26)
-  expect tab.texts(css(".checks small"))[3] == "The last one clears frost left by an upset"
+  expect defrost_check(tab) == "The last one clears frost left by an upset"
   expect text_of(tab, ".window small") == "clears frost left by an upset"
 
   skip_hours(tab, 22)

@@ -1,6 +1,6 @@
 import test_tabs { BrowserTab, css }
 import ./page_helpers {
-  choose_criteria, mean_watts, paused_page, pick_chamber, skip_hours, text_of,
+  choose_criteria, mean_watts, paused_page, pick_chamber, pick_result, skip_hours, text_of,
 }
 import ./session
 
@@ -39,7 +39,7 @@ test "a stop in the future is the present, where the two lines have parted" {
 test "the readout says what the figure rested on at each stage of a finished test" {
   tab = paused_page()
   job = session.opening_lab().jobs[1]
-  tab.click(css(".results button", text: job.title()))
+  pick_result(tab, job.title())
   bases = List.filled_by(job.trial.minutes() + 1, minute => job.trial.figure_at(minute)?.basis)
   for (basis, wording) in [
     (Basis.unsettled_blocks, "The blocks didn’t agree yet."),
@@ -88,7 +88,7 @@ test "a change of criteria is marked at its minute, on the tests that were runni
   expect ((mark.x - lane.x) / lane.width * 39.0 * 60.0 - 2160.0).abs() < 1.0
   expect mark.overlaps(lane) and mark.overlaps(tab.bounding_box(css(".change b")))
 
-  tab.click(css(".results button", text: "Pip 120 #1"))
+  pick_result(tab, "Pip 120 #1")
   expect tab.count(css(".change, .change-mark")) == 0
 }
 

@@ -3,8 +3,8 @@ import csv
 import test_tabs { BrowserTab, css }
 import ./log_helpers { file_of, plain_log, plain_log_without, plain_rows, rows_without_defrosts }
 import ./page_helpers {
-  ResultRow, choose_criteria, download_readings, interval_row, open_log, paused_page, result_row,
-  skip_hours, submit_log, text_of,
+  ResultRow, choose_criteria, defrost_check, download_readings, interval_row, open_log, paused_page,
+  pick_result, result_row, skip_hours, submit_log, text_of,
 }
 
 with test_tabs
@@ -62,7 +62,7 @@ test "a defrost that follows a gap says so" {
   open_log(tab, plain_log_without(1020, 1020))
   expect interval_row(tab, "Defrost 1").use == "Not used: disturbed, with 1 minute missing"
   expect interval_row(tab, "Defrost 2").use == "Not used: follows a gap in the log"
-  expect tab.texts(css(".checks small"))[3] == "The last one follows a gap in the log"
+  expect defrost_check(tab) == "The last one follows a gap in the log"
   expect tab.texts(css(".window small")) == ["spoiled", "follows a gap in the log"]
   expect result_row(tab).verdict == "Log ran out after 48 h with 303.7"
   expect result_row(tab).tolerance == "1.5%"
@@ -118,7 +118,7 @@ test "a log with one late reading of no power has nothing to compare" {
 
 test "a finished test's download can be judged again, under any criteria" {
   tab = paused_page()
-  tab.click(css(".results button", text: "Glacier Twin #2"))
+  pick_result(tab, "Glacier Twin #2")
   (text, intervals) = (download_readings(tab), text_of(tab, ".intervals"))
   open_log(tab, text, hours: 26)
   expect text_of(tab, ".intervals") == intervals

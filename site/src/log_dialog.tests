@@ -7,7 +7,7 @@ with test_tabs
 const room_field = "Room setting, in whole °C from 0 to 50"
 const hours_field = "Defrost interval, in whole hours from 1 to 200"
 
-fn expect_case_one(tab: BrowserTab) {
+fn expect_the_plain_logs_result(tab: BrowserTab) {
   expect tab.count(css("dialog[open]")) == 0 and text_of(tab, "dd.total") == "333.9"
   expect text_of(tab, ".ending").starts_with("Declared finished after 20 h 11 min")
 }
@@ -57,7 +57,7 @@ test "a log opens as a spreadsheet might save it" {
 
   tab = paused_page()
   open_log(tab, "\u{feff}{lines.join("\r\n")}\r\n\r\n")
-  expect_case_one(tab)
+  expect_the_plain_logs_result(tab)
 }
 
 test "the button chooses a file, whose notes needn't be UTF-8" {
@@ -67,7 +67,7 @@ test "the button chooses a file, whose notes needn't be UTF-8" {
   tab.type(css("input[type=file]"), "old.csv")
   expect text_of(tab, ".file-name") == "old.csv"
   tab.click("Judge the log")
-  expect_case_one(tab)
+  expect_the_plain_logs_result(tab)
   expect tab.is_focused(css("#bench"))
 }
 
@@ -93,7 +93,7 @@ test "a bad file is refused with its reason and changes nothing, and then a good
   }
 
   submit_log(tab, plain_log())
-  expect_case_one(tab)
+  expect_the_plain_logs_result(tab)
 }
 
 test "the clock waits for the dialog, and a reload asks first once a log is open" {

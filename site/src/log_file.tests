@@ -1,7 +1,5 @@
-import ./log_helpers { file_of, repeated }
+import ./log_helpers { file_of, header, repeated }
 import ./reading { missing }
-
-const header = "Minute,Power (W),Cabinet (C),Room (C),Door"
 
 fn readings_in(rows: Str) -> List<Reading> { read("{header}\n{rows}", 25).readings }
 

@@ -2,7 +2,8 @@
 import test_tabs { css }
 import ./log_helpers { file_of, plain_log_without, plain_rows }
 import ./page_helpers {
-  IntervalRow, download_readings, interval_row, open_log, paused_page, result_row, text_of,
+  IntervalRow, download_readings, interval_row, open_log, paused_page, pick_result, result_row,
+  text_of,
 }
 
 with test_tabs
@@ -106,7 +107,7 @@ test "a gap elsewhere in the log isn't in a row's figures" {
 
 test "a simulated fridge's download can have a gap cut into its defrost" {
   tab = paused_page()
-  tab.click(css(".results button", text: "Glacier Twin #2"))
+  pick_result(tab, "Glacier Twin #2")
   rows = download_readings(tab).lines()[1..].map(row => Text(row))
   open_log(tab, file_of(rows[..2260] + rows[2320..]), hours: 26)
   expect interval_row(tab, "Defrost 1") == IntervalRow {

@@ -1,10 +1,11 @@
 // What the page makes of a log that has several rows a minute.
-import test_tabs { css }
+import test_tabs
 import ./log_helpers {
   file_of, plain_log, plain_log_with, plain_rows, repeated, rows_without_defrosts,
 }
 import ./page_helpers {
-  download_readings, interval_row, open_log, paused_page, result_row, submit_log, text_of,
+  download_readings, interval_row, open_log, paused_page, pick_result, result_row, submit_log,
+  text_of,
 }
 
 with test_tabs
@@ -116,7 +117,7 @@ test "a week of six rows a minute opens" {
 
 test "a test's download with each row written twice gives the test's own result" {
   tab = paused_page()
-  tab.click(css(".results button", text: "Glacier Twin #2"))
+  pick_result(tab, "Glacier Twin #2")
   (text, intervals) = (download_readings(tab), text_of(tab, ".intervals"))
   open_log(tab, file_of(repeated(text.lines()[1..].map(line => Text(line)), 2)), hours: 26)
   expect result_row(tab).verdict == "Finished after 41 h 26 min with 501.6"

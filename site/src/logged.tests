@@ -121,7 +121,7 @@ test "the room is rounded, and then compared with its setting" {
   expect outcome(log) == "ran_out after 48 h with 337.5" and blocks_of(log).is_empty()
 }
 
-fn expect_the_same_from_its_download(trial: Trial, conditions: Conditions) {
+fn expect_the_same_trial_when_reopened(trial: Trial, conditions: Conditions) {
   text = log_file.write(trial.readings, conditions.room)
   log = opened(text, conditions: conditions, criteria: trial.criteria)
   expect log.trial.readings == trial.readings and log.trial.assessment == trial.assessment
@@ -145,7 +145,7 @@ test "a simulated test's download gives the same length, intervals and figure" (
   }
 
   defrost_hours = model.defrost_hours.to_int() else panic("an interval is whole hours")
-  expect_the_same_from_its_download(job.trial, Conditions {
+  expect_the_same_trial_when_reopened(job.trial, Conditions {
     room: setup.room.setting(),
     defrost_hours,
   })
@@ -153,7 +153,7 @@ test "a simulated test's download gives the same length, intervals and figure" (
 
 test "so does that of a test with missing minutes" (pieces: List<Piece>) {
   trial = trial_of("?.{spell(pieces)}", criteria: hourly)
-  expect_the_same_from_its_download(trial, Conditions { defrost_hours: 20 })
+  expect_the_same_trial_when_reopened(trial, Conditions { defrost_hours: 20 })
 }
 
 // A finished test's download stops short of its log, so it can't lean on the minute after its last.
@@ -171,5 +171,5 @@ test "so does that of a log whose minutes have further rows" (
   }
 
   log = opened(file_of(rows), criteria: hourly)
-  expect_the_same_from_its_download(log.trial, Conditions {})
+  expect_the_same_trial_when_reopened(log.trial, Conditions {})
 }

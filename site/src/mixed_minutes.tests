@@ -12,7 +12,7 @@ fn findings(tab: BrowserTab) -> List<Text> {
   upset_bands(tab) + [result_row(tab).verdict, text_of(tab, ".checks"), text_of(tab, ".intervals")]
 }
 
-fn expect_the_same_from_its_download(tab: BrowserTab) {
+fn expect_the_same_page_when_reopened(tab: BrowserTab) {
   found = findings(tab)
   open_log(tab, download_readings(tab))
   expect findings(tab) == found
@@ -29,7 +29,7 @@ test "a heater that comes on mid-minute isn't a start of the compressor" {
   expect interval_row(tab, "All blocks").times == "7:10 to 16:10" and upset_bands(tab).is_empty()
   expect interval_row(tab, "Defrost 1").times == "16:10 to 20:10"
   expect interval_row(tab, "Defrost 1").figures.starts_with("4 | 223.40 Wh")
-  expect_the_same_from_its_download(tab)
+  expect_the_same_page_when_reopened(tab)
 }
 
 test "so it doesn't end a block" {
@@ -42,7 +42,7 @@ test "so it doesn't end a block" {
   open_log(tab, file_of(rows))
   expect interval_row(tab, "All blocks").times == "14:10 to 16:10"
   expect result_row(tab).verdict == "Finished after 19 h 11 min with 322.7"
-  expect_the_same_from_its_download(tab)
+  expect_the_same_page_when_reopened(tab)
 }
 
 test "a spike is a disturbance, and no defrost" {
@@ -56,7 +56,7 @@ test "a spike is a disturbance, and no defrost" {
   expect interval_row(tab, "Defrost 1").times == "16:10 to 20:10"
   expect interval_row(tab, "Defrost 1").use == "Not used: didn’t follow steady running"
   expect interval_row(tab, "Defrost 2").times == "40:10 to 44:10"
-  expect_the_same_from_its_download(tab)
+  expect_the_same_page_when_reopened(tab)
 }
 
 test "one row disturbs its minute, even a row with an empty cell" {
@@ -74,7 +74,7 @@ test "one row disturbs its minute, even a row with an empty cell" {
   expect interval_row(tab, "All blocks").times == "0:10 to 9:10"
   expect result_row(tab).verdict == "Finished after 20 h 11 min with 333.9"
   expect upset_bands(tab) == ["{lane} 10:00 to 10:01"]
-  expect_the_same_from_its_download(tab)
+  expect_the_same_page_when_reopened(tab)
 }
 
 test "a row whose room is just 0.5 °C off disturbs nothing" {
@@ -84,7 +84,7 @@ test "a row whose room is just 0.5 °C off disturbs nothing" {
   tab = paused_page()
   open_log(tab, file_of(rows))
   expect interval_row(tab, "All blocks").times == "7:10 to 16:10" and upset_bands(tab).is_empty()
-  expect_the_same_from_its_download(tab)
+  expect_the_same_page_when_reopened(tab)
 }
 
 test "a power cut in the heater's last minute leaves frost" {
@@ -97,7 +97,7 @@ test "a power cut in the heater's last minute leaves frost" {
   expect result_row(tab).verdict == "Log ran out after 48 h with 303.7"
   expect interval_row(tab, "Defrost 1").use == "Not used: disturbed"
   expect interval_row(tab, "Defrost 2").use == "Not used: clears frost left by an upset"
-  expect_the_same_from_its_download(tab)
+  expect_the_same_page_when_reopened(tab)
 }
 
 test "both dialogs say what one row can do" {

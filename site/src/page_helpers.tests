@@ -23,15 +23,22 @@ pub fn skip_hours(tab: BrowserTab, hours: Int) {
 // Numbers them from 1, as the page does.
 pub fn pick_chamber(tab: BrowserTab, number: Int) { tab.click(css(".chamber:nth-child({number})")) }
 
+pub fn pick_result(tab: BrowserTab, name: Str) { tab.click(css(".results button", text: name)) }
+
+// Restarts the test that's on the bench. A setting that isn't given stays as it is.
+pub fn restart_chamber(tab: BrowserTab, room: Str? = none, thermostat: Str? = none) {
+  tab.click("Chamber setup")
+  if room is some(choice) { tab.type("Room", choice) }
+  if thermostat is some(choice) { tab.type("Thermostat", choice) }
+  tab.click("Restart the test")
+}
+
 // A fresh page, on which this chamber's test starts over in the cool room with a mild thermostat.
 // Its fridge then uses so little that a defrost is a large part of the figure.
 pub fn restarted_cool(chamber: Int) -> BrowserTab {
   tab = paused_page()
   pick_chamber(tab, chamber)
-  tab.click("Chamber setup")
-  tab.type("Room", "16 °C, cool")
-  tab.type("Thermostat", "7 °C, mild")
-  tab.click("Restart the test")
+  restart_chamber(tab, room: "16 °C, cool", thermostat: "7 °C, mild")
   tab
 }
 
@@ -46,6 +53,9 @@ pub fn click_hourly(tab: BrowserTab, buttons: [Str]) {
     tab.click(button)
   }
 }
+
+// What the last of the four checks says.
+pub fn defrost_check(tab: BrowserTab) -> Text { tab.texts(css(".checks small"))[3] }
 
 pub fn interval_names(tab: BrowserTab) -> List<Text> { tab.texts(css(".intervals tbody b")) }
 

@@ -1,6 +1,8 @@
 import csv
 import test_tabs { BrowserTab, becomes_true, css, wait }
-import ./page_helpers { paused_page, pick_chamber, skip_hours, text_of }
+import ./page_helpers {
+  paused_page, pick_chamber, pick_result, restart_chamber, skip_hours, text_of,
+}
 
 with test_tabs
 
@@ -71,8 +73,7 @@ test "a test that times out is shown as unfinished, and each result keeps its ow
 
 test "a test that's ended before its first reading has no figure" {
   tab = paused_page()
-  tab.click("Chamber setup")
-  tab.click("Restart the test")
+  restart_chamber(tab)
   tab.click("End the test now")
   expect (column(tab, 3)[0], column(tab, 5)[0], column(tab, 7)[0]) == ("0 min", "–", "–")
   expect tab.texts(css(".stats dd"))[6..] == ["–", "1 test"]
@@ -81,7 +82,7 @@ test "a test that's ended before its first reading has no figure" {
 test "picking a result brings back its trace and its intervals" {
   tab = paused_page()
   title = column(tab, 1)[1]
-  tab.click(css(".results button", text: title))
+  pick_result(tab, title)
   expect text_of(tab, ".trace h2") == title and text_of(tab, "dd.total") == column(tab, 5)[1]
   expect tab.count(css(".block.used")) == 3 and tab.is_visible("The steady measurement")
 }
@@ -92,11 +93,9 @@ test "a result is kept apart from the other fridges that have had its chamber" {
   tab.click("End the test now")
   skip_hours(tab, 2)
   pick_chamber(tab, 2)
-  tab.click("Chamber setup")
-  tab.type("Room", "32 °C, tropical")
-  tab.click("Restart the test")
+  restart_chamber(tab, room: "32 °C, tropical")
 
-  tab.click(css(".results button", text: "Sorbet 360 #8"))
+  pick_result(tab, "Sorbet 360 #8")
   expect text_of(tab, ".trace h2") == "Sorbet 360 #8"
   expect text_of(tab, ".trace header .setup") == "Chamber 2 · room 25 °C · thermostat 4 °C"
   tab.press("d")

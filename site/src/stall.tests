@@ -1,7 +1,7 @@
 // What the page makes of a defrost that took no more than steady running would have.
 import test_tabs { css }
 import ./log_helpers { file_of, plain_rows, set_power }
-import ./page_helpers { interval_row, open_log, paused_page, result_row, text_of }
+import ./page_helpers { defrost_check, interval_row, open_log, paused_page, result_row, text_of }
 
 with test_tabs
 
@@ -27,7 +27,7 @@ test "the check gives that reason" {
   tab = paused_page()
   open_log(tab, file_of(stalled_rows()[..1800]))
   expect result_row(tab).verdict == "Log ran out after 30 h with 303.7"
-  expect tab.texts(css(".checks small"))[3] == "The last one took no more than steady running"
+  expect defrost_check(tab) == "The last one took no more than steady running"
 }
 
 test "a defrost that costs exactly nothing doesn't count, and one that costs any more does" {

@@ -1,7 +1,7 @@
 import test_tabs { BrowserTab, css }
 import ./page_helpers {
-  click_hourly, interval_in, mean_watts, paused_page, pick_chamber, restarted_cool, skip_hours,
-  text_of, watt_hours,
+  click_hourly, defrost_check, interval_in, mean_watts, paused_page, pick_chamber, restarted_cool,
+  skip_hours, text_of, watt_hours,
 }
 import ./session
 
@@ -53,7 +53,7 @@ test "use isn't called steady while the blocks disagree" {
 }
 
 fn badge_and_defrost_check(tab: BrowserTab) -> (Text, Text) {
-  (text_of(tab, ".verdict header .badge"), text_of(tab, ".checks li:last-child small"))
+  (text_of(tab, ".verdict header .badge"), defrost_check(tab))
 }
 
 test "a defrost that's left alone is being costed until the test finishes" {

@@ -1,5 +1,7 @@
 import test_tabs { css, wait }
-import ./page_helpers { paused_page, pick_chamber, skip_hours, text_of }
+import ./page_helpers {
+  choose_criteria, paused_page, pick_chamber, restart_chamber, skip_hours, text_of,
+}
 import ./session
 
 with test_tabs
@@ -28,9 +30,7 @@ test "each waiting fridge can be named without a pointer" {
 
 test "a new line asks first, and keeps the criteria but no results" {
   tab = paused_page()
-  tab.click("Criteria")
-  tab.click("Fussy")
-  tab.click("Apply")
+  choose_criteria(tab, "Fussy")
   tab.click("Start a new line")
   tab.click("Cancel")
   expect text_of(tab, ".lab-time") == "Day 3, 09:00"
@@ -44,9 +44,7 @@ test "a new line asks first, and keeps the criteria but no results" {
 
 test "a chamber keeps its setup for a new line" {
   tab = paused_page()
-  tab.click("Chamber setup")
-  tab.type("Room", "32 °C, tropical")
-  tab.click("Restart the test")
+  restart_chamber(tab, room: "32 °C, tropical")
   tab.click("Start a new line")
   tab.click("Start over")
   expect text_of(tab, ".trace header .setup") == "Chamber 1 · room 25 °C · thermostat 4 °C"
