@@ -1,5 +1,8 @@
 import test_tabs { css, open_tab, wait }
-import ./page_helpers { choose_criteria, paused_page, restart_chamber, skip_hours, text_of }
+import ./log_helpers { plain_log_without }
+import ./page_helpers {
+  choose_criteria, paused_page, restart_chamber, skip_hours, submit_log, text_of,
+}
 import ./plot
 import ./session
 
@@ -59,16 +62,6 @@ test "every tooltip is on a button, where the keyboard can bring it up" {
   expect tab.count(css("button[data-tip]")) > 0 and tab.count(css("[data-tip]:not(button)")) == 0
 }
 
-test "the help describes the criteria that are in force" {
-  tab = paused_page()
-  choose_criteria(tab, "Fussy")
-  tab.click("How it works")
-  expect text_of(tab, ".help ol")
-    .contains("at least 4 h and 3 cycles. Once 3 in a row are within 0.6%")
-  tab.click("Close")
-  expect tab.count(css(".help")) == 0
-}
-
 test "the page fits a phone, a tablet and a laptop" {
   tab = paused_page()
   tab.resize(each(360, 768, 1280), 800)
@@ -119,4 +112,26 @@ test "a reload doesn't ask if it would only replay the same morning" {
   tab.click("Cancel")
   tab.reload()
   expect tab.browser_messages().is_empty()
+}
+
+test "a name of 80 characters fits the dialog, the bench and Results" {
+  set_time_limit(120s)
+  width = each(390, 1400)
+  tab = paused_page()
+  tab.resize(width, 800)
+  name = "{"W".repeat(76)}.csv"
+  tab.click("Open a log")
+  submit_log(tab, "", name: name)
+  expect not tab.overflows_horizontally(css("dialog[open]"))
+  submit_log(tab, plain_log_without(30, 45), name: name)
+  for selector in ["html", ".trace", ".results"] {
+    expect not tab.overflows_horizontally(css(selector))
+  }
+
+  for selector in [".trace h2", ".results .file-name", ".results td:first-child .badge"] {
+    box = tab.bounding_box(css(selector))
+    expect box.x + box.width <= F64(width) and box.height < 120.0
+  }
+
+  expect tab.bounding_box(css(".lab-time")).width > 60.0
 }

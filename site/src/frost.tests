@@ -1,9 +1,10 @@
 // What the page reports when an upset has left frost for a later defrost to clear. The fridge in
 // chamber 1 is a Boreal, whose true use in this setup is 151.8 kWh.
 import test_tabs { BrowserTab, css }
+import ./log_helpers { plain_log_without }
 import ./page_helpers {
-  click_hourly, csv_row, defrost_check, interval_row, paused_page, restarted_cool, skip_hours,
-  text_of,
+  click_hourly, csv_row, defrost_check, interval_row, open_log, paused_page, restarted_cool,
+  result_row, skip_hours, text_of,
 }
 
 with test_tabs
@@ -81,9 +82,13 @@ test "a warm room leaves no frost, and nor does a power cut between defrosts" {
   expect csv_row(tab, "Boreal 300 #7")[10] == "918 to 1129; 1895 to 2107"
 }
 
-test "the help says which frost is an upset's" {
+test "a defrost that follows a gap says so" {
   tab = paused_page()
-  tab.click("How it works")
-  help = text_of(tab, ".help ol")
-  expect help.contains("clears frost left by an upset") and help.contains("more than 15 minutes")
+  open_log(tab, plain_log_without(1020, 1020))
+  expect interval_row(tab, "Defrost 1").use == "Not used: disturbed, with 1 minute missing"
+  expect interval_row(tab, "Defrost 2").use == "Not used: follows a gap in the log"
+  expect defrost_check(tab) == "The last one follows a gap in the log"
+  expect tab.texts(css(".window small")) == ["spoiled", "follows a gap in the log"]
+  expect result_row(tab).verdict == "Log ran out after 48 h with 303.7"
+  expect result_row(tab).tolerance == "1.5%"
 }

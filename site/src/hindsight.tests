@@ -1,6 +1,8 @@
 import test_tabs { BrowserTab, css }
+import ./log_helpers { file_of }
 import ./page_helpers {
-  choose_criteria, mean_watts, paused_page, pick_chamber, pick_result, skip_hours, text_of,
+  choose_criteria, mean_watts, open_log, paused_page, pick_chamber, pick_result, skip_hours,
+  text_of,
 }
 import ./session
 
@@ -104,4 +106,13 @@ test "each change has its own mark, until the chart has moved past it" {
   tab.click("Last 12 h")
   expect tab.texts(css(".change")) == ["Criteria changed at 16:34"]
   expect tab.count(css(".change-mark")) == 1
+}
+
+test "a log with one late reading of no power has nothing to compare" {
+  tab = paused_page()
+  open_log(tab, file_of(["900,0,4,25,0"]))
+  expect tab.is_visible("Stopping before the first reading leaves nothing to report.")
+  tab.type("What if it had stopped at", "901")
+  expect text_of(tab, ".readout").starts_with("Stopping at 15:01 reports 0.0 kWh a year. ")
+  expect tab.texts(css(".upset b")) == ["Power cut", "No data"]
 }

@@ -1,6 +1,6 @@
 import test_tabs { BrowserTab, css, wait }
-import ./log_helpers { file_of, plain_log, plain_log_with }
-import ./page_helpers { open_log, paused_page, submit_log, text_of }
+import ./log_helpers { file_of, header, plain_log, plain_log_with, plain_rows, six_rows_a_minute }
+import ./page_helpers { open_log, paused_page, result_row, submit_log, text_of }
 
 with test_tabs
 
@@ -105,4 +105,73 @@ test "the clock waits for the dialog, and a reload asks first once a log is open
   submit_log(tab, plain_log())
   tab.reload()
   expect tab.browser_messages() == ["Leave site?"]
+}
+
+test "the dialog says how rows are combined, and refuses a minute that goes back or a bad row" {
+  tab = paused_page()
+  tab.click("Open a log")
+  expect text_of(tab, "dialog .rows")
+    == "A minute may have several rows, in succession. Its power, cabinet and room are the "
+      + "averages of those with no empty cell, and its door is open if any row has Door 1. "
+      + "A minute with no complete row is missing."
+  submit_log(tab, file_of([0, 1, 1, 2, 1].map(minute => "{minute},2,4,25,0")))
+  expect text_of(tab, ".refusal") == "Line 6: Minute 1 is below the one before, which is 2."
+  submit_log(tab, file_of(["0,2,4,25,0", "0,2,61,25,0"]))
+  expect text_of(tab, ".refusal")
+    == "Line 3: Cabinet (C) has to be a number from −50 to 60, and not “61”."
+}
+
+test "the dialog says what one row can do" {
+  tab = paused_page()
+  tab.click("Open a log")
+  expect text_of(tab, "dialog .events").contains("one of 200 W or more, as a power spike")
+}
+
+const runs_on = "A quote opens a cell here, and isn’t closed on this line."
+
+fn with_notes(rows: [Text]) -> Text { "{header},Notes\n{rows.join("\n")}\n" }
+
+test "two ditto marks can't hide an open door" {
+  set_time_limit(60s)
+  var rows = six_rows_a_minute()
+  rows[6 * 600 + 1] = `600,2,4,25,0,"`
+  rows[6 * 600 + 2] = `600,2,4,25,1,"`
+  tab = paused_page()
+  results = text_of(tab, ".results")
+  open_log(tab, with_notes(rows))
+  expect tab.texts(css(".refusal")) == ["Line 3603: {runs_on}"]
+  tab.click("Cancel")
+  expect text_of(tab, ".results") == results
+}
+
+test "nor can they swallow the minutes between them" {
+  var rows = plain_rows()
+  for minute in [600, 1100] { rows[minute].add(`,"`) }
+  tab = paused_page()
+  open_log(tab, with_notes(rows))
+  expect tab.texts(css(".refusal")) == ["Line 602: {runs_on}"]
+}
+
+test "quotes that close on their own line are just a note" {
+  var rows = plain_rows()
+  rows[600].add(`,"shelf 2, ""top"""`)
+  tab = paused_page()
+  open_log(tab, with_notes(rows))
+  expect result_row(tab).verdict == "Finished after 20 h 11 min with 333.9"
+}
+
+test "the dialog gives the rule on quotes" {
+  tab = paused_page()
+  tab.click("Open a log")
+  expect text_of(tab, "dialog").contains("in quotes has to end on the line where it begins")
+}
+
+test "a laptop's screen has room for the rules, a refusal and the buttons" {
+  tab = paused_page()
+  tab.resize(1366, 800)
+  open_log(tab, with_notes([`0,2,4,25,0,"`, `1,2,4,25,0,"`]))
+  for selector in ["dialog h2", ".refusal", "dialog footer"] {
+    box = tab.bounding_box(css(selector))
+    expect 16.0 <= box.y and box.y + box.height <= 784.0
+  }
 }

@@ -1,9 +1,15 @@
+import csv
+import test_tabs { css }
 import ./criteria { Preset }
 import ./job { Job }
 import ./log_helpers {
   file_of, plain_log, plain_log_with, plain_log_without, plain_rows, rows_without_defrosts,
 }
 import ./models { Model, Setup, Unit }
+import ./page_helpers {
+  choose_criteria, download_readings, interval_row, open_log, paused_page, pick_result, result_row,
+  text_of,
+}
 import ./rig { Upset }
 import ./stretch { Stretch }
 import ./trace_helpers { Piece, hourly, spell, trace, trial_of }
@@ -172,4 +178,45 @@ test "so does that of a log whose minutes have further rows" (
 
   log = opened(file_of(rows), criteria: hourly)
   expect_the_same_trial_when_reopened(log.trial, Conditions {})
+}
+
+test "a finished test's download can be judged again, under any criteria" with test_tabs {
+  tab = paused_page()
+  pick_result(tab, "Glacier Twin #2")
+  (text, intervals) = (download_readings(tab), text_of(tab, ".intervals"))
+  open_log(tab, text, hours: 26)
+  expect text_of(tab, ".intervals") == intervals
+
+  choose_criteria(tab, "Fussy")
+  open_log(tab, text, hours: 26)
+  expect interval_row(tab, "All blocks").times == "23:07 to 36:09"
+  choose_criteria(tab, "Hasty")
+  open_log(tab, text, hours: 26)
+  results = [3, 2, 1].map(number => result_row(tab, number: number))
+  expect results.map(row => row.tolerance) == ["1.5%", "0.6%", "8.0%"]
+  expect results.map(row => row.verdict) == [
+    "Finished after 41 h 26 min with 501.6",
+    "Log ran out after 41 h 26 min with 503.1",
+    "Finished after 39 h 17 min with 501.6",
+  ]
+
+  tab.click("Download CSV")
+  rows = csv.rows(tab.downloads()[1].text(), ',')
+  expect rows.filter(row => row[0] is "Glacier Twin #2" | "log.csv").map(row => row[16..].join(" "))
+    == ["26 0", "26 0", "26 0", "26 0"]
+
+  tab.click(css(".results tbody tr:nth-child(3) button"))
+  expect text_of(tab, ".intervals") == intervals
+}
+
+// Assessing these afresh at each start would take a minute for the first, and hours for the second.
+test "a week in which the compressor starts every other minute opens" with test_tabs {
+  set_time_limit(40s)
+  between = each(2, 250)
+  tab = paused_page()
+  rows = List.filled_by(10_080, it => "{it},{if it % 2 == 1 { 100 } else { between }},4,25,0")
+  open_log(tab, file_of(rows))
+  kwh = F64(100 + between) / 2.0 * 8.76
+  expect result_row(tab).verdict == "Timed out after 168 h with {kwh.to_fixed(1)}"
+  expect result_row(tab).tolerance == "1.5%"
 }

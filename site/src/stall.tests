@@ -1,7 +1,7 @@
 // What the page makes of a defrost that took no more than steady running would have.
 import test_tabs { css }
 import ./log_helpers { file_of, plain_rows, set_power }
-import ./page_helpers { defrost_check, interval_row, open_log, paused_page, result_row, text_of }
+import ./page_helpers { defrost_check, interval_row, open_log, paused_page, result_row }
 
 with test_tabs
 
@@ -43,10 +43,4 @@ test "a defrost that costs exactly nothing doesn't count, and one that costs any
   tab = paused_page()
   open_log(tab, file_of(rows))
   expect result_row(tab).verdict == expected and interval_row(tab, "Defrost 1").use == role
-}
-
-test "the help gives the rule" {
-  tab = paused_page()
-  tab.click("How it works")
-  expect text_of(tab, ".help ol").contains("it took more than steady running would have")
 }

@@ -1,6 +1,7 @@
 import test_tabs { css, wait }
+import ./log_helpers { plain_log }
 import ./page_helpers {
-  choose_criteria, paused_page, pick_chamber, restart_chamber, skip_hours, text_of,
+  choose_criteria, open_log, paused_page, pick_chamber, restart_chamber, skip_hours, text_of,
 }
 import ./session
 
@@ -67,4 +68,12 @@ test "the lab stops when every fridge has been tested, and runs again for anothe
   tab.click("Start over")
   wait(1s)
   expect text_of(tab, ".lab-time") != "Day 1, 00:01" and tab.count(css(".done")) == 0
+}
+
+test "a new line clears the logs" {
+  tab = paused_page()
+  open_log(tab, plain_log())
+  tab.click("Start a new line")
+  tab.click("Start over")
+  expect tab.is_visible("No test is over yet.") and tab.is_visible("Open the door")
 }
