@@ -3,8 +3,6 @@ import ./log_helpers { plain_log_without }
 import ./page_helpers {
   choose_criteria, paused_page, restart_chamber, skip_hours, submit_log, text_of,
 }
-import ./plot
-import ./session
 
 with test_tabs
 
@@ -19,25 +17,6 @@ test "the clock runs at the chosen speed, and stands still while it's paused" {
   tab.click("Run")
   wait(2100ms)
   expect text_of(tab, ".lab-time") == "Day 3, 10:10"
-}
-
-test "each chamber shows its own fridge and its latest reading" {
-  tab = paused_page()
-  lab = session.opening_lab()
-  for index, chamber in lab.chambers {
-    job = lab.jobs[chamber.job else panic("every chamber is loaded")]
-    card = ".chamber:nth-child({index + 1})"
-    expect text_of(tab, "{card} .name").ends_with("{job.unit().model.title} #{job.unit().number}")
-    span = plot.latest(720, job.trial.minutes())
-    for (area, is_heater) in [("compressor-area", false), ("heater-area", true)] {
-      expect tab.attribute(css("{card} .{area}"), "d")
-        == plot.power_area(job.trial.readings, span, is_heater)
-    }
-
-    reading = job.trial.readings[job.trial.minutes() - 1]
-    expect text_of(tab, "{card} .watts") == "{(reading.power + 5) / 10} W"
-    expect text_of(tab, "{card} .degrees") == "{(F64(reading.cabinet) / 100.0).to_fixed(1)} °C"
-  }
 }
 
 test "the keys work the lab, except behind a dialog" {

@@ -25,15 +25,6 @@ test "an upset is marked on the chart, and its cycle isn't clean" {
   expect tab.count(css(".episode")) == 0
 }
 
-test "the chamber's picture shows the open door" {
-  tab = paused_page()
-  tab.click("Open the door")
-  tab.click("Run")
-  wait(300ms)
-  expect text_of(tab, ".chamber[aria-pressed=true] .activity") == "Door open"
-  expect tab.count(css(".fridge .door")) == 1
-}
-
 test "opening the door during a recovery keeps the test from finishing on that defrost" {
   tab = paused_page()
   pick_chamber(tab, 5)

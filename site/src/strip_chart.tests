@@ -1,7 +1,9 @@
 import test_tabs { BoundingBox, BrowserTab, css }
 import ./cycles
+import ./log_helpers { file_of, plain_rows }
 import ./page_helpers {
-  attributes, choose_criteria, mean_watts, paused_page, pick_chamber, skip_hours, starts_in,
+  attributes, choose_criteria, mean_watts, open_log, paused_page, pick_chamber, result_row,
+  skip_hours, starts_in, upset_bands,
 }
 import ./session
 
@@ -118,6 +120,27 @@ test "a power cut and a defrost are drawn over the minutes that they took" {
   expect minutes_under(tab, ".window.spoiled", span) == (defrost.from, defrost.to)
   expect tab.attribute(css(".power .heater-area"), "d")
     == plot.power_area(lab.jobs[4].trial.readings, span, true)
+}
+
+test "three upsets that begin together are each drawn from that minute" {
+  tab = paused_page()
+  for button in ["Open the door", "Cut the power", "Overheat the room"] { tab.click(button) }
+  skip_hours(tab, 6)
+  expect upset_bands(tab)
+    == ["Door open 43:00 to 43:15", "Power cut 43:00 to 43:45", "Room too warm 43:00 to 45:40"]
+  expect tab.count(css(".power .episode")) == 3
+}
+
+test "a power cut that's within an open door has its own lane" {
+  var rows = plain_rows()
+  for minute in 1010..=1024 {
+    rows[minute] = "{minute},{if minute < 1020 { 0 } else { 2 }},4,25,1"
+  }
+
+  tab = paused_page()
+  open_log(tab, file_of(rows))
+  expect upset_bands(tab) == ["Door open 16:50 to 17:05", "Power cut 16:50 to 17:00"]
+  expect result_row(tab).verdict == "Log ran out after 48 h with 303.7"
 }
 
 test "the temperature is drawn between the degrees that label its lane" {

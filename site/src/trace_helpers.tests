@@ -1,5 +1,7 @@
 // Traces that are written by hand, for the tests of the rules.
+import ./assessment { Assessment, assess }
 import ./criteria { Criteria }
+import ./defrosts { Standing }
 import ./reading { Reading }
 import ./trial { Trial }
 
@@ -21,6 +23,12 @@ pub fn trial_of(letters: Str, criteria: Criteria = hourly) -> Trial {
   var trial = Trial(criteria, 20.0)
   for reading in trace(letters, minutes: 30) { trial.record(reading) }
   trial
+}
+
+pub fn assessed(letters: Str) -> Assessment { assess(trace(letters, minutes: 30), hourly) }
+
+pub fn standings(letters: Str) -> List<Standing> {
+  assessed(letters).defrosts.map(defrost => defrost.standing)
 }
 
 fn reading_for(letter: u8) -> Reading {
