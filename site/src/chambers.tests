@@ -1,5 +1,5 @@
-import test_tabs { css, wait }
-import ./page_helpers { paused_page, skip_hours, text_of }
+import test_tabs { becomes_true, css, wait }
+import ./page_helpers { paused_page, pick_chamber, skip_hours, text_of }
 import ./plot
 import ./session
 
@@ -41,4 +41,22 @@ test "a chamber's room looks warm whatever else is happening in it" {
   tab.click("Run")
   wait(100ms)
   expect tab.count(css(".chamber[aria-pressed=true] .room.warm")) == 1
+}
+
+test "a chamber's card names the door before a power cut, and that before a warm room" {
+  tab = paused_page()
+  pick_chamber(tab, 3)
+  for label in ["Overheat the room", "+1 h", "Cut the power", "Open the door", "5 min/s", "Run"] {
+    tab.click(label)
+  }
+
+  card = ".chamber:nth-child(3)"
+  for (age, activity) in [
+    ("44 h 6 min", "Door open"),
+    ("44 h 30 min", "Power cut"),
+    ("45 h", "Room too warm"),
+  ] {
+    expect becomes_true(10s, () => text_of(tab, "{card} .age") == age)
+    expect text_of(tab, "{card} .activity") == activity
+  }
 }

@@ -252,6 +252,45 @@ test "so it doesn't end a block" with test_tabs {
   expect_the_same_page_when_reopened(tab)
 }
 
+test "a heater that goes off mid-minute has that minute" with test_tabs {
+  set_time_limit(60s)
+  var rows = six_rows_a_minute()
+  set_power(edit rows, 6 * 1020, 6 * 1020 + 3, "250")
+  tab = paused_page()
+  open_log(tab, file_of(rows))
+  defrost = interval_row(tab, "Defrost 1")
+  expect upset_bands(tab).is_empty()
+  expect defrost.times == "16:10 to 20:10" and defrost.figures.starts_with("4 | 223.40 Wh")
+  expect result_row(tab).verdict == "Finished after 20 h 11 min with 334.6"
+}
+
+test "but a high power in the minute after that one is a spike" with test_tabs {
+  set_time_limit(60s)
+  var rows = six_rows_a_minute()
+  set_power(edit rows, 6 * 1020, 6 * 1020 + 3, "250")
+  set_power(edit rows, 6 * 1021, 6 * 1021 + 1, "250")
+  tab = paused_page()
+  open_log(tab, file_of(rows))
+  defrost = interval_row(tab, "Defrost 1")
+  expect upset_bands(tab) == ["Power spike 17:01 to 17:02"]
+  expect defrost.figures.starts_with("5 | 224.09 Wh") and defrost.use == "Not used: disturbed"
+  expect result_row(tab).verdict == "Finished after 44 h 11 min with 341.2"
+}
+
+test "so is one beside a missing minute, whatever that minute's powers are" with test_tabs {
+  set_time_limit(60s)
+  var rows = six_rows_a_minute()
+  set_power(edit rows, 6 * 999 + 3, 6 * 1000, "250")
+  rows[6 * 1000..6 * 1001].fill("1000,250,,25,0")
+  tab = paused_page()
+  open_log(tab, file_of(rows))
+  defrost = interval_row(tab, "Defrost 1")
+  expect upset_bands(tab) == ["Power spike 16:39 to 16:40", "No data 16:40 to 16:41"]
+  expect defrost.times == "16:39 to 20:10" and defrost.figures.contains(" | 185.60 Wh | ")
+  expect defrost.use == "Not used: disturbed, with 1 minute missing"
+  expect result_row(tab).verdict == "Finished after 44 h 11 min with 341.2"
+}
+
 test "a spike is a disturbance, and no defrost" with test_tabs {
   set_time_limit(60s)
   var rows = six_rows_a_minute()
@@ -282,6 +321,16 @@ test "one row disturbs its minute, even a row with an empty cell" with test_tabs
   expect result_row(tab).verdict == "Finished after 20 h 11 min with 333.9"
   expect upset_bands(tab) == ["{lane} 10:00 to 10:01"]
   expect_the_same_page_when_reopened(tab)
+}
+
+test "a room can be too warm and too cold in one minute, and downloads as both" with test_tabs {
+  tab = paused_page()
+  open_log(tab, plain_log_with(600, "600,2,4,24,0\n600,2,4,26,0"))
+  expect upset_bands(tab) == ["Room too warm 10:00 to 10:01", "Room too cold 10:00 to 10:01"]
+  expect interval_row(tab, "All blocks").times == "0:10 to 9:10"
+  expect result_row(tab).verdict == on_the_first_defrost
+  expect download_readings(tab).lines().filter(line => line.starts_with("600,"))
+    == ["600,2.0,4.00,25.00,0", "600,,,24.00,", "600,,,26.00,"]
 }
 
 test "a row whose room is just 0.5 °C off disturbs nothing" with test_tabs {

@@ -1,7 +1,8 @@
 import csv
 import test_tabs { BrowserTab, becomes_true, css, wait }
+import ./log_helpers { file_of, plain_log, plain_rows }
 import ./page_helpers {
-  paused_page, pick_chamber, pick_result, restart_chamber, skip_hours, text_of,
+  open_log, paused_page, pick_chamber, pick_result, restart_chamber, skip_hours, text_of,
 }
 
 with test_tabs
@@ -85,6 +86,29 @@ test "picking a result brings back its trace and its intervals" {
   pick_result(tab, title)
   expect text_of(tab, ".trace h2") == title and text_of(tab, "dd.total") == column(tab, 5)[1]
   expect tab.count(css(".block.used")) == 3 and tab.is_visible("The steady measurement")
+}
+
+test "logs are listed above fridges, the newest first, and each can be picked" {
+  tab = paused_page()
+  open_log(tab, plain_log(), name: "a.csv")
+  open_log(tab, file_of(plain_rows()[..960]), name: "b.txt")
+  pick_chamber(tab, 3)
+  tab.click("End the test now")
+  names = tab.texts(css(".results tbody button"))
+  expect names == ["b.txt", "a.csv", "Fjord Eco #3", "Glacier Twin #2", "Pip 120 #1"]
+  expect tab.texts(css(".stats dd"))[6..] == ["9.8%", "1 test"]
+  tab.click("Download CSV")
+  expect csv.rows(tab.downloads()[0].text(), ',')[1..].map(row => row[0]) == names.reversed()
+
+  for (name, kwh, download) in [
+    ("a.csv", "333.9", "a readings.csv"),
+    ("b.txt", "303.7", "b.txt readings.csv"),
+  ] {
+    pick_result(tab, name)
+    expect text_of(tab, "dd.total") == kwh
+    tab.click("Download readings")
+    expect tab.downloads().last()?.name == download
+  }
 }
 
 test "a result is kept apart from the other fridges that have had its chamber" {
