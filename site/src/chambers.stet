@@ -42,7 +42,7 @@ view Chamber(job: Job) {
   <span class="instruments">
     if @now is some(reading) {
       <b class="watts">"{(F64(reading.power) / 10.0).to_fixed(0)} W"</b>
-      <span class="activity">{stage.activity(reading)}</span>
+      <span class="activity">{words.activity(reading)}</span>
       <span class="degrees">"{(F64(reading.cabinet) / 100.0).to_fixed(1)} °C"</span>
     } else if job.trial.figure() is some(figure) {
       <b>{figure.kwh.to_fixed(1)}</b>

@@ -40,7 +40,7 @@ pub spec fn is_calm_between(readings: [Reading], from: Int, to: Int) -> Bool {
 // This allows the heater, which `is_calm_between` doesn't.
 pub spec fn is_undisturbed_between(readings: [Reading], from: Int, to: Int) -> Bool {
   0 <= from <= to <= readings.size
-    and every minute in from..to { readings[minute].disturbance() is none }
+    and every minute in from..to { not readings[minute].is_disturbed() }
 }
 
 // Whether nothing happened in the `recovery` minutes that lead up to `minute`.
@@ -64,8 +64,8 @@ fn kind_of(readings: [Reading], from: Size, to: Size, recovery: Size) -> Kind {
   claim is_of_kind(readings, from, to, recovery, result)
 
   watched = readings[from..to + 1]
-  if watched.any(reading => reading.disturbance() is not none) { return :disturbed }
-  if watched.any(reading => reading.load() == :heater) { return :defrost }
+  if watched.any(reading => reading.is_disturbed()) { return :disturbed }
+  if watched.any(reading => reading.is_heated()) { return :defrost }
   if has_recovered(readings, from, recovery) { :clean } else { :recovering }
 }
 

@@ -413,7 +413,7 @@ fn start_of_one_under_way(readings: [Reading], criteria: Criteria) -> Size? {
     if is_under_way(readings, from, criteria) { result == from }
   }
 
-  heated = try readings.find_last_where(reading => reading.load() == :heater)
+  heated = try readings.find_last_where(reading => reading.is_heated())
   for minute in heated..readings.size {
     if is_start(readings, minute) and has_recovered(readings, minute, criteria.recovery()) {
       return none
@@ -501,7 +501,7 @@ fn frost_before(readings: [Reading], from: Size) -> Standing? {
   claim (result == :frosted) == follows_an_upsets_frost(readings, from)
   claim (result == :after_gap) == follows_a_gap(readings, from)
 
-  since = (readings[..from].find_last_where(reading => reading.load() == :heater) else -1) + 1
+  since = (readings[..from].find_last_where(reading => reading.is_heated()) else -1) + 1
   between = readings[since..from]
   if between.count(reading => reading.is_door_open) > door_allowance
       or (since > 0
@@ -521,12 +521,12 @@ fn has_heater(readings: [Reading], from: Size, to: Size) -> Bool {
   require from <= to <= readings.size
   claim result == is_heated_between(readings, from, to)
 
-  readings[from..to].any(reading => reading.load() == :heater)
+  readings[from..to].any(reading => reading.is_heated())
 }
 
 fn is_disturbed(readings: [Reading], from: Size, to: Size) -> Bool {
   require from <= to <= readings.size
-  claim result == any minute in from..to { readings[minute].disturbance() is not none }
+  claim result == any minute in from..to { readings[minute].is_disturbed() }
 
-  readings[from..to].any(reading => reading.disturbance() is not none)
+  readings[from..to].any(reading => reading.is_disturbed())
 }

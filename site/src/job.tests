@@ -94,7 +94,7 @@ test "whatever two upsets come, a defrost that counts had at most one open door'
     // Frost is measured here in the minutes that it takes to form behind a closed door.
     extra = job.rig.fridge.frost * job.unit().model.defrost_hours * 60.0 - F64(now - last_heated)
     job.run()
-    if job.trial.readings[now].load() == :heater {
+    if job.trial.readings[now].is_heated() {
       if last_heated < now { extra_frost.push((now, extra)) }
       last_heated = now + 1
     }

@@ -123,7 +123,7 @@ fn combine(rows: [Row], room: RoomSetting) -> Reading {
 
   // However many rows saw the door shut, one that saw it open keeps the minute out of every block.
   claim every row in rows {
-    if row.is_door_open == true { result.disturbance() is not none }
+    if row.is_door_open == true { result.is_disturbed() }
   }
 
   // A minute may be part of a steady measurement just when each of its rows may.

@@ -67,7 +67,7 @@ test "a start that follows a missing minute isn't one" {
 test "a heater that comes on halfway through a minute has that minute, at its average" {
   rows = [2, 2, 2, 250, 250, 250].map(watts => "999,{watts},4,25,0")
   log = opened(plain_log_with(999, rows.join("\n")))
-  expect log.trial.readings[999].load() == :heater and log.trial.readings[999].power == 1260
+  expect log.trial.readings[999].is_heated() and log.trial.readings[999].power == 1260
   expect defrosts_of(log) == ["16:10 to 20:10 counted"]
 }
 

@@ -87,7 +87,7 @@ pub fn power_area(readings: [Reading], span: Span, is_heater: Bool) -> Text {
     var drawn = 0
     for minute in run.from..run.to {
       reading = readings[minute]
-      watts = if (reading.load() == :heater) == is_heater { (reading.power + 5) / 10 } else { 0 }
+      watts = if reading.is_heated() == is_heater { (reading.power + 5) / 10 } else { 0 }
       if (watts - drawn).abs() < 2 { continue }
       path.add("H{minute}V{-watts}")
       drawn = watts

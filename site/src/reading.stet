@@ -15,7 +15,7 @@ pub data Extremes {
 }
 
 // The power and the temperatures are the minute's averages, which give energy and means. To learn
-// what happened in the minute, ask `load` and `shows`.
+// what happened in the minute, ask `is_heated`, `load` and `shows`.
 pub data Reading {
   power: Deciwatts,
   cabinet: Centidegrees = 400,
@@ -70,6 +70,7 @@ pub fn Reading.load(self) -> Load {
 // A minute can show several disturbances, unless it's missing.
 pub fn Reading.shows(self, disturbance: Disturbance) -> Bool {
   claim if @is_missing { result == (disturbance == :no_data) }
+  claim if disturbance == :no_data { result == @is_missing }
 
   match disturbance {
     :door => @is_door_open
@@ -85,16 +86,14 @@ spec fn is_room_in_range(reading: Reading) -> Bool {
   -50 <= reading.lowest_room_error() and reading.highest_room_error() <= 50
 }
 
-// The first that it shows. To ask about one kind, use `shows`, since this hides the others.
-pub fn Reading.disturbance(self) -> Disturbance? {
-  claim (result is none)
+pub fn Reading.is_disturbed(self) -> Bool {
+  claim (not result)
     == (not @is_door_open
       and @lowest_power() > 0
       and (@highest_power() < 2000 or @is_heated())
       and is_room_in_range(self))
-  claim (result == :no_data) == @is_missing
 
-  Disturbance.all.first_where(kind => @shows(kind))
+  Disturbance.all.any(kind => @shows(kind))
 }
 
 // Whether this minute may be part of a steady measurement.
@@ -106,11 +105,15 @@ pub fn Reading.is_calm(self) -> Bool {
       and is_room_in_range(self))
   claim if @is_missing { not result }
 
-  @load() != :heater and @disturbance() is none
+  not @is_heated() and not @is_disturbed()
 }
 
 expect [0, 1, 249, 250, 1999, 2000].map(power => Reading { power }.load())
   == [:unpowered, :idle, :idle, :compressor, :compressor, :heater]
 
-expect [-51, -50, 50, 51].map(room_error => Reading { power: 20, room_error }.disturbance())
-  == [:cold_room, none, none, :warm_room]
+test "a room may be 0.5 °C off either way, and no more" {
+  readings = [-51, -50, 50, 51].map(room_error => Reading { power: 20, room_error })
+  expect readings.map(it => it.is_disturbed()) == [true, false, false, true]
+  expect readings.map(it => Disturbance.all.filter(kind => it.shows(kind)))
+    == [[:cold_room], [], [], [:warm_room]]
+}

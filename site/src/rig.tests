@@ -1,6 +1,7 @@
 import ./assessment { yearly_kwh }
 import ./criteria { Criteria }
 import ./models { Model, Room, Thermostat }
+import ./reading { Disturbance }
 import ./trial { Trial }
 
 fn unit_of(model: Model, seed: Int = 1) -> Unit {
@@ -45,17 +46,23 @@ test "the hungriest compressor isn't taken for a heater in the hottest cabinet" 
   run_and_compare(edit rig, 600)
 }
 
+// Whether it shows this disturbance. It mustn't show any other.
+fn shows_only(now: Reading, disturbance: Disturbance) -> Bool {
+  expect Disturbance.all.all(other => other == disturbance or not now.shows(other))
+  now.shows(disturbance)
+}
+
 test "each upset shows in the readings for as long as it lasts, even if it's asked for twice" {
   (upset, disturbance) = each(
-    (Upset.open_door, reading.Disturbance.door),
-    (Upset.warm_food, reading.Disturbance.door),
-    (Upset.power_cut, reading.Disturbance.power_cut),
+    (Upset.open_door, Disturbance.door),
+    (Upset.warm_food, Disturbance.door),
+    (Upset.power_cut, Disturbance.power_cut),
   )
 
   var rig = Rig(unit_of(:boreal), Setup {}), seen = 0
   for minute in 0..200 {
     if minute < 2 { rig.upset(upset) }
-    if rig.run().disturbance() == disturbance { seen += 1 }
+    if shows_only(rig.run(), disturbance) { seen += 1 }
   }
 
   expect seen == upset.minutes
@@ -73,7 +80,7 @@ test "no minute of an upset passes for calm" (
     rig.upset(upset)
     for _ in 0..=Int(pause) {
       is_upset = Upset.all.any(it => rig.is_upset_by(it))
-      is_seen = rig.run().disturbance() is not none
+      is_seen = rig.run().is_disturbed()
       expect is_seen or not is_upset
     }
   }
@@ -83,7 +90,7 @@ test "a room takes a while to cool after a heat wave" {
   var rig = Rig(unit_of(:boreal), Setup {}), seen = 0
   rig.upset(:heat_wave)
   for _ in 0..300 {
-    if rig.run().disturbance() == :warm_room { seen += 1 }
+    if shows_only(rig.run(), :warm_room) { seen += 1 }
   }
 
   expect 150 < seen < 170

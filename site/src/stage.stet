@@ -1,7 +1,6 @@
 // How far a test has got, in the few words that fit on a badge.
 import ./blocks
 import ./defrosts { Standing, could_still_count }
-import ./reading { Reading }
 import ./trial { Trial, longest_minutes }
 
 pub table Stage    | label: Str                | tone: Literal {
@@ -62,24 +61,5 @@ pub fn latest_defrost(trial: Trial) -> Standing? {
 // A recovery ends with a start of the compressor, which has to come by the week's last minute.
 pub fn has_time_to_recover(trial: Trial) -> Bool {
   too_late = min(trial.minutes(), longest_minutes - 1 - trial.criteria.recovery())
-  not trial.readings[too_late..].any(reading => reading.load() == :heater)
-}
-
-pub table disturbance_name(disturbance: reading.Disturbance) -> Str {
-  :door      => "Door open"
-  :power_cut => "Power cut"
-  :spike     => "Power spike"
-  :warm_room => "Room too warm"
-  :cold_room => "Room too cold"
-  :no_data   => "No data"
-}
-
-// What's going on in a chamber, as its instruments have it.
-pub fn activity(now: Reading) -> Str {
-  if now.disturbance() is some(disturbance) { return disturbance_name(disturbance) }
-  match now.load() {
-    :compressor => "Cooling"
-    :heater => "Defrosting"
-    :idle | :unpowered | :unknown => "Resting"
-  }
+  not trial.readings[too_late..].any(reading => reading.is_heated())
 }

@@ -1,3 +1,4 @@
+import ./reading { Reading }
 import ./trace_helpers { Piece, hourly, spell, trace, trial_of }
 
 test "a test passes through each stage in turn" {

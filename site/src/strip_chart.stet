@@ -7,7 +7,6 @@ import ./job { early_stop }
 import ./plot { Episode, Span }
 import ./reading { Disturbance }
 import ./rule { Rule }
-import ./stage
 import ./trial { Trial }
 import ./words
 
@@ -59,7 +58,7 @@ view UpsetLanes(episodes: [Episode], span: Span) {
     newest = shown.last() else continue
     <div class="lane upset {kind.name}">
       <i class="indent" style.width="{max(0.0, span.percent_at(newest.from))}%"></i>
-      <b>{stage.disturbance_name(kind)}</b>
+      <b>{words.disturbance_name(kind)}</b>
       <div class="bands">
         for episode in shown key episode.from {
           <Band span={span} from={episode.from} to={episode.to} class="episode"/>

@@ -1,4 +1,5 @@
-// How the page writes times and quantities.
+// How the page writes times, quantities and readings.
+import ./reading { Disturbance, Reading }
 
 // A time since a test began, such as "31:05".
 pub fn elapsed(minutes: Int) -> Text { "{minutes / 60}:{(minutes % 60).zero_pad(2)}" }
@@ -23,6 +24,28 @@ pub fn tenths(count: Int) -> Text { (F64(count) / 10.0).to_fixed(1) }
 pub fn hundredths(count: Int) -> Text { (F64(count) / 100.0).to_fixed(2) }
 
 pub fn block_letter(index: Size) -> Str { "ABCDE"[index..index + 1] }
+
+pub table disturbance_name(disturbance: Disturbance) -> Str {
+  :door      => "Door open"
+  :power_cut => "Power cut"
+  :spike     => "Power spike"
+  :warm_room => "Room too warm"
+  :cold_room => "Room too cold"
+  :no_data   => "No data"
+}
+
+// What's going on in a chamber, as its instruments have it. There's room for only one disturbance.
+pub fn activity(now: Reading) -> Str {
+  if Disturbance.all.first_where(kind => now.shows(kind)) is some(first) {
+    return disturbance_name(first)
+  }
+
+  match now.load() {
+    :compressor => "Cooling"
+    :heater => "Defrosting"
+    :idle | :unpowered | :unknown => "Resting"
+  }
+}
 
 expect [-0.04, 0.06, -12.0].map(number => signed(number, 1)) == ["0.0", "+0.1", "−12.0"]
 expect [5, 60, 1865].map(elapsed) == ["0:05", "1:00", "31:05"]
