@@ -3,7 +3,7 @@ import ./blocks { Block, are_blocks_of, are_in_agreement, is_best_set }
 import ./criteria { Criteria }
 import ./cycles { Cycle, are_cycles_of, is_start, minutes_to_last_start }
 import ./defrosts { Defrost, are_defrosts_of }
-import ./reading { Reading }
+import ./reading { Reading, is_powered }
 import ./stretch { Stretch, is_stretch_of, longest_trace, measure }
 
 part proofs/assessment
@@ -38,7 +38,7 @@ pub spec fn has_only_its_own_frost(readings: [Reading], minute: Int) -> Bool {
     if every between in since..minute { not readings[between].is_heated() } {
       readings[since..minute].count(reading => reading.is_door_open or reading.is_missing) <= 15
         and if since > 0 and readings[since - 1].is_heated() {
-          readings[since - 1].lowest_power() > 0 and readings[since].lowest_power() > 0
+          is_powered(readings[since - 1]) and is_powered(readings[since])
         }
     }
   }
@@ -60,7 +60,9 @@ pub fn assess(readings: [Reading], criteria: Criteria) -> Assessment {
   // It takes in the closing minute, so that an open door can't have cut the last cycle short.
   claim if result.steady is some(steady) {
     (every minute in steady.from..=steady.to {
-      not readings[minute].is_door_open and readings[minute].highest_power() < 2000
+      not readings[minute].is_door_open
+        and readings[minute].power < 2000
+        and if readings[minute].extremes.highest_power is some(highest) { highest < 2000 }
     })
       and every edge in [steady.from, steady.to] {
         readings[edge - 1].power < 250 <= readings[edge].power

@@ -5,9 +5,10 @@ import ./baseline { Baseline }
 import ./controls { Controls }
 import ./intervals { Intervals }
 import ./job { Job }
-import ./log_file { RoomSetting }
+import ./log_file
 import ./logged { Logged }
 import ./plot { Zoom }
+import ./reading { RoomSetting }
 import ./strip_chart { StripChart }
 import ./trial { Trial }
 import ./verdict { Verdict }

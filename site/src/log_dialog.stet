@@ -3,9 +3,9 @@ import browser
 import uploads
 import widgets/dialog
 import ./bench
-import ./log_file { Column, RoomSetting }
+import ./log_file { Column }
 import ./logged { Conditions, DefrostHours }
-import ./reading { compressor_threshold, heater_threshold }
+import ./reading { RoomSetting, compressor_threshold, heater_threshold }
 import ./session
 
 data Choice { file: File, name: Text }

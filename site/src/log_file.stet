@@ -2,12 +2,8 @@
 import csv
 import decimal
 import ./log_minute
-import ./reading { Reading }
+import ./reading { Reading, RoomSetting }
 import ./trial { longest_minutes }
-
-// What a room was set to, in degrees. A file has the room's actual temperature, and a reading has
-// its distance from this.
-pub type RoomSetting = Int where 0 <= it <= 50
 
 // A reading counts each quantity in units of its last decimal place.
 pub table Column | title: Str    | places: decimal.Places | allowed: Str {

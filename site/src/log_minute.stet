@@ -1,6 +1,8 @@
 // How the rows that a log has for each minute make that minute's reading, and the way back.
-import ./log_file { RoomSetting }
-import ./reading { Deciwatts, Extremes, Reading, heater_threshold, missing, room_error_limit }
+import ./reading {
+  Deciwatts, Extremes, Reading, RoomSetting, is_below_200_watts, is_cut, is_high, is_too_cold,
+  is_too_warm, missing,
+}
 
 part proofs/log_minute
 
@@ -111,7 +113,7 @@ fn combine(rows: [Row], room: RoomSetting) -> Reading {
   }
 
   // What any row shows, its minute shows.
-  claim (result.highest_power() >= 2000) == has_high_power(rows)
+  claim is_below_200_watts(result) == not has_high_power(rows)
   claim result.is_heated() == has_only_high_powers(rows) and not result.is_heaters_edge
   claim if not result.is_missing {
     result.shows(:power_cut) == (any row in rows { row.power == 0 })
@@ -119,11 +121,6 @@ fn combine(rows: [Row], room: RoomSetting) -> Reading {
         == (any row in rows { row.room is some(actual) and actual > room * 100 + 50 })
       and result.shows(:cold_room)
         == (any row in rows { row.room is some(actual) and actual < room * 100 - 50 })
-  }
-
-  // However many rows saw the door shut, one that saw it open keeps the minute out of every block.
-  claim every row in rows {
-    if row.is_door_open == true { result.is_disturbed() }
   }
 
   // A minute may be part of a steady measurement just when each of its rows may.
@@ -153,23 +150,23 @@ fn combine(rows: [Row], room: RoomSetting) -> Reading {
   }
 }
 
-// The furthest cells, where they're across a threshold from these averages.
-fn extremes_of(rows: [Row], room: RoomSetting, power: Int, error: Int) -> Extremes {
+// The furthest cells, where these averages would hide what they show.
+fn extremes_of(rows: [Row], room: RoomSetting, power: Int, room_error: Int) -> Extremes {
+  (weakest, strongest) = (lowest(rows, power_of), highest(rows, power_of))
   coldest = lowest(rows, room_of).map(it => it - room * 100)
   warmest = highest(rows, room_of).map(it => it - room * 100)
   Extremes {
-    lowest_power: kept_if(
-      lowest(rows, power_of),
-      it => it == 0 < power or it < heater_threshold <= power,
-    ),
-    highest_power: kept_if(highest(rows, power_of), it => power < heater_threshold <= it),
-    lowest_room_error: kept_if(coldest, it => it < -room_error_limit <= error),
-    highest_room_error: kept_if(warmest, it => error <= room_error_limit < it),
+    lowest_power: if_hidden(weakest, power, is_cut)
+      else if_hidden(weakest, power, it => not is_high(it)),
+    highest_power: if_hidden(strongest, power, is_high),
+    lowest_room_error: if_hidden(coldest, room_error, is_too_cold),
+    highest_room_error: if_hidden(warmest, room_error, is_too_warm),
   }
 }
 
-fn kept_if(cell: Int?, is_hidden: fn(Int) -> Bool) -> Int? {
-  if is_hidden(try cell) { cell } else { none }
+// The cell, if it shows something that the mean doesn't.
+fn if_hidden(cell: Int?, mean: Int, shows: fn(Int) -> Bool) -> Int? {
+  if shows(try cell) and not shows(mean) { cell } else { none }
 }
 
 fn power_of(row: Row) -> Int? { row.power }

@@ -2,8 +2,9 @@
 import ./assessment { assess }
 import ./baseline { Baseline }
 import ./criteria { Criteria }
-import ./log_file { Contents, RoomSetting }
+import ./log_file { Contents }
 import ./log_minute { Row, is_calm_row, readings_of }
+import ./reading { RoomSetting }
 import ./trial { Trial, could_finish, has_kept_its_criteria, longest_minutes }
 
 pub type DefrostHours = Int where 1 <= it <= 200

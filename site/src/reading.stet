@@ -5,6 +5,10 @@
 pub type Deciwatts = Int where 0 <= it <= 50_000
 pub type Centidegrees = Int where -10_000 <= it <= 10_000
 
+// What a room was set to, in degrees. A file has the room's actual temperature, and a reading has
+// its distance from this.
+pub type RoomSetting = Int where 0 <= it <= 50
+
 // The lowest and highest cells of a minute that has several rows. Each is kept only if it shows
 // something that the average doesn't, so a reading that one row could give has none of them.
 pub data Extremes {
@@ -38,21 +42,35 @@ pub const missing = Reading { power: 0, cabinet: 0, is_missing: true }
 
 pub const compressor_threshold = 250
 pub const heater_threshold = 2000
-pub const room_error_limit = 50
+const room_error_limit = 50
 
 pub type Load = unknown | unpowered | idle | compressor | heater
 pub type Disturbance = door | power_cut | spike | warm_room | cold_room | no_data
 
-// Each of these is on the same side of every threshold as the minute's furthest cell.
-pub fn Reading.lowest_power(self) -> Int { @extremes.lowest_power else @power }
-pub fn Reading.highest_power(self) -> Int { @extremes.highest_power else @power }
-fn Reading.lowest_room_error(self) -> Int { @extremes.lowest_room_error else @room_error }
-fn Reading.highest_room_error(self) -> Int { @extremes.highest_room_error else @room_error }
+// What one power or one room error shows, whether it's a cell or an average.
+pub fn is_cut(power: Int) -> Bool { power == 0 }
+pub fn is_high(power: Int) -> Bool { power >= heater_threshold }
+pub fn is_too_warm(room_error: Int) -> Bool { room_error > room_error_limit }
+pub fn is_too_cold(room_error: Int) -> Bool { room_error < -room_error_limit }
+
+// Each of these three is about all that's known of a minute: its average, and any extremes.
+pub spec fn is_powered(reading: Reading) -> Bool {
+  reading.power > 0 and reading.extremes.lowest_power != 0
+}
+
+pub spec fn is_below_200_watts(reading: Reading) -> Bool {
+  reading.power < 2000 and if reading.extremes.highest_power is some(highest) { highest < 2000 }
+}
+
+spec fn is_room_in_range(reading: Reading) -> Bool {
+  -50 <= (reading.extremes.lowest_room_error else reading.room_error)
+    and (reading.extremes.highest_room_error else reading.room_error) <= 50
+}
 
 pub fn Reading.is_heated(self) -> Bool {
-  claim result == (@lowest_power() >= 2000 or @is_heaters_edge)
+  claim result == ((@extremes.lowest_power else @power) >= 2000 or @is_heaters_edge)
 
-  @lowest_power() >= heater_threshold or @is_heaters_edge
+  is_high(@extremes.lowest_power else @power) or @is_heaters_edge
 }
 
 // A fridge's electronics always draw a little, so a meter that reads zero has lost the mains.
@@ -74,23 +92,19 @@ pub fn Reading.shows(self, disturbance: Disturbance) -> Bool {
 
   match disturbance {
     :door => @is_door_open
-    :power_cut => @lowest_power() == 0 and not @is_missing
-    :spike => @highest_power() >= heater_threshold and not @is_heated()
-    :warm_room => @highest_room_error() > room_error_limit
-    :cold_room => @lowest_room_error() < -room_error_limit
+    :power_cut => is_cut(@extremes.lowest_power else @power) and not @is_missing
+    :spike => is_high(@extremes.highest_power else @power) and not @is_heated()
+    :warm_room => is_too_warm(@extremes.highest_room_error else @room_error)
+    :cold_room => is_too_cold(@extremes.lowest_room_error else @room_error)
     :no_data => @is_missing
   }
-}
-
-spec fn is_room_in_range(reading: Reading) -> Bool {
-  -50 <= reading.lowest_room_error() and reading.highest_room_error() <= 50
 }
 
 pub fn Reading.is_disturbed(self) -> Bool {
   claim (not result)
     == (not @is_door_open
-      and @lowest_power() > 0
-      and (@highest_power() < 2000 or @is_heated())
+      and is_powered(self)
+      and (is_below_200_watts(self) or @is_heated())
       and is_room_in_range(self))
 
   Disturbance.all.any(kind => @shows(kind))
@@ -100,8 +114,8 @@ pub fn Reading.is_disturbed(self) -> Bool {
 pub fn Reading.is_calm(self) -> Bool {
   claim result
     == (not @is_door_open
-      and 0 < @lowest_power()
-      and @highest_power() < 2000
+      and is_powered(self)
+      and is_below_200_watts(self)
       and is_room_in_range(self))
   claim if @is_missing { not result }
 
