@@ -6,27 +6,13 @@ import ./cycles {
   is_undisturbed_between, minutes_to_last_start,
 }
 import ./reading { Reading }
+import ./standing { Standing }
 import ./stretch { Stretch, is_stretch_of, measure }
 
 part proofs/defrosts
 
 // How many minutes of open door are let pass between one defrost and the next.
 pub const door_allowance = 15
-
-// A defrost is `spoiled` if something else happened before the fridge had recovered from it,
-// `frosted` if it clears frost that an upset left, `after_gap` if missing minutes may hide such an
-// upset, and `unsettled` if the fridge wasn't running at its steady power just before it. Each
-// would be charged to the fridge by mistake. It's `uncompared` while there are no blocks to give
-// that power, and `costless` if it took no more than that power would have.
-pub type Standing =
-  | recovering
-  | spoiled
-  | frosted
-  | after_gap
-  | uncompared
-  | unsettled
-  | costless
-  | counted
 
 // Its stretch is the cycle in which the heater ran, and the cycles that the recovery took. Its
 // lead-in is the block that ends where it begins, which is compared with the steady power.
@@ -191,13 +177,20 @@ spec fn has_a_true_reason(
   }
 }
 
-// Where several reasons are true, a disturbance comes first, and then frost, a gap and a recovery
-// that isn't over.
+// The reasons that hold whatever the steady power is, in the order that they're given.
+spec fn first_reason(readings: [Reading], stretch: Stretch, criteria: Criteria) -> Standing? {
+  if not is_left_alone(readings, stretch) { return :spoiled }
+  if follows_an_upsets_frost(readings, stretch.from) { return :frosted }
+  if follows_a_gap(readings, stretch.from) { return :after_gap }
+  if not ends_recovered(readings, stretch, criteria) { return :recovering }
+  none
+}
+
 spec fn has_the_first_reason(readings: [Reading], defrost: Defrost, criteria: Criteria) -> Bool {
-  if not is_left_alone(readings, defrost.stretch) { return defrost.standing == :spoiled }
-  if follows_an_upsets_frost(readings, defrost.stretch.from) { return defrost.standing == :frosted }
-  if follows_a_gap(readings, defrost.stretch.from) { return defrost.standing == :after_gap }
-  if not ends_recovered(readings, defrost.stretch, criteria) { defrost.standing == :recovering }
+  match first_reason(readings, defrost.stretch, criteria) {
+    some(reason) => defrost.standing == reason
+    none => defrost.standing.depends_on_the_steady_power()
+  }
 }
 
 // There's just one for each cycle in which the heater ran.
@@ -295,7 +288,7 @@ pub fn add_a_cycle(
     (stretch, standing) = (found[at].stretch, found[at].standing)
     if had_recovered or stretch.to < newest.from {
       // Its recovery was over already, so only the steady power can have changed.
-      if standing is :uncompared | :unsettled | :costless | :counted {
+      if standing.depends_on_the_steady_power() {
         found[at].standing = standing_if_whole(stretch, found[at].lead_in, steady, criteria)
       }
 
@@ -458,17 +451,8 @@ fn follow(
   claim begins_with_a_defrost(readings, result.stretch, criteria)
   claim is_followed_through(readings, result.stretch, criteria)
   claim result.standing
-    == if not is_left_alone(readings, result.stretch) {
-      :spoiled
-    } else if follows_an_upsets_frost(readings, result.stretch.from) {
-      :frosted
-    } else if follows_a_gap(readings, result.stretch.from) {
-      :after_gap
-    } else if not ends_recovered(readings, result.stretch, criteria) {
-      :recovering
-    } else {
-      standing_if_whole(result.stretch, lead_in, steady, criteria)
-    }
+    == (first_reason(readings, result.stretch, criteria)
+      else standing_if_whole(result.stretch, lead_in, steady, criteria))
 
   first = cycles[index]
   var last = index

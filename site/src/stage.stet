@@ -1,6 +1,7 @@
 // How far a test has got, in the few words that fit on a badge.
 import ./blocks
-import ./defrosts { Standing, could_still_count }
+import ./defrosts { could_still_count }
+import ./standing { Standing }
 import ./trial { Trial, longest_minutes }
 
 pub table Stage    | label: Str                | tone: Literal {

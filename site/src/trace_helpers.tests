@@ -1,8 +1,8 @@
 // Traces that are written by hand, for the tests of the rules.
 import ./assessment { Assessment, assess }
 import ./criteria { Criteria }
-import ./defrosts { Standing }
 import ./reading { Reading }
+import ./standing { Standing }
 import ./trial { Trial }
 
 // These suit a trace in which each letter is half an hour, so that "C." is a cycle of an hour.

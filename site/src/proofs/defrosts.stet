@@ -54,17 +54,7 @@ pub proof fn has_no_gap_unless_spoiled(
 spec fn is_outline_of(readings: [Reading], defrost: Defrost, criteria: Criteria) -> Bool {
   begins_with_a_defrost(readings, defrost.stretch, criteria)
     and is_lead_in(readings, defrost.lead_in, defrost.stretch.from, criteria)
-    and if not is_left_alone(readings, defrost.stretch) {
-      defrost.standing == :spoiled
-    } else if follows_an_upsets_frost(readings, defrost.stretch.from) {
-      defrost.standing == :frosted
-    } else if follows_a_gap(readings, defrost.stretch.from) {
-      defrost.standing == :after_gap
-    } else if not ends_recovered(readings, defrost.stretch, criteria) {
-      defrost.standing == :recovering
-    } else {
-      defrost.standing is :uncompared | :unsettled | :costless | :counted
-    }
+    and has_the_first_reason(readings, defrost, criteria)
 }
 
 // The start that closes the newest cycle changes nothing about a defrost's minutes so far.
@@ -106,7 +96,7 @@ proof fn is_settled_by_the_level(
   require is_outline_of(readings, was, criteria) and ends_recovered(readings, was.stretch, criteria)
   require now.stretch == was.stretch and now.lead_in == was.lead_in
   require now.standing
-    == if was.standing is :uncompared | :unsettled | :costless | :counted {
+    == if was.standing.depends_on_the_steady_power() {
       standing_if_whole(was.stretch, was.lead_in, steady, criteria)
     } else {
       was.standing
