@@ -3,6 +3,7 @@ import ./blocks { Block, are_blocks_of, are_in_agreement, is_best_set }
 import ./criteria { Criteria }
 import ./cycles { Cycle, are_cycles_of, is_start, minutes_to_last_start }
 import ./defrosts { Defrost, are_defrosts_of }
+import ./frost
 import ./reading { Reading, is_powered }
 import ./stretch { Stretch, is_stretch_of, longest_trace, measure }
 

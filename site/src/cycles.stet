@@ -43,6 +43,10 @@ pub spec fn is_undisturbed_between(readings: [Reading], from: Int, to: Int) -> B
     and every minute in from..to { not readings[minute].is_disturbed() }
 }
 
+pub spec fn is_heated_between(readings: [Reading], from: Int, to: Int) -> Bool {
+  0 <= from <= to <= readings.size and any minute in from..to { readings[minute].is_heated() }
+}
+
 // Whether nothing happened in the `recovery` minutes that lead up to `minute`.
 pub fn has_recovered(readings: [Reading], minute: Size, recovery: Size) -> Bool {
   require minute <= readings.size

@@ -2,17 +2,15 @@
 import ./blocks { Block, block_before, is_block_of }
 import ./criteria { Criteria }
 import ./cycles {
-  Cycle, are_cycles_of, count_before, has_recovered, is_calm_between, is_cycle_of, is_start,
-  is_undisturbed_between, minutes_to_last_start,
+  Cycle, are_cycles_of, count_before, has_recovered, is_calm_between, is_cycle_of,
+  is_heated_between, is_start, is_undisturbed_between, minutes_to_last_start,
 }
+import ./frost { follows_a_gap, follows_an_upsets_frost, frost_before }
 import ./reading { Reading }
 import ./standing { Standing }
 import ./stretch { Stretch, is_stretch_of, measure }
 
 part proofs/defrosts
-
-// How many minutes of open door are let pass between one defrost and the next.
-pub const door_allowance = 15
 
 // Its stretch is the cycle in which the heater ran, and the cycles that the recovery took. Its
 // lead-in is the block that ends where it begins, which is compared with the steady power.
@@ -21,10 +19,6 @@ pub data Defrost { stretch: Stretch, lead_in: Block?, standing: Standing }
 // The energy that it took beyond what steady running would have, in watt-hours.
 pub fn Defrost.cost(self, steady: Stretch) -> F64 {
   @stretch.watt_hours() - steady.watts() * F64(@stretch.measured_minutes) / 60.0
-}
-
-spec fn is_heated_between(readings: [Reading], from: Int, to: Int) -> Bool {
-  0 <= from <= to <= readings.size and any minute in from..to { readings[minute].is_heated() }
 }
 
 // The stretch is whole cycles. The heater ran in the first, and the fridge hadn't recovered by the
@@ -64,39 +58,6 @@ spec fn is_left_alone(readings: [Reading], stretch: Stretch) -> Bool {
 
 spec fn is_whole_defrost(readings: [Reading], stretch: Stretch, criteria: Criteria) -> Bool {
   is_left_alone(readings, stretch) and ends_recovered(readings, stretch, criteria)
-}
-
-// There was a power cut in this minute or the one before it.
-spec fn is_cut_around(readings: [Reading], minute: Int) -> Bool {
-  0 < minute < readings.size
-    and (readings[minute - 1].shows(:power_cut) or readings[minute].shows(:power_cut))
-}
-
-// Between the heater's last minute, or else the test's start, and minute `from`, the door was open
-// for too long. Or there was no power in that last minute or just after it, so the heater was cut
-// short.
-pub spec fn follows_an_upsets_frost(readings: [Reading], from: Int) -> Bool {
-  from < readings.size and any since in 0..from + 1 {
-    (since == 0 or readings[since - 1].is_heated())
-      and not is_heated_between(readings, since, from)
-      and (readings[since..from].count(reading => reading.is_door_open) > 15
-        or is_cut_around(readings, since))
-  }
-}
-
-// The same rule, with each missing minute taken for both an open door and no power.
-pub spec fn may_follow_frost(readings: [Reading], from: Int) -> Bool {
-  from < readings.size and any since in 0..from + 1 {
-    (since == 0 or readings[since - 1].is_heated())
-      and not is_heated_between(readings, since, from)
-      and (readings[since..from].count(reading => reading.is_door_open or reading.is_missing) > 15
-        or (since > 0 and (is_cut_around(readings, since) or readings[since].is_missing)))
-  }
-}
-
-// The rule on frost fails only through missing minutes.
-spec fn follows_a_gap(readings: [Reading], from: Int) -> Bool {
-  may_follow_frost(readings, from) and not follows_an_upsets_frost(readings, from)
 }
 
 spec fn are_within_twice_the_tolerance(a: Stretch, b: Stretch, criteria: Criteria) -> Bool {
@@ -476,29 +437,6 @@ fn follow(
   }
 
   Defrost { stretch, lead_in, standing: standing_if_whole(stretch, lead_in, steady, criteria) }
-}
-
-// How a defrost stands if it fails the rule on frost.
-fn frost_before(readings: [Reading], from: Size) -> Standing? {
-  require from < readings.size
-  claim result is none | some(:frosted | :after_gap)
-  claim (result == :frosted) == follows_an_upsets_frost(readings, from)
-  claim (result == :after_gap) == follows_a_gap(readings, from)
-
-  since = (readings[..from].find_last_where(reading => reading.is_heated()) else -1) + 1
-  between = readings[since..from]
-  if between.count(reading => reading.is_door_open) > door_allowance
-      or (since > 0
-        and (readings[since - 1].shows(:power_cut) or readings[since].shows(:power_cut))) {
-    return :frosted
-  }
-
-  if between.count(reading => reading.is_door_open or reading.is_missing) > door_allowance
-      or (since > 0 and readings[since].is_missing) {
-    return :after_gap
-  }
-
-  none
 }
 
 fn has_heater(readings: [Reading], from: Size, to: Size) -> Bool {

@@ -6,8 +6,6 @@ import ./page_helpers {
   click_hourly, csv_row, defrost_check, interval_row, open_log, paused_page, restarted_cool,
   result_row, skip_hours, text_of,
 }
-import ./reading { Reading }
-import ./standing { Standing }
 import ./trace_helpers { hourly, standings, trace }
 
 // A trace with a defrost that would count, and another one after it. The first heater runs from

@@ -2,7 +2,7 @@
 import widgets/dialog
 import widgets/shortcuts
 import ./commands
-import ./defrosts { door_allowance }
+import ./frost { door_allowance }
 import ./reading { compressor_threshold, heater_threshold }
 import ./session
 import ./words

@@ -60,7 +60,7 @@ proof fn keeps_defrosts_apart(readings: [Reading], found: Assessment, criteria: 
 
 // The console looks back to the heater's last minute, so no shorter look can find more frost.
 proof fn looks_far_enough_back(readings: [Reading], from: Size) {
-  require from < readings.size and not defrosts.may_follow_frost(readings, from)
+  require from < readings.size and not frost.may_follow_frost(readings, from)
   claim has_only_its_own_frost(readings, from)
 }
 
