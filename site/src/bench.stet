@@ -3,7 +3,7 @@ import browser
 import icons { Icon }
 import ./baseline { Baseline }
 import ./controls { Controls }
-import ./intervals { Intervals }
+import ./interval_table { IntervalTable }
 import ./job { Job }
 import ./log_file
 import ./logged { Logged }
@@ -29,7 +29,7 @@ pub view JobBench(job: Job) {
       <Controls job={job}/>
     </Trace>
     <Verdict trial={job.trial} baseline={job.baseline()} ending={job_ending(job)}/>
-    <Intervals trial={job.trial}/>
+    <IntervalTable trial={job.trial}/>
   </Bench>
 }
 
@@ -56,7 +56,7 @@ pub view LogBench(log: Logged) {
       </span>
     </Trace>
     <Verdict trial={log.trial} baseline={log.baseline()} ending={log_ending(log)}/>
-    <Intervals trial={log.trial}/>
+    <IntervalTable trial={log.trial}/>
   </Bench>
 }
 

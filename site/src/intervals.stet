@@ -1,8 +1,6 @@
 // The exact intervals behind a test's figure, and the defrosts that were passed over.
 import fields
-import extra/data_table
 import ./blocks { Block, is_block_of }
-import ./criteria { Criteria }
 import ./defrosts { Defrost }
 import ./reading { Reading }
 import ./stretch { Stretch, is_stretch_of }
@@ -49,7 +47,7 @@ spec fn is_warning_of(role: Str, missing: Int) -> Bool {
   role == "Not used: disturbed, with {missing.with_noun("minute")} missing"
 }
 
-fn intervals_of(trial: Trial) -> List<Interval> {
+pub fn intervals_of(trial: Trial) -> List<Interval> {
   // A missing minute never passes for a reading, and never goes unmentioned.
   claim every row in result { is_true_to(trial.readings, row) }
   claim every row in result { warns_of_its_gap(trial.readings, row) }
@@ -159,7 +157,7 @@ fn role_of(defrost: Defrost, steady: Stretch?) -> Text {
   }
 }
 
-fn why_no_rows(trial: Trial) -> Text {
+pub fn why_no_rows(trial: Trial) -> Text {
   // It never denies a defrost that the chart shows.
   claim (result == "There are no blocks or defrosts yet.")
     == every reading in trial.readings { not reading.is_heated() }
@@ -169,62 +167,4 @@ fn why_no_rows(trial: Trial) -> Text {
   } else {
     "There are no blocks or defrosts yet."
   }
-}
-
-fn in_words(criteria: Criteria) -> Text {
-  "{criteria.block_count} blocks of at least {criteria.block_hours} h and "
-    + "{criteria.block_cycles.with_noun("cycle", "cycles")}, "
-    + "power within {words.tenths(criteria.tolerance)}%, "
-    + "temperature within {words.hundredths(criteria.drift)} °C, "
-    + "and {criteria.recovery_hours} h of recovery"
-}
-
-pub view Intervals(trial: Trial) {
-  live columns = [
-    ("name", "Interval"),
-    ("from", "From"),
-    ("to", "Up to"),
-    ("cycles", "Cycles"),
-    ("watt_hours", "Energy"),
-    ("watts", "Mean power"),
-    ("degrees", "Cabinet"),
-    ("role", "Use"),
-  ].map(((field, label)) => data_table.column(field, label, sortable: false))
-  live rows = intervals_of(trial)
-  live table = data_table.table(@rows, row => row.name, @columns)
-
-  <section class="panel intervals">
-    <header>
-      <h2>"Exact intervals"</h2>
-      <span class="muted">
-        "In hours and minutes since the test began. Each edge is a start of the compressor."
-      </span>
-    </header>
-    <p class="criteria">
-      if trial.is_running() { "Running" } else { "Ended" }
-      " under these criteria: {in_words(trial.criteria)}."
-    </p>
-    <data_table.Table
-      table={@table}
-      label="Exact intervals"
-      class="pin-first"
-      cards={false}
-      empty={why_no_rows(trial)}
-    >
-      view cell(row, field) {
-        match field {
-          "name" => <b>{row.name}</b>
-          "from" => "{words.elapsed(row.from)}"
-          "to" => "{words.elapsed(row.to)}"
-          "cycles" => "{row.cycles}"
-          "watt_hours" => "{row.watt_hours.to_fixed(2)} Wh"
-          "watts" => "{row.watts.to_fixed(2)} W"
-          "degrees" => "{row.degrees.to_fixed(2)} °C"
-          else => <span class="status" class.success={row.is_used}>{row.role}</span>
-        }
-      }
-    </data_table.Table>
-    // A log can have more defrosts than fit on a page.
-    if @rows.size > data_table.Query {}.page_size { <data_table.Footer table={@table}/> }
-  </section>
 }
