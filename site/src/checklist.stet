@@ -1,6 +1,7 @@
 // The four things that a test has to show before it's finished, and how near it is to each.
 import ./blocks
 import ./stage
+import ./standing_words
 import ./trial { Trial }
 import ./words
 
@@ -80,14 +81,7 @@ fn why_no_defrost(trial: Trial) -> Text {
     == every reading in trial.readings { not reading.is_heated() }
 
   match stage.latest_defrost(trial) {
-    some(:recovering) if stage.has_time_to_recover(trial) => "The latest one’s recovery isn’t over"
-    some(:recovering) => "The latest one came too late in the week to recover"
-    some(:spoiled) => "The last one was disturbed"
-    some(:frosted) => "The last one clears frost left by an upset"
-    some(:after_gap) => "The last one follows a gap in the log"
-    some(:uncompared) => "No blocks to compare the last one with"
-    some(:costless) => "The last one took no more than steady running"
-    some(_) => "The last one didn’t follow steady running"
+    some(standing) => standing_words.in_check(standing, stage.has_time_to_recover(trial))
     none if trial.has_seen_the_heater() => "The last one came before the first cycle"
     none => "None seen so far"
   }

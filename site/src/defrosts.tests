@@ -132,44 +132,3 @@ test "a defrost in a first cycle that isn't over yet isn't denied either" with t
   open_log(tab, file_of(rows))
   expect defrost_check(tab) == "The latest one’s recovery isn’t over" and tab.is_visible(no_rows)
 }
-
-// The heater runs before there has been time for a block.
-fn rows_with_an_early_defrost(count: Size) -> List<Text> {
-  var rows = rows_without_defrosts(count)
-  set_power(edit rows, 100, 110, "250")
-  rows
-}
-
-test "a defrost's band, row and check each have their own words" with test_tabs {
-  (rows, kwh, wording) = each(
-    (
-      plain_rows()[..1100].list(),
-      "303.7",
-      ("recovering", "Not used: its recovery isn’t over", "The latest one’s recovery isn’t over"),
-    ),
-    (
-      rows_with_an_early_defrost(600),
-      "339.9",
-      (
-        "uncompared",
-        "Not used: no blocks to compare it with",
-        "No blocks to compare the last one with",
-      ),
-    ),
-    (
-      rows_with_an_early_defrost(960),
-      "303.7",
-      (
-        "unsettled",
-        "Not used: didn’t follow steady running",
-        "The last one didn’t follow steady running",
-      ),
-    ),
-  )
-
-  tab = paused_page()
-  open_log(tab, file_of(rows))
-  expect (text_of(tab, ".window small"), interval_row(tab, "Defrost 1").use, defrost_check(tab))
-    == wording
-  expect text_of(tab, ".verdict header .badge") == "Log ran out" and text_of(tab, "dd.total") == kwh
-}

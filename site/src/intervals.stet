@@ -1,8 +1,9 @@
 // The exact intervals behind a test's figure, and the defrosts that were passed over.
 import fields
 import ./blocks { Block, is_block_of }
-import ./defrosts { Defrost }
+import ./defrosts
 import ./reading { Reading }
+import ./standing_words { is_warning_of }
 import ./stretch { Stretch, is_stretch_of }
 import ./trial { Trial, longest_minutes }
 import ./words
@@ -41,10 +42,6 @@ spec fn warns_of_its_gap(readings: [Reading], row: Interval) -> Bool {
   if not (0 <= row.from < row.to <= readings.size) { return false }
   missing = readings[row.from..row.to].count(reading => reading.is_missing)
   if missing > 0 { not row.is_used and is_warning_of(row.role, missing) }
-}
-
-spec fn is_warning_of(role: Str, missing: Int) -> Bool {
-  role == "Not used: disturbed, with {missing.with_noun("minute")} missing"
 }
 
 pub fn intervals_of(trial: Trial) -> List<Interval> {
@@ -106,7 +103,7 @@ pub fn intervals_of(trial: Trial) -> List<Interval> {
       rows.push(interval(trial, "Before defrost {index + 1}", block.stretch, verdict, is_used))
     }
 
-    role = role_of(defrost, found.steady)
+    role = standing_words.in_row(defrost, found.steady)
     rows.push(interval(trial, "Defrost {index + 1}", defrost.stretch, role, is_used))
   }
 
@@ -132,28 +129,6 @@ fn interval(trial: Trial, name: Text, stretch: Stretch, role: Text, is_used: Boo
     degrees: stretch.degrees(),
     role,
     is_used,
-  }
-}
-
-fn role_of(defrost: Defrost, steady: Stretch?) -> Text {
-  claim if defrost.standing == :spoiled and defrost.stretch.missing_minutes() > 0 {
-    is_warning_of(result, defrost.stretch.missing_minutes())
-  }
-
-  missing = defrost.stretch.missing_minutes()
-  match defrost.standing {
-    :recovering => "Not used: its recovery isn’t over"
-    :spoiled if missing > 0 => "Not used: disturbed, with {missing.with_noun("minute")} missing"
-    :spoiled => "Not used: disturbed"
-    :frosted => "Not used: clears frost left by an upset"
-    :after_gap => "Not used: follows a gap in the log"
-    :uncompared => "Not used: no blocks to compare it with"
-    :unsettled => "Not used: didn’t follow steady running"
-    :costless => "Not used: took no more than steady running"
-    :counted => {
-      level = steady else panic("a defrost only counts against blocks")
-      "{defrost.cost(level).to_fixed(1)} Wh above the blocks’ rate"
-    }
   }
 }
 

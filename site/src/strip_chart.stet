@@ -7,6 +7,7 @@ import ./job { early_stop }
 import ./plot { Episode, Span }
 import ./reading { Disturbance }
 import ./rule { Rule }
+import ./standing_words
 import ./trial { Trial }
 import ./words
 
@@ -118,16 +119,10 @@ view Findings(trial: Trial, span: Span, top: F64) {
     // Upsets can draw a recovery out past the next defrost, whose band and label then take over.
     it = defrost.stretch
     to = min(it.to, trial.assessment.defrosts.get(index + 1)?.stretch.from else it.to)
-    <Band span={span} from={it.from} to={to} class="window {defrost.standing.name}">
+    (label, look) = standing_words.on_band(defrost.standing)
+    <Band span={span} from={it.from} to={to} class="window {look}">
       <b>"Defrost"</b>
-      <small>
-        match defrost.standing {
-          :frosted => "clears frost left by an upset"
-          :after_gap => "follows a gap in the log"
-          :costless => "took no more than steady running"
-          else => "{defrost.standing.name}"
-        }
-      </small>
+      <small>{label}</small>
     </Band>
   }
 }
