@@ -15,6 +15,9 @@ const changeover_minutes = 120
 // in.
 pub data Chamber { job: Size? = none, setup: Setup = Setup {}, minutes_to_load: Int }
 
+// Which test is meant. It's a position in the lab's jobs, or in its logs.
+pub type Pick = job(Size) | log(Size)
+
 pub type Lab {
   pub readonly minutes: Int = 0,
   pub readonly criteria: Criteria = Criteria {},

@@ -42,13 +42,13 @@ test "the clock stops when the last test is over" {
   expect lab.jobs.map(job => job.trial.state) == List.filled(8, trial.State.finished)
 }
 
-type Pick = Int where 0 <= it <= 11
+type Small = Int where 0 <= it <= 11
 
 type Step =
-  | wait(hours: Pick)
-  | upset(Pick, Upset)
-  | end(Pick)
-  | restart(Pick, Setup)
+  | wait(hours: Small)
+  | upset(Small, Upset)
+  | end(Small)
+  | restart(Small, Setup)
   | judge_by(Criteria)
 
 fn take_step(edit lab: Lab, step: Step) {

@@ -2,7 +2,7 @@
 import csv
 import fields
 import ./job { early_stop }
-import ./lab { Lab }
+import ./lab { Lab, Pick }
 import ./logged { Logged }
 import ./models { Thermostat }
 import ./stage
@@ -12,9 +12,7 @@ import ./words
 
 // The errors are in percent. A test that was ended before its first reading has no figure.
 pub data Report {
-  // A fridge's place in the line. Logs come after all of those, in the order that they were opened.
-  place: Size,
-  is_log: Bool = false,
+  pick: Pick,
   fridge: Text,
   outcome: stage.Stage,
   minutes: Int,
@@ -26,6 +24,8 @@ pub data Report {
 }
 
 pub Report is fields.Fields
+
+pub fn Report.is_log(self) -> Bool { @pick is :log(_) }
 
 // A report says what its own test did, under the criteria that it ended with.
 spec fn is_report_on(trial: Trial, report: Report) -> Bool {
@@ -45,51 +45,56 @@ spec fn is_report_on_log(log: Logged, report: Report) -> Bool {
     and report.early_error is none
 }
 
+// Fridges are in the order of the line. Logs come after those, in the order that they were opened.
+spec fn comes_before(earlier: Pick, later: Pick) -> Bool {
+  match (earlier, later) {
+    (:job(a), :job(b)) | (:log(a), :log(b)) => a < b
+    (:job(_), :log(_)) => true
+    (:log(_), :job(_)) => false
+  }
+}
+
 pub fn of(lab: Lab) -> List<Report> {
   claim every report in result {
-    if report.is_log {
-      index = report.place - lab.units.size
-      0 <= index < lab.logs.size and is_report_on_log(lab.logs[index], report)
-    } else {
-      report.place < lab.jobs.size and is_report_on(lab.jobs[report.place].trial, report)
+    match report.pick {
+      :job(index) => index < lab.jobs.size and is_report_on(lab.jobs[index].trial, report)
+      :log(index) => index < lab.logs.size and is_report_on_log(lab.logs[index], report)
     }
   }
 
   // Each test that's over is reported just once.
   claim every index, job in lab.jobs {
     if job.trial.state != :running {
-      any report in result { report.place == index }
+      any report in result { report.pick == :job(index) }
     }
   }
 
   claim every index in 0..lab.logs.size {
-    any report in result { report.place == lab.units.size + index }
+    any report in result { report.pick == :log(index) }
   }
 
-  claim every i in 1..result.size { result[i - 1].place < result[i].place }
+  claim every i in 1..result.size { comes_before(result[i - 1].pick, result[i].pick) }
 
   var reports = List<Report>()
   for index, job in lab.jobs {
     if job.trial.is_running() { continue }
     reports.push(Report {
-      ..report_on(job.trial, job.title(), index),
+      ..report_on(job.trial, job.title(), :job(index)),
       true_kwh: job.true_kwh,
       error: job.error(),
       early_error: job.error_at(early_stop),
     })
   }
 
-  for index, log in lab.logs {
-    reports.push(Report { ..report_on(log.trial, log.name, lab.units.size + index), is_log: true })
-  }
+  for index, log in lab.logs { reports.push(report_on(log.trial, log.name, :log(index))) }
 
   reports
 }
 
 // This isn't given the lab, so nothing that changes there later can get into a report.
-fn report_on(trial: Trial, fridge: Text, place: Size) -> Report {
+fn report_on(trial: Trial, fridge: Text, pick: Pick) -> Report {
   Report {
-    place,
+    pick,
     fridge,
     outcome: stage.of(trial),
     minutes: trial.minutes(),
@@ -108,17 +113,17 @@ pub fn tallies(reports: [Report]) -> Tallies {
   // A log is in neither tally.
   claim identical(
     result.finished,
-    tally(reports.filter(it => not it.is_log and it.outcome == :finished)),
+    tally(reports.filter(it => not it.is_log() and it.outcome == :finished)),
   )
   claim identical(
     result.unfinished,
-    tally(reports.filter(it => not it.is_log and it.outcome != :finished)),
+    tally(reports.filter(it => not it.is_log() and it.outcome != :finished)),
   )
-  claim result.finished.count + result.unfinished.count == reports.count(it => not it.is_log)
+  claim result.finished.count + result.unfinished.count == reports.count(it => not it.is_log())
 
   Tallies {
-    finished: tally(reports.filter(it => not it.is_log and it.outcome == :finished)),
-    unfinished: tally(reports.filter(it => not it.is_log and it.outcome != :finished)),
+    finished: tally(reports.filter(it => not it.is_log() and it.outcome == :finished)),
+    unfinished: tally(reports.filter(it => not it.is_log() and it.outcome != :finished)),
   }
 }
 
@@ -161,14 +166,13 @@ pub fn as_csv(lab: Lab) -> Text {
   ])
 
   for report in of(lab) {
-    if report.is_log {
-      log = lab.logs[report.place - lab.units.size]
-      out.write_row(cells(report, log.trial, log.conditions.room, none))
-    } else {
-      job = lab.jobs[report.place]
-      setup = job.rig.setup
-      out.write_row(cells(report, job.trial, setup.room.setting(), setup.thermostat))
-    }
+    out.write_row(match report.pick {
+      :job(index) => {
+        setup = lab.jobs[index].rig.setup
+        cells(report, lab.jobs[index].trial, setup.room.setting(), setup.thermostat)
+      }
+      :log(index) => cells(report, lab.logs[index].trial, lab.logs[index].conditions.room, none)
+    })
   }
 
   "\u{feff}{out.take_text()}"  // Excel needs this mark to read the file as UTF-8.

@@ -139,7 +139,7 @@ test "logs stay out of the averages" {
 
 test "a tally averages the size of the errors that there are" {
   blank = Report {
-    place: 0,
+    pick: :job(0),
     fridge: "",
     outcome: :finished,
     minutes: 0,

@@ -1,5 +1,6 @@
 // The tests that are over, and how close they came to the truth.
 import browser
+import fields
 import icons { Icon }
 import extra/data_table
 import ./bench
@@ -9,10 +10,17 @@ import ./session
 import ./verdict { ErrorBadge }
 import ./words
 
-fn review(row: Report) {
-  session.select(
-    if row.is_log { :log(row.place - session.current.units.size) } else { :job(row.place) }
-  )
+// The table can only sort by a field, and it starts with the reports in reverse order.
+data Row { position: Int, report: Report }
+
+Row is fields.Fields
+
+fn numbered(listed: [Report]) -> List<Row> {
+  List.filled_by(listed.size, position => Row { position, report: listed[position] })
+}
+
+fn review(report: Report) {
+  session.select(report.pick)
   bench.bring_into_view()
 }
 
@@ -21,19 +29,21 @@ fn download() {
 }
 
 pub view Results() {
-  live rows = reports.of(session.current)
+  live listed = reports.of(session.current)
+  live rows = numbered(@listed)
   live columns = [
-    data_table.column("place", "Place in line", hidden: true),
-    data_table.column("fridge", "Fridge"),
-    data_table.column("outcome", "Outcome"),
-    data_table.column("minutes", "Took"),
-    data_table.column("tolerance", "Tolerance"),
-    data_table.column("kwh", "Reported kWh"),
-    data_table.column("true_kwh", "True kWh"),
-    data_table.column("error", "Error"),
-    data_table.column("early_error", "Error at {words.duration(early_stop)}"),
+    data_table.column("position", "Position", hidden: true),
+    data_table.column("report.fridge", "Fridge"),
+    data_table.column("report.outcome", "Outcome"),
+    data_table.column("report.minutes", "Took"),
+    data_table.column("report.tolerance", "Tolerance"),
+    data_table.column("report.kwh", "Reported kWh"),
+    data_table.column("report.true_kwh", "True kWh"),
+    data_table.column("report.error", "Error"),
+    data_table.column("report.early_error", "Error at {words.duration(early_stop)}"),
   ]
-  live table = data_table.table(@rows, row => "{row.place}", @columns, default_sort: "-place")
+  live table =
+    data_table.table(@rows, row => "{row.report.pick}", @columns, default_sort: "-position")
 
   <section class="panel results">
     <header>
@@ -44,34 +54,36 @@ pub view Results() {
         "Download CSV"
       </button>
     </header>
-    <Summary rows={@rows}/>
+    <Summary listed={@listed}/>
     <data_table.Table table={@table} label="Results" empty="No test is over yet.">
-      view cell(row, field) { <Cell row={row} field={field}/> }
+      view cell(row, field) { <Cell report={row.report} field={field}/> }
     </data_table.Table>
     if not @rows.is_empty() { <data_table.Footer table={@table}/> }
   </section>
 }
 
-view Cell(row: Report, field: Str) {
+view Cell(report: Report, field: Str) {
   match field {
-    "fridge" => {
-      <button class="link" class.file-name={row.is_log} on.click={review(row)}>{row.fridge}</button>
-      if row.is_log { " " <span class="badge">"Log"</span> }
+    "report.fridge" => {
+      <button class="link" class.file-name={report.is_log()} on.click={review(report)}>
+        {report.fridge}
+      </button>
+      if report.is_log() { " " <span class="badge">"Log"</span> }
     }
-    "outcome" => <span class="status {row.outcome.tone}">{row.outcome.label}</span>
-    "minutes" => "{words.duration(row.minutes)}"
-    "tolerance" => "{words.tenths(row.tolerance)}%"
-    "kwh" => "{one_place(row.kwh, "")}"
-    "true_kwh" => "{one_place(row.true_kwh, "")}"
-    "error" => if row.error is some(error) { <ErrorBadge percent={error}/> } else { "–" }
-    else => if row.early_error is some(error) { "{words.signed(error, 1)}%" } else { "–" }
+    "report.outcome" => <span class="status {report.outcome.tone}">{report.outcome.label}</span>
+    "report.minutes" => "{words.duration(report.minutes)}"
+    "report.tolerance" => "{words.tenths(report.tolerance)}%"
+    "report.kwh" => "{one_place(report.kwh, "")}"
+    "report.true_kwh" => "{one_place(report.true_kwh, "")}"
+    "report.error" => if report.error is some(error) { <ErrorBadge percent={error}/> } else { "–" }
+    else => if report.early_error is some(error) { "{words.signed(error, 1)}%" } else { "–" }
   }
 }
 
 fn one_place(number: F64?, unit: Str) -> Text { number.map(it => it.to_fixed(1) + unit) else "–" }
 
-view Summary(rows: [Report]) {
-  Tallies { finished, unfinished } = reports.tallies(rows)
+view Summary(listed: [Report]) {
+  Tallies { finished, unfinished } = reports.tallies(listed)
 
   <dl class="stats">
     <div>

@@ -111,6 +111,17 @@ test "logs are listed above fridges, the newest first, and each can be picked" {
   }
 }
 
+test "results that tie keep the order of the line, and a third click undoes a sort" {
+  tab = paused_page()
+  open_log(tab, plain_log(), name: "a.csv")
+  tab.click(css(".results th button", text: "Tolerance"))
+  expect tab.texts(css(".results tbody button")) == ["Pip 120 #1", "Glacier Twin #2", "a.csv"]
+  tab.click(css(".results th button", text: "Reported kWh"))
+  expect tab.texts(css(".results tbody button")) == ["Pip 120 #1", "a.csv", "Glacier Twin #2"]
+  for _ in 0..2 { tab.click(css(".results th button", text: "Reported kWh")) }
+  expect tab.texts(css(".results tbody button")) == ["a.csv", "Glacier Twin #2", "Pip 120 #1"]
+}
+
 test "a result is kept apart from the other fridges that have had its chamber" {
   tab = paused_page()
   pick_chamber(tab, 2)

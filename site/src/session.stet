@@ -1,7 +1,7 @@
 // The lab that's on screen, its clock, and which test the engineer is looking at.
 import router
 import ./criteria { Criteria }
-import ./lab { Lab }
+import ./lab { Lab, Pick }
 import ./log_file { Contents }
 import ./logged { Conditions }
 import ./models { Setup }
@@ -23,9 +23,6 @@ pub fn opening_lab() -> Lab {
   opened.advance(57 * 60)
   opened
 }
-
-// A position in the lab's jobs, or in its logs.
-pub type Pick = job(Size) | log(Size)
 
 pub var current = opening_lab()
 pub var selected = Pick.job(longest_running(@current))
