@@ -141,30 +141,31 @@ fn mean_size(numbers: [F64]) -> F64? {
   numbers.sum(number => number.abs()) / F64(numbers.size)
 }
 
+table Column      | title: Str {
+  fridge          | "Fridge"
+  room            | "Room (C)"
+  thermostat      | "Thermostat (C)"
+  outcome         | "Outcome"
+  minutes         | "Minutes"
+  tolerance       | "Tolerance (%)"
+  kwh             | "Reported (kWh/year)"
+  true_kwh        | "True (kWh/year)"
+  blocks          | "Blocks (minutes)"
+  defrosts        | "Defrosts (minutes)"
+  lead_ins        | "Before defrosts (minutes)"
+  block_count     | "Blocks"
+  block_hours     | "Hours in a block"
+  block_cycles    | "Cycles in a block"
+  drift           | "Temperature limit (C)"
+  recovery_hours  | "Recovery hours"
+  defrost_hours   | "Defrost interval (h)"
+  missing_minutes | "Missing minutes"
+}
+
 // The reports as a spreadsheet, with the intervals and the criteria that each one used.
 pub fn as_csv(lab: Lab) -> Text {
   var out = csv.Writer.for_people(',')
-  out.write_row([
-    "Fridge",
-    "Room (C)",
-    "Thermostat (C)",
-    "Outcome",
-    "Minutes",
-    "Tolerance (%)",
-    "Reported (kWh/year)",
-    "True (kWh/year)",
-    "Blocks (minutes)",
-    "Defrosts (minutes)",
-    "Before defrosts (minutes)",
-    "Blocks",
-    "Hours in a block",
-    "Cycles in a block",
-    "Temperature limit (C)",
-    "Recovery hours",
-    "Defrost interval (h)",
-    "Missing minutes",
-  ])
-
+  out.write_row(Column.all.map(column => Text(column.title)))
   for report in of(lab) {
     out.write_row(match report.pick {
       :job(index) => {
@@ -181,28 +182,28 @@ pub fn as_csv(lab: Lab) -> Text {
 fn cells(report: Report, trial: Trial, room: Int, thermostat: Thermostat?) -> List<Text> {
   (found, criteria) = (trial.assessment, trial.criteria)
   counted = found.counted_defrosts()
-  [
-    report.fridge,
-    "{room}",
-    thermostat?.degrees.to_fixed(0) else "",
-    report.outcome.label,
-    "{report.minutes}",
-    words.tenths(report.tolerance),
-    report.kwh.map(kwh => kwh.to_fixed(1)) else "",
-    report.true_kwh.map(kwh => kwh.to_fixed(1)) else "",
-    listed(found.blocks.map(block => block.stretch)),
-    listed(counted.map(defrost => defrost.stretch)),
-    listed(
+  Column.all.map(column => match column {
+    :fridge => report.fridge
+    :room => "{room}"
+    :thermostat => thermostat?.degrees.to_fixed(0) else ""
+    :outcome => report.outcome.label
+    :minutes => "{report.minutes}"
+    :tolerance => words.tenths(report.tolerance)
+    :kwh => report.kwh.map(kwh => kwh.to_fixed(1)) else ""
+    :true_kwh => report.true_kwh.map(kwh => kwh.to_fixed(1)) else ""
+    :blocks => listed(found.blocks.map(block => block.stretch))
+    :defrosts => listed(counted.map(defrost => defrost.stretch))
+    :lead_ins => listed(
       counted.map(it => it.lead_in?.stretch else panic("a defrost only counts after a block"))
-    ),
-    "{criteria.block_count}",
-    "{criteria.block_hours}",
-    "{criteria.block_cycles}",
-    words.hundredths(criteria.drift),
-    "{criteria.recovery_hours}",
-    trial.defrost_hours.to_fixed(0),
-    "{trial.missing_minutes()}",
-  ]
+    )
+    :block_count => "{criteria.block_count}"
+    :block_hours => "{criteria.block_hours}"
+    :block_cycles => "{criteria.block_cycles}"
+    :drift => words.hundredths(criteria.drift)
+    :recovery_hours => "{criteria.recovery_hours}"
+    :defrost_hours => trial.defrost_hours.to_fixed(0)
+    :missing_minutes => "{trial.missing_minutes()}"
+  })
 }
 
 fn listed(stretches: [Stretch]) -> Text { stretches.map(it => "{it.from} to {it.to}").join("; ") }
