@@ -11,14 +11,10 @@ table wording(baseline: Baseline) -> (Str, Str, Str) {
   :last_figure(_) => ("Compared with its own last figure", "last", "The distance from the last figure")
 }
 
-fn error_at(trial: Trial, baseline: Baseline, minute: Size) -> F64? {
-  baseline.percent_to((try trial.figure_at(minute)).kwh)
-}
-
 pub view ErrorLane(trial: Trial, baseline: Baseline, span: Span, stop: Int) {
   (title, zero, name) = wording(baseline)
   end = trial.minutes()
-  console = plot.error_line(span, end, minute => error_at(trial, baseline, minute))
+  console = plot.error_line(span, end, minute => baseline.error_at(trial, minute))
   meter = plot.error_line(span, end, minute => baseline.percent_to(try trial.meter_kwh_at(minute)))
   first = max(span.from, trial.readings.find_where(reading => not reading.is_missing) else 0)
   truth = -error_height(0.0)
@@ -48,7 +44,7 @@ pub view ErrorLane(trial: Trial, baseline: Baseline, span: Span, stop: Int) {
       <polyline class="meter" points={meter}/>
       <polyline class="reported" points={console}/>
     </svg>
-    if error_at(trial, baseline, stop) is some(error) {
+    if baseline.error_at(trial, stop) is some(error) {
       <i
         class="dot"
         style.left="{span.percent_at(stop)}%"

@@ -61,10 +61,10 @@ pub fn Job.end_early(edit self) { @trial.end_early() }
 
 pub fn Job.baseline(self) -> Baseline { :true_use(@true_kwh) }
 
-// The error in what would have been reported after this many minutes, if the test ran that long.
+// It's none if the test didn't run that long.
 pub fn Job.error_at(self, minute: Size) -> F64? {
   if minute > @trial.minutes() { return none }
-  @baseline().percent_to((try @trial.figure_at(minute)).kwh)
+  @baseline().error_at(@trial, minute)
 }
 
 pub fn Job.error(self) -> F64? { @error_at(@trial.minutes()) }
