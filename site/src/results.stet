@@ -10,13 +10,13 @@ import ./session
 import ./verdict { ErrorBadge }
 import ./words
 
-// The table can only sort by a field, and it starts with the reports in reverse order.
-data Row { position: Int, report: Report }
+// The table can only sort by a field, so each report is given its place in the list.
+data Row { place: Int, report: Report }
 
 Row is fields.Fields
 
 fn numbered(listed: [Report]) -> List<Row> {
-  List.filled_by(listed.size, position => Row { position, report: listed[position] })
+  List.filled_by(listed.size, place => Row { place, report: listed[place] })
 }
 
 fn review(report: Report) {
@@ -32,7 +32,7 @@ pub view Results() {
   live listed = reports.of(session.current)
   live rows = numbered(@listed)
   live columns = [
-    data_table.column("position", "Position", hidden: true),
+    data_table.column("place", "Place in line", hidden: true),
     data_table.column("report.fridge", "Fridge"),
     data_table.column("report.outcome", "Outcome"),
     data_table.column("report.minutes", "Took"),
@@ -42,8 +42,7 @@ pub view Results() {
     data_table.column("report.error", "Error"),
     data_table.column("report.early_error", "Error at {words.duration(early_stop)}"),
   ]
-  live table =
-    data_table.table(@rows, row => "{row.report.pick}", @columns, default_sort: "-position")
+  live table = data_table.table(@rows, row => "{row.report.pick}", @columns, default_sort: "-place")
 
   <section class="panel results">
     <header>

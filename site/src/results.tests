@@ -122,6 +122,13 @@ test "results that tie keep the order of the line, and a third click undoes a so
   expect tab.texts(css(".results tbody button")) == ["a.csv", "Glacier Twin #2", "Pip 120 #1"]
 }
 
+test "a phone can sort the results by their place in line" {
+  tab = paused_page()
+  tab.resize(390, 800)
+  tab.type("Sort by", "Place in line, ascending")
+  expect column(tab, 1) == ["Pip 120 #1", "Glacier Twin #2"]
+}
+
 test "a result is kept apart from the other fridges that have had its chamber" {
   tab = paused_page()
   pick_chamber(tab, 2)
