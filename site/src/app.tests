@@ -1,10 +1,32 @@
 import test_tabs { css, open_tab, wait }
-import ./log_helpers { plain_log_without }
+import ./log_helpers { file_of, plain_log_without, plain_rows }
 import ./page_helpers {
-  choose_criteria, paused_page, restart_chamber, skip_hours, submit_log, text_of,
+  choose_criteria, interval_row, paused_page, restart_chamber, result_row, skip_hours, submit_log,
+  text_of,
 }
 
 with test_tabs
+
+test "README.md's first example takes a test to its figure" {
+  tab = paused_page()
+  expect text_of(tab, ".trace h2") == "Fjord Eco #3"
+  expect text_of(tab, ".verdict header .badge") == "Steady, needs a defrost"
+  skip_hours(tab, 6)
+  expect text_of(tab, ".verdict header .badge") == "Finished"
+  expect text_of(tab, ".ending").starts_with("Declared finished after 48 h 52 min")
+  expect tab.texts(css(".sum dd"))[..4] == ["215.8", "25.4", "241.2", "239.5"]
+  expect interval_row(tab, "All blocks").times == "32:41 to 44:01"
+  expect interval_row(tab, "Defrost 1").times == "44:01 to 48:51"
+  expect tab.texts(css(".readout b")) == ["12:00", "401.1 kWh", "67.5% too high"]
+}
+
+test "its second opens a day's log" {
+  tab = paused_page()
+  tab.click("Open a log")
+  submit_log(tab, file_of(plain_rows()[..1440]), name: "day.csv")
+  expect result_row(tab).verdict == "Finished after 20 h 11 min with 333.9"
+  expect text_of(tab, ".ending").ends_with("The last 3 h 49 min of the log wasn’t needed.")
+}
 
 test "the clock runs at the chosen speed, and stands still while it's paused" {
   tab = paused_page()
