@@ -66,6 +66,9 @@ pub fn intervals_of(trial: Trial) -> List<Interval> {
   }
 
   found = trial.assessment
+  prove every block in found.blocks { block.stretch.missing_minutes() == 0 }
+  prove if found.steady is some(steady) { steady.missing_minutes() == 0 }
+
   is_steady = trial.is_steady()
   var rows = List<Interval>()
   for index, block in found.blocks {
